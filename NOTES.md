@@ -1,0 +1,14 @@
+# Notes
+
+## Open questions about the spec
+- **Is a repeated subexpression paid for once, or each time?** Each time: an expression costs the sum of its operators, written out as a tree. That can be minimized exactly and quickly, while paying once is NP-hard.
+- **What if the expression alone is over the node budget?** It's accepted, and the rules add no node to it. Rules that need no new node still apply.
+- **Does a node that turns out to be a duplicate give its share of the budget back?** No. It still takes memory, so the budget counts every node that was ever stored.
+
+## Rules that must always hold
+1. After a rebuild, no two table entries have the same operator and operand classes.
+2. Two expressions share a class exactly when my merges and rules make them equal, so the form that I get back means the same as mine.
+3. The extracted expression is finite, even if the graph has cycles or some operators are free.
+4. The extracted expression never costs more than the original, and the graph holds no cheaper one.
+5. Rules never take the graph past my node budget, and a graph that has reached it is still usable.
+6. If I'm told that the graph is saturated, no rule has anything left to add.
