@@ -1,0 +1,64 @@
+// What operators and expressions cost.
+
+import ./expr { Expr, Term }
+
+// A cost can't be negative, or a cycle in the graph could make an expression ever cheaper.
+pub data Costs { listed: Map<Text, u32> = Map(), others: u32 = 1 }
+
+// An expression costs more than an Int can hold. It takes heavily shared operands to get there.
+pub data CostOverflow {}
+
+pub CostOverflow is Shown {
+  fn text(self) -> Text { "the expression's cost doesn't fit in an Int" }
+}
+
+// Makes costs from operators' names. If a name is repeated, its last cost counts.
+pub fn Costs.of(take listed: List<(Text, u32)>, others: u32 = 1) -> Costs {
+  Costs { listed: Map.of_pairs(listed), others }
+}
+
+pub fn Costs.of_operator(self, name: Str) -> u32 { @listed.get(name) else @others }
+
+// Adds up an expression's operators. A shared operand is paid for each time that it's used.
+pub fn Costs.total(self, expr: Expr) -> Int fails CostOverflow {
+  claim if succeeds { result == tree_cost(self, expr.terms, expr.terms.size - 1) }
+
+  var totals = List<Int>()
+  for at, term in expr.terms {
+    invariant totals.size == at
+    invariant every done in 0..at { totals[done] == tree_cost(self, expr.terms, done) }
+
+    var total = Int(@of_operator(term.operator))
+    for position, operand in term.operands {
+      invariant total == operator_cost(self, term) + operands_cost(self, expr.terms, at, position)
+
+      total = total.checked_add(totals[operand]) else fail CostOverflow {}
+    }
+
+    totals.push(total)
+  }
+
+  totals[totals.size - 1]
+}
+
+// The exact cost of the term at a position, written out as a tree.
+pub spec fn tree_cost(costs: Costs, terms: [Term], at: Int) -> Int {
+  decreases (max(at, 0), 1, 0)
+
+  term = terms.get(at) else return 0
+  operator_cost(costs, term) + operands_cost(costs, terms, at, term.operands.size)
+}
+
+spec fn operator_cost(costs: Costs, term: Term) -> Int {
+  if costs.listed.has(term.operator) { costs.listed[term.operator] } else { costs.others }
+}
+
+// The cost of the first few operands of the term at a position.
+spec fn operands_cost(costs: Costs, terms: [Term], at: Int, count: Int) -> Int {
+  decreases (max(at, 0), 0, max(count, 0))
+
+  term = terms.get(at) else return 0
+  operand = term.operands.get(count - 1) else return 0
+  last = if 0 <= operand < at { tree_cost(costs, terms, operand) } else { 0 }
+  operands_cost(costs, terms, at, count - 1) + last
+}

@@ -1,0 +1,18 @@
+test "an expression costs the sum of its operators" {
+  expr = Expr.parse("(+ (* x x) (* x x))")
+  expect Costs {}.total(expr) == 7
+  expect Costs.of([("*", 4), ("x", 0)]).total(expr) == 9
+  expect Costs.of([("+", 9), ("+", 3)], others: 0).total(expr) == 3
+}
+
+fn squared(times: Int) -> Expr {
+  var terms: List<Term> = [Term { operator: "x" }]
+  for at in 0..times { terms.push(Term { operator: "*", operands: [at, at] }) }
+  Expr.of(terms)
+}
+
+test "a shared operand is paid for each time, until the total doesn't fit" {
+  expect Costs {}.total(squared(2)) == 7
+  expect Costs {}.total(squared(62)) == Int.max_value()
+  expect Costs {}.total(squared(63)) fails CostOverflow {}
+}
