@@ -1,0 +1,74 @@
+import random
+import ./model { Model, random_tree }
+
+fn Graph.add_text(edit self, text: Str) -> ClassId { @add(Expr.parse(text)) }
+
+// Reads the table itself, and checks what has to hold after a rebuild.
+pub fn expect_rebuilt(take graph: Graph) {
+  var keys = Set<(OperatorId, List<ClassId>)>(), classes = Set<ClassId>()
+  for id in graph.table.nodes() {
+    node = graph.nodes[id]
+    operands = copy graph.operands(id)
+    leaders = operands.map(operand => graph.find(operand))
+    expect not keys.has((node.operator, leaders))
+    keys.add((node.operator, leaders))
+    classes.add(node.class)
+    expect node.state == :current and graph.find(node.class) == node.class
+    expect graph.lookup(node.operator, leaders) == node.class
+  }
+
+  expect keys.size == graph.nodes.count(node => node.state != :duplicate)
+  expect keys.size == graph.node_count() and classes.size == graph.class_count
+}
+
+test "equal subexpressions are stored once" {
+  var graph = Graph.new()
+  sum = graph.add_text("(+ (h x y x) (h x y x))")
+  expect graph.add_text("(+ (h x y x) (h x y x))") == sum and graph.node_count() == 4
+  expect graph.add_text("(- x)") != graph.add_text("(- x x)")
+}
+
+test "a merge reveals further equalities, one batch after another" {
+  var graph = Graph.new()
+  left = graph.add_text("(f ".repeat(1000) + "a" + ")".repeat(1000))
+  right = graph.add_text("(f ".repeat(1000) + "b" + ")".repeat(1000))
+  expect graph.merge(graph.add_text("a"), graph.add_text("b"))
+  expect graph.find(left) != graph.find(right)
+  graph.rebuild()
+  expect graph.find(left) == graph.find(right) and not graph.merge(left, right)
+  expect graph.node_count() == 1002 and graph.class_count == 1001
+  expect_rebuilt(graph)
+}
+
+test "cycles of three and five steps collapse to one class" {
+  var graph = Graph.new()
+  _ = graph.merge(graph.add_text("a"), graph.add_text("(f (f (f a)))"))
+  _ = graph.merge(graph.add_text("a"), graph.add_text("(f (f (f (f (f a)))))"))
+  graph.rebuild()
+  expect graph.node_count() == 2 and graph.class_count == 1
+  expect_rebuilt(graph)
+}
+
+test "adding, merging and rebuilding in any order agree with the model" (seed: u32) {
+  var rng = random.new(seed), graph = Graph.new(), model = Model {}
+  var added = List<(ClassId, Int)>()
+  for _ in 0..40 {
+    tree = random_tree(edit rng, rng.below(4))
+    added.push((graph.add_text(tree.written()), model.add(tree)))
+    if rng.chance(0.3) {
+      (a, b) = (added[rng.below(added.size)], added[rng.below(added.size)])
+      _ = graph.merge(a.0, b.0)
+      model.merge(a.1, b.1)
+    }
+
+    if rng.chance(0.75) { continue }
+    graph.rebuild()
+    expect_rebuilt(graph)
+    expect graph.node_count() == model.node_count() and graph.class_count == model.class_count()
+    for a in added {
+      for b in added {
+        expect (graph.find(a.0) == graph.find(b.0)) == (model.label(a.1) == model.label(b.1))
+      }
+    }
+  }
+}

@@ -1,0 +1,67 @@
+// A slow and obvious e-graph for the tests to compare with. It shares no code with the real one.
+
+import random { Rng }
+
+pub data Tree { name: Text, children: List<Tree> = [] }
+
+pub fn Tree.written(self) -> Text {
+  if @children.is_empty() { return @name }
+  "({@name} {@children.map(child => child.written()).join(" ")})"
+}
+
+// There are few operators, so that trees overlap. `f` has two arities, and `h` has too many
+// operands to be stored inline.
+const operators: List<(Text, Int)> = [("f", 1), ("g", 1), ("f", 2), ("+", 2), ("h", 3)]
+
+pub fn random_tree(edit rng: Rng, depth: Int, leaves: [Str] = ["a", "b", "c"]) -> Tree {
+  if depth == 0 or rng.chance(0.25) { return Tree { name: leaves[rng.below(leaves.size)] } }
+  (name, arity) = operators[rng.below(operators.size)]
+  Tree { name, children: List.filled_by(arity, _ => random_tree(edit rng, depth - 1, leaves)) }
+}
+
+// Operands are positions in Model.entries. Entries with the same label are equal.
+data Entry { name: Text, operands: List<Int>, label: Int }
+
+pub data Model { entries: List<Entry> = [] }
+
+// Returns the position of an entry for the tree.
+pub fn Model.add(edit self, tree: Tree) -> Int {
+  operands = tree.children.map(child => @add(child))
+  @add_entry(tree.name, operands)
+}
+
+fn Model.add_entry(edit self, name: Str, operands: [Int]) -> Int {
+  entry = Entry { name, operands, label: @entries.size }
+  key = @key(entry)
+  if @entries.find_where(other => other.name == name and @key(other) == key) is some(at) {
+    return at
+  }
+
+  @entries.push(entry)
+  entry.label
+}
+
+fn Model.key(self, entry: Entry) -> (Text, List<Int>) {
+  (entry.name, entry.operands.map(operand => @label(operand)))
+}
+
+pub fn Model.label(self, at: Int) -> Int { @entries[at].label }
+
+// Makes two entries equal, along with everything that follows from that.
+pub fn Model.merge(edit self, a: Int, b: Int) {
+  (kept, dropped) = (@label(a), @label(b))
+  if kept == dropped { return }
+  for edit entry in @entries {
+    if entry.label == dropped { entry.label = kept }
+  }
+
+  var first_with = Map<(Text, List<Int>), Int>()
+  for at in 0..@entries.size {
+    twin = first_with.get_or_insert(@key(@entries[at]), at)
+    if @label(twin) != @label(at) { return @merge(twin, at) }
+  }
+}
+
+pub fn Model.node_count(self) -> Int { Set.of(@entries.map(entry => @key(entry))).size }
+
+pub fn Model.class_count(self) -> Int { Set.of(@entries.map(entry => entry.label)).size }
