@@ -74,6 +74,16 @@ internal inline fn Graph.operands(self, id: NodeId) -> edit [ClassId] {
   }
 }
 
+// One more than the highest class number, which is the size of a table that's indexed by class.
+internal fn Graph.class_limit(self) -> Size { @classes.size }
+
+internal fn Graph.is_rebuilt(self) -> Bool { @stale.is_empty() }
+
+// Visits the nodes that have this leader as an operand, once for each such operand.
+internal inline fn Graph.each_user(self, class: ClassId, visit: fn(NodeId)) {
+  @lists.each(@classes[class].users, id => if @nodes[id].state != :duplicate { visit(id) })
+}
+
 // Returns the leader of a class, and halves the path to it.
 internal inline fn Graph.find(edit self, class: ClassId) -> ClassId {
   var at = class

@@ -65,3 +65,28 @@ pub fn Model.merge(edit self, a: Int, b: Int) {
 pub fn Model.node_count(self) -> Int { Set.of(@entries.map(entry => @key(entry))).size }
 
 pub fn Model.class_count(self) -> Int { Set.of(@entries.map(entry => entry.label)).size }
+
+// Returns the lowest cost of any tree that equals an entry, by improving all costs until none
+// moves.
+pub fn Model.lowest_cost(self, at: Int, prices: Map<Text, u32>) -> Int {
+  var lowest = Map<Int, Int>(), has_improved = true
+  while has_improved {
+    has_improved = false
+    for entry in @entries {
+      if not entry.operands.all(operand => lowest.has(@label(operand))) { continue }
+      cost = Int(prices[entry.name]) + entry.operands.sum(operand => lowest[@label(operand)])
+      if lowest.get(entry.label) is some(known) and known <= cost { continue }
+      lowest[entry.label] = cost
+      has_improved = true
+    }
+  }
+
+  lowest[@label(at)]
+}
+
+// Gives a price to every name that `random_tree` uses. Many are free, and many are tied.
+pub fn random_prices(edit rng: Rng) -> Map<Text, u32> {
+  var prices = Map<Text, u32>()
+  for name in ["a", "b", "c", "f", "g", "+", "h"] { prices[name] = u32(rng.below(4).pow(2)) }
+  prices
+}

@@ -1,0 +1,90 @@
+// Finds the cheapest expression in a class, by Knuth's generalization of Dijkstra's algorithm.
+//
+// Classes are settled in order of cost, and a node is only considered once all its operands are
+// settled. So the chosen nodes never form a cycle, even when operators are free.
+
+import ./costs { CostOverflow, Costs }
+import ./expr { Expr, Term }
+import ./graph { ClassId, Graph }
+import ./node_table { NodeId }
+
+// A node, and what it costs along with its cheapest operands.
+data Offer { cost: Int, node: NodeId }
+
+type Search {
+  operator_costs: List<u32>,
+  // For each class, the lowest cost that has been offered. It's final once the class is settled.
+  lowest: SideTable<ClassId, Int?>,
+  queue: Heap<Offer>,
+}
+
+fn comes_first(a: Offer, b: Offer) -> Bool { (a.cost, a.node) < (b.cost, b.node) }
+
+// The root has to be a leader.
+internal fn cheapest(graph: Graph, root: ClassId, costs: Costs) -> Expr fails CostOverflow {
+  require graph.is_rebuilt()
+
+  var search = Search {
+    operator_costs: graph.operators.map(operator => costs.of_operator(operator.name)),
+    lowest: SideTable.with_size(graph.class_limit(), none),
+    queue: Heap(),
+  }
+
+  for id, node in graph.nodes {
+    if node.arity == 0 { search.offer(graph, NodeId(id)) }
+  }
+
+  var unsettled_operands = graph.nodes.map(node => node.arity), chosen = List<NodeId>()
+  while search.queue.pop(comes_first) is some(offer) {
+    class = graph.nodes[offer.node].class
+    if search.lowest[class] != offer.cost { continue }
+    chosen.push(offer.node)
+    if class == root { return expr_of(graph, chosen) }
+
+    graph.each_user(class, user => {
+      unsettled_operands[user] -= 1
+      if unsettled_operands[user] == 0 { search.offer(graph, user) }
+    })
+  }
+
+  // Every class holds a finite expression, so each of the root's must have overflowed.
+  fail CostOverflow {}
+}
+
+// Queues a node if it's strictly the cheapest of its class so far, so no class is settled twice.
+fn Search.offer(edit self, graph: Graph, id: NodeId) {
+  node = graph.nodes[id]
+  var cost = Int(@operator_costs[node.operator])
+  for operand in graph.operands(id) {
+    operand_cost = @lowest[operand] else panic("a node is offered after its operands are settled")
+
+    // A cost that overflows can't beat one that fits.
+    cost = cost.checked_add(operand_cost) else return
+  }
+
+  if @lowest[node.class] is some(lowest) and lowest <= cost { return }
+  @lowest[node.class] = cost
+  @queue.push(Offer { cost, node: id }, comes_first)
+}
+
+// Takes a node for each settled class, in the order they were settled, and builds the last one.
+fn expr_of(graph: Graph, chosen: [NodeId]) -> Expr {
+  var is_used = SideTable<ClassId, Bool>.with_size(graph.class_limit(), false)
+  is_used[graph.nodes[chosen[chosen.size - 1]].class] = true
+  for id in reverse chosen {
+    if is_used[graph.nodes[id].class] {
+      for operand in graph.operands(id) { is_used[operand] = true }
+    }
+  }
+
+  var terms = List<Term>(), positions = SideTable<ClassId, Int>.with_size(graph.class_limit(), -1)
+  for id in chosen {
+    node = graph.nodes[id]
+    if not is_used[node.class] { continue }
+    operands = graph.operands(id).map(operand => positions[operand])
+    positions[node.class] = terms.size
+    terms.push(Term { operator: graph.operators[node.operator].name, operands })
+  }
+
+  expr.checked(terms)
+}
