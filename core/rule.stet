@@ -1,0 +1,115 @@
+// Rewrite rules, such as `(* ?x 2) => (<< ?x 1)`, and their compiled form.
+//
+// Each distinct subexpression of a rule has a register, which holds a class while the rule runs.
+// One that appears twice, on either side, is therefore only matched or built once.
+
+import scan { ParseError, Scanner }
+import ./expr { Expr, Term }
+
+// Says that a register's class has a node with this operator and these operands.
+internal data Step { register: Int, operator: Text, operands: List<Operand> }
+
+// A match sets a register where it's first mentioned, and compares with it after that.
+internal data Operand { register: Int, is_first_mention: Bool }
+
+pub type Rule {
+  internal readonly register_count: Size,
+  // The left side, with each term before its operands. It's empty if that side is a variable.
+  internal readonly searches: List<Step>,
+  // The terms that only the right side has, each after its operands.
+  internal readonly builds: List<Step>,
+  // The registers of the two sides.
+  internal readonly left: Int,
+  internal readonly right: Int,
+}
+
+// Reads any number of rules, each `left => right` or `left <=> right`, which makes two.
+// A name such as `?x` matches any expression, and `;` starts a comment.
+internal fn parse_rules(text: Str) -> List<Rule> fails ParseError {
+  var input = scan.new(text, scan.Comments { line: ";" }), rules = List<Rule>()
+  while input.skip_to_token() is not none {
+    start = input.offset()
+    left = expr.read_expr(edit input)
+    is_two_way = input.eat_token("<=>")
+    if not is_two_way { input.expect_token("=>") }
+    right = expr.read_expr(edit input)
+
+    if mistake_in(left, right) is some(message) { fail input.error_at(start, message) }
+    rules.push(compile(left, right))
+    if is_two_way {
+      if mistake_in(right, left) is some(message) { fail input.error_at(start, message) }
+      rules.push(compile(right, left))
+    }
+  }
+
+  rules
+}
+
+// A `?` by itself is an ordinary name, as in `(? condition a b)`.
+fn is_variable(term: Term) -> Bool { term.operator.size > 1 and term.operator.starts_with("?") }
+
+fn mistake_in(left: Expr, right: Expr) -> Text? {
+  bound = Set.of(left.terms.map(term => term.operator))
+  for term in left.terms + right.terms {
+    if not is_variable(term) { continue }
+    if not term.operands.is_empty() { return "the variable {term.operator} can't have operands" }
+    if not bound.has(term.operator) { return "nothing gives {term.operator} a value" }
+  }
+
+  none
+}
+
+fn compile(left_side: Expr, right_side: Expr) -> Rule {
+  var registers = Map<Term, Int>()
+  left = assign_registers(edit registers, left_side)
+  left_count = registers.size
+  right = assign_registers(edit registers, right_side)
+  terms = registers.keys()
+
+  var is_set = List.filled(terms.size, false), searches = List<Step>(), builds = List<Step>()
+  var to_search = Deque<Int>()
+  to_search.push_back(left)
+  while to_search.pop_front() is some(register) {
+    if is_variable(terms[register]) { continue }
+    step = step_for(register, terms[register], edit is_set)
+    for operand in step.operands {
+      if not operand.is_first_mention { continue }
+
+      // A constant goes first, since it rules out most candidates and never multiplies them.
+      if terms[operand.register].operands.is_empty() {
+        to_search.push_front(operand.register)
+      } else {
+        to_search.push_back(operand.register)
+      }
+    }
+
+    searches.push(step)
+  }
+
+  is_set.fill(true)
+  for register in left_count..terms.size {
+    builds.push(step_for(register, terms[register], edit is_set))
+  }
+
+  Rule { register_count: terms.size, searches, builds, left, right }
+}
+
+// Gives a register to each term that has none yet, and returns the root's. In the keys of
+// `registers`, operands are registers too.
+fn assign_registers(edit registers: Map<Term, Int>, side: Expr) -> Int {
+  var assigned = List<Int>()
+  for term in side.terms {
+    key = Term { operator: term.operator, operands: term.operands.map(at => assigned[at]) }
+    assigned.push(registers.get_or_insert(key, registers.size))
+  }
+
+  assigned[assigned.size - 1]
+}
+
+fn step_for(register: Int, term: Term, edit is_set: [Bool]) -> Step {
+  operands = term.operands.map(operand => {
+    Operand { register: operand, is_first_mention: not replace(edit is_set[operand], true) }
+  })
+
+  Step { register, operator: term.operator, operands }
+}

@@ -1,0 +1,40 @@
+// A `!` marks where a register is set.
+fn listing(steps: [Step]) -> Text {
+  lines = steps.map(step => {
+    operands = step.operands.map(o => " {o.register}{if o.is_first_mention { "!" } else { "" }}")
+    "{step.register} = {step.operator}{operands.join("")}"
+  })
+
+  lines.join(", ")
+}
+
+test "constants are searched first, and a repeated variable is compared" {
+  rule = parse_rules("(+ (* ?x ?x) 0) => (square ?x)")[0]
+  expect listing(rule.searches) == "3 = + 1! 2!, 2 = 0, 1 = * 0! 0"
+  expect listing(rule.builds) == "4 = square 0" and (rule.left, rule.right) == (3, 4)
+}
+
+test "what the left side has matched isn't built again" {
+  rule = parse_rules("(abs (abs ?x)) => (abs ?x)")[0]
+  expect rule.builds.is_empty() and (rule.left, rule.right) == (2, 1)
+}
+
+test "a text can have comments, two-way rules or no rules" {
+  rules = parse_rules("; doubling\n(* ?x 2) <=> (+ ?x ?x) ; both ways\n(? true ?a ?b) => ?a")
+  expect rules.map(rule => rule.searches[0].operator) == ["*", "+", "?"]
+  expect parse_rules(each("", " ; nothing")).is_empty()
+}
+
+fn refusal(text: Str) -> Text {
+  _ = parse_rules(text) catch e { return "{e.line}:{e.column} {e.message}" }
+  "accepted"
+}
+
+test refusal {
+  "a => b\n(f ?x) => ?y" => "2:1 nothing gives ?y a value"
+  "(* ?x 0) <=> 0"       => "1:1 nothing gives ?x a value"
+  "(?f a) => a"          => "1:1 the variable ?f can't have operands"
+  "?f => (?f a)"         => "1:1 the variable ?f can't have operands"
+  "a =>"                 => "1:5 expected an expression"
+  "a b"                  => "1:3 expected `=>`"
+}
