@@ -77,7 +77,22 @@ internal inline fn Graph.operands(self, id: NodeId) -> edit [ClassId] {
 // One more than the highest class number, which is the size of a table that's indexed by class.
 internal fn Graph.class_limit(self) -> Size { @classes.size }
 
+// Returns the nodes that aren't duplicates, oldest first.
+internal fn Graph.live_nodes(self) -> List<NodeId> {
+  var live = List<NodeId>()
+  for id, node in @nodes {
+    if node.state != :duplicate { live.push(NodeId(id)) }
+  }
+
+  live
+}
+
 internal fn Graph.is_rebuilt(self) -> Bool { @stale.is_empty() }
+
+// Visits a leader's nodes.
+internal inline fn Graph.each_member(self, class: ClassId, visit: fn(NodeId)) {
+  @lists.each(@classes[class].members, id => if @nodes[id].state != :duplicate { visit(id) })
+}
 
 // Visits the nodes that have this leader as an operand, once for each such operand.
 internal inline fn Graph.each_user(self, class: ClassId, visit: fn(NodeId)) {
@@ -114,9 +129,15 @@ internal inline fn Graph.lookup(self, operator: OperatorId, operands: [ClassId])
   @nodes[found].class
 }
 
-// Stores a node that `lookup` didn't find, in a new class. The operands have to be leaders.
-internal fn Graph.store(edit self, operator: OperatorId, operands: [ClassId]) -> ClassId {
-  class = @new_class()
+// Stores a node that `lookup` didn't find, in a new class unless one is given. All the classes that
+// are passed have to be leaders.
+internal fn Graph.store(
+  edit self,
+  operator: OperatorId,
+  operands: [ClassId],
+  into: ClassId? = none,
+) -> ClassId {
+  class = into else @new_class()
   id = NodeId(@nodes.size)
   var packed = [ClassId(0); inline_operands]
   if operands.size <= inline_operands {

@@ -90,3 +90,62 @@ pub fn random_prices(edit rng: Rng) -> Map<Text, u32> {
   for name in ["a", "b", "c", "f", "g", "+", "h"] { prices[name] = u32(rng.below(4).pow(2)) }
   prices
 }
+
+pub data Rewrite { left: Tree, right: Tree }
+
+pub fn written_rules(rewrites: [Rewrite]) -> Text {
+  rewrites.map(rewrite => "{rewrite.left.written()} => {rewrite.right.written()}").join("\n")
+}
+
+pub fn random_rewrite(edit rng: Rng) -> Rewrite {
+  left = random_tree(edit rng, rng.between(1, 3), ["?x", "?y", "?x", "?z", "a"])
+  candidates: List<Str> = ["?x", "?y", "?z"]
+  leaves = candidates.filter(name => left.written().contains(name)) + ["b"]
+  Rewrite { left, right: random_tree(edit rng, rng.below(3), leaves) }
+}
+
+// Finds every match of every rewrite, and then applies them all.
+pub fn Model.run_round(edit self, rewrites: [Rewrite]) {
+  var found = List<(Tree, Int, Map<Text, Int>)>()
+  for rewrite in rewrites {
+    for label in Set.of(@entries.map(entry => entry.label)) {
+      for bound in @matches(rewrite.left, label, Map()) {
+        found.push((rewrite.right, label, bound))
+      }
+    }
+  }
+
+  for (right, label, bound) in found { @merge(label, @instantiate(right, bound)) }
+}
+
+// Returns each way to extend the bindings so that the pattern is equal to the label's entries.
+fn Model.matches(
+  self,
+  pattern: Tree,
+  label: Int,
+  take bound: Map<Text, Int>,
+) -> List<Map<Text, Int>> {
+  if pattern.name.starts_with("?") {
+    known = bound.get_or_insert(pattern.name, label)
+    return if known == label { [bound] } else { [] }
+  }
+
+  var found = List<Map<Text, Int>>()
+  for (name, operands) in Set.of(@entries.filter(e => e.label == label).map(e => @key(e))) {
+    if name != pattern.name or operands.size != pattern.children.size { continue }
+    var ways: List<Map<Text, Int>> = [bound]
+    for at, child in pattern.children {
+      ways = ways.flat_map(way => @matches(child, operands[at], way))
+    }
+
+    found.append(ways)
+  }
+
+  found
+}
+
+fn Model.instantiate(edit self, pattern: Tree, bound: Map<Text, Int>) -> Int {
+  if bound.get(pattern.name) is some(label) { return label }
+  operands = pattern.children.map(child => @instantiate(child, bound))
+  @add_entry(pattern.name, operands)
+}

@@ -1,0 +1,158 @@
+// Applies rules to a graph in rounds. Each round applies every match that the graph had when the
+// round began, and then rebuilds it.
+
+import ./graph { ClassId, Graph, OperatorId }
+import ./rule { Operand, Rule, Step }
+import ./snapshot { Snapshot, Span }
+
+// Why the rules stopped.
+pub type Stop =
+  // No rule has anything left to add.
+  | saturated
+  // Some rule needed a node that didn't fit in the budget.
+  | out_of_nodes
+  // The last round that was allowed still changed the graph.
+  | out_of_rounds
+
+// A rule's step, with its operator's number in this graph.
+data Instruction { register: Int, operator: OperatorId, operands: List<Operand> }
+
+// A rule that's running on one graph.
+type Machine {
+  searches: List<Instruction>,
+  builds: List<Instruction>,
+  left: Int,
+  right: Int,
+  registers: List<ClassId>,
+  // For each search, the entries that it has yet to try.
+  untried: List<Span>,
+  // Scratch space for the operands of a node that's being built.
+  operands: List<ClassId> = [],
+  is_out_of_nodes: Bool = false,
+}
+
+internal fn saturate(
+  edit graph: Graph,
+  rules: [Rule],
+  node_budget: Size,
+  max_rounds: Size?,
+) -> Stop {
+  graph.rebuild()
+  var machines = rules.map(rule => Machine.new(edit graph, rule)), round = 0
+  while max_rounds != round {
+    before = (graph.nodes.size, graph.class_count)
+    snapshot = Snapshot.of(graph)
+
+    // A rule that runs out of nodes stops, but the others go on. They may need none, as rules that
+    // simplify usually don't.
+    for edit machine in machines {
+      if not machine.is_out_of_nodes { machine.run(edit graph, snapshot, node_budget) }
+    }
+
+    graph.rebuild()
+    if (graph.nodes.size, graph.class_count) == before {
+      return if machines.any(machine => machine.is_out_of_nodes) {
+        :out_of_nodes
+      } else {
+        :saturated
+      }
+    }
+
+    round += 1
+  }
+
+  :out_of_rounds
+}
+
+fn Machine.new(edit graph: Graph, rule: Rule) -> Machine {
+  Machine {
+    searches: rule.searches.map(step => instruction_for(edit graph, step)),
+    builds: rule.builds.map(step => instruction_for(edit graph, step)),
+    left: rule.left,
+    right: rule.right,
+    registers: List.filled(rule.register_count, ClassId(0)),
+    untried: List.filled(rule.searches.size, Span {}),
+  }
+}
+
+fn instruction_for(edit graph: Graph, step: Step) -> Instruction {
+  operator = graph.intern(step.operator, step.operands.size)
+  Instruction { register: step.register, operator, operands: step.operands }
+}
+
+// Finds the rule's matches by backtracking, and applies each.
+fn Machine.run(edit self, edit graph: Graph, snapshot: Snapshot, node_budget: Size) {
+  if @searches.is_empty() {
+    return @run_on_every_class(edit graph, snapshot, node_budget)
+  }
+
+  var depth = 0
+  @untried[0] = snapshot.seek(snapshot.roots, @searches[0].operator)
+  while depth >= 0 {
+    search = @searches[depth]
+    edit untried = @untried[depth]
+    if untried.start == untried.end or snapshot.entries[untried.start].operator != search.operator {
+      depth -= 1
+      continue
+    }
+
+    entry = snapshot.entries[untried.start]
+    untried.start += 1
+    @registers[search.register] = entry.class
+    if not bind(edit @registers, search.operands, snapshot.operands[entry.first_operand..]) {
+      continue
+    }
+
+    if @searches.get(depth + 1) is some(next) {
+      depth += 1
+      @untried[depth] = snapshot.seek(snapshot.members[@registers[next.register]], next.operator)
+    } else {
+      @apply(edit graph, node_budget)
+      if @is_out_of_nodes { return }
+    }
+  }
+}
+
+// A left side that's just a variable matches everything.
+fn Machine.run_on_every_class(edit self, edit graph: Graph, snapshot: Snapshot, node_budget: Size) {
+  for entry in snapshot.entries[snapshot.roots.start..snapshot.roots.end] {
+    @registers[@left] = entry.class
+    @apply(edit graph, node_budget)
+    if @is_out_of_nodes { return }
+  }
+}
+
+// Returns false if a register that's already set has a different class.
+inline fn bind(edit registers: [ClassId], operands: [Operand], classes: [ClassId]) -> Bool {
+  for at, operand in operands {
+    if operand.is_first_mention {
+      registers[operand.register] = classes[at]
+    } else if registers[operand.register] != classes[at] {
+      return false
+    }
+  }
+
+  true
+}
+
+// Builds the right side from the registers, and merges it with the left.
+fn Machine.apply(edit self, edit graph: Graph, node_budget: Size) {
+  // A stale node can't be looked up, so this keeps the rule from giving up on one that exists.
+  if graph.nodes.size + @builds.size > node_budget { graph.rebuild() }
+
+  for build in @builds {
+    @operands.clear()
+    for operand in build.operands { @operands.push(graph.find(@registers[operand.register])) }
+    if graph.lookup(build.operator, @operands) is some(class) {
+      @registers[build.register] = class
+    } else if graph.nodes.size < node_budget {
+      into = if build.register == @right { some(graph.find(@registers[@left])) } else { none }
+      @registers[build.register] = graph.store(build.operator, @operands, into)
+    } else {
+      @is_out_of_nodes = true
+      return
+    }
+  }
+
+  _ = graph.merge(@registers[@left], @registers[@right])
+}

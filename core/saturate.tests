@@ -1,0 +1,87 @@
+import random
+import ./expr { Expr }
+import ./graph { expect_rebuilt }
+import ./model { Model, random_rewrite, random_tree, written_rules }
+import ./rule { parse_rules }
+
+const reordering = "(+ ?a ?b) => (+ ?b ?a)  (+ ?a (+ ?b ?c)) <=> (+ (+ ?a ?b) ?c)"
+
+fn are_equal(edit graph: Graph, a: Str, b: Str) -> Bool {
+  graph.add(Expr.parse(a)) == graph.add(Expr.parse(b))
+}
+
+test "reordering a sum of six makes a class for each subset, and a node for each split" {
+  var graph = Graph.new()
+  _ = graph.add(Expr.parse("(+ a (+ b (+ c (+ d (+ e f)))))"))
+  expect saturate(edit graph, parse_rules(reordering), 10_000, none) == :saturated
+  expect graph.class_count == 2.pow(6) - 1 and graph.node_count() == 3.pow(6) - 2.pow(7) + 1 + 6
+  expect_rebuilt(graph)
+}
+
+test "a repeated variable only matches equal operands" {
+  var graph = Graph.new()
+  _ = graph.add(Expr.parse("(f (- (+ x 0) x) (- x y))"))
+  rules = parse_rules("(- ?a ?a) => 0  (+ ?a 0) => ?a")
+  expect saturate(edit graph, rules, 100, none) == :saturated
+  expect are_equal(edit graph, "(- (+ x 0) x)", "0") and not are_equal(edit graph, "(- x y)", "0")
+}
+
+test "a rule that never ends stops exactly at the budget" {
+  var graph = Graph.new()
+  _ = graph.add(Expr.parse("(f x)"))
+  budget = each(0, 2, 3, 4, 99)
+  expect saturate(edit graph, parse_rules("(f ?x) => (f (g ?x))"), budget, none) == :out_of_nodes
+  expect graph.nodes.size == max(budget, 2)
+}
+
+test "a result that exactly fills the budget is saturated" {
+  var graph = Graph.new()
+  _ = graph.add(Expr.parse("(+ a b)"))
+  expect saturate(edit graph, parse_rules(reordering), 4, none) == :saturated
+}
+
+test "rules that need no new node go on after the budget is reached" {
+  var graph = Graph.new()
+  nested = "(not (not (not (not true))))"
+  _ = graph.add(Expr.parse("(f (+ a b) {nested} false)"))
+  rules = parse_rules("{reordering}  (not true) => false  (not false) => true")
+  expect saturate(edit graph, rules, 0, none) == :out_of_nodes
+  expect are_equal(edit graph, nested, "true")
+}
+
+test "a rule doesn't run out of nodes over one that's only stale" {
+  var graph = Graph.new()
+  _ = graph.add(Expr.parse("(h (f a) (g b) (g (g b)))"))
+  rules = parse_rules("a => b  (g b) => (f b)")
+  expect saturate(edit graph, rules, 0, none) == :saturated
+}
+
+test "rounds of random rules agree with the model" (seed: u32) {
+  set_time_limit(120s)
+  var rng = random.new(seed), start = Graph.new(), model = Model {}
+  rewrites = List.filled_by(rng.between(1, 6), _ => random_rewrite(edit rng))
+  rules = parse_rules(written_rules(rewrites))
+  added = List.filled_by(4, _ => {
+    tree = random_tree(edit rng, 3)
+    (start.add(Expr.parse(tree.written())), model.add(tree))
+  })
+
+  for rounds in 1..=6 {
+    var graph = copy start
+    stop = saturate(edit graph, rules, 200, rounds)
+
+    // The model has no budget, and is too slow for more.
+    if graph.nodes.size == 200 { break }
+    before = copy model
+    model.run_round(rewrites)
+    expect stop == if model == before { :saturated } else { :out_of_rounds }
+    expect graph.node_count() == model.node_count() and graph.class_count == model.class_count()
+    for a in added {
+      for b in added {
+        expect (graph.find(a.0) == graph.find(b.0)) == (model.label(a.1) == model.label(b.1))
+      }
+    }
+
+    expect_rebuilt(graph)
+  }
+}
