@@ -1,10 +1,16 @@
 // An e-graph, which holds many equal forms of an expression at once and finds the cheapest.
+//
+// `optimize` does the whole job in one call. Use an EGraph to keep the graph between steps.
 
 pub module
 
 import scan
-import ./core/costs
+import ./core/costs { tree_cost }
 import ./core/expr
+import ./core/extract
+import ./core/graph { Graph }
+import ./core/rule
+import ./core/saturate
 
 pub type Expr = expr.Expr
 pub type Term = expr.Term
@@ -12,3 +18,94 @@ pub type TermError = expr.TermError
 pub type ParseError = scan.ParseError
 pub type Costs = costs.Costs
 pub type CostOverflow = costs.CostOverflow
+pub type Rule = rule.Rule
+pub type Stop = saturate.Stop
+
+// Names a class of equal expressions. Use it only with the graph that it came from, or a copy.
+pub type ClassId = graph.ClassId
+
+// Reads any number of rules, each `left => right`, or `left <=> right` for both directions.
+// A name such as `?x` matches any expression, and `;` starts a comment.
+pub fn parse_rules(text: Str) -> List<Rule> fails ParseError { rule.parse_rules(text) }
+
+pub data Optimized { expr: Expr, cost: Int, stop: Stop }
+
+// Returns the cheapest form that the rules reach within the budget, which is the original unless
+// another is strictly cheaper. It fails if the original's cost overflows.
+pub fn optimize(
+  original: Expr,
+  rules: [Rule],
+  costs: Costs,
+  node_budget: Size,
+  max_rounds: Size? = none,
+) -> Optimized fails CostOverflow {
+  claim if succeeds {
+    result.cost == tree_cost(costs, result.expr.terms, result.expr.terms.size - 1)
+      and result.cost <= tree_cost(costs, original.terms, original.terms.size - 1)
+  }
+
+  original_cost = costs.total(original)
+  var egraph = EGraph.new()
+  root = egraph.add(original)
+  stop = egraph.saturate(rules, node_budget, max_rounds)
+  cheapest = egraph.extract(root, costs)
+  cost = costs.total(cheapest)
+  if cost > original_cost { panic("the graph still holds the original") }
+
+  Optimized { expr: if cost < original_cost { cheapest } else { original }, cost, stop }
+}
+
+pub type EGraph { graph: Graph }
+
+pub fn EGraph.new() -> EGraph { EGraph { graph: Graph.new() } }
+
+// Adds an expression, and returns its class. No budget applies, since only rules have one.
+pub fn EGraph.add(edit self, expression: Expr) -> ClassId { @graph.add(expression) }
+
+// Declares two classes equal. What follows from that is left to the next rebuild, so that many
+// merges can share the work.
+pub fn EGraph.merge(edit self, a: ClassId, b: ClassId) { _ = @graph.merge(a, b) }
+
+// Rehashes the nodes that merges have affected, and merges the classes that this shows to be equal.
+// Each method below calls it first, so none gives a stale answer.
+pub fn EGraph.rebuild(edit self) { @graph.rebuild() }
+
+pub fn EGraph.are_equal(edit self, a: ClassId, b: ClassId) -> Bool {
+  @rebuild()
+  @graph.find(a) == @graph.find(b)
+}
+
+pub data Counts {
+  classes: Size,
+  nodes: Size,
+  // This is what a node budget limits. It includes nodes that turned out to be duplicates.
+  nodes_stored: Size,
+}
+
+pub fn EGraph.counts(edit self) -> Counts {
+  @rebuild()
+  Counts {
+    classes: @graph.class_count,
+    nodes: @graph.node_count(),
+    nodes_stored: @graph.stored_count(),
+  }
+}
+
+// Applies the rules until they add nothing more. They only add a node while the graph has stored
+// fewer than `node_budget`. Whatever stops them, the graph is left rebuilt, and a later call with
+// higher limits carries on.
+pub fn EGraph.saturate(
+  edit self,
+  rules: [Rule],
+  node_budget: Size,
+  max_rounds: Size? = none,
+) -> Stop {
+  saturate.saturate(edit @graph, rules, node_budget, max_rounds)
+}
+
+// Returns a cheapest expression of a class. It fails if even that one's cost overflows.
+pub fn EGraph.extract(edit self, class: ClassId, costs: Costs) -> Expr fails CostOverflow {
+  @rebuild()
+  leader = @graph.find(class)
+  extract.cheapest(@graph, leader, costs)
+}

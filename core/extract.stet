@@ -21,7 +21,7 @@ type Search {
 fn comes_first(a: Offer, b: Offer) -> Bool { (a.cost, a.node) < (b.cost, b.node) }
 
 // The root has to be a leader.
-internal fn cheapest(graph: Graph, root: ClassId, costs: Costs) -> Expr fails CostOverflow {
+pub fn cheapest(graph: Graph, root: ClassId, costs: Costs) -> Expr fails CostOverflow {
   require graph.is_rebuilt()
 
   var search = Search {

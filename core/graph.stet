@@ -38,7 +38,7 @@ data Class {
   weight: Size = 0,
 }
 
-internal type Graph {
+pub type Graph {
   internal readonly operators: List<Operator> = [],
   operator_ids: Map<Operator, OperatorId> = Map(),
   internal readonly nodes: List<Node> = [],
@@ -48,14 +48,17 @@ internal type Graph {
   classes: List<Class> = [],
   // A union-find forest. A class that is its own parent is the leader of those merged with it.
   parents: SideTable<ClassId, ClassId> = SideTable.new(),
-  internal readonly class_count: Size = 0,
+  pub readonly class_count: Size = 0,
   lists: Chains = Chains.new(),
   stale: List<NodeId> = [],
 }
 
-internal fn Graph.new() -> Graph { Graph {} }
+pub fn Graph.new() -> Graph { Graph {} }
 
-internal fn Graph.node_count(self) -> Size { @table.size }
+pub fn Graph.node_count(self) -> Size { @table.size }
+
+// Counts duplicates too, since they still take memory.
+pub fn Graph.stored_count(self) -> Size { @nodes.size }
 
 internal fn Graph.intern(edit self, name: Str, arity: Size) -> OperatorId {
   operator = Operator { name, arity }
@@ -100,7 +103,7 @@ internal inline fn Graph.each_user(self, class: ClassId, visit: fn(NodeId)) {
 }
 
 // Returns the leader of a class, and halves the path to it.
-internal inline fn Graph.find(edit self, class: ClassId) -> ClassId {
+pub inline fn Graph.find(edit self, class: ClassId) -> ClassId {
   var at = class
   while @parents[at] != at {
     @parents[at] = @parents[@parents[at]]
@@ -168,7 +171,7 @@ fn Graph.new_class(edit self) -> ClassId {
 }
 
 // Adds whichever of an expression's terms are new, and returns its class.
-internal fn Graph.add(edit self, expr: Expr) -> ClassId {
+pub fn Graph.add(edit self, expr: Expr) -> ClassId {
   var added = List<ClassId>(), operands = List<ClassId>()
   for term in expr.terms {
     operator = @intern(term.operator, term.operands.size)
@@ -181,7 +184,7 @@ internal fn Graph.add(edit self, expr: Expr) -> ClassId {
 }
 
 // Makes two classes one. Returns false if they already were.
-internal fn Graph.merge(edit self, a: ClassId, b: ClassId) -> Bool {
+pub fn Graph.merge(edit self, a: ClassId, b: ClassId) -> Bool {
   var winner = @find(a), loser = @find(b)
   if winner == loser { return false }
 
@@ -212,7 +215,7 @@ internal fn Graph.merge(edit self, a: ClassId, b: ClassId) -> Bool {
 
 // Rehashes the stale nodes. Two that collide are equal, so their classes are merged, and the nodes
 // that this makes stale form the next batch.
-internal fn Graph.rebuild(edit self) {
+pub fn Graph.rebuild(edit self) {
   var batch = List<NodeId>(), operands = List<ClassId>()
   while not @stale.is_empty() {
     swap(edit batch, edit @stale)

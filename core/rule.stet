@@ -25,7 +25,7 @@ pub type Rule {
 
 // Reads any number of rules, each `left => right` or `left <=> right`, which makes two.
 // A name such as `?x` matches any expression, and `;` starts a comment.
-internal fn parse_rules(text: Str) -> List<Rule> fails ParseError {
+pub fn parse_rules(text: Str) -> List<Rule> fails ParseError {
   var input = scan.new(text, scan.Comments { line: ";" }), rules = List<Rule>()
   while input.skip_to_token() is not none {
     start = input.offset()

@@ -31,16 +31,11 @@ type Machine {
   is_out_of_nodes: Bool = false,
 }
 
-internal fn saturate(
-  edit graph: Graph,
-  rules: [Rule],
-  node_budget: Size,
-  max_rounds: Size?,
-) -> Stop {
+pub fn saturate(edit graph: Graph, rules: [Rule], node_budget: Size, max_rounds: Size?) -> Stop {
   graph.rebuild()
   var machines = rules.map(rule => Machine.new(edit graph, rule)), round = 0
   while max_rounds != round {
-    before = (graph.nodes.size, graph.class_count)
+    before = (graph.stored_count(), graph.class_count)
     snapshot = Snapshot.of(graph)
 
     // A rule that runs out of nodes stops, but the others go on. They may need none, as rules that
@@ -50,7 +45,7 @@ internal fn saturate(
     }
 
     graph.rebuild()
-    if (graph.nodes.size, graph.class_count) == before {
+    if (graph.stored_count(), graph.class_count) == before {
       return if machines.any(machine => machine.is_out_of_nodes) {
         :out_of_nodes
       } else {
@@ -138,14 +133,14 @@ inline fn bind(edit registers: [ClassId], operands: [Operand], classes: [ClassId
 // Builds the right side from the registers, and merges it with the left.
 fn Machine.apply(edit self, edit graph: Graph, node_budget: Size) {
   // A stale node can't be looked up, so this keeps the rule from giving up on one that exists.
-  if graph.nodes.size + @builds.size > node_budget { graph.rebuild() }
+  if graph.stored_count() + @builds.size > node_budget { graph.rebuild() }
 
   for build in @builds {
     @operands.clear()
     for operand in build.operands { @operands.push(graph.find(@registers[operand.register])) }
     if graph.lookup(build.operator, @operands) is some(class) {
       @registers[build.register] = class
-    } else if graph.nodes.size < node_budget {
+    } else if graph.stored_count() < node_budget {
       into = if build.register == @right { some(graph.find(@registers[@left])) } else { none }
       @registers[build.register] = graph.store(build.operator, @operands, into)
     } else {

@@ -31,7 +31,7 @@ test "a rule that never ends stops exactly at the budget" {
   _ = graph.add(Expr.parse("(f x)"))
   budget = each(0, 2, 3, 4, 99)
   expect saturate(edit graph, parse_rules("(f ?x) => (f (g ?x))"), budget, none) == :out_of_nodes
-  expect graph.nodes.size == max(budget, 2)
+  expect graph.stored_count() == max(budget, 2)
 }
 
 test "a result that exactly fills the budget is saturated" {
@@ -71,7 +71,7 @@ test "rounds of random rules agree with the model" (seed: u32) {
     stop = saturate(edit graph, rules, 200, rounds)
 
     // The model has no budget, and is too slow for more.
-    if graph.nodes.size == 200 { break }
+    if graph.stored_count() == 200 { break }
     before = copy model
     model.run_round(rewrites)
     expect stop == if model == before { :saturated } else { :out_of_rounds }
