@@ -1,0 +1,115 @@
+// Times the package on large inputs of several shapes, and checks each answer.
+// Pass the names of some cases to run just those.
+
+import egraph { Costs, EGraph, Expr, Term }
+import random
+
+const reordering = "(+ ?a ?b) => (+ ?b ?a)  (+ ?a (+ ?b ?c)) <=> (+ (+ ?a ?b) ?c)"
+
+const algebra = """
+  {reordering}
+  (* ?a ?b) => (* ?b ?a)
+  (* ?a (* ?b ?c)) <=> (* (* ?a ?b) ?c)
+  (* ?a (+ ?b ?c)) <=> (+ (* ?a ?b) (* ?a ?c))
+  (+ ?a 0) => ?a
+  (* ?a 1) => ?a
+  (* ?a 0) => 0
+  """
+
+type Case = sum | budget | congruence | wide | growth | unary
+
+fn nested(operator: Str, depth: Int, leaf: Str) -> Expr {
+  Expr.parse("({operator} ".repeat(depth) + leaf + ")".repeat(depth))
+}
+
+// Every ordering of a sum, so that most matches find nothing new.
+fn run_sum(edit graph: EGraph) -> Bool {
+  count = 11
+  var text = "x0"
+  for n in 1..count { text = "(+ x{n} {text})" }
+  _ = graph.add(Expr.parse(text))
+  graph.saturate(egraph.parse_rules(reordering), 10_000_000) == :saturated
+    and graph.counts().nodes == 3.pow(count) - 2.pow(count + 1) + 1 + count
+}
+
+// A random formula, under rules that grow until they reach the budget.
+fn run_budget(edit graph: EGraph) -> Bool {
+  var rng = random.new(1)
+  var terms =
+    List.filled_by(256, n => Term { operator: if n % 16 < 2 { "{n % 16}" } else { "x{n % 16}" } })
+  for n in 0..255 {
+    terms.push(Term {
+      operator: if rng.chance(0.5) { "+" } else { "*" },
+      operands: [2 * n, 2 * n + 1],
+    })
+  }
+
+  original = Expr.of(terms)
+  costs = Costs.of([("*", 4)])
+  root = graph.add(original)
+  graph.saturate(egraph.parse_rules(algebra), 1_000_000) == :out_of_nodes
+    and graph.counts().nodes_stored == 1_000_000
+    and costs.total(graph.extract(root, costs)) < costs.total(original)
+}
+
+// One merge that takes half a million batches to rebuild.
+fn run_congruence(edit graph: EGraph) -> Bool {
+  depth = 500_000
+  (left, right) = (graph.add(nested("f", depth, "a")), graph.add(nested("f", depth, "b")))
+  graph.merge(graph.add(Expr.parse("a")), graph.add(Expr.parse("b")))
+  graph.are_equal(left, right) and graph.extract(right, Costs {}).terms.size == depth + 1
+}
+
+// One node with very many operands, each of which is rewritten.
+fn run_wide(edit graph: EGraph) -> Bool {
+  count = 300_000
+  root = graph.add(Expr.parse("(list {List.filled_by(count, n => "(* x{n} 1)").join(" ")})"))
+  graph.saturate(egraph.parse_rules("(* ?a 1) => ?a"), 0) == :saturated
+    and Costs {}.total(graph.extract(root, Costs {})) == count + 1
+}
+
+// A rule that adds just two nodes in each round.
+fn run_growth(edit graph: EGraph) -> Bool {
+  root = graph.add(Expr.parse("(f x)"))
+  graph.saturate(egraph.parse_rules("(f ?x) => (f (g ?x))"), 10_000) == :out_of_nodes
+    and graph.extract(root, Costs {}).text() == "(f x)"
+}
+
+// Addition in unary, which takes one step down a deep expression in each round.
+fn run_unary(edit graph: EGraph) -> Bool {
+  depth = 5_000
+  root = graph.add(Expr.parse("(+ {nested("s", depth, "0")} y)"))
+  rules = egraph.parse_rules("(+ (s ?a) ?b) => (s (+ ?a ?b))  (+ 0 ?b) => ?b")
+  graph.saturate(rules, 1_000_000) == :saturated
+    and graph.extract(root, Costs {}).terms == nested("s", depth, "y").terms
+}
+
+fn main() -> u8 {
+  names = Env.args().map(name => name.utf8_lossy())
+  if not names.all(name => Case.from_name(name) is not none) {
+    Log.line("the cases are {Case.all}")
+    return 2
+  }
+
+  for case in Case.all {
+    if not names.is_empty() and not names.has(case.name) { continue }
+    var graph = EGraph.new()
+    start = Clock.monotonic()
+    is_right = match case {
+      :sum => run_sum(edit graph)
+      :budget => run_budget(edit graph)
+      :congruence => run_congruence(edit graph)
+      :wide => run_wide(edit graph)
+      :growth => run_growth(edit graph)
+      :unary => run_unary(edit graph)
+    }
+
+    Console.print("{case}: {(Clock.monotonic() - start).ms()} ms, {graph.counts()}")
+    if not is_right {
+      Log.line("{case} gave a wrong answer")
+      return 1
+    }
+  }
+
+  0
+}
