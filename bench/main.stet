@@ -71,13 +71,13 @@ fn run_wide(edit graph: EGraph) -> Bool {
 // A rule that adds just two nodes in each round.
 fn run_growth(edit graph: EGraph) -> Bool {
   root = graph.add(Expr.parse("(f x)"))
-  graph.saturate(egraph.parse_rules("(f ?x) => (f (g ?x))"), 10_000) == :out_of_nodes
+  graph.saturate(egraph.parse_rules("(f ?x) => (f (g ?x))"), 1_000_000) == :out_of_nodes
     and graph.extract(root, Costs {}).text() == "(f x)"
 }
 
 // Addition in unary, which takes one step down a deep expression in each round.
 fn run_unary(edit graph: EGraph) -> Bool {
-  depth = 5_000
+  depth = 300_000
   root = graph.add(Expr.parse("(+ {nested("s", depth, "0")} y)"))
   rules = egraph.parse_rules("(+ (s ?a) ?b) => (s (+ ?a ?b))  (+ 0 ?b) => ?b")
   graph.saturate(rules, 1_000_000) == :saturated

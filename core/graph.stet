@@ -27,6 +27,8 @@ internal data Node {
   // Unless the node is a duplicate, this is always a leader.
   class: ClassId,
   state: State = :current,
+  // Whether it's in Graph.changed.
+  is_changed: Bool = false,
 }
 
 // The lists may still have nodes that have become duplicates.
@@ -51,6 +53,9 @@ pub type Graph {
   pub readonly class_count: Size = 0,
   lists: Chains = Chains.new(),
   stale: List<NodeId> = [],
+  // The nodes that are new, or have a new class or new operands, since `take_changed` was called.
+  // Any match that the graph didn't have then includes one of them.
+  changed: List<NodeId> = [],
 }
 
 pub fn Graph.new() -> Graph { Graph {} }
@@ -79,16 +84,6 @@ internal inline fn Graph.operands(self, id: NodeId) -> edit [ClassId] {
 
 // One more than the highest class number, which is the size of a table that's indexed by class.
 internal fn Graph.class_limit(self) -> Size { @classes.size }
-
-// Returns the nodes that aren't duplicates, oldest first.
-internal fn Graph.live_nodes(self) -> List<NodeId> {
-  var live = List<NodeId>()
-  for id, node in @nodes {
-    if node.state != :duplicate { live.push(NodeId(id)) }
-  }
-
-  live
-}
 
 internal fn Graph.is_rebuilt(self) -> Bool { @stale.is_empty() }
 
@@ -152,6 +147,7 @@ internal fn Graph.store(
 
   @nodes.push(Node { operator, arity: u32(operands.size), packed, class })
   @table.insert(hash_of(operator, operands), id)
+  note_change(edit @nodes, edit @changed, id)
   @lists.push(edit @classes[class].members, id)
   @classes[class].weight += 1
   for operand in operands {
@@ -198,6 +194,7 @@ pub fn Graph.merge(edit self, a: ClassId, b: ClassId) -> Bool {
 
   @lists.move(edit lost.members, edit kept.members, id => {
     @nodes[id].class = winner
+    note_change(edit @nodes, edit @changed, id)
     @nodes[id].state != :duplicate
   })
 
@@ -233,9 +230,27 @@ pub fn Graph.rebuild(edit self) {
         @nodes[id].state = :current
         @operands(id).copy_from(operands)
         @table.insert(hash_of(operator, operands), id)
+        note_change(edit @nodes, edit @changed, id)
       }
     }
 
     batch.clear()
   }
+}
+
+inline fn note_change(edit nodes: [Node], edit changed: List<NodeId>, id: NodeId) {
+  if not replace(edit nodes[id].is_changed, true) { changed.push(id) }
+}
+
+// Counts every node as changed, for rules that haven't seen the graph before.
+internal fn Graph.mark_all_changed(edit self) {
+  for id in 0..@nodes.size { note_change(edit @nodes, edit @changed, NodeId(id)) }
+}
+
+// Returns the nodes that have changed since the last call, apart from duplicates.
+internal fn Graph.take_changed(edit self) -> List<NodeId> {
+  var changed = @changed.take()
+  for id in changed { @nodes[id].is_changed = false }
+  changed.retain(id => @nodes[id].state != :duplicate)
+  changed
 }

@@ -21,6 +21,8 @@ pub type Rule {
   // The registers of the two sides.
   internal readonly left: Int,
   internal readonly right: Int,
+  // How far below its root the left side has an operator.
+  internal readonly reach: Size,
 }
 
 // Reads any number of rules, each `left => right` or `left <=> right`, which makes two.
@@ -91,7 +93,7 @@ fn compile(left_side: Expr, right_side: Expr) -> Rule {
     builds.push(step_for(register, terms[register], edit is_set))
   }
 
-  Rule { register_count: terms.size, searches, builds, left, right }
+  Rule { register_count: terms.size, searches, builds, left, right, reach: reach_of(left_side) }
 }
 
 // Gives a register to each term that has none yet, and returns the root's. In the keys of
@@ -112,4 +114,14 @@ fn step_for(register: Int, term: Term, edit is_set: [Bool]) -> Step {
   })
 
   Step { register, operator: term.operator, operands }
+}
+
+fn reach_of(side: Expr) -> Size {
+  var heights = List<Int>()
+  for term in side.terms {
+    below = term.operands.map(at => heights[at]).max() else 0
+    heights.push(if is_variable(term) { 0 } else { below + 1 })
+  }
+
+  max(heights[heights.size - 1] - 1, 0)
 }

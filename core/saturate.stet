@@ -1,9 +1,11 @@
 // Applies rules to a graph in rounds. Each round applies every match that the graph had when the
 // round began, and then rebuilds it.
+//
+// A match is skipped if none of its nodes has changed since the round before, which applied it.
 
 import ./graph { ClassId, Graph, OperatorId }
 import ./rule { Operand, Rule, Step }
-import ./snapshot { Snapshot, Span }
+import ./snapshot { Role, Snapshot, Span }
 
 // Why the rules stopped.
 pub type Stop =
@@ -34,9 +36,12 @@ type Machine {
 pub fn saturate(edit graph: Graph, rules: [Rule], node_budget: Size, max_rounds: Size?) -> Stop {
   graph.rebuild()
   var machines = rules.map(rule => Machine.new(edit graph, rule)), round = 0
+  var snapshot = snapshot_for(graph, machines, rules.map(rule => rule.reach).max() else 0)
+  graph.mark_all_changed()
   while max_rounds != round {
     before = (graph.stored_count(), graph.class_count)
-    snapshot = Snapshot.of(graph)
+    changed = graph.take_changed()
+    snapshot.refill(graph, changed)
 
     // A rule that runs out of nodes stops, but the others go on. They may need none, as rules that
     // simplify usually don't.
@@ -57,6 +62,25 @@ pub fn saturate(edit graph: Graph, rules: [Rule], node_budget: Size, max_rounds:
   }
 
   :out_of_rounds
+}
+
+fn snapshot_for(graph: Graph, machines: [Machine], reach: Size) -> Snapshot {
+  var roles = List.filled(graph.operators.size, Role {})
+  for machine in machines {
+    if machine.searches.is_empty() {
+      for edit role in roles { role.is_root = true }
+    }
+
+    for depth, search in machine.searches {
+      if depth == 0 {
+        roles[search.operator].is_root = true
+      } else {
+        roles[search.operator].is_inner = true
+      }
+    }
+  }
+
+  Snapshot.new(roles, reach)
 }
 
 fn Machine.new(edit graph: Graph, rule: Rule) -> Machine {
@@ -81,7 +105,9 @@ fn Machine.run(edit self, edit graph: Graph, snapshot: Snapshot, node_budget: Si
     return @run_on_every_class(edit graph, snapshot, node_budget)
   }
 
-  var depth = 0
+  // `fresh_depth` is the depth of the first entry of the match so far that's fresh.
+  last = @searches.size - 1
+  var depth = 0, fresh_depth = @searches.size
   @untried[0] = snapshot.seek(snapshot.roots, @searches[0].operator)
   while depth >= 0 {
     search = @searches[depth]
@@ -93,14 +119,25 @@ fn Machine.run(edit self, edit graph: Graph, snapshot: Snapshot, node_budget: Si
 
     entry = snapshot.entries[untried.start]
     untried.start += 1
+    if fresh_depth >= depth {
+      fresh_depth = if entry.is_fresh { depth } else { @searches.size }
+    }
+
+    if depth == last and fresh_depth > last {
+      // Fresh entries come first, so the rest would only give old matches too.
+      depth -= 1
+      continue
+    }
+
     @registers[search.register] = entry.class
     if not bind(edit @registers, search.operands, snapshot.operands[entry.first_operand..]) {
       continue
     }
 
-    if @searches.get(depth + 1) is some(next) {
+    if depth < last {
       depth += 1
-      @untried[depth] = snapshot.seek(snapshot.members[@registers[next.register]], next.operator)
+      next = @searches[depth]
+      @untried[depth] = snapshot.seek(snapshot.members(@registers[next.register]), next.operator)
     } else {
       @apply(edit graph, node_budget)
       if @is_out_of_nodes { return }
