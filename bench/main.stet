@@ -60,11 +60,11 @@ fn run_congruence(edit graph: EGraph) -> Bool {
   graph.are_equal(left, right) and graph.extract(right, Costs {}).terms.size == depth + 1
 }
 
-// One node with very many operands, each of which is rewritten.
+// One node with very many operands, each of which is rewritten after the budget is reached.
 fn run_wide(edit graph: EGraph) -> Bool {
   count = 300_000
-  root = graph.add(Expr.parse("(list {List.filled_by(count, n => "(* x{n} 1)").join(" ")})"))
-  graph.saturate(egraph.parse_rules("(* ?a 1) => ?a"), 0) == :saturated
+  root = graph.add(Expr.parse("(list {List.filled_by(count, n => "(max x{n} x{n})").join(" ")})"))
+  graph.saturate(egraph.parse_rules("(max ?a ?a) => ?a"), 0) == :saturated
     and Costs {}.total(graph.extract(root, Costs {})) == count + 1
 }
 

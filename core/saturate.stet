@@ -169,22 +169,34 @@ inline fn bind(edit registers: [ClassId], operands: [Operand], classes: [ClassId
 
 // Builds the right side from the registers, and merges it with the left.
 fn Machine.apply(edit self, edit graph: Graph, node_budget: Size) {
-  // A stale node can't be looked up, so this keeps the rule from giving up on one that exists.
-  if graph.stored_count() + @builds.size > node_budget { graph.rebuild() }
+  while not @build(edit graph, node_budget) {
+    if graph.is_rebuilt() {
+      @is_out_of_nodes = true
+      return
+    }
 
+    // The node that didn't fit may be in the table already, under stale operands.
+    graph.rebuild()
+  }
+
+  _ = graph.merge(@registers[@left], @registers[@right])
+}
+
+// Returns false if the right side needs a node that doesn't fit.
+inline fn Machine.build(edit self, edit graph: Graph, node_budget: Size) -> Bool {
   for build in @builds {
     @operands.clear()
     for operand in build.operands { @operands.push(graph.find(@registers[operand.register])) }
     if graph.lookup(build.operator, @operands) is some(class) {
       @registers[build.register] = class
     } else if graph.stored_count() < node_budget {
+      // The right side's root goes straight into the left's class, which saves a merge.
       into = if build.register == @right { some(graph.find(@registers[@left])) } else { none }
       @registers[build.register] = graph.store(build.operator, @operands, into)
     } else {
-      @is_out_of_nodes = true
-      return
+      return false
     }
   }
 
-  _ = graph.merge(@registers[@left], @registers[@right])
+  true
 }
