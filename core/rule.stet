@@ -5,12 +5,23 @@
 
 import scan { ParseError, Scanner }
 import ./expr { Expr, Term }
+import ./graph { Graph, OperatorId }
 
 // Says that a register's class has a node with this operator and these operands.
 internal data Step { register: Int, operator: Text, operands: List<Operand> }
 
 // A match sets a register where it's first mentioned, and compares with it after that.
 internal data Operand { register: Int, is_first_mention: Bool }
+
+// A step, with its operator's number in one graph.
+internal data Instruction { register: Int, operator: OperatorId, operands: List<Operand> }
+
+internal fn instructions_for(edit graph: Graph, steps: [Step]) -> List<Instruction> {
+  steps.map(step => {
+    operator = graph.intern(step.operator, step.operands.size)
+    Instruction { register: step.register, operator, operands: step.operands }
+  })
+}
 
 pub type Rule {
   internal readonly register_count: Size,
