@@ -17,6 +17,9 @@ internal data Operator { name: Text, arity: Size }
 
 const inline_operands = 2
 
+// The most nodes that `lookup_batch` takes.
+internal const batch_size = 32
+
 internal type State = current | stale | duplicate
 
 internal data Node {
@@ -120,11 +123,43 @@ inline fn hash_of(operator: OperatorId, operands: [ClassId]) -> u32 {
 
 // Returns the class of the table's node with this operator and these operands.
 internal inline fn Graph.lookup(self, operator: OperatorId, operands: [ClassId]) -> ClassId? {
-  found = try @table.find(hash_of(operator, operands), id => {
-    @nodes[id].operator == operator and @operands(id) == operands
-  })
+  @lookup_hashed(hash_of(operator, operands), operator, operands)
+}
 
+inline fn Graph.lookup_hashed(
+  self,
+  hash: u32,
+  operator: OperatorId,
+  operands: [ClassId],
+) -> ClassId? {
+  found = try @table.find(hash, id => @nodes[id].operator == operator and @operands(id) == operands)
   @nodes[found].class
+}
+
+// Looks up several nodes with one operator, whose operands follow one another. A lookup mostly
+// waits for a slot and then for a node, so this asks for all the slots, and then for all the nodes.
+internal fn Graph.lookup_batch(
+  self,
+  operator: OperatorId,
+  operands: [ClassId],
+  edit found: [ClassId?],
+) {
+  require found.size <= batch_size
+
+  arity = @operators[operator].arity
+  var hashes = [u32(0); batch_size]
+  for at in 0..found.size {
+    hashes[at] = hash_of(operator, operands[at * arity..(at + 1) * arity])
+    @table.prefetch(hashes[at])
+  }
+
+  for hash in hashes[..found.size] {
+    if @table.find(hash, _ => true) is some(id) { @nodes.prefetch(id) }
+  }
+
+  for at in 0..found.size {
+    found[at] = @lookup_hashed(hashes[at], operator, operands[at * arity..(at + 1) * arity])
+  }
 }
 
 // Stores a node that `lookup` didn't find, in a new class unless one is given. All the classes that

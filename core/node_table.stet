@@ -26,6 +26,11 @@ internal inline fn NodeTable.find(self, hash: u32, matches: fn(NodeId) -> Bool) 
   }
 }
 
+// Starts loading the slot where `find` will begin.
+internal inline fn NodeTable.prefetch(self, hash: u32) {
+  @slots.prefetch(Int(hash) & (@slots.size - 1))
+}
+
 internal fn NodeTable.insert(edit self, hash: u32, node: NodeId) {
   require node != vacant
 

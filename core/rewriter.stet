@@ -1,55 +1,113 @@
 // Builds a rule's right side for each match, and merges it with the left.
+//
+// Most right sides are in the graph already. So matches wait in a small batch whose lookups are
+// done together, and only those that miss are built one at a time.
 
-import ./graph { ClassId, Graph }
+import ./graph { ClassId, Graph, batch_size }
 import ./rule { Instruction, Rule, instructions_for }
 
 internal type Rewriter {
   builds: List<Instruction>,
   left: Int,
   right: Int,
+  register_count: Size,
   node_budget: Size,
   internal readonly is_out_of_nodes: Bool = false,
-  registers: List<ClassId> = [],
-  // Scratch space for the operands of a node that's being built.
+  // The registers of the matches that are waiting, a row for each.
+  rows: List<ClassId> = [],
+  // Scratch space for the operands of the nodes that are being looked up.
   operands: List<ClassId> = [],
 }
 
 internal fn Rewriter.new(edit graph: Graph, rule: Rule, node_budget: Size) -> Rewriter {
-  builds = instructions_for(edit graph, rule.builds)
-  Rewriter { builds, left: rule.left, right: rule.right, node_budget }
+  Rewriter {
+    builds: instructions_for(edit graph, rule.builds),
+    left: rule.left,
+    right: rule.right,
+    register_count: rule.register_count,
+    node_budget,
+  }
 }
 
-internal fn Rewriter.apply(edit self, edit graph: Graph, registers: [ClassId]) {
-  @registers.clear()
-  @registers.extend(registers)
-  while not @build(edit graph) {
-    if graph.is_rebuilt() {
+// Adds a match to the batch. The last one has to be followed by `flush`.
+internal inline fn Rewriter.push(edit self, edit graph: Graph, registers: [ClassId]) {
+  @rows.extend(registers)
+  if @rows.size == batch_size * @register_count { @flush(edit graph) }
+}
+
+// Applies the waiting matches, up to the first that needs a node which doesn't fit.
+internal fn Rewriter.flush(edit self, edit graph: Graph) {
+  if @rows.is_empty() { return }
+  for row, done in @look_up_rows(edit graph)[..@rows.size / @register_count] {
+    base = row * @register_count
+    if done < @builds.size and not @finish_building(edit graph, base, done) {
       @is_out_of_nodes = true
-      return
+      break
     }
 
-    // The node that didn't fit may be in the table already, under stale operands.
-    graph.rebuild()
+    _ = graph.merge(@rows[base + @left], @rows[base + @right])
   }
 
-  _ = graph.merge(@registers[@left], @registers[@right])
+  @rows.clear()
 }
 
-// Returns false if the right side needs a node that doesn't fit.
-fn Rewriter.build(edit self, edit graph: Graph) -> Bool {
-  for build in @builds {
+// Does each row's builds for as long as their nodes exist, and returns how many each has done.
+fn Rewriter.look_up_rows(edit self, edit graph: Graph) -> [Int; batch_size] {
+  row_count = @rows.size / @register_count
+  var done = [0; batch_size], asking = [0; batch_size]
+  var found: [ClassId?; batch_size] = [none; batch_size]
+  for step, build in @builds {
+    var count = 0
     @operands.clear()
-    for operand in build.operands { @operands.push(graph.find(@registers[operand.register])) }
+    for row in 0..row_count {
+      if done[row] < step { continue }
+      add_operands(edit @operands, edit graph, build, @rows[row * @register_count..])
+      asking[count] = row
+      count += 1
+    }
+
+    graph.lookup_batch(build.operator, @operands, edit found[..count])
+    for at, row in asking[..count] {
+      @rows[row * @register_count + build.register] = found[at] else continue
+      done[row] += 1
+    }
+  }
+
+  done
+}
+
+// Does the rest of the builds for the row at `base`. Returns false if a node doesn't fit.
+fn Rewriter.finish_building(edit self, edit graph: Graph, base: Int, done: Int) -> Bool {
+  edit registers = @rows[base..]
+  var step = done
+  while @builds.get(step) is some(build) {
+    @operands.clear()
+    add_operands(edit @operands, edit graph, build, registers)
     if graph.lookup(build.operator, @operands) is some(class) {
-      @registers[build.register] = class
+      registers[build.register] = class
     } else if graph.stored_count() < @node_budget {
       // The right side's root goes straight into the left's class, which saves a merge.
-      into = if build.register == @right { some(graph.find(@registers[@left])) } else { none }
-      @registers[build.register] = graph.store(build.operator, @operands, into)
-    } else {
+      into = if build.register == @right { some(graph.find(registers[@left])) } else { none }
+      registers[build.register] = graph.store(build.operator, @operands, into)
+    } else if graph.is_rebuilt() {
       return false
+    } else {
+      // The node may be in the table already, under stale operands.
+      graph.rebuild()
+      continue
     }
+
+    step += 1
   }
 
   true
+}
+
+inline fn add_operands(
+  edit operands: List<ClassId>,
+  edit graph: Graph,
+  build: Instruction,
+  registers: [ClassId],
+) {
+  for operand in build.operands { operands.push(graph.find(registers[operand.register])) }
 }

@@ -55,7 +55,9 @@ pub fn saturate(edit graph: Graph, rules: [Rule], node_budget: Size, max_rounds:
 fn Runner.run(edit self, edit graph: Graph, snapshot: Snapshot) {
   if @rewriter.is_out_of_nodes { return }
   @matcher.each_new_match(snapshot, registers => {
-    @rewriter.apply(edit graph, registers)
+    @rewriter.push(edit graph, registers)
     not @rewriter.is_out_of_nodes
   })
+
+  @rewriter.flush(edit graph)
 }

@@ -1,7 +1,7 @@
 // A copy of the part of the graph where there can be new matches, laid out for matching.
 //
-// Rules search the copy and change the graph itself. So each match can be applied as it's found,
-// and the matches, which can far outnumber the nodes, are never stored.
+// Rules search the copy and change the graph itself. So matches can be applied as they're found,
+// and needn't all be stored. They can far outnumber the nodes.
 //
 // A new match has a node that changed in the last round, which is called fresh. So it starts at
 // most `reach` steps above a fresh node, and ends at most `reach` steps below its start. Only that
