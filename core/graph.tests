@@ -28,6 +28,15 @@ test "equal subexpressions are stored once" {
   expect graph.add_text("(- x)") != graph.add_text("(- x x)")
 }
 
+test "nodes whose hashes collide aren't confused" {
+  var graph = Graph.new()
+  (a, b, f_of_a) = (graph.add_text("a"), graph.add_text("b"), graph.add_text("(f a)"))
+  (f, g) = (graph.intern("f", 1), graph.intern("g", 1))
+  hash = hash_of(f, [a])
+  expect graph.lookup_hashed(hash, f, [a]) == f_of_a
+  expect graph.lookup_hashed(hash, f, [b]) is none and graph.lookup_hashed(hash, g, [a]) is none
+}
+
 test "a merge reveals further equalities, one batch after another" {
   var graph = Graph.new()
   left = graph.add_text("(f ".repeat(1000) + "a" + ")".repeat(1000))

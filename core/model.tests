@@ -104,6 +104,12 @@ pub fn random_rewrite(edit rng: Rng) -> Rewrite {
   Rewrite { left, right: random_tree(edit rng, rng.below(3), leaves) }
 }
 
+// Returns a pattern's shape with random leaves, so that it may match once some leaves are merged.
+pub fn near_match(edit rng: Rng, pattern: Tree) -> Tree {
+  if pattern.children.is_empty() { return random_tree(edit rng, 0) }
+  Tree { name: pattern.name, children: pattern.children.map(child => near_match(edit rng, child)) }
+}
+
 // Finds every match of every rewrite, and then applies them all.
 pub fn Model.run_round(edit self, rewrites: [Rewrite]) {
   var found = List<(Tree, Int, Map<Text, Int>)>()

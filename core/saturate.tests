@@ -1,7 +1,7 @@
 import random
 import ./expr { Expr }
 import ./graph { expect_rebuilt }
-import ./model { Model, random_rewrite, random_tree, written_rules }
+import ./model { Model, Rewrite, Tree, near_match, random_rewrite, random_tree, written_rules }
 import ./rule { parse_rules }
 
 const reordering = "(+ ?a ?b) => (+ ?b ?a)  (+ ?a (+ ?b ?c)) <=> (+ (+ ?a ?b) ?c)"
@@ -24,6 +24,14 @@ test "a repeated variable only matches equal operands" {
   rules = parse_rules("(- ?a ?a) => 0  (+ ?a 0) => ?a")
   expect saturate(edit graph, rules, 100, none) == :saturated
   expect are_equal(edit graph, "(- (+ x 0) x)", "0") and not are_equal(edit graph, "(- x y)", "0")
+}
+
+test "a change at the bottom of a deep pattern is noticed in a later round" {
+  var graph = Graph.new()
+  _ = graph.add(Expr.parse("(f (g (g (g (h early)))))"))
+  rules = parse_rules("(f (g (g (g (h (k ?x)))))) => ?x  early => late  late => (k found)")
+  expect saturate(edit graph, rules, 100, none) == :saturated
+  expect are_equal(edit graph, "(f (g (g (g (h early)))))", "found")
 }
 
 test "a rule that never ends stops exactly at the budget" {
@@ -51,20 +59,24 @@ test "rules that need no new node go on after the budget is reached" {
 
 test "a rule doesn't run out of nodes over one that's only stale" {
   var graph = Graph.new()
-  _ = graph.add(Expr.parse("(h (f a) (g b) (g (g b)))"))
-  rules = parse_rules("a => b  (g b) => (f b)")
+  _ = graph.add(Expr.parse("(h (f a) (g b) b)"))
+  rules = parse_rules(each("a => b", "b => a") + "  (g b) => (f b)")
   expect saturate(edit graph, rules, 0, none) == :saturated
 }
 
 test "rounds of random rules agree with the model" (seed: u32) {
   set_time_limit(120s)
   var rng = random.new(seed), start = Graph.new(), model = Model {}
-  rewrites = List.filled_by(rng.between(1, 6), _ => random_rewrite(edit rng))
+  var rewrites = List.filled_by(rng.between(1, 6), _ => random_rewrite(edit rng))
+  var trees = List.filled_by(4, _ => random_tree(edit rng, 3))
+  if rng.chance(0.7) {
+    // These make matches appear in later rounds, through a change at the bottom of a pattern.
+    trees.append(rewrites.map(rewrite => near_match(edit rng, rewrite.left)))
+    rewrites.push(Rewrite { left: Tree { name: "c" }, right: Tree { name: "a" } })
+  }
+
   rules = parse_rules(written_rules(rewrites))
-  added = List.filled_by(4, _ => {
-    tree = random_tree(edit rng, 3)
-    (start.add(Expr.parse(tree.written())), model.add(tree))
-  })
+  added = trees.map(tree => (start.add(Expr.parse(tree.written())), model.add(tree)))
 
   for rounds in 1..=6 {
     var graph = copy start
