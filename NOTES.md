@@ -12,3 +12,12 @@
 4. The extracted expression never costs more than the original, and the graph holds no cheaper one.
 5. Rules never take the graph past my node budget, and a graph that has reached it is still usable.
 6. If I'm told that the graph is saturated, no rule has anything left to add.
+
+## Other rules
+- `optimize` returns the original unless it finds a form that's strictly cheaper. Other ties are broken arbitrarily, but the same way in every run.
+- `(- x)` and `(- x y)` have different operators, which share a cost because they share a name. `(x)` is the same as `x`.
+- A name can't be empty, or have whitespace or a parenthesis, since it would print as another expression.
+- In rules, a name that starts with `?` is a variable, apart from `?` itself, and a `;` at the start of a name begins a comment. In expressions, both are ordinary names.
+- A left side may be just a variable, which matches every class. A rule is refused if its result has a variable that nothing matched, or if a variable has operands.
+- A rule that runs out of nodes partway through its right side leaves the part that it built in the graph.
+- Nodes, classes and operands have 32-bit numbers, so a graph panics at about 2^32 of any. A `ClassId` from another graph panics or names the wrong class.
