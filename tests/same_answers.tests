@@ -1,0 +1,127 @@
+// Compares the package with its plain version, down to the order of an extracted form's terms.
+
+import egraph { ClassId, Costs, EGraph, Expr }
+import random { Rng }
+import ./plain { Plain }
+
+// The two versions, after the same calls.
+data Pair { fast: EGraph = EGraph.new(), plain: Plain = Plain {}, added: List<(ClassId, Int)> = [] }
+
+fn Pair.add(edit self, text: Str) {
+  expr = Expr.parse(text)
+  (fast, plain) = (@fast.add(expr), @plain.add(expr))
+  expect Int(fast) == plain
+  @added.push((fast, plain))
+}
+
+fn Pair.saturate(edit self, rules: [Text], node_budget: Size, max_rounds: Size? = none) {
+  sides = rules.map(rule => {
+    (left, right) = rule.cut_text("=>")
+    (Expr.parse(left), Expr.parse(right else panic("a rule has an arrow")))
+  })
+
+  stop = @fast.saturate(egraph.parse_rules(rules.join("\n")), node_budget, max_rounds)
+  expect stop == @plain.saturate(sides, node_budget, max_rounds)
+  expect @fast.counts() == @plain.counts()
+}
+
+fn Pair.extract_all(edit self, costs: Costs) {
+  for (fast, plain) in @added {
+    expect @fast.extract(fast, costs).terms == @plain.extract(plain, costs).terms
+  }
+}
+
+type Operators = List<(Text, Int)>
+
+fn draw(edit rng: Rng, depth: Int, operators: Operators, leaves: [Text]) -> Text {
+  if depth == 0 or rng.chance(0.15) { return leaves[rng.below(leaves.size)] }
+  (name, arity) = operators[rng.below(operators.size)]
+  "({name} {List.filled_by(arity, _ => draw(edit rng, depth - 1, operators, leaves)).join(" ")})"
+}
+
+// Many operators are free, and many are tied.
+fn draw_costs(edit rng: Rng, operators: Operators, leaves: [Text]) -> Costs {
+  names = operators.map(operator => operator.0) + leaves
+  Costs.of(names.map(name => (name, u32(rng.below(3).pow(2)))))
+}
+
+const algebra: List<Text> = [
+  "(+ ?a ?b) => (+ ?b ?a)",
+  "(* ?a ?b) => (* ?b ?a)",
+  "(+ ?a (+ ?b ?c)) => (+ (+ ?a ?b) ?c)",
+  "(+ (+ ?a ?b) ?c) => (+ ?a (+ ?b ?c))",
+  "(* ?a (* ?b ?c)) => (* (* ?a ?b) ?c)",
+  "(* ?a (+ ?b ?c)) => (+ (* ?a ?b) (* ?a ?c))",
+  "(+ (* ?a ?b) (* ?a ?c)) => (* ?a (+ ?b ?c))",
+  "(- ?a ?b) => (+ ?a (neg ?b))",
+  "(+ ?a (neg ?b)) => (- ?a ?b)",
+  "(neg (neg ?a)) => ?a",
+  "(* (neg ?a) ?b) => (neg (* ?a ?b))",
+  "(* ?a 2) => (<< ?a 1)",
+  "(+ (* ?a ?b) ?c) => (fma ?a ?b ?c)",
+  "(fma ?a 1 ?c) => (+ ?a ?c)",
+  "(+ ?a ?a) => (* ?a 2)",
+  "(+ ?a 0) => ?a",
+  "(* ?a 1) => ?a",
+  "(* ?a 0) => 0",
+  "(- ?a ?a) => 0",
+]
+
+fn compare_on_algebra(seed: u32) {
+  operators: Operators = [("+", 2), ("+", 2), ("*", 2), ("*", 2), ("-", 2)]
+  leaves: List<Text> = ["x", "y", "z", "w", "0", "1", "2"]
+  var rng = random.new(seed), pair = Pair {}, rules = copy algebra
+  if rng.chance(0.5) { rng.shuffle(edit rules) }
+  pair.add(draw(edit rng, 4, operators, leaves))
+  pair.saturate(rules, rng.below(600))
+  pair.extract_all(Costs.of([("*", 4)]))
+  pair.extract_all(draw_costs(edit rng, operators, leaves))
+}
+
+test "algebra gives the plain version's answers, at any budget" (seed: u32) {
+  set_time_limit(120s)
+  compare_on_algebra(seed)
+}
+
+test "a tie goes to the same node when one of the nodes uses a class twice" {
+  compare_on_algebra(1_376_512)
+}
+
+fn draw_rule(edit rng: Rng, operators: Operators, constants: [Text]) -> Text {
+  variables: List<Text> = ["?x", "?y", "?z", "?w"]
+  var left = ""
+
+  // A left side with k operators can have n^k matches, which would take either version hours.
+  while left.is_empty() or left.count("(") > 4 {
+    depth = rng.between(1, 4)
+    left = draw(edit rng, depth, operators, variables + variables + constants.first_items(2))
+  }
+
+  leaves = variables.filter(name => left.contains(name)) + [constants[rng.below(constants.size)]]
+  "{left} => {draw(edit rng, rng.below(3), operators, leaves)}"
+}
+
+test "any calls with any rules give the plain version's answers" (seed: u32) {
+  set_time_limit(120s)
+  var rng = random.new(seed), pair = Pair {}
+  operators =
+    List.filled_by(rng.between(1, 5), n => ("f{n / 2}", [1, 1, 2, 2, 2, 3, 4, 5][rng.below(8)]))
+  leaves = List.filled_by(rng.between(2, 6), n => "c{n}")
+  for _ in 0..3 {
+    for _ in 0..3 { pair.add(draw(edit rng, rng.below(4), operators, leaves)) }
+    for _ in 0..rng.below(3) {
+      (a, b) = (pair.added[rng.below(pair.added.size)], pair.added[rng.below(pair.added.size)])
+      pair.fast.merge(a.0, b.0)
+      pair.plain.merge(a.1, b.1)
+
+      // This is added while some nodes may be stale.
+      pair.add(draw(edit rng, 2, operators, leaves))
+    }
+
+    rules = List.filled_by(rng.between(1, 6), _ => draw_rule(edit rng, operators, leaves))
+    budget = max(0, pair.plain.nodes.size + rng.between(-5, 40))
+    pair.saturate(rules, budget, if rng.chance(0.3) { some(rng.below(4)) } else { none })
+  }
+
+  pair.extract_all(draw_costs(edit rng, operators, leaves))
+}
