@@ -8,7 +8,7 @@ import scan
 import ./core/costs { tree_cost }
 import ./core/expr
 import ./core/extract
-import ./core/graph { Graph }
+import ./core/graph { Graph, id_of, number_of }
 import ./core/rule
 import ./core/saturate
 
@@ -60,11 +60,13 @@ pub type EGraph { graph: Graph }
 pub fn EGraph.new() -> EGraph { EGraph { graph: Graph.new() } }
 
 // Adds an expression, and returns its class. No budget applies, since only rules have one.
-pub fn EGraph.add(edit self, expression: Expr) -> ClassId { @graph.add(expression) }
+pub fn EGraph.add(edit self, expression: Expr) -> ClassId { id_of(@graph.add(expression)) }
 
 // Declares two classes equal. What follows from that is left to the next rebuild, so that many
 // merges can share the work.
-pub fn EGraph.merge(edit self, a: ClassId, b: ClassId) { _ = @graph.merge(a, b) }
+pub fn EGraph.merge(edit self, a: ClassId, b: ClassId) {
+  _ = @graph.merge(number_of(a), number_of(b))
+}
 
 // Rehashes the nodes that merges have affected, and merges the classes that this shows to be equal.
 // Each method below calls it first, so none gives a stale answer.
@@ -72,7 +74,7 @@ pub fn EGraph.rebuild(edit self) { @graph.rebuild() }
 
 pub fn EGraph.are_equal(edit self, a: ClassId, b: ClassId) -> Bool {
   @rebuild()
-  @graph.find(a) == @graph.find(b)
+  @graph.find(number_of(a)) == @graph.find(number_of(b))
 }
 
 pub data Counts {
@@ -85,9 +87,9 @@ pub data Counts {
 pub fn EGraph.counts(edit self) -> Counts {
   @rebuild()
   Counts {
-    classes: @graph.class_count,
+    classes: @graph.class_count(),
     nodes: @graph.node_count(),
-    nodes_stored: @graph.stored_count(),
+    nodes_stored: @graph.stored_count,
   }
 }
 
@@ -106,6 +108,6 @@ pub fn EGraph.saturate(
 // Returns a cheapest expression of a class. It fails if even that one's cost overflows.
 pub fn EGraph.extract(edit self, class: ClassId, costs: Costs) -> Expr fails CostOverflow {
   @rebuild()
-  leader = @graph.find(class)
+  leader = @graph.find(number_of(class))
   extract.cheapest(@graph, leader, costs)
 }

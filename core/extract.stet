@@ -5,7 +5,7 @@
 
 import ./costs { CostOverflow, Costs }
 import ./expr { Expr, Term }
-import ./graph { ClassId, Graph }
+import ./graph { ClassNumber, Graph }
 import ./node_table { NodeId }
 
 // A node, and what it costs along with its cheapest operands.
@@ -14,27 +14,29 @@ data Offer { cost: Int, node: NodeId }
 type Search {
   operator_costs: List<u32>,
   // For each class, the lowest cost that has been offered. It's final once the class is settled.
-  lowest: SideTable<ClassId, Int?>,
+  lowest: List<Int?>,
   queue: Heap<Offer>,
 }
 
 fn comes_first(a: Offer, b: Offer) -> Bool { (a.cost, a.node) < (b.cost, b.node) }
 
 // The root has to be a leader.
-pub fn cheapest(graph: Graph, root: ClassId, costs: Costs) -> Expr fails CostOverflow {
+pub fn cheapest(graph: Graph, root: ClassNumber, costs: Costs) -> Expr fails CostOverflow {
   require graph.is_rebuilt()
 
   var search = Search {
     operator_costs: graph.operators.map(operator => costs.of_operator(operator.name)),
-    lowest: SideTable.with_size(graph.class_limit(), none),
+    lowest: List.filled(graph.class_limit(), none),
     queue: Heap(),
   }
 
+  var unsettled_operands = List.filled(graph.nodes.size, u32(0)), chosen = List<NodeId>()
   for id, node in graph.nodes {
-    if node.arity == 0 { search.offer(graph, NodeId(id)) }
+    if node.state != :current { continue }
+    unsettled_operands[id] = u32(graph.arity(NodeId(id)))
+    if unsettled_operands[id] == 0 { search.offer(graph, NodeId(id)) }
   }
 
-  var unsettled_operands = graph.nodes.map(node => node.arity), chosen = List<NodeId>()
   while search.queue.pop(comes_first) is some(offer) {
     class = graph.nodes[offer.node].class
     if search.lowest[class] != offer.cost { continue }
@@ -55,7 +57,8 @@ pub fn cheapest(graph: Graph, root: ClassId, costs: Costs) -> Expr fails CostOve
 fn Search.offer(edit self, graph: Graph, id: NodeId) {
   node = graph.nodes[id]
   var cost = Int(@operator_costs[node.operator])
-  for operand in graph.operands(id) {
+  for at in 0..graph.arity(id) {
+    operand = graph.operand(id, at)
     operand_cost = @lowest[operand] else panic("a node is offered after its operands are settled")
 
     // A cost that overflows can't beat one that fits.
@@ -69,19 +72,19 @@ fn Search.offer(edit self, graph: Graph, id: NodeId) {
 
 // Takes a node for each settled class, in the order they were settled, and builds the last one.
 fn expr_of(graph: Graph, chosen: [NodeId]) -> Expr {
-  var is_used = SideTable<ClassId, Bool>.with_size(graph.class_limit(), false)
+  var is_used = List.filled(graph.class_limit(), false)
   is_used[graph.nodes[chosen[chosen.size - 1]].class] = true
   for id in reverse chosen {
     if is_used[graph.nodes[id].class] {
-      for operand in graph.operands(id) { is_used[operand] = true }
+      graph.each_operand(id, operand => { is_used[operand] = true })
     }
   }
 
-  var terms = List<Term>(), positions = SideTable<ClassId, Int>.with_size(graph.class_limit(), -1)
+  var terms = List<Term>(), positions = List.filled(graph.class_limit(), -1)
   for id in chosen {
     node = graph.nodes[id]
     if not is_used[node.class] { continue }
-    operands = graph.operands(id).map(operand => positions[operand])
+    operands = List.filled_by(graph.arity(id), at => positions[graph.operand(id, at)])
     positions[node.class] = terms.size
     terms.push(Term { operator: graph.operators[node.operator].name, operands })
   }

@@ -2,71 +2,110 @@
 //
 // A merge only marks the nodes that it affects as stale. They stay in the table under their old
 // operands until `rebuild` rehashes them.
+//
+// The order of each list here decides what fits in a budget. tests/plain.tests has the same order.
 
-import ./chains { Chain, Chains }
+import hint
 import ./expr { Expr }
-import ./node_table { NodeId, NodeTable }
+import ./node_table { NodeId, NodeTable, Place, no_node }
 
-// A class's number. It stays valid after the class is merged into another.
+// A position in Graph.classes. It stays valid after the class is merged into another.
+pub type ClassNumber = u32
+
+// This class stands in for each operand that a node lacks, so most code can ignore arity.
+internal const no_class: ClassNumber = 0
+
+// The number that callers know a class by. It doesn't count `no_class`.
 pub type ClassId = index of Graph.classes
+
+pub fn number_of(class: ClassId) -> ClassNumber { ClassNumber(Int(class) + 1) }
+
+pub fn id_of(class: ClassNumber) -> ClassId { ClassId(Int(class) - 1) }
 
 // A position in Graph.operators.
 internal type OperatorId = u32
 
+const no_operator: OperatorId = 0xffff_ffff
+
 internal data Operator { name: Text, arity: Size }
 
-const inline_operands = 2
+// A node's operator and its first two operands. A node that has more is called wide.
+internal data Key { operator: OperatorId, first: ClassNumber, second: ClassNumber }
 
-// The most nodes that `lookup_batch` takes.
-internal const batch_size = 32
+internal const no_more: [ClassNumber] = []
 
-internal type State = current | stale | duplicate
+// A wide node is followed by an extension for each further pair of operands.
+internal type State = current | stale | duplicate | extension
+
+// One operand of one node, as twice the node's number plus 0 or 1.
+type Use = u32
+
+const no_use: Use = 0
 
 internal data Node {
   operator: OperatorId,
-  arity: u32,
-  // These are the operands if they fit. Otherwise the first is their position in Graph.spilled.
-  packed: [ClassId; inline_operands],
-  // Unless the node is a duplicate, this is always a leader.
-  class: ClassId,
+  // Unless the node is a duplicate, this is always a leader. An extension has its wide node here.
+  class: ClassNumber,
+  operands: [ClassNumber; 2],
+  next_member: NodeId = no_node,
+  next_uses: [Use; 2] = [no_use; 2],
   state: State = :current,
+  is_wide: Bool = false,
   // Whether it's in Graph.changed.
   is_changed: Bool = false,
 }
 
-// The lists may still have nodes that have become duplicates.
+// A class starts three lists, which are linked through the nodes and the classes. The first two
+// have the latest arrival first, and may still have nodes that have become duplicates.
 data Class {
-  members: Chain = chains.empty,
-  // The nodes that have this class as an operand.
-  users: Chain = chains.empty,
+  members: NodeId = no_node,
+  uses: Use = no_use,
   // How many nodes have been put in the two lists, which is the most that moving them can cost.
-  weight: Size = 0,
+  weight: u32 = 0,
+  // The classes that share a leader form a ring.
+  next_merged: ClassNumber,
+}
+
+const placeholder = Node {
+  operator: no_operator,
+  class: no_class,
+  operands: [0, 0],
+  state: :duplicate,
 }
 
 pub type Graph {
   internal readonly operators: List<Operator> = [],
   operator_ids: Map<Operator, OperatorId> = Map(),
-  internal readonly nodes: List<Node> = [],
-  spilled: List<ClassId> = [],
+  internal readonly nodes: List<Node> = [placeholder],
   // It has every node that isn't a duplicate, under the hash of its stored operands.
-  table: NodeTable = NodeTable.new(),
-  classes: List<Class> = [],
-  // A union-find forest. A class that is its own parent is the leader of those merged with it.
-  parents: SideTable<ClassId, ClassId> = SideTable.new(),
-  pub readonly class_count: Size = 0,
-  lists: Chains = Chains.new(),
+  table: NodeTable = NodeTable.new(0),
+  classes: List<Class> = [Class { next_merged: no_class }],
+  // For each class, the one that stands for all those merged with it.
+  leaders: List<ClassNumber> = [no_class],
+  // This counts duplicates too, since they still take memory.
+  pub readonly stored_count: Size = 0,
+  duplicate_count: Size = 0,
+  merge_count: Size = 0,
   stale: List<NodeId> = [],
   // The nodes that are new, or have a new class or new operands, since `take_changed` was called.
   // Any match that the graph didn't have then includes one of them.
   changed: List<NodeId> = [],
+  // How many nodes the graph may be about to store, which lets it grow in fewer steps.
+  internal expected_count: Size = 0,
 }
 
 pub fn Graph.new() -> Graph { Graph {} }
 
-pub fn Graph.node_count(self) -> Size { @table.size }
+pub fn Graph.node_count(self) -> Size { @stored_count - @duplicate_count }
 
-// Counts duplicates too, since they still take memory.
-pub fn Graph.stored_count(self) -> Size { @nodes.size }
+pub fn Graph.class_count(self) -> Size { @classes.size - 1 - @merge_count }
+
+// One more than the highest class number, which is the size of a table that's indexed by class.
+internal fn Graph.class_limit(self) -> Size { @classes.size }
+
+internal fn Graph.is_rebuilt(self) -> Bool { @stale.is_empty() }
+
+pub inline fn Graph.find(self, class: ClassNumber) -> ClassNumber { @leaders[class] }
 
 internal fn Graph.intern(edit self, name: Str, arity: Size) -> OperatorId {
   operator = Operator { name, arity }
@@ -75,197 +114,233 @@ internal fn Graph.intern(edit self, name: Str, arity: Size) -> OperatorId {
   id
 }
 
-internal inline fn Graph.operands(self, id: NodeId) -> edit [ClassId] {
-  edit node = @nodes[id]
-  start = Int(node.packed[0])
-  if node.arity <= inline_operands {
-    node.packed[..node.arity]
-  } else {
-    @spilled[start..start + node.arity]
+internal inline fn Graph.arity(self, id: NodeId) -> Size { @operators[@nodes[id].operator].arity }
+
+internal inline fn Graph.operand(self, id: NodeId, at: Size) -> ClassNumber {
+  @nodes[id + at / 2].operands[at % 2]
+}
+
+internal inline fn Graph.each_operand(self, id: NodeId, visit: fn(ClassNumber)) {
+  for at in 0..@arity(id) { visit(@operand(id, at)) }
+}
+
+// Visits a leader's nodes.
+internal inline fn Graph.each_member(self, class: ClassNumber, visit: fn(NodeId)) {
+  var id = @classes[class].members
+  while id != no_node {
+    if @nodes[id].state != :duplicate { visit(id) }
+    id = @nodes[id].next_member
   }
 }
 
-// One more than the highest class number, which is the size of a table that's indexed by class.
-internal fn Graph.class_limit(self) -> Size { @classes.size }
-
-internal fn Graph.is_rebuilt(self) -> Bool { @stale.is_empty() }
-
-// Visits a leader's nodes.
-internal inline fn Graph.each_member(self, class: ClassId, visit: fn(NodeId)) {
-  @lists.each(@classes[class].members, id => if @nodes[id].state != :duplicate { visit(id) })
+inline fn user_of(nodes: [Node], use: Use) -> NodeId {
+  if nodes[use / 2].state == :extension { nodes[use / 2].class } else { use / 2 }
 }
 
 // Visits the nodes that have this leader as an operand, once for each such operand.
-internal inline fn Graph.each_user(self, class: ClassId, visit: fn(NodeId)) {
-  @lists.each(@classes[class].users, id => if @nodes[id].state != :duplicate { visit(id) })
-}
-
-// Returns the leader of a class, and halves the path to it.
-pub inline fn Graph.find(edit self, class: ClassId) -> ClassId {
-  var at = class
-  while @parents[at] != at {
-    @parents[at] = @parents[@parents[at]]
-    at = @parents[at]
-  }
-
-  at
-}
-
-inline fn hash_of(operator: OperatorId, operands: [ClassId]) -> u32 {
-  multiplier: u64 = 0x9e37_79b9_7f4a_7c15
-  var hash = u64(operator) *% multiplier
-  for operand in operands {
-    hash = (hash.rotate_left(32) ^ u64(Int(operand))) *% multiplier
-  }
-
-  u32(hash >> 32)
-}
-
-// Returns the class of the table's node with this operator and these operands.
-internal inline fn Graph.lookup(self, operator: OperatorId, operands: [ClassId]) -> ClassId? {
-  @lookup_hashed(hash_of(operator, operands), operator, operands)
-}
-
-inline fn Graph.lookup_hashed(
-  self,
-  hash: u32,
-  operator: OperatorId,
-  operands: [ClassId],
-) -> ClassId? {
-  found = try @table.find(hash, id => @nodes[id].operator == operator and @operands(id) == operands)
-  @nodes[found].class
-}
-
-// Looks up several nodes with one operator, whose operands follow one another. A lookup mostly
-// waits for a slot and then for a node, so this asks for all the slots, and then for all the nodes.
-internal fn Graph.lookup_batch(
-  self,
-  operator: OperatorId,
-  operands: [ClassId],
-  edit found: [ClassId?],
-) {
-  require found.size <= batch_size
-
-  arity = @operators[operator].arity
-  var hashes = [u32(0); batch_size]
-  for at in 0..found.size {
-    hashes[at] = hash_of(operator, operands[at * arity..(at + 1) * arity])
-    @table.prefetch(hashes[at])
-  }
-
-  for hash in hashes[..found.size] {
-    if @table.find(hash, _ => true) is some(id) { @nodes.prefetch(id) }
-  }
-
-  for at in 0..found.size {
-    found[at] = @lookup_hashed(hashes[at], operator, operands[at * arity..(at + 1) * arity])
+internal inline fn Graph.each_user(self, class: ClassNumber, visit: fn(NodeId)) {
+  var use = @classes[class].uses
+  while use != no_use {
+    id = user_of(@nodes, use)
+    if @nodes[id].state != :duplicate { visit(id) }
+    use = @nodes[use / 2].next_uses[use % 2]
   }
 }
 
-// Stores a node that `lookup` didn't find, in a new class unless one is given. All the classes that
-// are passed have to be leaders.
-internal fn Graph.store(
+internal inline fn key_of(operator: OperatorId, operands: [ClassNumber]) -> Key {
+  Key { operator, first: operands.get(0) else no_class, second: operands.get(1) else no_class }
+}
+
+internal inline fn more_of(operands: [ClassNumber]) -> [ClassNumber] {
+  operands[min(operands.size, 2)..]
+}
+
+inline fn Node.key(self) -> Key {
+  Key { operator: @operator, first: @operands[0], second: @operands[1] }
+}
+
+const multiplier: u64 = 0x9e37_79b9_7f4a_7c15
+
+inline fn hash_with(hash: u64, operand: ClassNumber) -> u64 {
+  (hash.rotate_left(32) ^ u64(operand)) *% multiplier
+}
+
+// Here and below, `more` has the operands of a wide node that its key lacks.
+inline fn hash_of(key: Key, more: [ClassNumber]) -> u64 {
+  pair = u64(key.first) | (u64(key.second) << 32)
+  var hash = (pair ^ (u64(key.operator) *% 0xd6e8_feb8_6659_fd93)) *% multiplier
+  for operand in more { hash = hash_with(hash, operand) }
+  hash
+}
+
+inline fn Graph.stored_hash(self, id: NodeId) -> u64 {
+  var hash = hash_of(@nodes[id].key(), no_more)
+  if @nodes[id].is_wide {
+    for at in 2..@arity(id) { hash = hash_with(hash, @operand(id, at)) }
+  }
+
+  hash
+}
+
+inline fn Graph.probe(self, hash: u64, key: Key, more: [ClassNumber]) -> Place {
+  @table.probe(hash, id => {
+    if @nodes[id].key() != key { return false }
+    for at, operand in more {
+      if @operand(id, at + 2) != operand { return false }
+    }
+
+    true
+  })
+}
+
+// Returns the class of the table's node with this operator and these operands, or `no_class`.
+internal inline fn Graph.lookup(self, key: Key, more: [ClassNumber]) -> ClassNumber {
+  @nodes[@probe(hash_of(key, more), key, more).node].class
+}
+
+// Returns the class of a node, after storing it if it's new. It then goes in the class `into`, or
+// in a new one if that's `no_class`. All the classes that are passed have to be leaders.
+internal inline fn Graph.lookup_or_store(
   edit self,
-  operator: OperatorId,
-  operands: [ClassId],
-  into: ClassId? = none,
-) -> ClassId {
-  class = into else @new_class()
+  key: Key,
+  more: [ClassNumber],
+  into: ClassNumber,
+) -> ClassNumber {
+  hash = hash_of(key, more)
+  place = @probe(hash, key, more)
+  if place.node != no_node { return @nodes[place.node].class }
+
   id = NodeId(@nodes.size)
-  var packed = [ClassId(0); inline_operands]
-  if operands.size <= inline_operands {
-    for at, operand in operands { packed[at] = operand }
+  @table.put(place, hash, id)
+  var class = into, next_member = no_node
+  if into == no_class {
+    class = ClassNumber(@classes.size)
+    @classes.push(Class { members: id, weight: 1, next_merged: class })
+    @leaders.push(class)
   } else {
-    packed[0] = ClassId(@spilled.size)
-    @spilled.extend(operands)
+    next_member = replace(edit @classes[into].members, id)
+    @classes[into].weight += 1
   }
 
-  @nodes.push(Node { operator, arity: u32(operands.size), packed, class })
-  @table.insert(hash_of(operator, operands), id)
-  note_change(edit @nodes, edit @changed, id)
-  @lists.push(edit @classes[class].members, id)
-  @classes[class].weight += 1
-  for operand in operands {
-    @lists.push(edit @classes[operand].users, id)
-    @classes[operand].weight += 1
+  @nodes.push(Node {
+    operator: key.operator,
+    class,
+    operands: [key.first, key.second],
+    next_member,
+    next_uses: [@add_use(key.first, 2 * id), @add_use(key.second, 2 * id + 1)],
+    is_wide: not more.is_empty(),
+    is_changed: true,
+  })
+
+  for at in 0..more.size by 2 {
+    operands = [more[at], more.get(at + 1) else no_class]
+    use = Use(2 * @nodes.size)
+    next_uses = [@add_use(operands[0], use), @add_use(operands[1], use + 1)]
+    @nodes.push(Node { operator: no_operator, class: id, operands, next_uses, state: :extension })
   }
 
+  @changed.push(id)
+  @stored_count += 1
+  if @table.is_crowded(@nodes.size) { @replace_table() }
   class
 }
 
-fn Graph.new_class(edit self) -> ClassId {
-  class = ClassId(@classes.size)
-  @classes.push(Class {})
-  @parents.push(class)
-  @class_count += 1
-  class
+// Returns the use that comes after this one in the class's list.
+inline fn Graph.add_use(edit self, class: ClassNumber, use: Use) -> Use {
+  edit used = @classes[class]
+  used.weight += 1
+  replace(edit used.uses, use)
+}
+
+// Puts the nodes in a new table with more room, and without the old one's tombstones.
+simd fn Graph.replace_table(edit self) {
+  hint.no_inline()
+
+  capacity = max(@nodes.size + @nodes.size / 2, min(@expected_count, 8 * @table.capacity()))
+  @table = NodeTable.new(0)  // This frees the old table first.
+  @table = NodeTable.new(capacity)
+  for id, node in @nodes {
+    if node.state is :current | :stale { @table.insert(@stored_hash(NodeId(id)), NodeId(id)) }
+  }
 }
 
 // Adds whichever of an expression's terms are new, and returns its class.
-pub fn Graph.add(edit self, expr: Expr) -> ClassId {
-  var added = List<ClassId>(), operands = List<ClassId>()
+pub simd fn Graph.add(edit self, expr: Expr) -> ClassNumber {
+  var added = List<ClassNumber>(), operands = List<ClassNumber>()
   for term in expr.terms {
     operator = @intern(term.operator, term.operands.size)
     operands.clear()
     for operand in term.operands { operands.push(added[operand]) }
-    added.push(@lookup(operator, operands) else @store(operator, operands))
+    added.push(@lookup_or_store(key_of(operator, operands), more_of(operands), no_class))
   }
 
   added[added.size - 1]
 }
 
 // Makes two classes one. Returns false if they already were.
-pub fn Graph.merge(edit self, a: ClassId, b: ClassId) -> Bool {
+pub fn Graph.merge(edit self, a: ClassNumber, b: ClassNumber) -> Bool {
   var winner = @find(a), loser = @find(b)
   if winner == loser { return false }
 
-  // The lighter class moves, so no node moves more than a logarithmic number of times.
+  // The lighter class moves, so no node or class moves more than a logarithmic number of times.
   if @classes[winner].weight < @classes[loser].weight { swap(edit winner, edit loser) }
-  @parents[loser] = winner
-  @class_count -= 1
-  var lost = replace(edit @classes[loser], Class {})
-  edit kept = @classes[winner]
-  kept.weight += lost.weight
+  lost = @classes[loser]
+  var kept = copy @classes[winner], merged = loser
+  loop {
+    @leaders[merged] = winner
+    merged = @classes[merged].next_merged
+    if merged == loser { break }
+  }
 
-  @lists.move(edit lost.members, edit kept.members, id => {
-    @nodes[id].class = winner
-    note_change(edit @nodes, edit @changed, id)
-    @nodes[id].state != :duplicate
-  })
-
-  @lists.move(edit lost.users, edit kept.users, id => {
-    if @nodes[id].state == :current {
-      @nodes[id].state = :stale
-      @stale.push(id)
+  var id = lost.members
+  while id != no_node {
+    edit node = @nodes[id]
+    next = node.next_member
+    if node.state != :duplicate {
+      node.class = winner
+      node.next_member = replace(edit kept.members, id)
+      if not replace(edit node.is_changed, true) { @changed.push(id) }
     }
 
-    @nodes[id].state != :duplicate
-  })
+    id = next
+  }
 
+  var use = lost.uses
+  while use != no_use {
+    user = user_of(@nodes, use)
+    next = @nodes[use / 2].next_uses[use % 2]
+    if @nodes[user].state != :duplicate {
+      @nodes[use / 2].next_uses[use % 2] = replace(edit kept.uses, use)
+      if replace(edit @nodes[user].state, :stale) == :current { @stale.push(user) }
+    }
+
+    use = next
+  }
+
+  @classes[loser] = Class { next_merged: kept.next_merged }
+  @classes[winner] = Class {
+    ..kept,
+    weight: kept.weight + lost.weight,
+    next_merged: lost.next_merged,
+  }
+
+  @merge_count += 1
   true
 }
 
 // Rehashes the stale nodes. Two that collide are equal, so their classes are merged, and the nodes
 // that this makes stale form the next batch.
-pub fn Graph.rebuild(edit self) {
-  var batch = List<NodeId>(), operands = List<ClassId>()
+pub simd fn Graph.rebuild(edit self) {
+  var batch = List<NodeId>(), more = List<ClassNumber>()
   while not @stale.is_empty() {
     swap(edit batch, edit @stale)
     for id in batch {
-      operator = @nodes[id].operator
-      @table.remove(hash_of(operator, @operands(id)), id)
-      operands.clear()
-      operands.extend(@operands(id))
-      for edit operand in operands { operand = @find(operand) }
-
-      if @lookup(operator, operands) is some(twin) {
-        @nodes[id].state = :duplicate
-        _ = @merge(twin, @nodes[id].class)
+      if @nodes[id].is_wide {
+        more.clear()
+        for at in 2..@arity(id) { more.push(@find(@operand(id, at))) }
+        @rehash(id, more)
       } else {
-        @nodes[id].state = :current
-        @operands(id).copy_from(operands)
-        @table.insert(hash_of(operator, operands), id)
-        note_change(edit @nodes, edit @changed, id)
+        @rehash(id, no_more)
       }
     }
 
@@ -273,13 +348,35 @@ pub fn Graph.rebuild(edit self) {
   }
 }
 
-inline fn note_change(edit nodes: [Node], edit changed: List<NodeId>, id: NodeId) {
-  if not replace(edit nodes[id].is_changed, true) { changed.push(id) }
+inline fn Graph.rehash(edit self, id: NodeId, more: [ClassNumber]) {
+  @table.remove(@stored_hash(id), id)
+  before = @nodes[id].key()
+  key = Key { ..before, first: @find(before.first), second: @find(before.second) }
+  hash = hash_of(key, more)
+  place = @probe(hash, key, more)
+  if place.node != no_node {
+    @nodes[id].state = :duplicate
+    @duplicate_count += 1
+    (twin, class) = (@nodes[place.node].class, @nodes[id].class)
+    if twin != class { _ = @merge(twin, class) }
+    return
+  }
+
+  @nodes[id].state = :current
+  @nodes[id].operands = [key.first, key.second]
+  for at, operand in more { @nodes[id + 1 + at / 2].operands[at % 2] = operand }
+  if not replace(edit @nodes[id].is_changed, true) { @changed.push(id) }
+  @table.put(place, hash, id)
+  if @table.is_crowded(@nodes.size) { @replace_table() }
 }
 
 // Counts every node as changed, for rules that haven't seen the graph before.
 internal fn Graph.mark_all_changed(edit self) {
-  for id in 0..@nodes.size { note_change(edit @nodes, edit @changed, NodeId(id)) }
+  for id, edit node in @nodes {
+    if node.state == :current and not replace(edit node.is_changed, true) {
+      @changed.push(NodeId(id))
+    }
+  }
 }
 
 // Returns the nodes that have changed since the last call, apart from duplicates.

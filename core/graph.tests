@@ -1,24 +1,24 @@
 import random
 import ./model { Model, random_tree }
 
-fn Graph.add_text(edit self, text: Str) -> ClassId { @add(Expr.parse(text)) }
+fn Graph.add_text(edit self, text: Str) -> ClassNumber { @add(Expr.parse(text)) }
 
 // Reads the table itself, and checks what has to hold after a rebuild.
-pub fn expect_rebuilt(take graph: Graph) {
-  var keys = Set<(OperatorId, List<ClassId>)>(), classes = Set<ClassId>()
+pub fn expect_rebuilt(graph: Graph) {
+  var keys = Set<(OperatorId, List<ClassNumber>)>(), classes = Set<ClassNumber>()
   for id in graph.table.nodes() {
     node = graph.nodes[id]
-    operands = copy graph.operands(id)
+    operands = List.filled_by(graph.arity(id), at => graph.operand(id, at))
     leaders = operands.map(operand => graph.find(operand))
     expect not keys.has((node.operator, leaders))
     keys.add((node.operator, leaders))
     classes.add(node.class)
     expect node.state == :current and graph.find(node.class) == node.class
-    expect graph.lookup(node.operator, leaders) == node.class
+    expect graph.lookup(key_of(node.operator, leaders), more_of(leaders)) == node.class
   }
 
-  expect keys.size == graph.nodes.count(node => node.state != :duplicate)
-  expect keys.size == graph.node_count() and classes.size == graph.class_count
+  expect keys.size == graph.nodes.count(node => node.state is :current | :stale)
+  expect keys.size == graph.node_count() and classes.size == graph.class_count()
 }
 
 test "equal subexpressions are stored once" {
@@ -32,9 +32,15 @@ test "nodes whose hashes collide aren't confused" {
   var graph = Graph.new()
   (a, b, f_of_a) = (graph.add_text("a"), graph.add_text("b"), graph.add_text("(f a)"))
   (f, g) = (graph.intern("f", 1), graph.intern("g", 1))
-  hash = hash_of(f, [a])
-  expect graph.lookup_hashed(hash, f, [a]) == f_of_a
-  expect graph.lookup_hashed(hash, f, [b]) is none and graph.lookup_hashed(hash, g, [a]) is none
+  hash = hash_of(key_of(f, [a]), [])
+  expect graph.nodes[graph.probe(hash, key_of(f, [a]), []).node].class == f_of_a
+  expect graph.probe(hash, each(key_of(f, [b]), key_of(g, [a])), []).node == no_node
+
+  h_of_a = graph.add_text("(h a a a a)")
+  key = key_of(graph.intern("h", 4), [a, a])
+  wide_hash = hash_of(key, [a, a])
+  expect graph.nodes[graph.probe(wide_hash, key, [a, a]).node].class == h_of_a
+  expect graph.probe(wide_hash, key, each([a, b], [b, a])).node == no_node
 }
 
 test "a merge reveals further equalities, one batch after another" {
@@ -45,7 +51,7 @@ test "a merge reveals further equalities, one batch after another" {
   expect graph.find(left) != graph.find(right)
   graph.rebuild()
   expect graph.find(left) == graph.find(right) and not graph.merge(left, right)
-  expect graph.node_count() == 1002 and graph.class_count == 1001
+  expect graph.node_count() == 1002 and graph.class_count() == 1001
   expect_rebuilt(graph)
 }
 
@@ -54,13 +60,13 @@ test "cycles of three and five steps collapse to one class" {
   _ = graph.merge(graph.add_text("a"), graph.add_text("(f (f (f a)))"))
   _ = graph.merge(graph.add_text("a"), graph.add_text("(f (f (f (f (f a)))))"))
   graph.rebuild()
-  expect graph.node_count() == 2 and graph.class_count == 1
+  expect graph.node_count() == 2 and graph.class_count() == 1
   expect_rebuilt(graph)
 }
 
 test "adding, merging and rebuilding in any order agree with the model" (seed: u32) {
   var rng = random.new(seed), graph = Graph.new(), model = Model {}
-  var added = List<(ClassId, Int)>()
+  var added = List<(ClassNumber, Int)>()
   for _ in 0..40 {
     tree = random_tree(edit rng, rng.below(4))
     added.push((graph.add_text(tree.written()), model.add(tree)))
@@ -73,7 +79,7 @@ test "adding, merging and rebuilding in any order agree with the model" (seed: u
     if rng.chance(0.75) { continue }
     graph.rebuild()
     expect_rebuilt(graph)
-    expect graph.node_count() == model.node_count() and graph.class_count == model.class_count()
+    expect graph.node_count() == model.node_count() and graph.class_count() == model.class_count()
     for a in added {
       for b in added {
         expect (graph.find(a.0) == graph.find(b.0)) == (model.label(a.1) == model.label(b.1))

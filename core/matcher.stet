@@ -1,13 +1,13 @@
 // Finds the matches of a rule's left side in a snapshot, by backtracking.
 
-import ./graph { ClassId, Graph }
+import ./graph { ClassNumber, Graph }
 import ./rule { Instruction, Operand, Rule, instructions_for }
 import ./snapshot { Role, Snapshot, Span }
 
 internal type Matcher {
   searches: List<Instruction>,
   root: Int,
-  registers: List<ClassId>,
+  registers: List<ClassNumber>,
   // For each search, the entries that it has yet to try.
   untried: List<Span>,
 }
@@ -16,7 +16,7 @@ internal fn Matcher.new(edit graph: Graph, rule: Rule) -> Matcher {
   Matcher {
     searches: instructions_for(edit graph, rule.searches),
     root: rule.left,
-    registers: List.filled(rule.register_count, ClassId(0)),
+    registers: List.filled(rule.register_count, ClassNumber(0)),
     untried: List.filled(rule.searches.size, Span {}),
   }
 }
@@ -32,7 +32,11 @@ internal fn Matcher.mark_roles(self, edit roles: [Role]) {
 }
 
 // Visits the registers of each match that has a fresh node, until `visit` returns false.
-internal fn Matcher.each_new_match(edit self, snapshot: Snapshot, visit: fn([ClassId]) -> Bool) {
+internal fn Matcher.each_new_match(
+  edit self,
+  snapshot: Snapshot,
+  visit: fn([ClassNumber]) -> Bool,
+) {
   // A left side that's just a variable matches everything.
   if @searches.is_empty() {
     for entry in snapshot.entries[snapshot.roots.start..snapshot.roots.end] {
@@ -83,7 +87,7 @@ internal fn Matcher.each_new_match(edit self, snapshot: Snapshot, visit: fn([Cla
 }
 
 // Returns false if a register that's already set has a different class.
-inline fn bind(edit registers: [ClassId], operands: [Operand], classes: [ClassId]) -> Bool {
+inline fn bind(edit registers: [ClassNumber], operands: [Operand], classes: [ClassNumber]) -> Bool {
   for at, operand in operands {
     if operand.is_first_mention {
       registers[operand.register] = classes[at]

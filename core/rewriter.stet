@@ -3,8 +3,10 @@
 // Most right sides are in the graph already. So matches wait in a small batch whose lookups are
 // done together, and only those that miss are built one at a time.
 
-import ./graph { ClassId, Graph, batch_size }
+import ./graph { ClassNumber, Graph, key_of, more_of, no_class }
 import ./rule { Instruction, Rule, instructions_for }
+
+const batch_size = 32
 
 internal type Rewriter {
   builds: List<Instruction>,
@@ -14,9 +16,9 @@ internal type Rewriter {
   node_budget: Size,
   internal readonly is_out_of_nodes: Bool = false,
   // The registers of the matches that are waiting, a row for each.
-  rows: List<ClassId> = [],
+  rows: List<ClassNumber> = [],
   // Scratch space for the operands of the nodes that are being looked up.
-  operands: List<ClassId> = [],
+  operands: List<ClassNumber> = [],
 }
 
 internal fn Rewriter.new(edit graph: Graph, rule: Rule, node_budget: Size) -> Rewriter {
@@ -30,7 +32,7 @@ internal fn Rewriter.new(edit graph: Graph, rule: Rule, node_budget: Size) -> Re
 }
 
 // Adds a match to the batch. The last one has to be followed by `flush`.
-internal inline fn Rewriter.push(edit self, edit graph: Graph, registers: [ClassId]) {
+internal inline fn Rewriter.push(edit self, edit graph: Graph, registers: [ClassNumber]) {
   @rows.extend(registers)
   if @rows.size == batch_size * @register_count { @flush(edit graph) }
 }
@@ -38,7 +40,7 @@ internal inline fn Rewriter.push(edit self, edit graph: Graph, registers: [Class
 // Applies the waiting matches, up to the first that needs a node which doesn't fit.
 internal fn Rewriter.flush(edit self, edit graph: Graph) {
   if @rows.is_empty() { return }
-  for row, done in @look_up_rows(edit graph)[..@rows.size / @register_count] {
+  for row, done in @look_up_rows(graph)[..@rows.size / @register_count] {
     base = row * @register_count
     if done < @builds.size and not @finish_building(edit graph, base, done) {
       @is_out_of_nodes = true
@@ -52,24 +54,17 @@ internal fn Rewriter.flush(edit self, edit graph: Graph) {
 }
 
 // Does each row's builds for as long as their nodes exist, and returns how many each has done.
-fn Rewriter.look_up_rows(edit self, edit graph: Graph) -> [Int; batch_size] {
+simd fn Rewriter.look_up_rows(edit self, graph: Graph) -> [Int; batch_size] {
   row_count = @rows.size / @register_count
-  var done = [0; batch_size], asking = [0; batch_size]
-  var found: [ClassId?; batch_size] = [none; batch_size]
+  var done = [0; batch_size]
   for step, build in @builds {
-    var count = 0
-    @operands.clear()
     for row in 0..row_count {
       if done[row] < step { continue }
-      add_operands(edit @operands, edit graph, build, @rows[row * @register_count..])
-      asking[count] = row
-      count += 1
-    }
-
-    graph.lookup_batch(build.operator, @operands, edit found[..count])
-    for at, row in asking[..count] {
-      @rows[row * @register_count + build.register] = found[at] else continue
-      done[row] += 1
+      @operands.clear()
+      add_operands(edit @operands, graph, build, @rows[row * @register_count..])
+      class = graph.lookup(key_of(build.operator, @operands), more_of(@operands))
+      @rows[row * @register_count + build.register] = class
+      done[row] += Int(class != no_class)
     }
   }
 
@@ -77,18 +72,17 @@ fn Rewriter.look_up_rows(edit self, edit graph: Graph) -> [Int; batch_size] {
 }
 
 // Does the rest of the builds for the row at `base`. Returns false if a node doesn't fit.
-fn Rewriter.finish_building(edit self, edit graph: Graph, base: Int, done: Int) -> Bool {
+simd fn Rewriter.finish_building(edit self, edit graph: Graph, base: Int, done: Int) -> Bool {
   edit registers = @rows[base..]
   var step = done
   while @builds.get(step) is some(build) {
     @operands.clear()
-    add_operands(edit @operands, edit graph, build, registers)
-    if graph.lookup(build.operator, @operands) is some(class) {
-      registers[build.register] = class
-    } else if graph.stored_count() < @node_budget {
+    add_operands(edit @operands, graph, build, registers)
+    (key, more) = (key_of(build.operator, @operands), more_of(@operands))
+    if graph.stored_count < @node_budget or graph.lookup(key, more) != no_class {
       // The right side's root goes straight into the left's class, which saves a merge.
-      into = if build.register == @right { some(graph.find(registers[@left])) } else { none }
-      registers[build.register] = graph.store(build.operator, @operands, into)
+      into = if build.register == @right { graph.find(registers[@left]) } else { no_class }
+      registers[build.register] = graph.lookup_or_store(key, more, into)
     } else if graph.is_rebuilt() {
       return false
     } else {
@@ -104,10 +98,10 @@ fn Rewriter.finish_building(edit self, edit graph: Graph, base: Int, done: Int) 
 }
 
 inline fn add_operands(
-  edit operands: List<ClassId>,
-  edit graph: Graph,
+  edit operands: List<ClassNumber>,
+  graph: Graph,
   build: Instruction,
-  registers: [ClassId],
+  registers: [ClassNumber],
 ) {
   for operand in build.operands { operands.push(graph.find(registers[operand.register])) }
 }

@@ -32,14 +32,15 @@ pub fn saturate(edit graph: Graph, rules: [Rule], node_budget: Size, max_rounds:
   for runner in runners { runner.matcher.mark_roles(edit roles) }
   var snapshot = Snapshot.new(roles, rules.map(rule => rule.reach).max() else 0), round = 0
   graph.mark_all_changed()
+  graph.expected_count = node_budget
   while max_rounds != round {
-    before = (graph.stored_count(), graph.class_count)
+    before = (graph.stored_count, graph.class_count())
     changed = graph.take_changed()
     snapshot.refill(graph, changed)
     for edit runner in runners { runner.run(edit graph, snapshot) }
     graph.rebuild()
 
-    if (graph.stored_count(), graph.class_count) == before {
+    if (graph.stored_count, graph.class_count()) == before {
       is_cut_short = runners.any(runner => runner.rewriter.is_out_of_nodes)
       return if is_cut_short { :out_of_nodes } else { :saturated }
     }

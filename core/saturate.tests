@@ -14,7 +14,7 @@ test "reordering a sum of six makes a class for each subset, and a node for each
   var graph = Graph.new()
   _ = graph.add(Expr.parse("(+ a (+ b (+ c (+ d (+ e f)))))"))
   expect saturate(edit graph, parse_rules(reordering), 10_000, none) == :saturated
-  expect graph.class_count == 2.pow(6) - 1 and graph.node_count() == 3.pow(6) - 2.pow(7) + 1 + 6
+  expect graph.class_count() == 2.pow(6) - 1 and graph.node_count() == 3.pow(6) - 2.pow(7) + 1 + 6
   expect_rebuilt(graph)
 }
 
@@ -39,7 +39,7 @@ test "a rule that never ends stops exactly at the budget" {
   _ = graph.add(Expr.parse("(f x)"))
   budget = each(0, 2, 3, 4, 99)
   expect saturate(edit graph, parse_rules("(f ?x) => (f (g ?x))"), budget, none) == :out_of_nodes
-  expect graph.stored_count() == max(budget, 2)
+  expect graph.stored_count == max(budget, 2)
 }
 
 test "a result that exactly fills the budget is saturated" {
@@ -83,11 +83,11 @@ test "rounds of random rules agree with the model" (seed: u32) {
     stop = saturate(edit graph, rules, 200, rounds)
 
     // The model has no budget, and is too slow for more.
-    if graph.stored_count() == 200 { break }
+    if graph.stored_count == 200 { break }
     before = copy model
     model.run_round(rewrites)
     expect stop == if model == before { :saturated } else { :out_of_rounds }
-    expect graph.node_count() == model.node_count() and graph.class_count == model.class_count()
+    expect graph.node_count() == model.node_count() and graph.class_count() == model.class_count()
     for a in added {
       for b in added {
         expect (graph.find(a.0) == graph.find(b.0)) == (model.label(a.1) == model.label(b.1))

@@ -7,13 +7,13 @@
 // most `reach` steps above a fresh node, and ends at most `reach` steps below its start. Only that
 // region is copied, which keeps a round that changes little cheap, however large the graph is.
 
-import ./graph { ClassId, Graph, OperatorId }
+import ./graph { ClassNumber, Graph, OperatorId }
 import ./node_table { NodeId }
 
 // Where the rules' left sides have an operator: at the root, below it, both or neither.
 internal data Role { is_root: Bool = false, is_inner: Bool = false }
 
-internal data Entry { operator: OperatorId, class: ClassId, first_operand: u32, is_fresh: Bool }
+internal data Entry { operator: OperatorId, class: ClassNumber, first_operand: u32, is_fresh: Bool }
 
 // A run of Snapshot.entries. It's sorted by operator, and then has the fresh entries first.
 internal data Span { start: u32 = 0, end: u32 = 0 }
@@ -27,9 +27,9 @@ internal type Snapshot {
   reach: Size,
   round: Int = 0,
   node_marks: List<NodeMarks> = [],
-  class_marks: SideTable<ClassId, ClassMarks> = SideTable.new(),
+  class_marks: List<ClassMarks> = [],
   internal readonly entries: List<Entry> = [],
-  internal readonly operands: List<ClassId> = [],
+  internal readonly operands: List<ClassNumber> = [],
   // The nodes at which a new match may start.
   internal readonly roots: Span = Span {},
 }
@@ -43,8 +43,8 @@ internal fn Snapshot.refill(edit self, graph: Graph, changed: [NodeId]) {
   require graph.is_rebuilt()
 
   @round += 1
-  @node_marks.grow_to(graph.stored_count(), NodeMarks {})
-  @class_marks.items.grow_to(graph.class_limit(), ClassMarks {})
+  @node_marks.grow_to(graph.nodes.size, NodeMarks {})
+  @class_marks.grow_to(graph.class_limit(), ClassMarks {})
   @entries.clear()
   @operands.clear()
   for id in changed {
@@ -110,7 +110,7 @@ fn Snapshot.copy_nodes(edit self, graph: Graph, edit nodes: [NodeId]) -> Span {
       is_fresh: @is_fresh(id),
     })
 
-    @operands.extend(graph.operands(id))
+    graph.each_operand(id, operand => @operands.push(operand))
   }
 
   Span { start, end: u32(@entries.size) }
@@ -119,7 +119,7 @@ fn Snapshot.copy_nodes(edit self, graph: Graph, edit nodes: [NodeId]) -> Span {
 fn Snapshot.is_fresh(self, id: NodeId) -> Bool { @node_marks[id].fresh == @round }
 
 // Returns the nodes of a class that a left side could have below its root.
-internal inline fn Snapshot.members(self, class: ClassId) -> Span {
+internal inline fn Snapshot.members(self, class: ClassNumber) -> Span {
   require @class_marks[class].copied == @round
 
   @class_marks[class].members

@@ -255,7 +255,12 @@ fn Plain.apply(edit self, rule: Rule, take batch: List<List<Int>>, node_budget: 
   true
 }
 
-pub fn Plain.saturate(edit self, sides: [(Expr, Expr)], node_budget: Int, max_rounds: Int?) -> Stop {
+pub fn Plain.saturate(
+  edit self,
+  sides: [(Expr, Expr)],
+  node_budget: Int,
+  max_rounds: Int?,
+) -> Stop {
   @rebuild()
   var rules = sides.map(((left, right)) => @compile(left, right)), rounds = 0
   for id in 0..@nodes.size { @changed.add(id) }
@@ -284,7 +289,8 @@ pub fn Plain.saturate(edit self, sides: [(Expr, Expr)], node_budget: Int, max_ro
   :out_of_rounds
 }
 
-// Settles classes in order of cost and then of node. A class keeps the first of its cheapest offers.
+// Settles classes in order of cost and then of node. A class keeps the first of its cheapest
+// offers.
 pub fn Plain.extract(edit self, class: Int, costs: Costs) -> Expr {
   @rebuild()
   names = @operators.keys()
