@@ -16,7 +16,7 @@ internal fn Matcher.new(edit graph: Graph, rule: Rule) -> Matcher {
   Matcher {
     searches: instructions_for(edit graph, rule.searches),
     root: rule.left,
-    registers: List.filled(rule.register_count, ClassNumber(0)),
+    registers: List.filled(rule.blank, ClassNumber(0)),
     untried: List.filled(rule.searches.size, Span {}),
   }
 }

@@ -1,107 +1,155 @@
-// Builds a rule's right side for each match, and merges it with the left.
+// Builds a rule's right side for each match in a batch, and merges it with the left.
 //
-// Most right sides are in the graph already. So matches wait in a small batch whose lookups are
-// done together, and only those that miss are built one at a time.
+// Most right sides are in the graph already. So a batch's lookups are done first, a column at a
+// time, and only the rows that would change the graph are then gone through one by one.
 
-import ./graph { ClassNumber, Graph, key_of, more_of, no_class }
-import ./rule { Instruction, Rule, instructions_for }
-
-const batch_size = 32
+import hint
+import ./batch { Batch, Column, Rows, batch_size, pop_row, rows_where }
+import ./graph { ClassNumber, Graph, Key, OperatorId, no_class, no_more }
+import ./rule { Rule, Step }
 
 internal type Rewriter {
-  builds: List<Instruction>,
-  left: Int,
-  right: Int,
-  register_count: Size,
+  internal batch: Batch,
   node_budget: Size,
-  internal readonly is_out_of_nodes: Bool = false,
-  // The registers of the matches that are waiting, a row for each.
-  rows: List<ClassNumber> = [],
-  // Scratch space for the operands of the nodes that are being looked up.
-  operands: List<ClassNumber> = [],
+  // Scratch space for the further operands of a wide node.
+  more: List<ClassNumber> = [],
 }
 
-internal fn Rewriter.new(edit graph: Graph, rule: Rule, node_budget: Size) -> Rewriter {
-  Rewriter {
-    builds: instructions_for(edit graph, rule.builds),
-    left: rule.left,
-    right: rule.right,
-    register_count: rule.register_count,
-    node_budget,
-  }
+internal fn Rewriter.new(rules: [Rule], node_budget: Size) -> Rewriter {
+  Rewriter { batch: Batch.new(rules.map(rule => rule.blank + 1).max() else 0), node_budget }
 }
 
-// Adds a match to the batch. The last one has to be followed by `flush`.
-internal inline fn Rewriter.push(edit self, edit graph: Graph, registers: [ClassNumber]) {
-  @rows.extend(registers)
-  if @rows.size == batch_size * @register_count { @flush(edit graph) }
+// This comes before a rule's first match is added to the batch.
+internal inline fn Rewriter.begin(edit self, rule: Rule) {
+  @batch.size = 0
+  @batch.columns[rule.blank].fill(no_class)
 }
 
-// Applies the waiting matches, up to the first that needs a node which doesn't fit.
-internal fn Rewriter.flush(edit self, edit graph: Graph) {
-  if @rows.is_empty() { return }
-  for row, done in @look_up_rows(graph)[..@rows.size / @register_count] {
-    base = row * @register_count
-    if done < @builds.size and not @finish_building(edit graph, base, done) {
-      @is_out_of_nodes = true
-      break
-    }
+// Applies a batch of matches, given the operator of each of the rule's builds. Stops and returns
+// false at the first match that needs a node which doesn't fit.
+internal simd fn Rewriter.flush(
+  edit self,
+  edit graph: Graph,
+  rule: Rule,
+  operators: [OperatorId],
+) -> Bool {
+  var rows = @look_up_rows(graph, rule, operators)
+  while rows != 0 {
+    row = pop_row(edit rows)
 
-    _ = graph.merge(@rows[base + @left], @rows[base + @right])
-  }
+    // Builds are done again from the first whose lookup missed, since no later one was looked up.
+    for at, build in rule.builds {
+      if @batch.columns[build.register][row] != no_class { continue }
 
-  @rows.clear()
-}
-
-// Does each row's builds for as long as their nodes exist, and returns how many each has done.
-simd fn Rewriter.look_up_rows(edit self, graph: Graph) -> [Int; batch_size] {
-  row_count = @rows.size / @register_count
-  var done = [0; batch_size]
-  for step, build in @builds {
-    for row in 0..row_count {
-      if done[row] < step { continue }
-      @operands.clear()
-      add_operands(edit @operands, graph, build, @rows[row * @register_count..])
-      class = graph.lookup(key_of(build.operator, @operands), more_of(@operands))
-      @rows[row * @register_count + build.register] = class
-      done[row] += Int(class != no_class)
-    }
-  }
-
-  done
-}
-
-// Does the rest of the builds for the row at `base`. Returns false if a node doesn't fit.
-simd fn Rewriter.finish_building(edit self, edit graph: Graph, base: Int, done: Int) -> Bool {
-  edit registers = @rows[base..]
-  var step = done
-  while @builds.get(step) is some(build) {
-    @operands.clear()
-    add_operands(edit @operands, graph, build, registers)
-    (key, more) = (key_of(build.operator, @operands), more_of(@operands))
-    if graph.stored_count < @node_budget or graph.lookup(key, more) != no_class {
       // The right side's root goes straight into the left's class, which saves a merge.
-      into = if build.register == @right { graph.find(registers[@left]) } else { no_class }
-      registers[build.register] = graph.lookup_or_store(key, more, into)
-    } else if graph.is_rebuilt() {
-      return false
-    } else {
-      // The node may be in the table already, under stale operands.
-      graph.rebuild()
-      continue
+      into = if build.register == rule.right { rule.left } else { rule.blank }
+      class = if build.operands.size <= 2 and graph.stored_count < @node_budget {
+        key = key_at(graph, @batch.columns, build, operators[at], row)
+        graph.lookup_or_store(key, no_more, graph.find(@batch.columns[into][row]))
+      } else {
+        @build_any(edit graph, build, operators[at], row, into)
+      }
+
+      if class == no_class { return false }
+      @batch.columns[build.register][row] = class
     }
 
-    step += 1
+    (left, right) = (@batch.columns[rule.left][row], @batch.columns[rule.right][row])
+    if graph.find(left) != graph.find(right) { _ = graph.merge(left, right) }
   }
 
+  @batch.advance(rule.inputs)
   true
 }
 
-inline fn add_operands(
-  edit operands: List<ClassNumber>,
+// Does each row's builds for as long as their nodes exist, and leaves `no_class` in the others.
+// Returns the rows whose two sides aren't known to be equal.
+simd fn Rewriter.look_up_rows(
+  edit self,
   graph: Graph,
-  build: Instruction,
-  registers: [ClassNumber],
+  rule: Rule,
+  operators: [OperatorId],
+) -> Rows {
+  hint.no_inline()
+
+  (size, all_rows) = (min(@batch.size, batch_size), @batch.rows())
+  edit columns = @batch.columns[..]
+  for register in rule.inputs {
+    for edit class in columns[register][..size] { class = graph.find(class) }
+  }
+
+  var asking = all_rows
+  for at, build in rule.builds {
+    var found = [no_class; batch_size]
+    (operator, firsts, seconds) = (operators[at], columns[build.first], columns[build.second])
+    if build.operands.size <= 2 {
+      while asking != 0 {
+        row = pop_row(edit asking)
+        found[row] =
+          graph.lookup(Key { operator, first: firsts[row], second: seconds[row] }, no_more)
+      }
+    } else {
+      while asking != 0 {
+        row = pop_row(edit asking)
+        fill_more(edit @more, graph, columns, build, row)
+        found[row] = graph.lookup(Key { operator, first: firsts[row], second: seconds[row] }, @more)
+      }
+    }
+
+    columns[build.register][..batch_size].copy_from(found)
+    asking = rows_where(row => found[row] != no_class)
+  }
+
+  (lefts, rights) = (columns[rule.left], columns[rule.right])
+  all_rows & rows_where(row => lefts[row] != rights[row])
+}
+
+// Does a build that may be wide, or at the budget. Returns `no_class` if its node doesn't fit.
+simd fn Rewriter.build_any(
+  edit self,
+  edit graph: Graph,
+  build: Step,
+  operator: OperatorId,
+  row: Int,
+  into: Int,
+) -> ClassNumber {
+  hint.no_inline()
+
+  loop {
+    key = key_at(graph, @batch.columns, build, operator, row)
+    fill_more(edit @more, graph, @batch.columns, build, row)
+    if graph.stored_count < @node_budget {
+      return graph.lookup_or_store(key, @more, graph.find(@batch.columns[into][row]))
+    }
+
+    class = graph.lookup(key, @more)
+    if class != no_class or graph.is_rebuilt() { return class }
+
+    // The node may be in the table already, under stale operands.
+    graph.rebuild()
+  }
+}
+
+inline fn key_at(
+  graph: Graph,
+  columns: [Column],
+  build: Step,
+  operator: OperatorId,
+  row: Int,
+) -> Key {
+  (first, second) = (columns[build.first][row], columns[build.second][row])
+  Key { operator, first: graph.find(first), second: graph.find(second) }
+}
+
+inline fn fill_more(
+  edit more: List<ClassNumber>,
+  graph: Graph,
+  columns: [Column],
+  build: Step,
+  row: Int,
 ) {
-  for operand in build.operands { operands.push(graph.find(registers[operand.register])) }
+  more.clear()
+  for at in 2..build.operands.size {
+    more.push(graph.find(columns[build.operands[at].register][row]))
+  }
 }

@@ -8,7 +8,14 @@ import ./expr { Expr, Term }
 import ./graph { Graph, OperatorId }
 
 // Says that a register's class has a node with this operator and these operands.
-internal data Step { register: Int, operator: Text, operands: List<Operand> }
+internal data Step {
+  register: Int,
+  operator: Text,
+  operands: List<Operand>,
+  // The registers of the first two operands, or the blank one for each that's lacking.
+  first: Int,
+  second: Int,
+}
 
 // A match sets a register where it's first mentioned, and compares with it after that.
 internal data Operand { register: Int, is_first_mention: Bool }
@@ -24,11 +31,14 @@ internal fn instructions_for(edit graph: Graph, steps: [Step]) -> List<Instructi
 }
 
 pub type Rule {
-  internal readonly register_count: Size,
+  // The last register, which always holds `no_class`.
+  internal readonly blank: Size,
   // The left side, with each term before its operands. It's empty if that side is a variable.
   internal readonly searches: List<Step>,
   // The terms that only the right side has, each after its operands.
   internal readonly builds: List<Step>,
+  // The registers that a match sets and that are needed to apply it.
+  internal readonly inputs: List<Int>,
   // The registers of the two sides.
   internal readonly left: Int,
   internal readonly right: Int,
@@ -104,7 +114,14 @@ fn compile(left_side: Expr, right_side: Expr) -> Rule {
     builds.push(step_for(register, terms[register], edit is_set))
   }
 
-  Rule { register_count: terms.size, searches, builds, left, right, reach: reach_of(left_side) }
+  var inputs = Set.of([left, right])
+  for build in builds {
+    inputs.extend(build.operands.map(operand => operand.register))
+  }
+
+  inputs.retain(register => register < left_count)
+  reach = reach_of(left_side)
+  Rule { blank: terms.size, searches, builds, inputs: inputs.keys(), left, right, reach }
 }
 
 // Gives a register to each term that has none yet, and returns the root's. In the keys of
@@ -124,7 +141,8 @@ fn step_for(register: Int, term: Term, edit is_set: [Bool]) -> Step {
     Operand { register: operand, is_first_mention: not replace(edit is_set[operand], true) }
   })
 
-  Step { register, operator: term.operator, operands }
+  (first, second) = (term.operands.get(0) else is_set.size, term.operands.get(1) else is_set.size)
+  Step { register, operator: term.operator, operands, first, second }
 }
 
 fn reach_of(side: Expr) -> Size {
