@@ -24,6 +24,21 @@ internal fn Batch.new(column_count: Size) -> Batch {
 
 internal inline fn Batch.rows(self) -> Rows { Rows((1 << min(@size, batch_size)) - 1) }
 
+// These two write one register of the next `run_size` rows, which don't count until the size is
+// raised.
+internal inline fn Batch.repeat(edit self, register: Int, class: ClassNumber) {
+  require @size < batch_size
+
+  edit column = @columns[register]
+  for row in 0..run_size { column[@size + row] = class }
+}
+
+internal inline fn Batch.copy_run(edit self, register: Int, classes: [ClassNumber], start: Size) {
+  require @size < batch_size
+
+  @columns[register][@size..@size + run_size].copy_from(classes[start..start + run_size])
+}
+
 // Drops the first `batch_size` rows. The others only have the registers that are listed.
 internal inline fn Batch.advance(edit self, registers: [Int]) {
   if @size > batch_size {

@@ -43,7 +43,8 @@ pub fn cheapest(graph: Graph, root: ClassNumber, costs: Costs) -> Expr fails Cos
     chosen.push(offer.node)
     if class == root { return expr_of(graph, chosen) }
 
-    graph.each_user(class, user => {
+    graph.each_user_from(graph.fronts(class).1, (user, is_live) => {
+      if not is_live { return }
       unsettled_operands[user] -= 1
       if unsettled_operands[user] == 0 { search.offer(graph, user) }
     })

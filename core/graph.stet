@@ -38,9 +38,9 @@ internal const no_more: [ClassNumber] = []
 internal type State = current | stale | duplicate | extension
 
 // One operand of one node, as twice the node's number plus 0 or 1.
-type Use = u32
+internal type Use = u32
 
-const no_use: Use = 0
+internal const no_use: Use = 0
 
 internal data Node {
   operator: OperatorId,
@@ -124,11 +124,16 @@ internal inline fn Graph.each_operand(self, id: NodeId, visit: fn(ClassNumber)) 
   for at in 0..@arity(id) { visit(@operand(id, at)) }
 }
 
-// Visits a leader's nodes.
-internal inline fn Graph.each_member(self, class: ClassNumber, visit: fn(NodeId)) {
-  var id = @classes[class].members
+// Returns where a leader's two lists start.
+internal inline fn Graph.fronts(self, class: ClassNumber) -> (NodeId, Use) {
+  (@classes[class].members, @classes[class].uses)
+}
+
+// Visits the rest of a list of members, and says of each whether it's live rather than a duplicate.
+internal inline fn Graph.each_member_from(self, first: NodeId, visit: fn(NodeId, Bool)) {
+  var id = first
   while id != no_node {
-    if @nodes[id].state != :duplicate { visit(id) }
+    visit(id, @nodes[id].state != :duplicate)
     id = @nodes[id].next_member
   }
 }
@@ -137,12 +142,12 @@ inline fn user_of(nodes: [Node], use: Use) -> NodeId {
   if nodes[use / 2].state == :extension { nodes[use / 2].class } else { use / 2 }
 }
 
-// Visits the nodes that have this leader as an operand, once for each such operand.
-internal inline fn Graph.each_user(self, class: ClassNumber, visit: fn(NodeId)) {
-  var use = @classes[class].uses
+// The same for a list of uses. A node is visited once for each of its operands in the class.
+internal inline fn Graph.each_user_from(self, first: Use, visit: fn(NodeId, Bool)) {
+  var use = first
   while use != no_use {
     id = user_of(@nodes, use)
-    if @nodes[id].state != :duplicate { visit(id) }
+    visit(id, @nodes[id].state != :duplicate)
     use = @nodes[use / 2].next_uses[use % 2]
   }
 }
@@ -279,11 +284,29 @@ pub simd fn Graph.add(edit self, expr: Expr) -> ClassNumber {
 
 // Makes two classes one. Returns false if they already were.
 pub fn Graph.merge(edit self, a: ClassNumber, b: ClassNumber) -> Bool {
+  if @find(a) == @find(b) { return false }
+  @merge_with_notice(a, b, (_, _) => {})
+  true
+}
+
+// Merges two classes that differ. `notice` is first given the class whose members will be relinked.
+internal inline fn Graph.merge_with_notice(
+  edit self,
+  a: ClassNumber,
+  b: ClassNumber,
+  notice: fn(Graph, ClassNumber),
+) {
   var winner = @find(a), loser = @find(b)
-  if winner == loser { return false }
 
   // The lighter class moves, so no node or class moves more than a logarithmic number of times.
   if @classes[winner].weight < @classes[loser].weight { swap(edit winner, edit loser) }
+  notice(self, loser)
+  @absorb(winner, loser)
+}
+
+fn Graph.absorb(edit self, winner: ClassNumber, loser: ClassNumber) {
+  hint.no_inline()
+
   lost = @classes[loser]
   var kept = copy @classes[winner], merged = loser
   loop {
@@ -325,22 +348,31 @@ pub fn Graph.merge(edit self, a: ClassNumber, b: ClassNumber) -> Bool {
   }
 
   @merge_count += 1
-  true
 }
 
 // Rehashes the stale nodes. Two that collide are equal, so their classes are merged, and the nodes
 // that this makes stale form the next batch.
-pub simd fn Graph.rebuild(edit self) {
+pub fn Graph.rebuild(edit self) {
+  if not @is_rebuilt() {
+    @rebuild_with_notice((_, _) => {})
+  }
+}
+
+// `notice` is given each class before its members are relinked, or one of them is rehashed.
+internal simd fn Graph.rebuild_with_notice(edit self, notice: fn(Graph, ClassNumber)) {
+  hint.no_inline()
+
   var batch = List<NodeId>(), more = List<ClassNumber>()
   while not @stale.is_empty() {
     swap(edit batch, edit @stale)
     for id in batch {
+      notice(self, @nodes[id].class)
       if @nodes[id].is_wide {
         more.clear()
         for at in 2..@arity(id) { more.push(@find(@operand(id, at))) }
-        @rehash(id, more)
+        @rehash(id, more, notice)
       } else {
-        @rehash(id, no_more)
+        @rehash(id, no_more, notice)
       }
     }
 
@@ -348,7 +380,7 @@ pub simd fn Graph.rebuild(edit self) {
   }
 }
 
-inline fn Graph.rehash(edit self, id: NodeId, more: [ClassNumber]) {
+inline fn Graph.rehash(edit self, id: NodeId, more: [ClassNumber], notice: fn(Graph, ClassNumber)) {
   @table.remove(@stored_hash(id), id)
   before = @nodes[id].key()
   key = Key { ..before, first: @find(before.first), second: @find(before.second) }
@@ -358,7 +390,7 @@ inline fn Graph.rehash(edit self, id: NodeId, more: [ClassNumber]) {
     @nodes[id].state = :duplicate
     @duplicate_count += 1
     (twin, class) = (@nodes[place.node].class, @nodes[id].class)
-    if twin != class { _ = @merge(twin, class) }
+    if twin != class { @merge_with_notice(twin, class, notice) }
     return
   }
 
@@ -379,10 +411,17 @@ internal fn Graph.mark_all_changed(edit self) {
   }
 }
 
-// Returns the nodes that have changed since the last call, apart from duplicates.
-internal fn Graph.take_changed(edit self) -> List<NodeId> {
-  var changed = @changed.take()
-  for id in changed { @nodes[id].is_changed = false }
-  changed.retain(id => @nodes[id].state != :duplicate)
-  changed
+// Replaces a list with the nodes that have changed since the last call, apart from duplicates.
+internal fn Graph.take_changed(edit self, edit changed: List<NodeId>) {
+  swap(edit changed, edit @changed)
+  @changed.clear()
+  var count = 0
+  for at in 0..changed.size {
+    id = changed[at]
+    @nodes[id].is_changed = false
+    changed[count] = id
+    count += Int(@nodes[id].state != :duplicate)
+  }
+
+  changed.truncate(count)
 }

@@ -1,97 +1,262 @@
-// Finds the matches of a rule's left side in a snapshot, by backtracking.
+// Finds the matches of a rule's left side that have a fresh node, and hands them to the rewriter.
+//
+// The two commonest shapes of left side copy whole runs of nodes into the batch. Any other is
+// matched by backtracking, which would find the same matches in the same order.
 
-import ./graph { ClassNumber, Graph }
-import ./rule { Instruction, Operand, Rule, instructions_for }
-import ./snapshot { Role, Snapshot, Span }
+import hint
+import ./batch { batch_size, pop_row, rows_where, run_size }
+import ./graph { ClassNumber, Graph, OperatorId, no_class }
+import ./rewriter { Rewriter }
+import ./roles { Filter }
+import ./rule { Rule, Step }
+import ./snapshot { Entries, Snapshot, Span }
 
 internal type Matcher {
-  searches: List<Instruction>,
-  root: Int,
+  rewriter: Rewriter,
   registers: List<ClassNumber>,
   // For each search, the entries that it has yet to try.
   untried: List<Span>,
 }
 
-internal fn Matcher.new(edit graph: Graph, rule: Rule) -> Matcher {
+internal fn Matcher.new(rules: [Rule], node_budget: Size) -> Matcher {
+  register_count = rules.map(rule => rule.blank + 1).max() else 0
   Matcher {
-    searches: instructions_for(edit graph, rule.searches),
-    root: rule.left,
-    registers: List.filled(rule.blank, ClassNumber(0)),
-    untried: List.filled(rule.searches.size, Span {}),
+    rewriter: Rewriter.new(register_count, node_budget),
+    registers: List.filled(register_count, no_class),
+    untried: List.filled(register_count, Span {}),
   }
 }
 
-// Records which operators a snapshot has to keep for this rule.
-internal fn Matcher.mark_roles(self, edit roles: [Role]) {
-  if @searches.first() is some(root) {
-    roles[root.operator].is_root = true
-    for search in @searches[1..] { roles[search.operator].is_inner = true }
-  } else {
-    for edit role in roles { role.is_root = true }
+// A rule, with the operator of each of its steps in one graph.
+internal data Job { rule: read Rule, operators: [OperatorId], filter: Filter }
+
+// Applies a rule's new matches. Stops and returns false at one that needs a node which doesn't fit.
+internal fn Matcher.run(edit self, edit graph: Graph, edit snapshot: Snapshot, job: Job) -> Bool {
+  @rewriter.begin(job.rule)
+  fits = match job.rule.shape {
+    :variable => @match_variable(edit graph, edit snapshot, job)
+    :single => @match_single(edit graph, edit snapshot, job)
+    :nested => @match_nested(edit graph, edit snapshot, job)
+    :other => @match_other(edit graph, edit snapshot, job)
   }
+
+  fits and (@rewriter.batch.size == 0 or @flush(edit graph, edit snapshot, job))
 }
 
-// Visits the registers of each match that has a fresh node, until `visit` returns false.
-internal fn Matcher.each_new_match(
+inline fn Matcher.flush(edit self, edit graph: Graph, edit snapshot: Snapshot, job: Job) -> Bool {
+  @rewriter.flush(edit graph, edit snapshot, job.rule, job.operators[job.rule.searches.size..])
+}
+
+// Counts the rows that have just been written. Returns false if the rule has run out of nodes.
+inline fn Matcher.add_rows(
   edit self,
-  snapshot: Snapshot,
-  visit: fn([ClassNumber]) -> Bool,
-) {
-  // A left side that's just a variable matches everything.
-  if @searches.is_empty() {
-    for entry in snapshot.entries[snapshot.roots.start..snapshot.roots.end] {
-      @registers[@root] = entry.class
-      if entry.is_fresh and not visit(@registers) { return }
-    }
+  edit graph: Graph,
+  edit snapshot: Snapshot,
+  job: Job,
+  count: Int,
+) -> Bool {
+  @rewriter.batch.size += count
+  @rewriter.batch.size < batch_size or @flush(edit graph, edit snapshot, job)
+}
 
-    return
+simd fn Matcher.match_variable(
+  edit self,
+  edit graph: Graph,
+  edit snapshot: Snapshot,
+  job: Job,
+) -> Bool {
+  hint.no_inline()
+
+  for id in snapshot.fresh_nodes(graph) {
+    @rewriter.batch.repeat(job.rule.left, graph.nodes[id].class)
+    if not @add_rows(edit graph, edit snapshot, job, 1) { return false }
   }
 
+  true
+}
+
+simd fn Matcher.match_single(
+  edit self,
+  edit graph: Graph,
+  edit snapshot: Snapshot,
+  job: Job,
+) -> Bool {
+  hint.no_inline()
+
+  (root, span) = (job.rule.searches[0], snapshot.roots_with(job.operators[0]))
+  for at in Int(span.start)..span.fresh_end by run_size {
+    @rewriter.batch.copy_run(root.register, snapshot.root_classes, at)
+    @rewriter.batch.copy_run(root.first, snapshot.roots.firsts, at)
+    @rewriter.batch.copy_run(root.second, snapshot.roots.seconds, at)
+    if not @add_rows(edit graph, edit snapshot, job, min(span.fresh_end - at, run_size)) {
+      return false
+    }
+  }
+
+  true
+}
+
+// Returns a bit for each of the next roots that passes the rule's filter.
+inline fn passing(snapshot: Snapshot, span: Span, at: Int, filter: Filter) -> u32 {
+  signatures = snapshot.signatures[at..at + batch_size]
+  fresh = u32((1 << (span.fresh_end - at).clamp(0, batch_size)) - 1)
+  others = u32((1 << (span.end - at).clamp(0, batch_size)) - 1) & ~fresh
+  (fresh & rows_where(row => signatures[row] & filter.all == filter.all))
+    | (others & rows_where(row => signatures[row] & filter.any_fresh != 0))
+}
+
+simd fn Matcher.match_nested(
+  edit self,
+  edit graph: Graph,
+  edit snapshot: Snapshot,
+  job: Job,
+) -> Bool {
+  hint.no_inline()
+
+  (root, inner) = (job.rule.searches[0], job.rule.searches[1])
+  (roots, operator) = (snapshot.roots_with(job.operators[0]), job.operators[1])
+  is_in_first = inner.register == root.first
+  beside = if is_in_first { root.second } else { root.first }
+  for base in Int(roots.start)..roots.end by batch_size {
+    var rows = passing(snapshot, roots, base, job.filter)
+    while rows != 0 {
+      at = base + pop_row(edit rows)
+      (first, second) = (snapshot.roots.firsts[at], snapshot.roots.seconds[at])
+      (below, other) = if is_in_first { (first, second) } else { (second, first) }
+      class = snapshot.root_classes[at]
+      span = snapshot.members_with(graph, below, operator)
+      end = if at < roots.fresh_end { span.end } else { span.fresh_end }
+      for start in Int(span.start)..end by run_size {
+        edit batch = @rewriter.batch
+        batch.repeat(root.register, class)
+        batch.repeat(inner.register, below)
+        batch.repeat(beside, other)
+        batch.copy_run(inner.first, snapshot.members.firsts, start)
+        batch.copy_run(inner.second, snapshot.members.seconds, start)
+        if not @add_rows(edit graph, edit snapshot, job, min(end - start, run_size)) {
+          return false
+        }
+      }
+    }
+  }
+
+  true
+}
+
+simd fn Matcher.match_other(
+  edit self,
+  edit graph: Graph,
+  edit snapshot: Snapshot,
+  job: Job,
+) -> Bool {
+  hint.no_inline()
+
+  (root, roots) = (job.rule.searches[0], snapshot.roots_with(job.operators[0]))
+  for base in Int(roots.start)..roots.end by batch_size {
+    var rows = passing(snapshot, roots, base, job.filter)
+    while rows != 0 {
+      at = base + pop_row(edit rows)
+      @registers[root.register] = snapshot.root_classes[at]
+      if not bind(edit @registers, root, snapshot.roots, snapshot.wide, at) { continue }
+      if not @match_below(edit graph, edit snapshot, job, at < roots.fresh_end) { return false }
+    }
+  }
+
+  true
+}
+
+// Finishes each match of a root whose registers are set.
+inline fn Matcher.match_below(
+  edit self,
+  edit graph: Graph,
+  edit snapshot: Snapshot,
+  job: Job,
+  is_root_fresh: Bool,
+) -> Bool {
   // `first_fresh` is the depth of the match's first fresh entry, or past `last` if it has none.
-  last = @searches.size - 1
-  var depth = 0, first_fresh = last + 1
-  @untried[0] = snapshot.seek(snapshot.roots, @searches[0].operator)
-  while depth >= 0 {
-    search = @searches[depth]
-    edit untried = @untried[depth]
-    if untried.start == untried.end or snapshot.entries[untried.start].operator != search.operator {
-      depth -= 1
-      continue
-    }
-
-    entry = snapshot.entries[untried.start]
-    untried.start += 1
-    if first_fresh >= depth {
-      first_fresh = if entry.is_fresh { depth } else { last + 1 }
-    }
-
-    if depth == last and first_fresh > last {
-      // Fresh entries come first, so the rest would only give old matches too.
-      depth -= 1
-      continue
-    }
-
-    @registers[search.register] = entry.class
-    if not bind(edit @registers, search.operands, snapshot.operands[entry.first_operand..]) {
-      continue
-    }
-
-    if depth < last {
+  searches = job.rule.searches[..]
+  last = searches.size - 1
+  var depth = 0, first_fresh = if is_root_fresh { 0 } else { last + 1 }
+  loop {
+    if depth == last {
+      edit batch = @rewriter.batch
+      for register in job.rule.inputs { batch.columns[register][batch.size] = @registers[register] }
+      if not @add_rows(edit graph, edit snapshot, job, 1) { return false }
+    } else {
       depth += 1
-      next = @searches[depth]
-      @untried[depth] = snapshot.seek(snapshot.members(@registers[next.register]), next.operator)
-    } else if not visit(@registers) {
-      return
+      (class, operator) = (@registers[searches[depth].register], job.operators[depth])
+      span = if searches[depth].operands.is_empty() {
+        snapshot.constant_in(class, operator)
+      } else {
+        snapshot.members_with(graph, class, operator)
+      }
+
+      needs_fresh = depth == last and first_fresh >= last
+      @untried[depth] = Span { ..span, end: if needs_fresh { span.fresh_end } else { span.end } }
+    }
+
+    loop {
+      if depth == 0 { return true }
+      edit untried = @untried[depth]
+      at = next_candidate(@registers, searches[depth], snapshot.members, untried)
+      if at >= untried.end {
+        depth -= 1
+        continue
+      }
+
+      untried.start = u32(at + 1)
+      if first_fresh >= depth {
+        first_fresh = if at < untried.fresh_end { depth } else { last + 1 }
+      }
+
+      if bind(edit @registers, searches[depth], snapshot.members, snapshot.wide, at) { break }
     }
   }
+}
+
+// Skips the entries that lack an operand which an earlier search has set.
+inline fn next_candidate(
+  registers: [ClassNumber],
+  search: Step,
+  entries: Entries,
+  span: Span,
+) -> Int {
+  known = search.known else return span.start
+  operands = if known == search.first { entries.firsts[..] } else { entries.seconds[..] }
+  class = registers[known]
+  for at in Int(span.start)..span.end by run_size {
+    run = operands[at..at + run_size]
+    var found: u32 = 0
+    for lane in 0..run_size {
+      found |= if run[lane] == class { u32(1) << lane } else { 0 }
+    }
+
+    if found != 0 { return at + found.trailing_zeros() }
+  }
+
+  span.end
 }
 
 // Returns false if a register that's already set has a different class.
-inline fn bind(edit registers: [ClassNumber], operands: [Operand], classes: [ClassNumber]) -> Bool {
-  for at, operand in operands {
+inline fn bind(
+  edit registers: [ClassNumber],
+  search: Step,
+  entries: Entries,
+  wide: [ClassNumber],
+  at: Int,
+) -> Bool {
+  for position, operand in search.operands {
+    class = if search.operands.size > 2 {
+      wide[entries.firsts[at] + position]
+    } else if position == 0 {
+      entries.firsts[at]
+    } else {
+      entries.seconds[at]
+    }
+
     if operand.is_first_mention {
-      registers[operand.register] = classes[at]
-    } else if registers[operand.register] != classes[at] {
+      registers[operand.register] = class
+    } else if registers[operand.register] != class {
       return false
     }
   }

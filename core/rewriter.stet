@@ -7,6 +7,7 @@ import hint
 import ./batch { Batch, Column, Rows, batch_size, pop_row, rows_where }
 import ./graph { ClassNumber, Graph, Key, OperatorId, no_class, no_more }
 import ./rule { Rule, Step }
+import ./snapshot { Snapshot }
 
 internal type Rewriter {
   internal batch: Batch,
@@ -15,8 +16,8 @@ internal type Rewriter {
   more: List<ClassNumber> = [],
 }
 
-internal fn Rewriter.new(rules: [Rule], node_budget: Size) -> Rewriter {
-  Rewriter { batch: Batch.new(rules.map(rule => rule.blank + 1).max() else 0), node_budget }
+internal fn Rewriter.new(register_count: Size, node_budget: Size) -> Rewriter {
+  Rewriter { batch: Batch.new(register_count), node_budget }
 }
 
 // This comes before a rule's first match is added to the batch.
@@ -30,6 +31,7 @@ internal inline fn Rewriter.begin(edit self, rule: Rule) {
 internal simd fn Rewriter.flush(
   edit self,
   edit graph: Graph,
+  edit snapshot: Snapshot,
   rule: Rule,
   operators: [OperatorId],
 ) -> Bool {
@@ -47,7 +49,7 @@ internal simd fn Rewriter.flush(
         key = key_at(graph, @batch.columns, build, operators[at], row)
         graph.lookup_or_store(key, no_more, graph.find(@batch.columns[into][row]))
       } else {
-        @build_any(edit graph, build, operators[at], row, into)
+        @build_any(edit graph, edit snapshot, build, operators[at], row, into)
       }
 
       if class == no_class { return false }
@@ -55,7 +57,9 @@ internal simd fn Rewriter.flush(
     }
 
     (left, right) = (@batch.columns[rule.left][row], @batch.columns[rule.right][row])
-    if graph.find(left) != graph.find(right) { _ = graph.merge(left, right) }
+    if graph.find(left) != graph.find(right) {
+      graph.merge_with_notice(left, right, (before, class) => snapshot.preserve(before, class))
+    }
   }
 
   @batch.advance(rule.inputs)
@@ -108,6 +112,7 @@ simd fn Rewriter.look_up_rows(
 simd fn Rewriter.build_any(
   edit self,
   edit graph: Graph,
+  edit snapshot: Snapshot,
   build: Step,
   operator: OperatorId,
   row: Int,
@@ -126,7 +131,7 @@ simd fn Rewriter.build_any(
     if class != no_class or graph.is_rebuilt() { return class }
 
     // The node may be in the table already, under stale operands.
-    graph.rebuild()
+    graph.rebuild_with_notice((before, disturbed) => snapshot.preserve(before, disturbed))
   }
 }
 

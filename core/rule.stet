@@ -5,7 +5,6 @@
 
 import scan { ParseError, Scanner }
 import ./expr { Expr, Term }
-import ./graph { Graph, OperatorId }
 
 // Says that a register's class has a node with this operator and these operands.
 internal data Step {
@@ -15,20 +14,21 @@ internal data Step {
   // The registers of the first two operands, or the blank one for each that's lacking.
   first: Int,
   second: Int,
+  // One of those two that an earlier step has set, unless the step is wide.
+  known: Int?,
 }
 
 // A match sets a register where it's first mentioned, and compares with it after that.
 internal data Operand { register: Int, is_first_mention: Bool }
 
-// A step, with its operator's number in one graph.
-internal data Instruction { register: Int, operator: OperatorId, operands: List<Operand> }
-
-internal fn instructions_for(edit graph: Graph, steps: [Step]) -> List<Instruction> {
-  steps.map(step => {
-    operator = graph.intern(step.operator, step.operands.size)
-    Instruction { register: step.register, operator, operands: step.operands }
-  })
-}
+// The forms of left side that are matched in different ways.
+internal type Shape =
+  | variable
+  // One operator, on one or two different variables.
+  | single
+  // The same, with another such operator in place of one variable.
+  | nested
+  | other
 
 pub type Rule {
   // The last register, which always holds `no_class`.
@@ -44,7 +44,10 @@ pub type Rule {
   internal readonly right: Int,
   // How far below its root the left side has an operator.
   internal readonly reach: Size,
+  internal readonly shape: Shape,
 }
+
+internal fn Rule.step_count(self) -> Size { @searches.size + @builds.size }
 
 // Reads any number of rules, each `left => right` or `left <=> right`, which makes two.
 // A name such as `?x` matches any expression, and `;` starts a comment.
@@ -120,8 +123,8 @@ fn compile(left_side: Expr, right_side: Expr) -> Rule {
   }
 
   inputs.retain(register => register < left_count)
-  reach = reach_of(left_side)
-  Rule { blank: terms.size, searches, builds, inputs: inputs.keys(), left, right, reach }
+  (reach, shape) = (reach_of(left_side), shape_of(searches))
+  Rule { blank: terms.size, searches, builds, inputs: inputs.keys(), left, right, reach, shape }
 }
 
 // Gives a register to each term that has none yet, and returns the root's. In the keys of
@@ -137,12 +140,31 @@ fn assign_registers(edit registers: Map<Term, Int>, side: Expr) -> Int {
 }
 
 fn step_for(register: Int, term: Term, edit is_set: [Bool]) -> Step {
+  known = if term.operands.size <= 2 {
+    term.operands.filter(at => is_set[at]).first()
+  } else {
+    none
+  }
+
   operands = term.operands.map(operand => {
     Operand { register: operand, is_first_mention: not replace(edit is_set[operand], true) }
   })
 
   (first, second) = (term.operands.get(0) else is_set.size, term.operands.get(1) else is_set.size)
-  Step { register, operator: term.operator, operands, first, second }
+  Step { register, operator: term.operator, operands, first, second, known }
+}
+
+fn shape_of(searches: [Step]) -> Shape {
+  is_simple = searches.all(search => {
+    1 <= search.operands.size <= 2 and search.operands.all(operand => operand.is_first_mention)
+  })
+
+  match searches.size {
+    0 => :variable
+    1 if is_simple => :single
+    2 if is_simple => :nested
+    else => :other
+  }
 }
 
 fn reach_of(side: Expr) -> Size {

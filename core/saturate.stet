@@ -3,12 +3,11 @@
 //
 // A match is skipped if none of its nodes has changed since the round before, which applied it.
 
-import ./batch { batch_size }
 import ./graph { Graph, OperatorId }
-import ./matcher { Matcher }
-import ./rewriter { Rewriter }
+import ./matcher { Job, Matcher }
+import ./roles { Filter, Roles, Signature }
 import ./rule { Rule }
-import ./snapshot { Role, Snapshot }
+import ./snapshot { Snapshot }
 
 // Why the rules stopped.
 pub type Stop =
@@ -19,60 +18,68 @@ pub type Stop =
   // The last round that was allowed still changed the graph.
   | out_of_rounds
 
-// A rule that's running on one graph.
-data Runner { matcher: Matcher, build_operators: List<OperatorId>, is_out_of_nodes: Bool = false }
+// A rule that's still running, and where its steps start among those of all the rules.
+data Runner { rule: Int, first_step: Int, filter: Filter }
 
 pub fn saturate(edit graph: Graph, rules: [Rule], node_budget: Size, max_rounds: Size?) -> Stop {
   graph.rebuild()
-  var runners = rules.map(rule => Runner {
-    matcher: Matcher.new(edit graph, rule),
-    build_operators: rule.builds.map(build => graph.intern(build.operator, build.operands.size)),
-  })
+  var operators = List<OperatorId>()
+  for rule in rules {
+    for step in rule.searches {
+      operators.push(graph.intern(step.operator, step.operands.size))
+    }
 
-  var rewriter = Rewriter.new(rules, node_budget)
-  var roles = List.filled(graph.operators.size, Role {})
-  for runner in runners { runner.matcher.mark_roles(edit roles) }
-  var snapshot = Snapshot.new(roles, rules.map(rule => rule.reach).max() else 0), round = 0
+    for step in rule.builds {
+      operators.push(graph.intern(step.operator, step.operands.size))
+    }
+  }
+
+  roles = Roles.new(graph, rules, operators)
+  var runners = List<Runner>(), first_step = 0
+  for at, rule in rules {
+    runners.push(Runner {
+      rule: at,
+      first_step,
+      filter: roles.filter_for(rule, operators[first_step..]),
+    })
+
+    first_step += rule.step_count()
+  }
+
+  var wanted = List<Signature?>.filled(roles.root_count, none)
+  var snapshot = Snapshot.new(roles), matcher = Matcher.new(rules, node_budget), round = 0
   graph.mark_all_changed()
   graph.expected_count = node_budget
   while max_rounds != round {
     before = (graph.stored_count, graph.class_count())
-    changed = graph.take_changed()
-    snapshot.refill(graph, changed)
-    for at, edit runner in runners { runner.run(edit graph, rules[at], snapshot, edit rewriter) }
-    graph.rebuild()
+    wanted.fill(none)
+    for runner in runners {
+      if rules[runner.rule].shape == :variable { continue }
+      edit bits = wanted[snapshot.roles.of[operators[runner.first_step]].root_rank]
+      bits = (bits else 0) | runner.filter.any_fresh
+    }
 
+    snapshot.refill(edit graph, wanted)
+
+    // A rule that runs out of nodes stops for good, but the others go on. They may need no new
+    // node, as rules that simplify usually don't.
+    runners.retain(runner => {
+      job = Job {
+        rule: rules[runner.rule],
+        operators: operators[runner.first_step..],
+        filter: runner.filter,
+      }
+
+      matcher.run(edit graph, edit snapshot, job)
+    })
+
+    graph.rebuild()
     if (graph.stored_count, graph.class_count()) == before {
-      is_cut_short = runners.any(runner => runner.is_out_of_nodes)
-      return if is_cut_short { :out_of_nodes } else { :saturated }
+      return if runners.size < rules.size { :out_of_nodes } else { :saturated }
     }
 
     round += 1
   }
 
   :out_of_rounds
-}
-
-// A rule that runs out of nodes stops for good, but the others go on. They may need no new node, as
-// rules that simplify usually don't.
-fn Runner.run(
-  edit self,
-  edit graph: Graph,
-  rule: Rule,
-  snapshot: Snapshot,
-  edit rewriter: Rewriter,
-) {
-  if @is_out_of_nodes { return }
-  rewriter.begin(rule)
-  var fits = true
-  @matcher.each_new_match(snapshot, registers => {
-    edit batch = rewriter.batch
-    for register in rule.inputs { batch.columns[register][batch.size] = registers[register] }
-    batch.size += 1
-    if batch.size == batch_size { fits = rewriter.flush(edit graph, rule, @build_operators) }
-    fits
-  })
-
-  if fits and rewriter.batch.size > 0 { fits = rewriter.flush(edit graph, rule, @build_operators) }
-  @is_out_of_nodes = not fits
 }

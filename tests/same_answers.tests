@@ -125,3 +125,33 @@ test "any calls with any rules give the plain version's answers" (seed: u32) {
 
   pair.extract_all(draw_costs(edit rng, operators, leaves))
 }
+
+test "rules with more operators than a signature has bits give the same answers" (seed: u32) {
+  set_time_limit(120s)
+  var rng = random.new(seed), pair = Pair {}
+  operators = List.filled_by(rng.between(10, 50), n => ("f{n}", 1 + n % 3))
+  leaves = List.filled_by(rng.between(2, 12), n => "c{n}")
+  var rules = leaves.map(leaf => "(g {leaf} ?y) => (g ?y ?y)")
+  for (name, arity) in operators {
+    rules.push(
+      "(g ({name}{" ?x".repeat(arity)}) ?y) => (g ?y {draw(edit rng, 1, operators, ["?x"])})"
+    )
+  }
+
+  // Each class below a `g` gets several operators.
+  for _ in 0..6 {
+    inner = List.filled_by(4, _ => draw(edit rng, 1, operators, leaves.first_items(2)))
+    for text in inner { pair.add(text) }
+    for other in pair.added.last_items(4).list() {
+      last = pair.added[pair.added.size - 1]
+      pair.fast.merge(other.0, last.0)
+      pair.plain.merge(other.1, last.1)
+    }
+
+    pair.add("(g {inner[0]} {leaves[rng.below(leaves.size)]})")
+  }
+
+  rng.shuffle(edit rules)
+  pair.saturate(rules, rng.between(30, 120))
+  pair.extract_all(Costs {})
+}
