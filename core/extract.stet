@@ -7,6 +7,7 @@ import ./costs { CostOverflow, Costs }
 import ./expr { Expr, Term }
 import ./graph { ClassNumber, Graph }
 import ./node_table { NodeId }
+import ./shortlist { shortlist }
 
 // A node, and what it costs along with its cheapest operands.
 data Offer { cost: Int, node: NodeId }
@@ -31,10 +32,9 @@ pub fn cheapest(graph: Graph, root: ClassNumber, costs: Costs) -> Expr fails Cos
   }
 
   var unsettled_operands = List.filled(graph.nodes.size, u32(0)), chosen = List<NodeId>()
-  for id, node in graph.nodes {
-    if node.state != :current { continue }
-    unsettled_operands[id] = u32(graph.arity(NodeId(id)))
-    if unsettled_operands[id] == 0 { search.offer(graph, NodeId(id)) }
+  for id in shortlist(graph, root, search.operator_costs).sorted() {
+    unsettled_operands[id] = u32(graph.arity(id))
+    if unsettled_operands[id] == 0 { search.offer(graph, id) }
   }
 
   while search.queue.pop(comes_first) is some(offer) {
@@ -43,8 +43,8 @@ pub fn cheapest(graph: Graph, root: ClassNumber, costs: Costs) -> Expr fails Cos
     chosen.push(offer.node)
     if class == root { return expr_of(graph, chosen) }
 
-    graph.each_user_from(graph.fronts(class).1, (user, is_live) => {
-      if not is_live { return }
+    graph.each_user_from(graph.fronts(class).1, (user, _) => {
+      if unsettled_operands[user] == 0 { return }
       unsettled_operands[user] -= 1
       if unsettled_operands[user] == 0 { search.offer(graph, user) }
     })

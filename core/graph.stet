@@ -124,6 +124,8 @@ internal inline fn Graph.each_operand(self, id: NodeId, visit: fn(ClassNumber)) 
   for at in 0..@arity(id) { visit(@operand(id, at)) }
 }
 
+internal fn Graph.live_nodes(self) -> List<NodeId> { @table.nodes() }
+
 // Returns where a leader's two lists start.
 internal inline fn Graph.fronts(self, class: ClassNumber) -> (NodeId, Use) {
   (@classes[class].members, @classes[class].uses)

@@ -14,6 +14,12 @@ fn Pair.add(edit self, text: Str) {
   @added.push((fast, plain))
 }
 
+// Takes two positions in `added`.
+fn Pair.merge(edit self, a: Int, b: Int) {
+  @fast.merge(@added[a].0, @added[b].0)
+  @plain.merge(@added[a].1, @added[b].1)
+}
+
 fn Pair.saturate(edit self, rules: [Text], node_budget: Size, max_rounds: Size? = none) {
   sides = rules.map(rule => {
     (left, right) = rule.cut_text("=>")
@@ -110,9 +116,7 @@ test "any calls with any rules give the plain version's answers" (seed: u32) {
   for _ in 0..3 {
     for _ in 0..3 { pair.add(draw(edit rng, rng.below(4), operators, leaves)) }
     for _ in 0..rng.below(3) {
-      (a, b) = (pair.added[rng.below(pair.added.size)], pair.added[rng.below(pair.added.size)])
-      pair.fast.merge(a.0, b.0)
-      pair.plain.merge(a.1, b.1)
+      pair.merge(rng.below(pair.added.size), rng.below(pair.added.size))
 
       // This is added while some nodes may be stale.
       pair.add(draw(edit rng, 2, operators, leaves))
@@ -142,16 +146,27 @@ test "rules with more operators than a signature has bits give the same answers"
   for _ in 0..6 {
     inner = List.filled_by(4, _ => draw(edit rng, 1, operators, leaves.first_items(2)))
     for text in inner { pair.add(text) }
-    for other in pair.added.last_items(4).list() {
-      last = pair.added[pair.added.size - 1]
-      pair.fast.merge(other.0, last.0)
-      pair.plain.merge(other.1, last.1)
-    }
-
+    last = pair.added.size - 1
+    for other in last - 3..last { pair.merge(other, last) }
     pair.add("(g {inner[0]} {leaves[rng.below(leaves.size)]})")
   }
 
   rng.shuffle(edit rules)
   pair.saturate(rules, rng.between(30, 120))
   pair.extract_all(Costs {})
+}
+
+// Each link is stored before the one that makes it cheap, so a pass over the nodes only lowers one.
+test "a cost that falls against the order of the nodes gives the same answer" {
+  var pair = Pair {}
+  length = each(5, 22, 23, 24, 25, 60)
+  for n in 0..length { pair.add("dear{n}") }
+  for n in 0..length {
+    pair.add(if n + 1 < length { "(f dear{n + 1})" } else { "cheap" })
+    pair.merge(n, length + n)
+  }
+
+  costs = Costs.of([("f", 1), ("cheap", 1)], others: 1000)
+  pair.extract_all(costs)
+  expect costs.total(pair.fast.extract(pair.added[0].0, costs)) == length
 }
