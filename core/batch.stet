@@ -1,17 +1,9 @@
 // Matches of one rule that are waiting to be applied. Each is a row, and each register a column.
 
 import ./graph { ClassNumber, no_class }
-
-// This many matches are applied together. Changing it would change what fits in a budget.
-internal const batch_size = 32
-
-// The most rows that are added at once.
-internal const run_size = 8
+import ./rows { RowCount, batch_size, run_size }
 
 internal type Column = [ClassNumber; batch_size + run_size]
-
-// A set of the first `batch_size` rows, with a bit for each.
-internal type Rows = u32
 
 internal type Batch {
   internal columns: List<Column>,
@@ -22,7 +14,8 @@ internal fn Batch.new(column_count: Size) -> Batch {
   Batch { columns: List.filled(column_count, [no_class; batch_size + run_size]), size: 0 }
 }
 
-internal inline fn Batch.rows(self) -> Rows { Rows((1 << min(@size, batch_size)) - 1) }
+// How many rows the next flush applies.
+internal inline fn Batch.row_count(self) -> RowCount { min(@size, batch_size) }
 
 // These two write one register of the next `run_size` rows, which don't count until the size is
 // raised.
@@ -51,18 +44,16 @@ internal inline fn Batch.advance(edit self, registers: [Int]) {
   @size = max(@size - batch_size, 0)
 }
 
-internal inline fn rows_where(test: fn(Int) -> Bool) -> Rows {
-  var rows: Rows = 0
-  for row in 0..batch_size {
-    rows |= if test(row) { Rows(1) << row } else { 0 }
+// Puts the winner of a merge in place of the loser, in the first `batch_size` rows.
+internal inline fn Batch.rename(
+  edit self,
+  register_count: Size,
+  loser: ClassNumber,
+  winner: ClassNumber,
+) {
+  for edit column in @columns[..register_count] {
+    for row in 0..batch_size {
+      column[row] = if column[row] == loser { winner } else { column[row] }
+    }
   }
-
-  rows
-}
-
-// Removes the first row of a set that isn't empty, and returns it.
-internal inline fn pop_row(edit rows: Rows) -> Int {
-  row = rows.trailing_zeros() % batch_size
-  rows &= rows -% 1
-  row
 }

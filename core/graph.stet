@@ -8,6 +8,7 @@
 import hint
 import ./expr { Expr }
 import ./node_table { NodeId, NodeTable, Place, no_node }
+import ./rows { Row, RowCount, batch_size, each_row, pop_row, rows_where }
 
 // A position in Graph.classes. It stays valid after the class is merged into another.
 pub type ClassNumber = u32
@@ -166,21 +167,20 @@ inline fn Node.key(self) -> Key {
   Key { operator: @operator, first: @operands[0], second: @operands[1] }
 }
 
-const multiplier: u64 = 0x9e37_79b9_7f4a_7c15
-
-inline fn hash_with(hash: u64, operand: ClassNumber) -> u64 {
-  (hash.rotate_left(32) ^ u64(operand)) *% multiplier
+inline fn hash_with(hash: u32, operand: ClassNumber) -> u32 {
+  mixed = (hash ^ operand) *% 0x9e37_79b1
+  mixed ^ (mixed >> 16)
 }
 
 // Here and below, `more` has the operands of a wide node that its key lacks.
-inline fn hash_of(key: Key, more: [ClassNumber]) -> u64 {
-  pair = u64(key.first) | (u64(key.second) << 32)
-  var hash = (pair ^ (u64(key.operator) *% 0xd6e8_feb8_6659_fd93)) *% multiplier
+inline fn hash_of(key: Key, more: [ClassNumber]) -> u32 {
+  sum = key.operator *% 0x27d4_eb2f +% key.first *% 0x9e37_79b1 +% key.second *% 0x85eb_ca77
+  var hash = sum ^ (sum >> 16)
   for operand in more { hash = hash_with(hash, operand) }
   hash
 }
 
-inline fn Graph.stored_hash(self, id: NodeId) -> u64 {
+inline fn Graph.stored_hash(self, id: NodeId) -> u32 {
   var hash = hash_of(@nodes[id].key(), no_more)
   if @nodes[id].is_wide {
     for at in 2..@arity(id) { hash = hash_with(hash, @operand(id, at)) }
@@ -189,7 +189,7 @@ inline fn Graph.stored_hash(self, id: NodeId) -> u64 {
   hash
 }
 
-inline fn Graph.probe(self, hash: u64, key: Key, more: [ClassNumber]) -> Place {
+inline fn Graph.probe(self, hash: u32, key: Key, more: [ClassNumber]) -> Place {
   @table.probe(hash, id => {
     if @nodes[id].key() != key { return false }
     for at, operand in more {
@@ -203,6 +203,31 @@ inline fn Graph.probe(self, hash: u64, key: Key, more: [ClassNumber]) -> Place {
 // Returns the class of the table's node with this operator and these operands, or `no_class`.
 internal inline fn Graph.lookup(self, key: Key, more: [ClassNumber]) -> ClassNumber {
   @nodes[@probe(hash_of(key, more), key, more).node].class
+}
+
+// Looks up a node that isn't wide for each of the first rows.
+internal inline fn Graph.lookup_rows(
+  self,
+  count: RowCount,
+  key_at: fn(Row) -> Key,
+  edit found: [ClassNumber; batch_size],
+) {
+  var hashes = [u32(0); batch_size], guesses = [no_node; batch_size]
+  for row in 0..batch_size { hashes[row] = hash_of(key_at(row), no_more) }
+  possible = @table.guess(hashes, count, edit guesses)
+  each_row(count, row => {
+    (node, key) = (@nodes[guesses[row]], key_at(row))
+    difference = (node.operator ^ key.operator)
+      | (node.operands[0] ^ key.first)
+      | (node.operands[1] ^ key.second)
+    found[row] = node.class & (u32(0) -% u32(difference == 0))
+  })
+
+  var unsure = possible & rows_where(row => found[row] == no_class)
+  while unsure != 0 {
+    row = pop_row(edit unsure)
+    found[row] = @lookup(key_at(row), no_more)
+  }
 }
 
 // Returns the class of a node, after storing it if it's new. It then goes in the class `into`, or

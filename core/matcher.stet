@@ -4,10 +4,10 @@
 // matched by backtracking, which would find the same matches in the same order.
 
 import hint
-import ./batch { batch_size, pop_row, rows_where, run_size }
 import ./graph { ClassNumber, Graph, OperatorId, no_class }
 import ./rewriter { Rewriter }
 import ./roles { Filter }
+import ./rows { batch_size, first_rows, pop_row, rows_where, run_size }
 import ./rule { Rule, Step }
 import ./snapshot { Entries, Snapshot, Span }
 
@@ -99,8 +99,8 @@ simd fn Matcher.match_single(
 // Returns a bit for each of the next roots that passes the rule's filter.
 inline fn passing(snapshot: Snapshot, span: Span, at: Int, filter: Filter) -> u32 {
   signatures = snapshot.signatures[at..at + batch_size]
-  fresh = u32((1 << (span.fresh_end - at).clamp(0, batch_size)) - 1)
-  others = u32((1 << (span.end - at).clamp(0, batch_size)) - 1) & ~fresh
+  fresh = first_rows((span.fresh_end - at).clamp(0, batch_size))
+  others = first_rows(min(span.end - at, batch_size)) & ~fresh
   (fresh & rows_where(row => signatures[row] & filter.all == filter.all))
     | (others & rows_where(row => signatures[row] & filter.any_fresh != 0))
 }

@@ -3,6 +3,8 @@
 // The nodes themselves are stored elsewhere, so the caller hashes and compares them. The bits of a
 // slot that the number doesn't need are a tag from its hash, so a probe seldom reads another node.
 
+import ./rows { RowCount, Rows, batch_size, each_row, rows_where }
+
 internal type NodeId = u32
 
 // No node has this number.
@@ -10,6 +12,7 @@ internal const no_node: NodeId = 0
 
 internal const lanes = 8
 
+// A bucket is filled in order, so its vacant slots come last.
 type Bucket = [u32; lanes]
 
 const vacant: u32 = 0
@@ -22,8 +25,6 @@ internal type NodeTable {
   buckets: List<Bucket>,
   // The bits of a slot that hold its node's number.
   id_mask: u32,
-  // A hash is shifted by this to give its first bucket.
-  shift: Int where 0 <= it < 64,
   // How many more slots may be taken. It starts at half of them, so every probe ends.
   room: Int,
 }
@@ -37,7 +38,6 @@ internal fn NodeTable.new(capacity: Size) -> NodeTable {
   NodeTable {
     buckets: List.filled((1 << bits) / lanes, [vacant; lanes]),
     id_mask: u32((1 << min(bits, 31)) - 1),
-    shift: 67 - bits,
     room: 1 << (bits - 1),
   }
 }
@@ -47,9 +47,9 @@ internal fn NodeTable.capacity(self) -> Size { @buckets.size * lanes / 2 - 1 }
 // Whether the table has to be replaced before it's given a node with this number.
 internal inline fn NodeTable.is_crowded(self, next: Int) -> Bool { @room <= 0 or next > @id_mask }
 
-inline fn NodeTable.home(self, hash: u64) -> Int { Int.wrap(hash >> @shift) }
+inline fn NodeTable.home(self, hash: u32) -> Int { Int(hash) & (@buckets.size - 1) }
 
-inline fn NodeTable.tag(self, hash: u64) -> u32 { u32.wrap(hash >> 12) & ~@id_mask }
+inline fn NodeTable.tag(self, hash: u32) -> u32 { hash & ~@id_mask }
 
 // Returns a bit for each slot whose masked value is the wanted one.
 inline fn slots_with(bucket: Bucket, mask: u32, wanted: u32) -> u32 {
@@ -65,7 +65,7 @@ inline fn vacant_slots(bucket: Bucket) -> u32 { slots_with(bucket, 0xffff_ffff, 
 
 // Looks for a node that was put in with this hash and that `matches` accepts. That may also be
 // asked about `no_node`, and has to refuse it.
-internal inline fn NodeTable.probe(self, hash: u64, matches: fn(NodeId) -> Bool) -> Place {
+internal inline fn NodeTable.probe(self, hash: u32, matches: fn(NodeId) -> Bool) -> Place {
   var at = @home(hash)
   loop {
     bucket = @buckets[at]
@@ -86,25 +86,55 @@ internal inline fn NodeTable.probe(self, hash: u64, matches: fn(NodeId) -> Bool)
   }
 }
 
+// Starts a probe for each row, with no branch that depends on what's found. It guesses the first
+// node that the probe would ask about, or else `no_node`. Returns the rows whose nodes may be in
+// the table.
+internal inline fn NodeTable.guess(
+  self,
+  hashes: [u32; batch_size],
+  count: RowCount,
+  edit guesses: [NodeId; batch_size],
+) -> Rows {
+  var tags = [u32(0); batch_size], slots = [vacant; batch_size]
+  for row in 0..batch_size { tags[row] = @tag(hashes[row]) }
+
+  // If no slot has the tag, this takes the last, which shows whether the bucket is full.
+  each_row(count, row => {
+    bucket = @buckets[@home(hashes[row])]
+    slots[row] = bucket[(slots_with(bucket, ~@id_mask, tags[row]) | 0x80).trailing_zeros() % lanes]
+  })
+
+  for row in 0..batch_size {
+    guesses[row] = if @tag(slots[row]) == tags[row] { slots[row] & @id_mask } else { no_node }
+  }
+
+  rows_where(row => slots[row] != vacant)
+}
+
 // Takes the place from a probe that found nothing, with no change to the table since.
-internal inline fn NodeTable.put(edit self, place: Place, hash: u64, node: NodeId) {
+internal inline fn NodeTable.put(edit self, place: Place, hash: u32, node: NodeId) {
   @buckets[place.bucket][place.lane] = @tag(hash) | node
   @room -= 1
 }
 
 // Puts in a node that's known to be absent.
-internal inline fn NodeTable.insert(edit self, hash: u64, node: NodeId) {
+internal inline fn NodeTable.insert(edit self, hash: u32, node: NodeId) {
   @put(@probe(hash, _ => false), hash, node)
 }
 
 // Removes a node that was put in with this hash.
-internal inline fn NodeTable.remove(edit self, hash: u64, node: NodeId) {
+internal inline fn NodeTable.remove(edit self, hash: u32, node: NodeId) {
   place = @probe(hash, found => found == node)
   if place.node == no_node { panic("only a node that's in the table is removed") }
   edit bucket = @buckets[place.bucket]
-  is_full = vacant_slots(bucket) == 0
-  bucket[place.lane] = if is_full { tombstone } else { vacant }
-  @room += Int(not is_full)
+  if bucket[lanes - 1] != vacant {
+    bucket[place.lane] = tombstone
+  } else {
+    last = (vacant_slots(bucket).trailing_zeros() - 1) & (lanes - 1)
+    bucket[place.lane] = bucket[last]
+    bucket[last] = vacant
+    @room += 1
+  }
 }
 
 // Returns every node in the table, in no particular order.

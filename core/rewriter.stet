@@ -4,8 +4,9 @@
 // time, and only the rows that would change the graph are then gone through one by one.
 
 import hint
-import ./batch { Batch, Column, Rows, batch_size, pop_row, rows_where }
+import ./batch { Batch, Column }
 import ./graph { ClassNumber, Graph, Key, OperatorId, no_class, no_more }
+import ./rows { Row, RowCount, Rows, batch_size, each_row, first_rows, pop_row, rows_where }
 import ./rule { Rule, Step }
 import ./snapshot { Snapshot }
 
@@ -36,30 +37,26 @@ internal simd fn Rewriter.flush(
   operators: [OperatorId],
 ) -> Bool {
   var rows = @look_up_rows(graph, rule, operators)
+
+  // From here on, each class in the batch is kept a leader.
   while rows != 0 {
     row = pop_row(edit rows)
-
-    // Builds are done again from the first whose lookup missed, since no later one was looked up.
+    var right = @batch.columns[rule.right][row]
     for at, build in rule.builds {
       if @batch.columns[build.register][row] != no_class { continue }
-
-      // The right side's root goes straight into the left's class, which saves a merge.
-      into = if build.register == rule.right { rule.left } else { rule.blank }
-      class = if build.operands.size <= 2 and graph.stored_count < @node_budget {
-        key = key_at(graph, @batch.columns, build, operators[at], row)
-        graph.lookup_or_store(key, no_more, graph.find(@batch.columns[into][row]))
+      if build.operands.size <= 2 and graph.stored_count < @node_budget {
+        key = key_at(@batch.columns, build, operators[at], row)
+        right = graph.lookup_or_store(key, no_more, @batch.columns[build.into][row])
       } else {
-        @build_any(edit graph, edit snapshot, build, operators[at], row, into)
+        right = @build_any(edit graph, edit snapshot, rule, at, operators[at], row)
+        if right == no_class { return false }
       }
 
-      if class == no_class { return false }
-      @batch.columns[build.register][row] = class
+      @batch.columns[build.register][row] = right
     }
 
-    (left, right) = (@batch.columns[rule.left][row], @batch.columns[rule.right][row])
-    if graph.find(left) != graph.find(right) {
-      graph.merge_with_notice(left, right, (before, class) => snapshot.preserve(before, class))
-    }
+    left = @batch.columns[rule.left][row]
+    if left != right { @merge(edit graph, edit snapshot, rule, left, right) }
   }
 
   @batch.advance(rule.inputs)
@@ -76,27 +73,29 @@ simd fn Rewriter.look_up_rows(
 ) -> Rows {
   hint.no_inline()
 
-  (size, all_rows) = (min(@batch.size, batch_size), @batch.rows())
+  count = @batch.row_count()
   edit columns = @batch.columns[..]
-  for register in rule.inputs {
-    for edit class in columns[register][..size] { class = graph.find(class) }
-  }
+  for register in rule.inputs { find_leaders(graph, edit columns[register], count) }
 
-  var asking = all_rows
+  var asking = first_rows(count)
   for at, build in rule.builds {
     var found = [no_class; batch_size]
-    (operator, firsts, seconds) = (operators[at], columns[build.first], columns[build.second])
-    if build.operands.size <= 2 {
+    operator = operators[at]
+    if build.operands.size > 2 {
       while asking != 0 {
         row = pop_row(edit asking)
-        found[row] =
-          graph.lookup(Key { operator, first: firsts[row], second: seconds[row] }, no_more)
+        fill_more(edit @more, columns, build, row)
+        found[row] = graph.lookup(key_at(columns, build, operator, row), @more)
       }
-    } else {
-      while asking != 0 {
-        row = pop_row(edit asking)
-        fill_more(edit @more, graph, columns, build, row)
-        found[row] = graph.lookup(Key { operator, first: firsts[row], second: seconds[row] }, @more)
+    } else if asking != 0 {
+      (firsts, seconds) = (columns[build.first], columns[build.second])
+      graph.lookup_rows(
+        count,
+        row => Key { operator, first: firsts[row], second: seconds[row] },
+        edit found,
+      )
+      for row in 0..batch_size {
+        found[row] = if asking & (Rows(1) << row) != 0 { found[row] } else { no_class }
       }
     }
 
@@ -105,7 +104,11 @@ simd fn Rewriter.look_up_rows(
   }
 
   (lefts, rights) = (columns[rule.left], columns[rule.right])
-  all_rows & rows_where(row => lefts[row] != rights[row])
+  first_rows(count) & rows_where(row => lefts[row] != rights[row])
+}
+
+inline fn find_leaders(graph: Graph, edit column: Column, count: RowCount) {
+  each_row(count, row => { column[row] = graph.find(column[row]) })
 }
 
 // Does a build that may be wide, or at the budget. Returns `no_class` if its node doesn't fit.
@@ -113,18 +116,19 @@ simd fn Rewriter.build_any(
   edit self,
   edit graph: Graph,
   edit snapshot: Snapshot,
-  build: Step,
+  rule: Rule,
+  at: Int,
   operator: OperatorId,
-  row: Int,
-  into: Int,
+  row: Row,
 ) -> ClassNumber {
   hint.no_inline()
 
+  build = rule.builds[at]
   loop {
-    key = key_at(graph, @batch.columns, build, operator, row)
-    fill_more(edit @more, graph, @batch.columns, build, row)
+    key = key_at(@batch.columns, build, operator, row)
+    fill_more(edit @more, @batch.columns, build, row)
     if graph.stored_count < @node_budget {
-      return graph.lookup_or_store(key, @more, graph.find(@batch.columns[into][row]))
+      return graph.lookup_or_store(key, @more, @batch.columns[build.into][row])
     }
 
     class = graph.lookup(key, @more)
@@ -132,29 +136,35 @@ simd fn Rewriter.build_any(
 
     // The node may be in the table already, under stale operands.
     graph.rebuild_with_notice((before, disturbed) => snapshot.preserve(before, disturbed))
+    count = @batch.row_count()
+    for register in rule.inputs { find_leaders(graph, edit @batch.columns[register], count) }
+    for step in rule.builds {
+      find_leaders(graph, edit @batch.columns[step.register], count)
+    }
   }
 }
 
-inline fn key_at(
-  graph: Graph,
-  columns: [Column],
-  build: Step,
-  operator: OperatorId,
-  row: Int,
-) -> Key {
-  (first, second) = (columns[build.first][row], columns[build.second][row])
-  Key { operator, first: graph.find(first), second: graph.find(second) }
-}
-
-inline fn fill_more(
-  edit more: List<ClassNumber>,
-  graph: Graph,
-  columns: [Column],
-  build: Step,
-  row: Int,
+simd fn Rewriter.merge(
+  edit self,
+  edit graph: Graph,
+  edit snapshot: Snapshot,
+  rule: Rule,
+  left: ClassNumber,
+  right: ClassNumber,
 ) {
+  hint.no_inline()
+
+  graph.merge_with_notice(left, right, (before, loser) => {
+    snapshot.preserve(before, loser)
+    @batch.rename(rule.blank, loser, if loser == left { right } else { left })
+  })
+}
+
+inline fn key_at(columns: [Column], build: Step, operator: OperatorId, row: Row) -> Key {
+  Key { operator, first: columns[build.first][row], second: columns[build.second][row] }
+}
+
+inline fn fill_more(edit more: List<ClassNumber>, columns: [Column], build: Step, row: Row) {
   more.clear()
-  for at in 2..build.operands.size {
-    more.push(graph.find(columns[build.operands[at].register][row]))
-  }
+  for at in 2..build.operands.size { more.push(columns[build.operands[at].register][row]) }
 }

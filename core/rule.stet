@@ -16,6 +16,8 @@ internal data Step {
   second: Int,
   // One of those two that an earlier step has set, unless the step is wide.
   known: Int?,
+  // A new node joins this register's class, or a new one if it's the blank.
+  into: Int,
 }
 
 // A match sets a register where it's first mentioned, and compares with it after that.
@@ -117,6 +119,9 @@ fn compile(left_side: Expr, right_side: Expr) -> Rule {
     builds.push(step_for(register, terms[register], edit is_set))
   }
 
+  // The right side's root goes straight into the left's class, which saves a merge.
+  if edit builds.last() is some(root) { root.into = left }
+
   var inputs = Set.of([left, right])
   for build in builds {
     inputs.extend(build.operands.map(operand => operand.register))
@@ -151,7 +156,7 @@ fn step_for(register: Int, term: Term, edit is_set: [Bool]) -> Step {
   })
 
   (first, second) = (term.operands.get(0) else is_set.size, term.operands.get(1) else is_set.size)
-  Step { register, operator: term.operator, operands, first, second, known }
+  Step { register, operator: term.operator, operands, first, second, known, into: is_set.size }
 }
 
 fn shape_of(searches: [Step]) -> Shape {

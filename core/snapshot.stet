@@ -9,10 +9,10 @@
 // rule first asks for them, or just before the graph disturbs them, and most never are.
 
 import hint
-import ./batch { run_size }
 import ./graph { ClassNumber, Graph, OperatorId, Use, no_class, no_use }
 import ./node_table { NodeId, no_node }
 import ./roles { Kinds, Roles, Signature, always, no_rank, same_operands, signature_of }
+import ./rows { batch_size, run_size }
 
 // The entries of some nodes that have one operator. The fresh ones come first.
 internal data Span { start: u32 = 0, fresh_end: u32 = 0, end: u32 = 0 }
@@ -198,7 +198,7 @@ fn Snapshot.copy_roots(edit self, graph: Graph, wanted: [Signature?]) {
 
   @roots.grow_to(total)
   @root_classes.grow_to(total + run_size, no_class)
-  @signatures.grow_to(total + 32, 0)
+  @signatures.grow_to(total + batch_size, 0)
   for at, id in @gathered {
     node = graph.nodes[id]
     rank = @roles.of[node.operator].root_rank
