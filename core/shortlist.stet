@@ -3,68 +3,93 @@
 // Following a class's users jumps around memory, while a pass over all the nodes reads it in order.
 // So the lowest cost of every class is found by passes, each of which lowers what costs it can.
 
+import hint
 import ./graph { ClassNumber, Graph, no_class }
 import ./node_table { NodeId }
 
-// A cost stops rising at `unreached`. It's exact for as long as it fits in an Int.
-type Cost = u64
+// Costs from here up aren't told apart, which leaves room to add three of them.
+const unreached = 1 << 61
 
-const unreached: Cost = 0xffff_ffff_ffff_ffff
+type Cost = Int where 0 <= it <= unreached
 
 // Past this many passes, searching the whole graph is likely to be quicker.
 const most_passes = 24
 
+// Says that a total costs at most a price and two other totals. The first totals are the classes',
+// and the rest add up the operands of wide nodes.
+data Bound { total: u32, price: u32, first: u32, second: u32 }
+
 // Returns nodes among which a search by cost chooses just what it would among all of them.
-internal fn shortlist(graph: Graph, root: ClassNumber, operator_costs: [u32]) -> List<NodeId> {
-  var lowest = List.filled(graph.class_limit(), unreached)
+internal fn shortlist(graph: Graph, root: ClassNumber, prices: [u32]) -> List<NodeId> {
+  (bounds, total_count) = bounds_of(graph, prices)
+  var lowest = List<Cost>.filled(total_count, unreached), unchecked = bounds.size
   lowest[no_class] = 0
   for _ in 0..most_passes {
-    if not lower_costs(graph, operator_costs, edit lowest) {
-      if lowest[root] == unreached { return [] }
-      return cheapest_below(graph, root, operator_costs, lowest)
+    // The bounds after the last that lowered a cost still hold, unless an earlier one lowers
+    // another.
+    last = lower(bounds[..unchecked], edit lowest) else {
+      if lowest[root] == unreached { break }
+      return cheapest_below(graph, root, prices, lowest)
+    }
+
+    unchecked = if lower(bounds[unchecked..], edit lowest) is some(later) {
+      unchecked + later
+    } else {
+      last
     }
   }
 
   graph.live_nodes()
 }
 
-inline fn cost_of(graph: Graph, id: NodeId, operator_costs: [u32], lowest: [Cost]) -> Cost {
-  node = graph.nodes[id]
-  var cost = lowest[node.operands[0]].saturating_add(lowest[node.operands[1]])
-  if node.is_wide {
-    for at in 2..graph.arity(id) { cost = cost.saturating_add(lowest[graph.operand(id, at)]) }
-  }
+// Returns a bound for each node that isn't a duplicate, and the number of totals.
+fn bounds_of(graph: Graph, prices: [u32]) -> (List<Bound>, Size) {
+  hint.no_inline()
 
-  cost.saturating_add(operator_costs[node.operator])
-}
-
-// Returns false if no cost could be lowered.
-fn lower_costs(graph: Graph, operator_costs: [u32], edit lowest: [Cost]) -> Bool {
-  var is_lowered = false
+  var bounds = List<Bound>(), total_count = graph.class_limit()
+  bounds.reserve_exact(graph.nodes.size)
   for id in 1..graph.nodes.size {
     node = graph.nodes[id]
-
-    // A duplicate has an operand that isn't a leader, so its cost stays at `unreached`.
     if node.state == :extension { continue }
-    cost = cost_of(graph, NodeId(id), operator_costs, lowest)
-    if cost < lowest[node.class] {
-      lowest[node.class] = cost
-      is_lowered = true
+    var second = node.operands[1]
+    if node.is_wide and node.state == :current {
+      for at in 2..graph.arity(NodeId(id)) {
+        total = u32(total_count)
+        bounds.push(Bound { total, price: 0, first: graph.operand(NodeId(id), at), second })
+        (second, total_count) = (total, total_count + 1)
+      }
     }
+
+    bounds.push(Bound {
+      total: node.class,
+      price: prices[node.operator],
+      first: node.operands[0],
+      second,
+    })
+
+    bounds.truncate(bounds.size - Int(node.state == :duplicate))
   }
 
-  is_lowered
+  (bounds, total_count)
+}
+
+// Applies each bound in turn, and returns the position after the last that lowered a cost.
+fn lower(bounds: [Bound], edit lowest: [Cost]) -> Size? {
+  hint.no_inline()
+
+  var end = 0
+  for at, bound in bounds {
+    cost = bound.price + lowest[bound.first] + lowest[bound.second]
+    if cost < lowest[bound.total] { (lowest[bound.total], end) = (cost, at + 1) }
+  }
+
+  if end == 0 { none } else { end }
 }
 
 // A search settles classes in order of cost, and keeps the first of a class's cheapest nodes to
 // have all its operands settled. So it only chooses a node whose dearest operand is as cheap as can
 // be.
-fn cheapest_below(
-  graph: Graph,
-  root: ClassNumber,
-  operator_costs: [u32],
-  lowest: [Cost],
-) -> List<NodeId> {
+fn cheapest_below(graph: Graph, root: ClassNumber, prices: [u32], lowest: [Cost]) -> List<NodeId> {
   var is_seen = List.filled(graph.class_limit(), false), waiting: List<ClassNumber> = [root]
   var kept = List<NodeId>()
   is_seen[root] = true
@@ -72,12 +97,18 @@ fn cheapest_below(
     start = kept.size
     var earliest = unreached
     graph.each_member_from(graph.fronts(class).0, (id, _) => {
-      if cost_of(graph, id, operator_costs, lowest) != lowest[class] { return }
-      var dearest: Cost = 0
-      graph.each_operand(id, operand => { dearest = max(dearest, lowest[operand]) })
+      // A duplicate has an operand that isn't a leader, and so was never reached.
+      var left = lowest[class] - prices[graph.nodes[id].operator], dearest = 0
+      for at in 0..graph.arity(id) {
+        cost = lowest[graph.operand(id, at)]
+        (left, dearest) = (left - cost, max(dearest, cost))
+        if left < 0 { return }
+      }
+
+      if left < 0 or dearest > earliest { return }
       if dearest < earliest { kept.truncate(start) }
-      earliest = min(earliest, dearest)
-      if dearest == earliest { kept.push(id) }
+      earliest = dearest
+      kept.push(id)
     })
 
     for id in kept[start..] {

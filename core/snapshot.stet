@@ -91,7 +91,7 @@ internal fn Snapshot.refill(edit self, edit graph: Graph, wanted: [Signature?]) 
   graph.take_changed(edit @gathered)
   @fresh_count = @gathered.size
   @note_fresh(graph)
-  @gather_upward(graph, known_classes)
+  @gather_upward(graph, known_classes, wanted)
   @copy_roots(graph, wanted)
 }
 
@@ -132,20 +132,30 @@ fn Snapshot.note_fresh(edit self, graph: Graph) {
 }
 
 // Gathers the nodes that a left side could have above the fresh ones, one level at a time.
-fn Snapshot.gather_upward(edit self, graph: Graph, known_classes: Size) {
+fn Snapshot.gather_upward(edit self, graph: Graph, known_classes: Size, wanted: [Signature?]) {
   hint.no_inline()
 
+  // A node's place depends on every class that's climbed before it's gathered, but on no later one.
+  var any_fresh: Signature = 0
+  for bits in wanted { any_fresh |= bits else 0 }
+  last_useful = @climbed.find_last_where(class => {
+    (signature_of(@kinds[class].fresh, @kinds[class].fresh) | always) & any_fresh != 0
+  }) else -1
+
   var level_start = @gathered.size
-  for class in @climbed {
+  for at, class in @climbed {
     edit view = @views[class]
     (members, uses) = graph.fronts(class)
 
     // A use that has arrived since the last round began is fresh, so it's gathered already.
     old_uses = if view.climbed == @round - 1 { view.uses } else { uses }
     view = ClassView { climbed: @round, members, uses }
-    if class < known_classes { gather(graph, old_uses, edit @marks, edit @gathered) }
+    if class < known_classes and at <= last_useful {
+      gather(graph, old_uses, edit @marks, edit @gathered)
+    }
   }
 
+  if any_fresh & always == 0 { return }
   for _ in 1..@roles.reach {
     level_end = @gathered.size
     for at in level_start..level_end {
