@@ -74,12 +74,14 @@ const placeholder = Node {
   state: :duplicate,
 }
 
+const first_capacity = 63
+
 pub type Graph {
   internal readonly operators: List<Operator> = [],
   operator_ids: Map<Operator, OperatorId> = Map(),
   internal readonly nodes: List<Node> = [placeholder],
   // It has every node that isn't a duplicate, under the hash of its stored operands.
-  table: NodeTable = NodeTable.new(0),
+  table: NodeTable = NodeTable.new(first_capacity),
   classes: List<Class> = [Class { next_merged: no_class }],
   // For each class, the one that stands for all those merged with it.
   leaders: List<ClassNumber> = [no_class],
@@ -95,7 +97,22 @@ pub type Graph {
   internal expected_count: Size = 0,
 }
 
-pub fn Graph.new() -> Graph { Graph {} }
+pub fn Graph.new() -> Graph {
+  var graph = Graph {}
+  graph.reserve(first_capacity)
+  graph.operators.reserve(first_capacity)
+  graph.operator_ids.reserve(first_capacity / 2)
+  graph
+}
+
+// Makes room for about this many nodes in all, so that the lists are seldom moved.
+fn Graph.reserve(edit self, capacity: Size) {
+  more = max(capacity - @nodes.size, 0)
+  @nodes.reserve(more + more / 8)
+  @classes.reserve(more / 2)
+  @leaders.reserve(more / 2)
+  @changed.reserve(more)
+}
 
 pub fn Graph.node_count(self) -> Size { @stored_count - @duplicate_count }
 
@@ -108,8 +125,7 @@ internal fn Graph.is_rebuilt(self) -> Bool { @stale.is_empty() }
 
 pub inline fn Graph.find(self, class: ClassNumber) -> ClassNumber { @leaders[class] }
 
-internal fn Graph.intern(edit self, name: Str, arity: Size) -> OperatorId {
-  operator = Operator { name, arity }
+internal fn Graph.intern(edit self, operator: Operator) -> OperatorId {
   id = @operator_ids.get_or_insert(operator, OperatorId(@operators.size))
   if id == @operators.size { @operators.push(operator) }
   id
@@ -291,6 +307,7 @@ simd fn Graph.replace_table(edit self) {
   capacity = max(@nodes.size + @nodes.size / 2, min(@expected_count, 8 * @table.capacity()))
   @table = NodeTable.new(0)  // This frees the old table first.
   @table = NodeTable.new(capacity)
+  @reserve(capacity)
   for id, node in @nodes {
     if node.state is :current | :stale { @table.insert(@stored_hash(NodeId(id)), NodeId(id)) }
   }
@@ -300,7 +317,7 @@ simd fn Graph.replace_table(edit self) {
 pub simd fn Graph.add(edit self, expr: Expr) -> ClassNumber {
   var added = List<ClassNumber>(), operands = List<ClassNumber>()
   for term in expr.terms {
-    operator = @intern(term.operator, term.operands.size)
+    operator = @intern(Operator { name: term.operator, arity: term.operands.size })
     operands.clear()
     for operand in term.operands { operands.push(added[operand]) }
     added.push(@lookup_or_store(key_of(operator, operands), more_of(operands), no_class))

@@ -3,6 +3,10 @@ import ./model { Model, random_tree }
 
 fn Graph.add_text(edit self, text: Str) -> ClassNumber { @add(Expr.parse(text)) }
 
+fn Graph.operator_of(self, name: Str, arity: Size) -> OperatorId {
+  @operator_ids[Operator { name, arity }]
+}
+
 // Reads the table itself, and checks what has to hold after a rebuild.
 pub fn expect_rebuilt(graph: Graph) {
   var keys = Set<(OperatorId, List<ClassNumber>)>(), classes = Set<ClassNumber>()
@@ -31,13 +35,14 @@ test "equal subexpressions are stored once" {
 test "nodes whose hashes collide aren't confused" {
   var graph = Graph.new()
   (a, b, f_of_a) = (graph.add_text("a"), graph.add_text("b"), graph.add_text("(f a)"))
-  (f, g) = (graph.intern("f", 1), graph.intern("g", 1))
+  _ = graph.add_text("(g b)")
+  (f, g) = (graph.operator_of("f", 1), graph.operator_of("g", 1))
   hash = hash_of(key_of(f, [a]), [])
   expect graph.nodes[graph.probe(hash, key_of(f, [a]), []).node].class == f_of_a
   expect graph.probe(hash, each(key_of(f, [b]), key_of(g, [a])), []).node == no_node
 
   h_of_a = graph.add_text("(h a a a a)")
-  key = key_of(graph.intern("h", 4), [a, a])
+  key = key_of(graph.operator_of("h", 4), [a, a])
   wide_hash = hash_of(key, [a, a])
   expect graph.nodes[graph.probe(wide_hash, key, [a, a]).node].class == h_of_a
   expect graph.probe(wide_hash, key, each([a, b], [b, a])).node == no_node

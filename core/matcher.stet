@@ -32,6 +32,10 @@ internal data Job { rule: read Rule, operators: [OperatorId], filter: Filter }
 
 // Applies a rule's new matches. Stops and returns false at one that needs a node which doesn't fit.
 internal fn Matcher.run(edit self, edit graph: Graph, edit snapshot: Snapshot, job: Job) -> Bool {
+  if job.rule.shape != :variable and not snapshot.may_match(job.operators[0], job.filter) {
+    return true
+  }
+
   @rewriter.begin(job.rule)
   fits = match job.rule.shape {
     :variable => @match_variable(edit graph, edit snapshot, job)

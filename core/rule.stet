@@ -5,11 +5,12 @@
 
 import scan { ParseError, Scanner }
 import ./expr { Expr, Term }
+import ./graph { Operator }
 
 // Says that a register's class has a node with this operator and these operands.
 internal data Step {
   register: Int,
-  operator: Text,
+  operator: Operator,
   operands: List<Operand>,
   // The registers of the first two operands, or the blank one for each that's lacking.
   first: Int,
@@ -156,7 +157,8 @@ fn step_for(register: Int, term: Term, edit is_set: [Bool]) -> Step {
   })
 
   (first, second) = (term.operands.get(0) else is_set.size, term.operands.get(1) else is_set.size)
-  Step { register, operator: term.operator, operands, first, second, known, into: is_set.size }
+  operator = Operator { name: term.operator, arity: operands.size }
+  Step { register, operator, operands, first, second, known, into: is_set.size }
 }
 
 fn shape_of(searches: [Step]) -> Shape {

@@ -2,7 +2,7 @@
 fn listing(steps: [Step]) -> Text {
   lines = steps.map(step => {
     operands = step.operands.map(o => " {o.register}{if o.is_first_mention { "!" } else { "" }}")
-    "{step.register} = {step.operator}{operands.join("")}"
+    "{step.register} = {step.operator.name}{operands.join("")}"
   })
 
   lines.join(", ")
@@ -21,7 +21,7 @@ test "what the left side has matched isn't built again" {
 
 test "a text can have comments, two-way rules or no rules" {
   rules = parse_rules("; doubling\n(* ?x 2) <=> (+ ?x ?x) ; both ways\n(? true ?a ?b) => ?a")
-  expect rules.map(rule => rule.searches[0].operator) == ["*", "+", "?"]
+  expect rules.map(rule => rule.searches[0].operator.name) == ["*", "+", "?"]
   expect parse_rules(each("", " ; nothing")).is_empty()
 }
 

@@ -23,19 +23,16 @@ data Runner { rule: Int, first_step: Int, filter: Filter }
 
 pub fn saturate(edit graph: Graph, rules: [Rule], node_budget: Size, max_rounds: Size?) -> Stop {
   graph.rebuild()
-  var operators = List<OperatorId>()
+  var operators = List<OperatorId>(), runners = List<Runner>()
+  operators.reserve(rules.sum(rule => rule.step_count()))
+  runners.reserve(rules.size)
   for rule in rules {
-    for step in rule.searches {
-      operators.push(graph.intern(step.operator, step.operands.size))
-    }
-
-    for step in rule.builds {
-      operators.push(graph.intern(step.operator, step.operands.size))
-    }
+    for step in rule.searches { operators.push(graph.intern(step.operator)) }
+    for step in rule.builds { operators.push(graph.intern(step.operator)) }
   }
 
   roles = Roles.new(graph, rules, operators)
-  var runners = List<Runner>(), first_step = 0
+  var first_step = 0
   for at, rule in rules {
     runners.push(Runner {
       rule: at,

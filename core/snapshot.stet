@@ -11,7 +11,7 @@
 import hint
 import ./graph { ClassNumber, Graph, OperatorId, Use, no_class, no_use }
 import ./node_table { NodeId, no_node }
-import ./roles { Kinds, Roles, Signature, always, no_rank, same_operands, signature_of }
+import ./roles { Filter, Kinds, Roles, Signature, always, no_rank, same_operands, signature_of }
 import ./rows { batch_size, run_size }
 
 // The entries of some nodes that have one operator. The fresh ones come first.
@@ -49,6 +49,8 @@ internal type Snapshot {
   round: u32 = 1,
   marks: List<Mark> = [],
   kinds: List<ClassKinds> = [],
+  // The kinds that any class has.
+  present: Kinds = 0,
   views: List<ClassView> = [],
   constants: List<Constant>,
   // The fresh nodes, and then the others at which a new match may start.
@@ -112,7 +114,7 @@ fn Snapshot.note_fresh(edit self, graph: Graph) {
 
   @root_spans.fill(Span {})
   @climbed.grow_to(min(@gathered.size, @views.size) + 1, no_class)
-  var count = 0
+  var count = 0, present = @present
   for id in @gathered {
     node = graph.nodes[id]
     role = @roles.of[node.operator]
@@ -122,6 +124,7 @@ fn Snapshot.note_fresh(edit self, graph: Graph) {
       @constants[role.rank] = Constant { class: node.class, fresh_round: @round }
     }
 
+    present |= role.kind
     edit kinds = @kinds[node.class]
     @climbed[count] = node.class
     count += Int((kinds.fresh == 0) & (role.kind != 0))
@@ -129,6 +132,7 @@ fn Snapshot.note_fresh(edit self, graph: Graph) {
   }
 
   @climbed.truncate(count)
+  @present = present
 }
 
 // Gathers the nodes that a left side could have above the fresh ones, one level at a time.
@@ -262,6 +266,12 @@ fn copy_wide(graph: Graph, id: NodeId, edit wide: List<ClassNumber>) -> u32 {
 // Returns the roots that have an operator which some left side starts with.
 internal inline fn Snapshot.roots_with(self, operator: OperatorId) -> Span {
   @root_spans[@roles.of[operator].root_rank]
+}
+
+// Returns false if a left side with this root and this filter plainly has no match.
+internal inline fn Snapshot.may_match(self, root: OperatorId, filter: Filter) -> Bool {
+  span = @roots_with(root)
+  (span.start < span.end) & (filter.all & ~(signature_of(@present, @present) | same_operands) == 0)
 }
 
 // Returns the fresh nodes, in the order in which a left side that's just a variable matches them.
