@@ -409,7 +409,9 @@ internal simd fn Graph.rebuild_with_notice(edit self, notice: fn(Graph, ClassNum
   var batch = List<NodeId>(), more = List<ClassNumber>()
   while not @stale.is_empty() {
     swap(edit batch, edit @stale)
-    for id in batch {
+    for position, id in batch {
+      if batch.get(position + 8) is some(later) { @nodes.prefetch(later) }
+      if batch.get(position + 4) is some(soon) { @prefetch_rehash(soon) }
       notice(self, @nodes[id].class)
       if @nodes[id].is_wide {
         more.clear()
@@ -424,10 +426,20 @@ internal simd fn Graph.rebuild_with_notice(edit self, notice: fn(Graph, ClassNum
   }
 }
 
+// Starts loading the buckets where a node is and where it will go, if it isn't wide.
+inline fn Graph.prefetch_rehash(self, id: NodeId) {
+  key = @nodes[id].key()
+  @table.prefetch(hash_of(key, no_more))
+  @table.prefetch(hash_of(@with_leaders(key), no_more))
+}
+
+inline fn Graph.with_leaders(self, key: Key) -> Key {
+  Key { ..key, first: @find(key.first), second: @find(key.second) }
+}
+
 inline fn Graph.rehash(edit self, id: NodeId, more: [ClassNumber], notice: fn(Graph, ClassNumber)) {
   @table.remove(@stored_hash(id), id)
-  before = @nodes[id].key()
-  key = Key { ..before, first: @find(before.first), second: @find(before.second) }
+  key = @with_leaders(@nodes[id].key())
   hash = hash_of(key, more)
   place = @probe(hash, key, more)
   if place.node != no_node {

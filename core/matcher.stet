@@ -188,13 +188,8 @@ inline fn Matcher.match_below(
       if not @add_rows(edit graph, edit snapshot, job, 1) { return false }
     } else {
       depth += 1
-      (class, operator) = (@registers[searches[depth].register], job.operators[depth])
-      span = if searches[depth].operands.is_empty() {
-        snapshot.constant_in(class, operator)
-      } else {
-        snapshot.members_with(graph, class, operator)
-      }
-
+      class = @registers[searches[depth].register]
+      span = snapshot.members_with(graph, class, job.operators[depth])
       needs_fresh = depth == last and first_fresh >= last
       @untried[depth] = Span { ..span, end: if needs_fresh { span.fresh_end } else { span.end } }
     }

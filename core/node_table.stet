@@ -86,6 +86,9 @@ internal inline fn NodeTable.probe(self, hash: u32, matches: fn(NodeId) -> Bool)
   }
 }
 
+// Starts loading the bucket where a probe will begin.
+internal inline fn NodeTable.prefetch(self, hash: u32) { @buckets.prefetch(@home(hash)) }
+
 // Starts a probe for each row, with no branch that depends on what's found. It guesses the first
 // node that the probe would ask about, or else `no_node`. Returns the rows whose nodes may be in
 // the table.

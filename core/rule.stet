@@ -27,7 +27,7 @@ internal data Operand { register: Int, is_first_mention: Bool }
 // The forms of left side that are matched in different ways.
 internal type Shape =
   | variable
-  // One operator, on one or two different variables.
+  // One operator, on at most two different variables.
   | single
   // The same, with another such operator in place of one variable.
   | nested
@@ -163,7 +163,7 @@ fn step_for(register: Int, term: Term, edit is_set: [Bool]) -> Step {
 
 fn shape_of(searches: [Step]) -> Shape {
   is_simple = searches.all(search => {
-    1 <= search.operands.size <= 2 and search.operands.all(operand => operand.is_first_mention)
+    search.operands.size <= 2 and search.operands.all(operand => operand.is_first_mention)
   })
 
   match searches.size {

@@ -63,6 +63,7 @@ internal type Snapshot {
   internal readonly root_classes: List<ClassNumber> = [],
   internal readonly signatures: List<Signature> = [],
   groups: List<Group> = [],
+  // The first entry has no operands, and stands for every constant.
   internal readonly members: Entries = Entries {},
   member_count: u32 = 0,
   internal readonly wide: List<ClassNumber> = [],
@@ -105,7 +106,8 @@ fn Snapshot.forget_round(edit self) {
   @copied.clear()
   @groups.clear()
   @wide.clear()
-  @member_count = 0
+  @member_count = 1
+  @members.grow_to(1)
 }
 
 // Records each fresh node's kind in its class, and lists the classes that gain one as climbed.
@@ -332,7 +334,7 @@ fn Snapshot.copy_members(edit self, graph: Graph, class: ClassNumber) {
   @member_count = end
 }
 
-// Returns a class's members that have an inner operator with operands.
+// Returns a class's members that have an inner operator.
 internal inline fn Snapshot.members_with(
   edit self,
   graph: Graph,
@@ -340,6 +342,12 @@ internal inline fn Snapshot.members_with(
   operator: OperatorId,
 ) -> Span {
   (role, kinds) = (@roles.of[operator], @kinds[class].all)
+  if role.rank >= @roles.compound_count {
+    constant = @constants[role.rank]
+    if constant.class != class { return Span {} }
+    return Span { start: 0, fresh_end: u32(constant.fresh_round == @round), end: 1 }
+  }
+
   if kinds & role.kind == 0 { return Span {} }
   if @views[class].first_group == not_copied { @copy_members(graph, class) }
 
@@ -349,11 +357,4 @@ internal inline fn Snapshot.members_with(
   group = @groups[at]
   if group.rank != role.rank { return Span {} }
   Span { start: group.start, fresh_end: group.fresh_end, end: @groups[at + 1].start }
-}
-
-// The same for a constant. It has no operands, so only the span's size has any meaning.
-internal inline fn Snapshot.constant_in(self, class: ClassNumber, operator: OperatorId) -> Span {
-  constant = @constants[@roles.of[operator].rank]
-  if constant.class != class { return Span {} }
-  Span { start: 0, fresh_end: u32(constant.fresh_round == @round), end: 1 }
 }
