@@ -216,9 +216,14 @@ inline fn Graph.probe(self, hash: u32, key: Key, more: [ClassNumber]) -> Place {
   })
 }
 
-// Returns the class of the table's node with this operator and these operands, or `no_class`.
+// Returns the table's node with this operator and these operands, or `no_node`.
+internal inline fn Graph.node_with(self, key: Key, more: [ClassNumber]) -> NodeId {
+  @probe(hash_of(key, more), key, more).node
+}
+
+// Returns that node's class, or `no_class`.
 internal inline fn Graph.lookup(self, key: Key, more: [ClassNumber]) -> ClassNumber {
-  @nodes[@probe(hash_of(key, more), key, more).node].class
+  @nodes[@node_with(key, more)].class
 }
 
 // Looks up a node that isn't wide for each of the first rows.

@@ -4,12 +4,13 @@
 // matched by backtracking, which would find the same matches in the same order.
 
 import hint
+import ./entries { Entries, Span }
 import ./graph { ClassNumber, Graph, OperatorId, no_class }
 import ./rewriter { Rewriter }
 import ./roles { Filter }
 import ./rows { batch_size, first_rows, pop_row, rows_where, run_size }
 import ./rule { Rule, Step }
-import ./snapshot { Entries, Snapshot, Span }
+import ./snapshot { Snapshot }
 
 internal type Matcher {
   rewriter: Rewriter,
@@ -71,7 +72,7 @@ simd fn Matcher.match_variable(
 ) -> Bool {
   hint.no_inline()
 
-  for id in snapshot.fresh_nodes(graph) {
+  for id in snapshot.region.fresh_by_operator(graph) {
     @rewriter.batch.repeat(job.rule.left, graph.nodes[id].class)
     if not @add_rows(edit graph, edit snapshot, job, 1) { return false }
   }
@@ -87,11 +88,11 @@ simd fn Matcher.match_single(
 ) -> Bool {
   hint.no_inline()
 
-  (root, span) = (job.rule.searches[0], snapshot.roots_with(job.operators[0]))
+  (root, span) = (job.rule.searches[0], snapshot.roots.spans[job.operators[0]])
   for at in Int(span.start)..span.fresh_end by run_size {
-    @rewriter.batch.copy_run(root.register, snapshot.root_classes, at)
-    @rewriter.batch.copy_run(root.first, snapshot.roots.firsts, at)
-    @rewriter.batch.copy_run(root.second, snapshot.roots.seconds, at)
+    @rewriter.batch.copy_run(root.register, snapshot.roots.classes, at)
+    @rewriter.batch.copy_run(root.first, snapshot.roots.entries.firsts, at)
+    @rewriter.batch.copy_run(root.second, snapshot.roots.entries.seconds, at)
     if not @add_rows(edit graph, edit snapshot, job, min(span.fresh_end - at, run_size)) {
       return false
     }
@@ -102,7 +103,7 @@ simd fn Matcher.match_single(
 
 // Returns a bit for each of the next roots that passes the rule's filter.
 inline fn passing(snapshot: Snapshot, span: Span, at: Int, filter: Filter) -> u32 {
-  signatures = snapshot.signatures[at..at + batch_size]
+  signatures = snapshot.roots.signatures[at..at + batch_size]
   fresh = first_rows((span.fresh_end - at).clamp(0, batch_size))
   others = first_rows(min(span.end - at, batch_size)) & ~fresh
   (fresh & rows_where(row => signatures[row] & filter.all == filter.all))
@@ -118,25 +119,25 @@ simd fn Matcher.match_nested(
   hint.no_inline()
 
   (root, inner) = (job.rule.searches[0], job.rule.searches[1])
-  (roots, operator) = (snapshot.roots_with(job.operators[0]), job.operators[1])
+  (roots, role) = (snapshot.roots.spans[job.operators[0]], snapshot.roles.of[job.operators[1]])
   is_in_first = inner.register == root.first
   beside = if is_in_first { root.second } else { root.first }
   for base in Int(roots.start)..roots.end by batch_size {
     var rows = passing(snapshot, roots, base, job.filter)
     while rows != 0 {
       at = base + pop_row(edit rows)
-      (first, second) = (snapshot.roots.firsts[at], snapshot.roots.seconds[at])
+      (first, second) = (snapshot.roots.entries.firsts[at], snapshot.roots.entries.seconds[at])
       (below, other) = if is_in_first { (first, second) } else { (second, first) }
-      class = snapshot.root_classes[at]
-      span = snapshot.members_with(graph, below, operator)
+      class = snapshot.roots.classes[at]
+      span = snapshot.members_with(graph, below, role)
       end = if at < roots.fresh_end { span.end } else { span.fresh_end }
       for start in Int(span.start)..end by run_size {
         edit batch = @rewriter.batch
         batch.repeat(root.register, class)
         batch.repeat(inner.register, below)
         batch.repeat(beside, other)
-        batch.copy_run(inner.first, snapshot.members.firsts, start)
-        batch.copy_run(inner.second, snapshot.members.seconds, start)
+        batch.copy_run(inner.first, snapshot.members.entries.firsts, start)
+        batch.copy_run(inner.second, snapshot.members.entries.seconds, start)
         if not @add_rows(edit graph, edit snapshot, job, min(end - start, run_size)) {
           return false
         }
@@ -155,13 +156,13 @@ simd fn Matcher.match_other(
 ) -> Bool {
   hint.no_inline()
 
-  (root, roots) = (job.rule.searches[0], snapshot.roots_with(job.operators[0]))
+  (root, roots) = (job.rule.searches[0], snapshot.roots.spans[job.operators[0]])
   for base in Int(roots.start)..roots.end by batch_size {
     var rows = passing(snapshot, roots, base, job.filter)
     while rows != 0 {
       at = base + pop_row(edit rows)
-      @registers[root.register] = snapshot.root_classes[at]
-      if not bind(edit @registers, root, snapshot.roots, snapshot.wide, at) { continue }
+      @registers[root.register] = snapshot.roots.classes[at]
+      if not bind(edit @registers, root, snapshot.roots.entries, at) { continue }
       if not @match_below(edit graph, edit snapshot, job, at < roots.fresh_end) { return false }
     }
   }
@@ -189,7 +190,7 @@ inline fn Matcher.match_below(
     } else {
       depth += 1
       class = @registers[searches[depth].register]
-      span = snapshot.members_with(graph, class, job.operators[depth])
+      span = snapshot.members_with(graph, class, snapshot.roles.of[job.operators[depth]])
       needs_fresh = depth == last and first_fresh >= last
       @untried[depth] = Span { ..span, end: if needs_fresh { span.fresh_end } else { span.end } }
     }
@@ -197,7 +198,7 @@ inline fn Matcher.match_below(
     loop {
       if depth == 0 { return true }
       edit untried = @untried[depth]
-      at = next_candidate(@registers, searches[depth], snapshot.members, untried)
+      at = next_candidate(@registers, searches[depth], snapshot.members.entries, untried)
       if at >= untried.end {
         depth -= 1
         continue
@@ -208,7 +209,7 @@ inline fn Matcher.match_below(
         first_fresh = if at < untried.fresh_end { depth } else { last + 1 }
       }
 
-      if bind(edit @registers, searches[depth], snapshot.members, snapshot.wide, at) { break }
+      if bind(edit @registers, searches[depth], snapshot.members.entries, at) { break }
     }
   }
 }
@@ -237,22 +238,9 @@ inline fn next_candidate(
 }
 
 // Returns false if a register that's already set has a different class.
-inline fn bind(
-  edit registers: [ClassNumber],
-  search: Step,
-  entries: Entries,
-  wide: [ClassNumber],
-  at: Int,
-) -> Bool {
+inline fn bind(edit registers: [ClassNumber], search: Step, entries: Entries, at: Int) -> Bool {
   for position, operand in search.operands {
-    class = if search.operands.size > 2 {
-      wide[entries.firsts[at] + position]
-    } else if position == 0 {
-      entries.firsts[at]
-    } else {
-      entries.seconds[at]
-    }
-
+    class = entries.operand(at, search.operands.size, position)
     if operand.is_first_mention {
       registers[operand.register] = class
     } else if registers[operand.register] != class {

@@ -14,59 +14,49 @@ internal const no_rank: u32 = 0xffff_ffff
 internal data Role {
   // An inner operator's bit, or else 0.
   kind: Kinds = 0,
-  // An inner operator's place among the others. Constants come last.
+  // An inner operator's position in Roles.inner.
   rank: u32 = no_rank,
-  // Its place among the operators that some left side has at its root.
-  root_rank: u32 = no_rank,
 }
 
 internal type Roles {
   internal readonly of: List<Role>,
-  internal readonly root_count: Size = 0,
-  internal readonly inner_count: Size = 0,
-  // The inner operators that have operands come first. This is how many there are.
+  // The inner operators. The compound ones, which have operands, come before the constants.
+  internal readonly inner: List<OperatorId> = [],
   internal readonly compound_count: Size = 0,
   internal readonly compound_kinds: Kinds = 0,
+  internal readonly has_wide_inner: Bool = false,
+  // For each bit of Kinds, how many compound operators have an earlier bit.
+  internal readonly first_ranks: [u32; kind_bits + 2] = [0; kind_bits + 2],
   // The longest reach of any rule.
   internal readonly reach: Size = 0,
 }
 
 // Takes the operator of each step of each rule, in order.
 internal fn Roles.new(graph: Graph, rules: [Rule], operators: [OperatorId]) -> Roles {
-  var roles = Roles { of: List.filled(graph.operators.size, Role {}) }
-  var inner = List<OperatorId>(), at = 0
+  var roles = Roles { of: List.filled(graph.operators.size, Role {}) }, first_step = 0
   for rule in rules {
-    for depth, operator in operators[at..at + rule.searches.size] {
-      edit role = roles.of[operator]
-      if depth > 0 {
-        if replace(edit role.rank, 0) == no_rank { inner.push(operator) }
-      } else if role.root_rank == no_rank {
-        role.root_rank = u32(roles.root_count)
-        roles.root_count += 1
-      }
+    for depth in 1..rule.searches.size {
+      operator = operators[first_step + depth]
+      if replace(edit roles.of[operator].rank, 0) == no_rank { roles.inner.push(operator) }
     }
 
     roles.reach = max(roles.reach, rule.reach)
-    at += rule.step_count()
+    first_step += rule.step_count()
   }
 
-  inner.sort_by(operator => graph.operators[operator].arity == 0)
-  roles.inner_count = inner.size
-  for rank, operator in inner {
-    kind = Kinds(1 << (rank * kind_bits / max(inner.size, kind_bits)))
-    roles.of[operator] = Role { ..roles.of[operator], kind, rank: u32(rank) }
-    if graph.operators[operator].arity > 0 {
-      roles.compound_count += 1
-      roles.compound_kinds |= kind
-    }
+  roles.inner.sort_by(operator => graph.operators[operator].arity == 0)
+  for rank, operator in roles.inner {
+    (bit, arity) =
+      (rank * kind_bits / max(roles.inner.size, kind_bits), graph.operators[operator].arity)
+    roles.of[operator] = Role { kind: Kinds(1 << bit), rank: u32(rank) }
+    if arity == 0 { continue }
+    roles.compound_count += 1
+    roles.compound_kinds |= Kinds(1 << bit)
+    roles.has_wide_inner = roles.has_wide_inner or arity > 2
+    roles.first_ranks[bit + 1..].fill(u32(rank + 1))
   }
 
   roles
-}
-
-// Returns the first rank that has this bit or a later one.
-internal inline fn Roles.first_rank(self, bit: Int) -> Int {
-  min((bit * max(@inner_count, kind_bits)).ceil_div(kind_bits), @compound_count)
 }
 
 // Sums up a node's first two operands, so that one test rules out most of the nodes where a left

@@ -6,6 +6,7 @@
 import ./graph { Graph, OperatorId }
 import ./matcher { Job, Matcher }
 import ./roles { Filter, Roles, Signature }
+import ./roots { Wanted }
 import ./rule { Rule }
 import ./snapshot { Snapshot }
 
@@ -43,20 +44,14 @@ pub fn saturate(edit graph: Graph, rules: [Rule], node_budget: Size, max_rounds:
     first_step += rule.step_count()
   }
 
-  var wanted = List<Signature?>.filled(roles.root_count, none)
+  var wanted = wanted_by(runners, rules, operators)
   var snapshot = Snapshot.new(roles), matcher = Matcher.new(rules, node_budget), round = 0
   graph.mark_all_changed()
   graph.expected_count = node_budget
   while max_rounds != round {
     before = (graph.stored_count, graph.class_count())
-    wanted.fill(none)
-    for runner in runners {
-      if rules[runner.rule].shape == :variable { continue }
-      edit bits = wanted[snapshot.roles.of[operators[runner.first_step]].root_rank]
-      bits = (bits else 0) | runner.filter.any_fresh
-    }
-
     snapshot.refill(edit graph, wanted)
+    running = runners.size
 
     // A rule that runs out of nodes stops for good, but the others go on. They may need no new
     // node, as rules that simplify usually don't.
@@ -70,6 +65,7 @@ pub fn saturate(edit graph: Graph, rules: [Rule], node_budget: Size, max_rounds:
       matcher.run(edit graph, edit snapshot, job)
     })
 
+    if runners.size < running { wanted = wanted_by(runners, rules, operators) }
     graph.rebuild()
     if (graph.stored_count, graph.class_count()) == before {
       return if runners.size < rules.size { :out_of_nodes } else { :saturated }
@@ -79,4 +75,15 @@ pub fn saturate(edit graph: Graph, rules: [Rule], node_budget: Size, max_rounds:
   }
 
   :out_of_rounds
+}
+
+// Returns what these rules want of their roots, with one item for each operator.
+fn wanted_by(runners: [Runner], rules: [Rule], operators: [OperatorId]) -> List<Wanted> {
+  var wanted = Map<OperatorId, Signature>()
+  for runner in runners {
+    if rules[runner.rule].shape == :variable { continue }
+    wanted.get_or_insert(operators[runner.first_step], 0) |= runner.filter.any_fresh
+  }
+
+  wanted.map((operator, any_fresh) => Wanted { operator, any_fresh })
 }
