@@ -2,6 +2,8 @@
 //
 // Classes are settled in order of cost, and a node is only considered once all its operands are
 // settled. So the chosen nodes never form a cycle, even when operators are free.
+//
+// The search only sees the shortlist, so most of its work is breaking ties in a fixed way.
 
 import ./costs { CostOverflow, Costs }
 import ./expr { Expr, Term }
@@ -12,10 +14,12 @@ import ./shortlist { shortlist }
 // A node, and what it costs along with its cheapest operands.
 data Offer { cost: Int, node: NodeId }
 
+const unoffered = -1
+
 type Search {
-  operator_costs: List<u32>,
+  prices: List<u32>,
   // For each class, the lowest cost that has been offered. It's final once the class is settled.
-  lowest: List<Int?>,
+  lowest: List<Int>,
   queue: Heap<Offer>,
 }
 
@@ -25,14 +29,13 @@ fn comes_first(a: Offer, b: Offer) -> Bool { (a.cost, a.node) < (b.cost, b.node)
 pub fn cheapest(graph: Graph, root: ClassNumber, costs: Costs) -> Expr fails CostOverflow {
   require graph.is_rebuilt()
 
-  var search = Search {
-    operator_costs: graph.operators.map(operator => costs.of_operator(operator.name)),
-    lowest: List.filled(graph.class_limit(), none),
-    queue: Heap(),
-  }
+  prices = graph.operators.map(operator => costs.of_operator(operator.name))
+  candidates = shortlist(graph, root, prices).sorted()
+  var search = Search { prices, lowest: List.filled(graph.class_limit(), unoffered), queue: Heap() }
 
+  // This is 0 for any node that isn't a candidate.
   var unsettled_operands = List.filled(graph.nodes.size, u32(0)), chosen = List<NodeId>()
-  for id in shortlist(graph, root, search.operator_costs).sorted() {
+  for id in candidates {
     unsettled_operands[id] = u32(graph.arity(id))
     if unsettled_operands[id] == 0 { search.offer(graph, id) }
   }
@@ -57,16 +60,16 @@ pub fn cheapest(graph: Graph, root: ClassNumber, costs: Costs) -> Expr fails Cos
 // Queues a node if it's strictly the cheapest of its class so far, so no class is settled twice.
 fn Search.offer(edit self, graph: Graph, id: NodeId) {
   node = graph.nodes[id]
-  var cost = Int(@operator_costs[node.operator])
+  var cost = Int(@prices[node.operator])
   for at in 0..graph.arity(id) {
-    operand = graph.operand(id, at)
-    operand_cost = @lowest[operand] else panic("a node is offered after its operands are settled")
+    operand_cost = @lowest[graph.operand(id, at)]
+    if operand_cost == unoffered { panic("a node is offered after its operands are settled") }
 
     // A cost that overflows can't beat one that fits.
     cost = cost.checked_add(operand_cost) else return
   }
 
-  if @lowest[node.class] is some(lowest) and lowest <= cost { return }
+  if unoffered < @lowest[node.class] <= cost { return }
   @lowest[node.class] = cost
   @queue.push(Offer { cost, node: id }, comes_first)
 }

@@ -309,7 +309,9 @@ inline fn Graph.add_use(edit self, class: ClassNumber, use: Use) -> Use {
 simd fn Graph.replace_table(edit self) {
   hint.no_inline()
 
-  capacity = max(@nodes.size + @nodes.size / 2, min(@expected_count, 8 * @table.capacity()))
+  // While the table is small enough that spare room costs little, it leaps toward what's expected.
+  leap = min(8 * @table.capacity(), (1 << 20) - 1)
+  capacity = max(@nodes.size + @nodes.size / 2, min(@expected_count, leap))
   @table = NodeTable.new(0)  // This frees the old table first.
   @table = NodeTable.new(capacity)
   @reserve(capacity)
@@ -476,6 +478,9 @@ internal fn Graph.mark_all_changed(edit self) {
 internal fn Graph.take_changed(edit self, edit changed: List<NodeId>) {
   swap(edit changed, edit @changed)
   @changed.clear()
+
+  // A full graph only has small changes to come, so it needn't keep room for large ones.
+  if @stored_count >= @expected_count { @changed = [] }
   var count = 0
   for at in 0..changed.size {
     id = changed[at]
