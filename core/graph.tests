@@ -48,6 +48,28 @@ test "nodes whose hashes collide aren't confused" {
   expect graph.probe(wide_hash, key, each([a, b], [b, a])).node == no_node
 }
 
+// The table is close to half full, so some buckets have overflowed.
+test "looking up many nodes together finds the same as one at a time" {
+  var graph = Graph.new()
+  leaves = List.filled_by(64, n => graph.add_text("x{n}"))
+  for a in 0..64 {
+    for b in 0..61 { _ = graph.add_text("(f x{a} x{b})") }
+  }
+
+  operator = graph.operator_of("f", 2)
+  count = each(batch_size, 5)
+  for first in leaves {
+    for seconds in leaves.chunks(batch_size) {
+      var found = [no_class; batch_size]
+      graph.lookup_rows(count, row => Key { operator, first, second: seconds[row] }, edit found)
+      for row in 0..count {
+        expect found[row] == graph.lookup(Key { operator, first, second: seconds[row] }, [])
+        expect (found[row] != no_class) == (seconds[row] < leaves[61])
+      }
+    }
+  }
+}
+
 test "a merge reveals further equalities, one batch after another" {
   var graph = Graph.new()
   left = graph.add_text("(f ".repeat(1000) + "a" + ")".repeat(1000))

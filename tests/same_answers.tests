@@ -93,6 +93,14 @@ test "a tie goes to the same node when one of the nodes uses a class twice" {
   compare_on_algebra(1_376_512)
 }
 
+test "a rebuild in the middle of a round doesn't change what the round matches" {
+  compare_on_algebra(3_308_615_221)
+}
+
+test "a node that was above a small change is found again above the next" {
+  compare_on_algebra(262_744)
+}
+
 fn draw_rule(edit rng: Rng, operators: Operators, constants: [Text]) -> Text {
   variables: List<Text> = ["?x", "?y", "?z", "?w"]
   var left = ""
@@ -107,8 +115,7 @@ fn draw_rule(edit rng: Rng, operators: Operators, constants: [Text]) -> Text {
   "{left} => {draw(edit rng, rng.below(3), operators, leaves)}"
 }
 
-test "any calls with any rules give the plain version's answers" (seed: u32) {
-  set_time_limit(120s)
+fn compare_on_any_calls(seed: u32) {
   var rng = random.new(seed), pair = Pair {}
   operators =
     List.filled_by(rng.between(1, 5), n => ("f{n / 2}", [1, 1, 2, 2, 2, 3, 4, 5][rng.below(8)]))
@@ -129,6 +136,13 @@ test "any calls with any rules give the plain version's answers" (seed: u32) {
 
   pair.extract_all(draw_costs(edit rng, operators, leaves))
 }
+
+test "any calls with any rules give the plain version's answers" (seed: u32) {
+  set_time_limit(120s)
+  compare_on_any_calls(seed)
+}
+
+test "a batch doesn't look up a build after an earlier one has missed" { compare_on_any_calls(482) }
 
 test "rules with more operators than a signature has bits give the same answers" (seed: u32) {
   set_time_limit(120s)
