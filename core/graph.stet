@@ -5,7 +5,6 @@
 //
 // The order of each list here decides what fits in a budget. tests/plain.tests has the same order.
 
-import hint
 import ./expr { Expr }
 import ./node_table { NodeId, NodeTable, Place, no_node }
 import ./rows { Row, RowCount, batch_size, each_row, pop_row, rows_where }
@@ -307,8 +306,6 @@ inline fn Graph.add_use(edit self, class: ClassNumber, use: Use) -> Use {
 
 // Puts the nodes in a new table with more room, and without the old one's tombstones.
 simd fn Graph.replace_table(edit self) {
-  hint.no_inline()
-
   // While the table is small enough that spare room costs little, it leaps toward what's expected.
   leap = min(8 * @table.capacity(), (1 << 20) - 1)
   capacity = max(@nodes.size + @nodes.size / 2, min(@expected_count, leap))
@@ -356,8 +353,6 @@ internal inline fn Graph.merge_with_notice(
 }
 
 fn Graph.absorb(edit self, winner: ClassNumber, loser: ClassNumber) {
-  hint.no_inline()
-
   lost = @classes[loser]
   var kept = copy @classes[winner], merged = loser
   loop {
@@ -411,8 +406,6 @@ pub fn Graph.rebuild(edit self) {
 
 // `notice` is given each class before its members are relinked, or one of them is rehashed.
 internal simd fn Graph.rebuild_with_notice(edit self, notice: fn(Graph, ClassNumber)) {
-  hint.no_inline()
-
   var batch = List<NodeId>(), more = List<ClassNumber>()
   while not @stale.is_empty() {
     swap(edit batch, edit @stale)

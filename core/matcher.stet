@@ -3,7 +3,6 @@
 // The two commonest shapes of left side copy whole runs of nodes into the batch. Any other is
 // matched by backtracking, which would find the same matches in the same order.
 
-import hint
 import ./entries { Entries, Span }
 import ./graph { ClassNumber, Graph, OperatorId, no_class }
 import ./rewriter { Rewriter }
@@ -70,8 +69,6 @@ simd fn Matcher.match_variable(
   edit snapshot: Snapshot,
   job: Job,
 ) -> Bool {
-  hint.no_inline()
-
   for id in snapshot.region.fresh_by_operator(graph) {
     @rewriter.batch.repeat(job.rule.left, graph.nodes[id].class)
     if not @add_rows(edit graph, edit snapshot, job, 1) { return false }
@@ -86,8 +83,6 @@ simd fn Matcher.match_single(
   edit snapshot: Snapshot,
   job: Job,
 ) -> Bool {
-  hint.no_inline()
-
   (root, span) = (job.rule.searches[0], snapshot.roots.spans[job.operators[0]])
   for at in Int(span.start)..span.fresh_end by run_size {
     @rewriter.batch.copy_run(root.register, snapshot.roots.classes, at)
@@ -116,8 +111,6 @@ simd fn Matcher.match_nested(
   edit snapshot: Snapshot,
   job: Job,
 ) -> Bool {
-  hint.no_inline()
-
   (root, inner) = (job.rule.searches[0], job.rule.searches[1])
   (roots, role) = (snapshot.roots.spans[job.operators[0]], snapshot.roles.of[job.operators[1]])
   is_in_first = inner.register == root.first
@@ -154,8 +147,6 @@ simd fn Matcher.match_other(
   edit snapshot: Snapshot,
   job: Job,
 ) -> Bool {
-  hint.no_inline()
-
   (root, roots) = (job.rule.searches[0], snapshot.roots.spans[job.operators[0]])
   for base in Int(roots.start)..roots.end by batch_size {
     var rows = passing(snapshot, roots, base, job.filter)

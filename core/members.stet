@@ -3,7 +3,6 @@
 // A class is copied when a rule first asks for it, or just before the graph disturbs it. Once the
 // budget has stopped the rules that make the graph grow, most classes never are.
 
-import hint
 import ./entries { Entries, Span, first_of }
 import ./graph { ClassNumber, Graph, Key, Node, no_class, no_more }
 import ./node_table { NodeId, no_node }
@@ -93,8 +92,6 @@ internal inline fn Members.having(
 }
 
 fn Members.copy_class(edit self, graph: Graph, roles: Roles, region: Region, class: ClassNumber) {
-  hint.no_inline()
-
   var id = region.fronts[class].members, count = 0
   while id != no_node {
     if count == @unsorted.size {
@@ -151,8 +148,6 @@ fn list_members(
   edit unsorted: [Unsorted],
   edit counts: [u32],
 ) -> Size {
-  hint.no_inline()
-
   var id = next, count = 0
 
   // The last two counts take the operators that aren't copied, and stay at 0.

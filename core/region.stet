@@ -4,7 +4,6 @@
 // most `reach` steps above a fresh node. Looking only there keeps a round that changes little
 // cheap, however large the graph is.
 
-import hint
 import ./graph { ClassNumber, Graph, Node, Use, no_class, no_use }
 import ./node_table { NodeId, no_node }
 import ./roles { Kinds, Role, Roles, Signature, always, signature_of }
@@ -72,8 +71,6 @@ fn note_fresh(
 ) -> Size {
   require marks.size == nodes.size
 
-  hint.no_inline()
-
   var count = 0
   for id in fresh {
     (kind, class) = (roles[nodes[id].operator].kind, nodes[id].class)
@@ -88,8 +85,6 @@ fn note_fresh(
 }
 
 fn Region.climb_from_fresh(edit self, graph: Graph, old_class_limit: Size, wanted: Signature) {
-  hint.no_inline()
-
   // A node's place depends on every class that's climbed before it's reached, but on no later one.
   last_useful = @climbed.find_last_where(class => {
     (signature_of(@kinds[class].fresh, @kinds[class].fresh) | always) & wanted != 0

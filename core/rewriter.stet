@@ -3,7 +3,6 @@
 // Most right sides are in the graph already. So a batch's lookups are done first, a column at a
 // time, and only the rows that would change the graph are then gone through one by one.
 
-import hint
 import ./batch { Batch, Column }
 import ./graph { ClassNumber, Graph, Key, OperatorId, no_class, no_more }
 import ./rows { Row, RowCount, Rows, batch_size, each_row, first_rows, pop_row, rows_where }
@@ -71,8 +70,6 @@ simd fn Rewriter.look_up_rows(
   rule: Rule,
   operators: [OperatorId],
 ) -> Rows {
-  hint.no_inline()
-
   count = @batch.row_count()
   edit columns = @batch.columns[..]
   for register in rule.inputs { find_leaders(graph, edit columns[register], count) }
@@ -121,8 +118,6 @@ simd fn Rewriter.build_any(
   operator: OperatorId,
   row: Row,
 ) -> ClassNumber {
-  hint.no_inline()
-
   build = rule.builds[at]
   loop {
     key = key_at(@batch.columns, build, operator, row)
@@ -152,8 +147,6 @@ simd fn Rewriter.merge(
   left: ClassNumber,
   right: ClassNumber,
 ) {
-  hint.no_inline()
-
   graph.merge_with_notice(left, right, (before, loser) => {
     snapshot.preserve(before, loser)
     @batch.rename(rule.blank, loser, if loser == left { right } else { left })

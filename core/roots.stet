@@ -1,6 +1,5 @@
 // A copy of the nodes at which a round's matches may start, sorted by operator.
 
-import hint
 import ./entries { Entries, Span, first_of }
 import ./graph { ClassNumber, Graph, Node, OperatorId, no_class }
 import ./node_table { NodeId, no_node }
@@ -34,8 +33,6 @@ internal fn Roots.new(operator_count: Size) -> Roots {
 
 // No operator may be wanted twice.
 internal fn Roots.refill(edit self, graph: Graph, region: Region, wanted: [Wanted]) {
-  hint.no_inline()
-
   fresh = region.nodes[..region.fresh_count]
   for want in wanted {
     @bins[want.operator] = Bin { is_wanted: true, any_fresh: want.any_fresh }
@@ -87,8 +84,6 @@ inline fn fresh_signature(kinds: [ClassKinds], node: Node) -> Signature {
 
 // Returns and counts the nodes that have something fresh below them which a rule wants.
 fn choose(nodes: [Node], kinds: [ClassKinds], ids: [NodeId], edit bins: [Bin]) -> List<NodeId> {
-  hint.no_inline()
-
   var chosen = List.filled(ids.size, no_node), count = 0
   for id in ids {
     edit bin = bins[nodes[id].operator]

@@ -3,7 +3,6 @@
 // Following a class's users jumps around memory, while a pass over all the nodes reads it in order.
 // So the lowest cost of every class is found by passes, each of which lowers what costs it can.
 
-import hint
 import ./graph { ClassNumber, Graph, no_class }
 import ./node_table { NodeId }
 
@@ -44,8 +43,6 @@ internal fn shortlist(graph: Graph, root: ClassNumber, prices: [u32]) -> List<No
 
 // Returns a bound for each node that isn't a duplicate, and the number of totals.
 fn bounds_of(graph: Graph, prices: [u32]) -> (List<Bound>, Size) {
-  hint.no_inline()
-
   var bounds = List<Bound>(), total_count = graph.class_limit()
   bounds.reserve_exact(graph.nodes.size)
   for id in 1..graph.nodes.size {
@@ -75,8 +72,6 @@ fn bounds_of(graph: Graph, prices: [u32]) -> (List<Bound>, Size) {
 
 // Applies each bound in turn, and returns the position after the last that lowered a cost.
 fn lower(bounds: [Bound], edit lowest: [Cost]) -> Size? {
-  hint.no_inline()
-
   var end = 0
   for at, bound in bounds {
     cost = bound.price + lowest[bound.first] + lowest[bound.second]
