@@ -58,6 +58,7 @@ const operators: List<Text> = [
 ]
 
 // Adds the terms of a formula with this many operators, and returns its root's position.
+// allow(deep-input): no load has more than 250 operators
 fn draw(edit rng: Rng, edit terms: List<Term>, operator_count: Size) -> Int {
   decreases operator_count
 

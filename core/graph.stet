@@ -37,7 +37,7 @@ internal const no_more: [ClassNumber] = []
 // A wide node is followed by an extension for each further pair of operands.
 internal type State = current | stale | duplicate | extension
 
-// One operand of one node, as twice the node's number plus 0 or 1.
+// One operand of one node or extension, as twice its number plus 0 or 1.
 internal type Use = u32
 
 internal const no_use: Use = 0
@@ -66,6 +66,7 @@ data Class {
   next_merged: ClassNumber,
 }
 
+// This is stored as `no_node`. It matches no key, and gives a failed lookup the class `no_class`.
 const placeholder = Node {
   operator: no_operator,
   class: no_class,
@@ -147,11 +148,11 @@ internal inline fn Graph.fronts(self, class: ClassNumber) -> (NodeId, Use) {
   (@classes[class].members, @classes[class].uses)
 }
 
-// Visits the rest of a list of members, and says of each whether it's live rather than a duplicate.
-internal inline fn Graph.each_member_from(self, first: NodeId, visit: fn(NodeId, Bool)) {
-  var id = first
+// Visits a leader's nodes.
+internal inline fn Graph.each_member(self, class: ClassNumber, visit: fn(NodeId)) {
+  var id = @classes[class].members
   while id != no_node {
-    visit(id, @nodes[id].state != :duplicate)
+    if @nodes[id].state != :duplicate { visit(id) }
     id = @nodes[id].next_member
   }
 }
@@ -160,7 +161,7 @@ inline fn user_of(nodes: [Node], use: Use) -> NodeId {
   if nodes[use / 2].state == :extension { nodes[use / 2].class } else { use / 2 }
 }
 
-// The same for a list of uses. A node is visited once for each of its operands in the class.
+// Visits the node of each use in the rest of a list, and says whether it's live, not a duplicate.
 internal inline fn Graph.each_user_from(self, first: Use, visit: fn(NodeId, Bool)) {
   var use = first
   while use != no_use {

@@ -10,7 +10,7 @@ internal type NodeId = u32
 // No node has this number.
 internal const no_node: NodeId = 0
 
-internal const lanes = 8
+const lanes = 8
 
 // A bucket is filled in order, so its vacant slots come last.
 type Bucket = [u32; lanes]

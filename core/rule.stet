@@ -29,7 +29,7 @@ internal type Shape =
   | variable
   // One operator, on at most two different variables.
   | single
-  // The same, with another such operator in place of one variable.
+  // The same, with another such operator or a constant in place of one variable.
   | nested
   | other
 

@@ -38,3 +38,16 @@ test refusal {
   "a =>"                 => "1:5 expected an expression"
   "a b"                  => "1:3 expected `=>`"
 }
+
+fn shape(left: Str) -> Shape { parse_rules("{left} => c")[0].shape }
+
+test shape {
+  "?a"                => :variable
+  "(+ ?a ?b)"         => :single
+  "(+ ?a (- ?b))"     => :nested
+  "(+ ?a 0)"          => :nested
+  "(+ ?a ?a)"         => :other
+  "(+ ?a (- ?a))"     => :other
+  "(+ (- ?a) (- ?b))" => :other
+  "(fma ?a ?b ?c)"    => :other
+}

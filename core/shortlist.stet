@@ -91,8 +91,7 @@ fn cheapest_below(graph: Graph, root: ClassNumber, prices: [u32], lowest: [Cost]
   while waiting.pop() is some(class) {
     start = kept.size
     var earliest = unreached
-    graph.each_member_from(graph.fronts(class).0, (id, _) => {
-      // A duplicate has an operand that isn't a leader, and so was never reached.
+    graph.each_member(class, id => {
       var left = lowest[class] - prices[graph.nodes[id].operator], dearest = 0
       for at in 0..graph.arity(id) {
         cost = lowest[graph.operand(id, at)]
