@@ -20,4 +20,4 @@
 - In rules, a name that starts with `?` is a variable, apart from `?` itself, and a `;` at the start of a name begins a comment. In expressions, both are ordinary names.
 - A left side may be just a variable, which matches every class. A rule is refused if its result has a variable that nothing matched, or if a variable has operands.
 - A rule that runs out of nodes partway through its right side leaves the part that it built in the graph.
-- Nodes, classes and operands have 32-bit numbers, so a graph panics at about 2^32 of any. A `ClassId` from another graph panics or names the wrong class.
+- Nodes and their operands share 32-bit numbers, so a graph panics at about 2^31 nodes, where one with more than two operands counts once for each pair of them. A `ClassId` from another graph panics or names the wrong class.

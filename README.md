@@ -51,14 +51,25 @@ The budget bounds memory and makes every run end, but it isn't a time limit. A l
 | `counts()` | Returns the numbers of classes and nodes, and how much of the budget is used. |
 
 ## Speed
-Nodes are stored flat, and found through an open-addressed table. Each round only searches near the nodes that the last one changed. These times are from bench/main.stet, on one core of a shared x86-64 machine:
+Nodes are stored flat, and found through an open-addressed table. Each round only searches near the nodes that the last one changed, and looks up 32 matches at a time. These times are from one core of a shared x86-64 machine with AVX2.
+
+bench/compiler_pass.stet optimizes drawn integer formulas under 42 algebra rules, each by its own call:
+
+| Formulas | Operators in each | Budget | Time for all | Memory |
+|-:|-:|-:|-:|-:|
+| 50,000 | 1 or 2 | 100 | 0.35 s | under 1 MB |
+| 2,000 | 5 to 30 | 10,000 | 1.2 s | 2 MB |
+| 100 | 5 to 30 | 100,000 | 0.75 s | 13 MB |
+| 3 | 250 | 1,000,000 | 0.35 s | 90 MB |
+
+bench/main.stet has large inputs of other shapes:
 
 | Input | Nodes stored | Time | Memory |
 |-|-:|-:|-:|
-| Every ordering of a sum of 11 terms | 351,000 | 0.8 s | 55 MB |
-| A formula of 511 terms, under algebra rules, up to the budget | 1,000,000 | 1.3 s | 160 MB |
-| One merge that spreads up 500,000 levels | 1,000,000 | 0.3 s | 150 MB |
-| 500,000 rounds that each add two nodes | 1,000,000 | 0.2 s | 100 MB |
+| Every ordering of a sum of 11 terms | 351,000 | 0.2 s | 33 MB |
+| A formula of 511 terms, under algebra rules, up to the budget | 1,000,000 | 0.2 s | 90 MB |
+| One merge that spreads up 500,000 levels | 1,000,000 | 0.2 s | 140 MB |
+| 500,000 rounds that each add two nodes | 1,000,000 | 0.15 s | 73 MB |
 
 ## What's proved, and what's tested
 - **Proved:** every `Expr` is finite, since its operands only point to earlier terms. A cost that `Costs.total` or `optimize` returns is the exact cost of its expression.
@@ -69,3 +80,4 @@ Nodes are stored flat, and found through an open-addressed table. Each round onl
   - The extracted form is in its class, and the graph holds no cheaper one.
   - Rules keep to the budget, and a graph that has reached it can still be added to, saturated and extracted from.
   - `CostOverflow` is only reported for a cost that doesn't fit in an Int, and text is parsed and printed correctly.
+  - Every answer, including what fits in a budget and how ties are broken, is the same as a plain version's (tests/plain.tests).
