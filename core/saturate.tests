@@ -97,3 +97,52 @@ test "rounds of random rules agree with the model" (seed: u32) {
     expect_rebuilt(graph)
   }
 }
+
+// Most of these runs stop at the budget, where a rule that misses a node rebuilds in mid-round.
+test "a graph that stopped at its budget has no two entries alike" (seed: u32) {
+  set_time_limit(120s)
+  var rng = random.new(seed), graph = Graph.new()
+  var rewrites = List.filled_by(rng.between(1, 6), _ => random_rewrite(edit rng))
+  for rewrite in rewrites {
+    _ = graph.add(Expr.parse(near_match(edit rng, rewrite.left).written()))
+    _ = graph.add(Expr.parse(random_tree(edit rng, 3).written()))
+  }
+
+  // This leaves nodes stale for the rules after it.
+  rewrites.insert(0, Rewrite { left: Tree { name: "c" }, right: Tree { name: "a" } })
+  rules = parse_rules(written_rules(rewrites) + reordering)
+  for _ in 0..4 {
+    stored = graph.stored_count
+    budget = max(0, stored + rng.between(-3, 20))
+    stop = saturate(edit graph, rules, budget, none)
+    expect_rebuilt(graph)
+    if stop == :out_of_nodes {
+      expect graph.stored_count == max(stored, budget)
+    } else {
+      // The budget mustn't have hidden a match.
+      before = (graph.stored_count, graph.class_count())
+      expect saturate(edit graph, rules, 1000, none) == :saturated
+      expect (graph.stored_count, graph.class_count()) == before and before.0 <= max(stored, budget)
+    }
+  }
+}
+
+test "a sum that stops at any budget has no two entries alike" {
+  var graph = Graph.new()
+  _ = graph.add(Expr.parse("(+ a (+ b (+ c (+ d e))))"))
+  budget = each(9..185)
+  expect saturate(edit graph, parse_rules(reordering), budget, none) == :out_of_nodes
+  expect graph.stored_count == budget
+  expect_rebuilt(graph)
+}
+
+// The rebuild merges `(g a)` with `(g b)`, while the batch has rows that name each of them.
+test "a batch follows the merges of a rebuild in the middle of a round" {
+  var graph = Graph.new()
+  _ = graph.add(Expr.parse("(list (p (g a)) (p (g b)) (q (g a)) (h a a (g b)))"))
+  right = each("(q ?x)", "(h a b ?x)")
+  rules = parse_rules(each("a => b", "b => a") + "  (p ?x) => {right}")
+  expect saturate(edit graph, rules, 0, none) == :saturated
+  expect_rebuilt(graph)
+  expect are_equal(edit graph, "(p (g a))", right.replace("?x", "(g a)"))
+}
