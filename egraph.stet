@@ -102,6 +102,9 @@ pub fn EGraph.saturate(
   node_budget: Size,
   max_rounds: Size? = none,
 ) -> Stop {
+  claim old @graph.stored_count <= @graph.stored_count <= max(old @graph.stored_count, node_budget)
+  claim @graph.is_rebuilt()
+
   saturate.saturate(edit @graph, rules, node_budget, max_rounds)
 }
 

@@ -121,7 +121,12 @@ pub fn Graph.class_count(self) -> Size { @classes.size - 1 - @merge_count }
 // One more than the highest class number, which is the size of a table that's indexed by class.
 internal fn Graph.class_limit(self) -> Size { @classes.size }
 
-internal fn Graph.is_rebuilt(self) -> Bool { @stale.is_empty() }
+pub fn Graph.is_rebuilt(self) -> Bool { @stale.is_empty() }
+
+// What a run of rules may do to an earlier graph.
+pub spec fn Graph.follows(self, before: Graph, node_budget: Int) -> Bool {
+  before.stored_count <= @stored_count <= max(before.stored_count, node_budget)
+}
 
 pub inline fn Graph.find(self, class: ClassNumber) -> ClassNumber { @leaders[class] }
 
@@ -259,6 +264,8 @@ internal inline fn Graph.lookup_or_store(
   more: [ClassNumber],
   into: ClassNumber,
 ) -> ClassNumber {
+  claim old @stored_count <= @stored_count <= old @stored_count + 1
+
   hash = hash_of(key, more)
   place = @probe(hash, key, more)
   if place.node != no_node { return @nodes[place.node].class }
@@ -400,6 +407,8 @@ fn Graph.absorb(edit self, winner: ClassNumber, loser: ClassNumber) {
 // Rehashes the stale nodes. Two that collide are equal, so their classes are merged, and the nodes
 // that this makes stale form the next batch.
 pub fn Graph.rebuild(edit self) {
+  claim @is_rebuilt()
+
   if not @is_rebuilt() {
     @rebuild_with_notice((_, _) => {})
   }
@@ -407,6 +416,8 @@ pub fn Graph.rebuild(edit self) {
 
 // `notice` is given each class before its members are relinked, or one of them is rehashed.
 internal simd fn Graph.rebuild_with_notice(edit self, notice: fn(Graph, ClassNumber)) {
+  claim @is_rebuilt()
+
   var batch = List<NodeId>(), more = List<ClassNumber>()
   while not @stale.is_empty() {
     swap(edit batch, edit @stale)

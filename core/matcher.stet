@@ -12,7 +12,7 @@ import ./rule { Rule, Step }
 import ./snapshot { Snapshot }
 
 internal type Matcher {
-  rewriter: Rewriter,
+  internal readonly rewriter: Rewriter,
   registers: List<ClassNumber>,
   // For each search, the entries that it has yet to try.
   untried: List<Span>,
@@ -32,6 +32,8 @@ internal data Job { rule: read Rule, operators: [OperatorId], filter: Filter }
 
 // Applies a rule's new matches. Stops and returns false at one that needs a node which doesn't fit.
 internal fn Matcher.run(edit self, edit graph: Graph, edit snapshot: Snapshot, job: Job) -> Bool {
+  claim graph.follows(old graph, @rewriter.node_budget)
+
   if job.rule.shape != :variable and not snapshot.may_match(job.operators[0], job.filter) {
     return true
   }
@@ -69,6 +71,8 @@ simd fn Matcher.match_variable(
   edit snapshot: Snapshot,
   job: Job,
 ) -> Bool {
+  claim graph.follows(old graph, @rewriter.node_budget)
+
   for id in snapshot.region.fresh_by_operator(graph) {
     @rewriter.batch.repeat(job.rule.left, graph.nodes[id].class)
     if not @add_rows(edit graph, edit snapshot, job, 1) { return false }
@@ -83,6 +87,8 @@ simd fn Matcher.match_single(
   edit snapshot: Snapshot,
   job: Job,
 ) -> Bool {
+  claim graph.follows(old graph, @rewriter.node_budget)
+
   (root, span) = (job.rule.searches[0], snapshot.roots.spans[job.operators[0]])
   for at in Int(span.start)..span.fresh_end by run_size {
     @rewriter.batch.copy_run(root.register, snapshot.roots.classes, at)
@@ -111,6 +117,8 @@ simd fn Matcher.match_nested(
   edit snapshot: Snapshot,
   job: Job,
 ) -> Bool {
+  claim graph.follows(old graph, @rewriter.node_budget)
+
   (root, inner) = (job.rule.searches[0], job.rule.searches[1])
   (roots, role) = (snapshot.roots.spans[job.operators[0]], snapshot.roles.of[job.operators[1]])
   is_in_first = inner.register == root.first
@@ -147,6 +155,8 @@ simd fn Matcher.match_other(
   edit snapshot: Snapshot,
   job: Job,
 ) -> Bool {
+  claim graph.follows(old graph, @rewriter.node_budget)
+
   (root, roots) = (job.rule.searches[0], snapshot.roots.spans[job.operators[0]])
   for base in Int(roots.start)..roots.end by batch_size {
     var rows = passing(snapshot, roots, base, job.filter)
@@ -169,6 +179,8 @@ inline fn Matcher.match_below(
   job: Job,
   is_root_fresh: Bool,
 ) -> Bool {
+  claim graph.follows(old graph, @rewriter.node_budget)
+
   // `first_fresh` is the depth of the match's first fresh entry, or past `last` if it has none.
   searches = job.rule.searches[..]
   last = searches.size - 1

@@ -11,7 +11,7 @@ import ./snapshot { Snapshot }
 
 internal type Rewriter {
   internal batch: Batch,
-  node_budget: Size,
+  internal readonly node_budget: Size,
   // Scratch space for the further operands of a wide node.
   more: List<ClassNumber> = [],
 }
@@ -35,6 +35,8 @@ internal simd fn Rewriter.flush(
   rule: Rule,
   operators: [OperatorId],
 ) -> Bool {
+  claim graph.follows(old graph, @node_budget)
+
   var rows = @look_up_rows(graph, rule, operators)
 
   // From here on, each class in the batch is kept a leader.
@@ -118,6 +120,8 @@ simd fn Rewriter.build_any(
   operator: OperatorId,
   row: Row,
 ) -> ClassNumber {
+  claim graph.follows(old graph, @node_budget)
+
   build = rule.builds[at]
   loop {
     key = key_at(@batch.columns, build, operator, row)

@@ -23,6 +23,8 @@ pub type Stop =
 data Runner { rule: Int, first_step: Int, filter: Filter }
 
 pub fn saturate(edit graph: Graph, rules: [Rule], node_budget: Size, max_rounds: Size?) -> Stop {
+  claim graph.follows(old graph, node_budget) and graph.is_rebuilt()
+
   graph.rebuild()
   var operators = List<OperatorId>(), runners = List<Runner>()
   operators.reserve(rules.sum(rule => rule.step_count()))
