@@ -8,7 +8,7 @@ import scan
 import ./core/costs { tree_cost }
 import ./core/expr
 import ./core/extract
-import ./core/graph { Graph, id_of, number_of }
+import ./core/graph { Graph, id_of, number_of, rebuilt_has_no_two_alike }
 import ./core/rule
 import ./core/saturate
 
@@ -56,6 +56,7 @@ pub fn optimize(
 }
 
 pub type EGraph { graph: Graph }
+  claim @graph.is_valid()
 
 pub fn EGraph.new() -> EGraph { EGraph { graph: Graph.new() } }
 
@@ -70,7 +71,12 @@ pub fn EGraph.merge(edit self, a: ClassId, b: ClassId) {
 
 // Rehashes the nodes that merges have affected, and merges the classes that this shows to be equal.
 // Each method below calls it first, so none gives a stale answer.
-pub fn EGraph.rebuild(edit self) { @graph.rebuild() }
+pub fn EGraph.rebuild(edit self) {
+  claim @graph.is_rebuilt() and @graph.has_no_two_alike()
+
+  @graph.rebuild()
+  proof rebuilt_has_no_two_alike(@graph)
+}
 
 pub fn EGraph.are_equal(edit self, a: ClassId, b: ClassId) -> Bool {
   @rebuild()
@@ -103,9 +109,12 @@ pub fn EGraph.saturate(
   max_rounds: Size? = none,
 ) -> Stop {
   claim old @graph.stored_count <= @graph.stored_count <= max(old @graph.stored_count, node_budget)
-  claim @graph.is_rebuilt()
+  claim if result == :out_of_nodes { @graph.stored_count >= node_budget }
+  claim @graph.is_rebuilt() and @graph.has_no_two_alike()
 
-  saturate.saturate(edit @graph, rules, node_budget, max_rounds)
+  stop = saturate.saturate(edit @graph, rules, node_budget, max_rounds)
+  proof rebuilt_has_no_two_alike(@graph)
+  stop
 }
 
 // Returns a cheapest expression of a class. It fails if even that one's cost overflows.

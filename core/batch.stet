@@ -51,6 +51,16 @@ internal inline fn Batch.rename(
   loser: ClassNumber,
   winner: ClassNumber,
 ) {
+  proved require register_count <= @columns.size
+  claim @columns.size == old @columns.size
+  claim every register in 0..@columns.size {
+    every row in 0..batch_size {
+      before = (old @columns)[register][row]
+      @columns[register][row]
+        == if register < register_count and before == loser { winner } else { before }
+    }
+  }
+
   for edit column in @columns[..register_count] {
     for row in 0..batch_size {
       column[row] = if column[row] == loser { winner } else { column[row] }

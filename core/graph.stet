@@ -5,6 +5,9 @@
 //
 // The order of each list here decides what fits in a budget. tests/plain.tests has the same order.
 
+part proofs/graph
+
+import ./chains { Chains, front_is_first, no_list }
 import ./expr { Expr }
 import ./node_table { NodeId, NodeTable, Place, no_node }
 import ./rows { Row, RowCount, batch_size, each_row, pop_row, rows_where }
@@ -62,8 +65,8 @@ data Class {
   uses: Use = no_use,
   // How many nodes have been put in the two lists, which is the most that moving them can cost.
   weight: u32 = 0,
-  // The classes that share a leader form a ring.
-  next_merged: ClassNumber,
+  // The classes that share a leader are listed after it.
+  next_merged: ClassNumber = no_class,
 }
 
 // This is stored as `no_node`. It matches no key, and gives a failed lookup the class `no_class`.
@@ -82,9 +85,9 @@ pub type Graph {
   internal readonly nodes: List<Node> = [placeholder],
   // It has every node that isn't a duplicate, under the hash of its stored operands.
   table: NodeTable = NodeTable.new(first_capacity),
-  classes: List<Class> = [Class { next_merged: no_class }],
+  classes: List<Class> = [Class {}],
   // For each class, the one that stands for all those merged with it.
-  leaders: List<ClassNumber> = [no_class],
+  internal readonly leaders: List<ClassNumber> = [no_class],
   // This counts duplicates too, since they still take memory.
   pub readonly stored_count: Size = 0,
   duplicate_count: Size = 0,
@@ -94,10 +97,18 @@ pub type Graph {
   // Any match that the graph didn't have then includes one of them.
   changed: List<NodeId> = [],
   // How many nodes the graph may be about to store, which lets it grow in fewer steps.
-  internal expected_count: Size = 0,
-}
+  expected_count: Size = 0,
+  // What the three kinds of list hold.
+  merged_lists: ProofOnly<Chains> = proof_only(Chains.new()),
+  member_lists: ProofOnly<Chains> = proof_only(Chains.new()),
+  use_lists: ProofOnly<Chains> = proof_only(Chains.new()),
+  // For each node, the operands that its extensions hold.
+  more_operands: ProofOnly<List<List<ClassNumber>>> = proof_only([[]]),
+} where nodes.size > 0 and classes.size > 0 and leaders.size == classes.size
 
 pub fn Graph.new() -> Graph {
+  claim result.is_valid() and result.stored_count == 0
+
   var graph = Graph {}
   graph.reserve(first_capacity)
   graph.operators.reserve(first_capacity)
@@ -107,11 +118,20 @@ pub fn Graph.new() -> Graph {
 
 // Makes room for about this many nodes in all, so that the lists are seldom moved.
 fn Graph.reserve(edit self, capacity: Size) {
+  claim @nodes == old @nodes and @classes == old @classes and @leaders == old @leaders
+
   more = max(capacity - @nodes.size, 0)
   @nodes.reserve(more + more / 8)
   @classes.reserve(more / 2)
   @leaders.reserve(more / 2)
   @changed.reserve(more)
+}
+
+internal fn Graph.expect_nodes(edit self, count: Size) {
+  proved require @is_valid()
+  claim @is_valid()
+
+  @expected_count = count
 }
 
 pub fn Graph.node_count(self) -> Size { @stored_count - @duplicate_count }
@@ -125,12 +145,16 @@ pub fn Graph.is_rebuilt(self) -> Bool { @stale.is_empty() }
 
 // What a run of rules may do to an earlier graph.
 pub spec fn Graph.follows(self, before: Graph, node_budget: Int) -> Bool {
-  before.stored_count <= @stored_count <= max(before.stored_count, node_budget)
+  @is_valid() and before.stored_count <= @stored_count <= max(before.stored_count, node_budget)
 }
 
 pub inline fn Graph.find(self, class: ClassNumber) -> ClassNumber { @leaders[class] }
 
 internal fn Graph.intern(edit self, operator: Operator) -> OperatorId {
+  proved require @is_valid()
+  claim @is_valid() and @operators.get(result) == operator
+  claim (old @operators).is_prefix_of(@operators)
+
   id = @operator_ids.get_or_insert(operator, OperatorId(@operators.size))
   if id == @operators.size { @operators.push(operator) }
   id
@@ -193,32 +217,72 @@ inline fn hash_with(hash: u32, operand: ClassNumber) -> u32 {
   mixed ^ (mixed >> 16)
 }
 
+inline fn Key.hash(self) -> u32 {
+  sum = @operator *% 0x27d4_eb2f +% @first *% 0x9e37_79b1 +% @second *% 0x85eb_ca77
+  sum ^ (sum >> 16)
+}
+
 // Here and below, `more` has the operands of a wide node that its key lacks.
 inline fn hash_of(key: Key, more: [ClassNumber]) -> u32 {
-  sum = key.operator *% 0x27d4_eb2f +% key.first *% 0x9e37_79b1 +% key.second *% 0x85eb_ca77
-  var hash = sum ^ (sum >> 16)
-  for operand in more { hash = hash_with(hash, operand) }
+  claim result == hash_up_to(key, more, more.size)
+
+  var hash = key.hash()
+  for at, operand in more {
+    invariant hash == hash_up_to(key, more, at)
+
+    hash = hash_with(hash, operand)
+  }
+
   hash
 }
 
 inline fn Graph.stored_hash(self, id: NodeId) -> u32 {
-  var hash = hash_of(@nodes[id].key(), no_more)
+  proved require @is_laid_out() and @node(id).is_live()
+  claim result == @node_hash(id)
+
+  proof extensions_hold_more(self, id)
+  var hash = @nodes[id].key().hash()
   if @nodes[id].is_wide {
-    for at in 2..@arity(id) { hash = hash_with(hash, @operand(id, at)) }
+    for at in 2..@arity(id) {
+      invariant hash == hash_up_to(@nodes[id].key(), @more(id), at - 2)
+
+      hash = hash_with(hash, @operand(id, at))
+    }
   }
 
   hash
 }
 
 inline fn Graph.probe(self, hash: u32, key: Key, more: [ClassNumber]) -> Place {
-  @table.probe(hash, id => {
-    if @nodes[id].key() != key { return false }
-    for at, operand in more {
-      if @operand(id, at + 2) != operand { return false }
+  claim result.node == no_node or @table.has(result.node)
+  claim if @is_laid_out() and @fits(key, more) {
+    if result.node == no_node {
+      @table.is_next_free(result, hash) and every id: NodeId {
+        if @table.hash_for(id) == hash and @node(id).is_live() { not @has_form(id, key, more) }
+      }
+    } else {
+      not @node(result.node).is_live() or @has_form(result.node, key, more)
     }
+  }
 
-    true
-  })
+  @table.probe(hash, id => @matches(id, key, more))
+}
+
+// The table's claims are about any number that it might ask about, so this has an answer for all.
+inline fn Graph.matches(self, id: NodeId, key: Key, more: [ClassNumber]) -> Bool {
+  claim never panics
+  claim if @is_laid_out() and @fits(key, more) and (id == no_node or @node(id).is_live()) {
+    result == (id != no_node and @has_form(id, key, more))
+  }
+
+  proof if @is_laid_out() and @node(id).is_live() { extensions_hold_more(self, id) }
+  if id >= @nodes.size or @nodes[id].key() != key { return false }
+  for at, operand in more {
+    extension = @nodes.get(id + 1 + at / 2) else return false
+    if extension.operands[at % 2] != operand { return false }
+  }
+
+  true
 }
 
 // Returns the table's node with this operator and these operands, or `no_node`.
@@ -228,6 +292,9 @@ internal inline fn Graph.node_with(self, key: Key, more: [ClassNumber]) -> NodeI
 
 // Returns that node's class, or `no_class`.
 internal inline fn Graph.lookup(self, key: Key, more: [ClassNumber]) -> ClassNumber {
+  proved require @is_valid()
+  claim @is_leader(result)
+
   @nodes[@node_with(key, more)].class
 }
 
@@ -238,10 +305,17 @@ internal inline fn Graph.lookup_rows(
   key_at: fn(Row) -> Key,
   edit found: [ClassNumber; batch_size],
 ) {
+  proved require @is_valid()
+  claim every row in 0..batch_size { @is_leader(found[row]) or found[row] == (old found)[row] }
+
   var hashes = [u32(0); batch_size], guesses = [no_node; batch_size]
   for row in 0..batch_size { hashes[row] = hash_of(key_at(row), no_more) }
   possible = @table.guess(hashes, count, edit guesses)
+  prove every row in 0..batch_size { @is_leader(@nodes[guesses[row]].class) }
+    and @is_leader(no_class)
   each_row(count, row => {
+    invariant every at in 0..batch_size { @is_leader(found[at]) or found[at] == (old found)[at] }
+
     (node, key) = (@nodes[guesses[row]], key_at(row))
     difference = (node.operator ^ key.operator)
       | (node.operands[0] ^ key.first)
@@ -251,6 +325,8 @@ internal inline fn Graph.lookup_rows(
 
   var unsure = possible & rows_where(row => found[row] == no_class)
   while unsure != 0 {
+    invariant every at in 0..batch_size { @is_leader(found[at]) or found[at] == (old found)[at] }
+
     row = pop_row(edit unsure)
     found[row] = @lookup(key_at(row), no_more)
   }
@@ -264,45 +340,124 @@ internal inline fn Graph.lookup_or_store(
   more: [ClassNumber],
   into: ClassNumber,
 ) -> ClassNumber {
+  proved require @is_valid() and @fits(key, more)
+  proved require @are_leaders(key, more) and @is_leader(into)
+  claim @is_valid() and @is_leader(result) and result != no_class
+  claim (old @leaders).is_prefix_of(@leaders)
   claim old @stored_count <= @stored_count <= old @stored_count + 1
 
+  proof unfold @is_valid()
   hash = hash_of(key, more)
   place = @probe(hash, key, more)
   if place.node != no_node { return @nodes[place.node].class }
 
+  prove every other: NodeId { not (@node(other).is_live() and @has_form(other, key, more)) }
   id = NodeId(@nodes.size)
+  class = @store(key, more, into)
+  prove @is_distinct()
   @table.put(place, hash, id)
-  var class = into, next_member = no_node
-  if into == no_class {
-    class = ClassNumber(@classes.size)
-    @classes.push(Class { members: id, weight: 1, next_merged: class })
-    @leaders.push(class)
-  } else {
-    next_member = replace(edit @classes[into].members, id)
+  prove @is_hashed()
+  if @table.is_crowded(@nodes.size) { @replace_table() }
+  class
+}
+
+// Stores a node everywhere but in the table, and returns its class.
+inline fn Graph.store(edit self, key: Key, more: [ClassNumber], into: ClassNumber) -> ClassNumber {
+  proved require @is_laid_out() and @is_listed() and @is_counted()
+  proved require @fits(key, more) and @are_leaders(key, more) and @is_leader(into)
+  claim @is_laid_out() and @is_listed() and @is_counted()
+  claim @has_appended(old self, key, more, result) and @stored_count == old @stored_count + 1
+  claim (old @leaders).is_prefix_of(@leaders) and @is_leader(result) and result != no_class
+
+  id = NodeId(@nodes.size)
+  (class, next_member) = @add_member(id, into)
+  spec joined = self
+  @append(key, more, class, next_member)
+  @changed.push(id)
+  @stored_count += 1
+  proof stays_laid_out(old self, self, key, more, class)
+  class
+}
+
+// Returns the class of a node that's about to be stored, and the member that comes after it.
+inline fn Graph.add_member(edit self, id: NodeId, into: ClassNumber) -> (ClassNumber, NodeId) {
+  proved require @lists_merged() and @links_members() and @links_uses()
+  proved require id == @nodes.size and @is_leader(into)
+  claim @lists_merged() and @links_uses()
+  claim (old @leaders).is_prefix_of(@leaders) and @is_leader(result.0) and result.0 != no_class
+  claim every class: ClassNumber { @member_lists.front(class) == @class(class).members }
+  claim every other: NodeId { other == id or @links_member(other) }
+  claim @member_lists.owner(id) == result.0 and @member_lists.next(id) == result.1
+
+  prove @links_member(id)
+  if into != no_class {
+    @member_lists = proof_only(@member_lists.pushed(into, id))
     @classes[into].weight += 1
+    return (into, replace(edit @classes[into].members, id))
   }
 
-  @nodes.push(Node {
+  class = ClassNumber(@classes.size)
+  proof front_is_first(@merged_lists, class)
+  @member_lists = proof_only(@member_lists.pushed(class, id))
+  @classes.push(Class { members: id, weight: 1 })
+  @leaders.push(class)
+  (class, no_node)
+}
+
+// Pushes a node and its extensions.
+inline fn Graph.append(
+  edit self,
+  key: Key,
+  more: [ClassNumber],
+  class: ClassNumber,
+  next_member: NodeId,
+) {
+  proved require @links_uses() and @more_operands.size == @nodes.size
+  claim @links_uses() and @lists_new_uses(old self) and @has_same_classes(old self)
+  claim @has_appended(old self, key, more, class)
+    and @nodes[old @nodes.size].next_member == next_member
+  claim @count_in(:extension) == (old self).count_in(:extension) + (more.size + 1) / 2
+  claim @count_in(:duplicate) == (old self).count_in(:duplicate)
+
+  id = NodeId(@nodes.size)
+  @push_node(Node {
     operator: key.operator,
     class,
     operands: [key.first, key.second],
     next_member,
-    next_uses: [@add_use(key.first, 2 * id), @add_use(key.second, 2 * id + 1)],
     is_wide: not more.is_empty(),
     is_changed: true,
   })
 
-  for at in 0..more.size by 2 {
-    operands = [more[at], more.get(at + 1) else no_class]
-    use = Use(2 * @nodes.size)
-    next_uses = [@add_use(operands[0], use), @add_use(operands[1], use + 1)]
-    @nodes.push(Node { operator: no_operator, class: id, operands, next_uses, state: :extension })
+  spec first = @nodes[id]
+  for pair in 0..(more.size + 1) / 2 {
+    invariant @links_uses() and @lists_new_uses(old self) and @has_same_classes(old self)
+    invariant @nodes.size == id + 1 + pair and @nodes.size <= 1 << 31
+    invariant (old @nodes).is_prefix_of(@nodes) and @nodes[id] == first
+    invariant every at in id + 1..@nodes.size { extends(@nodes[at], id, more, at - id - 1) }
+    invariant @count_in(:extension) == (old self).count_in(:extension) + pair
+    invariant @count_in(:duplicate) == (old self).count_in(:duplicate)
+
+    operands = [more[2 * pair], more.get(2 * pair + 1) else no_class]
+    @push_node(Node { operator: no_operator, class: id, operands, state: :extension })
   }
 
-  @changed.push(id)
-  @stored_count += 1
-  if @table.is_crowded(@nodes.size) { @replace_table() }
-  class
+  @more_operands = proof_only(@more_operands + range_list(id, @nodes.size).map(_ => more))
+}
+
+// Pushes a node or an extension, and puts it in the lists of its operands' uses.
+inline fn Graph.push_node(edit self, node: Node) {
+  proved require @links_uses()
+  claim @links_uses() and @lists_new_uses(old self) and @has_same_classes(old self)
+  claim @nodes.size == old @nodes.size + 1 and @nodes.size <= 1 << 31
+  claim @nodes == old @nodes + [Node { ..node, next_uses: @nodes[old @nodes.size].next_uses }]
+
+  use = Use(2 * @nodes.size)
+  prove @links_use(use) and @links_use(use + 1)
+  @use_lists =
+    proof_only(@use_lists.pushed(node.operands[0], use).pushed(node.operands[1], use + 1))
+  next_uses = [@add_use(node.operands[0], use), @add_use(node.operands[1], use + 1)]
+  @nodes.push(Node { ..node, next_uses })
 }
 
 // Returns the use that comes after this one in the class's list.
@@ -314,6 +469,10 @@ inline fn Graph.add_use(edit self, class: ClassNumber, use: Use) -> Use {
 
 // Puts the nodes in a new table with more room, and without the old one's tombstones.
 simd fn Graph.replace_table(edit self) {
+  proved require @is_laid_out()
+  claim @is_hashed() and @has_room()
+  claim @nodes == old @nodes and @classes == old @classes and @leaders == old @leaders
+
   // While the table is small enough that spare room costs little, it leaps toward what's expected.
   leap = min(8 * @table.capacity(), (1 << 20) - 1)
   capacity = max(@nodes.size + @nodes.size / 2, min(@expected_count, leap))
@@ -321,17 +480,35 @@ simd fn Graph.replace_table(edit self) {
   @table = NodeTable.new(capacity)
   @reserve(capacity)
   for id, node in @nodes {
+    invariant @table.room > capacity - id
+    invariant every other: NodeId {
+      @table.hash_for(other)
+        == if other < id and @node(other).is_live() { some(@node_hash(other)) } else { none }
+    }
+
     if node.state is :current | :stale { @table.insert(@stored_hash(NodeId(id)), NodeId(id)) }
   }
 }
 
 // Adds whichever of an expression's terms are new, and returns its class.
 pub simd fn Graph.add(edit self, expr: Expr) -> ClassNumber {
+  proved require @is_valid()
+  claim @is_valid() and @is_leader(result) and result != no_class
+
   var added = List<ClassNumber>(), operands = List<ClassNumber>()
-  for term in expr.terms {
+  for at, term in expr.terms {
+    invariant @is_valid() and added.size == at
+    invariant every class in added { @is_leader(class) and class != no_class }
+
     operator = @intern(Operator { name: term.operator, arity: term.operands.size })
     operands.clear()
-    for operand in term.operands { operands.push(added[operand]) }
+    for position, operand in term.operands {
+      invariant operands.size == position and every class in operands { @is_leader(class) }
+
+      operands.push(added[operand])
+    }
+
+    prove @is_leader(no_class)
     added.push(@lookup_or_store(key_of(operator, operands), more_of(operands), no_class))
   }
 
@@ -340,6 +517,9 @@ pub simd fn Graph.add(edit self, expr: Expr) -> ClassNumber {
 
 // Makes two classes one. Returns false if they already were.
 pub fn Graph.merge(edit self, a: ClassNumber, b: ClassNumber) -> Bool {
+  proved require @is_valid() and a != no_class and b != no_class
+  claim @is_valid()
+
   if @find(a) == @find(b) { return false }
   @merge_with_notice(a, b, (_, _) => {})
   true
@@ -361,53 +541,221 @@ internal inline fn Graph.merge_with_notice(
 }
 
 fn Graph.absorb(edit self, winner: ClassNumber, loser: ClassNumber) {
-  lost = @classes[loser]
-  var kept = copy @classes[winner], merged = loser
-  loop {
-    @leaders[merged] = winner
-    merged = @classes[merged].next_merged
-    if merged == loser { break }
+  proved require @is_sound() and @are_two_leaders(winner, loser)
+  claim @is_sound() and @has_leaders_of(old self, winner, loser)
+  claim every id: NodeId { @unlisted(id) == (old self).unlisted(id) }
+  claim @nodes.size == old @nodes.size
+
+  proof unfold @is_sound()
+  @move_merged(winner, loser)
+  prove @links_members() and @links_uses()
+  @move_members(winner, loser)
+  prove @links_uses() and @has_users()
+  spec moved = self
+  @move_uses(winner, loser)
+  @classes[winner].weight += replace(edit @classes[loser].weight, 0)
+  @merge_count += 1
+  prove @has_same_nodes(old self)
+  proof same_nodes_stay_stored(old self, self)
+  prove @lists_merged()
+  prove @links_members()
+  prove @links_uses()
+  prove @has_classes()
+  prove every use: Use {
+    @user(use) == (old self).user(use) and @user(use) == moved.user(use)
   }
 
-  var id = lost.members
+  prove every use: Use { @lists_use(use) } by { prove (old self).lists_use(use) }
+}
+
+inline fn Graph.move_merged(edit self, winner: ClassNumber, loser: ClassNumber) {
+  proved require @lists_merged() and @are_two_leaders(winner, loser)
+  claim @lists_merged() and @has_leaders_of(old self, winner, loser)
+  claim @classes.size == old @classes.size
+  claim every at, class in @classes {
+    class.members == (old @classes)[at].members and class.uses == (old @classes)[at].uses
+  }
+
+  var class = loser, front = @classes[winner].next_merged
+  @merged_lists = proof_only(@merged_lists.pushed(loser, loser))
+  while class != no_class {
+    invariant @classes.size == old @classes.size and @leaders.size == old @leaders.size
+    invariant every at in 0..@classes.size {
+      @classes[at].members == (old @classes)[at].members
+        and @classes[at].uses == (old @classes)[at].uses
+    }
+
+    invariant @merged_lists.front(loser) == class and @merged_lists.front(winner) == front
+    invariant every other: ClassNumber {
+      if other != winner and @is_leader(other) and other != loser {
+        @merged_lists.front(other) == @classes[other].next_merged
+      }
+    }
+
+    invariant every other: ClassNumber {
+      if other < @leaders.size and (other == loser or not (old self).is_leader(other)) {
+        @merged_lists.owner(other) == @leaders[other]
+          and @merged_lists.next(other) == @classes[other].next_merged
+      } else {
+        @merged_lists.owner(other) == no_list
+      }
+    }
+
+    invariant every at in 0..@leaders.size {
+      @leaders[at] == (old @leaders)[at] or (old @leaders)[at] == loser and @leaders[at] == winner
+    }
+
+    decreases @merged_lists.length(loser)
+
+    @merged_lists = proof_only(@merged_lists.popped(loser, class).pushed(winner, class))
+    @leaders[class] = winner
+    class = replace(edit @classes[class].next_merged, replace(edit front, class))
+  }
+
+  proof front_is_first(@merged_lists, loser)
+  @classes[winner].next_merged = front
+  prove every other: ClassNumber { @leader(other) != loser } by {
+    prove @merged_lists.owner(other) != loser
+  }
+
+  prove every at in 0..@leaders.size { @leaders[at] != loser } by {
+    prove @leader(u32(at)) != loser
+  }
+
+  prove @has_leaders_of(old self, winner, loser)
+  prove @has_leaders()
+  prove every other: ClassNumber {
+    @is_leader(other) == ((old self).is_leader(other) and other != loser)
+  }
+}
+
+inline fn Graph.move_members(edit self, winner: ClassNumber, loser: ClassNumber) {
+  proved require @links_members() and @nodes.size <= 1 << 31 and winner != loser
+  claim @links_members() and @nodes.size == old @nodes.size
+  claim every id in 0..@nodes.size {
+    (before, node) = ((old @nodes)[id], @nodes[id])
+    moves = before.is_live() and before.class == loser
+    node.class == (if moves { winner } else { before.class })
+      and node.key() == before.key()
+      and node.state == before.state
+      and node.is_wide == before.is_wide
+      and node.next_uses == before.next_uses
+  }
+
+  claim @classes.size == old @classes.size
+  claim every at in 0..@classes.size {
+    @classes[at].uses == (old @classes)[at].uses
+      and @classes[at].next_merged == (old @classes)[at].next_merged
+  }
+
+  var id = @classes[loser].members, front = @classes[winner].members
   while id != no_node {
+    invariant @member_lists.front(loser) == id and @member_lists.front(winner) == front
+    invariant every other: ClassNumber {
+      other == winner
+        or other == loser
+        or @member_lists.front(other) == (old @member_lists).front(other)
+    }
+
+    invariant every other: NodeId { @links_member(other) }
+    invariant @nodes.size == old @nodes.size
+    invariant every at in 0..@nodes.size {
+      (before, node) = ((old @nodes)[at], @nodes[at])
+      (node.class == before.class
+          or before.is_live() and before.class == loser and node.class == winner)
+        and node.key() == before.key()
+        and node.state == before.state
+        and node.is_wide == before.is_wide
+        and node.next_uses == before.next_uses
+    }
+
+    decreases @member_lists.length(loser)
+
+    @member_lists = proof_only(@member_lists.popped(loser, id))
     edit node = @nodes[id]
     next = node.next_member
     if node.state != :duplicate {
+      @member_lists = proof_only(@member_lists.pushed(winner, id))
       node.class = winner
-      node.next_member = replace(edit kept.members, id)
+      node.next_member = replace(edit front, id)
       if not replace(edit node.is_changed, true) { @changed.push(id) }
     }
 
     id = next
   }
 
-  var use = lost.uses
+  proof front_is_first(@member_lists, loser)
+  prove every at in 0..@nodes.size { not @nodes[at].is_live() or @nodes[at].class != loser } by {
+    prove @links_member(NodeId(at))
+  }
+
+  @classes[loser].members = no_node
+  @classes[winner].members = front
+}
+
+// Each node that uses the loser becomes stale.
+inline fn Graph.move_uses(edit self, winner: ClassNumber, loser: ClassNumber) {
+  proved require @links_uses() and @has_users() and winner != loser
+  claim @links_uses() and @has_only_gone_stale(old self)
+  claim every use: Use {
+    if @is_live_use(use) {
+      if (old @use_lists).owner(use) == loser {
+        @use_lists.owner(use) == winner and @node(@user(use)).state == :stale
+      } else {
+        @use_lists.owner(use) == (old @use_lists).owner(use)
+      }
+    }
+  }
+
+  claim @classes.size == old @classes.size
+  claim every at in 0..@classes.size {
+    @classes[at].members == (old @classes)[at].members
+      and @classes[at].next_merged == (old @classes)[at].next_merged
+  }
+
+  var use = @classes[loser].uses, front = @classes[winner].uses
   while use != no_use {
+    invariant @use_lists.front(loser) == use and @use_lists.front(winner) == front
+    invariant every other: ClassNumber {
+      other == winner or other == loser or @use_lists.front(other) == (old @use_lists).front(other)
+    }
+
+    invariant every other: Use { @links_use(other) }
+    invariant @has_only_gone_stale(old self)
+    invariant every other: Use {
+      if (old self).is_live_use(other) {
+        @use_lists.owner(other) == (old @use_lists).owner(other)
+          or (old @use_lists).owner(other) == loser
+            and @use_lists.owner(other) == winner
+            and @node((old self).user(other)).state == :stale
+      }
+    }
+
+    decreases @use_lists.length(loser)
+
+    @use_lists = proof_only(@use_lists.popped(loser, use))
     user = user_of(@nodes, use)
+    prove user == (old self).user(use)
     next = @nodes[use / 2].next_uses[use % 2]
     if @nodes[user].state != :duplicate {
-      @nodes[use / 2].next_uses[use % 2] = replace(edit kept.uses, use)
+      @use_lists = proof_only(@use_lists.pushed(winner, use))
+      @nodes[use / 2].next_uses[use % 2] = replace(edit front, use)
       if replace(edit @nodes[user].state, :stale) == :current { @stale.push(user) }
     }
 
     use = next
   }
 
-  @classes[loser] = Class { next_merged: kept.next_merged }
-  @classes[winner] = Class {
-    ..kept,
-    weight: kept.weight + lost.weight,
-    next_merged: lost.next_merged,
-  }
-
-  @merge_count += 1
+  proof front_is_first(@use_lists, loser)
+  @classes[loser].uses = no_use
+  @classes[winner].uses = front
 }
 
 // Rehashes the stale nodes. Two that collide are equal, so their classes are merged, and the nodes
 // that this makes stale form the next batch.
 pub fn Graph.rebuild(edit self) {
-  claim @is_rebuilt()
+  proved require @is_valid()
+  claim @is_valid() and @is_rebuilt()
 
   if not @is_rebuilt() {
     @rebuild_with_notice((_, _) => {})
@@ -416,18 +764,38 @@ pub fn Graph.rebuild(edit self) {
 
 // `notice` is given each class before its members are relinked, or one of them is rehashed.
 internal simd fn Graph.rebuild_with_notice(edit self, notice: fn(Graph, ClassNumber)) {
-  claim @is_rebuilt()
+  proved require @is_valid()
+  claim @is_valid() and @is_rebuilt()
 
   var batch = List<NodeId>(), more = List<ClassNumber>()
   while not @stale.is_empty() {
+    invariant @is_valid() and batch.is_empty() and @nodes.size == old @nodes.size
+    decreases (@nodes.size - @duplicate_count, @stale.size)
+
+    spec before = self
     swap(edit batch, edit @stale)
+    proof same_nodes_stay_sound(before, self)
     for position, id in batch {
+      invariant @is_sound() and @nodes.size == old @nodes.size
+      invariant every other: NodeId { @unlisted(other) == batch[position..].count_of(other) }
+      invariant @duplicate_count >= before.duplicate_count + Int(not @stale.is_empty())
+
+      prove batch[position..] == [id] + batch[position + 1..]
+      prove @node(id).state == :stale
+      proof unfold @is_sound()
+      proof extensions_hold_more(self, id)
       if batch.get(position + 8) is some(later) { @nodes.prefetch(later) }
       if batch.get(position + 4) is some(soon) { @prefetch_rehash(soon) }
       notice(self, @nodes[id].class)
       if @nodes[id].is_wide {
         more.clear()
-        for at in 2..@arity(id) { more.push(@find(@operand(id, at))) }
+        for at in 2..@arity(id) {
+          invariant more.size == at - 2
+          invariant every done in 0..more.size { more[done] == @leader(@more(id)[done]) }
+
+          more.push(@find(@operand(id, at)))
+        }
+
         @rehash(id, more, notice)
       } else {
         @rehash(id, no_more, notice)
@@ -450,37 +818,97 @@ inline fn Graph.with_leaders(self, key: Key) -> Key {
 }
 
 inline fn Graph.rehash(edit self, id: NodeId, more: [ClassNumber], notice: fn(Graph, ClassNumber)) {
+  proved require @is_sound() and @node(id).state == :stale
+  proved require more.size == @more(id).size
+    and every at, operand in more { operand == @leader(@more(id)[at]) }
+  claim @is_sound() and @nodes.size == old @nodes.size
+  claim every other: NodeId {
+    @unlisted(other) == (old self).unlisted(other) - Int(other == id)
+  }
+
+  claim @duplicate_count > old @duplicate_count
+    or @duplicate_count == old @duplicate_count and @stale == old @stale
+
+  proof unfold @is_sound()
   @table.remove(@stored_hash(id), id)
   key = @with_leaders(@nodes[id].key())
+  prove @fits(key, more)
   hash = hash_of(key, more)
   place = @probe(hash, key, more)
   if place.node != no_node {
     @nodes[id].state = :duplicate
     @duplicate_count += 1
+    proof duplicate_stays_sound(old self, self, id)
     (twin, class) = (@nodes[place.node].class, @nodes[id].class)
     if twin != class { @merge_with_notice(twin, class, notice) }
     return
   }
 
+  prove every other: NodeId {
+    other == id or not (@node(other).is_live() and @has_form(other, key, more))
+  }
+
+  @refresh(id, key, more)
+  @table.put(place, hash, id)
+  proof refreshed_stays_stored(old self, self, id, key, more)
+  proof refreshed_stays_listed(old self, self, id, key, more)
+  if @table.is_crowded(@nodes.size) { @replace_table() }
+}
+
+// Gives a stale node its new operands.
+inline fn Graph.refresh(edit self, id: NodeId, key: Key, more: [ClassNumber]) {
+  proved require @is_laid_out() and @node(id).state == :stale
+  proved require key.operator == @nodes[id].operator and more.size == @more(id).size
+  claim @has_refreshed(old self, id, key, more)
+
+  proof extensions_hold_more(self, id)
   @nodes[id].state = :current
   @nodes[id].operands = [key.first, key.second]
-  for at, operand in more { @nodes[id + 1 + at / 2].operands[at % 2] = operand }
   if not replace(edit @nodes[id].is_changed, true) { @changed.push(id) }
-  @table.put(place, hash, id)
-  if @table.is_crowded(@nodes.size) { @replace_table() }
+  spec before = @nodes
+  for at, operand in more {
+    invariant @nodes.size == before.size
+    invariant every other in 0..@nodes.size {
+      first = 2 * (other - id - 1)
+      @nodes[other].has_links_of(before[other])
+        and @nodes[other].state == before[other].state
+        and @nodes[other].operands[0]
+          == (if 0 <= first < at { more[first] } else { before[other].operands[0] })
+        and @nodes[other].operands[1]
+          == (if 0 <= first and first + 1 < at {
+            more[first + 1]
+          } else {
+            before[other].operands[1]
+          })
+    }
+
+    @nodes[id + 1 + at / 2].operands[at % 2] = operand
+  }
+
+  @more_operands = proof_only(@more_operands.with_item_at(id, more))
 }
 
 // Counts every node as changed, for rules that haven't seen the graph before.
 internal fn Graph.mark_all_changed(edit self) {
+  proved require @is_valid()
+  claim @is_valid()
+
   for id, edit node in @nodes {
+    invariant differ_only_in_marks(@nodes, old @nodes)
+
     if node.state == :current and not replace(edit node.is_changed, true) {
       @changed.push(NodeId(id))
     }
   }
+
+  proof same_nodes_stay_sound(old self, self)
 }
 
 // Replaces a list with the nodes that have changed since the last call, apart from duplicates.
 internal fn Graph.take_changed(edit self, edit changed: List<NodeId>) {
+  proved require @is_valid()
+  claim @is_valid()
+
   swap(edit changed, edit @changed)
   @changed.clear()
 
@@ -488,6 +916,8 @@ internal fn Graph.take_changed(edit self, edit changed: List<NodeId>) {
   if @stored_count >= @expected_count { @changed = [] }
   var count = 0
   for at in 0..changed.size {
+    invariant differ_only_in_marks(@nodes, old @nodes)
+
     id = changed[at]
     @nodes[id].is_changed = false
     changed[count] = id
@@ -495,4 +925,5 @@ internal fn Graph.take_changed(edit self, edit changed: List<NodeId>) {
   }
 
   changed.truncate(count)
+  proof same_nodes_stay_sound(old self, self)
 }

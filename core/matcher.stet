@@ -5,7 +5,7 @@
 
 import ./entries { Entries, Span }
 import ./graph { ClassNumber, Graph, OperatorId, no_class }
-import ./rewriter { Rewriter }
+import ./rewriter { Rewriter, are_operators_of }
 import ./roles { Filter }
 import ./rows { batch_size, first_rows, pop_row, rows_where, run_size }
 import ./rule { Rule, Step }
@@ -30,15 +30,22 @@ internal fn Matcher.new(rules: [Rule], node_budget: Size) -> Matcher {
 // A rule, with the operator of each of its steps in one graph.
 internal data Job { rule: read Rule, operators: [OperatorId], filter: Filter }
 
+internal spec fn Job.is_for(self, graph: Graph) -> Bool {
+  @operators.size >= @rule.searches.size
+    and are_operators_of(@operators[@rule.searches.size..], @rule, graph)
+}
+
 // Applies a rule's new matches. Stops and returns false at one that needs a node which doesn't fit.
 internal fn Matcher.run(edit self, edit graph: Graph, edit snapshot: Snapshot, job: Job) -> Bool {
+  proved require graph.is_valid() and job.is_for(graph)
   claim graph.follows(old graph, @rewriter.node_budget)
+  claim result or graph.stored_count >= @rewriter.node_budget
 
   if job.rule.shape != :variable and not snapshot.may_match(job.operators[0], job.filter) {
     return true
   }
 
-  @rewriter.begin(job.rule)
+  @rewriter.begin()
   fits = match job.rule.shape {
     :variable => @match_variable(edit graph, edit snapshot, job)
     :single => @match_single(edit graph, edit snapshot, job)
@@ -71,7 +78,9 @@ simd fn Matcher.match_variable(
   edit snapshot: Snapshot,
   job: Job,
 ) -> Bool {
+  proved require graph.is_valid() and job.is_for(graph)
   claim graph.follows(old graph, @rewriter.node_budget)
+  claim result or graph.stored_count >= @rewriter.node_budget
 
   for id in snapshot.region.fresh_by_operator(graph) {
     @rewriter.batch.repeat(job.rule.left, graph.nodes[id].class)
@@ -87,7 +96,9 @@ simd fn Matcher.match_single(
   edit snapshot: Snapshot,
   job: Job,
 ) -> Bool {
+  proved require graph.is_valid() and job.is_for(graph)
   claim graph.follows(old graph, @rewriter.node_budget)
+  claim result or graph.stored_count >= @rewriter.node_budget
 
   (root, span) = (job.rule.searches[0], snapshot.roots.spans[job.operators[0]])
   for at in Int(span.start)..span.fresh_end by run_size {
@@ -117,7 +128,9 @@ simd fn Matcher.match_nested(
   edit snapshot: Snapshot,
   job: Job,
 ) -> Bool {
+  proved require graph.is_valid() and job.is_for(graph)
   claim graph.follows(old graph, @rewriter.node_budget)
+  claim result or graph.stored_count >= @rewriter.node_budget
 
   (root, inner) = (job.rule.searches[0], job.rule.searches[1])
   (roots, role) = (snapshot.roots.spans[job.operators[0]], snapshot.roles.of[job.operators[1]])
@@ -155,7 +168,9 @@ simd fn Matcher.match_other(
   edit snapshot: Snapshot,
   job: Job,
 ) -> Bool {
+  proved require graph.is_valid() and job.is_for(graph)
   claim graph.follows(old graph, @rewriter.node_budget)
+  claim result or graph.stored_count >= @rewriter.node_budget
 
   (root, roots) = (job.rule.searches[0], snapshot.roots.spans[job.operators[0]])
   for base in Int(roots.start)..roots.end by batch_size {
@@ -179,7 +194,9 @@ inline fn Matcher.match_below(
   job: Job,
   is_root_fresh: Bool,
 ) -> Bool {
+  proved require graph.is_valid() and job.is_for(graph)
   claim graph.follows(old graph, @rewriter.node_budget)
+  claim result or graph.stored_count >= @rewriter.node_budget
 
   // `first_fresh` is the depth of the match's first fresh entry, or past `last` if it has none.
   searches = job.rule.searches[..]

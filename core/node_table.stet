@@ -226,7 +226,7 @@ internal inline fn NodeTable.remove(edit self, hash: u32, node: NodeId) {
   }
 
   place = @probe(hash, found => found == node)
-  if place.node == no_node { panic("only a node that's in the table is removed") }
+  prove place.node == node
   proof unfold @is_sound()
   proof bucket_is_sound(self, place.bucket)
   proof node_is_placed(self, node)

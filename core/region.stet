@@ -36,6 +36,8 @@ internal fn Region.new() -> Region { Region {} }
 // Starts a round. `wanted` has the `any_fresh` bits of all the rules that are still running.
 internal fn Region.refill(edit self, edit graph: Graph, roles: Roles, wanted: Signature) {
   require graph.is_rebuilt()
+  proved require graph.is_valid()
+  claim graph.is_valid()
 
   @round += 1
   if @nodes.size > @marks.size / 32 {

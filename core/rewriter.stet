@@ -4,7 +4,7 @@
 // time, and only the rows that would change the graph are then gone through one by one.
 
 import ./batch { Batch, Column }
-import ./graph { ClassNumber, Graph, Key, OperatorId, no_class, no_more }
+import ./graph { ClassNumber, Graph, Key, OperatorId, leaders_are_settled, no_class, no_more }
 import ./rows { Row, RowCount, Rows, batch_size, each_row, first_rows, pop_row, rows_where }
 import ./rule { Rule, Step }
 import ./snapshot { Snapshot }
@@ -21,9 +21,60 @@ internal fn Rewriter.new(register_count: Size, node_budget: Size) -> Rewriter {
 }
 
 // This comes before a rule's first match is added to the batch.
-internal inline fn Rewriter.begin(edit self, rule: Rule) {
-  @batch.size = 0
-  @batch.columns[rule.blank].fill(no_class)
+internal inline fn Rewriter.begin(edit self) { @batch.size = 0 }
+
+// Whether these are the graph's numbers for the operators of a rule's builds.
+internal spec fn are_operators_of(operators: [OperatorId], rule: Rule, graph: Graph) -> Bool {
+  every at, build in rule.builds {
+    operators.get(at) is some(id) and graph.operators.get(id) == build.operator
+  }
+}
+
+// Whether the first rows of a column are all leaders, as `no_class` is.
+spec fn are_leaders(graph: Graph, column: Column, count: RowCount) -> Bool {
+  every row in 0..count { graph.is_leader(column[row]) }
+}
+
+// Whether every class that applying the batch's matches may read is a leader.
+spec fn is_ready(batch: Batch, graph: Graph, rule: Rule) -> Bool {
+  rule.blank < batch.columns.size
+    and (every row in 0..batch.row_count() { batch.columns[rule.blank][row] == no_class })
+    and every register in 0..rule.blank {
+      if rule.is_in_batch(register) {
+        are_leaders(graph, batch.columns[register], batch.row_count())
+      }
+    }
+}
+
+proof fn is_storable(
+  batch: Batch,
+  graph: Graph,
+  rule: Rule,
+  at: Int,
+  operator: OperatorId,
+  row: Row,
+  more: [ClassNumber],
+) {
+  require graph.is_valid(), is_ready(batch, graph, rule), row < batch.row_count()
+  require 0 <= at < rule.builds.size, graph.operators.get(operator) == rule.builds[at].operator
+  require is_more_of(more, batch.columns, rule.builds[at], row)
+
+  spec build = rule.builds[at]
+  claim 0 <= build.first <= rule.blank
+    and 0 <= build.second <= rule.blank
+    and 0 <= build.into <= rule.blank
+  claim graph.fits(key_at(batch.columns, build, operator, row), more)
+  claim graph.are_leaders(key_at(batch.columns, build, operator, row), more)
+  claim graph.is_leader(batch.columns[build.into][row])
+
+  unfold rule.is_well_formed()
+  leaders_are_settled(graph)
+}
+
+spec fn is_more_of(more: [ClassNumber], columns: [Column], build: Step, row: Row) -> Bool {
+  more.size == max(build.operands.size - 2, 0) and every at, class in more {
+    columns.get(build.operands[at + 2].register) is some(column) and class == column[row]
+  }
 }
 
 // Applies a batch of matches, given the operator of each of the rule's builds. Stops and returns
@@ -35,17 +86,28 @@ internal simd fn Rewriter.flush(
   rule: Rule,
   operators: [OperatorId],
 ) -> Bool {
+  proved require graph.is_valid() and are_operators_of(operators, rule, graph)
   claim graph.follows(old graph, @node_budget)
+  claim result or graph.stored_count >= @node_budget
 
+  proof unfold rule.is_well_formed()
   var rows = @look_up_rows(graph, rule, operators)
 
   // From here on, each class in the batch is kept a leader.
   while rows != 0 {
+    invariant graph.follows(old graph, @node_budget) and is_ready(@batch, graph, rule)
+    invariant rows < 1 << @batch.row_count()
+
     row = pop_row(edit rows)
+    prove row < @batch.row_count()
     var right = @batch.columns[rule.right][row]
     for at, build in rule.builds {
+      invariant graph.follows(old graph, @node_budget) and is_ready(@batch, graph, rule)
+      invariant graph.is_leader(right)
+
       if @batch.columns[build.register][row] != no_class { continue }
       if build.operands.size <= 2 and graph.stored_count < @node_budget {
+        proof is_storable(@batch, graph, rule, at, operators[at], row, no_more)
         key = key_at(@batch.columns, build, operators[at], row)
         right = graph.lookup_or_store(key, no_more, @batch.columns[build.into][row])
       } else {
@@ -72,16 +134,29 @@ simd fn Rewriter.look_up_rows(
   rule: Rule,
   operators: [OperatorId],
 ) -> Rows {
+  proved require graph.is_valid()
+  claim is_ready(@batch, graph, rule) and result < 1 << @batch.row_count()
+
+  proof unfold rule.is_well_formed()
+  proof leaders_are_settled(graph)
   count = @batch.row_count()
   edit columns = @batch.columns[..]
-  for register in rule.inputs { find_leaders(graph, edit columns[register], count) }
+  columns[rule.blank].fill(no_class)
+  find_input_leaders(graph, edit columns, rule, count)
 
   var asking = first_rows(count)
   for at, build in rule.builds {
+    invariant every row in 0..count { columns[rule.blank][row] == no_class }
+    invariant every register in 0..rule.blank - rule.builds.size + at {
+      if rule.is_in_batch(register) { are_leaders(graph, columns[register], count) }
+    }
+
     var found = [no_class; batch_size]
     operator = operators[at]
     if build.operands.size > 2 {
       while asking != 0 {
+        invariant every row in 0..batch_size { graph.is_leader(found[row]) }
+
         row = pop_row(edit asking)
         fill_more(edit @more, columns, build, row)
         found[row] = graph.lookup(key_at(columns, build, operator, row), @more)
@@ -94,6 +169,8 @@ simd fn Rewriter.look_up_rows(
         edit found,
       )
       for row in 0..batch_size {
+        invariant every other in 0..batch_size { graph.is_leader(found[other]) }
+
         found[row] = if asking & (Rows(1) << row) != 0 { found[row] } else { no_class }
       }
     }
@@ -107,7 +184,31 @@ simd fn Rewriter.look_up_rows(
 }
 
 inline fn find_leaders(graph: Graph, edit column: Column, count: RowCount) {
-  each_row(count, row => { column[row] = graph.find(column[row]) })
+  proved require graph.is_valid()
+  claim are_leaders(graph, column, count)
+
+  proof leaders_are_settled(graph)
+  each_row(count, row => {
+    invariant every done in 0..min(row, batch_size) { graph.is_leader(column[done]) }
+
+    column[row] = graph.find(column[row])
+  })
+}
+
+inline fn find_input_leaders(graph: Graph, edit columns: [Column], rule: Rule, count: RowCount) {
+  proved require graph.is_valid() and rule.blank < columns.size
+  claim columns[rule.blank] == (old columns)[rule.blank]
+  claim every register in rule.inputs {
+    0 <= register < rule.blank and are_leaders(graph, columns[register], count)
+  }
+
+  proof unfold rule.is_well_formed()
+  for at, register in rule.inputs {
+    invariant columns[rule.blank] == (old columns)[rule.blank]
+    invariant every done in 0..at { are_leaders(graph, columns[rule.inputs[done]], count) }
+
+    find_leaders(graph, edit columns[register], count)
+  }
 }
 
 // Does a build that may be wide, or at the budget. Returns `no_class` if its node doesn't fit.
@@ -120,12 +221,21 @@ simd fn Rewriter.build_any(
   operator: OperatorId,
   row: Row,
 ) -> ClassNumber {
-  claim graph.follows(old graph, @node_budget)
+  proved require graph.is_valid() and is_ready(@batch, graph, rule) and row < @batch.row_count()
+  proved require 0 <= at < rule.builds.size
+    and graph.operators.get(operator) == rule.builds[at].operator
+  claim graph.follows(old graph, @node_budget) and is_ready(@batch, graph, rule)
+  claim graph.is_leader(result) and (result != no_class or graph.stored_count >= @node_budget)
 
+  proof unfold rule.is_well_formed()
   build = rule.builds[at]
   loop {
+    invariant graph.follows(old graph, @node_budget) and is_ready(@batch, graph, rule)
+    decreases Int(not graph.is_rebuilt())
+
     key = key_at(@batch.columns, build, operator, row)
     fill_more(edit @more, @batch.columns, build, row)
+    proof is_storable(@batch, graph, rule, at, operator, row, @more)
     if graph.stored_count < @node_budget {
       return graph.lookup_or_store(key, @more, @batch.columns[build.into][row])
     }
@@ -136,8 +246,14 @@ simd fn Rewriter.build_any(
     // The node may be in the table already, under stale operands.
     graph.rebuild_with_notice((before, disturbed) => snapshot.preserve(before, disturbed))
     count = @batch.row_count()
-    for register in rule.inputs { find_leaders(graph, edit @batch.columns[register], count) }
-    for step in rule.builds {
+    find_input_leaders(graph, edit @batch.columns, rule, count)
+    for done, step in rule.builds {
+      invariant rule.blank < @batch.columns.size
+      invariant every other in 0..count { @batch.columns[rule.blank][other] == no_class }
+      invariant every register in 0..rule.blank - rule.builds.size + done {
+        if rule.is_in_batch(register) { are_leaders(graph, @batch.columns[register], count) }
+      }
+
       find_leaders(graph, edit @batch.columns[step.register], count)
     }
   }
@@ -151,6 +267,11 @@ simd fn Rewriter.merge(
   left: ClassNumber,
   right: ClassNumber,
 ) {
+  require left != no_class and right != no_class
+  proved require graph.is_valid() and is_ready(@batch, graph, rule)
+  proved require graph.is_leader(left) and graph.is_leader(right) and left != right
+  claim graph.is_valid() and is_ready(@batch, graph, rule)
+
   graph.merge_with_notice(left, right, (before, loser) => {
     snapshot.preserve(before, loser)
     @batch.rename(rule.blank, loser, if loser == left { right } else { left })
@@ -162,6 +283,15 @@ inline fn key_at(columns: [Column], build: Step, operator: OperatorId, row: Row)
 }
 
 inline fn fill_more(edit more: List<ClassNumber>, columns: [Column], build: Step, row: Row) {
+  claim is_more_of(more, columns, build, row)
+
   more.clear()
-  for at in 2..build.operands.size { more.push(columns[build.operands[at].register][row]) }
+  for at in 2..build.operands.size {
+    invariant more.size == at - 2
+    invariant every done, class in more {
+      columns.get(build.operands[done + 2].register) is some(column) and class == column[row]
+    }
+
+    more.push(columns[build.operands[at].register][row])
+  }
 }

@@ -49,6 +49,35 @@ pub type Rule {
   internal readonly reach: Size,
   internal readonly shape: Shape,
 }
+  claim @is_well_formed()
+
+// Whether applying a match only reads the registers that a batch has, and builds whole nodes.
+internal spec fn Rule.is_well_formed(self) -> Bool {
+  opaque
+
+  first_build = @blank - @builds.size
+  0 <= @left < first_build
+    and @is_in_batch(@left)
+    and @is_in_batch(@right)
+    and (every input in @inputs { 0 <= input < first_build })
+    and every at, build in @builds {
+      build.register == first_build + at
+        and build.is_whole(@blank)
+        and (build.into == @left or build.into == @blank)
+        and every operand in build.operands { @is_in_batch(operand.register) }
+    }
+}
+
+// Whether a register is an input, the result of a build, or the blank.
+internal spec fn Rule.is_in_batch(self, register: Int) -> Bool {
+  @inputs.has(register) or @blank - @builds.size <= register <= @blank
+}
+
+internal spec fn Step.is_whole(self, blank: Int) -> Bool {
+  @operator.arity == @operands.size
+    and @first == (if @operands.size > 0 { @operands[0].register } else { blank })
+    and @second == (if @operands.size > 1 { @operands[1].register } else { blank })
+}
 
 internal fn Rule.step_count(self) -> Size { @searches.size + @builds.size }
 
@@ -117,6 +146,14 @@ fn compile(left_side: Expr, right_side: Expr) -> Rule {
 
   is_set.fill(true)
   for register in left_count..terms.size {
+    invariant builds.size == register - left_count
+    invariant every at, build in builds {
+      build.register == left_count + at
+        and build.into == terms.size
+        and build.is_whole(terms.size)
+        and every operand in build.operands { 0 <= operand.register < terms.size }
+    }
+
     builds.push(step_for(register, terms[register], edit is_set))
   }
 
@@ -124,7 +161,12 @@ fn compile(left_side: Expr, right_side: Expr) -> Rule {
   if edit builds.last() is some(root) { root.into = left }
 
   var inputs = Set.of([left, right])
-  for build in builds {
+  for at, build in builds {
+    invariant inputs.has(left) and inputs.has(right) and every input in inputs { input >= 0 }
+    invariant every done in 0..at {
+      every operand in builds[done].operands { inputs.has(operand.register) }
+    }
+
     inputs.extend(build.operands.map(operand => operand.register))
   }
 
@@ -133,11 +175,27 @@ fn compile(left_side: Expr, right_side: Expr) -> Rule {
   Rule { blank: terms.size, searches, builds, inputs: inputs.keys(), left, right, reach, shape }
 }
 
+spec fn is_numbered(registers: Map<Term, Int>) -> Bool {
+  every term, register in registers {
+    0 <= register < registers.size
+      and every operand in term.operands { 0 <= operand < registers.size }
+  }
+}
+
 // Gives a register to each term that has none yet, and returns the root's. In the keys of
 // `registers`, operands are registers too.
 fn assign_registers(edit registers: Map<Term, Int>, side: Expr) -> Int {
+  proved require is_numbered(registers)
+  claim is_numbered(registers)
+    and 0 <= result < registers.size
+    and registers.size >= old registers.size
+
   var assigned = List<Int>()
-  for term in side.terms {
+  for done, term in side.terms {
+    invariant is_numbered(registers) and registers.size >= old registers.size
+    invariant assigned.size == done
+      and every register in assigned { 0 <= register < registers.size }
+
     key = Term { operator: term.operator, operands: term.operands.map(at => assigned[at]) }
     assigned.push(registers.get_or_insert(key, registers.size))
   }
@@ -146,6 +204,10 @@ fn assign_registers(edit registers: Map<Term, Int>, side: Expr) -> Int {
 }
 
 fn step_for(register: Int, term: Term, edit is_set: [Bool]) -> Step {
+  proved require every operand in term.operands { 0 <= operand < is_set.size }
+  claim result.register == register and result.into == is_set.size and result.is_whole(is_set.size)
+  claim every operand in result.operands { 0 <= operand.register < is_set.size }
+
   known = if term.operands.size <= 2 {
     term.operands.filter(at => is_set[at]).first()
   } else {

@@ -7,7 +7,7 @@ import ./graph { Graph, OperatorId }
 import ./matcher { Job, Matcher }
 import ./roles { Filter, Roles, Signature }
 import ./roots { Wanted }
-import ./rule { Rule }
+import ./rule { Rule, Step }
 import ./snapshot { Snapshot }
 
 // Why the rules stopped.
@@ -20,37 +20,55 @@ pub type Stop =
   | out_of_rounds
 
 // A rule that's still running, and where its steps start among those of all the rules.
-data Runner { rule: Int, first_step: Int, filter: Filter }
+data Runner { rule: Int, first_step: Size, filter: Filter = Filter {} }
+
+spec fn Runner.is_for(self, graph: Graph, rules: [Rule], operators: [OperatorId]) -> Bool {
+  rules.get(@rule) is some(rule)
+    and are_interned(graph, rule.builds, operators, @first_step + rule.searches.size)
+}
+
+// Whether the steps' operators are listed from this position on.
+spec fn are_interned(graph: Graph, steps: [Step], operators: [OperatorId], start: Int) -> Bool {
+  0 <= start <= operators.size - steps.size
+    and every at, step in steps { graph.operators.get(operators[start + at]) == step.operator }
+}
 
 pub fn saturate(edit graph: Graph, rules: [Rule], node_budget: Size, max_rounds: Size?) -> Stop {
+  proved require graph.is_valid()
   claim graph.follows(old graph, node_budget) and graph.is_rebuilt()
+  claim if result == :out_of_nodes { graph.stored_count >= node_budget }
 
   graph.rebuild()
   var operators = List<OperatorId>(), runners = List<Runner>()
   operators.reserve(rules.sum(rule => rule.step_count()))
   runners.reserve(rules.size)
-  for rule in rules {
-    for step in rule.searches { operators.push(graph.intern(step.operator)) }
-    for step in rule.builds { operators.push(graph.intern(step.operator)) }
+  for at, rule in rules {
+    invariant graph.follows(old graph, node_budget) and graph.is_rebuilt() and runners.size == at
+    invariant every runner in runners { runner.is_for(graph, rules, operators) }
+
+    runner = Runner { rule: at, first_step: operators.size }
+    intern_steps(edit graph, rule.searches, edit operators)
+    intern_steps(edit graph, rule.builds, edit operators)
+    runners.push(runner)
   }
 
   roles = Roles.new(graph, rules, operators)
-  var first_step = 0
-  for at, rule in rules {
-    runners.push(Runner {
-      rule: at,
-      first_step,
-      filter: roles.filter_for(rule, operators[first_step..]),
-    })
+  for edit runner in runners {
+    invariant runners.size == rules.size
+    invariant every other in runners { other.is_for(graph, rules, operators) }
 
-    first_step += rule.step_count()
+    runner.filter = roles.filter_for(rules[runner.rule], operators[runner.first_step..])
   }
 
   var wanted = wanted_by(runners, rules, operators)
   var snapshot = Snapshot.new(roles), matcher = Matcher.new(rules, node_budget), round = 0
   graph.mark_all_changed()
-  graph.expected_count = node_budget
+  graph.expect_nodes(node_budget)
   while max_rounds != round {
+    invariant graph.follows(old graph, node_budget) and graph.is_rebuilt()
+    invariant every runner in runners { runner.is_for(graph, rules, operators) }
+    invariant runners.size >= rules.size or graph.stored_count >= node_budget
+
     before = (graph.stored_count, graph.class_count())
     snapshot.refill(edit graph, wanted)
     running = runners.size
@@ -58,6 +76,8 @@ pub fn saturate(edit graph: Graph, rules: [Rule], node_budget: Size, max_rounds:
     // A rule that runs out of nodes stops for good, but the others go on. They may need no new
     // node, as rules that simplify usually don't.
     runners.retain(runner => {
+      invariant graph.follows(old graph, node_budget)
+
       job = Job {
         rule: rules[runner.rule],
         operators: operators[runner.first_step..],
@@ -77,6 +97,22 @@ pub fn saturate(edit graph: Graph, rules: [Rule], node_budget: Size, max_rounds:
   }
 
   :out_of_rounds
+}
+
+inline fn intern_steps(edit graph: Graph, steps: [Step], edit operators: List<OperatorId>) {
+  proved require graph.is_valid()
+  claim graph.is_valid() and (old graph.operators).is_prefix_of(graph.operators)
+  claim (old operators).is_prefix_of(operators)
+    and operators.size == old operators.size + steps.size
+  claim are_interned(graph, steps, operators, old operators.size)
+
+  for at, step in steps {
+    invariant graph.is_valid() and (old graph.operators).is_prefix_of(graph.operators)
+    invariant (old operators).is_prefix_of(operators) and operators.size == old operators.size + at
+    invariant are_interned(graph, steps[..at], operators, old operators.size)
+
+    operators.push(graph.intern(step.operator))
+  }
 }
 
 // Returns what these rules want of their roots, with one item for each operator.
