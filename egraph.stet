@@ -57,15 +57,23 @@ pub fn optimize(
 
 pub type EGraph { graph: Graph }
   claim @graph.is_valid()
+  // No call takes an expression out of a class, or parts two classes that were equal.
+  claim every method { @graph.keeps(old @graph) }
 
 pub fn EGraph.new() -> EGraph { EGraph { graph: Graph.new() } }
 
 // Adds an expression, and returns its class. No budget applies, since only rules have one.
-pub fn EGraph.add(edit self, expression: Expr) -> ClassId { id_of(@graph.add(expression)) }
+pub fn EGraph.add(edit self, expression: Expr) -> ClassId {
+  claim @graph.holds(expression, number_of(result))
+
+  id_of(@graph.add(expression))
+}
 
 // Declares two classes equal. What follows from that is left to the next rebuild, so that many
 // merges can share the work.
 pub fn EGraph.merge(edit self, a: ClassId, b: ClassId) {
+  claim @graph.leader(number_of(a)) == @graph.leader(number_of(b))
+
   _ = @graph.merge(number_of(a), number_of(b))
 }
 
@@ -79,6 +87,9 @@ pub fn EGraph.rebuild(edit self) {
 }
 
 pub fn EGraph.are_equal(edit self, a: ClassId, b: ClassId) -> Bool {
+  claim @graph.is_rebuilt()
+    and result == (@graph.leader(number_of(a)) == @graph.leader(number_of(b)))
+
   @rebuild()
   @graph.find(number_of(a)) == @graph.find(number_of(b))
 }

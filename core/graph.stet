@@ -5,10 +5,10 @@
 //
 // The order of each list here decides what fits in a budget. tests/plain.tests has the same order.
 
-part proofs/graph
+part proofs/graph, proofs/held
 
 import ./chains { Chains, front_is_first, no_list }
-import ./expr { Expr }
+import ./expr { Expr, Term }
 import ./node_table { NodeId, NodeTable, Place, no_node }
 import ./rows { Row, RowCount, batch_size, each_row, pop_row, rows_where }
 
@@ -129,9 +129,10 @@ fn Graph.reserve(edit self, capacity: Size) {
 
 internal fn Graph.expect_nodes(edit self, count: Size) {
   proved require @is_valid()
-  claim @is_valid()
+  claim @is_valid() and @keeps(old self)
 
   @expected_count = count
+  proof all_are_kept(old self, self, no_node, no_node)
 }
 
 pub fn Graph.node_count(self) -> Size { @stored_count - @duplicate_count }
@@ -143,20 +144,67 @@ internal fn Graph.class_limit(self) -> Size { @classes.size }
 
 pub fn Graph.is_rebuilt(self) -> Bool { @stale.is_empty() }
 
+// Whether an expression can be read off a class, by choosing one node for each of its terms.
+pub spec fn Graph.holds(self, expr: Expr, class: ClassNumber) -> Bool {
+  @holds_term(expr.terms, expr.terms.size - 1, class)
+}
+
+internal spec fn Graph.holds_term(self, terms: [Term], at: Int, class: ClassNumber) -> Bool {
+  opaque
+
+  decreases (max(at, 0), 1)
+
+  term = terms.get(at) else return false
+  any id: NodeId { @is_root(id, term, class) and @holds_operands(terms, at, id) }
+}
+
+internal spec fn Graph.is_root(self, id: NodeId, term: Term, class: ClassNumber) -> Bool {
+  @node(id).is_live()
+    and @leader(@node(id).class) == @leader(class)
+    and @operator(id).name == term.operator
+    and @operator(id).arity == term.operands.size
+}
+
+internal spec fn Graph.holds_operands(self, terms: [Term], at: Int, id: NodeId) -> Bool {
+  decreases (max(at, 0), 0)
+
+  term = terms.get(at) else return false
+  every position, operand in term.operands {
+    0 <= operand < at and @holds_term(terms, operand, @operand_class(id, position))
+  }
+}
+
+// Whether each class still holds all that it did in an earlier graph, and none has been split.
+pub spec fn Graph.keeps(self, before: Graph) -> Bool {
+  opaque
+
+  (every class: ClassNumber { @leader(before.leader(class)) == @leader(class) })
+    and every expr: Expr {
+      every at: Int {
+        every class: ClassNumber {
+          if before.holds_term(expr.terms, at, class) { @holds_term(expr.terms, at, class) }
+        }
+      }
+    }
+}
+
 // What a run of rules may do to an earlier graph.
 pub spec fn Graph.follows(self, before: Graph, node_budget: Int) -> Bool {
-  @is_valid() and before.stored_count <= @stored_count <= max(before.stored_count, node_budget)
+  @is_valid()
+    and @keeps(before)
+    and before.stored_count <= @stored_count <= max(before.stored_count, node_budget)
 }
 
 pub inline fn Graph.find(self, class: ClassNumber) -> ClassNumber { @leaders[class] }
 
 internal fn Graph.intern(edit self, operator: Operator) -> OperatorId {
   proved require @is_valid()
-  claim @is_valid() and @operators.get(result) == operator
+  claim @is_valid() and @keeps(old self) and @operators.get(result) == operator
   claim (old @operators).is_prefix_of(@operators)
 
   id = @operator_ids.get_or_insert(operator, OperatorId(@operators.size))
   if id == @operators.size { @operators.push(operator) }
+  proof all_are_kept(old self, self, no_node, no_node)
   id
 }
 
@@ -342,7 +390,8 @@ internal inline fn Graph.lookup_or_store(
 ) -> ClassNumber {
   proved require @is_valid() and @fits(key, more)
   proved require @are_leaders(key, more) and @is_leader(into)
-  claim @is_valid() and @is_leader(result) and result != no_class
+  claim @is_valid() and @keeps(old self) and @has_node(key, more, result)
+  claim @is_leader(result) and result != no_class
   claim (old @leaders).is_prefix_of(@leaders)
   claim old @stored_count <= @stored_count <= old @stored_count + 1
 
@@ -358,6 +407,8 @@ internal inline fn Graph.lookup_or_store(
   @table.put(place, hash, id)
   prove @is_hashed()
   if @table.is_crowded(@nodes.size) { @replace_table() }
+  prove @node(id).is_live() and @has_form(id, key, more) and @node(id).class == class
+  proof all_are_kept(old self, self, no_node, no_node)
   class
 }
 
@@ -493,23 +544,33 @@ simd fn Graph.replace_table(edit self) {
 // Adds whichever of an expression's terms are new, and returns its class.
 pub simd fn Graph.add(edit self, expr: Expr) -> ClassNumber {
   proved require @is_valid()
-  claim @is_valid() and @is_leader(result) and result != no_class
+  claim @is_valid() and @keeps(old self) and @holds(expr, result)
+  claim @is_leader(result) and result != no_class
 
   var added = List<ClassNumber>(), operands = List<ClassNumber>()
   for at, term in expr.terms {
-    invariant @is_valid() and added.size == at
+    invariant @is_valid() and @keeps(old self) and added.size == at
+    invariant every done in 0..at { @holds_term(expr.terms, done, added[done]) }
     invariant every class in added { @is_leader(class) and class != no_class }
 
+    spec before = self
     operator = @intern(Operator { name: term.operator, arity: term.operands.size })
     operands.clear()
     for position, operand in term.operands {
       invariant operands.size == position and every class in operands { @is_leader(class) }
+      invariant every done in 0..position { operands[done] == added[term.operands[done]] }
 
       operands.push(added[operand])
     }
 
     prove @is_leader(no_class)
     added.push(@lookup_or_store(key_of(operator, operands), more_of(operands), no_class))
+    prove @keeps(before)
+    prove every done in 0..at { @holds_term(expr.terms, done, added[done]) } by {
+      unfold @keeps(before)
+    }
+
+    proof term_is_held(self, expr.terms, at, operator, operands, added[at])
   }
 
   added[added.size - 1]
@@ -518,7 +579,7 @@ pub simd fn Graph.add(edit self, expr: Expr) -> ClassNumber {
 // Makes two classes one. Returns false if they already were.
 pub fn Graph.merge(edit self, a: ClassNumber, b: ClassNumber) -> Bool {
   proved require @is_valid() and a != no_class and b != no_class
-  claim @is_valid()
+  claim @is_valid() and @keeps(old self) and @leader(a) == @leader(b)
 
   if @find(a) == @find(b) { return false }
   @merge_with_notice(a, b, (_, _) => {})
@@ -543,6 +604,7 @@ internal inline fn Graph.merge_with_notice(
 fn Graph.absorb(edit self, winner: ClassNumber, loser: ClassNumber) {
   proved require @is_sound() and @are_two_leaders(winner, loser)
   claim @is_sound() and @has_leaders_of(old self, winner, loser)
+  claim @has_nodes_of(old self, no_node) and @keeps(old self)
   claim every id: NodeId { @unlisted(id) == (old self).unlisted(id) }
   claim @nodes.size == old @nodes.size
 
@@ -561,6 +623,8 @@ fn Graph.absorb(edit self, winner: ClassNumber, loser: ClassNumber) {
   prove @links_members()
   prove @links_uses()
   prove @has_classes()
+  prove @has_nodes_of(old self, no_node)
+  proof all_are_kept(old self, self, no_node, no_node)
   prove every use: Use {
     @user(use) == (old self).user(use) and @user(use) == moved.user(use)
   }
@@ -755,7 +819,7 @@ inline fn Graph.move_uses(edit self, winner: ClassNumber, loser: ClassNumber) {
 // that this makes stale form the next batch.
 pub fn Graph.rebuild(edit self) {
   proved require @is_valid()
-  claim @is_valid() and @is_rebuilt()
+  claim @is_valid() and @keeps(old self) and @is_rebuilt()
 
   if not @is_rebuilt() {
     @rebuild_with_notice((_, _) => {})
@@ -765,18 +829,21 @@ pub fn Graph.rebuild(edit self) {
 // `notice` is given each class before its members are relinked, or one of them is rehashed.
 internal simd fn Graph.rebuild_with_notice(edit self, notice: fn(Graph, ClassNumber)) {
   proved require @is_valid()
-  claim @is_valid() and @is_rebuilt()
+  claim @is_valid() and @keeps(old self) and @is_rebuilt()
 
   var batch = List<NodeId>(), more = List<ClassNumber>()
   while not @stale.is_empty() {
-    invariant @is_valid() and batch.is_empty() and @nodes.size == old @nodes.size
+    invariant @is_valid()
+      and @keeps(old self)
+      and batch.is_empty()
+      and @nodes.size == old @nodes.size
     decreases (@nodes.size - @duplicate_count, @stale.size)
 
     spec before = self
     swap(edit batch, edit @stale)
     proof same_nodes_stay_sound(before, self)
     for position, id in batch {
-      invariant @is_sound() and @nodes.size == old @nodes.size
+      invariant @is_sound() and @keeps(old self) and @nodes.size == old @nodes.size
       invariant every other: NodeId { @unlisted(other) == batch[position..].count_of(other) }
       invariant @duplicate_count >= before.duplicate_count + Int(not @stale.is_empty())
 
@@ -821,7 +888,7 @@ inline fn Graph.rehash(edit self, id: NodeId, more: [ClassNumber], notice: fn(Gr
   proved require @is_sound() and @node(id).state == :stale
   proved require more.size == @more(id).size
     and every at, operand in more { operand == @leader(@more(id)[at]) }
-  claim @is_sound() and @nodes.size == old @nodes.size
+  claim @is_sound() and @keeps(old self) and @nodes.size == old @nodes.size
   claim every other: NodeId {
     @unlisted(other) == (old self).unlisted(other) - Int(other == id)
   }
@@ -841,6 +908,9 @@ inline fn Graph.rehash(edit self, id: NodeId, more: [ClassNumber], notice: fn(Gr
     proof duplicate_stays_sound(old self, self, id)
     (twin, class) = (@nodes[place.node].class, @nodes[id].class)
     if twin != class { @merge_with_notice(twin, class, notice) }
+    proof twin_is_alike(old self, id, place.node, key, more)
+    prove @has_nodes_of(old self, id)
+    proof all_are_kept(old self, self, id, place.node)
     return
   }
 
@@ -853,6 +923,8 @@ inline fn Graph.rehash(edit self, id: NodeId, more: [ClassNumber], notice: fn(Gr
   proof refreshed_stays_stored(old self, self, id, key, more)
   proof refreshed_stays_listed(old self, self, id, key, more)
   if @table.is_crowded(@nodes.size) { @replace_table() }
+  prove @has_nodes_of(old self, no_node)
+  proof all_are_kept(old self, self, no_node, no_node)
 }
 
 // Gives a stale node its new operands.
@@ -891,7 +963,7 @@ inline fn Graph.refresh(edit self, id: NodeId, key: Key, more: [ClassNumber]) {
 // Counts every node as changed, for rules that haven't seen the graph before.
 internal fn Graph.mark_all_changed(edit self) {
   proved require @is_valid()
-  claim @is_valid()
+  claim @is_valid() and @keeps(old self)
 
   for id, edit node in @nodes {
     invariant differ_only_in_marks(@nodes, old @nodes)
@@ -907,7 +979,7 @@ internal fn Graph.mark_all_changed(edit self) {
 // Replaces a list with the nodes that have changed since the last call, apart from duplicates.
 internal fn Graph.take_changed(edit self, edit changed: List<NodeId>) {
   proved require @is_valid()
-  claim @is_valid()
+  claim @is_valid() and @keeps(old self)
 
   swap(edit changed, edit @changed)
   @changed.clear()

@@ -37,7 +37,7 @@ internal fn Region.new() -> Region { Region {} }
 internal fn Region.refill(edit self, edit graph: Graph, roles: Roles, wanted: Signature) {
   require graph.is_rebuilt()
   proved require graph.is_valid()
-  claim graph.is_valid()
+  claim graph.is_valid() and graph.keeps(old graph)
 
   @round += 1
   if @nodes.size > @marks.size / 32 {

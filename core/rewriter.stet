@@ -270,7 +270,7 @@ simd fn Rewriter.merge(
   require left != no_class and right != no_class
   proved require graph.is_valid() and is_ready(@batch, graph, rule)
   proved require graph.is_leader(left) and graph.is_leader(right) and left != right
-  claim graph.is_valid() and is_ready(@batch, graph, rule)
+  claim graph.is_valid() and graph.keeps(old graph) and is_ready(@batch, graph, rule)
 
   graph.merge_with_notice(left, right, (before, loser) => {
     snapshot.preserve(before, loser)

@@ -101,13 +101,17 @@ pub fn saturate(edit graph: Graph, rules: [Rule], node_budget: Size, max_rounds:
 
 inline fn intern_steps(edit graph: Graph, steps: [Step], edit operators: List<OperatorId>) {
   proved require graph.is_valid()
-  claim graph.is_valid() and (old graph.operators).is_prefix_of(graph.operators)
+  claim graph.is_valid()
+    and graph.keeps(old graph)
+    and (old graph.operators).is_prefix_of(graph.operators)
   claim (old operators).is_prefix_of(operators)
     and operators.size == old operators.size + steps.size
   claim are_interned(graph, steps, operators, old operators.size)
 
   for at, step in steps {
-    invariant graph.is_valid() and (old graph.operators).is_prefix_of(graph.operators)
+    invariant graph.is_valid()
+      and graph.keeps(old graph)
+      and (old graph.operators).is_prefix_of(graph.operators)
     invariant (old operators).is_prefix_of(operators) and operators.size == old operators.size + at
     invariant are_interned(graph, steps[..at], operators, old operators.size)
 

@@ -29,7 +29,7 @@ internal fn Snapshot.new(take roles: Roles) -> Snapshot {
 // Starts a round, for rules that start with these operators.
 internal fn Snapshot.refill(edit self, edit graph: Graph, wanted: [Wanted]) {
   proved require graph.is_valid()
-  claim graph.is_valid()
+  claim graph.is_valid() and graph.keeps(old graph)
 
   var any_fresh: Signature = 0
   for want in wanted { any_fresh |= want.any_fresh }

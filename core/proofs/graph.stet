@@ -57,9 +57,7 @@ internal spec fn Graph.node(self, id: Int) -> Node { @nodes.get(id) else placeho
 
 spec fn Graph.class(self, number: Int) -> Class { @classes.get(number) else Class {} }
 
-internal spec fn Graph.leader(self, class: ClassNumber) -> ClassNumber {
-  @leaders.get(class) else class
-}
+pub spec fn Graph.leader(self, class: ClassNumber) -> ClassNumber { @leaders.get(class) else class }
 
 internal spec fn Graph.is_leader(self, class: ClassNumber) -> Bool { @leaders.get(class) == class }
 
@@ -499,10 +497,11 @@ proof fn same_nodes_stay_sound(before: Graph, after: Graph) {
   require after.more_operands == before.more_operands, identical(after.table, before.table)
   require after.has_same_lists(before), after.has_same_operators(before)
   require after.stored_count == before.stored_count, after.duplicate_count == before.duplicate_count
-  claim after.is_sound()
+  claim after.is_sound() and after.keeps(before)
 
   unfold before.is_sound()
   same_nodes_stay_stored(before, after)
+  all_are_kept(before, after, no_node, no_node)
   prove every use: Use { after.lists_use(use) } by { prove before.lists_use(use) }
 }
 
@@ -569,6 +568,9 @@ proof fn refreshed_stays_listed(
   require more.size == before.more(id).size
   require every at, operand in more { operand == before.leader(before.more(id)[at]) }
   claim after.is_listed()
+  claim if after.operators == before.operators { after.has_nodes_of(before, no_node) } by {
+    prove every at in 1..before.nodes.size { before.is_in_place(at) }
+  }
 
   prove every use: Use { after.user(use) == before.user(use) }
   prove every use: Use {
