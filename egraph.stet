@@ -5,7 +5,7 @@
 pub module
 
 import scan
-import ./core/costs { tree_cost }
+import ./core/costs { cost_of }
 import ./core/expr
 import ./core/extract
 import ./core/graph { Graph, id_of, number_of, rebuilt_has_no_two_alike }
@@ -40,8 +40,7 @@ pub fn optimize(
   max_rounds: Size? = none,
 ) -> Optimized fails CostOverflow {
   claim if succeeds {
-    result.cost == tree_cost(costs, result.expr.terms, result.expr.terms.size - 1)
-      and result.cost <= tree_cost(costs, original.terms, original.terms.size - 1)
+    result.cost == cost_of(costs, result.expr) and result.cost <= cost_of(costs, original)
   }
 
   original_cost = costs.total(original)

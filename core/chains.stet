@@ -62,6 +62,8 @@ internal spec fn Chains.front(self, list: u32) -> Int { @fronts.at(list) }
 
 internal spec fn Chains.next(self, item: u32) -> Int { @nexts.at(item) }
 
+internal spec fn Chains.rank(self, item: u32) -> Int { @ranks.at(item) }
+
 // The list that has an item, or `no_list`.
 internal spec fn Chains.owner(self, item: u32) -> Int {
   opaque
@@ -133,6 +135,16 @@ internal proof fn front_is_first(chains: Chains, list: u32) {
   } else {
     0 < chains.front(list) <= u32.max_value() and chains.owner(u32(chains.front(list))) == list
   }
+
+  is_always_sound(chains)
+}
+
+// Following a list stays in it, and comes to an end.
+internal proof fn next_is_later(chains: Chains, item: u32) {
+  require chains.owner(item) != no_list
+  claim 0 <= chains.next(item) <= u32.max_value()
+  claim chains.next(item) == 0 or chains.owner(u32(chains.next(item))) == chains.owner(item)
+  claim 0 <= chains.rank(u32(chains.next(item))) < chains.rank(item)
 
   is_always_sound(chains)
 }

@@ -21,7 +21,7 @@ pub fn Costs.of_operator(self, name: Str) -> u32 { @listed.get(name) else @other
 
 // Adds up an expression's operators. A shared operand is paid for each time that it's used.
 pub fn Costs.total(self, expr: Expr) -> Int fails CostOverflow {
-  claim if succeeds { result == tree_cost(self, expr.terms, expr.terms.size - 1) }
+  claim if succeeds { result == cost_of(self, expr) }
 
   var totals = List<Int>()
   for at, term in expr.terms {
@@ -30,7 +30,8 @@ pub fn Costs.total(self, expr: Expr) -> Int fails CostOverflow {
 
     var total = Int(@of_operator(term.operator))
     for position, operand in term.operands {
-      invariant total == operator_cost(self, term) + operands_cost(self, expr.terms, at, position)
+      invariant total
+        == operator_cost(self, term.operator) + operands_cost(self, expr.terms, at, position)
 
       total = total.checked_add(totals[operand]) else fail CostOverflow {}
     }
@@ -41,20 +42,24 @@ pub fn Costs.total(self, expr: Expr) -> Int fails CostOverflow {
   totals[totals.size - 1]
 }
 
+pub spec fn cost_of(costs: Costs, expr: Expr) -> Int {
+  tree_cost(costs, expr.terms, expr.terms.size - 1)
+}
+
 // The exact cost of the term at a position, written out as a tree.
 pub spec fn tree_cost(costs: Costs, terms: [Term], at: Int) -> Int {
   decreases (max(at, 0), 1, 0)
 
   term = terms.get(at) else return 0
-  operator_cost(costs, term) + operands_cost(costs, terms, at, term.operands.size)
+  operator_cost(costs, term.operator) + operands_cost(costs, terms, at, term.operands.size)
 }
 
-spec fn operator_cost(costs: Costs, term: Term) -> Int {
-  if costs.listed.has(term.operator) { costs.listed[term.operator] } else { costs.others }
+internal spec fn operator_cost(costs: Costs, name: Text) -> Int {
+  if costs.listed.has(name) { costs.listed[name] } else { costs.others }
 }
 
 // The cost of the first few operands of the term at a position.
-spec fn operands_cost(costs: Costs, terms: [Term], at: Int, count: Int) -> Int {
+internal spec fn operands_cost(costs: Costs, terms: [Term], at: Int, count: Int) -> Int {
   decreases (max(at, 0), 0, max(count, 0))
 
   term = terms.get(at) else return 0

@@ -27,10 +27,10 @@ fn comes_first(a: Offer, b: Offer) -> Bool { (a.cost, a.node) < (b.cost, b.node)
 
 // The root has to be a leader.
 pub fn cheapest(graph: Graph, root: ClassNumber, costs: Costs) -> Expr fails CostOverflow {
-  require graph.is_rebuilt()
+  proved require graph.is_valid() and graph.is_rebuilt() and graph.is_leader(root)
 
   prices = graph.operators.map(operator => costs.of_operator(operator.name))
-  candidates = shortlist(graph, root, prices).sorted()
+  candidates = (shortlist(graph, root, prices)?.nodes else graph.live_nodes()).sorted()
   var search = Search { prices, lowest: List.filled(graph.class_limit(), unoffered), queue: Heap() }
 
   // This is 0 for any node that isn't a candidate.

@@ -7,7 +7,7 @@
 
 part proofs/graph, proofs/held
 
-import ./chains { Chains, front_is_first, no_list }
+import ./chains { Chains, front_is_first, next_is_later, no_list }
 import ./expr { Expr, Term }
 import ./node_table { NodeId, NodeTable, Place, no_node }
 import ./rows { Row, RowCount, batch_size, each_row, pop_row, rows_where }
@@ -101,7 +101,7 @@ pub type Graph {
   // What the three kinds of list hold.
   merged_lists: ProofOnly<Chains> = proof_only(Chains.new()),
   member_lists: ProofOnly<Chains> = proof_only(Chains.new()),
-  use_lists: ProofOnly<Chains> = proof_only(Chains.new()),
+  internal readonly use_lists: ProofOnly<Chains> = proof_only(Chains.new()),
   // For each node, the operands that its extensions hold.
   more_operands: ProofOnly<List<List<ClassNumber>>> = proof_only([[]]),
 } where nodes.size > 0 and classes.size > 0 and leaders.size == classes.size
@@ -218,7 +218,12 @@ internal inline fn Graph.each_operand(self, id: NodeId, visit: fn(ClassNumber)) 
   for at in 0..@arity(id) { visit(@operand(id, at)) }
 }
 
-internal fn Graph.live_nodes(self) -> List<NodeId> { @table.nodes() }
+internal fn Graph.live_nodes(self) -> List<NodeId> {
+  proved require @is_valid()
+  claim every id: NodeId { result.has(id) == @node(id).is_live() }
+
+  @table.nodes()
+}
 
 // Returns where a leader's two lists start.
 internal inline fn Graph.fronts(self, class: ClassNumber) -> (NodeId, Use) {
@@ -227,8 +232,17 @@ internal inline fn Graph.fronts(self, class: ClassNumber) -> (NodeId, Use) {
 
 // Visits a leader's nodes.
 internal inline fn Graph.each_member(self, class: ClassNumber, visit: fn(NodeId)) {
+  proved require @is_valid()
+
+  prove @links_members()
+  proof front_is_first(@member_lists, class)
   var id = @classes[class].members
   while id != no_node {
+    invariant id == no_node or @member_lists.owner(id) != no_list
+    decreases max(@member_lists.rank(id), 0)
+
+    prove @links_member(id)
+    proof next_is_later(@member_lists, id)
     if @nodes[id].state != :duplicate { visit(id) }
     id = @nodes[id].next_member
   }

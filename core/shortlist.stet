@@ -3,7 +3,8 @@
 // Following a class's users jumps around memory, while a pass over all the nodes reads it in order.
 // So the lowest cost of every class is found by passes, each of which lowers what costs it can.
 
-import ./graph { ClassNumber, Graph, no_class }
+import ./floors { are_floors, is_floor, partial_cost }
+import ./graph { ClassNumber, Graph, live_node, no_class }
 import ./node_table { NodeId }
 
 // Costs from here up aren't told apart, which leaves room to add three of them.
@@ -18,17 +19,47 @@ const most_passes = 24
 // and the rest add up the operands of wide nodes.
 data Bound { total: u32, price: u32, first: u32, second: u32 }
 
-// Returns nodes among which a search by cost chooses just what it would among all of them.
-internal fn shortlist(graph: Graph, root: ClassNumber, prices: [u32]) -> List<NodeId> {
+spec fn Bound.is_met(self, totals: [Int]) -> Bool {
+  (totals.get(@total) else 0) <= @price + (totals.get(@first) else 0) + (totals.get(@second) else 0)
+}
+
+spec fn are_met(bounds: [Bound], totals: [Int]) -> Bool {
+  (totals.get(no_class) else 0) == 0 and every bound in bounds { bound.is_met(totals) }
+}
+
+internal data Shortlist {
+  // A search by cost chooses just the same among these as it would among all the nodes.
+  nodes: List<NodeId>,
+  // No expression in the root's class costs less.
+  floor: Int,
+  floors: ProofOnly<List<Int>>,
+}
+
+// Returns none if the costs take too many passes to settle, or are too high to tell apart.
+internal fn shortlist(graph: Graph, root: ClassNumber, prices: [u32]) -> Shortlist? {
+  proved require graph.is_valid() and graph.is_rebuilt() and graph.is_leader(root)
+  proved require prices.size == graph.operators.size
+  claim if result is some(list) {
+    are_floors(graph, prices, list.floors)
+      and list.floors.get(root) == list.floor
+      and every id in list.nodes { graph.node(id).is_live() }
+  }
+
   (bounds, total_count) = bounds_of(graph, prices)
   var lowest = List<Cost>.filled(total_count, unreached), unchecked = bounds.size
   lowest[no_class] = 0
   for _ in 0..most_passes {
+    invariant lowest.size == total_count and lowest[no_class] == 0
+    invariant 0 <= unchecked <= bounds.size
+      and every at in unchecked..bounds.size { bounds[at].is_met(lowest) }
+
     // The bounds after the last that lowered a cost still hold, unless an earlier one lowers
     // another.
     last = lower(bounds[..unchecked], edit lowest) else {
       if lowest[root] == unreached { break }
-      return cheapest_below(graph, root, prices, lowest)
+      prove are_met(bounds, lowest)
+      nodes = cheapest_below(graph, root, prices, lowest)
+      return Shortlist { nodes, floor: lowest[root], floors: proof_only(lowest) }
     }
 
     unchecked = if lower(bounds[unchecked..], edit lowest) is some(later) {
@@ -38,19 +69,46 @@ internal fn shortlist(graph: Graph, root: ClassNumber, prices: [u32]) -> List<No
     }
   }
 
-  graph.live_nodes()
+  none
 }
 
 // Returns a bound for each node that isn't a duplicate, and the number of totals.
 fn bounds_of(graph: Graph, prices: [u32]) -> (List<Bound>, Size) {
+  proved require graph.is_valid() and graph.is_rebuilt()
+  claim result.1 >= graph.class_limit()
+  claim every totals: List<Cost> {
+    if are_met(result.0, totals) { are_floors(graph, prices, totals) }
+  }
+
   var bounds = List<Bound>(), total_count = graph.class_limit()
   bounds.reserve_exact(graph.nodes.size)
+  proof if graph.node(0).is_live() { live_node(graph, 0) }
   for id in 1..graph.nodes.size {
+    invariant total_count >= graph.class_limit()
+    invariant every totals: List<Cost> {
+      if are_met(bounds, totals) {
+        every done: NodeId {
+          if done < id and graph.node(done).is_live() { is_floor(graph, prices, totals, done) }
+        }
+      }
+    }
+
     node = graph.nodes[id]
+    spec earlier = bounds
+    proof if node.is_live() and id <= u32.max_value() { live_node(graph, NodeId(id)) }
     if node.state == :extension { continue }
     var second = node.operands[1]
     if node.is_wide and node.state == :current {
       for at in 2..graph.arity(NodeId(id)) {
+        invariant total_count >= graph.class_limit() and earlier.is_prefix_of(bounds)
+        invariant every totals: List<Cost> {
+          if are_met(bounds, totals) {
+            (totals.get(second) else 0)
+              <= partial_cost(graph, prices, totals, NodeId(id), at)
+                - partial_cost(graph, prices, totals, NodeId(id), 1)
+          }
+        }
+
         total = u32(total_count)
         bounds.push(Bound { total, price: 0, first: graph.operand(NodeId(id), at), second })
         (second, total_count) = (total, total_count + 1)
@@ -72,8 +130,16 @@ fn bounds_of(graph: Graph, prices: [u32]) -> (List<Bound>, Size) {
 
 // Applies each bound in turn, and returns the position after the last that lowered a cost.
 fn lower(bounds: [Bound], edit lowest: [Cost]) -> Size? {
+  claim every at in 0..lowest.size { lowest[at] <= (old lowest)[at] }
+  claim if result is some(end) { end <= bounds.size } else { lowest == old lowest }
+  claim every at in (result else 0)..bounds.size { bounds[at].is_met(lowest) }
+
   var end = 0
   for at, bound in bounds {
+    invariant 0 <= end <= at and (end > 0 or lowest == old lowest)
+    invariant every total in 0..lowest.size { lowest[total] <= (old lowest)[total] }
+    invariant every done in end..at { bounds[done].is_met(lowest) }
+
     cost = bound.price + lowest[bound.first] + lowest[bound.second]
     if cost < lowest[bound.total] { (lowest[bound.total], end) = (cost, at + 1) }
   }
@@ -85,13 +151,20 @@ fn lower(bounds: [Bound], edit lowest: [Cost]) -> Size? {
 // have all its operands settled. So it only chooses a node whose dearest operand is as cheap as can
 // be.
 fn cheapest_below(graph: Graph, root: ClassNumber, prices: [u32], lowest: [Cost]) -> List<NodeId> {
+  proved require graph.is_valid()
+  claim every id in result { graph.node(id).is_live() }
+
   var is_seen = List.filled(graph.class_limit(), false), waiting: List<ClassNumber> = [root]
   var kept = List<NodeId>()
   is_seen[root] = true
   while waiting.pop() is some(class) {
+    invariant every id in kept { graph.node(id).is_live() }
+
     start = kept.size
     var earliest = unreached
     graph.each_member(class, id => {
+      invariant every other in kept { graph.node(other).is_live() }
+
       var left = lowest[class] - prices[graph.nodes[id].operator], dearest = 0
       for at in 0..graph.arity(id) {
         cost = lowest[graph.operand(id, at)]

@@ -119,7 +119,7 @@ spec fn Graph.links_use(self, use: Use) -> Bool {
 }
 
 // The node that a use belongs to.
-spec fn Graph.user(self, use: Use) -> NodeId {
+internal spec fn Graph.user(self, use: Use) -> NodeId {
   if @node(use / 2).state == :extension { @node(use / 2).class } else { use / 2 }
 }
 
@@ -419,6 +419,48 @@ proof fn current_has_leaders(graph: Graph, id: NodeId) {
   unfold graph.is_sound()
   extensions_hold_more(graph, id)
   prove graph.lists_use(2 * id) and graph.lists_use(2 * id + 1)
+}
+
+// What a reader of a rebuilt graph can rely on, of a live node.
+internal proof fn live_node(graph: Graph, id: NodeId) {
+  require graph.is_valid(), graph.is_rebuilt(), graph.node(id).is_live()
+
+  spec node = graph.node(id)
+  spec arity = graph.operator(id).arity
+  claim 0 < id < graph.nodes.size
+    and node.state == :current
+    and node.operator < graph.operators.size
+  claim graph.is_leader(node.class) and node.class != no_class and node.is_wide == (arity > 2)
+  claim (arity > 0 or node.operands[0] == no_class) and (arity > 1 or node.operands[1] == no_class)
+  claim 2 * id + arity <= 2 * graph.nodes.size and graph.nodes.size <= 1 << 31
+  claim every at in 0..arity {
+    graph.nodes[id + at / 2].operands[at % 2] == graph.operand_class(id, at)
+      and graph.is_leader(graph.operand_class(id, at))
+      and graph.user(Use(2 * id + at)) == id
+      and graph.use_lists.owner(Use(2 * id + at)) == graph.operand_class(id, at)
+  } by {
+    prove graph.user(Use(2 * id + at)) == id and graph.lists_use(Use(2 * id + at))
+  }
+
+  prove graph.is_sound() and graph.unlisted(id) == 0
+  unfold graph.is_sound()
+  extensions_hold_more(graph, id)
+}
+
+// The same, of a use that's in the list of a class other than `no_class`.
+internal proof fn listed_use(graph: Graph, use: Use) {
+  require graph.is_valid(), graph.is_rebuilt(), graph.use_lists.owner(use) > no_class
+
+  spec user = graph.user(use)
+  claim use / 2 < graph.nodes.size and user < graph.nodes.size
+  claim graph.use_lists.next(use) == graph.nodes[use / 2].next_uses[use % 2]
+  claim if graph.node(user).is_live() { 0 <= use - 2 * user < graph.operator(user).arity }
+
+  prove graph.is_sound()
+  unfold graph.is_sound()
+  prove graph.links_use(use) and graph.lists_use(use)
+  prove use < 2 or graph.is_in_place(use / 2)
+  if graph.node(user).is_live() { extensions_hold_more(graph, user) }
 }
 
 proof fn alike_are_one(graph: Graph, a: NodeId, b: NodeId) {
