@@ -7,8 +7,10 @@ pub module
 import scan
 import ./core/costs { cost_of }
 import ./core/expr
-import ./core/extract
-import ./core/graph { Graph, id_of, number_of, rebuilt_has_no_two_alike }
+import ./core/extract { has_none_below }
+import ./core/graph {
+  Graph, id_of, leader_holds, leaders_are_settled, number_of, rebuilt_has_no_two_alike,
+}
 import ./core/rule
 import ./core/saturate
 
@@ -43,13 +45,27 @@ pub fn optimize(
     result.cost == cost_of(costs, result.expr) and result.cost <= cost_of(costs, original)
   }
 
+  claim fails == (cost_of(costs, original) > Int.max_value())
+
+  // The result shares a class with the original once the rules have run, and that class holds
+  // nothing cheaper. Only the rules merge classes.
+  claim if succeeds {
+    any EGraph.extract(searched, class, _) returned _ {
+      searched.graph.holds(original, number_of(class))
+        and searched.graph.holds(result.expr, number_of(class))
+        and has_none_below(searched.graph, number_of(class), costs, result.cost)
+    }
+  }
+
+  claim before EGraph.extract { EGraph.saturate returned _ }
+  claim never uses EGraph.merge
+
   original_cost = costs.total(original)
   var egraph = EGraph.new()
   root = egraph.add(original)
   stop = egraph.saturate(rules, node_budget, max_rounds)
   cheapest = egraph.extract(root, costs)
   cost = costs.total(cheapest)
-  if cost > original_cost { panic("the graph still holds the original") }
 
   Optimized { expr: if cost < original_cost { cheapest } else { original }, cost, stop }
 }
@@ -129,7 +145,25 @@ pub fn EGraph.saturate(
 
 // Returns a cheapest expression of a class. It fails if even that one's cost overflows.
 pub fn EGraph.extract(edit self, class: ClassId, costs: Costs) -> Expr fails CostOverflow {
+  // The form is one that the class holds, and the class holds no cheaper one.
+  claim if succeeds {
+    @graph.holds(result, number_of(class))
+      and has_none_below(@graph, number_of(class), costs, cost_of(costs, result))
+      and cost_of(costs, result) <= Int.max_value()
+  }
+
+  claim if fails {
+    has_none_below(@graph, number_of(class), costs, Int.max_value() + 1)
+  }
+
   @rebuild()
   leader = @graph.find(number_of(class))
+  proof leaders_are_settled(@graph)
+  prove every form: Expr {
+    @graph.holds(form, leader) == @graph.holds(form, number_of(class))
+  } by {
+    leader_holds(@graph, form.terms, form.terms.size - 1, leader, number_of(class))
+  }
+
   extract.cheapest(@graph, leader, costs)
 }

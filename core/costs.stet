@@ -19,27 +19,37 @@ pub fn Costs.of(take listed: List<(Text, u32)>, others: u32 = 1) -> Costs {
 
 pub fn Costs.of_operator(self, name: Str) -> u32 { @listed.get(name) else @others }
 
+// This stands for every cost that doesn't fit in an Int.
+const too_dear: u64 = 1 << 63
+
+type Total = u64 where it <= too_dear
+
 // Adds up an expression's operators. A shared operand is paid for each time that it's used.
 pub fn Costs.total(self, expr: Expr) -> Int fails CostOverflow {
   claim if succeeds { result == cost_of(self, expr) }
+  claim fails == (cost_of(self, expr) > Int.max_value())
 
-  var totals = List<Int>()
+  var totals = List<Total>()
   for at, term in expr.terms {
     invariant totals.size == at
-    invariant every done in 0..at { totals[done] == tree_cost(self, expr.terms, done) }
+    invariant every done in 0..at {
+      totals[done] == min(tree_cost(self, expr.terms, done), too_dear)
+    }
 
-    var total = Int(@of_operator(term.operator))
+    var total: Total = @of_operator(term.operator)
     for position, operand in term.operands {
-      invariant total
-        == operator_cost(self, term.operator) + operands_cost(self, expr.terms, at, position)
+      invariant total == min(
+        operator_cost(self, term.operator) + operands_cost(self, expr.terms, at, position),
+        too_dear,
+      )
 
-      total = total.checked_add(totals[operand]) else fail CostOverflow {}
+      total = Total(min(i128(total) + i128(totals[operand]), i128(too_dear)))
     }
 
     totals.push(total)
   }
 
-  totals[totals.size - 1]
+  Int.of(totals[totals.size - 1]) else fail CostOverflow {}
 }
 
 pub spec fn cost_of(costs: Costs, expr: Expr) -> Int {
@@ -49,6 +59,7 @@ pub spec fn cost_of(costs: Costs, expr: Expr) -> Int {
 // The exact cost of the term at a position, written out as a tree.
 pub spec fn tree_cost(costs: Costs, terms: [Term], at: Int) -> Int {
   decreases (max(at, 0), 1, 0)
+  claim result >= 0
 
   term = terms.get(at) else return 0
   operator_cost(costs, term.operator) + operands_cost(costs, terms, at, term.operands.size)
@@ -61,6 +72,7 @@ internal spec fn operator_cost(costs: Costs, name: Text) -> Int {
 // The cost of the first few operands of the term at a position.
 internal spec fn operands_cost(costs: Costs, terms: [Term], at: Int, count: Int) -> Int {
   decreases (max(at, 0), 0, max(count, 0))
+  claim result >= 0
 
   term = terms.get(at) else return 0
   operand = term.operands.get(count - 1) else return 0

@@ -56,5 +56,9 @@ test "the extracted form is in its class, and the model has no cheaper one" (see
     best = cheapest(graph, leader, costs)
     expect costs.total(best) == model.lowest_cost(entry, costs.listed)
     expect graph.add(best) == leader
+
+    // A faulty shortlist would only fall back on the full search, so try each by itself.
+    expect cheapest_by_shortlist(graph, leader, costs)?.terms == best.terms
+    expect search(graph, leader, costs, graph.live_nodes())?.expr.terms == best.terms
   }
 }

@@ -227,6 +227,8 @@ internal fn Graph.live_nodes(self) -> List<NodeId> {
 
 // Returns where a leader's two lists start.
 internal inline fn Graph.fronts(self, class: ClassNumber) -> (NodeId, Use) {
+  claim if @is_valid() { result.1 == @use_lists.front(class) }
+
   (@classes[class].members, @classes[class].uses)
 }
 
@@ -248,7 +250,7 @@ internal inline fn Graph.each_member(self, class: ClassNumber, visit: fn(NodeId)
   }
 }
 
-inline fn user_of(nodes: [Node], use: Use) -> NodeId {
+internal inline fn user_of(nodes: [Node], use: Use) -> NodeId {
   if nodes[use / 2].state == :extension { nodes[use / 2].class } else { use / 2 }
 }
 
@@ -258,9 +260,11 @@ internal inline fn Graph.each_user_from(self, first: Use, visit: fn(NodeId, Bool
   while use != no_use {
     id = user_of(@nodes, use)
     visit(id, @nodes[id].state != :duplicate)
-    use = @nodes[use / 2].next_uses[use % 2]
+    use = @next_use(use)
   }
 }
+
+internal inline fn Graph.next_use(self, use: Use) -> Use { @nodes[use / 2].next_uses[use % 2] }
 
 internal inline fn key_of(operator: OperatorId, operands: [ClassNumber]) -> Key {
   Key { operator, first: operands.get(0) else no_class, second: operands.get(1) else no_class }

@@ -389,7 +389,7 @@ spec fn Graph.has_rehashed(self, before: Graph, id: NodeId) -> Bool {
   }
 }
 
-internal proof fn leaders_are_settled(graph: Graph) {
+pub proof fn leaders_are_settled(graph: Graph) {
   require graph.is_valid()
   claim graph.is_leader(no_class) and graph.operators.size <= no_operator
   claim every leader in graph.leaders { graph.is_leader(leader) }
