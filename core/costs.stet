@@ -1,5 +1,7 @@
 // What operators and expressions cost.
 
+must only panic explicitly
+
 import ./expr { Expr, Term }
 
 // A cost can't be negative, or a cycle in the graph could make an expression ever cheaper.

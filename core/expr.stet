@@ -2,6 +2,8 @@
 //
 // Nothing here recurses, so an expression can be as deep as memory allows.
 
+must only panic explicitly
+
 import scan { Scanner }
 
 // One operator of an expression. Each operand is the position of an earlier term. A variable or a
@@ -14,6 +16,12 @@ pub type Expr { pub readonly terms: List<Term> }
   claim @terms.size > 0 and every at, term in @terms {
     every operand in term.operands { 0 <= operand < at }
   }
+
+spec fn are_in_order(terms: [Term]) -> Bool {
+  every at, term in terms {
+    every operand in term.operands { 0 <= operand < at }
+  }
+}
 
 // Why a list of terms isn't an expression. The number is the position of the term at fault.
 pub type TermError = no_terms | bad_name(Int) | bad_operand(Int)
@@ -42,20 +50,34 @@ pub fn Expr.of(take terms: List<Term>) -> Expr fails TermError {
     if not term.operands.all(operand => 0 <= operand < at) { fail :bad_operand(at) }
   }
 
-  checked(without_unused(terms))
+  from_ordered(without_unused(terms))
 }
 
 fn without_unused(take terms: List<Term>) -> List<Term> {
+  proved require terms.size > 0 and are_in_order(terms)
+  claim result.size > 0 and are_in_order(result)
+
   var is_used = List.filled(terms.size, false)
   is_used[terms.size - 1] = true
   for at, term in reverse terms {
-    if is_used[at] {
-      for operand in term.operands { is_used[operand] = true }
+    invariant is_used.size == terms.size and is_used[terms.size - 1]
+    invariant are_marked_from(terms, is_used, at)
+
+    if not is_used[at] { continue }
+    for position, operand in term.operands {
+      invariant is_used.size == terms.size and is_used[terms.size - 1]
+      invariant are_marked_from(terms, is_used, at + 1)
+      invariant every done in 0..position { is_used[term.operands[done]] }
+
+      is_used[operand] = true
     }
   }
 
   var kept = List<Term>(), new_position = List<Int>()
   for at, term in take terms {
+    invariant new_position.size == at and are_in_order(kept)
+    invariant every done in 0..at { not is_used[done] or 0 <= new_position[done] < kept.size }
+
     new_position.push(kept.size)
     if is_used[at] {
       operands = term.operands.map(operand => new_position[operand])
@@ -66,12 +88,18 @@ fn without_unused(take terms: List<Term>) -> List<Term> {
   kept
 }
 
-// Makes an expression from terms that this package has put in order itself.
-internal fn checked(take terms: List<Term>) -> Expr {
-  require terms.size > 0
-  require every at, term in terms {
-    every operand in term.operands { 0 <= operand < at }
+// Whether the operands of each used term, from a position on, are marked as used too.
+spec fn are_marked_from(terms: [Term], is_used: [Bool], start: Int) -> Bool {
+  every at, term in terms {
+    if at >= start and is_used.get(at) == true {
+      every operand in term.operands { is_used.get(operand) == true }
+    }
   }
+}
+
+// Makes an expression from terms that this package has put in order itself.
+internal fn from_ordered(take terms: List<Term>) -> Expr {
+  proved require terms.size > 0 and are_in_order(terms)
 
   Expr { terms }
 }
@@ -86,8 +114,17 @@ pub fn Expr.parse(text: Str) -> Expr fails scan.ParseError {
 
 // Reads one expression, and leaves the rest of the input.
 internal fn read_expr(edit input: Scanner) -> Expr fails scan.ParseError {
+  claim if succeeds { input.remaining() < old input.remaining() }
+
   var terms = List<Term>(), unclosed = List<Term>()
   loop {
+    invariant are_in_order(terms) and input.remaining() <= old input.remaining()
+    invariant every open in unclosed {
+      every operand in open.operands { 0 <= operand < terms.size }
+    }
+
+    decreases input.remaining()
+
     if input.eat_token("(") {
       unclosed.push(Term { operator: read_name(edit input, "an operator") })
       continue
@@ -100,12 +137,14 @@ internal fn read_expr(edit input: Scanner) -> Expr fails scan.ParseError {
       terms.push(Term { operator: read_name(edit input, expected) })
     }
 
-    edit parent = unclosed.last() else return checked(terms)
+    edit parent = unclosed.last() else return from_ordered(terms)
     parent.operands.push(terms.size - 1)
   }
 }
 
 fn read_name(edit input: Scanner, expected: Str) -> Text fails scan.ParseError {
+  claim if succeeds { input.remaining() < old input.remaining() }
+
   _ = input.skip_to_token()
   name: Text = input.eat_until_one_of(delimiters)
   if name.is_empty() { fail input.error("expected {expected}") }
@@ -118,6 +157,9 @@ pub Expr is Shown {
     // Each item is a term's position, and how many of its operands have been written.
     var path: List<(Int, Int)> = [(@terms.size - 1, 0)], out = ""
     while path.pop() is some((at, written)) {
+      invariant every step in path { 0 <= step.0 < @terms.size and step.1 >= 0 }
+      decreases path.sum(step => steps_left(@terms, step.0, step.1))
+
       term = @terms[at]
       if term.operands.is_empty() {
         out.add(term.operator)
@@ -133,4 +175,18 @@ pub Expr is Shown {
 
     out
   }
+}
+
+// How many steps it takes to write a term, once some of its operands have been written.
+spec fn steps_left(terms: [Term], at: Int, written: Int) -> Int {
+  decreases (
+    max(at, 0),
+    if terms.get(at) is some(term) { max(term.operands.size - written, 0) } else { 0 },
+  )
+  claim result >= 1
+
+  term = terms.get(at) else return 1
+  operand = term.operands.get(written) else return 1
+  if not 0 <= operand < at { return 1 }
+  1 + steps_left(terms, operand, 0) + steps_left(terms, at, written + 1)
 }

@@ -7,6 +7,8 @@
 
 part proofs/extract
 
+must only panic explicitly
+
 import ./chains { Chains, front_is_first, no_list }
 import ./costs { CostOverflow, Costs, cost_of, tree_cost }
 import ./expr { Expr, Term }
@@ -236,7 +238,9 @@ fn Search.offer_users(edit self, graph: Graph, class: ClassNumber) {
     use = graph.next_use(use)
     if @unsettled_operands[user] == 0 { continue }
     @unsettled_operands[user] -= 1
-    prove @is_sound(graph) and @has_visited(graph, class) and @has_offered(graph, user)
+    prove @has_counted(graph)
+    prove @has_visited(graph, class)
+    prove @has_offered(graph, user)
     if @unsettled_operands[user] == 0 {
       proof none_is_waiting(self, graph, class, user)
       proof live_node(graph, user)
@@ -305,16 +309,21 @@ fn Search.last_expr(self, graph: Graph, costs: ProofOnly<Costs>) -> Expr {
     invariant turn == 0 or not is_used[turn - 1] or positions[turn - 1] == terms.size - 1
 
     proof live_node(graph, id)
+    prove @uses_operands(graph, is_used, turn) and @has_operands(graph, id, turn)
     positions.push(terms.size)
     if not is_used[turn] { continue }
     operands = List.filled_by(graph.arity(id), at => positions[@turns[graph.operand(id, at)]])
     terms.push(Term { operator: graph.operators[graph.nodes[id].operator].name, operands })
     spec ids = ids + [id]
+    prove every at in 0..terms.size - 1 { @spells_term(graph, terms, ids, at) } by {
+      prove @spells_term(graph, terms[..terms.size - 1], ids[..ids.size - 1], at)
+    }
+
     prove @spells_term(graph, terms, ids, terms.size - 1)
   }
 
   proof spelled_is_held(self, graph, costs, terms, ids, terms.size - 1)
-  expr.checked(terms)
+  expr.from_ordered(terms)
 }
 
 // Says of each chosen node whether the last one's expression has it.

@@ -611,6 +611,8 @@ internal inline fn Graph.merge_with_notice(
   b: ClassNumber,
   notice: fn(Graph, ClassNumber),
 ) {
+  proved require @is_sound() and a != no_class and b != no_class and @leader(a) != @leader(b)
+
   var winner = @find(a), loser = @find(b)
 
   // The lighter class moves, so no node or class moves more than a logarithmic number of times.
@@ -622,7 +624,7 @@ internal inline fn Graph.merge_with_notice(
 fn Graph.absorb(edit self, winner: ClassNumber, loser: ClassNumber) {
   proved require @is_sound() and @are_two_leaders(winner, loser)
   claim @is_sound() and @has_leaders_of(old self, winner, loser)
-  claim @has_nodes_of(old self, no_node) and @keeps(old self)
+  claim @has_nodes_of(old self, no_node) and @has_same_nodes(old self) and @keeps(old self)
   claim every id: NodeId { @unlisted(id) == (old self).unlisted(id) }
   claim @nodes.size == old @nodes.size
 
@@ -925,9 +927,11 @@ inline fn Graph.rehash(edit self, id: NodeId, more: [ClassNumber], notice: fn(Gr
     @duplicate_count += 1
     proof duplicate_stays_sound(old self, self, id)
     (twin, class) = (@nodes[place.node].class, @nodes[id].class)
+    spec unmerged = self
+    prove @has_nodes_of(self, no_node)
     if twin != class { @merge_with_notice(twin, class, notice) }
     proof twin_is_alike(old self, id, place.node, key, more)
-    prove @has_nodes_of(old self, id)
+    proof nodes_stay_after_merge(old self, unmerged, self, id)
     proof all_are_kept(old self, self, id, place.node)
     return
   }

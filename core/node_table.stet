@@ -5,6 +5,8 @@
 
 part proofs/node_table
 
+must only panic explicitly
+
 import ./rows { Row, RowCount, Rows, batch_size, each_row, rows_where }
 
 internal type NodeId = u32
@@ -172,6 +174,9 @@ internal inline fn NodeTable.guess(
 
   // If no slot has the tag, this takes the last, which shows whether the bucket is full.
   each_row(count, row => {
+    invariant every slot in slots { slot & @id_mask == no_node or @has(slot & @id_mask) }
+
+    proof bucket_is_sound(self, @home(hashes[row]))
     bucket = @buckets[@home(hashes[row])]
     slots[row] = bucket[(slots_with(bucket, ~@id_mask, tags[row]) | 0x80).trailing_zeros() % lanes]
   })
@@ -274,5 +279,28 @@ internal inline fn NodeTable.remove(edit self, hash: u32, node: NodeId) {
 internal fn NodeTable.nodes(self) -> List<NodeId> {
   claim every node: NodeId { result.has(node) == @has(node) }
 
-  @buckets.flat_map(bucket => bucket.map(slot => slot & @id_mask)).filter(node => node != no_node)
+  var nodes = List<NodeId>()
+  for at, bucket in @buckets {
+    invariant every node: NodeId {
+      nodes.has(node) == (@entries.get(node) is some(entry) and entry.bucket < at)
+    } by {
+      node_is_placed(self, node)
+    }
+
+    proof bucket_is_sound(self, at)
+    for lane, slot in bucket {
+      invariant every node: NodeId {
+        nodes.has(node)
+          == (@entries.get(node) is some(entry)
+            and (entry.bucket < at or entry.bucket == at and entry.lane < lane))
+      } by {
+        node_is_placed(self, node)
+      }
+
+      if slot & @id_mask != no_node { nodes.push(slot & @id_mask) }
+    }
+  }
+
+  prove every node: NodeId { nodes.has(node) == @has(node) } by { node_is_placed(self, node) }
+  nodes
 }

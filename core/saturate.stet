@@ -72,21 +72,7 @@ pub fn saturate(edit graph: Graph, rules: [Rule], node_budget: Size, max_rounds:
     before = (graph.stored_count, graph.class_count())
     snapshot.refill(edit graph, wanted)
     running = runners.size
-
-    // A rule that runs out of nodes stops for good, but the others go on. They may need no new
-    // node, as rules that simplify usually don't.
-    runners.retain(runner => {
-      invariant graph.follows(old graph, node_budget)
-
-      job = Job {
-        rule: rules[runner.rule],
-        operators: operators[runner.first_step..],
-        filter: runner.filter,
-      }
-
-      matcher.run(edit graph, edit snapshot, job)
-    })
-
+    run_all(edit graph, edit snapshot, edit matcher, edit runners, rules, operators)
     if runners.size < running { wanted = wanted_by(runners, rules, operators) }
     graph.rebuild()
     if (graph.stored_count, graph.class_count()) == before {
@@ -97,6 +83,44 @@ pub fn saturate(edit graph: Graph, rules: [Rule], node_budget: Size, max_rounds:
   }
 
   :out_of_rounds
+}
+
+// Applies each rule's matches. One that runs out of nodes stops for good, but the others go on.
+// They may need no new node, as rules that simplify usually don't.
+inline fn run_all(
+  edit graph: Graph,
+  edit snapshot: Snapshot,
+  edit matcher: Matcher,
+  edit runners: List<Runner>,
+  rules: [Rule],
+  operators: [OperatorId],
+) {
+  proved require graph.is_valid()
+    and every runner in runners { runner.is_for(graph, rules, operators) }
+  claim graph.follows(old graph, matcher.rewriter.node_budget)
+  claim every runner in runners { runner.is_for(graph, rules, operators) }
+  claim runners.size == old runners.size or graph.stored_count >= matcher.rewriter.node_budget
+
+  var kept = 0
+  for at in 0..runners.size {
+    invariant graph.follows(old graph, matcher.rewriter.node_budget)
+    invariant 0 <= kept <= at and runners.size == old runners.size
+    invariant every runner in runners { runner.is_for(graph, rules, operators) }
+    invariant kept == at or graph.stored_count >= matcher.rewriter.node_budget
+
+    runner = runners[at]
+    job = Job {
+      rule: rules[runner.rule],
+      operators: operators[runner.first_step..],
+      filter: runner.filter,
+    }
+
+    if not matcher.run(edit graph, edit snapshot, job) { continue }
+    runners[kept] = runner
+    kept += 1
+  }
+
+  runners.truncate(kept)
 }
 
 inline fn intern_steps(edit graph: Graph, steps: [Step], edit operators: List<OperatorId>) {

@@ -154,6 +154,17 @@ proof fn operands_of(graph: Graph, id: NodeId) {
   extensions_hold_more(graph, id)
 }
 
+proof fn nodes_stay_after_merge(before: Graph, unmerged: Graph, after: Graph, gone: NodeId) {
+  require unmerged.leaders == before.leaders, unmerged.operators == before.operators
+  require unmerged.nodes.size == before.nodes.size, after.has_nodes_of(unmerged, no_node)
+  require every id, node in before.nodes {
+    unmerged.nodes[id] == if id == gone { Node { ..node, state: :duplicate } } else { node }
+  }
+
+  require after.node(gone).class == before.node(gone).class, not before.node(no_node).is_live()
+  claim after.has_nodes_of(before, gone)
+}
+
 proof fn twin_is_alike(graph: Graph, id: NodeId, twin: NodeId, key: Key, more: [ClassNumber]) {
   require graph.is_laid_out(),
     graph.has_leaders(),
