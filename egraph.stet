@@ -4,6 +4,8 @@
 
 pub module
 
+must terminate
+
 import scan
 import ./core/costs { cost_of }
 import ./core/expr

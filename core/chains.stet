@@ -22,10 +22,20 @@ spec fn Numbers.set(self, key: u32, value: Int) -> Numbers {
   Numbers { values: padded.with_item_at(key, value) }
 }
 
-// An item's rank counts from 1 at the end of its list, and is 0 if it's in none.
-pub spec type Chains { fronts: Numbers, nexts: Numbers, owners: Numbers, ranks: Numbers }
+pub spec type Chains {
+  fronts: Numbers = Numbers {},
+  // An item keeps its link when it's taken off its list.
+  nexts: Numbers = Numbers {},
+  owners: Numbers = Numbers {},
+  // An item's rank counts from 1 at the end of its list, and is 0 if it's in none.
+  ranks: Numbers = Numbers {},
+  // How many changes have been made, and how many had been when each item was last taken off.
+  clock: Int = 0,
+  drops: Numbers = Numbers {},
+}
   // The first case follows from the second, but lets Stet see that the type has a value.
-  claim @fronts.values.is_empty() and @ranks.values.is_empty() or @is_sound()
+  claim @clock == 0 and (@fronts.values + @nexts.values + @ranks.values + @drops.values).is_empty()
+    or @is_sound()
 
 internal const no_list = -1
 
@@ -33,6 +43,9 @@ spec fn Chains.is_sound(self) -> Bool {
   opaque
 
   @ranks.at(0) == 0
+    and @clock >= 0
+    and (every item: u32 { @ranks.at(item) <= @clock and 0 <= @drops.at(item) <= @clock })
+    and (every item: u32 { @ranks.at(item) != 0 or @leads_on(item) })
     and (every list: u32 { @is_item_or_end(@fronts.at(list), list) })
     and (every item: u32 { @ranks.at(item) == 0 or @is_linked(item) })
     and every a: u32 {
@@ -58,11 +71,27 @@ spec fn Chains.is_linked(self, item: Int) -> Bool {
     and @ranks.at(next) == @ranks.at(item) - 1
 }
 
+// An item that's in no list leads to one that is, or that was taken off later.
+spec fn Chains.leads_on(self, item: Int) -> Bool {
+  next = @nexts.at(item)
+  next == 0
+    or 0 < next <= u32.max_value() and (@ranks.at(next) > 0 or @drops.at(next) > @drops.at(item))
+}
+
 internal spec fn Chains.front(self, list: u32) -> Int { @fronts.at(list) }
 
 internal spec fn Chains.next(self, item: u32) -> Int { @nexts.at(item) }
 
-internal spec fn Chains.rank(self, item: u32) -> Int { @ranks.at(item) }
+// This gets smaller with each link that's followed, even from an item that's in no list.
+internal spec fn Chains.distance(self, item: u32) -> Int {
+  opaque
+
+  claim result >= 0
+
+  proof is_always_sound(self)
+
+  if item == 0 or @ranks.at(item) > 0 { @ranks.at(item) } else { 2 * @clock + 1 - @drops.at(item) }
+}
 
 // The list that has an item, or `no_list`.
 internal spec fn Chains.owner(self, item: u32) -> Int {
@@ -85,9 +114,9 @@ pub spec fn Chains.new() -> Chains {
   opaque
 
   claim every list: u32 { result.front(list) == 0 }
-  claim every item: u32 { result.owner(item) == no_list }
+  claim every item: u32 { result.owner(item) == no_list and result.next(item) == 0 }
 
-  Chains { fronts: Numbers {}, nexts: Numbers {}, owners: Numbers {}, ranks: Numbers {} }
+  Chains {}
 }
 
 // Puts an item at the front of a list.
@@ -105,6 +134,8 @@ internal spec fn Chains.pushed(self, list: u32, item: u32) -> Chains {
   proof is_always_sound(self)
 
   Chains {
+    ..self,
+    clock: @clock + 1,
     fronts: @fronts.set(list, item),
     nexts: @nexts.set(item, @front(list)),
     owners: @owners.set(item, list),
@@ -125,7 +156,13 @@ internal spec fn Chains.popped(self, list: u32, item: u32) -> Chains {
 
   proof is_always_sound(self)
 
-  Chains { ..self, fronts: @fronts.set(list, @next(item)), ranks: @ranks.set(item, 0) }
+  Chains {
+    ..self,
+    fronts: @fronts.set(list, @next(item)),
+    ranks: @ranks.set(item, 0),
+    clock: @clock + 1,
+    drops: @drops.set(item, @clock + 1),
+  }
 }
 
 // A list has items exactly when it has a front.
@@ -141,10 +178,12 @@ internal proof fn front_is_first(chains: Chains, list: u32) {
 
 // Following a list stays in it, and comes to an end.
 internal proof fn next_is_later(chains: Chains, item: u32) {
-  require chains.owner(item) != no_list
+  require item != 0
   claim 0 <= chains.next(item) <= u32.max_value()
-  claim chains.next(item) == 0 or chains.owner(u32(chains.next(item))) == chains.owner(item)
-  claim 0 <= chains.rank(u32(chains.next(item))) < chains.rank(item)
+  claim chains.distance(u32(chains.next(item))) < chains.distance(item)
+  claim if chains.owner(item) != no_list and chains.next(item) != 0 {
+    chains.owner(u32(chains.next(item))) == chains.owner(item)
+  }
 
   is_always_sound(chains)
 }

@@ -100,7 +100,7 @@ pub type Graph {
   expected_count: Size = 0,
   // What the three kinds of list hold.
   merged_lists: ProofOnly<Chains> = proof_only(Chains.new()),
-  member_lists: ProofOnly<Chains> = proof_only(Chains.new()),
+  internal readonly member_lists: ProofOnly<Chains> = proof_only(Chains.new()),
   internal readonly use_lists: ProofOnly<Chains> = proof_only(Chains.new()),
   // For each node, the operands that its extensions hold.
   more_operands: ProofOnly<List<List<ClassNumber>>> = proof_only([[]]),
@@ -174,11 +174,15 @@ internal spec fn Graph.holds_operands(self, terms: [Term], at: Int, id: NodeId) 
   }
 }
 
+// The nodes that have been stored, less the classes that are left. No change makes it fall.
+internal spec fn Graph.spent(self) -> Int { @stored_count - (@classes.size - 1 - @merge_count) }
+
 // Whether each class still holds all that it did in an earlier graph, and none has been split.
 pub spec fn Graph.keeps(self, before: Graph) -> Bool {
   opaque
 
-  (every class: ClassNumber { @leader(before.leader(class)) == @leader(class) })
+  @spent() >= before.spent()
+    and (every class: ClassNumber { @leader(before.leader(class)) == @leader(class) })
     and every expr: Expr {
       every at: Int {
         every class: ClassNumber {
@@ -241,7 +245,7 @@ internal inline fn Graph.each_member(self, class: ClassNumber, visit: fn(NodeId)
   var id = @classes[class].members
   while id != no_node {
     invariant id == no_node or @member_lists.owner(id) != no_list
-    decreases max(@member_lists.rank(id), 0)
+    decreases @member_lists.distance(id)
 
     prove @links_member(id)
     proof next_is_later(@member_lists, id)
@@ -256,8 +260,14 @@ internal inline fn user_of(nodes: [Node], use: Use) -> NodeId {
 
 // Visits the node of each use in the rest of a list, and says whether it's live, not a duplicate.
 internal inline fn Graph.each_user_from(self, first: Use, visit: fn(NodeId, Bool)) {
+  proved require @is_valid()
+
   var use = first
   while use != no_use {
+    decreases @use_lists.distance(use)
+
+    prove @links_use(use)
+    proof next_is_later(@use_lists, use)
     id = user_of(@nodes, use)
     visit(id, @nodes[id].state != :duplicate)
     use = @next_use(use)
@@ -435,6 +445,7 @@ inline fn Graph.store(edit self, key: Key, more: [ClassNumber], into: ClassNumbe
   proved require @is_laid_out() and @is_listed() and @is_counted()
   proved require @fits(key, more) and @are_leaders(key, more) and @is_leader(into)
   claim @is_laid_out() and @is_listed() and @is_counted()
+  claim @classes.size <= old @classes.size + 1
   claim @has_appended(old self, key, more, result) and @stored_count == old @stored_count + 1
   claim (old @leaders).is_prefix_of(@leaders) and @is_leader(result) and result != no_class
 
@@ -452,7 +463,7 @@ inline fn Graph.store(edit self, key: Key, more: [ClassNumber], into: ClassNumbe
 inline fn Graph.add_member(edit self, id: NodeId, into: ClassNumber) -> (ClassNumber, NodeId) {
   proved require @lists_merged() and @links_members() and @links_uses()
   proved require id == @nodes.size and @is_leader(into)
-  claim @lists_merged() and @links_uses()
+  claim @lists_merged() and @links_uses() and @classes.size <= old @classes.size + 1
   claim (old @leaders).is_prefix_of(@leaders) and @is_leader(result.0) and result.0 != no_class
   claim every class: ClassNumber { @member_lists.front(class) == @class(class).members }
   claim every other: NodeId { other == id or @links_member(other) }
@@ -503,7 +514,10 @@ inline fn Graph.append(
     invariant @links_uses() and @lists_new_uses(old self) and @has_same_classes(old self)
     invariant @nodes.size == id + 1 + pair and @nodes.size <= 1 << 31
     invariant (old @nodes).is_prefix_of(@nodes) and @nodes[id] == first
-    invariant every at in id + 1..@nodes.size { extends(@nodes[at], id, more, at - id - 1) }
+    invariant every at in id + 1..@nodes.size {
+      @nodes[at].next_member == no_node and extends(@nodes[at], id, more, at - id - 1)
+    }
+
     invariant @count_in(:extension) == (old self).count_in(:extension) + pair
     invariant @count_in(:duplicate) == (old self).count_in(:duplicate)
 

@@ -3,6 +3,8 @@
 // The two commonest shapes of left side copy whole runs of nodes into the batch. Any other is
 // matched by backtracking, which would find the same matches in the same order.
 
+part proofs/matcher
+
 import ./entries { Entries, Span }
 import ./graph { ClassNumber, Graph, OperatorId, no_class }
 import ./rewriter { Rewriter, are_operators_of }
@@ -194,6 +196,7 @@ inline fn Matcher.match_below(
   job: Job,
   is_root_fresh: Bool,
 ) -> Bool {
+  proved require job.rule.searches.size > 0
   proved require graph.is_valid() and job.is_for(graph)
   claim graph.follows(old graph, @rewriter.node_budget)
   claim result or graph.stored_count >= @rewriter.node_budget
@@ -203,6 +206,11 @@ inline fn Matcher.match_below(
   last = searches.size - 1
   var depth = 0, first_fresh = if is_root_fresh { 0 } else { last + 1 }
   loop {
+    invariant 0 <= depth <= last
+    decreases work_left(@untried, depth, last)
+
+    spec before = @untried
+    spec from = depth
     if depth == last {
       edit batch = @rewriter.batch
       for register in job.rule.inputs { batch.columns[register][batch.size] = @registers[register] }
@@ -216,6 +224,14 @@ inline fn Matcher.match_below(
     }
 
     loop {
+      invariant 0 <= depth <= min(from + 1, last)
+      invariant every level in 1..depth {
+        digit(@untried, depth, level) == digit(before, from, level)
+      }
+
+      invariant depth == 0 or digit(@untried, depth, depth) <= digit(before, from, depth)
+      decreases (depth, digit(@untried, depth, depth))
+
       if depth == 0 { return true }
       edit untried = @untried[depth]
       at = next_candidate(@registers, searches[depth], snapshot.members.entries, untried)
@@ -231,6 +247,8 @@ inline fn Matcher.match_below(
 
       if bind(edit @registers, searches[depth], snapshot.members.entries, at) { break }
     }
+
+    proof work_has_fallen(before, from, @untried, depth, last)
   }
 }
 
@@ -241,6 +259,8 @@ inline fn next_candidate(
   entries: Entries,
   span: Span,
 ) -> Int {
+  claim result >= min(span.start, span.end)
+
   known = search.known else return span.start
   operands = if known == search.first { entries.firsts[..] } else { entries.seconds[..] }
   class = registers[known]

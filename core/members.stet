@@ -4,7 +4,7 @@
 // budget has stopped the rules that make the graph grow, most classes never are.
 
 import ./entries { Entries, Span, first_of }
-import ./graph { ClassNumber, Graph, Key, Node, no_class, no_more }
+import ./graph { ClassNumber, Graph, Key, members_end, no_class, no_more }
 import ./node_table { NodeId, no_node }
 import ./region { Mark, Region }
 import ./roles { Role, Roles, no_rank }
@@ -60,6 +60,8 @@ internal inline fn Members.preserve(
   region: Region,
   class: ClassNumber,
 ) {
+  proved require graph.is_sound()
+
   if class >= region.kinds.size or region.kinds[class].all & roles.compound_kinds == 0 { return }
   if @first_groups[class] == not_copied { @copy_class(graph, roles, region, class) }
 }
@@ -73,6 +75,8 @@ internal inline fn Members.having(
   class: ClassNumber,
   role: Role,
 ) -> Span {
+  proved require graph.is_sound()
+
   if role.rank >= roles.compound_count {
     constant = @constants[role.rank - roles.compound_count]
     if constant.class != class { return Span {} }
@@ -92,14 +96,19 @@ internal inline fn Members.having(
 }
 
 fn Members.copy_class(edit self, graph: Graph, roles: Roles, region: Region, class: ClassNumber) {
+  proved require graph.is_sound()
+
   var id = region.fronts[class].members, count = 0
   while id != no_node {
+    invariant 0 <= count <= @unsorted.size
+    decreases graph.member_lists.distance(id)
+
     if count == @unsorted.size {
       @unsorted.grow_by(count / 2 + 64, Unsorted { key: 0, first: 0, second: 0 })
     }
 
     count += list_members(
-      graph.nodes,
+      graph,
       roles.of,
       region.marks,
       edit id,
@@ -141,18 +150,29 @@ fn Members.copy_class(edit self, graph: Graph, roles: Roles, region: Region, cla
 
 // Follows a list of members until it ends or `unsorted` is full, and returns how many were kept.
 fn list_members(
-  nodes: [Node],
+  graph: Graph,
   roles: [Role],
   marks: [Mark],
   edit next: NodeId,
   edit unsorted: [Unsorted],
   edit counts: [u32],
 ) -> Size {
+  proved require graph.is_sound() and next != no_node and not unsorted.is_empty()
+  claim graph.member_lists.distance(next) < graph.member_lists.distance(old next)
+  claim result <= unsorted.size
+
+  nodes = graph.nodes[..]
   var id = next, count = 0
 
   // The last two counts take the operators that aren't copied, and stay at 0.
   unused = u32(counts.size / 2 - 1)
   while id != no_node and count < unsorted.size {
+    invariant 0 <= count <= unsorted.size
+    invariant id == next and count == 0
+      or graph.member_lists.distance(id) < graph.member_lists.distance(next)
+    decreases graph.member_lists.distance(id)
+
+    proof members_end(graph, id)
     node = nodes[id]
     key = 2 * min(roles[node.operator].rank, unused) + u32(marks[id] != :fresh)
     is_kept = (node.state != :duplicate) & (key < 2 * unused)

@@ -35,8 +35,7 @@ internal fn Region.new() -> Region { Region {} }
 
 // Starts a round. `wanted` has the `any_fresh` bits of all the rules that are still running.
 internal fn Region.refill(edit self, edit graph: Graph, roles: Roles, wanted: Signature) {
-  require graph.is_rebuilt()
-  proved require graph.is_valid()
+  proved require graph.is_valid() and graph.is_rebuilt()
   claim graph.is_valid() and graph.keeps(old graph)
 
   @round += 1
@@ -87,6 +86,8 @@ fn note_fresh(
 }
 
 fn Region.climb_from_fresh(edit self, graph: Graph, old_class_limit: Size, wanted: Signature) {
+  proved require graph.is_valid()
+
   // A node's place depends on every class that's climbed before it's reached, but on no later one.
   last_useful = @climbed.find_last_where(class => {
     (signature_of(@kinds[class].fresh, @kinds[class].fresh) | always) & wanted != 0
@@ -109,6 +110,8 @@ fn Region.climb_from_fresh(edit self, graph: Graph, old_class_limit: Size, wante
 }
 
 fn Region.climb_further(edit self, graph: Graph, roles: Roles) {
+  proved require graph.is_valid()
+
   var level_start = @fresh_count
   for _ in 1..roles.reach {
     level_end = @nodes.size
@@ -125,6 +128,8 @@ fn Region.climb_further(edit self, graph: Graph, roles: Roles) {
 }
 
 inline fn add_users(graph: Graph, uses: Use, edit marks: [Mark], edit nodes: List<NodeId>) {
+  proved require graph.is_valid()
+
   graph.each_user_from(uses, (user, is_live) => {
     // A branch here would go either way at random.
     is_new = is_live & (marks[user] == :unmarked)

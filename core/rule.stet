@@ -128,9 +128,14 @@ fn compile(left_side: Expr, right_side: Expr) -> Rule {
   var to_search = Deque<Int>()
   to_search.push_back(left)
   while to_search.pop_front() is some(register) {
+    decreases is_set.count(set => not set) + to_search.size
+
     if is_variable(terms[register]) { continue }
     step = step_for(register, terms[register], edit is_set)
-    for operand in step.operands {
+    spec waiting = to_search.size
+    for at, operand in step.operands {
+      invariant to_search.size == waiting + step.operands[..at].count(done => done.is_first_mention)
+
       if not operand.is_first_mention { continue }
 
       // A constant goes first, since it rules out most candidates and never multiplies them.
@@ -206,6 +211,8 @@ fn assign_registers(edit registers: Map<Term, Int>, side: Expr) -> Int {
 fn step_for(register: Int, term: Term, edit is_set: [Bool]) -> Step {
   proved require every operand in term.operands { 0 <= operand < is_set.size }
   claim result.register == register and result.into == is_set.size and result.is_whole(is_set.size)
+  claim is_set.count(set => not set) + result.operands.count(operand => operand.is_first_mention)
+    == (old is_set).count(set => not set)
   claim every operand in result.operands { 0 <= operand.register < is_set.size }
 
   known = if term.operands.size <= 2 {
@@ -214,9 +221,16 @@ fn step_for(register: Int, term: Term, edit is_set: [Bool]) -> Step {
     none
   }
 
-  operands = term.operands.map(operand => {
-    Operand { register: operand, is_first_mention: not replace(edit is_set[operand], true) }
-  })
+  var operands = List<Operand>()
+  for at, operand in term.operands {
+    invariant operands.size == at
+      and every done in 0..at { operands[done].register == term.operands[done] }
+    invariant is_set.count(set => not set) + operands.count(done => done.is_first_mention)
+      == (old is_set).count(set => not set)
+
+    is_first_mention = not replace(edit is_set[operand], true)
+    operands.push(Operand { register: operand, is_first_mention })
+  }
 
   (first, second) = (term.operands.get(0) else is_set.size, term.operands.get(1) else is_set.size)
   operator = Operator { name: term.operator, arity: operands.size }

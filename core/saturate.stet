@@ -69,12 +69,21 @@ pub fn saturate(edit graph: Graph, rules: [Rule], node_budget: Size, max_rounds:
     invariant every runner in runners { runner.is_for(graph, rules, operators) }
     invariant runners.size >= rules.size or graph.stored_count >= node_budget
 
+    // A round that doesn't end the run stores a node or merges two classes.
+    decreases (
+      max(old graph.stored_count, node_budget) - graph.stored_count,
+      max(graph.stored_count - graph.spent(), 0),
+    )
+
+    spec start = graph
     before = (graph.stored_count, graph.class_count())
     snapshot.refill(edit graph, wanted)
     running = runners.size
     run_all(edit graph, edit snapshot, edit matcher, edit runners, rules, operators)
     if runners.size < running { wanted = wanted_by(runners, rules, operators) }
     graph.rebuild()
+    prove graph.keeps(start)
+    prove graph.spent() >= start.spent() and graph.stored_count >= start.stored_count
     if (graph.stored_count, graph.class_count()) == before {
       return if runners.size < rules.size { :out_of_nodes } else { :saturated }
     }

@@ -159,6 +159,7 @@ fn cheapest_below(graph: Graph, root: ClassNumber, prices: [u32], lowest: [Cost]
   is_seen[root] = true
   while waiting.pop() is some(class) {
     invariant every id in kept { graph.node(id).is_live() }
+    decreases is_seen.count(seen => not seen) + waiting.size
 
     start = kept.size
     var earliest = unreached
@@ -178,8 +179,13 @@ fn cheapest_below(graph: Graph, root: ClassNumber, prices: [u32], lowest: [Cost]
       kept.push(id)
     })
 
+    spec left = is_seen.count(seen => not seen) + waiting.size
     for id in kept[start..] {
+      invariant is_seen.count(seen => not seen) + waiting.size == left
+
       graph.each_operand(id, operand => {
+        invariant is_seen.count(seen => not seen) + waiting.size == left
+
         if not replace(edit is_seen[operand], true) { waiting.push(operand) }
       })
     }

@@ -28,7 +28,7 @@ internal fn Snapshot.new(take roles: Roles) -> Snapshot {
 
 // Starts a round, for rules that start with these operators.
 internal fn Snapshot.refill(edit self, edit graph: Graph, wanted: [Wanted]) {
-  proved require graph.is_valid()
+  proved require graph.is_valid() and graph.is_rebuilt()
   claim graph.is_valid() and graph.keeps(old graph)
 
   var any_fresh: Signature = 0
@@ -46,6 +46,8 @@ internal inline fn Snapshot.may_match(self, root: OperatorId, filter: Filter) ->
 
 // The graph must not relink a leader's members, or rehash one, until this has been called.
 internal inline fn Snapshot.preserve(edit self, graph: Graph, class: ClassNumber) {
+  proved require graph.is_sound()
+
   @members.preserve(graph, @roles, @region, class)
 }
 
@@ -55,5 +57,7 @@ internal inline fn Snapshot.members_with(
   class: ClassNumber,
   role: Role,
 ) -> Span {
+  proved require graph.is_sound()
+
   @members.having(graph, @roles, @region, class, role)
 }

@@ -38,7 +38,7 @@ internal spec fn Graph.operand_class(self, id: NodeId, at: Int) -> ClassNumber {
   @leader(@node(id + at / 2).operands[at % 2])
 }
 
-spec fn Graph.is_sound(self) -> Bool {
+internal spec fn Graph.is_sound(self) -> Bool {
   opaque
 
   @has_operators()
@@ -101,11 +101,9 @@ spec fn Graph.links_members(self) -> Bool {
 
 spec fn Graph.links_member(self, id: NodeId) -> Bool {
   (node, owner) = (@node(id), @member_lists.owner(id))
-  (not node.is_live() or owner == node.class)
-    and (owner == no_list
-      or id < @nodes.size
-        and node.state != :extension
-        and @member_lists.next(id) == node.next_member)
+  @member_lists.next(id) == node.next_member
+    and (not node.is_live() or owner == node.class)
+    and (owner == no_list or id < @nodes.size and node.state != :extension)
 }
 
 spec fn Graph.links_uses(self) -> Bool {
@@ -114,8 +112,8 @@ spec fn Graph.links_uses(self) -> Bool {
 }
 
 spec fn Graph.links_use(self, use: Use) -> Bool {
-  @use_lists.owner(use) == no_list
-    or use / 2 < @nodes.size and @use_lists.next(use) == @nodes[use / 2].next_uses[use % 2]
+  @use_lists.next(use) == @node(use / 2).next_uses[use % 2]
+    and (@use_lists.owner(use) == no_list or use / 2 < @nodes.size)
 }
 
 // The node that a use belongs to.
@@ -315,7 +313,9 @@ spec fn Graph.has_appended(
     and @nodes[id].state == :current
     and @nodes[id].class == class
     and @nodes[id].is_wide == (more.size > 0)
-    and every at in id + 1..@nodes.size { extends(@nodes[at], NodeId(id), more, at - id - 1) }
+    and every at in id + 1..@nodes.size {
+      @nodes[at].next_member == no_node and extends(@nodes[at], NodeId(id), more, at - id - 1)
+    }
 }
 
 // Whether the nodes are an earlier graph's, apart from their classes, lists and staleness.
@@ -387,6 +387,21 @@ spec fn Graph.has_rehashed(self, before: Graph, id: NodeId) -> Bool {
   every other: NodeId {
     other == id or @table.hash_for(other) == before.table.hash_for(other)
   }
+}
+
+internal proof fn valid_is_sound(graph: Graph) {
+  about graph.is_valid()
+  claim if graph.is_valid() { graph.is_sound() }
+}
+
+// Following the members' links comes to an end, wherever it starts.
+internal proof fn members_end(graph: Graph, id: NodeId) {
+  require graph.is_sound(), id != no_node
+  claim graph.member_lists.distance(graph.node(id).next_member) < graph.member_lists.distance(id)
+
+  prove graph.links_member(id)
+
+  next_is_later(graph.member_lists, id)
 }
 
 pub proof fn leaders_are_settled(graph: Graph) {
@@ -535,6 +550,7 @@ proof fn same_nodes_stay_stored(before: Graph, after: Graph) {
 }
 
 proof fn same_nodes_stay_sound(before: Graph, after: Graph) {
+  require after.merge_count == before.merge_count
   require before.is_sound(), differ_only_in_marks(after.nodes, before.nodes)
   require after.more_operands == before.more_operands, identical(after.table, before.table)
   require after.has_same_lists(before), after.has_same_operators(before)

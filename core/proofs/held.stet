@@ -109,6 +109,7 @@ proof fn all_are_kept(before: Graph, after: Graph, gone: NodeId, twin: NodeId) {
       and before.node(twin).is_live()
       and before.are_alike(gone, twin)
       and after.leader(before.node(twin).class) == after.leader(before.node(gone).class)
+  require after.spent() >= before.spent()
   claim after.keeps(before)
 
   prove every id: NodeId {
