@@ -91,7 +91,7 @@ pub fn EGraph.add(edit self, expression: Expr) -> ClassId {
 pub fn EGraph.merge(edit self, a: ClassId, b: ClassId) {
   claim @graph.leader(number_of(a)) == @graph.leader(number_of(b))
 
-  _ = @graph.merge(number_of(a), number_of(b))
+  _ = @graph.merge(@graph.number_for(a), @graph.number_for(b))
 }
 
 // Rehashes the nodes that merges have affected, and merges the classes that this shows to be equal.
@@ -108,7 +108,7 @@ pub fn EGraph.are_equal(edit self, a: ClassId, b: ClassId) -> Bool {
     and result == (@graph.leader(number_of(a)) == @graph.leader(number_of(b)))
 
   @rebuild()
-  @graph.find(number_of(a)) == @graph.find(number_of(b))
+  @graph.find(@graph.number_for(a)) == @graph.find(@graph.number_for(b))
 }
 
 pub data Counts {
@@ -159,7 +159,7 @@ pub fn EGraph.extract(edit self, class: ClassId, costs: Costs) -> Expr fails Cos
   }
 
   @rebuild()
-  leader = @graph.find(number_of(class))
+  leader = @graph.find(@graph.number_for(class))
   proof leaders_are_settled(@graph)
   prove every form: Expr {
     @graph.holds(form, leader) == @graph.holds(form, number_of(class))

@@ -51,7 +51,6 @@ internal inline fn Batch.rename(
   loser: ClassNumber,
   winner: ClassNumber,
 ) {
-  proved require register_count <= @columns.size
   claim @columns.size == old @columns.size
   claim every register in 0..@columns.size {
     every row in 0..batch_size {

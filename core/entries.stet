@@ -31,7 +31,7 @@ internal inline fn first_of(id: NodeId, node: Node) -> u32 {
 internal fn Entries.spell_out(edit self, graph: Graph, start: Size, end: Size) {
   for edit first in @firsts[start..end] {
     id = replace(edit first, u32(@wide.size))
-    graph.each_operand(id, operand => @wide.push(operand))
+    for at in 0..graph.arity(id) { @wide.push(graph.operand(id, at)) }
   }
 }
 

@@ -308,22 +308,45 @@ fn Search.last_expr(self, graph: Graph, costs: ProofOnly<Costs>) -> Expr {
 
     invariant turn == 0 or not is_used[turn - 1] or positions[turn - 1] == terms.size - 1
 
-    proof live_node(graph, id)
-    prove @uses_operands(graph, is_used, turn) and @has_operands(graph, id, turn)
     positions.push(terms.size)
     if not is_used[turn] { continue }
-    operands = List.filled_by(graph.arity(id), at => positions[@turns[graph.operand(id, at)]])
-    terms.push(Term { operator: graph.operators[graph.nodes[id].operator].name, operands })
+    prove @uses_operands(graph, is_used, turn)
+    term = @term_of(graph, turn, positions)
+    proof term_is_spelled(self, graph, terms, ids, term, id)
+    terms.push(term)
     spec ids = ids + [id]
-    prove every at in 0..terms.size - 1 { @spells_term(graph, terms, ids, at) } by {
-      prove @spells_term(graph, terms[..terms.size - 1], ids[..ids.size - 1], at)
-    }
-
-    prove @spells_term(graph, terms, ids, terms.size - 1)
   }
 
   proof spelled_is_held(self, graph, costs, terms, ids, terms.size - 1)
   expr.from_ordered(terms)
+}
+
+// Makes the term of a chosen node, given the position of each earlier one's.
+fn Search.term_of(self, graph: Graph, turn: Size, positions: [Int]) -> Term {
+  proved require graph.is_valid() and graph.is_rebuilt() and @has_chosen(graph)
+  proved require turn < @chosen.size and turn <= positions.size
+  spec node = @chosen[turn]
+  claim graph.is_root(node, result, graph.node(node).class)
+  claim every at, operand in result.operands {
+    positions.get(@turn(graph.operand_class(node, at))) == operand
+  }
+
+  id = @chosen[turn]
+  proof live_node(graph, id)
+  var operands = List<Int>()
+  operands.reserve_exact(graph.arity(id))
+  for at in 0..graph.arity(id) {
+    invariant operands.size == at
+    invariant every done in 0..at {
+      positions.get(@turn(graph.operand_class(id, done))) == operands[done]
+    }
+
+    class = graph.operand(id, at)
+    prove class == graph.operand_class(id, at) and 0 <= @turn(class) < turn
+    operands.push(positions[@turns[class]])
+  }
+
+  Term { operator: graph.operators[graph.nodes[id].operator].name, operands }
 }
 
 // Says of each chosen node whether the last one's expression has it.

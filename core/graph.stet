@@ -7,6 +7,8 @@
 
 part proofs/graph, proofs/held
 
+must only panic explicitly
+
 import ./chains { Chains, front_is_first, next_is_later, no_list }
 import ./expr { Expr, Term }
 import ./node_table { NodeId, NodeTable, Place, no_node }
@@ -21,9 +23,29 @@ internal const no_class: ClassNumber = 0
 // The number that callers know a class by. It doesn't count `no_class`.
 pub type ClassId = index of Graph.classes
 
-pub fn number_of(class: ClassId) -> ClassNumber { ClassNumber(Int(class) + 1) }
+pub spec fn number_of(class: ClassId) -> ClassNumber {
+  ClassNumber.of(Int(class) + 1) else no_class
+}
 
-pub fn id_of(class: ClassNumber) -> ClassId { ClassId(Int(class) - 1) }
+pub fn Graph.number_for(self, class: ClassId) -> ClassNumber {
+  proved require @is_valid()
+  claim result == number_of(class) and no_class < result < @leaders.size
+
+  if Int(class) + 1 >= @classes.size { unknown_class() }
+  ClassNumber(Int(class) + 1)
+}
+
+pub fn id_of(class: ClassNumber) -> ClassId {
+  proved require class != no_class
+  claim number_of(result) == class
+
+  ClassId(Int(class) - 1)
+}
+
+// These are the only two ways for this module to panic.
+internal fn unknown_class() -> never { panic("that isn't a class of this graph") }
+
+internal fn too_large() -> never { panic("the graph is too large for its 32-bit numbers") }
 
 // A position in Graph.operators.
 internal type OperatorId = u32
@@ -105,6 +127,7 @@ pub type Graph {
   // For each node, the operands that its extensions hold.
   more_operands: ProofOnly<List<List<ClassNumber>>> = proof_only([[]]),
 } where nodes.size > 0 and classes.size > 0 and leaders.size == classes.size
+  claim every id in @changed { id < @nodes.size }
 
 pub fn Graph.new() -> Graph {
   claim result.is_valid() and result.stored_count == 0
@@ -135,9 +158,20 @@ internal fn Graph.expect_nodes(edit self, count: Size) {
   proof all_are_kept(old self, self, no_node, no_node)
 }
 
-pub fn Graph.node_count(self) -> Size { @stored_count - @duplicate_count }
+pub fn Graph.node_count(self) -> Size {
+  proved require @is_valid()
 
-pub fn Graph.class_count(self) -> Size { @classes.size - 1 - @merge_count }
+  proof counts_overlap(@nodes, node => node.state == :extension, node => node.state == :duplicate)
+  @stored_count - @duplicate_count
+}
+
+pub fn Graph.class_count(self) -> Size {
+  proved require @is_valid()
+  claim result == @stored_count - @spent()
+
+  prove @counts_classes()
+  @classes.size - 1 - @merge_count
+}
 
 // One more than the highest class number, which is the size of a table that's indexed by class.
 internal fn Graph.class_limit(self) -> Size { @classes.size }
@@ -199,7 +233,9 @@ pub spec fn Graph.follows(self, before: Graph, node_budget: Int) -> Bool {
     and before.stored_count <= @stored_count <= max(before.stored_count, node_budget)
 }
 
-pub inline fn Graph.find(self, class: ClassNumber) -> ClassNumber { @leaders[class] }
+pub inline fn Graph.find(self, class: ClassNumber) -> ClassNumber {
+  @leaders.get(class) else unknown_class()
+}
 
 internal fn Graph.intern(edit self, operator: Operator) -> OperatorId {
   proved require @is_valid()
@@ -212,14 +248,16 @@ internal fn Graph.intern(edit self, operator: Operator) -> OperatorId {
   id
 }
 
-internal inline fn Graph.arity(self, id: NodeId) -> Size { @operators[@nodes[id].operator].arity }
+internal inline fn Graph.arity(self, id: NodeId) -> Size {
+  require id < @nodes.size and @nodes[id].operator < @operators.size
 
-internal inline fn Graph.operand(self, id: NodeId, at: Size) -> ClassNumber {
-  @nodes[id + at / 2].operands[at % 2]
+  @operators[@nodes[id].operator].arity
 }
 
-internal inline fn Graph.each_operand(self, id: NodeId, visit: fn(ClassNumber)) {
-  for at in 0..@arity(id) { visit(@operand(id, at)) }
+internal inline fn Graph.operand(self, id: NodeId, at: Size) -> ClassNumber {
+  require id + at / 2 < @nodes.size
+
+  @nodes[id + at / 2].operands[at % 2]
 }
 
 internal fn Graph.live_nodes(self) -> List<NodeId> {
@@ -231,50 +269,26 @@ internal fn Graph.live_nodes(self) -> List<NodeId> {
 
 // Returns where a leader's two lists start.
 internal inline fn Graph.fronts(self, class: ClassNumber) -> (NodeId, Use) {
-  claim if @is_valid() { result.1 == @use_lists.front(class) }
+  require class < @classes.size
+
+  claim if @is_valid() {
+    result.0 == @member_lists.front(class) and result.1 == @use_lists.front(class)
+  }
 
   (@classes[class].members, @classes[class].uses)
 }
 
-// Visits a leader's nodes.
-internal inline fn Graph.each_member(self, class: ClassNumber, visit: fn(NodeId)) {
-  proved require @is_valid()
-
-  prove @links_members()
-  proof front_is_first(@member_lists, class)
-  var id = @classes[class].members
-  while id != no_node {
-    invariant id == no_node or @member_lists.owner(id) != no_list
-    decreases @member_lists.distance(id)
-
-    prove @links_member(id)
-    proof next_is_later(@member_lists, id)
-    if @nodes[id].state != :duplicate { visit(id) }
-    id = @nodes[id].next_member
-  }
-}
-
 internal inline fn user_of(nodes: [Node], use: Use) -> NodeId {
+  require use / 2 < nodes.size
+
   if nodes[use / 2].state == :extension { nodes[use / 2].class } else { use / 2 }
 }
 
-// Visits the node of each use in the rest of a list, and says whether it's live, not a duplicate.
-internal inline fn Graph.each_user_from(self, first: Use, visit: fn(NodeId, Bool)) {
-  proved require @is_valid()
+internal inline fn Graph.next_use(self, use: Use) -> Use {
+  require use / 2 < @nodes.size
 
-  var use = first
-  while use != no_use {
-    decreases @use_lists.distance(use)
-
-    prove @links_use(use)
-    proof next_is_later(@use_lists, use)
-    id = user_of(@nodes, use)
-    visit(id, @nodes[id].state != :duplicate)
-    use = @next_use(use)
-  }
+  @nodes[use / 2].next_uses[use % 2]
 }
-
-internal inline fn Graph.next_use(self, use: Use) -> Use { @nodes[use / 2].next_uses[use % 2] }
 
 internal inline fn key_of(operator: OperatorId, operands: [ClassNumber]) -> Key {
   Key { operator, first: operands.get(0) else no_class, second: operands.get(1) else no_class }
@@ -387,16 +401,13 @@ internal inline fn Graph.lookup_rows(
   var hashes = [u32(0); batch_size], guesses = [no_node; batch_size]
   for row in 0..batch_size { hashes[row] = hash_of(key_at(row), no_more) }
   possible = @table.guess(hashes, count, edit guesses)
+  prove every row in 0..batch_size { guesses[row] < @nodes.size }
   prove every row in 0..batch_size { @is_leader(@nodes[guesses[row]].class) }
     and @is_leader(no_class)
   each_row(count, row => {
     invariant every at in 0..batch_size { @is_leader(found[at]) or found[at] == (old found)[at] }
 
-    (node, key) = (@nodes[guesses[row]], key_at(row))
-    difference = (node.operator ^ key.operator)
-      | (node.operands[0] ^ key.first)
-      | (node.operands[1] ^ key.second)
-    found[row] = node.class & (u32(0) -% u32(difference == 0))
+    found[row] = @class_if_key(guesses[row], key_at(row))
   })
 
   var unsure = possible & rows_where(row => found[row] == no_class)
@@ -406,6 +417,18 @@ internal inline fn Graph.lookup_rows(
     row = pop_row(edit unsure)
     found[row] = @lookup(key_at(row), no_more)
   }
+}
+
+// Returns a node's class if it has this key, or else `no_class`, without a branch.
+inline fn Graph.class_if_key(self, id: NodeId, key: Key) -> ClassNumber {
+  proved require id < @nodes.size
+  claim result == if @nodes[id].key() == key { @nodes[id].class } else { no_class }
+
+  node = @nodes[id]
+  difference = (node.operator ^ key.operator)
+    | (node.operands[0] ^ key.first)
+    | (node.operands[1] ^ key.second)
+  node.class & (u32(0) -% u32(difference == 0))
 }
 
 // Returns the class of a node, after storing it if it's new. It then goes in the class `into`, or
@@ -451,7 +474,7 @@ inline fn Graph.store(edit self, key: Key, more: [ClassNumber], into: ClassNumbe
 
   id = NodeId(@nodes.size)
   (class, next_member) = @add_member(id, into)
-  spec joined = self
+  proof leaders_stay(old @leaders, @leaders, old @leaders.size)
   @append(key, more, class, next_member)
   @changed.push(id)
   @stored_count += 1
@@ -463,7 +486,9 @@ inline fn Graph.store(edit self, key: Key, more: [ClassNumber], into: ClassNumbe
 inline fn Graph.add_member(edit self, id: NodeId, into: ClassNumber) -> (ClassNumber, NodeId) {
   proved require @lists_merged() and @links_members() and @links_uses()
   proved require id == @nodes.size and @is_leader(into)
-  claim @lists_merged() and @links_uses() and @classes.size <= old @classes.size + 1
+  claim @lists_merged() and @links_uses()
+  claim @leaders == if into == no_class { old @leaders + [result.0] } else { old @leaders }
+  claim into != no_class or result.0 == old @leaders.size
   claim (old @leaders).is_prefix_of(@leaders) and @is_leader(result.0) and result.0 != no_class
   claim every class: ClassNumber { @member_lists.front(class) == @class(class).members }
   claim every other: NodeId { other == id or @links_member(other) }
@@ -472,11 +497,11 @@ inline fn Graph.add_member(edit self, id: NodeId, into: ClassNumber) -> (ClassNu
   prove @links_member(id)
   if into != no_class {
     @member_lists = proof_only(@member_lists.pushed(into, id))
-    @classes[into].weight += 1
+    add_weight(edit @classes[into], 1)
     return (into, replace(edit @classes[into].members, id))
   }
 
-  class = ClassNumber(@classes.size)
+  class = ClassNumber.of(@classes.size) else too_large()
   proof front_is_first(@merged_lists, class)
   @member_lists = proof_only(@member_lists.pushed(class, id))
   @classes.push(Class { members: id, weight: 1 })
@@ -492,7 +517,8 @@ inline fn Graph.append(
   class: ClassNumber,
   next_member: NodeId,
 ) {
-  proved require @links_uses() and @more_operands.size == @nodes.size
+  proved require @links_uses() and @more_operands.size == @nodes.size and @nodes.size <= 1 << 31
+  proved require @are_leaders(key, more)
   claim @links_uses() and @lists_new_uses(old self) and @has_same_classes(old self)
   claim @has_appended(old self, key, more, class)
     and @nodes[old @nodes.size].next_member == next_member
@@ -530,12 +556,12 @@ inline fn Graph.append(
 
 // Pushes a node or an extension, and puts it in the lists of its operands' uses.
 inline fn Graph.push_node(edit self, node: Node) {
-  proved require @links_uses()
+  proved require @links_uses() and every class in node.operands { class < @classes.size }
   claim @links_uses() and @lists_new_uses(old self) and @has_same_classes(old self)
   claim @nodes.size == old @nodes.size + 1 and @nodes.size <= 1 << 31
   claim @nodes == old @nodes + [Node { ..node, next_uses: @nodes[old @nodes.size].next_uses }]
 
-  use = Use(2 * @nodes.size)
+  use = Use.of(2 * @nodes.size) else too_large()
   prove @links_use(use) and @links_use(use + 1)
   @use_lists =
     proof_only(@use_lists.pushed(node.operands[0], use).pushed(node.operands[1], use + 1))
@@ -543,10 +569,16 @@ inline fn Graph.push_node(edit self, node: Node) {
   @nodes.push(Node { ..node, next_uses })
 }
 
+inline fn add_weight(edit class: Class, weight: u32) {
+  class.weight = class.weight.checked_add(weight) else too_large()
+}
+
 // Returns the use that comes after this one in the class's list.
 inline fn Graph.add_use(edit self, class: ClassNumber, use: Use) -> Use {
+  proved require class < @classes.size
+
   edit used = @classes[class]
-  used.weight += 1
+  add_weight(edit used, 1)
   replace(edit used.uses, use)
 }
 
@@ -628,6 +660,7 @@ internal inline fn Graph.merge_with_notice(
   proved require @is_sound() and a != no_class and b != no_class and @leader(a) != @leader(b)
 
   var winner = @find(a), loser = @find(b)
+  prove @has_leaders()
 
   // The lighter class moves, so no node or class moves more than a logarithmic number of times.
   if @classes[winner].weight < @classes[loser].weight { swap(edit winner, edit loser) }
@@ -649,7 +682,8 @@ fn Graph.absorb(edit self, winner: ClassNumber, loser: ClassNumber) {
   prove @links_uses() and @has_users()
   spec moved = self
   @move_uses(winner, loser)
-  @classes[winner].weight += replace(edit @classes[loser].weight, 0)
+  weight = replace(edit @classes[loser].weight, 0)
+  add_weight(edit @classes[winner], weight)
   @merge_count += 1
   prove @has_same_nodes(old self)
   proof same_nodes_stay_stored(old self, self)
@@ -657,6 +691,7 @@ fn Graph.absorb(edit self, winner: ClassNumber, loser: ClassNumber) {
   prove @links_members()
   prove @links_uses()
   prove @has_classes()
+  proof one_leader_less(old @leaders, @leaders, loser, @leaders.size)
   prove @has_nodes_of(old self, no_node)
   proof all_are_kept(old self, self, no_node, no_node)
   prove every use: Use {
@@ -728,7 +763,10 @@ inline fn Graph.move_merged(edit self, winner: ClassNumber, loser: ClassNumber) 
 }
 
 inline fn Graph.move_members(edit self, winner: ClassNumber, loser: ClassNumber) {
-  proved require @links_members() and @nodes.size <= 1 << 31 and winner != loser
+  proved require @links_members()
+    and @nodes.size <= 1 << 31
+    and winner != loser
+    and max(winner, loser) < @classes.size
   claim @links_members() and @nodes.size == old @nodes.size
   claim every id in 0..@nodes.size {
     (before, node) = ((old @nodes)[id], @nodes[id])
@@ -793,7 +831,10 @@ inline fn Graph.move_members(edit self, winner: ClassNumber, loser: ClassNumber)
 
 // Each node that uses the loser becomes stale.
 inline fn Graph.move_uses(edit self, winner: ClassNumber, loser: ClassNumber) {
-  proved require @links_uses() and @has_users() and winner != loser
+  proved require @links_uses()
+    and @has_users()
+    and winner != loser
+    and max(winner, loser) < @classes.size
   claim @links_uses() and @has_only_gone_stale(old self)
   claim every use: Use {
     if @is_live_use(use) {
@@ -885,6 +926,10 @@ internal simd fn Graph.rebuild_with_notice(edit self, notice: fn(Graph, ClassNum
       prove @node(id).state == :stale
       proof unfold @is_sound()
       proof extensions_hold_more(self, id)
+      prove if batch.get(position + 4) is some(soon) {
+        batch[position..].count_of(soon) > 0 and @node(soon).state == :stale
+      }
+
       if batch.get(position + 8) is some(later) { @nodes.prefetch(later) }
       if batch.get(position + 4) is some(soon) { @prefetch_rehash(soon) }
       notice(self, @nodes[id].class)
@@ -1024,6 +1069,7 @@ internal fn Graph.take_changed(edit self, edit changed: List<NodeId>) {
   if @stored_count >= @expected_count { @changed = [] }
   var count = 0
   for at in 0..changed.size {
+    invariant 0 <= count <= at and every id in changed { id < @nodes.size }
     invariant differ_only_in_marks(@nodes, old @nodes)
 
     id = changed[at]

@@ -4,7 +4,7 @@
 // most `reach` steps above a fresh node. Looking only there keeps a round that changes little
 // cheap, however large the graph is.
 
-import ./graph { ClassNumber, Graph, Node, Use, no_class, no_use }
+import ./graph { ClassNumber, Graph, Node, Use, no_class, no_use, user_of, uses_end }
 import ./node_table { NodeId, no_node }
 import ./roles { Kinds, Role, Roles, Signature, always, signature_of }
 
@@ -130,13 +130,20 @@ fn Region.climb_further(edit self, graph: Graph, roles: Roles) {
 inline fn add_users(graph: Graph, uses: Use, edit marks: [Mark], edit nodes: List<NodeId>) {
   proved require graph.is_valid()
 
-  graph.each_user_from(uses, (user, is_live) => {
+  var use = uses
+  while use != no_use {
+    decreases graph.use_lists.distance(use)
+
+    proof uses_end(graph, use)
+    user = user_of(graph.nodes, use)
+    use = graph.next_use(use)
+
     // A branch here would go either way at random.
-    is_new = is_live & (marks[user] == :unmarked)
+    is_new = (graph.nodes[user].state != :duplicate) & (marks[user] == :unmarked)
     marks[user] = if is_new { :above } else { marks[user] }
     nodes.push(user)
     nodes.truncate(nodes.size - Int(not is_new))
-  })
+  }
 }
 
 // Returns the fresh nodes, in the order in which a left side that's just a variable matches them.

@@ -3,8 +3,12 @@
 // Most right sides are in the graph already. So a batch's lookups are done first, a column at a
 // time, and only the rows that would change the graph are then gone through one by one.
 
+must only panic explicitly
+
 import ./batch { Batch, Column }
-import ./graph { ClassNumber, Graph, Key, OperatorId, leaders_are_settled, no_class, no_more }
+import ./graph {
+  ClassNumber, Graph, Key, OperatorId, leaders_are_settled, no_class, no_more, unknown_class,
+}
 import ./rows { Row, RowCount, Rows, batch_size, each_row, first_rows, pop_row, rows_where }
 import ./rule { Rule, Step }
 import ./snapshot { Snapshot }
@@ -25,7 +29,7 @@ internal inline fn Rewriter.begin(edit self) { @batch.size = 0 }
 
 // Whether these are the graph's numbers for the operators of a rule's builds.
 internal spec fn are_operators_of(operators: [OperatorId], rule: Rule, graph: Graph) -> Bool {
-  every at, build in rule.builds {
+  operators.size >= rule.builds.size and every at, build in rule.builds {
     operators.get(at) is some(id) and graph.operators.get(id) == build.operator
   }
 }
@@ -86,6 +90,7 @@ internal simd fn Rewriter.flush(
   rule: Rule,
   operators: [OperatorId],
 ) -> Bool {
+  require rule.blank < @batch.columns.size
   proved require graph.is_valid() and are_operators_of(operators, rule, graph)
   claim graph.follows(old graph, @node_budget)
   claim result or graph.stored_count >= @node_budget
@@ -135,6 +140,8 @@ simd fn Rewriter.look_up_rows(
   operators: [OperatorId],
 ) -> Rows {
   proved require graph.is_valid()
+    and rule.blank < @batch.columns.size
+    and operators.size >= rule.builds.size
   claim is_ready(@batch, graph, rule) and result < 1 << @batch.row_count()
 
   proof unfold rule.is_well_formed()
@@ -267,11 +274,11 @@ simd fn Rewriter.merge(
   left: ClassNumber,
   right: ClassNumber,
 ) {
-  require left != no_class and right != no_class
   proved require graph.is_valid() and is_ready(@batch, graph, rule)
   proved require graph.is_leader(left) and graph.is_leader(right) and left != right
   claim graph.is_valid() and graph.keeps(old graph) and is_ready(@batch, graph, rule)
 
+  if left == no_class or right == no_class { unknown_class() }
   graph.merge_with_notice(left, right, (before, loser) => {
     snapshot.preserve(before, loser)
     @batch.rename(rule.blank, loser, if loser == left { right } else { left })
@@ -283,6 +290,7 @@ inline fn key_at(columns: [Column], build: Step, operator: OperatorId, row: Row)
 }
 
 inline fn fill_more(edit more: List<ClassNumber>, columns: [Column], build: Step, row: Row) {
+  proved require every operand in build.operands { 0 <= operand.register < columns.size }
   claim is_more_of(more, columns, build, row)
 
   more.clear()

@@ -3,6 +3,8 @@
 // Each distinct subexpression of a rule has a register, which holds a class while the rule runs.
 // One that appears twice, on either side, is therefore only matched or built once.
 
+must only panic explicitly
+
 import scan { ParseError, Scanner }
 import ./expr { Expr, Term }
 import ./graph { Operator }
@@ -123,17 +125,33 @@ fn compile(left_side: Expr, right_side: Expr) -> Rule {
   left_count = registers.size
   right = assign_registers(edit registers, right_side)
   terms = registers.keys()
+  (searches, builds) = (searches_of(terms, left), builds_of(terms, left, left_count))
+  inputs = inputs_of(builds, left, right, left_count)
+  (reach, shape) = (reach_of(left_side), shape_of(searches))
+  Rule { blank: terms.size, searches, builds, inputs, left, right, reach, shape }
+}
 
-  var is_set = List.filled(terms.size, false), searches = List<Step>(), builds = List<Step>()
+spec fn are_registers(terms: [Term]) -> Bool {
+  every term in terms {
+    every operand in term.operands { 0 <= operand < terms.size }
+  }
+}
+
+fn searches_of(terms: [Term], left: Int) -> List<Step> {
+  proved require are_registers(terms) and 0 <= left < terms.size
+
+  var is_set = List.filled(terms.size, false), searches = List<Step>()
   var to_search = Deque<Int>()
   to_search.push_back(left)
   while to_search.pop_front() is some(register) {
+    invariant every waiting in to_search { 0 <= waiting < terms.size }
     decreases is_set.count(set => not set) + to_search.size
 
     if is_variable(terms[register]) { continue }
     step = step_for(register, terms[register], edit is_set)
     spec waiting = to_search.size
     for at, operand in step.operands {
+      invariant every other in to_search { 0 <= other < terms.size }
       invariant to_search.size == waiting + step.operands[..at].count(done => done.is_first_mention)
 
       if not operand.is_first_mention { continue }
@@ -149,7 +167,21 @@ fn compile(left_side: Expr, right_side: Expr) -> Rule {
     searches.push(step)
   }
 
-  is_set.fill(true)
+  searches
+}
+
+// The first `left_count` terms are the left side's.
+fn builds_of(terms: [Term], left: Int, left_count: Size) -> List<Step> {
+  proved require are_registers(terms) and left_count <= terms.size
+  claim result.size == terms.size - left_count
+  claim every at, build in result {
+    build.register == left_count + at
+      and (build.into == left or build.into == terms.size)
+      and build.is_whole(terms.size)
+      and every operand in build.operands { 0 <= operand.register < terms.size }
+  }
+
+  var is_set = List.filled(terms.size, true), builds = List<Step>()
   for register in left_count..terms.size {
     invariant builds.size == register - left_count
     invariant every at, build in builds {
@@ -164,6 +196,22 @@ fn compile(left_side: Expr, right_side: Expr) -> Rule {
 
   // The right side's root goes straight into the left's class, which saves a merge.
   if edit builds.last() is some(root) { root.into = left }
+  builds
+}
+
+fn inputs_of(builds: [Step], left: Int, right: Int, left_count: Size) -> List<Int> {
+  proved require 0 <= left < left_count and right >= 0
+  proved require every build in builds {
+    every operand in build.operands { operand.register >= 0 }
+  }
+
+  claim every input in result { 0 <= input < left_count }
+  claim result.has(left) and (result.has(right) or right >= left_count)
+  claim every build in builds {
+    every operand in build.operands {
+      result.has(operand.register) or operand.register >= left_count
+    }
+  }
 
   var inputs = Set.of([left, right])
   for at, build in builds {
@@ -176,8 +224,7 @@ fn compile(left_side: Expr, right_side: Expr) -> Rule {
   }
 
   inputs.retain(register => register < left_count)
-  (reach, shape) = (reach_of(left_side), shape_of(searches))
-  Rule { blank: terms.size, searches, builds, inputs: inputs.keys(), left, right, reach, shape }
+  inputs.keys()
 }
 
 spec fn is_numbered(registers: Map<Term, Int>) -> Bool {
@@ -252,7 +299,9 @@ fn shape_of(searches: [Step]) -> Shape {
 
 fn reach_of(side: Expr) -> Size {
   var heights = List<Int>()
-  for term in side.terms {
+  for done, term in side.terms {
+    invariant heights.size == done and every height in heights { 0 <= height <= done }
+
     below = term.operands.map(at => heights[at]).max() else 0
     heights.push(if is_variable(term) { 0 } else { below + 1 })
   }

@@ -3,6 +3,8 @@
 //
 // A match is skipped if none of its nodes has changed since the round before, which applied it.
 
+must only panic explicitly
+
 import ./graph { Graph, OperatorId }
 import ./matcher { Job, Matcher }
 import ./roles { Filter, Roles, Signature }
@@ -24,6 +26,7 @@ data Runner { rule: Int, first_step: Size, filter: Filter = Filter {} }
 
 spec fn Runner.is_for(self, graph: Graph, rules: [Rule], operators: [OperatorId]) -> Bool {
   rules.get(@rule) is some(rule)
+    and @first_step + rule.step_count() <= operators.size
     and are_interned(graph, rule.builds, operators, @first_step + rule.searches.size)
 }
 
@@ -40,7 +43,7 @@ pub fn saturate(edit graph: Graph, rules: [Rule], node_budget: Size, max_rounds:
 
   graph.rebuild()
   var operators = List<OperatorId>(), runners = List<Runner>()
-  operators.reserve(rules.sum(rule => rule.step_count()))
+  operators.reserve(4 * rules.size)  // Few rules have more steps.
   runners.reserve(rules.size)
   for at, rule in rules {
     invariant graph.follows(old graph, node_budget) and graph.is_rebuilt() and runners.size == at
@@ -154,9 +157,13 @@ inline fn intern_steps(edit graph: Graph, steps: [Step], edit operators: List<Op
 
 // Returns what these rules want of their roots, with one item for each operator.
 fn wanted_by(runners: [Runner], rules: [Rule], operators: [OperatorId]) -> List<Wanted> {
+  proved require every runner in runners {
+    rules.get(runner.rule) is some(rule) and runner.first_step + rule.step_count() <= operators.size
+  }
+
   var wanted = Map<OperatorId, Signature>()
   for runner in runners {
-    if rules[runner.rule].shape == :variable { continue }
+    if rules[runner.rule].searches.is_empty() { continue }
     wanted.get_or_insert(operators[runner.first_step], 0) |= runner.filter.any_fresh
   }
 

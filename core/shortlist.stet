@@ -3,9 +3,14 @@
 // Following a class's users jumps around memory, while a pass over all the nodes reads it in order.
 // So the lowest cost of every class is found by passes, each of which lowers what costs it can.
 
+must only panic explicitly
+
+import ./chains { front_is_first, no_list }
 import ./floors { are_floors, is_floor, partial_cost }
-import ./graph { ClassNumber, Graph, live_node, no_class }
-import ./node_table { NodeId }
+import ./graph {
+  ClassNumber, Graph, has_operator, listed_member, live_node, members_end, no_class, too_large,
+}
+import ./node_table { NodeId, no_node }
 
 // Costs from here up aren't told apart, which leaves room to add three of them.
 const unreached = 1 << 61
@@ -21,6 +26,12 @@ data Bound { total: u32, price: u32, first: u32, second: u32 }
 
 spec fn Bound.is_met(self, totals: [Int]) -> Bool {
   (totals.get(@total) else 0) <= @price + (totals.get(@first) else 0) + (totals.get(@second) else 0)
+}
+
+spec fn are_within(bounds: [Bound], count: Int) -> Bool {
+  every bound in bounds {
+    bound.total < count and bound.first < count and bound.second < count
+  }
 }
 
 spec fn are_met(bounds: [Bound], totals: [Int]) -> Bool {
@@ -75,7 +86,8 @@ internal fn shortlist(graph: Graph, root: ClassNumber, prices: [u32]) -> Shortli
 // Returns a bound for each node that isn't a duplicate, and the number of totals.
 fn bounds_of(graph: Graph, prices: [u32]) -> (List<Bound>, Size) {
   proved require graph.is_valid() and graph.is_rebuilt()
-  claim result.1 >= graph.class_limit()
+  proved require prices.size == graph.operators.size
+  claim result.1 >= graph.class_limit() and are_within(result.0, result.1)
   claim every totals: List<Cost> {
     if are_met(result.0, totals) { are_floors(graph, prices, totals) }
   }
@@ -84,7 +96,7 @@ fn bounds_of(graph: Graph, prices: [u32]) -> (List<Bound>, Size) {
   bounds.reserve_exact(graph.nodes.size)
   proof if graph.node(0).is_live() { live_node(graph, 0) }
   for id in 1..graph.nodes.size {
-    invariant total_count >= graph.class_limit()
+    invariant total_count >= graph.class_limit() and are_within(bounds, total_count)
     invariant every totals: List<Cost> {
       if are_met(bounds, totals) {
         every done: NodeId {
@@ -97,10 +109,24 @@ fn bounds_of(graph: Graph, prices: [u32]) -> (List<Bound>, Size) {
     spec earlier = bounds
     proof if node.is_live() and id <= u32.max_value() { live_node(graph, NodeId(id)) }
     if node.state == :extension { continue }
+    proof has_operator(graph, id)
+    prove if node.is_live() and graph.arity(NodeId(id)) > 0 {
+      node.operands[0] == graph.operand_class(NodeId(id), 0)
+    }
+
+    prove if node.is_live() and graph.arity(NodeId(id)) > 1 {
+      node.operands[1] == graph.operand_class(NodeId(id), 1)
+    }
+
+    prove if node.is_live() {
+      max(node.class, max(node.operands[0], node.operands[1])) < graph.class_limit()
+    }
+
     var second = node.operands[1]
     if node.is_wide and node.state == :current {
       for at in 2..graph.arity(NodeId(id)) {
         invariant total_count >= graph.class_limit() and earlier.is_prefix_of(bounds)
+        invariant second < total_count and are_within(bounds, total_count)
         invariant every totals: List<Cost> {
           if are_met(bounds, totals) {
             (totals.get(second) else 0)
@@ -109,7 +135,7 @@ fn bounds_of(graph: Graph, prices: [u32]) -> (List<Bound>, Size) {
           }
         }
 
-        total = u32(total_count)
+        total = u32.of(total_count) else too_large()
         bounds.push(Bound { total, price: 0, first: graph.operand(NodeId(id), at), second })
         (second, total_count) = (total, total_count + 1)
       }
@@ -130,6 +156,7 @@ fn bounds_of(graph: Graph, prices: [u32]) -> (List<Bound>, Size) {
 
 // Applies each bound in turn, and returns the position after the last that lowered a cost.
 fn lower(bounds: [Bound], edit lowest: [Cost]) -> Size? {
+  proved require are_within(bounds, lowest.size)
   claim every at in 0..lowest.size { lowest[at] <= (old lowest)[at] }
   claim if result is some(end) { end <= bounds.size } else { lowest == old lowest }
   claim every at in (result else 0)..bounds.size { bounds[at].is_met(lowest) }
@@ -151,7 +178,8 @@ fn lower(bounds: [Bound], edit lowest: [Cost]) -> Size? {
 // have all its operands settled. So it only chooses a node whose dearest operand is as cheap as can
 // be.
 fn cheapest_below(graph: Graph, root: ClassNumber, prices: [u32], lowest: [Cost]) -> List<NodeId> {
-  proved require graph.is_valid()
+  proved require graph.is_valid() and graph.is_rebuilt() and graph.is_leader(root)
+  proved require prices.size == graph.operators.size and lowest.size >= graph.class_limit()
   claim every id in result { graph.node(id).is_live() }
 
   var is_seen = List.filled(graph.class_limit(), false), waiting: List<ClassNumber> = [root]
@@ -159,37 +187,70 @@ fn cheapest_below(graph: Graph, root: ClassNumber, prices: [u32], lowest: [Cost]
   is_seen[root] = true
   while waiting.pop() is some(class) {
     invariant every id in kept { graph.node(id).is_live() }
+    invariant is_seen.size == graph.class_limit()
+      and every other in waiting { graph.is_leader(other) }
     decreases is_seen.count(seen => not seen) + waiting.size
 
     start = kept.size
-    var earliest = unreached
-    graph.each_member(class, id => {
-      invariant every other in kept { graph.node(other).is_live() }
+    proof front_is_first(graph.member_lists, class)
+    var earliest = unreached, next = graph.fronts(class).0
+    while next != no_node {
+      invariant next == no_node or graph.member_lists.owner(next) != no_list
+      invariant start <= kept.size and every id in kept { graph.node(id).is_live() }
+      decreases graph.member_lists.distance(next)
 
-      var left = lowest[class] - prices[graph.nodes[id].operator], dearest = 0
-      for at in 0..graph.arity(id) {
-        cost = lowest[graph.operand(id, at)]
-        (left, dearest) = (left - cost, max(dearest, cost))
-        if left < 0 { return }
-      }
-
-      if left < 0 or dearest > earliest { return }
+      proof listed_member(graph, next)
+      proof members_end(graph, next)
+      member = next
+      next = graph.nodes[member].next_member
+      if graph.nodes[member].state == :duplicate { continue }
+      dearest = dearest_operand(graph, member, prices, lowest, lowest[class]) else continue
+      if dearest > earliest { continue }
       if dearest < earliest { kept.truncate(start) }
       earliest = dearest
-      kept.push(id)
-    })
+      kept.push(member)
+    }
 
     spec left = is_seen.count(seen => not seen) + waiting.size
     for id in kept[start..] {
       invariant is_seen.count(seen => not seen) + waiting.size == left
+      invariant every other in waiting { graph.is_leader(other) }
 
-      graph.each_operand(id, operand => {
+      proof live_node(graph, id)
+      for at in 0..graph.arity(id) {
         invariant is_seen.count(seen => not seen) + waiting.size == left
+        invariant every other in waiting { graph.is_leader(other) }
 
+        operand = graph.operand(id, at)
         if not replace(edit is_seen[operand], true) { waiting.push(operand) }
-      })
+      }
     }
   }
 
   kept
+}
+
+// Returns the cost of a node's dearest operand, unless the node costs more than a limit.
+inline fn dearest_operand(
+  graph: Graph,
+  id: NodeId,
+  prices: [u32],
+  lowest: [Cost],
+  limit: Cost,
+) -> Int? {
+  proved require graph.is_valid() and graph.is_rebuilt() and graph.node(id).is_live()
+  proved require prices.size == graph.operators.size and lowest.size >= graph.class_limit()
+
+  proof live_node(graph, id)
+  var left = limit - prices[graph.nodes[id].operator], dearest = 0
+  if left < 0 { return none }
+  for at in 0..graph.arity(id) {
+    invariant left >= 0
+
+    cost = lowest[graph.operand(id, at)]
+    (left, dearest) = (left - cost, max(dearest, cost))
+    if left < 0 { return none }
+  }
+
+  dearest
 }

@@ -144,6 +144,27 @@ spec fn Search.spells_term(self, graph: Graph, terms: [Term], ids: [NodeId], at:
     }
 }
 
+proof fn term_is_spelled(
+  state: Search,
+  graph: Graph,
+  terms: [Term],
+  ids: [NodeId],
+  term: Term,
+  id: NodeId,
+) {
+  require state.spells(graph, terms, ids), graph.is_root(id, term, graph.node(id).class)
+  require state.lowest.get(graph.node(id).class) == state.cost(graph, id)
+  require every at, operand in term.operands {
+    ids.get(operand) is some(below) and graph.node(below).class == graph.operand_class(id, at)
+  }
+
+  claim state.spells(graph, terms + [term], ids + [id])
+
+  prove every at in 0..terms.size { state.spells_term(graph, terms + [term], ids + [id], at) } by {
+    prove state.spells_term(graph, terms, ids, at)
+  }
+}
+
 proof fn spelled_is_held(
   state: Search,
   graph: Graph,

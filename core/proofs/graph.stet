@@ -125,7 +125,7 @@ spec fn Graph.is_live_use(self, use: Use) -> Bool { @node(@user(use)).is_live() 
 
 spec fn Graph.has_users(self) -> Bool {
   every node in @nodes {
-    node.state != :extension or @node(node.class).state != :extension
+    node.state != :extension or node.class < @nodes.size and @node(node.class).state != :extension
   }
 }
 
@@ -255,6 +255,7 @@ spec fn Graph.is_listed(self) -> Bool {
     and @links_members()
     and @links_uses()
     and @has_classes()
+    and @counts_classes()
     and every use: Use { @lists_use(use) }
 }
 
@@ -262,6 +263,42 @@ spec fn Graph.has_classes(self) -> Bool {
   every node in @nodes {
     not node.is_live() or @is_leader(node.class) and node.class != no_class
   }
+}
+
+spec fn Graph.counts_classes(self) -> Bool {
+  @classes.size - @merge_count == count_leaders(@leaders, @leaders.size)
+}
+
+// How many of the first classes are leaders.
+spec fn count_leaders(leaders: [ClassNumber], count: Int) -> Int {
+  decreases max(count, 0)
+  claim result >= Int(count > 0 and leaders.get(0) == 0)
+
+  if count <= 0 { return 0 }
+  count_leaders(leaders, count - 1)
+    + Int(leaders.get(count - 1) is some(leader) and leader == count - 1)
+}
+
+proof fn leaders_stay(before: [ClassNumber], after: [ClassNumber], count: Int) {
+  decreases max(count, 0)
+  require before.is_prefix_of(after), count <= before.size
+  claim count_leaders(after, count) == count_leaders(before, count)
+
+  if count > 0 { leaders_stay(before, after, count - 1) }
+}
+
+proof fn one_leader_less(
+  before: [ClassNumber],
+  after: [ClassNumber],
+  loser: ClassNumber,
+  count: Int,
+) {
+  decreases max(count, 0)
+  require count <= before.size, after.size == before.size, before.get(loser) == loser
+  require every at in 0..before.size { (after[at] == at) == (before[at] == at and at != loser) }
+  claim count_leaders(after, count) == count_leaders(before, count) - Int(loser < count)
+
+  if count > 0 { one_leader_less(before, after, loser, count - 1) }
 }
 
 spec fn Graph.used(self, use: Use) -> ClassNumber { @node(use / 2).operands[use % 2] }
@@ -373,6 +410,7 @@ spec fn Graph.has_refreshed(
 spec fn Graph.has_same_lists(self, before: Graph) -> Bool {
   @leaders == before.leaders
     and @classes == before.classes
+    and @merge_count == before.merge_count
     and identical(@merged_lists, before.merged_lists)
     and identical(@member_lists, before.member_lists)
     and identical(@use_lists, before.use_lists)
@@ -392,6 +430,17 @@ spec fn Graph.has_rehashed(self, before: Graph, id: NodeId) -> Bool {
 internal proof fn valid_is_sound(graph: Graph) {
   about graph.is_valid()
   claim if graph.is_valid() { graph.is_sound() }
+}
+
+// Following the uses' links comes to an end, wherever it starts.
+internal proof fn uses_end(graph: Graph, use: Use) {
+  require graph.is_sound(), use != no_use
+  claim graph.use_lists.distance(graph.node(use / 2).next_uses[use % 2])
+    < graph.use_lists.distance(use)
+
+  prove graph.links_use(use)
+
+  next_is_later(graph.use_lists, use)
 }
 
 // Following the members' links comes to an end, wherever it starts.
@@ -460,6 +509,25 @@ internal proof fn live_node(graph: Graph, id: NodeId) {
   prove graph.is_sound() and graph.unlisted(id) == 0
   unfold graph.is_sound()
   extensions_hold_more(graph, id)
+}
+
+// A list of members only has nodes, and no extensions.
+internal proof fn listed_member(graph: Graph, id: NodeId) {
+  require graph.is_valid(), graph.member_lists.owner(id) != no_list, id != no_node
+
+  spec next = graph.node(id).next_member
+  claim id < graph.nodes.size and graph.node(id).state != :extension
+  claim next == no_node or graph.member_lists.owner(next) != no_list
+
+  prove graph.links_member(id)
+  next_is_later(graph.member_lists, id)
+}
+
+internal proof fn has_operator(graph: Graph, id: Int) {
+  require graph.is_valid(), 0 < id < graph.nodes.size, graph.nodes[id].state != :extension
+  claim id < 1 << 31 and graph.nodes[id].operator < graph.operators.size
+
+  prove graph.is_in_place(id)
 }
 
 // The same, of a use that's in the list of a class other than `no_class`.
@@ -550,7 +618,6 @@ proof fn same_nodes_stay_stored(before: Graph, after: Graph) {
 }
 
 proof fn same_nodes_stay_sound(before: Graph, after: Graph) {
-  require after.merge_count == before.merge_count
   require before.is_sound(), differ_only_in_marks(after.nodes, before.nodes)
   require after.more_operands == before.more_operands, identical(after.table, before.table)
   require after.has_same_lists(before), after.has_same_operators(before)
