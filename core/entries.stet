@@ -13,7 +13,7 @@ internal data Entries {
   firsts: List<ClassNumber> = [],
   seconds: List<ClassNumber> = [],
   wide: List<ClassNumber> = [],
-}
+} where seconds.size == firsts.size
 
 internal inline fn Entries.make_room(edit self, count: Size) {
   if @firsts.size >= count + run_size { return }

@@ -234,7 +234,8 @@ pub spec fn Graph.follows(self, before: Graph, node_budget: Int) -> Bool {
 }
 
 pub inline fn Graph.find(self, class: ClassNumber) -> ClassNumber {
-  @leaders.get(class) else unknown_class()
+  if class >= @leaders.size { unknown_class() }
+  @leaders[class]
 }
 
 internal fn Graph.intern(edit self, operator: Operator) -> OperatorId {

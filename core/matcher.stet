@@ -31,10 +31,10 @@ internal fn Matcher.new(rules: [Rule], node_budget: Size) -> Matcher {
 
 // A rule, with the operator of each of its steps in one graph.
 internal data Job { rule: read Rule, operators: [OperatorId], filter: Filter }
+  where operators.size >= rule.searches.size
 
 internal spec fn Job.is_for(self, graph: Graph) -> Bool {
-  @operators.size >= @rule.searches.size
-    and are_operators_of(@operators[@rule.searches.size..], @rule, graph)
+  are_operators_of(@operators[@rule.searches.size..], @rule, graph)
 }
 
 // Applies a rule's new matches. Stops and returns false at one that needs a node which doesn't fit.
@@ -98,6 +98,7 @@ simd fn Matcher.match_single(
   edit snapshot: Snapshot,
   job: Job,
 ) -> Bool {
+  require job.rule.searches.size > 0
   proved require graph.is_valid() and job.is_for(graph)
   claim graph.follows(old graph, @rewriter.node_budget)
   claim result or graph.stored_count >= @rewriter.node_budget
@@ -130,6 +131,7 @@ simd fn Matcher.match_nested(
   edit snapshot: Snapshot,
   job: Job,
 ) -> Bool {
+  require job.rule.searches.size > 1
   proved require graph.is_valid() and job.is_for(graph)
   claim graph.follows(old graph, @rewriter.node_budget)
   claim result or graph.stored_count >= @rewriter.node_budget
@@ -170,6 +172,7 @@ simd fn Matcher.match_other(
   edit snapshot: Snapshot,
   job: Job,
 ) -> Bool {
+  require job.rule.searches.size > 0
   proved require graph.is_valid() and job.is_for(graph)
   claim graph.follows(old graph, @rewriter.node_budget)
   claim result or graph.stored_count >= @rewriter.node_budget
@@ -230,7 +233,10 @@ inline fn Matcher.match_below(
       }
 
       invariant depth == 0 or digit(@untried, depth, depth) <= digit(before, from, depth)
-      decreases (depth, digit(@untried, depth, depth))
+      decreases (
+        depth,
+        if depth < @untried.size { u32.max_value() - @untried[depth].start } else { 0 },
+      )
 
       if depth == 0 { return true }
       edit untried = @untried[depth]
@@ -259,7 +265,7 @@ inline fn next_candidate(
   entries: Entries,
   span: Span,
 ) -> Int {
-  claim result >= min(span.start, span.end)
+  claim result >= span.start or result >= span.end
 
   known = search.known else return span.start
   operands = if known == search.first { entries.firsts[..] } else { entries.seconds[..] }

@@ -123,7 +123,7 @@ fn Members.copy_class(edit self, graph: Graph, roles: Roles, region: Region, cla
   while kinds != 0 {
     bit = kinds.trailing_zeros()
     kinds &= kinds - 1
-    for rank in roles.first_ranks[bit]..roles.first_ranks[bit + 1] {
+    for rank in Int(roles.first_ranks[bit])..roles.first_ranks[bit + 1] {
       (fresh, others) = (@counts[2 * rank], @counts[2 * rank + 1])
       if fresh + others == 0 { continue }
       @groups.push(Group { rank: u32(rank), start: end, fresh_end: end + fresh })
@@ -135,11 +135,12 @@ fn Members.copy_class(edit self, graph: Graph, roles: Roles, region: Region, cla
   @entries.make_room(end)
   place(@unsorted[..count], edit @counts, edit @entries.firsts[..end], edit @entries.seconds[..end])
   for group in @groups[first_group..] {
+    key = 2 * Int(group.rank)
     if roles.has_wide_inner and graph.operators[roles.inner[group.rank]].arity > 2 {
-      @entries.spell_out(graph, group.start, @counts[2 * group.rank + 1])
+      @entries.spell_out(graph, group.start, @counts[key + 1])
     }
 
-    (@counts[2 * group.rank], @counts[2 * group.rank + 1]) = (0, 0)
+    (@counts[key], @counts[key + 1]) = (0, 0)
   }
 
   @groups.push(Group { rank: no_rank, start: end, fresh_end: end })
@@ -165,7 +166,7 @@ fn list_members(
   var id = next, count = 0
 
   // The last two counts take the operators that aren't copied, and stay at 0.
-  unused = u32(counts.size / 2 - 1)
+  unused = u32(counts.size - 2) / 2
   while id != no_node and count < unsorted.size {
     invariant 0 <= count <= unsorted.size
     invariant id == next and count == 0

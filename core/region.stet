@@ -29,7 +29,7 @@ internal type Region {
   internal readonly fresh_count: Size = 0,
   // The classes that have a fresh node with an inner operator.
   climbed: List<ClassNumber> = [],
-}
+} where fronts.size == kinds.size
 
 internal fn Region.new() -> Region { Region {} }
 
@@ -102,7 +102,7 @@ fn Region.climb_from_fresh(edit self, graph: Graph, old_class_limit: Size, wante
     if class >= old_class_limit or at > last_useful { continue }
     add_users(
       graph,
-      if before.round == @round - 1 { before.uses } else { uses },
+      if Int(before.round) + 1 == @round { before.uses } else { uses },
       edit @marks,
       edit @nodes,
     )

@@ -236,33 +236,55 @@ simd fn Rewriter.build_any(
 
   proof unfold rule.is_well_formed()
   build = rule.builds[at]
-  loop {
-    invariant graph.follows(old graph, @node_budget) and is_ready(@batch, graph, rule)
-    decreases Int(not graph.is_rebuilt())
-
-    key = key_at(@batch.columns, build, operator, row)
-    fill_more(edit @more, @batch.columns, build, row)
-    proof is_storable(@batch, graph, rule, at, operator, row, @more)
-    if graph.stored_count < @node_budget {
-      return graph.lookup_or_store(key, @more, @batch.columns[build.into][row])
-    }
-
-    class = graph.lookup(key, @more)
+  if graph.stored_count >= @node_budget {
+    class = @look_up_one(graph, build, operator, row)
     if class != no_class or graph.is_rebuilt() { return class }
 
     // The node may be in the table already, under stale operands.
     graph.rebuild_with_notice((before, disturbed) => snapshot.preserve(before, disturbed))
-    count = @batch.row_count()
-    find_input_leaders(graph, edit @batch.columns, rule, count)
-    for done, step in rule.builds {
-      invariant rule.blank < @batch.columns.size
-      invariant every other in 0..count { @batch.columns[rule.blank][other] == no_class }
-      invariant every register in 0..rule.blank - rule.builds.size + done {
-        if rule.is_in_batch(register) { are_leaders(graph, @batch.columns[register], count) }
-      }
+    @follow_merges(graph, rule)
+    return @look_up_one(graph, build, operator, row)
+  }
 
-      find_leaders(graph, edit @batch.columns[step.register], count)
+  key = key_at(@batch.columns, build, operator, row)
+  fill_more(edit @more, @batch.columns, build, row)
+  proof is_storable(@batch, graph, rule, at, operator, row, @more)
+  graph.lookup_or_store(key, @more, @batch.columns[build.into][row])
+}
+
+inline fn Rewriter.look_up_one(
+  edit self,
+  graph: Graph,
+  build: Step,
+  operator: OperatorId,
+  row: Row,
+) -> ClassNumber {
+  proved require graph.is_valid()
+  proved require 0 <= build.first < @batch.columns.size and 0 <= build.second < @batch.columns.size
+  proved require every operand in build.operands { 0 <= operand.register < @batch.columns.size }
+  claim graph.is_leader(result)
+
+  fill_more(edit @more, @batch.columns, build, row)
+  graph.lookup(key_at(@batch.columns, build, operator, row), @more)
+}
+
+// Replaces each class in the batch with its leader, after a rebuild.
+inline fn Rewriter.follow_merges(edit self, graph: Graph, rule: Rule) {
+  proved require graph.is_valid() and rule.blank < @batch.columns.size
+  proved require every row in 0..@batch.row_count() { @batch.columns[rule.blank][row] == no_class }
+  claim is_ready(@batch, graph, rule) and @batch.size == old @batch.size
+
+  proof unfold rule.is_well_formed()
+  count = @batch.row_count()
+  find_input_leaders(graph, edit @batch.columns, rule, count)
+  for done, build in rule.builds {
+    invariant rule.blank < @batch.columns.size
+    invariant every row in 0..count { @batch.columns[rule.blank][row] == no_class }
+    invariant every register in 0..rule.blank - rule.builds.size + done {
+      if rule.is_in_batch(register) { are_leaders(graph, @batch.columns[register], count) }
     }
+
+    find_leaders(graph, edit @batch.columns[build.register], count)
   }
 }
 

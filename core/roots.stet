@@ -25,7 +25,7 @@ internal type Roots {
   internal readonly entries: Entries = Entries {},
   internal readonly classes: List<ClassNumber> = [],
   internal readonly signatures: List<Signature> = [],
-}
+} where spans.size == bins.size
 
 internal fn Roots.new(operator_count: Size) -> Roots {
   Roots { bins: List.filled(operator_count, Bin {}), spans: List.filled(operator_count, Span {}) }

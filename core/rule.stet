@@ -35,6 +35,12 @@ internal type Shape =
   | nested
   | other
 
+table fewest_searches(shape: Shape) -> Size {
+  :variable         => 0
+  :single or :other => 1
+  :nested           => 2
+}
+
 pub type Rule {
   // The last register, which always holds `no_class`.
   internal readonly blank: Size,
@@ -50,7 +56,7 @@ pub type Rule {
   // How far below its root the left side has an operator.
   internal readonly reach: Size,
   internal readonly shape: Shape,
-}
+} where searches.size >= fewest_searches(shape)
   claim @is_well_formed()
 
 // Whether applying a match only reads the registers that a batch has, and builds whole nodes.
@@ -285,6 +291,8 @@ fn step_for(register: Int, term: Term, edit is_set: [Bool]) -> Step {
 }
 
 fn shape_of(searches: [Step]) -> Shape {
+  claim searches.size >= fewest_searches(result)
+
   is_simple = searches.all(search => {
     search.operands.size <= 2 and search.operands.all(operand => operand.is_first_mention)
   })
