@@ -47,6 +47,10 @@ pub fn optimize(
     result.cost == cost_of(costs, result.expr) and result.cost <= cost_of(costs, original)
   }
 
+  claim if succeeds {
+    result.cost < cost_of(costs, original) or result.expr.terms == original.terms
+  }
+
   claim fails == (cost_of(costs, original) > Int.max_value())
 
   // The result shares a class with the original once the rules have run, and that class holds
@@ -60,6 +64,10 @@ pub fn optimize(
   }
 
   claim before EGraph.extract { EGraph.saturate returned _ }
+  claim before EGraph.saturate(_, given, budget, rounds) {
+    identical(given, rules) and budget == node_budget and rounds == max_rounds
+  }
+
   claim never uses EGraph.merge
 
   original_cost = costs.total(original)

@@ -14,5 +14,5 @@ fn squared(times: Int) -> Expr {
 test "a shared operand is paid for each time, until the total doesn't fit" {
   expect Costs {}.total(squared(2)) == 7
   expect Costs {}.total(squared(62)) == Int.max_value()
-  expect Costs {}.total(squared(63)) fails CostOverflow {}
+  expect Costs {}.total(squared(each(63, 64, 200))) fails CostOverflow {}
 }

@@ -1,4 +1,4 @@
-import random
+import random { Rng }
 import ./expr { Expr }
 import ./graph { expect_rebuilt }
 import ./model { Model, Rewrite, Tree, near_match, random_rewrite, random_tree, written_rules }
@@ -145,4 +145,58 @@ test "a batch follows the merges of a rebuild in the middle of a round" {
   expect saturate(edit graph, rules, 0, none) == :saturated
   expect_rebuilt(graph)
   expect are_equal(edit graph, "(p (g a))", right.replace("?x", "(g a)"))
+}
+
+const modulus = 1_000_003
+
+// All of these are true of arithmetic, and they have each shape of left side.
+const arithmetic = """
+  {reordering}
+  (* ?a ?b) => (* ?b ?a)
+  (* ?a (+ ?b ?c)) <=> (+ (* ?a ?b) (* ?a ?c))
+  (+ (* ?a ?b) ?c) <=> (fma ?a ?b ?c)
+  (+ (fma ?a ?b ?c) ?d) => (fma ?a ?b (+ ?c ?d))
+  (+ ?a ?a) <=> (* ?a 2)
+  (* ?a 0) => 0
+  (+ ?a 0) <=> ?a
+  """
+
+fn random_formula(edit rng: Rng, depth: Int) -> Text {
+  if depth == 0 { return ["48271", "690691", "314159", "0", "2"][rng.below(5)] }
+  (name, arity) = [("+", 2), ("*", 2), ("fma", 3)][rng.below(3)]
+  "({name} {List.filled_by(arity, _ => random_formula(edit rng, rng.below(depth))).join(" ")})"
+}
+
+// Returns none if one of the node's operands has no value yet.
+fn value_of(graph: Graph, id: u32, values: Map<u32, Int>) -> Int? {
+  var operands = List<Int>()
+  for at in 0..graph.arity(id) { operands.push(try values.get(graph.operand(id, at))) }
+  value = match (graph.operators[graph.nodes[id].operator].name[..], operands[..]) {
+    ("+", [a, b]) => a + b
+    ("*", [a, b]) => a * b
+    ("fma", [a, b, c]) => a * b + c
+    (name, _) => name.to_int() else panic("the rules have no other operator")
+  }
+
+  value % modulus
+}
+
+// No proof covers finding the matches, and a false one would seldom reach the extracted form.
+test "at any budget, all the nodes of a class have the same value" (seed: u32, budget: u8) {
+  var rng = random.new(seed), graph = Graph.new(), values = Map<u32, Int>()
+  for _ in 0..3 { _ = graph.add(Expr.parse(random_formula(edit rng, 3))) }
+  _ = saturate(edit graph, parse_rules(arithmetic), 2 * Int(budget), none)
+  expect_rebuilt(graph)
+
+  var waiting = graph.live_nodes().sorted()
+  while not waiting.is_empty() {
+    before = waiting.size
+    waiting.retain(id => {
+      value = value_of(graph, id, values) else return true
+      expect values.get_or_insert(graph.nodes[id].class, value) == value
+      false
+    })
+
+    expect waiting.size < before
+  }
 }

@@ -2,6 +2,8 @@
 
 import egraph { CostOverflow, Costs, Counts, EGraph, Expr, Term }
 import random { Rng }
+import sim
+import tasks
 
 const modulus = 1_000_003
 
@@ -130,4 +132,20 @@ test "an original whose cost overflows is refused" {
   var terms: List<Term> = [Term { operator: "x" }]
   for at in 0..63 { terms.push(Term { operator: "*", operands: [at, at] }) }
   expect egraph.optimize(Expr.of(terms), [], Costs {}, 100) fails CostOverflow {}
+}
+
+test "a class that the graph doesn't have is never taken for one that it does" {
+  var other = EGraph.new()
+  foreign = other.add(Expr.parse("(f x)"))
+  call = each(0..3)
+  sim.allow_panics(1)
+  expect tasks.isolated(() => {
+    var graph = EGraph.new()
+    own = graph.add(Expr.parse("x"))
+    match call {
+      0 => graph.merge(own, foreign)
+      1 => _ = graph.are_equal(foreign, own)
+      else => _ = graph.extract(foreign, Costs {})
+    }
+  }) fails tasks.StopReport { .. }
 }
