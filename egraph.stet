@@ -10,9 +10,7 @@ import scan
 import ./core/costs { cost_of }
 import ./core/expr
 import ./core/extract { has_none_below }
-import ./core/graph {
-  Graph, id_of, leader_holds, leaders_are_settled, number_of, rebuilt_has_no_two_alike,
-}
+import ./core/graph { Graph, id_of, number_of, rebuilt_has_no_two_alike }
 import ./core/rule
 import ./core/saturate
 
@@ -54,7 +52,7 @@ pub fn optimize(
   claim fails == (cost_of(costs, original) > Int.max_value())
 
   // The result shares a class with the original once the rules have run, and that class holds
-  // nothing cheaper. Only the rules merge classes.
+  // nothing cheaper. That the rules only merge what they should is tested, and not proved.
   claim if succeeds {
     any EGraph.extract(searched, class, _) returned _ {
       searched.graph.holds(original, number_of(class))
@@ -168,11 +166,8 @@ pub fn EGraph.extract(edit self, class: ClassId, costs: Costs) -> Expr fails Cos
 
   @rebuild()
   leader = @graph.find(@graph.number_for(class))
-  proof leaders_are_settled(@graph)
   prove every form: Expr {
     @graph.holds(form, leader) == @graph.holds(form, number_of(class))
-  } by {
-    leader_holds(@graph, form.terms, form.terms.size - 1, leader, number_of(class))
   }
 
   extract.cheapest(@graph, leader, costs)

@@ -172,8 +172,6 @@ internal proof fn front_is_first(chains: Chains, list: u32) {
   } else {
     0 < chains.front(list) <= u32.max_value() and chains.owner(u32(chains.front(list))) == list
   }
-
-  is_always_sound(chains)
 }
 
 // Following a list stays in it, and comes to an end.
@@ -184,6 +182,4 @@ internal proof fn next_is_later(chains: Chains, item: u32) {
   claim if chains.owner(item) != no_list and chains.next(item) != 0 {
     chains.owner(u32(chains.next(item))) == chains.owner(item)
   }
-
-  is_always_sound(chains)
 }

@@ -60,14 +60,10 @@ fn without_unused(take terms: List<Term>) -> List<Term> {
   var is_used = List.filled(terms.size, false)
   is_used[terms.size - 1] = true
   for at, term in reverse terms {
-    invariant is_used.size == terms.size and is_used[terms.size - 1]
-    invariant are_marked_from(terms, is_used, at)
-
     if not is_used[at] { continue }
-    for position, operand in term.operands {
+    for operand in term.operands {
       invariant is_used.size == terms.size and is_used[terms.size - 1]
       invariant are_marked_from(terms, is_used, at + 1)
-      invariant every done in 0..position { is_used[term.operands[done]] }
 
       is_used[operand] = true
     }
@@ -118,7 +114,6 @@ internal fn read_expr(edit input: Scanner) -> Expr fails scan.ParseError {
 
   var terms = List<Term>(), unclosed = List<Term>()
   loop {
-    invariant are_in_order(terms) and input.remaining() <= old input.remaining()
     invariant every open in unclosed {
       every operand in open.operands { 0 <= operand < terms.size }
     }

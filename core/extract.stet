@@ -108,10 +108,10 @@ fn search(graph: Graph, root: ClassNumber, costs: Costs, candidates: [NodeId]) -
 
   var state = Search.new(graph, costs, candidates.sorted())
   while state.settle_next(graph) is some(class) {
+    // Each candidate whose operands are all settled has been offered, so none is overlooked.
     invariant state.is_sound(graph)
       and state.has_visited(graph, no_class)
       and state.has_offered(graph, no_node)
-    invariant not state.is_settled(root)
     decreases state.turns.count(turn => turn == unsettled)
 
     if class == root {
@@ -230,7 +230,6 @@ fn Search.offer_users(edit self, graph: Graph, class: ClassNumber) {
     decreases @unvisited.length(class)
 
     spec before = self
-    spec visited = use
     @unvisited = proof_only(@unvisited.popped(class, use))
     proof listed_use(graph, use)
     user = user_of(graph.nodes, use)
@@ -239,12 +238,10 @@ fn Search.offer_users(edit self, graph: Graph, class: ClassNumber) {
     if @unsettled_operands[user] == 0 { continue }
     @unsettled_operands[user] -= 1
     prove @has_counted(graph)
-    prove @has_visited(graph, class)
     prove @has_offered(graph, user)
     if @unsettled_operands[user] == 0 {
       proof none_is_waiting(self, graph, class, user)
       proof live_node(graph, user)
-      prove graph.operand_class(user, visited - 2 * user) == class
       @offer(graph, user)
     }
   }
@@ -310,9 +307,7 @@ fn Search.last_expr(self, graph: Graph, costs: ProofOnly<Costs>) -> Expr {
 
     positions.push(terms.size)
     if not is_used[turn] { continue }
-    prove @uses_operands(graph, is_used, turn)
     term = @term_of(graph, turn, positions)
-    proof term_is_spelled(self, graph, terms, ids, term, id)
     terms.push(term)
     spec ids = ids + [id]
   }
@@ -336,13 +331,7 @@ fn Search.term_of(self, graph: Graph, turn: Size, positions: [Int]) -> Term {
   var operands = List<Int>()
   operands.reserve_exact(graph.arity(id))
   for at in 0..graph.arity(id) {
-    invariant operands.size == at
-    invariant every done in 0..at {
-      positions.get(@turn(graph.operand_class(id, done))) == operands[done]
-    }
-
     class = graph.operand(id, at)
-    prove class == graph.operand_class(id, at) and 0 <= @turn(class) < turn
     operands.push(positions[@turns[class]])
   }
 
@@ -358,13 +347,9 @@ fn Search.used_turns(self, graph: Graph) -> List<Bool> {
   var is_used = List.filled(@chosen.size, false)
   is_used[is_used.size - 1] = true
   for turn, id in reverse @chosen {
-    invariant is_used.size == @chosen.size and is_used[is_used.size - 1]
-    invariant every done in turn..is_used.size { @uses_operands(graph, is_used, done) }
-
     if not is_used[turn] { continue }
     proof live_node(graph, id)
     for at in 0..graph.arity(id) {
-      invariant is_used.size == @chosen.size and is_used[is_used.size - 1]
       invariant every done in turn + 1..is_used.size { @uses_operands(graph, is_used, done) }
       invariant every done in 0..at { is_used.get(@turn(graph.operand_class(id, done))) == true }
 

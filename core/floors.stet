@@ -148,7 +148,6 @@ internal proof fn floor_is_below(
       }
 
       compare_operands(graph, costs, prices, values, terms, at, id, term.operands.size)
-      prove is_floor(graph, prices, values, id)
     }
   }
 }

@@ -42,7 +42,7 @@ pub fn id_of(class: ClassNumber) -> ClassId {
   ClassId(Int(class) - 1)
 }
 
-// These are the only two ways for this module to panic.
+// The package's only two calls of `panic`.
 internal fn unknown_class() -> never { panic("that isn't a class of this graph") }
 
 internal fn too_large() -> never { panic("the graph is too large for its 32-bit numbers") }
@@ -161,7 +161,6 @@ internal fn Graph.expect_nodes(edit self, count: Size) {
 pub fn Graph.node_count(self) -> Size {
   proved require @is_valid()
 
-  proof counts_overlap(@nodes, node => node.state == :extension, node => node.state == :duplicate)
   @stored_count - @duplicate_count
 }
 
@@ -169,7 +168,6 @@ pub fn Graph.class_count(self) -> Size {
   proved require @is_valid()
   claim result == @stored_count - @spent()
 
-  prove @counts_classes()
   @classes.size - 1 - @merge_count
 }
 
@@ -318,11 +316,7 @@ inline fn hash_of(key: Key, more: [ClassNumber]) -> u32 {
   claim result == hash_up_to(key, more, more.size)
 
   var hash = key.hash()
-  for at, operand in more {
-    invariant hash == hash_up_to(key, more, at)
-
-    hash = hash_with(hash, operand)
-  }
+  for operand in more { hash = hash_with(hash, operand) }
 
   hash
 }
@@ -366,7 +360,6 @@ inline fn Graph.matches(self, id: NodeId, key: Key, more: [ClassNumber]) -> Bool
     result == (id != no_node and @has_form(id, key, more))
   }
 
-  proof if @is_laid_out() and @node(id).is_live() { extensions_hold_more(self, id) }
   if id >= @nodes.size or @nodes[id].key() != key { return false }
   for at, operand in more {
     extension = @nodes.get(id + 1 + at / 2) else return false
@@ -402,19 +395,12 @@ internal inline fn Graph.lookup_rows(
   var hashes = [u32(0); batch_size], guesses = [no_node; batch_size]
   for row in 0..batch_size { hashes[row] = hash_of(key_at(row), no_more) }
   possible = @table.guess(hashes, count, edit guesses)
-  prove every row in 0..batch_size { guesses[row] < @nodes.size }
   prove every row in 0..batch_size { @is_leader(@nodes[guesses[row]].class) }
     and @is_leader(no_class)
-  each_row(count, row => {
-    invariant every at in 0..batch_size { @is_leader(found[at]) or found[at] == (old found)[at] }
-
-    found[row] = @class_if_key(guesses[row], key_at(row))
-  })
+  each_row(count, row => { found[row] = @class_if_key(guesses[row], key_at(row)) })
 
   var unsure = possible & rows_where(row => found[row] == no_class)
   while unsure != 0 {
-    invariant every at in 0..batch_size { @is_leader(found[at]) or found[at] == (old found)[at] }
-
     row = pop_row(edit unsure)
     found[row] = @lookup(key_at(row), no_more)
   }
@@ -495,7 +481,6 @@ inline fn Graph.add_member(edit self, id: NodeId, into: ClassNumber) -> (ClassNu
   claim every other: NodeId { other == id or @links_member(other) }
   claim @member_lists.owner(id) == result.0 and @member_lists.next(id) == result.1
 
-  prove @links_member(id)
   if into != no_class {
     @member_lists = proof_only(@member_lists.pushed(into, id))
     add_weight(edit @classes[into], 1)
@@ -536,11 +521,8 @@ inline fn Graph.append(
     is_changed: true,
   })
 
-  spec first = @nodes[id]
   for pair in 0..(more.size + 1) / 2 {
-    invariant @links_uses() and @lists_new_uses(old self) and @has_same_classes(old self)
     invariant @nodes.size == id + 1 + pair and @nodes.size <= 1 << 31
-    invariant (old @nodes).is_prefix_of(@nodes) and @nodes[id] == first
     invariant every at in id + 1..@nodes.size {
       @nodes[at].next_member == no_node and extends(@nodes[at], id, more, at - id - 1)
     }
@@ -563,7 +545,6 @@ inline fn Graph.push_node(edit self, node: Node) {
   claim @nodes == old @nodes + [Node { ..node, next_uses: @nodes[old @nodes.size].next_uses }]
 
   use = Use.of(2 * @nodes.size) else too_large()
-  prove @links_use(use) and @links_use(use + 1)
   @use_lists =
     proof_only(@use_lists.pushed(node.operands[0], use).pushed(node.operands[1], use + 1))
   next_uses = [@add_use(node.operands[0], use), @add_use(node.operands[1], use + 1)]
@@ -596,7 +577,6 @@ simd fn Graph.replace_table(edit self) {
   @table = NodeTable.new(capacity)
   @reserve(capacity)
   for id, node in @nodes {
-    invariant @table.room > capacity - id
     invariant every other: NodeId {
       @table.hash_for(other)
         == if other < id and @node(other).is_live() { some(@node_hash(other)) } else { none }
@@ -615,10 +595,8 @@ pub simd fn Graph.add(edit self, expr: Expr) -> ClassNumber {
   var added = List<ClassNumber>(), operands = List<ClassNumber>()
   for at, term in expr.terms {
     invariant @is_valid() and @keeps(old self) and added.size == at
-    invariant every done in 0..at { @holds_term(expr.terms, done, added[done]) }
     invariant every class in added { @is_leader(class) and class != no_class }
 
-    spec before = self
     operator = @intern(Operator { name: term.operator, arity: term.operands.size })
     operands.clear()
     for position, operand in term.operands {
@@ -628,12 +606,8 @@ pub simd fn Graph.add(edit self, expr: Expr) -> ClassNumber {
       operands.push(added[operand])
     }
 
-    prove @is_leader(no_class)
     added.push(@lookup_or_store(key_of(operator, operands), more_of(operands), no_class))
-    prove @keeps(before)
-    prove every done in 0..at { @holds_term(expr.terms, done, added[done]) } by {
-      unfold @keeps(before)
-    }
+    prove every done in 0..at { @holds_term(expr.terms, done, added[done]) }
 
     proof term_is_held(self, expr.terms, at, operator, operands, added[at])
   }
@@ -661,7 +635,6 @@ internal inline fn Graph.merge_with_notice(
   proved require @is_sound() and a != no_class and b != no_class and @leader(a) != @leader(b)
 
   var winner = @find(a), loser = @find(b)
-  prove @has_leaders()
 
   // The lighter class moves, so no node or class moves more than a logarithmic number of times.
   if @classes[winner].weight < @classes[loser].weight { swap(edit winner, edit loser) }
@@ -676,28 +649,16 @@ fn Graph.absorb(edit self, winner: ClassNumber, loser: ClassNumber) {
   claim every id: NodeId { @unlisted(id) == (old self).unlisted(id) }
   claim @nodes.size == old @nodes.size
 
-  proof unfold @is_sound()
   @move_merged(winner, loser)
-  prove @links_members() and @links_uses()
   @move_members(winner, loser)
-  prove @links_uses() and @has_users()
-  spec moved = self
   @move_uses(winner, loser)
   weight = replace(edit @classes[loser].weight, 0)
   add_weight(edit @classes[winner], weight)
   @merge_count += 1
-  prove @has_same_nodes(old self)
   proof same_nodes_stay_stored(old self, self)
   prove @lists_merged()
-  prove @links_members()
-  prove @links_uses()
-  prove @has_classes()
   proof one_leader_less(old @leaders, @leaders, loser, @leaders.size)
-  prove @has_nodes_of(old self, no_node)
   proof all_are_kept(old self, self, no_node, no_node)
-  prove every use: Use {
-    @user(use) == (old self).user(use) and @user(use) == moved.user(use)
-  }
 
   prove every use: Use { @lists_use(use) } by { prove (old self).lists_use(use) }
 }
@@ -713,12 +674,6 @@ inline fn Graph.move_merged(edit self, winner: ClassNumber, loser: ClassNumber) 
   var class = loser, front = @classes[winner].next_merged
   @merged_lists = proof_only(@merged_lists.pushed(loser, loser))
   while class != no_class {
-    invariant @classes.size == old @classes.size and @leaders.size == old @leaders.size
-    invariant every at in 0..@classes.size {
-      @classes[at].members == (old @classes)[at].members
-        and @classes[at].uses == (old @classes)[at].uses
-    }
-
     invariant @merged_lists.front(loser) == class and @merged_lists.front(winner) == front
     invariant every other: ClassNumber {
       if other != winner and @is_leader(other) and other != loser {
@@ -748,15 +703,9 @@ inline fn Graph.move_merged(edit self, winner: ClassNumber, loser: ClassNumber) 
 
   proof front_is_first(@merged_lists, loser)
   @classes[winner].next_merged = front
-  prove every other: ClassNumber { @leader(other) != loser } by {
-    prove @merged_lists.owner(other) != loser
-  }
 
-  prove every at in 0..@leaders.size { @leaders[at] != loser } by {
-    prove @leader(u32(at)) != loser
-  }
+  prove every at in 0..@leaders.size { @leaders[at] != loser }
 
-  prove @has_leaders_of(old self, winner, loser)
   prove @has_leaders()
   prove every other: ClassNumber {
     @is_leader(other) == ((old self).is_leader(other) and other != loser)
@@ -795,7 +744,6 @@ inline fn Graph.move_members(edit self, winner: ClassNumber, loser: ClassNumber)
     }
 
     invariant every other: NodeId { @links_member(other) }
-    invariant @nodes.size == old @nodes.size
     invariant every at in 0..@nodes.size {
       (before, node) = ((old @nodes)[at], @nodes[at])
       (node.class == before.class
@@ -822,9 +770,6 @@ inline fn Graph.move_members(edit self, winner: ClassNumber, loser: ClassNumber)
   }
 
   proof front_is_first(@member_lists, loser)
-  prove every at in 0..@nodes.size { not @nodes[at].is_live() or @nodes[at].class != loser } by {
-    prove @links_member(NodeId(at))
-  }
 
   @classes[loser].members = no_node
   @classes[winner].members = front
@@ -875,7 +820,6 @@ inline fn Graph.move_uses(edit self, winner: ClassNumber, loser: ClassNumber) {
 
     @use_lists = proof_only(@use_lists.popped(loser, use))
     user = user_of(@nodes, use)
-    prove user == (old self).user(use)
     next = @nodes[use / 2].next_uses[use % 2]
     if @nodes[user].state != :duplicate {
       @use_lists = proof_only(@use_lists.pushed(winner, use))
@@ -976,7 +920,6 @@ inline fn Graph.rehash(edit self, id: NodeId, more: [ClassNumber], notice: fn(Gr
   claim @duplicate_count > old @duplicate_count
     or @duplicate_count == old @duplicate_count and @stale == old @stale
 
-  proof unfold @is_sound()
   @table.remove(@stored_hash(id), id)
   key = @with_leaders(@nodes[id].key())
   prove @fits(key, more)
@@ -987,17 +930,10 @@ inline fn Graph.rehash(edit self, id: NodeId, more: [ClassNumber], notice: fn(Gr
     @duplicate_count += 1
     proof duplicate_stays_sound(old self, self, id)
     (twin, class) = (@nodes[place.node].class, @nodes[id].class)
-    spec unmerged = self
-    prove @has_nodes_of(self, no_node)
     if twin != class { @merge_with_notice(twin, class, notice) }
     proof twin_is_alike(old self, id, place.node, key, more)
-    proof nodes_stay_after_merge(old self, unmerged, self, id)
     proof all_are_kept(old self, self, id, place.node)
     return
-  }
-
-  prove every other: NodeId {
-    other == id or not (@node(other).is_live() and @has_form(other, key, more))
   }
 
   @refresh(id, key, more)
@@ -1005,7 +941,6 @@ inline fn Graph.rehash(edit self, id: NodeId, more: [ClassNumber], notice: fn(Gr
   proof refreshed_stays_stored(old self, self, id, key, more)
   proof refreshed_stays_listed(old self, self, id, key, more)
   if @table.is_crowded(@nodes.size) { @replace_table() }
-  prove @has_nodes_of(old self, no_node)
   proof all_are_kept(old self, self, no_node, no_node)
 }
 
@@ -1015,13 +950,11 @@ inline fn Graph.refresh(edit self, id: NodeId, key: Key, more: [ClassNumber]) {
   proved require key.operator == @nodes[id].operator and more.size == @more(id).size
   claim @has_refreshed(old self, id, key, more)
 
-  proof extensions_hold_more(self, id)
   @nodes[id].state = :current
   @nodes[id].operands = [key.first, key.second]
   if not replace(edit @nodes[id].is_changed, true) { @changed.push(id) }
   spec before = @nodes
   for at, operand in more {
-    invariant @nodes.size == before.size
     invariant every other in 0..@nodes.size {
       first = 2 * (other - id - 1)
       @nodes[other].has_links_of(before[other])
@@ -1048,8 +981,6 @@ internal fn Graph.mark_all_changed(edit self) {
   claim @is_valid() and @keeps(old self)
 
   for id, edit node in @nodes {
-    invariant differ_only_in_marks(@nodes, old @nodes)
-
     if node.state == :current and not replace(edit node.is_changed, true) {
       @changed.push(NodeId(id))
     }
@@ -1070,9 +1001,6 @@ internal fn Graph.take_changed(edit self, edit changed: List<NodeId>) {
   if @stored_count >= @expected_count { @changed = [] }
   var count = 0
   for at in 0..changed.size {
-    invariant 0 <= count <= at and every id in changed { id < @nodes.size }
-    invariant differ_only_in_marks(@nodes, old @nodes)
-
     id = changed[at]
     @nodes[id].is_changed = false
     changed[count] = id

@@ -209,7 +209,6 @@ inline fn Matcher.match_below(
   last = searches.size - 1
   var depth = 0, first_fresh = if is_root_fresh { 0 } else { last + 1 }
   loop {
-    invariant 0 <= depth <= last
     decreases work_left(@untried, depth, last)
 
     spec before = @untried
@@ -227,7 +226,6 @@ inline fn Matcher.match_below(
     }
 
     loop {
-      invariant 0 <= depth <= min(from + 1, last)
       invariant every level in 1..depth {
         digit(@untried, depth, level) == digit(before, from, level)
       }

@@ -100,7 +100,6 @@ fn Members.copy_class(edit self, graph: Graph, roles: Roles, region: Region, cla
 
   var id = region.fronts[class].members, count = 0
   while id != no_node {
-    invariant 0 <= count <= @unsorted.size
     decreases graph.member_lists.distance(id)
 
     if count == @unsorted.size {
@@ -168,9 +167,6 @@ fn list_members(
   // The last two counts take the operators that aren't copied, and stay at 0.
   unused = u32(counts.size - 2) / 2
   while id != no_node and count < unsorted.size {
-    invariant 0 <= count <= unsorted.size
-    invariant id == next and count == 0
-      or graph.member_lists.distance(id) < graph.member_lists.distance(next)
     decreases graph.member_lists.distance(id)
 
     proof members_end(graph, id)

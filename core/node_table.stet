@@ -123,7 +123,6 @@ internal inline fn NodeTable.probe(self, hash: u32, matches: fn(NodeId) -> Bool)
         }
       }
 
-      proof lowest_bit(tagged)
       lane = tagged.trailing_zeros() % lanes
       node = bucket[lane] & @id_mask
       if matches(node) { return Place { node, bucket: at, lane } }
@@ -242,14 +241,6 @@ internal inline fn NodeTable.remove(edit self, hash: u32, node: NodeId) {
     bucket[place.lane] = tombstone
     prove every other: NodeId {
       if @entries.get(other) is some(entry) { @is_placed(other, entry) }
-    } by {
-      node_is_placed(old self, other)
-    }
-
-    prove every at in 0..@buckets.size {
-      every lane in 0..lanes { @is_entered(at, lane) }
-    } by {
-      bucket_is_sound(old self, at)
     }
   } else {
     free = vacant_slots(bucket)
@@ -269,8 +260,6 @@ internal inline fn NodeTable.remove(edit self, hash: u32, node: NodeId) {
 
     prove every at in 0..@buckets.size {
       every lane in 0..lanes { @is_entered(at, lane) }
-    } by {
-      bucket_is_sound(old self, at)
     }
   }
 }
@@ -281,26 +270,16 @@ internal fn NodeTable.nodes(self) -> List<NodeId> {
 
   var nodes = List<NodeId>()
   for at, bucket in @buckets {
-    invariant every node: NodeId {
-      nodes.has(node) == (@entries.get(node) is some(entry) and entry.bucket < at)
-    } by {
-      node_is_placed(self, node)
-    }
-
-    proof bucket_is_sound(self, at)
     for lane, slot in bucket {
       invariant every node: NodeId {
         nodes.has(node)
           == (@entries.get(node) is some(entry)
             and (entry.bucket < at or entry.bucket == at and entry.lane < lane))
-      } by {
-        node_is_placed(self, node)
       }
 
       if slot & @id_mask != no_node { nodes.push(slot & @id_mask) }
     }
   }
 
-  prove every node: NodeId { nodes.has(node) == @has(node) } by { node_is_placed(self, node) }
   nodes
 }

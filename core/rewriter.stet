@@ -70,9 +70,6 @@ proof fn is_storable(
   claim graph.fits(key_at(batch.columns, build, operator, row), more)
   claim graph.are_leaders(key_at(batch.columns, build, operator, row), more)
   claim graph.is_leader(batch.columns[build.into][row])
-
-  unfold rule.is_well_formed()
-  leaders_are_settled(graph)
 }
 
 spec fn is_more_of(more: [ClassNumber], columns: [Column], build: Step, row: Row) -> Bool {
@@ -100,11 +97,9 @@ internal simd fn Rewriter.flush(
 
   // From here on, each class in the batch is kept a leader.
   while rows != 0 {
-    invariant graph.follows(old graph, @node_budget) and is_ready(@batch, graph, rule)
     invariant rows < 1 << @batch.row_count()
 
     row = pop_row(edit rows)
-    prove row < @batch.row_count()
     var right = @batch.columns[rule.right][row]
     for at, build in rule.builds {
       invariant graph.follows(old graph, @node_budget) and is_ready(@batch, graph, rule)
@@ -144,7 +139,6 @@ simd fn Rewriter.look_up_rows(
     and operators.size >= rule.builds.size
   claim is_ready(@batch, graph, rule) and result < 1 << @batch.row_count()
 
-  proof unfold rule.is_well_formed()
   proof leaders_are_settled(graph)
   count = @batch.row_count()
   edit columns = @batch.columns[..]
@@ -153,7 +147,6 @@ simd fn Rewriter.look_up_rows(
 
   var asking = first_rows(count)
   for at, build in rule.builds {
-    invariant every row in 0..count { columns[rule.blank][row] == no_class }
     invariant every register in 0..rule.blank - rule.builds.size + at {
       if rule.is_in_batch(register) { are_leaders(graph, columns[register], count) }
     }
@@ -162,8 +155,6 @@ simd fn Rewriter.look_up_rows(
     operator = operators[at]
     if build.operands.size > 2 {
       while asking != 0 {
-        invariant every row in 0..batch_size { graph.is_leader(found[row]) }
-
         row = pop_row(edit asking)
         fill_more(edit @more, columns, build, row)
         found[row] = graph.lookup(key_at(columns, build, operator, row), @more)
@@ -176,8 +167,6 @@ simd fn Rewriter.look_up_rows(
         edit found,
       )
       for row in 0..batch_size {
-        invariant every other in 0..batch_size { graph.is_leader(found[other]) }
-
         found[row] = if asking & (Rows(1) << row) != 0 { found[row] } else { no_class }
       }
     }
@@ -209,13 +198,7 @@ inline fn find_input_leaders(graph: Graph, edit columns: [Column], rule: Rule, c
     0 <= register < rule.blank and are_leaders(graph, columns[register], count)
   }
 
-  proof unfold rule.is_well_formed()
-  for at, register in rule.inputs {
-    invariant columns[rule.blank] == (old columns)[rule.blank]
-    invariant every done in 0..at { are_leaders(graph, columns[rule.inputs[done]], count) }
-
-    find_leaders(graph, edit columns[register], count)
-  }
+  for register in rule.inputs { find_leaders(graph, edit columns[register], count) }
 }
 
 // Does a build that may be wide, or at the budget. Returns `no_class` if its node doesn't fit.
@@ -248,7 +231,6 @@ simd fn Rewriter.build_any(
 
   key = key_at(@batch.columns, build, operator, row)
   fill_more(edit @more, @batch.columns, build, row)
-  proof is_storable(@batch, graph, rule, at, operator, row, @more)
   graph.lookup_or_store(key, @more, @batch.columns[build.into][row])
 }
 
@@ -274,12 +256,9 @@ inline fn Rewriter.follow_merges(edit self, graph: Graph, rule: Rule) {
   proved require every row in 0..@batch.row_count() { @batch.columns[rule.blank][row] == no_class }
   claim is_ready(@batch, graph, rule) and @batch.size == old @batch.size
 
-  proof unfold rule.is_well_formed()
   count = @batch.row_count()
   find_input_leaders(graph, edit @batch.columns, rule, count)
   for done, build in rule.builds {
-    invariant rule.blank < @batch.columns.size
-    invariant every row in 0..count { @batch.columns[rule.blank][row] == no_class }
     invariant every register in 0..rule.blank - rule.builds.size + done {
       if rule.is_in_batch(register) { are_leaders(graph, @batch.columns[register], count) }
     }
@@ -316,12 +295,5 @@ inline fn fill_more(edit more: List<ClassNumber>, columns: [Column], build: Step
   claim is_more_of(more, columns, build, row)
 
   more.clear()
-  for at in 2..build.operands.size {
-    invariant more.size == at - 2
-    invariant every done, class in more {
-      columns.get(build.operands[done + 2].register) is some(column) and class == column[row]
-    }
-
-    more.push(columns[build.operands[at].register][row])
-  }
+  for at in 2..build.operands.size { more.push(columns[build.operands[at].register][row]) }
 }

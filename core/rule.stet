@@ -190,12 +190,6 @@ fn builds_of(terms: [Term], left: Int, left_count: Size) -> List<Step> {
   var is_set = List.filled(terms.size, true), builds = List<Step>()
   for register in left_count..terms.size {
     invariant builds.size == register - left_count
-    invariant every at, build in builds {
-      build.register == left_count + at
-        and build.into == terms.size
-        and build.is_whole(terms.size)
-        and every operand in build.operands { 0 <= operand.register < terms.size }
-    }
 
     builds.push(step_for(register, terms[register], edit is_set))
   }
@@ -278,8 +272,6 @@ fn step_for(register: Int, term: Term, edit is_set: [Bool]) -> Step {
   for at, operand in term.operands {
     invariant operands.size == at
       and every done in 0..at { operands[done].register == term.operands[done] }
-    invariant is_set.count(set => not set) + operands.count(done => done.is_first_mention)
-      == (old is_set).count(set => not set)
 
     is_first_mention = not replace(edit is_set[operand], true)
     operands.push(Operand { register: operand, is_first_mention })

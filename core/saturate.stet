@@ -115,10 +115,9 @@ inline fn run_all(
 
   var kept = 0
   for at in 0..runners.size {
-    invariant graph.follows(old graph, matcher.rewriter.node_budget)
-    invariant 0 <= kept <= at and runners.size == old runners.size
-    invariant every runner in runners { runner.is_for(graph, rules, operators) }
+    // A rule is only dropped once the graph is full.
     invariant kept == at or graph.stored_count >= matcher.rewriter.node_budget
+    invariant every runner in runners { runner.is_for(graph, rules, operators) }
 
     runner = runners[at]
     job = Job {
@@ -145,11 +144,7 @@ inline fn intern_steps(edit graph: Graph, steps: [Step], edit operators: List<Op
   claim are_interned(graph, steps, operators, old operators.size)
 
   for at, step in steps {
-    invariant graph.is_valid()
-      and graph.keeps(old graph)
-      and (old graph.operators).is_prefix_of(graph.operators)
     invariant (old operators).is_prefix_of(operators) and operators.size == old operators.size + at
-    invariant are_interned(graph, steps[..at], operators, old operators.size)
 
     operators.push(graph.intern(step.operator))
   }

@@ -68,7 +68,6 @@ internal fn shortlist(graph: Graph, root: ClassNumber, prices: [u32]) -> Shortli
     // another.
     last = lower(bounds[..unchecked], edit lowest) else {
       if lowest[root] == unreached { break }
-      prove are_met(bounds, lowest)
       nodes = cheapest_below(graph, root, prices, lowest)
       return Shortlist { nodes, floor: lowest[root], floors: proof_only(lowest) }
     }
@@ -94,7 +93,6 @@ fn bounds_of(graph: Graph, prices: [u32]) -> (List<Bound>, Size) {
 
   var bounds = List<Bound>(), total_count = graph.class_limit()
   bounds.reserve_exact(graph.nodes.size)
-  proof if graph.node(0).is_live() { live_node(graph, 0) }
   for id in 1..graph.nodes.size {
     invariant total_count >= graph.class_limit() and are_within(bounds, total_count)
     invariant every totals: List<Cost> {
@@ -109,17 +107,12 @@ fn bounds_of(graph: Graph, prices: [u32]) -> (List<Bound>, Size) {
     spec earlier = bounds
     proof if node.is_live() and id <= u32.max_value() { live_node(graph, NodeId(id)) }
     if node.state == :extension { continue }
-    proof has_operator(graph, id)
     prove if node.is_live() and graph.arity(NodeId(id)) > 0 {
       node.operands[0] == graph.operand_class(NodeId(id), 0)
     }
 
     prove if node.is_live() and graph.arity(NodeId(id)) > 1 {
       node.operands[1] == graph.operand_class(NodeId(id), 1)
-    }
-
-    prove if node.is_live() {
-      max(node.class, max(node.operands[0], node.operands[1])) < graph.class_limit()
     }
 
     var second = node.operands[1]
@@ -163,9 +156,8 @@ fn lower(bounds: [Bound], edit lowest: [Cost]) -> Size? {
 
   var end = 0
   for at, bound in bounds {
-    invariant 0 <= end <= at and (end > 0 or lowest == old lowest)
-    invariant every total in 0..lowest.size { lowest[total] <= (old lowest)[total] }
-    invariant every done in end..at { bounds[done].is_met(lowest) }
+    // Nothing has been lowered since these were applied.
+    invariant 0 <= end <= at and every done in end..at { bounds[done].is_met(lowest) }
 
     cost = bound.price + lowest[bound.first] + lowest[bound.second]
     if cost < lowest[bound.total] { (lowest[bound.total], end) = (cost, at + 1) }

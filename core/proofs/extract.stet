@@ -144,27 +144,6 @@ spec fn Search.spells_term(self, graph: Graph, terms: [Term], ids: [NodeId], at:
     }
 }
 
-proof fn term_is_spelled(
-  state: Search,
-  graph: Graph,
-  terms: [Term],
-  ids: [NodeId],
-  term: Term,
-  id: NodeId,
-) {
-  require state.spells(graph, terms, ids), graph.is_root(id, term, graph.node(id).class)
-  require state.lowest.get(graph.node(id).class) == state.cost(graph, id)
-  require every at, operand in term.operands {
-    ids.get(operand) is some(below) and graph.node(below).class == graph.operand_class(id, at)
-  }
-
-  claim state.spells(graph, terms + [term], ids + [id])
-
-  prove every at in 0..terms.size { state.spells_term(graph, terms + [term], ids + [id], at) } by {
-    prove state.spells_term(graph, terms, ids, at)
-  }
-}
-
 proof fn spelled_is_held(
   state: Search,
   graph: Graph,
@@ -180,8 +159,6 @@ proof fn spelled_is_held(
   claim state.lowest.get(graph.node(ids[at]).class) == tree_cost(costs, terms, at)
 
   id = ids[at]
-  prove state.spells_term(graph, terms, ids, at)
-  live_node(graph, id)
   prove every position, operand in terms[at].operands {
     graph.holds_term(terms, operand, graph.operand_class(id, position))
       and state.lowest.get(graph.operand_class(id, position)) == tree_cost(costs, terms, operand)
@@ -189,7 +166,6 @@ proof fn spelled_is_held(
     spelled_is_held(state, graph, costs, terms, ids, operand)
   }
 
-  prove graph.holds_operands(terms, at, id)
   floors.compare_operands(
     graph,
     costs,
@@ -225,7 +201,6 @@ proof fn all_are_waiting(graph: Graph, id: NodeId) {
     and graph.operator(id).arity <= u32.max_value()
   claim waiting(graph.use_lists, id, graph.operator(id).arity) == graph.operator(id).arity
 
-  live_node(graph, id)
   waits_for_all(graph.use_lists, id, graph.operator(id).arity)
 }
 
@@ -253,12 +228,6 @@ proof fn one_less_is_waiting(state: Search, graph: Graph, after: Chains, use: Us
         == waiting(state.unvisited, id, graph.operator(id).arity) - Int(id == graph.user(use))
     }
   } by {
-    live_node(graph, id)
-    listed_use(graph, use)
-    prove if 0 <= use - 2 * id < graph.operator(id).arity {
-      graph.user(Use(2 * id + (use - 2 * id))) == id
-    }
-
     waits_for_one_less(state.unvisited, after, use, id, graph.operator(id).arity)
   }
 }
@@ -274,13 +243,6 @@ proof fn none_is_waiting(state: Search, graph: Graph, open: ClassNumber, id: Nod
   }
 
   live_node(graph, id)
-  prove every at in 0..graph.operator(id).arity {
-    state.is_settled(graph.operand_class(id, at))
-  } by {
-    prove not is_unvisited(state.unvisited, 2 * id + at)
-  }
-
-  floors.cost_grows(graph, state.prices, state.lowest, id, graph.operator(id).arity)
 }
 
 proof fn none_is_below(
@@ -328,15 +290,10 @@ proof fn node_is_above(state: Search, graph: Graph, open: ClassNumber, level: In
 
   (values, arity) = (state.floors(level), graph.operator(id).arity)
   live_node(graph, id)
-  prove every value in values { 0 <= value <= level }
   if waiting(state.unvisited, id, arity) == 0 {
-    prove state.has_operands(graph, id, state.chosen.size)
     floors.same_cost(graph, state.prices, values, state.lowest, id, arity)
   } else {
     floors.cost_grows(graph, state.prices, values, id, arity)
-    prove every at in 0..arity {
-      if is_unvisited(state.unvisited, 2 * id + at) { values[graph.operand_class(id, at)] == level }
-    }
   }
 }
 

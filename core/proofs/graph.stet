@@ -437,23 +437,15 @@ internal proof fn uses_end(graph: Graph, use: Use) {
   require graph.is_sound(), use != no_use
   claim graph.use_lists.distance(graph.node(use / 2).next_uses[use % 2])
     < graph.use_lists.distance(use)
-
-  prove graph.links_use(use)
-
-  next_is_later(graph.use_lists, use)
 }
 
 // Following the members' links comes to an end, wherever it starts.
 internal proof fn members_end(graph: Graph, id: NodeId) {
   require graph.is_sound(), id != no_node
   claim graph.member_lists.distance(graph.node(id).next_member) < graph.member_lists.distance(id)
-
-  prove graph.links_member(id)
-
-  next_is_later(graph.member_lists, id)
 }
 
-pub proof fn leaders_are_settled(graph: Graph) {
+internal proof fn leaders_are_settled(graph: Graph) {
   require graph.is_valid()
   claim graph.is_leader(no_class) and graph.operators.size <= no_operator
   claim every leader in graph.leaders { graph.is_leader(leader) }
@@ -465,8 +457,6 @@ proof fn extensions_hold_more(graph: Graph, id: NodeId) {
   claim every at in 2..graph.more(id).size + 2 {
     id + at / 2 < graph.nodes.size
       and graph.nodes[id + at / 2].operands[at % 2] == graph.more(id)[at - 2]
-  } by {
-    prove graph.is_in_place(id) and graph.is_in_place(id + at / 2)
   }
 }
 
@@ -480,7 +470,6 @@ proof fn current_has_leaders(graph: Graph, id: NodeId) {
     prove graph.user(Use(2 * id + at + 2)) == id and graph.lists_use(Use(2 * id + at + 2))
   }
 
-  unfold graph.is_sound()
   extensions_hold_more(graph, id)
   prove graph.lists_use(2 * id) and graph.lists_use(2 * id + 1)
 }
@@ -507,8 +496,6 @@ internal proof fn live_node(graph: Graph, id: NodeId) {
   }
 
   prove graph.is_sound() and graph.unlisted(id) == 0
-  unfold graph.is_sound()
-  extensions_hold_more(graph, id)
 }
 
 // A list of members only has nodes, and no extensions.
@@ -518,16 +505,11 @@ internal proof fn listed_member(graph: Graph, id: NodeId) {
   spec next = graph.node(id).next_member
   claim id < graph.nodes.size and graph.node(id).state != :extension
   claim next == no_node or graph.member_lists.owner(next) != no_list
-
-  prove graph.links_member(id)
-  next_is_later(graph.member_lists, id)
 }
 
 internal proof fn has_operator(graph: Graph, id: Int) {
   require graph.is_valid(), 0 < id < graph.nodes.size, graph.nodes[id].state != :extension
   claim id < 1 << 31 and graph.nodes[id].operator < graph.operators.size
-
-  prove graph.is_in_place(id)
 }
 
 // The same, of a use that's in the list of a class other than `no_class`.
@@ -540,10 +522,6 @@ internal proof fn listed_use(graph: Graph, use: Use) {
   claim if graph.node(user).is_live() { 0 <= use - 2 * user < graph.operator(user).arity }
 
   prove graph.is_sound()
-  unfold graph.is_sound()
-  prove graph.links_use(use) and graph.lists_use(use)
-  prove use < 2 or graph.is_in_place(use / 2)
-  if graph.node(user).is_live() { extensions_hold_more(graph, user) }
 }
 
 proof fn alike_are_one(graph: Graph, a: NodeId, b: NodeId) {
@@ -554,21 +532,11 @@ proof fn alike_are_one(graph: Graph, a: NodeId, b: NodeId) {
   current_has_leaders(graph, a)
   current_has_leaders(graph, b)
   prove graph.node(a).operator == graph.node(b).operator
-  prove graph.node(a).key() == graph.node(b).key()
-  prove every at in 0..graph.more(a).size { graph.more(a)[at] == graph.more(b)[at] } by {
-    prove graph.operand_class(a, at + 2) == graph.operand_class(b, at + 2)
-  }
-
-  prove graph.has_form(a, graph.node(b).key(), graph.more(b))
 }
 
 pub proof fn rebuilt_has_no_two_alike(graph: Graph) {
   require graph.is_valid(), graph.is_rebuilt()
   claim graph.has_no_two_alike()
-
-  prove every id: NodeId { not graph.table.has(id) or graph.node(id).state == :current } by {
-    prove graph.unlisted(id) == 0
-  }
 
   prove every a: NodeId {
     every b: NodeId {
@@ -589,10 +557,6 @@ proof fn stays_laid_out(
   require before.is_laid_out(), before.fits(key, more), after.operators == before.operators
   require after.has_appended(before, key, more, class)
   claim after.is_laid_out()
-
-  prove every id in 1..before.nodes.size { after.is_in_place(id) } by {
-    prove before.is_in_place(id)
-  }
 }
 
 proof fn same_counts(nodes: [Node], others: [Node], state: State) {
@@ -608,10 +572,6 @@ proof fn same_nodes_stay_stored(before: Graph, after: Graph) {
     identical(after.table, before.table)
   require after.stored_count == before.stored_count, after.duplicate_count == before.duplicate_count
   claim after.is_laid_out(), after.is_hashed(), after.is_distinct(), after.is_counted()
-
-  prove every id in 1..before.nodes.size { after.is_in_place(id) } by {
-    prove before.is_in_place(id)
-  }
 
   same_counts(before.nodes, after.nodes, :extension)
   same_counts(before.nodes, after.nodes, :duplicate)
@@ -671,9 +631,7 @@ proof fn refreshed_stays_stored(
   claim after.is_laid_out(), after.is_hashed(), after.is_distinct(), after.is_counted()
 
   prove before.is_in_place(id)
-  prove every at in 1..before.nodes.size { after.is_in_place(at) } by {
-    prove before.is_in_place(at)
-  }
+  prove every at in 1..before.nodes.size { after.is_in_place(at) }
 
   same_counts(before.nodes, after.nodes, :extension)
   same_counts(before.nodes, after.nodes, :duplicate)
@@ -693,16 +651,11 @@ proof fn refreshed_stays_listed(
   require more.size == before.more(id).size
   require every at, operand in more { operand == before.leader(before.more(id)[at]) }
   claim after.is_listed()
-  claim if after.operators == before.operators { after.has_nodes_of(before, no_node) } by {
-    prove every at in 1..before.nodes.size { before.is_in_place(at) }
-  }
+  claim if after.operators == before.operators { after.has_nodes_of(before, no_node) }
 
-  prove every use: Use { after.user(use) == before.user(use) }
   prove every use: Use {
     after.used(use)
       == if before.user(use) == id { before.leader(before.used(use)) } else { before.used(use) }
-  } by {
-    prove use < 2 or use / 2 >= before.nodes.size or before.is_in_place(use / 2)
   }
 
   prove every use: Use { after.lists_use(use) } by { prove before.lists_use(use) }

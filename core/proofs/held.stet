@@ -69,7 +69,6 @@ proof fn term_is_kept(
       }
     } by {
       kept = if id == gone { twin } else { id }
-      prove after.stands_for(kept, before, id) and after.is_root(kept, term, later)
       prove every position, operand in term.operands {
         after.holds_term(terms, operand, after.operand_class(kept, position))
       } by {
@@ -84,21 +83,8 @@ proof fn term_is_kept(
           after.operand_class(kept, position),
         )
       }
-
-      prove after.holds_operands(terms, at, kept)
     }
   }
-}
-
-proof fn node_is_kept(before: Graph, after: Graph, gone: NodeId, id: NodeId) {
-  require before.is_laid_out(),
-    after.has_nodes_of(before, gone),
-    before.node(id).is_live(),
-    id != gone
-  claim after.stands_for(id, before, id)
-
-  extensions_hold_more(before, id)
-  prove every at in 0..before.operator(id).arity { id + at / 2 < before.nodes.size }
 }
 
 // If a node is gone, `twin` was like it, and their classes have been merged.
@@ -114,11 +100,8 @@ proof fn all_are_kept(before: Graph, after: Graph, gone: NodeId, twin: NodeId) {
 
   prove every id: NodeId {
     if before.node(id).is_live() and id != gone { after.stands_for(id, before, id) }
-  } by {
-    node_is_kept(before, after, gone, id)
   }
 
-  prove after.stands_for_all(before, gone, twin)
   prove every expr: Expr {
     every at: Int {
       every class: ClassNumber {
@@ -130,18 +113,6 @@ proof fn all_are_kept(before: Graph, after: Graph, gone: NodeId, twin: NodeId) {
   }
 }
 
-// What a class holds, so does any that has the same leader.
-pub proof fn leader_holds(
-  graph: Graph,
-  terms: [Term],
-  at: Int,
-  class: ClassNumber,
-  other: ClassNumber,
-) {
-  require graph.leader(class) == graph.leader(other)
-  claim graph.holds_term(terms, at, class) == graph.holds_term(terms, at, other)
-}
-
 // A node's operands are its key and its further operands.
 proof fn operands_of(graph: Graph, id: NodeId) {
   require graph.is_laid_out(), graph.node(id).is_live()
@@ -151,19 +122,6 @@ proof fn operands_of(graph: Graph, id: NodeId) {
   claim every at in 2..graph.more(id).size + 2 {
     graph.operand_class(id, at) == graph.leader(graph.more(id)[at - 2])
   }
-
-  extensions_hold_more(graph, id)
-}
-
-proof fn nodes_stay_after_merge(before: Graph, unmerged: Graph, after: Graph, gone: NodeId) {
-  require unmerged.leaders == before.leaders, unmerged.operators == before.operators
-  require unmerged.nodes.size == before.nodes.size, after.has_nodes_of(unmerged, no_node)
-  require every id, node in before.nodes {
-    unmerged.nodes[id] == if id == gone { Node { ..node, state: :duplicate } } else { node }
-  }
-
-  require after.node(gone).class == before.node(gone).class, not before.node(no_node).is_live()
-  claim after.has_nodes_of(before, gone)
 }
 
 proof fn twin_is_alike(graph: Graph, id: NodeId, twin: NodeId, key: Key, more: [ClassNumber]) {
@@ -177,9 +135,6 @@ proof fn twin_is_alike(graph: Graph, id: NodeId, twin: NodeId, key: Key, more: [
   require more.size == graph.more(id).size
   require every at, operand in more { operand == graph.leader(graph.more(id)[at]) }
   claim graph.are_alike(id, twin)
-
-  operands_of(graph, id)
-  operands_of(graph, twin)
 }
 
 // Whether a live node of the class has this key and these further operands.
@@ -220,9 +175,6 @@ proof fn term_is_held(
     }
   } by {
     operands_of(graph, id)
-    prove every position in 0..operands.size {
-      graph.operand_class(id, position) == operands[position]
-    }
 
     prove graph.is_root(id, terms[at], class) and graph.holds_operands(terms, at, id)
   }

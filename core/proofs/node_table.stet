@@ -100,14 +100,6 @@ proof fn slot_has_both(mask: u32, hash: u32, node: NodeId) {
   claim (hash & ~mask) | node != vacant
 }
 
-proof fn lowest_bit(bits: u32) {
-  require 0 < bits < 256
-  claim bits.trailing_zeros() < lanes and has_bit32(bits, bits.trailing_zeros())
-  claim every lane in 0..lanes {
-    has_bit32(bits & (bits - 1), lane) == (has_bit32(bits, lane) and lane != bits.trailing_zeros())
-  }
-}
-
 proof fn first_vacant(bucket: Bucket, fill: Int, free: u32) {
   require is_filled_to(bucket, fill), free < 256
   require every lane in 0..lanes { has_bit32(free, lane) == (bucket[lane] == vacant) }
