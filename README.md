@@ -68,16 +68,32 @@ bench/main.stet has large inputs of other shapes:
 |-|-:|-:|-:|
 | Every ordering of a sum of 11 terms | 351,000 | 0.2 s | 33 MB |
 | A formula of 511 terms, under algebra rules, up to the budget | 1,000,000 | 0.2 s | 90 MB |
-| One merge that spreads up 500,000 levels | 1,000,000 | 0.2 s | 140 MB |
+| One merge that spreads up 500,000 levels | 1,000,000 | 0.2 s | 150 MB |
 | 500,000 rounds that each add two nodes | 1,000,000 | 0.15 s | 73 MB |
 
 ## What's proved, and what's tested
-- **Proved:** every `Expr` is finite, since its operands only point to earlier terms. A cost that `Costs.total` or `optimize` returns is the exact cost of its expression.
-- **Checked on every call:** extraction puts operands before their users, and `optimize` never returns a form that costs more than the original. A bug there would panic.
-- **Only tested,** mostly on random inputs against a slow, plain e-graph (core/model.tests):
-  - After a rebuild, no two table entries have the same operator and operand classes.
-  - Expressions share a class exactly when merges and rules make them equal, and `saturated` means that nothing is left to add.
-  - The extracted form is in its class, and the graph holds no cheaper one.
-  - Rules keep to the budget, and a graph that has reached it can still be added to, saturated and extracted from.
-  - `CostOverflow` is only reported for a cost that doesn't fit in an Int, and text is parsed and printed correctly.
-  - Every answer, including what fits in a budget and how ties are broken, is the same as a plain version's (tests/plain.tests).
+A class *holds* an expression if you can read it off the graph, by choosing a node for each term. The claims are in egraph.stet, and `stet prove --list-claims` lists them.
+
+**Proved,** for any expressions, rules, costs and order of calls, unless the call panics:
+- After `rebuild` or `saturate`, no two table entries have the same operator and operand classes. That includes a run that stopped at its budget.
+- Rules never take the graph past the node budget, or add to one that's already past it. `out_of_nodes` is only reported once the budget is reached.
+- Whatever stops the rules, the graph is left valid, so all of this holds for later calls too.
+- The class that `add` returns holds your expression, and `merge` makes its two classes equal. No later call undoes either.
+- `extract` returns an expression that the class holds, and the class holds no cheaper one. It only fails if all of them cost more than an Int holds.
+- `optimize` returns the original or a strictly cheaper form, with its exact cost. That form is in the original's class once your rules have run, and is a cheapest one there. It fails exactly when the original's cost overflows, as `Costs.total` does.
+- Every `Expr` is finite, since its operands only point to earlier terms.
+- Every call ends.
+
+**Where the proofs stop.** They don't say that the right classes are merged. Code that merged too much, or applied no rule, would satisfy them. So these are **only tested,** mostly on random inputs:
+- Expressions share a class exactly when your merges and rules make them equal, so the form that you get back means the same as yours. That's compared with a slow, plain e-graph (core/model.tests). At a budget, it's checked by working out the value of every node under rules of arithmetic.
+- `saturated` means that nothing is left to add, and `max_rounds` is kept to.
+- Every answer, including `counts()`, what fits in a budget and how ties are broken, is the same as a plain version's (tests/plain.tests).
+- Text is parsed and printed correctly, `Expr.of` keeps your expression, and `Costs.of` keeps your costs.
+
+**Checked at run time.** `stet add` reports 2 calls of `panic`, 122 unproved guards and 16 loops that may not terminate.
+- One panic is for a class that the graph doesn't have, such as a `ClassId` from a larger graph. The other is for a graph that outgrows its 32-bit numbers.
+- The guards are in the code that finds matches and puts them in batches, and mostly test indexes. Only a bug or a graph of billions of nodes should make one fail. All the others are proved.
+- The 16 loops are proved to end, by claims that `stet add` doesn't count. You can write `claim terminates` on a function that calls the package, but a program with `must terminate` is still refused.
+- Extraction first searches a shortlist of nodes. It checks that answer against a proved lowest cost, and otherwise searches the whole graph. So a bug in the shortlist could cost time or change a tie, but not give a dearer form.
+
+Since those guards rest on claims, `stet add` proves the package's claims again, which takes about half a minute the first time.
