@@ -39,6 +39,12 @@ test refusal {
   "a b"                  => "1:3 expected `=>`"
 }
 
+test "a `;` that touches a name isn't taken for part of it" {
+  expect refusal("(* ?a 0) => 0;") == "1:1 the name 0; has a `;`, and a comment needs a space first"
+  expect refusal("a => b\n(double ?a) => (* ?a 2; a shift comes later\n)")
+    == "2:1 the name 2; has a `;`, and a comment needs a space first"
+}
+
 fn shape(left: Str) -> Shape { parse_rules("{left} => c")[0].shape }
 
 test shape {
