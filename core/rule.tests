@@ -1,3 +1,6 @@
+import random
+import ./model { random_rewrite, written_rules }
+
 // A `!` marks where a register is set.
 fn listing(steps: [Step]) -> Text {
   lines = steps.map(step => {
@@ -43,6 +46,21 @@ test "a `;` that touches a name isn't taken for part of it" {
   expect refusal("(* ?a 0) => 0;") == "1:1 the name 0; has a `;`, and a comment needs a space first"
   expect refusal("a => b\n(double ?a) => (* ?a 2; a shift comes later\n)")
     == "2:1 the name 2; has a `;`, and a comment needs a space first"
+}
+
+test "a comment never changes the rules, and is only refused if it touches a name" (seed: u32) {
+  var rng = random.new(seed)
+  text = written_rules(List.filled_by(2, _ => random_rewrite(edit rng)))
+  comment = [";", ";note", "; two words", "; a => b", ";; (f ?x)"][rng.below(5)]
+  for at in 0..=text.size {
+    if at < text.size and text[at] is not ' ' | '\n' | '(' | ')' { continue }
+    commented = "{text[..at]}{comment}\n{text[at..]}"
+    if at > 0 and (text[at - 1].is_letter() or text[at - 1] == '+') {
+      expect parse_rules(commented) fails ParseError { .. }
+    } else {
+      expect parse_rules(commented) == parse_rules(text)
+    }
+  }
 }
 
 fn shape(left: Str) -> Shape { parse_rules("{left} => c")[0].shape }
