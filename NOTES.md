@@ -17,7 +17,7 @@
 - `optimize` returns the original unless it finds a form that's strictly cheaper. Other ties are broken arbitrarily, but the same way in every run.
 - `(- x)` and `(- x y)` have different operators, which share a cost because they share a name. `(x)` is the same as `x`.
 - A name can't be empty, or have whitespace or a parenthesis, since it would print as another expression.
-- In rules, a name that starts with `?` is a variable, apart from `?` itself, and a `;` at the start of a name begins a comment. In expressions, both are ordinary names.
+- In rules, a name that starts with `?` is a variable, apart from `?` itself, and a `;` begins a comment. A `;` that touches the name before it is refused, so no name in a rule has one. In expressions, both are ordinary characters.
 - A left side may be just a variable, which matches every class. A rule is refused if its result has a variable that nothing matched, or if a variable has operands.
 - A rule that runs out of nodes partway through its right side leaves the part that it built in the graph.
 - Nodes and their operands share 32-bit numbers, so a graph panics at about 2^31 nodes, where one with more than two operands counts once for each pair of them. A `ClassId` from another graph panics or names the wrong class.

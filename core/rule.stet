@@ -117,6 +117,11 @@ fn is_variable(term: Term) -> Bool { term.operator.size > 1 and term.operator.st
 fn mistake_in(left: Expr, right: Expr) -> Text? {
   bound = Set.of(left.terms.map(term => term.operator))
   for term in left.terms + right.terms {
+    // This could be meant as a comment or as part of the name, and a wrong guess would be silent.
+    if term.operator.has(';') {
+      return "the name {term.operator} has a `;`, and a comment needs a space first"
+    }
+
     if not is_variable(term) { continue }
     if not term.operands.is_empty() { return "the variable {term.operator} can't have operands" }
     if not bound.has(term.operator) { return "nothing gives {term.operator} a value" }
