@@ -51,7 +51,7 @@ The budget bounds memory and makes every run end, but it isn't a time limit. A l
 | `counts()` | Returns the numbers of classes and nodes, and how much of the budget is used. |
 
 ## Speed
-Nodes are stored flat, and found through an open-addressed table. Each round only searches near the nodes that the last one changed, and looks up 32 matches at a time. These times are from one core of a shared x86-64 machine with AVX2.
+Nodes are stored flat, and found through an open-addressed table. Each round only searches near the nodes that the last one changed, and looks up 32 matches at a time. After 64 rounds, a round that changes little works outward from those nodes, so that it seldom has to read a large class. These times are from one core of a shared x86-64 machine with AVX2.
 
 bench/compiler_pass.stet optimizes drawn integer formulas under 42 algebra rules, each by its own call:
 
@@ -69,7 +69,9 @@ bench/main.stet has large inputs of other shapes:
 | Every ordering of a sum of 11 terms | 351,000 | 0.2 s | 33 MB |
 | A formula of 511 terms, under algebra rules, up to the budget | 1,000,000 | 0.2 s | 90 MB |
 | One merge that spreads up 500,000 levels | 1,000,000 | 0.2 s | 150 MB |
-| 500,000 rounds that each add two nodes | 1,000,000 | 0.15 s | 73 MB |
+| 500,000 rounds that each add two nodes | 1,000,000 | 0.2 s | 73 MB |
+
+bench/long_runs.stet has algebra rules that add a few forms of zero in each round. They reach 1,000,000 nodes in 0.35 to 0.6 s and 90 MB.
 
 ## What's proved, and what's tested
 A class *holds* an expression if you can read it off the graph, by choosing a node for each term. The claims are in egraph.stet, and `stet prove --list-claims` lists them.
@@ -90,10 +92,10 @@ A class *holds* an expression if you can read it off the graph, by choosing a no
 - Every answer, including `counts()`, what fits in a budget and how ties are broken, is the same as a plain version's (tests/plain.tests).
 - Text is parsed and printed correctly, `Expr.of` keeps your expression, and `Costs.of` keeps your costs.
 
-**Checked at run time.** `stet add` reports 2 calls of `panic`, 122 unproved guards and 16 loops that may not terminate.
+**Checked at run time.** `stet add` reports 2 calls of `panic`, 152 unproved guards and 18 loops that may not terminate.
 - One panic is for a class that the graph doesn't have, such as a `ClassId` from a larger graph. The other is for a graph that outgrows its 32-bit numbers.
 - The guards are in the code that finds matches and puts them in batches, and mostly test indexes. Only a bug or a graph of billions of nodes should make one fail. All the others are proved.
-- The 16 loops are proved to end, by claims that `stet add` doesn't count. You can write `claim terminates` on a function that calls the package, but a program with `must terminate` is still refused.
+- The 18 loops are proved to end, by claims that `stet add` doesn't count. You can write `claim terminates` on a function that calls the package, but a program with `must terminate` is still refused.
 - Extraction first searches a shortlist of nodes. It checks that answer against a proved lowest cost, and otherwise searches the whole graph. So a bug in the shortlist could cost time or change a tie, but not give a dearer form.
 
 Since those guards rest on claims, `stet add` proves the package's claims again, which takes about half a minute the first time.

@@ -117,7 +117,7 @@ pub type Graph {
   stale: List<NodeId> = [],
   // The nodes that are new, or have a new class or new operands, since `take_changed` was called.
   // Any match that the graph didn't have then includes one of them.
-  changed: List<NodeId> = [],
+  internal readonly changed: List<NodeId> = [],
   // How many nodes the graph may be about to store, which lets it grow in fewer steps.
   expected_count: Size = 0,
   // What the three kinds of list hold.
@@ -264,6 +264,13 @@ internal fn Graph.live_nodes(self) -> List<NodeId> {
   claim every id: NodeId { result.has(id) == @node(id).is_live() }
 
   @table.nodes()
+}
+
+// A leader's two lists have no more nodes than this between them.
+internal inline fn Graph.weight(self, class: ClassNumber) -> u32 {
+  require class < @classes.size
+
+  @classes[class].weight
 }
 
 // Returns where a leader's two lists start.

@@ -7,6 +7,7 @@ part proofs/matcher
 
 import ./entries { Entries, Span }
 import ./graph { ClassNumber, Graph, OperatorId, no_class }
+import ./outward { Match }
 import ./rewriter { Rewriter, are_operators_of }
 import ./roles { Filter }
 import ./rows { batch_size, first_rows, pop_row, rows_where, run_size }
@@ -56,6 +57,27 @@ internal fn Matcher.run(edit self, edit graph: Graph, edit snapshot: Snapshot, j
   }
 
   fits and (@rewriter.batch.size == 0 or @flush(edit graph, edit snapshot, job))
+}
+
+// Does the same with matches that have been found already.
+internal fn Matcher.run_listed(
+  edit self,
+  edit graph: Graph,
+  edit snapshot: Snapshot,
+  job: Job,
+  matches: [Match],
+) -> Bool {
+  proved require graph.is_valid() and job.is_for(graph)
+  claim graph.follows(old graph, @rewriter.node_budget)
+  claim result or graph.stored_count >= @rewriter.node_budget
+
+  @rewriter.begin()
+  for registers in matches {
+    for register in job.rule.inputs { @rewriter.batch.repeat(register, registers[register]) }
+    if not @add_rows(edit graph, edit snapshot, job, 1) { return false }
+  }
+
+  @rewriter.batch.size == 0 or @flush(edit graph, edit snapshot, job)
 }
 
 inline fn Matcher.flush(edit self, edit graph: Graph, edit snapshot: Snapshot, job: Job) -> Bool {

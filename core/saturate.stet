@@ -7,6 +7,7 @@ must only panic explicitly
 
 import ./graph { Graph, OperatorId }
 import ./matcher { Job, Matcher }
+import ./outward { Match, Outward, first_outward_round }
 import ./roles { Filter, Roles, Signature }
 import ./roots { Wanted }
 import ./rule { Rule, Step }
@@ -23,6 +24,9 @@ pub type Stop =
 
 // A rule that's still running, and where its steps start among those of all the rules.
 data Runner { rule: Int, first_step: Size, filter: Filter = Filter {} }
+
+// The matches that were found before the round's snapshot, for each rule that has no need of it.
+type Listed = Map<Int, List<Match>>
 
 spec fn Runner.is_for(self, graph: Graph, rules: [Rule], operators: [OperatorId]) -> Bool {
   rules.get(@rule) is some(rule)
@@ -63,7 +67,8 @@ pub fn saturate(edit graph: Graph, rules: [Rule], node_budget: Size, max_rounds:
     runner.filter = roles.filter_for(rules[runner.rule], operators[runner.first_step..])
   }
 
-  var wanted = wanted_by(runners, rules, operators)
+  var outward = Outward.new(), listed = Listed()
+  var wanted = wanted_by(runners, rules, operators, listed)
   var snapshot = Snapshot.new(roles), matcher = Matcher.new(rules, node_budget), round = 0
   graph.mark_all_changed()
   graph.expect_nodes(node_budget)
@@ -80,10 +85,15 @@ pub fn saturate(edit graph: Graph, rules: [Rule], node_budget: Size, max_rounds:
 
     spec start = graph
     before = (graph.stored_count, graph.class_count())
+    if round >= first_outward_round {
+      listed = list_outward(edit outward, graph, runners, rules, operators)
+      wanted = wanted_by(runners, rules, operators, listed)
+    }
+
     snapshot.refill(edit graph, wanted)
     running = runners.size
-    run_all(edit graph, edit snapshot, edit matcher, edit runners, rules, operators)
-    if runners.size < running { wanted = wanted_by(runners, rules, operators) }
+    run_all(edit graph, edit snapshot, edit matcher, edit runners, rules, operators, listed)
+    if runners.size < running { wanted = wanted_by(runners, rules, operators, listed) }
     graph.rebuild()
     prove graph.keeps(start)
     prove graph.spent() >= start.spent() and graph.stored_count >= start.stored_count
@@ -97,6 +107,26 @@ pub fn saturate(edit graph: Graph, rules: [Rule], node_budget: Size, max_rounds:
   :out_of_rounds
 }
 
+fn list_outward(
+  edit outward: Outward,
+  graph: Graph,
+  runners: [Runner],
+  rules: [Rule],
+  operators: [OperatorId],
+) -> Listed {
+  proved require graph.is_valid()
+    and every runner in runners { runner.is_for(graph, rules, operators) }
+
+  outward.begin_round(graph)
+  var listed = Listed()
+  for runner in runners {
+    matches = outward.list(graph, rules[runner.rule], operators[runner.first_step..]) else continue
+    listed[runner.rule] = matches
+  }
+
+  listed
+}
+
 // Applies each rule's matches. One that runs out of nodes stops for good, but the others go on.
 // They may need no new node, as rules that simplify usually don't.
 inline fn run_all(
@@ -106,6 +136,7 @@ inline fn run_all(
   edit runners: List<Runner>,
   rules: [Rule],
   operators: [OperatorId],
+  listed: Listed,
 ) {
   proved require graph.is_valid()
     and every runner in runners { runner.is_for(graph, rules, operators) }
@@ -126,7 +157,13 @@ inline fn run_all(
       filter: runner.filter,
     }
 
-    if not matcher.run(edit graph, edit snapshot, job) { continue }
+    fits = if listed.get(runner.rule) is some(matches) {
+      matcher.run_listed(edit graph, edit snapshot, job, matches)
+    } else {
+      matcher.run(edit graph, edit snapshot, job)
+    }
+
+    if not fits { continue }
     runners[kept] = runner
     kept += 1
   }
@@ -151,14 +188,19 @@ inline fn intern_steps(edit graph: Graph, steps: [Step], edit operators: List<Op
 }
 
 // Returns what these rules want of their roots, with one item for each operator.
-fn wanted_by(runners: [Runner], rules: [Rule], operators: [OperatorId]) -> List<Wanted> {
+fn wanted_by(
+  runners: [Runner],
+  rules: [Rule],
+  operators: [OperatorId],
+  listed: Listed,
+) -> List<Wanted> {
   proved require every runner in runners {
     rules.get(runner.rule) is some(rule) and runner.first_step + rule.step_count() <= operators.size
   }
 
   var wanted = Map<OperatorId, Signature>()
   for runner in runners {
-    if rules[runner.rule].searches.is_empty() { continue }
+    if rules[runner.rule].searches.is_empty() or listed.has(runner.rule) { continue }
     wanted.get_or_insert(operators[runner.first_step], 0) |= runner.filter.any_fresh
   }
 

@@ -211,6 +211,19 @@ fn Round.each_match(self, rule: Rule, visit: fn([Int]) -> Bool) {
   }
 }
 
+// In a long run, a rule's matches are sorted if they and the fresh nodes are few.
+fn Round.sorted_matches(self, rule: Rule) -> List<List<Int>>? {
+  most = 32 + @graph.nodes.size / 64
+  if not 1 < rule.searches.size <= 64 or @fresh.size > most { return none }
+  var matches = List<List<Int>>()
+  @each_match(rule, registers => {
+    matches.push(registers.list())
+    matches.size <= most
+  })
+
+  if matches.size <= most { matches.sorted() } else { none }
+}
+
 fn extended(rule: Rule, registers: [Int], register: Int, node: Node) -> List<Int>? {
   if rule.keys.get(register) is some(key) and key.operator != node.key.operator { return none }
   var longer = registers.list()
@@ -269,6 +282,15 @@ pub fn Plain.saturate(
     round = @begin_round(rules)
     for edit rule in rules {
       if rule.is_out_of_nodes { continue }
+      if rounds >= 64 and round.sorted_matches(rule) is some(matches) {
+        for batch in matches.chunks(32) {
+          rule.is_out_of_nodes = not @apply(rule, batch.list(), node_budget)
+          if rule.is_out_of_nodes { break }
+        }
+
+        continue
+      }
+
       var batch = List<List<Int>>(), fits = true
       round.each_match(rule, registers => {
         batch.push(registers.list())

@@ -144,6 +144,46 @@ test "any calls with any rules give the plain version's answers" (seed: u32) {
 
 test "a batch doesn't look up a build after an earlier one has missed" { compare_on_any_calls(482) }
 
+// The graph idles for about 64 rounds, and then gets a new formula or a merge in each.
+test "a long run gives the plain version's answers" (seed: u32) {
+  set_time_limit(120s)
+  var rng = random.new(seed), pair = Pair {}
+  operators =
+    List.filled_by(rng.between(2, 5), n => ("f{n / 2}", [1, 1, 2, 2, 2, 3, 4, 5][rng.below(8)]))
+  leaves = List.filled_by(rng.between(2, 6), n => "c{n}")
+  var rules = List.filled_by(rng.between(1, 6), _ => draw_rule(edit rng, operators, leaves))
+
+  idle = rng.between(58, 65)
+  for n in 0..idle { rules.push("t{n} => t{n + 1}") }
+  for n in idle..idle + 30 {
+    formula = draw(edit rng, 2, operators, leaves)
+    rules.push("t{n} => (next t{n + 1} {formula})")
+    if rng.chance(0.3) { rules.push("{formula} => {leaves[rng.below(leaves.size)]}") }
+  }
+
+  rng.shuffle(edit rules)
+  pair.add("t0")
+  pair.saturate(rules, idle + rng.below(400))
+  pair.extract_all(draw_costs(edit rng, operators, leaves))
+}
+
+// The sum has a match for each pair of a class's members, so its matches are few until that's
+// large.
+test "a long run gives the same answers when a rule comes to have many matches" {
+  set_time_limit(120s)
+  var pair = Pair {}, rules = List.filled_by(60, n => "t{n} => t{n + 1}")
+  rules.append([
+    "t60 => (list (+ (f a) (f a)) (neg (f a)))",
+    "(f ?x) => (f (g ?x))",
+    "(+ (f ?x) (f ?y)) => (sum ?x ?y)",
+    "(neg (f ?x)) => (f ?x)",
+  ])
+
+  pair.add("t0")
+  pair.saturate(rules, each(100, 400, 450, 500, 550, 600, 900))
+  pair.extract_all(Costs {})
+}
+
 test "rules with more operators than a signature has bits give the same answers" (seed: u32) {
   set_time_limit(120s)
   var rng = random.new(seed), pair = Pair {}

@@ -1,0 +1,118 @@
+// Finds the nodes that have one operator and one class in one position, without reading the rest of
+// a large class's members and users.
+//
+// A small class's own lists are read each time. A large one's are sorted onto shelves when it's
+// first asked about, and those are kept up to date from then on.
+
+import ./graph { ClassNumber, Graph, OperatorId, members_end, no_class, no_use, user_of, uses_end }
+import ./node_table { NodeId, no_node }
+
+// The position of a node's own class. Those of its operands start at 0.
+internal const own_class = -1
+
+// With `no_class` as the node's own class, a shelf has every node of the operator.
+internal data Shelf { operator: OperatorId, position: Int, class: ClassNumber }
+
+const largest_small_class = 16
+
+internal type Shelves {
+  // Until it's next read, a shelf may repeat a node, or have one that has become a duplicate.
+  nodes: Map<Shelf, List<NodeId>> = Map(),
+  shelved: Set<ClassNumber> = Set(),
+  // The first node that isn't yet on its operator's shelf.
+  unseen: Size = 0,
+}
+
+internal fn Shelves.new() -> Shelves { Shelves {} }
+
+// Takes the nodes that have changed since the last call. The graph has to be rebuilt.
+internal fn Shelves.update(edit self, graph: Graph, fresh: [NodeId]) {
+  for id in replace(edit @unseen, graph.nodes.size)..graph.nodes.size {
+    if graph.nodes[id].state == :current { @put(graph, NodeId(id), own_class, no_class) }
+  }
+
+  for id in fresh {
+    for position in own_class..graph.arity(id) {
+      class = if position == own_class {
+        graph.nodes[id].class
+      } else {
+        graph.operand(id, position)
+      }
+
+      if @shelved.has(class) { @put(graph, id, position, class) }
+    }
+  }
+}
+
+fn Shelves.put(edit self, graph: Graph, id: NodeId, position: Int, class: ClassNumber) {
+  shelf = Shelf { operator: graph.nodes[id].operator, position, class }
+  @nodes.get_or_insert(shelf, []).push(id)
+}
+
+// Returns at least the number of nodes that `read` would.
+internal fn Shelves.count(edit self, graph: Graph, shelf: Shelf) -> Size {
+  proved require graph.is_valid()
+
+  if @shelve_if_large(graph, shelf.class) { return @nodes.get(shelf)?.size else 0 }
+  read_small(graph, shelf).size
+}
+
+// Returns each of a shelf's nodes once.
+internal fn Shelves.read(edit self, graph: Graph, shelf: Shelf) -> List<NodeId> {
+  proved require graph.is_valid()
+
+  if not @shelve_if_large(graph, shelf.class) { return read_small(graph, shelf) }
+  edit ids = @nodes.get(shelf) else return []
+  ids.retain(id => graph.nodes[id].state != :duplicate)
+  ids.sort()
+  ids.dedup()
+  ids
+}
+
+// Returns whether the class is large.
+fn Shelves.shelve_if_large(edit self, graph: Graph, class: ClassNumber) -> Bool {
+  proved require graph.is_valid()
+
+  if class == no_class { return true }
+  if graph.weight(class) <= largest_small_class { return false }
+  if not @shelved.has(class) {
+    @shelved.add(class)
+    each_mention(graph, class, (id, position) => @put(graph, id, position, class))
+  }
+
+  true
+}
+
+fn read_small(graph: Graph, shelf: Shelf) -> List<NodeId> {
+  proved require graph.is_valid()
+
+  var ids = List<NodeId>()
+  each_mention(graph, shelf.class, (id, position) => {
+    if graph.nodes[id].operator == shelf.operator and position == shelf.position { ids.push(id) }
+  })
+
+  ids
+}
+
+// Visits a leader's members and users, each with the position where it has that class.
+inline fn each_mention(graph: Graph, class: ClassNumber, visit: fn(NodeId, Int)) {
+  proved require graph.is_valid()
+
+  var (id, use) = graph.fronts(class)
+  while id != no_node {
+    decreases graph.member_lists.distance(id)
+
+    proof members_end(graph, id)
+    if graph.nodes[id].state != :duplicate { visit(id, own_class) }
+    id = graph.nodes[id].next_member
+  }
+
+  while use != no_use {
+    decreases graph.use_lists.distance(use)
+
+    proof uses_end(graph, use)
+    user = user_of(graph.nodes, use)
+    if graph.nodes[user].state != :duplicate { visit(user, Int(use) - 2 * Int(user)) }
+    use = graph.next_use(use)
+  }
+}
