@@ -61,6 +61,10 @@ pub fn optimize(
     }
   }
 
+  claim if succeeds {
+    any EGraph.saturate returned reason { result.stop == reason }
+  }
+
   claim before EGraph.extract { EGraph.saturate returned _ }
   claim before EGraph.saturate(_, given, budget, rounds) {
     identical(given, rules) and budget == node_budget and rounds == max_rounds
