@@ -23,8 +23,8 @@ demo/main.stet has more, such as finding Horner's rule. Build and run it with `s
 
 ## Expressions, rules and costs
 - **An expression** is a name, or `(operator operand …)` with any number of operands. Names mean nothing to the package, so `2` is just a name. To convert your compiler's own trees without text, use `Expr.of(terms)` and `expr.terms`. A `Term` is an operator and the positions of earlier terms, and the last one is the root.
-- **A rule** is `left => right`, in which `?a` matches any expression. It declares the two sides equal, and the package trusts it.
-- **An expression's cost** is the sum of its operators' costs, leaves included. A repeated subexpression is paid for each time. An operator may be free.
+- **A rule** is `left => right`, in which `?a` matches any expression. It declares the two sides equal, and the package trusts it. A `;` after a space starts a comment.
+- **An expression's cost** is the sum of its operators' costs, leaves included. A repeated subexpression is paid for each time. An operator may be free, and then a cheapest form's text can be exponentially longer than its `terms`.
 
 ## Limits
 Rules only add a node while the graph has stored fewer than `node_budget`. That count includes your own expressions, and nodes that later turn out to be duplicates. The result says why the rules stopped:
@@ -35,14 +35,16 @@ Rules only add a node while the graph has stored fewer than `node_budget`. That 
 | `out_of_nodes` | A rule needed a node that didn't fit. That rule stopped, and the others ran on. Earlier rules get the last nodes first. |
 | `out_of_rounds` | You passed `max_rounds`, and they're used up. A round applies every match that exists when it starts. |
 
-The budget bounds memory and makes every run end, but it isn't a time limit. A left side with k operators can have up to n^k matches among n nodes.
+The budget bounds memory and makes every run end, but it isn't a time limit:
+- A left side with k operators can have up to n^k matches among n nodes, and partial matches that come to nothing take time too. Some sets of ordinary algebra rules take 2 s at a budget of 200,000, and 20 s at 800,000.
+- A node is rehashed in full whenever a rebuild finds that one of its operands has moved. Merging the 40,000 operands of one node in separate rounds takes 6 s, so `add` many roots one by one, and not as one huge list.
 
 ## Keeping the graph
 `optimize` is a few calls on an `EGraph`, which you can make yourself, starting from `EGraph.new()`.
 
 | Call | What it does |
 |-|-|
-| `add(expr)` | Adds an expression, and returns its class. |
+| `add(expr)` | Adds an expression, and returns its class. Use that only with this graph, since another may take it for one of its own. |
 | `merge(a, b)` | Declares two classes equal. |
 | `rebuild()` | Rehashes the nodes that merges have affected, in batches, and merges what that shows to be equal. The calls below do this first. |
 | `saturate(rules, node_budget)` | Applies rules. Call it again to carry on with a higher budget or other rules. |
