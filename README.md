@@ -37,7 +37,7 @@ Rules only add a node while the graph has stored fewer than `node_budget`. That 
 
 The budget bounds memory and makes every run end, but it isn't a time limit:
 - A left side with k operators can have up to n^k matches among n nodes, and partial matches that come to nothing take time too. Some sets of ordinary algebra rules take 2 s at a budget of 200,000, and 20 s at 800,000.
-- A node is rehashed in full whenever a rebuild finds that one of its operands has moved. Merging the 40,000 operands of one node in separate rounds takes 6 s, so `add` many roots one by one, and not as one huge list.
+- A node is rehashed in full whenever a rebuild finds that one of its operands has moved. Merging the 40,000 operands of one node, with a rebuild after each, takes 6 s, so `add` many roots one by one, and not as one huge list.
 
 ## Keeping the graph
 `optimize` is a few calls on an `EGraph`, which you can make yourself, starting from `EGraph.new()`.
