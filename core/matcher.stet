@@ -106,8 +106,8 @@ simd fn Matcher.match_variable(
   claim graph.follows(old graph, @rewriter.node_budget)
   claim result or graph.stored_count >= @rewriter.node_budget
 
-  for id in snapshot.region.fresh_by_operator(graph) {
-    @rewriter.batch.repeat(job.rule.left, graph.nodes[id].class)
+  for class in copy snapshot.fresh_classes {
+    @rewriter.batch.repeat(job.rule.left, class)
     if not @add_rows(edit graph, edit snapshot, job, 1) { return false }
   }
 

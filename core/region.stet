@@ -146,9 +146,9 @@ inline fn add_users(graph: Graph, uses: Use, edit marks: [Mark], edit nodes: Lis
   }
 }
 
-// Returns the fresh nodes, in the order in which a left side that's just a variable matches them.
-internal fn Region.fresh_by_operator(self, graph: Graph) -> List<NodeId> {
+// Returns each fresh node's class, in the order that a left side which is just a variable takes.
+internal fn Region.fresh_classes(self, graph: Graph) -> List<ClassNumber> {
   var fresh = @nodes[..@fresh_count].list()
   fresh.sort_by_int(id => graph.nodes[id].operator)
-  fresh
+  fresh.map(id => graph.nodes[id].class)
 }

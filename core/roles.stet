@@ -29,6 +29,8 @@ internal type Roles {
   internal readonly first_ranks: [u32; kind_bits + 2] = [0; kind_bits + 2],
   // The longest reach of any rule.
   internal readonly reach: Size = 0,
+  // Whether some left side is just a variable.
+  internal readonly has_variable_side: Bool = false,
 }
 
 // Takes the operator of each step of each rule, in order.
@@ -41,6 +43,7 @@ internal fn Roles.new(graph: Graph, rules: [Rule], operators: [OperatorId]) -> R
     }
 
     roles.reach = max(roles.reach, rule.reach)
+    if rule.shape == :variable { roles.has_variable_side = true }
     first_step += rule.step_count()
   }
 

@@ -15,6 +15,8 @@ internal type Snapshot {
   internal readonly region: Region,
   internal readonly roots: Roots,
   internal readonly members: Members,
+  // The matches of a left side that's just a variable, if any rule has one.
+  internal readonly fresh_classes: List<ClassNumber> = [],
 }
 
 internal fn Snapshot.new(take roles: Roles) -> Snapshot {
@@ -36,6 +38,7 @@ internal fn Snapshot.refill(edit self, edit graph: Graph, wanted: [Wanted]) {
   @region.refill(edit graph, @roles, any_fresh)
   @roots.refill(graph, @region, wanted)
   @members.refill(graph, @roles, @region)
+  if @roles.has_variable_side { @fresh_classes = @region.fresh_classes(graph) }
 }
 
 // Returns false if a left side with this root and this filter plainly has no match.
