@@ -1,0 +1,95 @@
+// A rule's conditions and calculations, compiled into one list of steps on numbers.
+//
+// A match only applies if all of them have a value, and an operation has none if an operand has
+// none. So they're worked out together, and the first step that has no value rules the match out.
+
+must only panic explicitly
+
+import ./arithmetic { Operation, number_named }
+import ./expr { Expr, Term }
+
+// Why a rule is refused.
+internal data Mistake { message: Text }
+
+// An input is a position in Formulas.variables, and an operand is that of an earlier step.
+type Step = number(Int) | input(Int) | operation(Operation, Int, Int)
+
+internal type Formulas {
+  // The register of each variable that's read, as often as it's mentioned.
+  internal readonly variables: List<Int> = [],
+  steps: List<Step> = [],
+  // The steps that mustn't give 0.
+  conditions: List<Int> = [],
+}
+  claim every at, step in @steps { step.is_in_range(at, @variables.size) }
+  claim every condition in @conditions { 0 <= condition < @steps.size }
+
+spec fn Step.is_in_range(self, at: Int, input_count: Int) -> Bool {
+  match self {
+    :number(_) => true
+    :input(position) => 0 <= position < input_count
+    :operation(_, first, second) => 0 <= first < at and 0 <= second < at
+  }
+}
+
+internal fn Formulas.new() -> Formulas { Formulas {} }
+
+internal inline fn Formulas.is_empty(self) -> Bool { @steps.is_empty() }
+
+// `variables` has the register of each of the left side's.
+internal fn Formulas.add_condition(edit self, condition: Expr, variables: Map<Text, Int>)
+    fails Mistake {
+  var positions = List<Int>()
+  for term in condition.terms {
+    positions.push(@add_step(term.operator, term.operands.map(at => positions[at]), variables))
+  }
+
+  @conditions.push(positions[positions.size - 1])
+}
+
+// Returns the step's position.
+fn Formulas.add_step(edit self, name: Str, operands: [Int], variables: Map<Text, Int>) -> Int
+    fails Mistake {
+  if not operands.is_empty() {
+    operation = operation_named(name, operands.size)
+    @steps.push(:operation(operation, operands[0], operands[operands.size - 1]))
+  } else if variables.get(name) is some(register) {
+    @variables.push(register)
+    @steps.push(:input(@variables.size - 1))
+  } else if number_named(name) is some(number) {
+    @steps.push(:number(number))
+  } else {
+    fail Mistake { message: "{name} isn't a number or a variable of the left side" }
+  }
+
+  @steps.size - 1
+}
+
+fn operation_named(name: Str, arity: Size) -> Operation fails Mistake {
+  operation = Operation.all.first_where(known => known.symbol == name)
+    else fail Mistake { message: "{name} isn't an operation on numbers" }
+
+  if arity != operation.arity {
+    fail Mistake { message: "{name} takes {operation.arity.with_noun("operand")}, not {arity}" }
+  }
+
+  operation
+}
+
+// Returns whether a match applies, given each variable's value. If so, `values` has each step's.
+internal inline fn Formulas.work_out(self, inputs: [Int], edit values: List<Int>) -> Bool {
+  proved require inputs.size == @variables.size
+
+  values.clear()
+  for step in @steps {
+    value: Int? = match step {
+      :number(number) => number
+      :input(position) => inputs[position]
+      :operation(operation, first, second) => operation.apply(values[first], values[second])
+    }
+
+    values.push(value else return false)
+  }
+
+  @conditions.all(condition => values[condition] != 0)
+}
