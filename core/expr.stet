@@ -146,6 +146,16 @@ fn read_name(edit input: Scanner, expected: Str) -> Text fails scan.ParseError {
   name
 }
 
+// Consumes a name if it comes next as a whole, and returns whether it did.
+internal fn eat_name(edit input: Scanner, name: Str) -> Bool {
+  claim input.remaining() <= old input.remaining()
+
+  var ahead = input
+  if ahead.skip_to_token() is none or ahead.eat_until_one_of(delimiters) != name { return false }
+  input = ahead
+  true
+}
+
 // A shared operand is written out each time, so the text can be far longer than `terms`.
 pub Expr is Shown {
   fn text(self) -> Text {

@@ -996,6 +996,19 @@ internal fn Graph.mark_all_changed(edit self) {
   proof same_nodes_stay_sound(old self, self)
 }
 
+// Counts some nodes as changed, so that the next round finds their matches again.
+internal fn Graph.mark_changed(edit self, ids: [NodeId]) {
+  require every id in ids { id < @nodes.size }
+  proved require @is_valid()
+  claim @is_valid() and @keeps(old self)
+
+  for id in ids {
+    if not replace(edit @nodes[id].is_changed, true) { @changed.push(id) }
+  }
+
+  proof same_nodes_stay_sound(old self, self)
+}
+
 // Replaces a list with the nodes that have changed since the last call, apart from duplicates.
 internal fn Graph.take_changed(edit self, edit changed: List<NodeId>) {
   proved require @is_valid()

@@ -6,6 +6,7 @@
 must only panic explicitly
 
 import ./batch { Batch, Column }
+import ./calculator { Calculator }
 import ./graph {
   ClassNumber, Graph, Key, OperatorId, leaders_are_settled, no_class, no_more, unknown_class,
 }
@@ -16,6 +17,7 @@ import ./snapshot { Snapshot }
 internal type Rewriter {
   internal batch: Batch,
   internal readonly node_budget: Size,
+  calculator: Calculator = Calculator.new(),
   // Scratch space for the further operands of a wide node.
   more: List<ClassNumber> = [],
 }
@@ -93,7 +95,12 @@ internal simd fn Rewriter.flush(
   claim result or graph.stored_count >= @node_budget
 
   proof unfold rule.is_well_formed()
-  var rows = @look_up_rows(graph, rule, operators)
+  var rows = first_rows(@batch.row_count())
+  if rule.calculates() {
+    rows = @calculator.work_out(rule.formulas, @batch, snapshot.numbers)
+  }
+
+  rows = @look_up_rows(graph, rule, operators, rows)
 
   // From here on, each class in the batch is kept a leader.
   while rows != 0 {
@@ -126,13 +133,14 @@ internal simd fn Rewriter.flush(
   true
 }
 
-// Does each row's builds for as long as their nodes exist, and leaves `no_class` in the others.
-// Returns the rows whose two sides aren't known to be equal.
+// Does the builds of the rows that apply for as long as their nodes exist, and leaves `no_class` in
+// the others. Returns those of the rows whose two sides aren't known to be equal.
 simd fn Rewriter.look_up_rows(
   edit self,
   graph: Graph,
   rule: Rule,
   operators: [OperatorId],
+  applying: Rows,
 ) -> Rows {
   proved require graph.is_valid()
     and rule.blank < @batch.columns.size
@@ -145,7 +153,7 @@ simd fn Rewriter.look_up_rows(
   columns[rule.blank].fill(no_class)
   find_input_leaders(graph, edit columns, rule, count)
 
-  var asking = first_rows(count)
+  var asking = applying
   for at, build in rule.builds {
     invariant every register in 0..rule.blank - rule.builds.size + at {
       if rule.is_in_batch(register) { are_leaders(graph, columns[register], count) }
@@ -176,7 +184,7 @@ simd fn Rewriter.look_up_rows(
   }
 
   (lefts, rights) = (columns[rule.left], columns[rule.right])
-  first_rows(count) & rows_where(row => lefts[row] != rights[row])
+  applying & rows_where(row => lefts[row] != rights[row])
 }
 
 inline fn find_leaders(graph: Graph, edit column: Column, count: RowCount) {

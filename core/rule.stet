@@ -7,6 +7,7 @@ must only panic explicitly
 
 import scan { ParseError, Scanner }
 import ./expr { Expr, Term }
+import ./formulas { Formulas, Mistake }
 import ./graph { Operator }
 
 // Says that a register's class has a node with this operator and these operands.
@@ -56,6 +57,7 @@ pub type Rule {
   // How far below its root the left side has an operator.
   internal readonly reach: Size,
   internal readonly shape: Shape,
+  internal readonly formulas: Formulas,
 } where searches.size >= fewest_searches(shape)
   claim @is_well_formed()
 
@@ -89,8 +91,12 @@ internal spec fn Step.is_whole(self, blank: Int) -> Bool {
 
 internal fn Rule.step_count(self) -> Size { @searches.size + @builds.size }
 
+// Whether the rule has a calculation or a condition.
+internal inline fn Rule.calculates(self) -> Bool { not @formulas.is_empty() }
+
 // Reads any number of rules, each `left => right` or `left <=> right`, which makes two.
-// A name such as `?x` matches any expression, and `;` starts a comment.
+// A name such as `?x` matches any expression, and `;` starts a comment. A rule may end with any
+// number of `#if condition`.
 pub fn parse_rules(text: Str) -> List<Rule> fails ParseError {
   var input = scan.new(text, scan.Comments { line: ";" }), rules = List<Rule>()
   while input.skip_to_token() is not none {
@@ -99,29 +105,44 @@ pub fn parse_rules(text: Str) -> List<Rule> fails ParseError {
     is_two_way = input.eat_token("<=>")
     if not is_two_way { input.expect_token("=>") }
     right = expr.read_expr(edit input)
+    conditions = read_conditions(edit input)
 
-    if mistake_in(left, right) is some(message) { fail input.error_at(start, message) }
-    rules.push(compile(left, right))
-    if is_two_way {
-      if mistake_in(right, left) is some(message) { fail input.error_at(start, message) }
-      rules.push(compile(right, left))
+    {
+      rules.push(compile(left, right, conditions))
+      if is_two_way { rules.push(compile(right, left, conditions)) }
+    } catch e {
+      fail input.error_at(start, e.message)
     }
   }
 
   rules
 }
 
+fn read_conditions(edit input: Scanner) -> List<Expr> fails ParseError {
+  claim if succeeds { input.remaining() <= old input.remaining() }
+
+  var conditions = List<Expr>()
+  while expr.eat_name(edit input, "#if") {
+    decreases input.remaining()
+
+    conditions.push(expr.read_expr(edit input))
+  }
+
+  conditions
+}
+
 // A `?` by itself is an ordinary name, as in `(? condition a b)`.
 fn is_variable(term: Term) -> Bool { term.operator.size > 1 and term.operator.starts_with("?") }
 
-fn mistake_in(left: Expr, right: Expr) -> Text? {
+fn mistake_in(left: Expr, right: Expr, conditions: [Expr]) -> Text? {
   bound = Set.of(left.terms.map(term => term.operator))
-  for term in left.terms + right.terms {
+  for term in left.terms + right.terms + conditions.flat_map(condition => condition.terms) {
     // This could be meant as a comment or as part of the name, and a wrong guess would be silent.
     if term.operator.has(';') {
       return "the name {term.operator} has a `;`, and a comment needs a space first"
     }
 
+    if term.operator == "#if" { return "#if can only come after a rule's right side" }
     if not is_variable(term) { continue }
     if not term.operands.is_empty() { return "the variable {term.operator} can't have operands" }
     if not bound.has(term.operator) { return "nothing gives {term.operator} a value" }
@@ -130,16 +151,27 @@ fn mistake_in(left: Expr, right: Expr) -> Text? {
   none
 }
 
-fn compile(left_side: Expr, right_side: Expr) -> Rule {
-  var registers = Map<Term, Int>()
+fn compile(left_side: Expr, right_side: Expr, conditions: [Expr]) -> Rule fails Mistake {
+  if mistake_in(left_side, right_side, conditions) is some(message) { fail Mistake { message } }
+  var registers = Map<Term, Int>(), formulas = Formulas.new()
   left = assign_registers(edit registers, left_side)
-  left_count = registers.size
+  (left_count, variables) = (registers.size, variables_in(registers))
+  for condition in conditions { formulas.add_condition(condition, variables) }
   right = assign_registers(edit registers, right_side)
   terms = registers.keys()
   (searches, builds) = (searches_of(terms, left), builds_of(terms, left, left_count))
-  inputs = inputs_of(builds, left, right, left_count)
+  inputs = inputs_of(builds, left, right, formulas.variables, left_count)
   (reach, shape) = (reach_of(left_side), shape_of(searches))
-  Rule { blank: terms.size, searches, builds, inputs, left, right, reach, shape }
+  Rule { blank: terms.size, searches, builds, inputs, left, right, reach, shape, formulas }
+}
+
+fn variables_in(registers: Map<Term, Int>) -> Map<Text, Int> {
+  var variables = Map<Text, Int>()
+  for term, register in registers {
+    if is_variable(term) { variables[term.operator] = register }
+  }
+
+  variables
 }
 
 spec fn are_registers(terms: [Term]) -> Bool {
@@ -204,7 +236,13 @@ fn builds_of(terms: [Term], left: Int, left_count: Size) -> List<Step> {
   builds
 }
 
-fn inputs_of(builds: [Step], left: Int, right: Int, left_count: Size) -> List<Int> {
+fn inputs_of(
+  builds: [Step],
+  left: Int,
+  right: Int,
+  variables: [Int],
+  left_count: Size,
+) -> List<Int> {
   proved require 0 <= left < left_count and right >= 0
   proved require every build in builds {
     every operand in build.operands { operand.register >= 0 }
@@ -219,6 +257,7 @@ fn inputs_of(builds: [Step], left: Int, right: Int, left_count: Size) -> List<In
   }
 
   var inputs = Set.of([left, right])
+  inputs.extend(variables)
   for at, build in builds {
     invariant inputs.has(left) and inputs.has(right) and every input in inputs { input >= 0 }
     invariant every done in 0..at {

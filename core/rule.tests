@@ -42,6 +42,23 @@ test refusal {
   "a b"                  => "1:3 expected `=>`"
 }
 
+test "a mistake in a condition is refused" {
+  expect refusal("(f ?a) => ?a #if (< ?b 1)") == "1:1 nothing gives ?b a value"
+  expect refusal("(f ?a) => ?a #if") == "1:17 expected an expression"
+  expect refusal("a => b\n  (f ?a) => ?a #if 1 #if (- ?a)") == "2:3 - takes 2 operands, not 1"
+  expect refusal("(f ?a) => ?a #if (?a 1)") == "1:1 the variable ?a can't have operands"
+  expect refusal("(f ?a y) => ?a #if y") == "1:1 y isn't a number or a variable of the left side"
+  expect refusal("(f ?a) => ?a #if 1;")
+    == "1:1 the name 1; has a `;`, and a comment needs a space first"
+  expect refusal(each("#if => a", "a => #if", "(f #if) => a", "a => (#if 1 b)", "a => b #if #if"))
+    == "1:1 #if can only come after a rule's right side"
+}
+
+test "`#if` is only special as a whole name" {
+  rules = parse_rules("(f #1) => #2  #iffy => a  #ifé => b ; why\n #if(< 1 2)  #if ; note\n 3")
+  expect rules.map(rule => rule.calculates()) == [false, false, true]
+}
+
 test "a `;` that touches a name isn't taken for part of it" {
   expect refusal("(* ?a 0) => 0;") == "1:1 the name 0; has a `;`, and a comment needs a space first"
   expect refusal("a => b\n(double ?a) => (* ?a 2; a shift comes later\n)")

@@ -7,6 +7,7 @@ must only panic explicitly
 
 import ./graph { Graph, OperatorId }
 import ./matcher { Job, Matcher }
+import ./numbers { Numbers }
 import ./outward { Match, Outward, first_outward_round }
 import ./roles { Filter, Roles, Signature }
 import ./roots { Wanted }
@@ -69,7 +70,9 @@ pub fn saturate(edit graph: Graph, rules: [Rule], node_budget: Size, max_rounds:
 
   var outward = Outward.new(), listed = Listed()
   var wanted = wanted_by(runners, rules, operators, listed)
-  var snapshot = Snapshot.new(roles), matcher = Matcher.new(rules, node_budget), round = 0
+  var snapshot = Snapshot.new(roles, Numbers.new(rules, operators))
+  var matcher = Matcher.new(rules, node_budget), round = 0
+  calculates = rules.any(rule => rule.calculates())
   graph.mark_all_changed()
   graph.expect_nodes(node_budget)
   while max_rounds != round {
@@ -85,6 +88,7 @@ pub fn saturate(edit graph: Graph, rules: [Rule], node_budget: Size, max_rounds:
 
     spec start = graph
     before = (graph.stored_count, graph.class_count())
+    if calculates { snapshot.numbers.update(edit graph) }
     if round >= first_outward_round {
       listed = list_outward(edit outward, graph, runners, rules, operators)
       wanted = wanted_by(runners, rules, operators, listed)

@@ -95,7 +95,7 @@ fn read_small(graph: Graph, shelf: Shelf) -> List<NodeId> {
 }
 
 // Visits a leader's members and users, each with the position where it has that class.
-inline fn each_mention(graph: Graph, class: ClassNumber, visit: fn(NodeId, Int)) {
+internal inline fn each_mention(graph: Graph, class: ClassNumber, visit: fn(NodeId, Int)) {
   proved require graph.is_valid()
 
   var (id, use) = graph.fronts(class)

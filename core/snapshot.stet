@@ -6,6 +6,7 @@
 import ./entries { Span }
 import ./graph { ClassNumber, Graph, OperatorId }
 import ./members { Members }
+import ./numbers { Numbers }
 import ./region { Region }
 import ./roles { Filter, Role, Roles, Signature, same_operands, signature_of }
 import ./roots { Roots, Wanted }
@@ -15,16 +16,18 @@ internal type Snapshot {
   internal readonly region: Region,
   internal readonly roots: Roots,
   internal readonly members: Members,
+  internal numbers: Numbers,
   // The matches of a left side that's just a variable, if any rule has one.
   internal readonly fresh_classes: List<ClassNumber> = [],
 }
 
-internal fn Snapshot.new(take roles: Roles) -> Snapshot {
+internal fn Snapshot.new(take roles: Roles, take numbers: Numbers) -> Snapshot {
   Snapshot {
     region: Region.new(),
     roots: Roots.new(roles.of.size),
     members: Members.new(roles),
     roles,
+    numbers,
   }
 }
 
