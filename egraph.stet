@@ -27,8 +27,9 @@ pub type Stop = saturate.Stop
 pub type ClassId = graph.ClassId
 
 // Reads any number of rules, each `left => right`, or `left <=> right` for both directions.
-// A name such as `?x` matches any expression, and `;` starts a comment. A rule may end with any
-// number of `#if E`, and then only applies where each E has a value other than 0.
+// A name such as `?x` matches any expression, and `;` starts a comment. In a right side,
+// `(#calc E)` is the number that E works out to. A rule may end with any number of `#if E`, and
+// then only applies where each E has a value other than 0.
 pub fn parse_rules(text: Str) -> List<Rule> fails ParseError { rule.parse_rules(text) }
 
 pub data Optimized { expr: Expr, cost: Int, stop: Stop }

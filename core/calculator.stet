@@ -45,3 +45,6 @@ inline fn Calculator.read_inputs(
 
   true
 }
+
+// Returns what a step gave for a row that applies.
+internal inline fn Calculator.value(self, row: Row, step: Int) -> Int { @values[row][step] }

@@ -53,7 +53,7 @@ pub fn Expr.of(take terms: List<Term>) -> Expr fails TermError {
   from_ordered(without_unused(terms))
 }
 
-fn without_unused(take terms: List<Term>) -> List<Term> {
+internal fn without_unused(take terms: List<Term>) -> List<Term> {
   proved require terms.size > 0 and are_in_order(terms)
   claim result.size > 0 and are_in_order(result)
 

@@ -20,6 +20,8 @@ internal type Formulas {
   steps: List<Step> = [],
   // The steps that mustn't give 0.
   conditions: List<Int> = [],
+  // The step that gives each calculation's number, by the name of the calculation's stand-in.
+  internal readonly results: Map<Text, Int> = Map(),
 }
   claim every at, step in @steps { step.is_in_range(at, @variables.size) }
   claim every condition in @conditions { 0 <= condition < @steps.size }
@@ -36,19 +38,60 @@ internal fn Formulas.new() -> Formulas { Formulas {} }
 
 internal inline fn Formulas.is_empty(self) -> Bool { @steps.is_empty() }
 
-// `variables` has the register of each of the left side's.
+// Here and below, `variables` has the register of each of the left side's.
 internal fn Formulas.add_condition(edit self, condition: Expr, variables: Map<Text, Int>)
     fails Mistake {
-  var positions = List<Int>()
-  for term in condition.terms {
-    positions.push(@add_step(term.operator, term.operands.map(at => positions[at]), variables))
-  }
-
-  @conditions.push(positions[positions.size - 1])
+  terms = condition.terms
+  positions = @add_steps(terms, List.filled(terms.size, true), variables)
+  @conditions.push(positions[terms.size - 1])
 }
 
-// Returns the step's position.
-fn Formulas.add_step(edit self, name: Str, operands: [Int], variables: Map<Text, Int>) -> Int
+// Returns a right side with a stand-in for each `(#calc E)`. That's a leaf whose name has a space,
+// so no graph has it.
+internal fn Formulas.take_calculations(edit self, side: Expr, variables: Map<Text, Int>) -> Expr
+    fails Mistake {
+  positions = @add_steps(side.terms, terms_in_calculations(side.terms), variables)
+  var terms = copy side.terms
+  for edit term in terms {
+    if term.operator != "#calc" { continue }
+    [formula] = term.operands
+      else fail Mistake { message: "#calc takes 1 operand, not {term.operands.size}" }
+
+    term = Term { operator: "#calc {positions[formula]}" }
+    @results[term.operator] = positions[formula]
+  }
+
+  expr.from_ordered(expr.without_unused(terms))
+}
+
+fn terms_in_calculations(terms: [Term]) -> List<Bool> {
+  var is_inside = List.filled(terms.size, false)
+  for at, term in reverse terms {
+    if not is_inside[at] and term.operator != "#calc" { continue }
+    for operand in term.operands { is_inside[operand] = true }
+  }
+
+  is_inside
+}
+
+// Adds a step for each chosen term, and returns where each term's is.
+fn Formulas.add_steps(
+  edit self,
+  terms: [Term],
+  is_chosen: [Bool],
+  variables: Map<Text, Int>,
+) -> List<Int> fails Mistake {
+  var positions = List<Int>()
+  for at, term in terms {
+    positions.push(@steps.size)
+    if not is_chosen[at] { continue }
+    @add_step(term.operator, term.operands.map(operand => positions[operand]), variables)
+  }
+
+  positions
+}
+
+fn Formulas.add_step(edit self, name: Str, operands: [Int], variables: Map<Text, Int>)
     fails Mistake {
   if not operands.is_empty() {
     operation = operation_named(name, operands.size)
@@ -61,8 +104,6 @@ fn Formulas.add_step(edit self, name: Str, operands: [Int], variables: Map<Text,
   } else {
     fail Mistake { message: "{name} isn't a number or a variable of the left side" }
   }
-
-  @steps.size - 1
 }
 
 fn operation_named(name: Str, arity: Size) -> Operation fails Mistake {

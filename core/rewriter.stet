@@ -8,7 +8,8 @@ must only panic explicitly
 import ./batch { Batch, Column }
 import ./calculator { Calculator }
 import ./graph {
-  ClassNumber, Graph, Key, OperatorId, leaders_are_settled, no_class, no_more, unknown_class,
+  ClassNumber, Graph, Key, Operator, OperatorId, leaders_are_settled, no_class, no_more,
+  unknown_class,
 }
 import ./rows { Row, RowCount, Rows, batch_size, each_row, first_rows, pop_row, rows_where }
 import ./rule { Rule, Step }
@@ -113,7 +114,9 @@ internal simd fn Rewriter.flush(
       invariant graph.is_leader(right)
 
       if @batch.columns[build.register][row] != no_class { continue }
-      if build.operands.size <= 2 and graph.stored_count < @node_budget {
+      if build.operands.size <= 2
+          and build.calculated is none
+          and graph.stored_count < @node_budget {
         proof is_storable(@batch, graph, rule, at, operators[at], row, no_more)
         key = key_at(@batch.columns, build, operators[at], row)
         right = graph.lookup_or_store(key, no_more, @batch.columns[build.into][row])
@@ -134,7 +137,8 @@ internal simd fn Rewriter.flush(
 }
 
 // Does the builds of the rows that apply for as long as their nodes exist, and leaves `no_class` in
-// the others. Returns those of the rows whose two sides aren't known to be equal.
+// the others. A calculation's stand-in is never found. Returns those of the rows whose two sides
+// aren't known to be equal.
 simd fn Rewriter.look_up_rows(
   edit self,
   graph: Graph,
@@ -209,24 +213,31 @@ inline fn find_input_leaders(graph: Graph, edit columns: [Column], rule: Rule, c
   for register in rule.inputs { find_leaders(graph, edit columns[register], count) }
 }
 
-// Does a build that may be wide, or at the budget. Returns `no_class` if its node doesn't fit.
+// Does a build that may be wide, calculated or at the budget. Returns `no_class` if its node
+// doesn't fit.
 simd fn Rewriter.build_any(
   edit self,
   edit graph: Graph,
   edit snapshot: Snapshot,
   rule: Rule,
   at: Int,
-  operator: OperatorId,
+  written: OperatorId,
   row: Row,
 ) -> ClassNumber {
   proved require graph.is_valid() and is_ready(@batch, graph, rule) and row < @batch.row_count()
   proved require 0 <= at < rule.builds.size
-    and graph.operators.get(operator) == rule.builds[at].operator
+    and graph.operators.get(written) == rule.builds[at].operator
   claim graph.follows(old graph, @node_budget) and is_ready(@batch, graph, rule)
   claim graph.is_leader(result) and (result != no_class or graph.stored_count >= @node_budget)
 
   proof unfold rule.is_well_formed()
   build = rule.builds[at]
+  operator = if build.calculated is some(step) {
+    graph.intern(Operator { ..build.operator, name: "{@calculator.value(row, step)}" })
+  } else {
+    written
+  }
+
   if graph.stored_count >= @node_budget {
     class = @look_up_one(graph, build, operator, row)
     if class != no_class or graph.is_rebuilt() { return class }

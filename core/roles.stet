@@ -62,6 +62,9 @@ internal fn Roles.new(graph: Graph, rules: [Rule], operators: [OperatorId]) -> R
   roles
 }
 
+// An operator that a calculation has added is in no left side.
+internal fn Roles.grow_to(edit self, operator_count: Size) { @of.grow_to(operator_count, Role {}) }
+
 // Sums up a node's first two operands, so that one test rules out most of the nodes where a left
 // side can't start. It has the kinds in each operand's class, and the two bits below.
 internal type Signature = u32

@@ -31,6 +31,11 @@ internal fn Roots.new(operator_count: Size) -> Roots {
   Roots { bins: List.filled(operator_count, Bin {}), spans: List.filled(operator_count, Span {}) }
 }
 
+internal fn Roots.grow_to(edit self, operator_count: Size) {
+  @bins.grow_to(operator_count, Bin {})
+  @spans.grow_to(operator_count, Span {})
+}
+
 // No operator may be wanted twice.
 internal fn Roots.refill(edit self, graph: Graph, region: Region, wanted: [Wanted]) {
   fresh = region.nodes[..region.fresh_count]

@@ -22,6 +22,9 @@ internal data Step {
   known: Int?,
   // A new node joins this register's class, or a new one if it's the blank.
   into: Int,
+  // For a calculation, the step of the rule's formulas that gives its number. The operator is then
+  // a stand-in.
+  calculated: Int? = none,
 }
 
 // A match sets a register where it's first mentioned, and compares with it after that.
@@ -95,8 +98,8 @@ internal fn Rule.step_count(self) -> Size { @searches.size + @builds.size }
 internal inline fn Rule.calculates(self) -> Bool { not @formulas.is_empty() }
 
 // Reads any number of rules, each `left => right` or `left <=> right`, which makes two.
-// A name such as `?x` matches any expression, and `;` starts a comment. A rule may end with any
-// number of `#if condition`.
+// A name such as `?x` matches any expression, and `;` starts a comment. A right side may have
+// `(#calc E)`, and a rule may end with any number of `#if E`.
 pub fn parse_rules(text: Str) -> List<Rule> fails ParseError {
   var input = scan.new(text, scan.Comments { line: ";" }), rules = List<Rule>()
   while input.skip_to_token() is not none {
@@ -136,6 +139,7 @@ fn is_variable(term: Term) -> Bool { term.operator.size > 1 and term.operator.st
 
 fn mistake_in(left: Expr, right: Expr, conditions: [Expr]) -> Text? {
   bound = Set.of(left.terms.map(term => term.operator))
+  if bound.has("#calc") { return "#calc can't be on a side that gets matched" }
   for term in left.terms + right.terms + conditions.flat_map(condition => condition.terms) {
     // This could be meant as a comment or as part of the name, and a wrong guess would be silent.
     if term.operator.has(';') {
@@ -157,9 +161,9 @@ fn compile(left_side: Expr, right_side: Expr, conditions: [Expr]) -> Rule fails 
   left = assign_registers(edit registers, left_side)
   (left_count, variables) = (registers.size, variables_in(registers))
   for condition in conditions { formulas.add_condition(condition, variables) }
-  right = assign_registers(edit registers, right_side)
+  right = assign_registers(edit registers, formulas.take_calculations(right_side, variables))
   terms = registers.keys()
-  (searches, builds) = (searches_of(terms, left), builds_of(terms, left, left_count))
+  (searches, builds) = (searches_of(terms, left), builds_of(terms, left, left_count, formulas))
   inputs = inputs_of(builds, left, right, formulas.variables, left_count)
   (reach, shape) = (reach_of(left_side), shape_of(searches))
   Rule { blank: terms.size, searches, builds, inputs, left, right, reach, shape, formulas }
@@ -214,7 +218,7 @@ fn searches_of(terms: [Term], left: Int) -> List<Step> {
 }
 
 // The first `left_count` terms are the left side's.
-fn builds_of(terms: [Term], left: Int, left_count: Size) -> List<Step> {
+fn builds_of(terms: [Term], left: Int, left_count: Size, formulas: Formulas) -> List<Step> {
   proved require are_registers(terms) and left_count <= terms.size
   claim result.size == terms.size - left_count
   claim every at, build in result {
@@ -228,7 +232,8 @@ fn builds_of(terms: [Term], left: Int, left_count: Size) -> List<Step> {
   for register in left_count..terms.size {
     invariant builds.size == register - left_count
 
-    builds.push(step_for(register, terms[register], edit is_set))
+    step = step_for(register, terms[register], edit is_set)
+    builds.push(Step { ..step, calculated: formulas.results.get(terms[register].operator) })
   }
 
   // The right side's root goes straight into the left's class, which saves a merge.

@@ -54,6 +54,20 @@ test "a mistake in a condition is refused" {
     == "1:1 #if can only come after a rule's right side"
 }
 
+test "a mistake in a calculation is refused" {
+  expect refusal(each("(#calc ?a) => ?a", "(f ?a) <=> (g ?a (#calc (+ ?a 1)))", "(f #calc) => a"))
+    == "1:1 #calc can't be on a side that gets matched"
+  expect refusal("(f ?a) => (#calc (pow ?a 2))") == "1:1 pow isn't an operation on numbers"
+  expect refusal("a => b\n(f ?a) => (#calc (+ ?a))") == "2:1 + takes 2 operands, not 1"
+  expect refusal("(f ?a) => (#calc (+ ?a y))")
+    == "1:1 y isn't a number or a variable of the left side"
+  expect refusal("(f ?a) => (#calc ?b)") == "1:1 nothing gives ?b a value"
+  expect refusal(each("a => #calc", "a => (f (#calc))")) == "1:1 #calc takes 1 operand, not 0"
+  expect refusal("a => (#calc 1 2)") == "1:1 #calc takes 1 operand, not 2"
+  expect refusal(each("a => (#calc (+ 1 (#calc 2)))", "a => b #if (#calc 1)"))
+    == "1:1 #calc isn't an operation on numbers"
+}
+
 test "`#if` is only special as a whole name" {
   rules = parse_rules("(f #1) => #2  #iffy => a  #ifé => b ; why\n #if(< 1 2)  #if ; note\n 3")
   expect rules.map(rule => rule.calculates()) == [false, false, true]

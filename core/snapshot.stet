@@ -36,6 +36,11 @@ internal fn Snapshot.refill(edit self, edit graph: Graph, wanted: [Wanted]) {
   proved require graph.is_valid() and graph.is_rebuilt()
   claim graph.is_valid() and graph.keeps(old graph)
 
+  if graph.operators.size > @roles.of.size {
+    @roles.grow_to(graph.operators.size)
+    @roots.grow_to(graph.operators.size)
+  }
+
   var any_fresh: Signature = 0
   for want in wanted { any_fresh |= want.any_fresh }
   @region.refill(edit graph, @roles, any_fresh)

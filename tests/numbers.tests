@@ -2,6 +2,13 @@
 
 import egraph { Costs, EGraph, Expr }
 
+const fold = """
+  (+ ?a ?b) => (#calc (+ ?a ?b))
+  (- ?a ?b) => (#calc (- ?a ?b))
+  (* ?a ?b) => (#calc (* ?a ?b))
+  (/ ?a ?b) => (#calc (/ ?a ?b))
+  """
+
 fn costs() -> Costs { Costs.of([("*", 4)]) }
 
 fn optimized(formula: Str, rules: Str, node_budget: Size = 1000, max_rounds: Size? = none) -> Text {
@@ -42,4 +49,91 @@ test "a rule applies once a class gains its number, and not in the same round" {
 test "a left side that's just a variable sees the number that its class began the round with" {
   formula = "(list (g 4) n n n)"
   expect optimized(formula, "4 => n  ?a => (g ?a) #if ?a", max_rounds: 1).contains("costs 5")
+}
+
+test "constants are gathered and folded" {
+  rules = """
+    {fold}
+    (+ (+ ?x ?a) ?b) => (+ ?x (#calc (+ ?a ?b)))
+    (- (+ ?x ?a) ?b) => (+ ?x (#calc (- ?a ?b)))
+    (+ ?x 0) => ?x
+    """
+
+  expect optimized("(- (+ (+ x 1) 2) 3)", rules) == "x costs 1, saturated"
+}
+
+fn shifted(formula: Str) -> Text {
+  optimized(formula, "{fold}  (* ?x ?n) => (<< ?x (#calc (log2 ?n)))")
+}
+
+test shifted {
+  "(* y (+ 60 4))" => "(<< y 6) costs 3, saturated"
+  "(* 2 8)"        => "16 costs 1, saturated"
+  "(* y 12)"       => "(* y 12) costs 6, saturated"
+  "(* y z)"        => "(* y z) costs 6, saturated"
+  "(* y 064)"      => "(* y 064) costs 6, saturated"
+}
+
+fn folded(formula: Str) -> Text {
+  optimized(formula, "{fold}  (add8 ?a ?b) => (#calc (wrap 8 (+ ?a ?b)))")
+}
+
+test folded {
+  "(/ -7 2)"                    => "-3 costs 1, saturated"
+  "(+ 9223372036854775807 1)"   => "-9223372036854775808 costs 1, saturated"
+  "(add8 127 1)"                => "-128 costs 1, saturated"
+  "(/ 1 0)"                     => "(/ 1 0) costs 3, saturated"
+  "(/ -9223372036854775808 -1)" => "(/ -9223372036854775808 -1) costs 3, saturated"
+  "(+ 9223372036854775808 1)"   => "(+ 9223372036854775808 1) costs 3, saturated"
+  "(#if #calc (#calc (+ 1 2)))" => "(#if #calc (#calc 3)) costs 4, saturated"
+}
+
+const shifts = "(>> (>> ?x ?a) ?b) => (>> ?x (#calc (+ ?a ?b))) #if (< (+ ?a ?b) 32)"
+
+test "a match whose condition fails stores nothing, and doesn't run out of nodes" {
+  expect optimized("(>> (>> x 10) 21)", shifts) == "(>> x 31) costs 3, saturated"
+  (formula, budget) = ("(>> (>> x 10) 22)", each(5, 1000))
+  expect optimized(formula, shifts, budget) == "{formula} costs 5, saturated"
+
+  var graph = EGraph.new()
+  _ = graph.add(Expr.parse(formula))
+  expect graph.saturate(egraph.parse_rules(shifts), budget) == :saturated
+  expect graph.counts().nodes_stored == 5
+}
+
+test "a match stores nothing unless all its calculations have values, and then just their numbers" {
+  var graph = EGraph.new()
+  _ = graph.add(Expr.parse("(f 6 0)"))
+  rules = egraph.parse_rules("(f ?a ?b) => (h (g ?a) (#calc (* (+ ?a 1) 2)) (#calc (/ ?a ?b)))")
+  expect graph.saturate(rules, each(3, 1000)) == :saturated and graph.counts().nodes_stored == 3
+
+  class = graph.add(Expr.parse("(f 6 2)"))
+  expect graph.saturate(rules, 1000) == :saturated and graph.counts().nodes_stored == 9
+  expect graph.are_equal(class, graph.add(Expr.parse("(h (g 6) 14 3)")))
+}
+
+test "a merge between runs gives a class its number" {
+  var graph = EGraph.new()
+  (root, rules) = (graph.add(Expr.parse("(>> (>> x n) 3)")), egraph.parse_rules(shifts))
+  expect graph.saturate(rules, 1000) == :saturated
+  expect graph.extract(root, costs()).text() == "(>> (>> x n) 3)"
+  graph.merge(graph.add(Expr.parse("n")), graph.add(Expr.parse("4")))
+  expect graph.saturate(rules, 1000) == :saturated
+  expect graph.extract(root, costs()).text() == "(>> x 7)"
+}
+
+test "calculated numbers keep to the budget and the rounds" {
+  formula = "(* (+ 1 4) (- 9 2))"
+  expect optimized(formula, fold, 7) == "{formula} costs 10, out_of_nodes"
+  expect optimized(formula, fold, 8) == "(* 5 (- 9 2)) costs 8, out_of_nodes"
+  expect optimized(formula, fold, 10) == "35 costs 1, saturated"
+  expect optimized(formula, fold, 1000, 1) == "(* 5 7) costs 6, out_of_rounds"
+}
+
+test "a calculated number that the graph has already takes no room" {
+  expect optimized("(- (+ 2 2) 2)", "(+ ?a ?a) => (#calc ?a)", 0) == "(- 2 2) costs 3, saturated"
+}
+
+test "a rule that counts forever stops at the budget" {
+  expect optimized("(f 0)", "(f ?n) => (f (#calc (+ ?n 1)))") == "(f 0) costs 2, out_of_nodes"
 }
