@@ -35,7 +35,8 @@ pub fn parse_rules(text: Str) -> List<Rule> fails ParseError { rule.parse_rules(
 pub data Optimized { expr: Expr, cost: Int, stop: Stop }
 
 // Returns the cheapest form that the rules reach within the budget, which is the original unless
-// another is strictly cheaper. It fails if the original's cost overflows.
+// another is strictly cheaper. After a contradiction, it's always the original. It fails if the
+// original's cost overflows.
 pub fn optimize(
   original: Expr,
   rules: [Rule],
@@ -55,13 +56,16 @@ pub fn optimize(
 
   // The result shares a class with the original once the rules have run, and that class holds
   // nothing cheaper. That the rules only merge what they should is tested, and not proved.
-  claim if succeeds {
+  claim if succeeds and result.stop is not :contradiction(_, _) {
     any EGraph.extract(searched, class, _) returned _ {
       searched.graph.holds(original, number_of(class))
         and searched.graph.holds(result.expr, number_of(class))
         and has_none_below(searched.graph, number_of(class), costs, result.cost)
     }
   }
+
+  // Once two numbers are equal, no other form can be trusted.
+  claim if succeeds and result.stop is :contradiction(_, _) { result.expr.terms == original.terms }
 
   claim if succeeds {
     any EGraph.saturate returned reason { result.stop == reason }
@@ -78,6 +82,10 @@ pub fn optimize(
   var egraph = EGraph.new()
   root = egraph.add(original)
   stop = egraph.saturate(rules, node_budget, max_rounds)
+  if stop is :contradiction(_, _) {
+    return Optimized { expr: original, cost: original_cost, stop }
+  }
+
   cheapest = egraph.extract(root, costs)
   cost = costs.total(cheapest)
 
@@ -142,6 +150,8 @@ pub fn EGraph.counts(edit self) -> Counts {
 // Applies the rules until they add nothing more. They only add a node while the graph has stored
 // fewer than `node_budget`. Whatever stops them, the graph is left rebuilt, and a later call with
 // higher limits carries on.
+//
+// If any rule has a calculation or a condition, they also stop once a class has two numbers.
 pub fn EGraph.saturate(
   edit self,
   rules: [Rule],

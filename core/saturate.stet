@@ -5,6 +5,7 @@
 
 must only panic explicitly
 
+import ./contradiction { lowest_contradiction }
 import ./graph { Graph, OperatorId }
 import ./matcher { Job, Matcher }
 import ./numbers { Numbers }
@@ -22,6 +23,8 @@ pub type Stop =
   | out_of_nodes
   // The last round that was allowed still changed the graph.
   | out_of_rounds
+  // One class has both of these numbers. Only a run that calculates or has conditions looks.
+  | contradiction(smaller: Int, larger: Int)
 
 // A rule that's still running, and where its steps start among those of all the rules.
 data Runner { rule: Int, first_step: Size, filter: Filter = Filter {} }
@@ -42,6 +45,28 @@ spec fn are_interned(graph: Graph, steps: [Step], operators: [OperatorId], start
 }
 
 pub fn saturate(edit graph: Graph, rules: [Rule], node_budget: Size, max_rounds: Size?) -> Stop {
+  proved require graph.is_valid()
+  claim graph.follows(old graph, node_budget) and graph.is_rebuilt()
+  claim if result == :out_of_nodes { graph.stored_count >= node_budget }
+
+  calculates = rules.any(rule => rule.calculates())
+  stop = run_rounds(edit graph, rules, node_budget, max_rounds, calculates)
+  if calculates and lowest_contradiction(graph) is some((smaller, larger)) {
+    return :contradiction(smaller, larger)
+  }
+
+  stop
+}
+
+// No round begins once a run that calculates has a contradiction, but it's left to the caller to
+// report that.
+fn run_rounds(
+  edit graph: Graph,
+  rules: [Rule],
+  node_budget: Size,
+  max_rounds: Size?,
+  calculates: Bool,
+) -> Stop {
   proved require graph.is_valid()
   claim graph.follows(old graph, node_budget) and graph.is_rebuilt()
   claim if result == :out_of_nodes { graph.stored_count >= node_budget }
@@ -72,7 +97,6 @@ pub fn saturate(edit graph: Graph, rules: [Rule], node_budget: Size, max_rounds:
   var wanted = wanted_by(runners, rules, operators, listed)
   var snapshot = Snapshot.new(roles, Numbers.new(rules, operators))
   var matcher = Matcher.new(rules, node_budget), round = 0
-  calculates = rules.any(rule => rule.calculates())
   graph.mark_all_changed()
   graph.expect_nodes(node_budget)
   while max_rounds != round {
@@ -88,7 +112,7 @@ pub fn saturate(edit graph: Graph, rules: [Rule], node_budget: Size, max_rounds:
 
     spec start = graph
     before = (graph.stored_count, graph.class_count())
-    if calculates { snapshot.numbers.update(edit graph) }
+    if calculates and not snapshot.numbers.update(edit graph) { break }
     if round >= first_outward_round {
       listed = list_outward(edit outward, graph, runners, rules, operators)
       wanted = wanted_by(runners, rules, operators, listed)

@@ -1,6 +1,7 @@
 // Rules that have conditions or calculate, as users see them.
 
 import egraph { Costs, EGraph, Expr }
+import random
 
 const fold = """
   (+ ?a ?b) => (#calc (+ ?a ?b))
@@ -136,4 +137,62 @@ test "a calculated number that the graph has already takes no room" {
 
 test "a rule that counts forever stops at the budget" {
   expect optimized("(f 0)", "(f ?n) => (f (#calc (+ ?n 1)))") == "(f 0) costs 2, out_of_nodes"
+}
+
+const careless = "(/ ?a ?a) => 1  (/ 0 ?a) => 0"
+
+test "after a contradiction, optimize returns the original" {
+  formula = "(+ y (/ (- 2 2) 0))"
+  expect optimized(formula, "{fold} {careless}", max_rounds: each(none, some(2)))
+    == "{formula} costs 7, contradiction(0, 1)"
+  expect optimized(formula, "{fold} {careless}", max_rounds: 1)
+    == "(+ y (/ 0 0)) costs 5, out_of_rounds"
+}
+
+test "a graph that has a contradiction is still usable, and reports it again" {
+  var graph = EGraph.new()
+  root = graph.add(Expr.parse("(+ y (/ (- 2 2) 0))"))
+  rules = egraph.parse_rules("{fold} {careless}")
+  expect graph.saturate(rules, 1000) == :contradiction(0, 1)
+  expect graph.are_equal(graph.add(Expr.parse("0")), graph.add(Expr.parse("1")))
+  expect costs().total(graph.extract(root, costs())) == 3
+
+  _ = graph.add(Expr.parse("(+ 20 30)"))
+  before = graph.counts()
+  expect graph.saturate(rules, 1000, each(none, some(0))) == :contradiction(0, 1)
+  expect graph.counts() == before
+  expect graph.saturate(egraph.parse_rules(careless), 1000) == :saturated
+}
+
+test "only a run that calculates or has a condition looks for a contradiction" {
+  expect optimized("(/ 0 0)", careless) == "0 costs 1, saturated"
+  expect optimized("(/ 0 0)", "{careless}  unused => {each("(#calc 1)", "x #if 0")}")
+    == "(/ 0 0) costs 3, contradiction(0, 1)"
+}
+
+test "a contradiction outranks running out of nodes, and no round follows it" {
+  var graph = EGraph.new()
+  _ = graph.add(Expr.parse("(f 1 2)"))
+  rules = egraph.parse_rules("1 => 2 #if 1  (f ?a ?b) => (f (g ?a) ?b)")
+  budget = each(3, 1000)
+  expect graph.saturate(rules, budget) == :contradiction(1, 2)
+  expect graph.counts().nodes_stored == min(budget, 5)
+}
+
+test "the lowest contradiction is reported, whatever the order of the merges" (seed: u32) {
+  var rng = random.new(seed), graph = EGraph.new()
+  var pairs: List<(Str, Str)> = [
+    ("-9", "x"),
+    ("3", "4"),
+    ("10", "-2"),
+    ("9", "10"),
+    ("07", "9"),
+    ("11", "9"),
+  ]
+  rng.shuffle(edit pairs)
+  for (a, b) in pairs {
+    graph.merge(graph.add(Expr.parse(a)), graph.add(Expr.parse(b)))
+  }
+
+  expect graph.saturate(egraph.parse_rules(fold), 1000) == :contradiction(-2, 9)
 }
