@@ -1,3 +1,5 @@
+import ./model { operate }
+
 const lowest = Int.min_value()
 const highest = Int.max_value()
 
@@ -70,4 +72,15 @@ test compared {
   "<=" => [1, 1, 0]
   ">"  => [0, 0, 1]
   ">=" => [0, 1, 1]
+}
+
+test "each operation agrees with the model" (a: Int, b: Int) {
+  edges: List<Int> = [a, b, lowest, lowest + 1, -2, -1, 0, 1, 2, 63, 64, 65, 1 << 62, highest]
+  for operation in Operation.all {
+    for edge in edges {
+      for (first, second) in [(a, edge), (edge, b), (edge, -1)] {
+        expect operation.apply(first, second) == operate(operation.symbol, [first, second])
+      }
+    }
+  }
 }

@@ -91,10 +91,15 @@ pub fn random_prices(edit rng: Rng) -> Map<Text, u32> {
   prices
 }
 
-pub data Rewrite { left: Tree, right: Tree }
+pub data Rewrite { left: Tree, right: Tree, conditions: List<Tree> = [] }
 
 pub fn written_rules(rewrites: [Rewrite]) -> Text {
-  rewrites.map(rewrite => "{rewrite.left.written()} => {rewrite.right.written()}").join("\n")
+  lines = rewrites.map(rewrite => {
+    conditions = rewrite.conditions.map(condition => " #if {condition.written()}")
+    "{rewrite.left.written()} => {rewrite.right.written()}{conditions.join("")}"
+  })
+
+  lines.join("\n")
 }
 
 pub fn random_rewrite(edit rng: Rng) -> Rewrite {
@@ -116,7 +121,9 @@ pub fn Model.run_round(edit self, rewrites: [Rewrite]) {
   for rewrite in rewrites {
     for label in Set.of(@entries.map(entry => entry.label)) {
       for bound in @matches(rewrite.left, label, Map()) {
-        found.push((rewrite.right, label, bound))
+        if not rewrite.conditions.all(test => (@value(test, bound) else 0) != 0) { continue }
+        right = @calculated(rewrite.right, bound) else continue
+        found.push((right, label, bound))
       }
     }
   }
@@ -154,4 +161,129 @@ fn Model.instantiate(edit self, pattern: Tree, bound: Map<Text, Int>) -> Int {
   if bound.get(pattern.name) is some(label) { return label }
   operands = pattern.children.map(child => @instantiate(child, bound))
   @add_entry(pattern.name, operands)
+}
+
+fn as_number(name: Str) -> Int? {
+  digits = name.trim_prefix("-")
+  if name != "0" and digits.get(0) is not some('1'..='9') { return none }
+  name.to_int()
+}
+
+// Returns the numbers that have a label, lowest first.
+fn Model.numbers(self, label: Int) -> List<Int> {
+  leaves = @entries.filter(entry => entry.label == label and entry.operands.is_empty())
+  leaves.filter_map(entry => as_number(entry.name)).sorted()
+}
+
+// Returns the lowest two numbers that are equal.
+pub fn Model.contradiction(self) -> (Int, Int)? {
+  pairs = @entries.filter_map(entry => {
+    [smaller, larger, ..] = @numbers(entry.label) else return none
+    some((smaller, larger))
+  })
+
+  pairs.min()
+}
+
+// Returns a right side with its calculations done, or none if one has no value.
+fn Model.calculated(self, pattern: Tree, bound: Map<Text, Int>) -> Tree? {
+  if pattern.name == "#calc" {
+    return Tree { name: "{try @value(pattern.children[0], bound)}" }
+  }
+
+  var children = List<Tree>()
+  for child in pattern.children { children.push(try @calculated(child, bound)) }
+  Tree { name: pattern.name, children }
+}
+
+fn Model.value(self, formula: Tree, bound: Map<Text, Int>) -> Int? {
+  if bound.get(formula.name) is some(label) { return @numbers(label).first() }
+  if formula.children.is_empty() { return as_number(formula.name) }
+  var operands = List<Int>()
+  for child in formula.children { operands.push(try @value(child, bound)) }
+  operate(formula.name, operands)
+}
+
+fn two_to(power: Int) -> i128 {
+  if power == 0 { 1 } else { 2 * two_to(power - 1) }
+}
+
+fn low_bits(count: Int, number: i128) -> Int {
+  var low = number % two_to(count)
+  if low < 0 { low += two_to(count) }
+  Int(if low >= two_to(count - 1) { low - two_to(count) } else { low })
+}
+
+// Works in 128 bits, where nothing overflows.
+pub fn operate(name: Str, operands: [Int]) -> Int? {
+  (first, last) = (operands[0], operands[operands.size - 1])
+  (a, b) = (i128(first), i128(last))
+  match name {
+    "/" | "%" if b == 0 or (a == -two_to(63) and b == -1) => none
+    "<<" | ">>" if b < 0 or b > 63 => none
+    "wrap" if a < 1 or a > 64 => none
+    "+" => low_bits(64, a + b)
+    "-" => low_bits(64, a - b)
+    "*" => low_bits(64, a * b)
+    "/" => Int(a / b)
+    "%" => Int(a - a / b * b)
+    "&" => first & last
+    "|" => first | last
+    "^" => first ^ last
+    "<<" => low_bits(64, a * two_to(last))
+    ">>" => Int(if a >= 0 { a / two_to(last) } else { (a + 1) / two_to(last) - 1 })
+    "==" => Int(a == b)
+    "!=" => Int(a != b)
+    "<" => Int(a < b)
+    "<=" => Int(a <= b)
+    ">" => Int(a > b)
+    ">=" => Int(a >= b)
+    "log2" => List.filled_by(63, power => two_to(power)).find(a)
+    "wrap" => low_bits(first, b)
+    else => panic("rules have no other operation")
+  }
+}
+
+const operations: List<Str> = [
+  "+", "-", "*", "/", "%", "&", "|", "^", "<<", ">>", "==", "!=", "<", "<=", ">", ">=", "log2",
+  "wrap",
+]
+
+pub const numerals: List<Str> = ["0", "1", "2", "-1", "64", "-9223372036854775808"]
+
+pub fn random_formula(edit rng: Rng, depth: Int, variables: [Str]) -> Tree {
+  if depth == 0 {
+    leaves = if variables.is_empty() or rng.chance(0.3) { numerals[..] } else { variables }
+    return Tree { name: leaves[rng.below(leaves.size)] }
+  }
+
+  name = operations[rng.below(operations.size)]
+  arity = if name == "log2" { 1 } else { 2 }
+  Tree {
+    name,
+    children: List.filled_by(arity, _ => random_formula(edit rng, rng.below(depth), variables)),
+  }
+}
+
+// Puts a calculation in place of each `b`.
+fn with_calculations(edit rng: Rng, tree: Tree, variables: [Str]) -> Tree {
+  if tree.name == "b" {
+    return Tree { name: "#calc", children: [random_formula(edit rng, rng.below(3), variables)] }
+  }
+
+  Tree {
+    ..tree,
+    children: tree.children.map(child => with_calculations(edit rng, child, variables)),
+  }
+}
+
+// Returns a rewrite that has a calculation, a condition or both.
+pub fn random_calculating_rewrite(edit rng: Rng) -> Rewrite {
+  var rewrite = random_rewrite(edit rng)
+  candidates: List<Str> = ["?x", "?y", "?z"]
+  variables = candidates.filter(name => rewrite.left.written().contains(name))
+  rewrite.right = with_calculations(edit rng, rewrite.right, variables)
+  count = rng.below(2) + Int(not rewrite.right.written().contains("#calc"))
+  rewrite.conditions = List.filled_by(count, _ => random_formula(edit rng, rng.below(2), variables))
+  rewrite
 }

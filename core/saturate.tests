@@ -1,7 +1,10 @@
 import random { Rng }
 import ./expr { Expr }
 import ./graph { expect_rebuilt }
-import ./model { Model, Rewrite, Tree, near_match, random_rewrite, random_tree, written_rules }
+import ./model {
+  Model, Rewrite, Tree, near_match, numerals, random_calculating_rewrite, random_rewrite,
+  random_tree, written_rules,
+}
 import ./rule { parse_rules }
 
 const reordering = "(+ ?a ?b) => (+ ?b ?a)  (+ ?a (+ ?b ?c)) <=> (+ (+ ?a ?b) ?c)"
@@ -66,7 +69,7 @@ test "a rule doesn't run out of nodes over one that's only stale" {
 
 test "rounds of random rules agree with the model" (seed: u32) {
   set_time_limit(120s)
-  var rng = random.new(seed), start = Graph.new(), model = Model {}
+  var rng = random.new(seed)
   var rewrites = List.filled_by(rng.between(1, 6), _ => random_rewrite(edit rng))
   var trees = List.filled_by(4, _ => random_tree(edit rng, 3))
   if rng.chance(0.7) {
@@ -75,6 +78,34 @@ test "rounds of random rules agree with the model" (seed: u32) {
     rewrites.push(Rewrite { left: Tree { name: "c" }, right: Tree { name: "a" } })
   }
 
+  compare_rounds(rewrites, trees)
+}
+
+test "rounds of rules that calculate agree with the model" (seed: u32) {
+  set_time_limit(120s)
+  var rng = random.new(seed)
+  var rewrites = List.filled_by(rng.between(1, 4), _ => random_calculating_rewrite(edit rng))
+  var trees = List.filled_by(3, _ => random_tree(edit rng, 2, numerals + ["a", "b", "c", "02"]))
+  trees.append(rewrites.map(rewrite => near_match(edit rng, rewrite.left)))
+
+  // Each leaf gets a number in some round, and its class may win that merge or lose it.
+  for leaf in ["a", "b", "c"] {
+    var name: Text = leaf
+    for _ in 0..rng.below(3) {
+      rewrites.push(Rewrite { left: Tree { name }, right: Tree { name: "{name}'" } })
+      name.add("'")
+    }
+
+    right = Tree { name: numerals[rng.below(numerals.size)] }
+    rewrites.push(Rewrite { left: Tree { name }, right })
+  }
+
+  rng.shuffle(edit rewrites)
+  compare_rounds(rewrites, trees, calculates: true)
+}
+
+fn compare_rounds(rewrites: [Rewrite], trees: [Tree], calculates: Bool = false) {
+  var start = Graph.new(), model = Model {}
   rules = parse_rules(written_rules(rewrites))
   added = trees.map(tree => (start.add(Expr.parse(tree.written())), model.add(tree)))
 
@@ -85,8 +116,12 @@ test "rounds of random rules agree with the model" (seed: u32) {
     // The model has no budget, and is too slow for more.
     if graph.stored_count == 200 { break }
     before = copy model
-    model.run_round(rewrites)
-    expect stop == if model == before { :saturated } else { :out_of_rounds }
+    if not calculates or model.contradiction() is none { model.run_round(rewrites) }
+    expect stop == match model.contradiction() {
+      some((smaller, larger)) if calculates => :contradiction(smaller, larger)
+      else => if model == before { :saturated } else { :out_of_rounds }
+    }
+
     expect graph.node_count() == model.node_count() and graph.class_count() == model.class_count()
     for a in added {
       for b in added {
