@@ -163,7 +163,7 @@ fn Model.instantiate(edit self, pattern: Tree, bound: Map<Text, Int>) -> Int {
   @add_entry(pattern.name, operands)
 }
 
-fn as_number(name: Str) -> Int? {
+pub fn as_number(name: Str) -> Int? {
   digits = name.trim_prefix("-")
   if name != "0" and digits.get(0) is not some('1'..='9') { return none }
   name.to_int()

@@ -4,6 +4,7 @@
 // This is the reference for that order. core/model.tests checks what doesn't depend on it.
 
 import egraph { Costs, Counts, Expr, Stop, Term }
+import ../core/model { as_number, operate }
 
 data Key { operator: Int, operands: List<Int> }
 type State = current | stale | duplicate
@@ -115,6 +116,10 @@ data Rule {
   left: Int,
   right: Int,
   reach: Int,
+  variables: Map<Text, Int> = Map(),
+  conditions: List<Expr>,
+  // The formula of each register that's calculated.
+  formulas: Map<Int, Expr> = Map(),
   is_out_of_nodes: Bool = false,
 }
 
@@ -135,12 +140,33 @@ fn height(terms: [Term], at: Int) -> Int {
   1 + (terms[at].operands.map(operand => height(terms, operand)).max() else 0)
 }
 
-fn Plain.compile(edit self, left_side: Expr, right_side: Expr) -> Rule {
+pub data Written { left: Expr, right: Expr, conditions: List<Expr> }
+
+fn Plain.compile(edit self, written: Written) -> Rule {
+  // Each calculation becomes a leaf.
+  var right_terms = copy written.right.terms, formulas = Map<Text, Expr>()
+  for at, term in written.right.terms {
+    if term.operator != "#calc" { continue }
+    formulas["#calc{at}"] = Expr.of(written.right.terms[..term.operands[0] + 1])
+    right_terms[at] = Term { operator: "#calc{at}" }
+  }
+
   var registers = Map<Term, Int>()
-  left = assign_registers(edit registers, left_side)
-  right = assign_registers(edit registers, right_side)
-  terms = registers.keys()
-  var rule = Rule { register_count: terms.size, left, right, reach: height(terms, left) - 1 }
+  left = assign_registers(edit registers, written.left)
+  right = assign_registers(edit registers, Expr.of(right_terms))
+  (terms, conditions) = (registers.keys(), written.conditions)
+  var rule = Rule {
+    register_count: terms.size,
+    left,
+    right,
+    reach: height(terms, left) - 1,
+    conditions,
+  }
+
+  for register, term in terms {
+    if is_variable(term) { rule.variables[term.operator] = register }
+    if formulas.get(term.operator) is some(formula) { rule.formulas[register] = formula }
+  }
 
   // The left side is searched breadth first, but with constants as early as possible.
   var waiting: List<Int> = [left], seen = Set<Int>()
@@ -161,6 +187,45 @@ fn Plain.compile(edit self, left_side: Expr, right_side: Expr) -> Rule {
   }
 
   rule
+}
+
+fn Rule.all_formulas(self) -> List<Expr> { @conditions + @formulas.values() }
+
+fn Plain.number(self, id: Int) -> Int? {
+  key = @nodes[id].key
+  if key.operands.is_empty() { as_number(@operators.keys()[key.operator].0) } else { none }
+}
+
+fn Plain.numbers_in(self, class: Int) -> List<Int> {
+  @classes[class].members.filter_map(id => @number(id)).sorted()
+}
+
+fn Plain.contradiction(self) -> Stop? {
+  pairs = List.filled_by(@classes.size, class => @numbers_in(class).first_items(2).list())
+  lowest = try pairs.filter(pair => pair.size == 2).min()
+  :contradiction(lowest[0], lowest[1])
+}
+
+// When a class gains a number, its users count as changed, if a rule could read it through them.
+fn Plain.notice_numbers(edit self, rules: [Rule], edit numbered: Set<Int>) {
+  var readers = Set<Int>()
+  for rule in rules {
+    terms = rule.all_formulas().flat_map(formula => formula.terms)
+    needed = terms.filter_map(term => rule.variables.get(term.operator))
+    for search in rule.searches {
+      key = rule.keys[search]
+      if key.operands.any(operand => needed.has(operand)) { readers.add(key.operator) }
+    }
+  }
+
+  for id in @changed.keys() {
+    class = @nodes[id].class
+    if @number(id) is none or numbered.has(class) { continue }
+    numbered.add(class)
+    @changed.extend(
+      @live(@classes[class].users).filter(user => readers.has(@nodes[user].key.operator))
+    )
+  }
 }
 
 // The graph as it was when a round began.
@@ -238,15 +303,45 @@ fn extended(rule: Rule, registers: [Int], register: Int, node: Node) -> List<Int
   longer
 }
 
+fn Round.value(self, rule: Rule, formula: Expr, registers: [Int]) -> Int? {
+  var values = List<Int>()
+  for term in formula.terms {
+    value = if rule.variables.get(term.operator) is some(register) {
+      @graph.numbers_in(registers[register]).first()
+    } else if term.operands.is_empty() {
+      as_number(term.operator)
+    } else {
+      operate(term.operator, term.operands.map(at => values[at]))
+    }
+
+    values.push(try value)
+  }
+
+  values.last()
+}
+
+fn Round.applies(self, rule: Rule, registers: [Int]) -> Bool {
+  rule.all_formulas().all(formula => @value(rule, formula, registers) is not none)
+    and rule.conditions.all(condition => @value(rule, condition, registers) != 0)
+}
+
 fn Plain.key_for(self, pattern: Key, registers: [Int]) -> Key {
   Key { operator: pattern.operator, operands: pattern.operands.map(at => @find(registers[at])) }
 }
 
 // All of a batch's right sides are looked up before any of its matches changes the graph.
-// Returns false if a node doesn't fit.
-fn Plain.apply(edit self, rule: Rule, take batch: List<List<Int>>, node_budget: Int) -> Bool {
+// That stops at a calculation. Returns false if a node doesn't fit.
+fn Plain.apply(
+  edit self,
+  round: Round,
+  rule: Rule,
+  take batch: List<List<Int>>,
+  node_budget: Int,
+) -> Bool {
+  batch.retain(registers => round.applies(rule, registers))
   for edit registers in batch {
     for build in rule.builds {
+      if rule.formulas.has(build) { break }
       registers[build] = @lookup(@key_for(rule.keys[build], registers)) else break
     }
   }
@@ -254,9 +349,15 @@ fn Plain.apply(edit self, rule: Rule, take batch: List<List<Int>>, node_budget: 
   for edit registers in batch {
     for build in rule.builds {
       if registers[build] >= 0 { continue }
+      var pattern = copy rule.keys[build]
+      if rule.formulas.get(build) is some(formula) {
+        number = round.value(rule, formula, registers) else panic("the match applies")
+        pattern.operator = @intern(Term { operator: "{number}" })
+      }
+
       is_full = @nodes.size >= node_budget
-      if is_full and @lookup(@key_for(rule.keys[build], registers)) is none { @rebuild() }
-      key = @key_for(rule.keys[build], registers)
+      if is_full and @lookup(@key_for(pattern, registers)) is none { @rebuild() }
+      key = @key_for(pattern, registers)
       if is_full and @lookup(key) is none { return false }
       into = if build == rule.right { some(@find(registers[rule.left])) } else { none }
       registers[build] = @lookup(key) else @store(key, into)
@@ -268,23 +369,22 @@ fn Plain.apply(edit self, rule: Rule, take batch: List<List<Int>>, node_budget: 
   true
 }
 
-pub fn Plain.saturate(
-  edit self,
-  sides: [(Expr, Expr)],
-  node_budget: Int,
-  max_rounds: Int?,
-) -> Stop {
+pub fn Plain.saturate(edit self, written: [Written], node_budget: Int, max_rounds: Int?) -> Stop {
   @rebuild()
-  var rules = sides.map(((left, right)) => @compile(left, right)), rounds = 0
+  var rules = written.map(rule => @compile(rule)), rounds = 0, numbered = Set<Int>()
+  calculates = rules.any(rule => not rule.all_formulas().is_empty())
   for id in 0..@nodes.size { @changed.add(id) }
-  while max_rounds != rounds {
+  loop {
+    if calculates and @contradiction() is some(stop) { return stop }
+    if max_rounds == rounds { return :out_of_rounds }
+    if calculates { @notice_numbers(rules, edit numbered) }
     before = @counts()
     round = @begin_round(rules)
     for edit rule in rules {
       if rule.is_out_of_nodes { continue }
       if rounds >= 64 and round.sorted_matches(rule) is some(matches) {
         for batch in matches.chunks(32) {
-          rule.is_out_of_nodes = not @apply(rule, batch.list(), node_budget)
+          rule.is_out_of_nodes = not @apply(round, rule, batch.list(), node_budget)
           if rule.is_out_of_nodes { break }
         }
 
@@ -294,11 +394,11 @@ pub fn Plain.saturate(
       var batch = List<List<Int>>(), fits = true
       round.each_match(rule, registers => {
         batch.push(registers.list())
-        if batch.size == 32 { fits = @apply(rule, batch.take(), node_budget) }
+        if batch.size == 32 { fits = @apply(round, rule, batch.take(), node_budget) }
         fits
       })
 
-      rule.is_out_of_nodes = not (fits and @apply(rule, batch, node_budget))
+      rule.is_out_of_nodes = not (fits and @apply(round, rule, batch, node_budget))
     }
 
     if @counts() == before {
@@ -307,8 +407,6 @@ pub fn Plain.saturate(
 
     rounds += 1
   }
-
-  :out_of_rounds
 }
 
 // Settles classes in order of cost and then of node. A class keeps the first of its cheapest

@@ -2,7 +2,7 @@
 
 import egraph { ClassId, Costs, EGraph, Expr }
 import random { Rng }
-import ./plain { Plain }
+import ./plain { Plain, Written }
 
 // The two versions, after the same calls.
 data Pair { fast: EGraph = EGraph.new(), plain: Plain = Plain {}, added: List<(ClassId, Int)> = [] }
@@ -21,13 +21,13 @@ fn Pair.merge(edit self, a: Int, b: Int) {
 }
 
 fn Pair.saturate(edit self, rules: [Text], node_budget: Size, max_rounds: Size? = none) {
-  sides = rules.map(rule => {
-    (left, right) = rule.cut_text("=>")
-    (Expr.parse(left), Expr.parse(right else panic("a rule has an arrow")))
+  written = rules.map(rule => {
+    parts = rule.replace("=>", "#if").split_text("#if").map(part => Expr.parse(part))
+    Written { left: parts[0], right: parts[1], conditions: parts[2..] }
   })
 
   stop = @fast.saturate(egraph.parse_rules(rules.join("\n")), node_budget, max_rounds)
-  expect stop == @plain.saturate(sides, node_budget, max_rounds)
+  expect stop == @plain.saturate(written, node_budget, max_rounds)
   expect @fast.counts() == @plain.counts()
 }
 
@@ -73,10 +73,22 @@ const algebra: List<Text> = [
   "(- ?a ?a) => 0",
 ]
 
-fn compare_on_algebra(seed: u32) {
+const folding: List<Text> = [
+  "(+ ?a ?b) => (#calc (+ ?a ?b))",
+  "(- ?a ?b) => (#calc (- ?a ?b))",
+  "(* ?a ?b) => (#calc (* ?a ?b))",
+  "(neg ?a) => (#calc (- 0 ?a))",
+  "(+ (+ ?x ?a) ?b) => (+ ?x (#calc (+ ?a ?b)))",
+  "(fma ?a ?b ?x) => (+ (#calc (* ?a ?b)) ?x)",
+  "(* ?x ?n) => (<< ?x (#calc (log2 ?n))) #if (> ?n 1)",
+  "(* (neg ?x) ?n) => (fma ?x (#calc (- 0 ?n)) (#calc 0))",
+  "?n => (neg (#calc (- 0 ?n))) #if (< ?n 0)",
+]
+
+fn compare_on_algebra(seed: u32, more_rules: [Text] = []) {
   operators: Operators = [("+", 2), ("+", 2), ("*", 2), ("*", 2), ("-", 2)]
   leaves: List<Text> = ["x", "y", "z", "w", "0", "1", "2"]
-  var rng = random.new(seed), pair = Pair {}, rules = copy algebra
+  var rng = random.new(seed), pair = Pair {}, rules = algebra + more_rules
   if rng.chance(0.5) { rng.shuffle(edit rules) }
   pair.add(draw(edit rng, 4, operators, leaves))
   pair.saturate(rules, rng.below(600))
@@ -87,6 +99,11 @@ fn compare_on_algebra(seed: u32) {
 test "algebra gives the plain version's answers, at any budget" (seed: u32) {
   set_time_limit(120s)
   compare_on_algebra(seed)
+}
+
+test "algebra with folding gives the plain version's answers, at any budget" (seed: u32) {
+  set_time_limit(120s)
+  compare_on_algebra(seed, folding)
 }
 
 test "a tie goes to the same node when one of the nodes uses a class twice" {
@@ -165,6 +182,28 @@ test "a long run gives the plain version's answers" (seed: u32) {
   pair.add("t0")
   pair.saturate(rules, idle + rng.below(400))
   pair.extract_all(draw_costs(edit rng, operators, leaves))
+}
+
+// Numbers reach classes in many rounds, both before and after small rounds begin to work outward.
+test "a long run that calculates gives the plain version's answers" (seed: u32) {
+  set_time_limit(120s)
+  var rng = random.new(seed), pair = Pair {}
+  operators: Operators = [("+", 2), ("*", 2), ("-", 2), ("neg", 1), ("fma", 3)]
+  var rules = (algebra + folding).filter(_ => rng.chance(0.4))
+  rules.push("(tick ?n) => (tick (#calc (+ ?n 1))) #if (< ?n 90)")
+  idle = rng.between(55, 70)
+  names = List.filled_by(6, n => "v{n}")
+  for name in names {
+    formula = draw(edit rng, 3, operators, names + ["x", "1", "2"])
+    rules.push("(tick {idle + rng.below(10)}) => (keep {name} {formula})")
+    rules.push("(after{name} (tick ?n)) => (#calc (% ?n 5)) #if (== ?n {idle + rng.below(20)})")
+    rules.push("{name} => (after{name} (tick 0))")
+  }
+
+  rng.shuffle(edit rules)
+  pair.add("(tick 0)")
+  for _ in 0..2 { pair.saturate(rules, 150 + rng.below(400)) }
+  pair.extract_all(Costs {})
 }
 
 // The sum has a match for each pair of a class's members, so its matches are few until that's
