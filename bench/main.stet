@@ -16,7 +16,14 @@ const algebra = """
   (* ?a 0) => 0
   """
 
-type Case = sum | budget | congruence | wide | growth | unary
+const fold = """
+  (+ ?a ?b) => (#calc (+ ?a ?b))
+  (- ?a ?b) => (#calc (- ?a ?b))
+  (* ?a ?b) => (#calc (* ?a ?b))
+  (/ ?a ?b) => (#calc (/ ?a ?b))
+  """
+
+type Case = sum | budget | congruence | wide | growth | unary | folding | counting
 
 fn nested(operator: Str, depth: Int, leaf: Str) -> Expr {
   Expr.parse("({operator} ".repeat(depth) + leaf + ")".repeat(depth))
@@ -84,6 +91,28 @@ fn run_unary(edit graph: EGraph) -> Bool {
     and graph.extract(root, Costs {}).terms == nested("s", depth, "y").terms
 }
 
+// A long sum of ones, in which one class gains its number in each round. A wide node uses them all.
+fn run_folding(edit graph: EGraph) -> Bool {
+  count = 100_000
+  (sum, rules) =
+    (Expr.parse("(+ ".repeat(count) + "1" + " 1)".repeat(count)), egraph.parse_rules(fold))
+  best = egraph.optimize(sum, rules, Costs.of([("*", 4)]), 1_000_000)
+
+  list = Term { operator: "list", operands: List.filled_by(sum.terms.size, at => at) }
+  root = graph.add(Expr.of(sum.terms + [list]))
+  "{best.expr} {best.stop}" == "100001 saturated"
+    and graph.saturate(rules, 1_000_000) == :saturated
+    and Costs {}.total(graph.extract(root, Costs {})) == sum.terms.size + 1
+}
+
+// A rule that calculates a new number in each round.
+fn run_counting(edit graph: EGraph) -> Bool {
+  root = graph.add(Expr.parse("(f 0)"))
+  rules = egraph.parse_rules("(f ?n) => (f (#calc (+ ?n 1))) #if (>= ?n 0)")
+  graph.saturate(rules, 1_000_000) == :out_of_nodes
+    and graph.are_equal(root, graph.add(Expr.parse("(f 499999)")))
+}
+
 fn main() -> u8 {
   names = Env.args().map(name => name.utf8_lossy())
   if not names.all(name => Case.from_name(name) is not none) {
@@ -102,6 +131,8 @@ fn main() -> u8 {
       :wide => run_wide(edit graph)
       :growth => run_growth(edit graph)
       :unary => run_unary(edit graph)
+      :folding => run_folding(edit graph)
+      :counting => run_counting(edit graph)
     }
 
     Console.print("{case}: {(Clock.monotonic() - start).ms()} ms, {graph.counts()}")
