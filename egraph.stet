@@ -7,6 +7,7 @@ pub module
 must terminate
 
 import scan
+import ./core/contradiction { has_contradiction, share_a_class }
 import ./core/costs { cost_of }
 import ./core/expr
 import ./core/extract { has_none_below }
@@ -161,6 +162,11 @@ pub fn EGraph.saturate(
   claim old @graph.stored_count <= @graph.stored_count <= max(old @graph.stored_count, node_budget)
   claim if result == :out_of_nodes { @graph.stored_count >= node_budget }
   claim @graph.is_rebuilt() and @graph.has_no_two_alike()
+  claim (result is :contradiction(_, _))
+    == (rule.any_calculates(rules) and has_contradiction(@graph))
+  claim if result is :contradiction(smaller, larger) {
+    smaller < larger and share_a_class(@graph, smaller, larger)
+  }
 
   stop = saturate.saturate(edit @graph, rules, node_budget, max_rounds)
   proof rebuilt_has_no_two_alike(@graph)

@@ -17,7 +17,7 @@ pub type Expr { pub readonly terms: List<Term> }
     every operand in term.operands { 0 <= operand < at }
   }
 
-spec fn are_in_order(terms: [Term]) -> Bool {
+internal spec fn are_in_order(terms: [Term]) -> Bool {
   every at, term in terms {
     every operand in term.operands { 0 <= operand < at }
   }
@@ -85,7 +85,7 @@ internal fn without_unused(take terms: List<Term>) -> List<Term> {
 }
 
 // Whether the operands of each used term, from a position on, are marked as used too.
-spec fn are_marked_from(terms: [Term], is_used: [Bool], start: Int) -> Bool {
+internal spec fn are_marked_from(terms: [Term], is_used: [Bool], start: Int) -> Bool {
   every at, term in terms {
     if at >= start and is_used.get(at) == true {
       every operand in term.operands { is_used.get(operand) == true }

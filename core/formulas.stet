@@ -6,7 +6,7 @@
 must only panic explicitly
 
 import ./arithmetic { Operation, number_named }
-import ./expr { Expr, Term }
+import ./expr { Expr, Term, are_in_order, are_marked_from }
 
 // Why a rule is refused.
 internal data Mistake { message: Text }
@@ -16,7 +16,7 @@ type Step = number(Int) | input(Int) | operation(Operation, Int, Int)
 
 internal type Formulas {
   // The register of each variable that's read, as often as it's mentioned.
-  internal readonly variables: List<Int> = [],
+  internal readonly variables: List<Size> = [],
   steps: List<Step> = [],
   // The steps that mustn't give 0.
   conditions: List<Int> = [],
@@ -39,7 +39,7 @@ internal fn Formulas.new() -> Formulas { Formulas {} }
 internal inline fn Formulas.is_empty(self) -> Bool { @steps.is_empty() }
 
 // Here and below, `variables` has the register of each of the left side's.
-internal fn Formulas.add_condition(edit self, condition: Expr, variables: Map<Text, Int>)
+internal fn Formulas.add_condition(edit self, condition: Expr, variables: Map<Text, Size>)
     fails Mistake {
   terms = condition.terms
   positions = @add_steps(terms, List.filled(terms.size, true), variables)
@@ -48,7 +48,7 @@ internal fn Formulas.add_condition(edit self, condition: Expr, variables: Map<Te
 
 // Returns a right side with a stand-in for each `(#calc E)`. That's a leaf whose name has a space,
 // so no graph has it.
-internal fn Formulas.take_calculations(edit self, side: Expr, variables: Map<Text, Int>) -> Expr
+internal fn Formulas.take_calculations(edit self, side: Expr, variables: Map<Text, Size>) -> Expr
     fails Mistake {
   positions = @add_steps(side.terms, terms_in_calculations(side.terms), variables)
   var terms = copy side.terms
@@ -65,10 +65,17 @@ internal fn Formulas.take_calculations(edit self, side: Expr, variables: Map<Tex
 }
 
 fn terms_in_calculations(terms: [Term]) -> List<Bool> {
+  proved require are_in_order(terms)
+  claim result.size == terms.size and are_marked_from(terms, result, 0)
+
   var is_inside = List.filled(terms.size, false)
   for at, term in reverse terms {
     if not is_inside[at] and term.operator != "#calc" { continue }
-    for operand in term.operands { is_inside[operand] = true }
+    for operand in term.operands {
+      invariant is_inside.size == terms.size and are_marked_from(terms, is_inside, at + 1)
+
+      is_inside[operand] = true
+    }
   }
 
   is_inside
@@ -79,10 +86,21 @@ fn Formulas.add_steps(
   edit self,
   terms: [Term],
   is_chosen: [Bool],
-  variables: Map<Text, Int>,
+  variables: Map<Text, Size>,
 ) -> List<Int> fails Mistake {
+  proved require are_in_order(terms)
+    and is_chosen.size == terms.size
+    and are_marked_from(terms, is_chosen, 0)
+  claim if succeeds {
+    result.size == terms.size
+      and every at, position in result { not is_chosen[at] or 0 <= position < @steps.size }
+  }
+
   var positions = List<Int>()
   for at, term in terms {
+    invariant positions.size == at
+      and every done, position in positions { not is_chosen[done] or 0 <= position < @steps.size }
+
     positions.push(@steps.size)
     if not is_chosen[at] { continue }
     @add_step(term.operator, term.operands.map(operand => positions[operand]), variables)
@@ -91,8 +109,11 @@ fn Formulas.add_steps(
   positions
 }
 
-fn Formulas.add_step(edit self, name: Str, operands: [Int], variables: Map<Text, Int>)
+fn Formulas.add_step(edit self, name: Str, operands: [Int], variables: Map<Text, Size>)
     fails Mistake {
+  proved require every operand in operands { 0 <= operand < @steps.size }
+  claim if succeeds { @steps.size == old @steps.size + 1 }
+
   if not operands.is_empty() {
     operation = operation_named(name, operands.size)
     @steps.push(:operation(operation, operands[0], operands[operands.size - 1]))
@@ -120,9 +141,19 @@ fn operation_named(name: Str, arity: Size) -> Operation fails Mistake {
 // Returns whether a match applies, given each variable's value. If so, `values` has each step's.
 internal inline fn Formulas.work_out(self, inputs: [Int], edit values: List<Int>) -> Bool {
   proved require inputs.size == @variables.size
+  claim result
+    == ((every at in 0..@steps.size { value_of(@steps, at, inputs) is not none })
+      and every condition in @conditions { value_of(@steps, condition, inputs) != 0 })
+  claim if result {
+    values.size == @steps.size
+      and every at, value in values { value_of(@steps, at, inputs) == value }
+  }
 
   values.clear()
-  for step in @steps {
+  for at, step in @steps {
+    invariant values.size == at
+      and every done, value in values { value_of(@steps, done, inputs) == value }
+
     value: Int? = match step {
       :number(number) => number
       :input(position) => inputs[position]
@@ -133,4 +164,21 @@ internal inline fn Formulas.work_out(self, inputs: [Int], edit values: List<Int>
   }
 
   @conditions.all(condition => values[condition] != 0)
+}
+
+// What a step means, given each variable's value.
+spec fn value_of(steps: [Step], at: Int, inputs: [Int]) -> Int? {
+  decreases max(at, 0)
+
+  match try steps.get(at) {
+    :number(number) => number
+    :input(position) => inputs.get(position)
+    :operation(operation, first, second) => {
+      if first >= at or second >= at or at == 0 { return none }
+      a = try value_of(steps, first, inputs)
+      b = try value_of(steps, second, inputs)
+      if min(a, b) < Int.min_value() or max(a, b) > Int.max_value() { return none }
+      operation.apply(a, b)
+    }
+  }
 }

@@ -1,7 +1,7 @@
 // Returns the last step's value if all the conditions hold, where ?a is 6 and ?b is -4.
 fn outcome(conditions: [Str]) -> Text {
   var formulas = Formulas.new(), values = List<Int>()
-  variables = Map<Text, Int>.of_pairs([("?a", 0), ("?b", 1)])
+  variables = Map<Text, Size>.of_pairs([("?a", 0), ("?b", 1)])
   for condition in conditions.map(text => Expr.parse(text)) {
     formulas.add_condition(condition, variables) catch e { return e.message }
   }

@@ -228,6 +228,7 @@ pub spec fn Graph.keeps(self, before: Graph) -> Bool {
 pub spec fn Graph.follows(self, before: Graph, node_budget: Int) -> Bool {
   @is_valid()
     and @keeps(before)
+    and before.operators.is_prefix_of(@operators)
     and before.stored_count <= @stored_count <= max(before.stored_count, node_budget)
 }
 

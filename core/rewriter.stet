@@ -63,7 +63,9 @@ proof fn is_storable(
   more: [ClassNumber],
 ) {
   require graph.is_valid(), is_ready(batch, graph, rule), row < batch.row_count()
-  require 0 <= at < rule.builds.size, graph.operators.get(operator) == rule.builds[at].operator
+  require 0 <= at < rule.builds.size
+  require graph.operators.get(operator) is some(known)
+    and known.arity == rule.builds[at].operator.arity
   require is_more_of(more, batch.columns, rule.builds[at], row)
 
   spec build = rule.builds[at]
@@ -188,7 +190,7 @@ simd fn Rewriter.look_up_rows(
   }
 
   (lefts, rights) = (columns[rule.left], columns[rule.right])
-  applying & rows_where(row => lefts[row] != rights[row])
+  first_rows(count) & applying & rows_where(row => lefts[row] != rights[row])
 }
 
 inline fn find_leaders(graph: Graph, edit column: Column, count: RowCount) {

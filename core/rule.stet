@@ -97,6 +97,8 @@ internal fn Rule.step_count(self) -> Size { @searches.size + @builds.size }
 // Whether the rule has a calculation or a condition.
 internal inline fn Rule.calculates(self) -> Bool { not @formulas.is_empty() }
 
+pub fn any_calculates(rules: [Rule]) -> Bool { rules.any(rule => rule.calculates()) }
+
 // Reads any number of rules, each `left => right` or `left <=> right`, which makes two.
 // A name such as `?x` matches any expression, and `;` starts a comment. A right side may have
 // `(#calc E)`, and a rule may end with any number of `#if E`.
@@ -169,8 +171,10 @@ fn compile(left_side: Expr, right_side: Expr, conditions: [Expr]) -> Rule fails 
   Rule { blank: terms.size, searches, builds, inputs, left, right, reach, shape, formulas }
 }
 
-fn variables_in(registers: Map<Term, Int>) -> Map<Text, Int> {
-  var variables = Map<Text, Int>()
+fn variables_in(registers: Map<Term, Int>) -> Map<Text, Size> {
+  proved require is_numbered(registers)
+
+  var variables = Map<Text, Size>()
   for term, register in registers {
     if is_variable(term) { variables[term.operator] = register }
   }
@@ -245,7 +249,7 @@ fn inputs_of(
   builds: [Step],
   left: Int,
   right: Int,
-  variables: [Int],
+  variables: [Size],
   left_count: Size,
 ) -> List<Int> {
   proved require 0 <= left < left_count and right >= 0

@@ -5,14 +5,14 @@
 
 must only panic explicitly
 
-import ./contradiction { lowest_contradiction }
+import ./contradiction { has_contradiction, lowest_contradiction, share_a_class }
 import ./graph { Graph, OperatorId }
 import ./matcher { Job, Matcher }
 import ./numbers { Numbers }
 import ./outward { Match, Outward, first_outward_round }
 import ./roles { Filter, Roles, Signature }
 import ./roots { Wanted }
-import ./rule { Rule, Step }
+import ./rule { Rule, Step, any_calculates }
 import ./snapshot { Snapshot }
 
 // Why the rules stopped.
@@ -48,8 +48,12 @@ pub fn saturate(edit graph: Graph, rules: [Rule], node_budget: Size, max_rounds:
   proved require graph.is_valid()
   claim graph.follows(old graph, node_budget) and graph.is_rebuilt()
   claim if result == :out_of_nodes { graph.stored_count >= node_budget }
+  claim (result is :contradiction(_, _)) == (any_calculates(rules) and has_contradiction(graph))
+  claim if result is :contradiction(smaller, larger) {
+    smaller < larger and share_a_class(graph, smaller, larger)
+  }
 
-  calculates = rules.any(rule => rule.calculates())
+  calculates = any_calculates(rules)
   stop = run_rounds(edit graph, rules, node_budget, max_rounds, calculates)
   if calculates and lowest_contradiction(graph) is some((smaller, larger)) {
     return :contradiction(smaller, larger)
@@ -70,6 +74,7 @@ fn run_rounds(
   proved require graph.is_valid()
   claim graph.follows(old graph, node_budget) and graph.is_rebuilt()
   claim if result == :out_of_nodes { graph.stored_count >= node_budget }
+  claim result is not :contradiction(_, _)
 
   graph.rebuild()
   var operators = List<OperatorId>(), runners = List<Runner>()
