@@ -19,6 +19,8 @@ test number_named {
   "1.0"                  => none
 }
 
+test "every number has a name" (number: Int) { expect number_named("{number}") == number }
+
 fn applied(symbol: Str, a: Int, b: Int) -> Int? {
   operation =
     Operation.all.first_where(known => known.symbol == symbol) else panic("a known symbol")

@@ -1,7 +1,7 @@
 // Rules that have conditions or calculate, as users see them.
 
 import egraph { Costs, EGraph, Expr }
-import random
+import random { Rng }
 
 const fold = """
   (+ ?a ?b) => (#calc (+ ?a ?b))
@@ -195,4 +195,50 @@ test "the lowest contradiction is reported, whatever the order of the merges" (s
   }
 
   expect graph.saturate(egraph.parse_rules(fold), 1000) == :contradiction(-2, 9)
+}
+
+// All of these are true of arithmetic that wraps.
+const algebra = """
+  {fold}
+  (+ ?a ?b) => (+ ?b ?a)
+  (* ?a ?b) => (* ?b ?a)
+  (+ ?a (+ ?b ?c)) <=> (+ (+ ?a ?b) ?c)
+  (* ?a (+ ?b ?c)) <=> (+ (* ?a ?b) (* ?a ?c))
+  (- ?x ?a) => (+ ?x (#calc (- 0 ?a)))
+  (* (* ?x ?a) ?b) => (* ?x (#calc (* ?a ?b)))
+  (* ?x ?n) => (<< ?x (#calc (log2 ?n)))
+  (<< (<< ?x ?a) ?b) => (<< ?x (#calc (+ ?a ?b))) #if (< (+ ?a ?b) 64)
+  (+ ?x ?a) => ?x #if (== ?a 0)
+  (- ?a ?a) => 0
+  """
+
+fn random_formula(edit rng: Rng, depth: Int) -> Text {
+  leaves: List<Str> = ["x", "x", "0", "2", "-3", "4611686018427387904", "-9223372036854775808"]
+  if depth == 0 { return leaves[rng.below(leaves.size)] }
+  operands = List.filled_by(2, _ => random_formula(edit rng, rng.below(depth)))
+  "({["+", "-", "*"][rng.below(3)]} {operands.join(" ")})"
+}
+
+fn value_of(formula: Expr, x: Int) -> Int {
+  var values = List<Int>()
+  for term in formula.terms {
+    values.push(match (term.operator[..], term.operands.map(at => values[at])[..]) {
+      ("x", []) => x
+      ("+", [a, b]) => a +% b
+      ("-", [a, b]) => a -% b
+      ("*", [a, b]) => a *% b
+      ("<<", [a, b]) => a <<% b
+      else => term.operator.to_int() else panic("the rules have no other operator")
+    })
+  }
+
+  values[values.size - 1]
+}
+
+test "at any budget, true rules keep a formula's value and never contradict" (seed: u32, x: Int) {
+  var rng = random.new(seed)
+  original = Expr.parse(random_formula(edit rng, 5))
+  best = egraph.optimize(original, egraph.parse_rules(algebra), costs(), rng.below(500))
+  expect best.stop is :saturated | :out_of_nodes
+  expect value_of(best.expr, x) == value_of(original, x)
 }
