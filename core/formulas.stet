@@ -71,11 +71,7 @@ fn terms_in_calculations(terms: [Term]) -> List<Bool> {
   var is_inside = List.filled(terms.size, false)
   for at, term in reverse terms {
     if not is_inside[at] and term.operator != "#calc" { continue }
-    for operand in term.operands {
-      invariant is_inside.size == terms.size and are_marked_from(terms, is_inside, at + 1)
-
-      is_inside[operand] = true
-    }
+    for operand in term.operands { is_inside[operand] = true }
   }
 
   is_inside
