@@ -22,9 +22,42 @@ fn main() {
 demo/main.stet has more, such as finding Horner's rule. Build and run it with `stet build demo/main.stet -o tmp/demo && tmp/demo`.
 
 ## Expressions, rules and costs
-- **An expression** is a name, or `(operator operand …)` with any number of operands. Names mean nothing to the package, so `2` is just a name. To convert your compiler's own trees without text, use `Expr.of(terms)` and `expr.terms`. A `Term` is an operator and the positions of earlier terms, and the last one is the root.
+- **An expression** is a name, or `(operator operand …)` with any number of operands. Names mean nothing to the package, except that rules can calculate with [numbers](#numbers). To convert your compiler's own trees without text, use `Expr.of(terms)` and `expr.terms`. A `Term` is an operator and the positions of earlier terms, and the last one is the root.
 - **A rule** is `left => right`, in which `?a` matches any expression. It declares the two sides equal, and the package trusts it. A `;` after a space starts a comment.
 - **An expression's cost** is the sum of its operators' costs, leaves included. A repeated subexpression is paid for each time. An operator may be free, and then a cheapest form's text can be exponentially longer than its `terms`.
+
+## Numbers
+Rules can fold constants with `#calc`, and say when they're safe with `#if`:
+
+```stet
+rules = egraph.parse_rules("""
+  (+ ?a ?b) => (#calc (+ ?a ?b))
+  (* ?x ?n) => (<< ?x (#calc (log2 ?n)))  ; Only a power of two has a log2.
+  (<< (<< ?x ?a) ?b) => (<< ?x (#calc (+ ?a ?b))) #if (< (+ ?a ?b) 32)
+  """)
+
+best = egraph.optimize(Expr.parse("(* (* y 2) (+ 60 4))"), rules, costs, node_budget: 1_000)
+Console.print("{best.expr}")  // (<< y 7)
+```
+
+- **A number** is a leaf whose name is a signed 64-bit integer in plain decimal, such as `0` or `-7`, but not `007`, `+7` or `-0`. It's stored, matched and priced like any leaf.
+- **`(#calc E)`,** anywhere in a right side, stands for the number that E works out to. E is a number, a variable from the left side, or an operation on such things. A variable's value is the number that its class holds when the round starts, and otherwise it has none.
+- **`#if E`** holds when E has a value other than 0. A rule may end with any number of them. On a two-way rule, they govern both directions.
+
+| Operation | Gives | Has no value |
+|-|-|-|
+| `+` `-` `*` `&` `\|` `^` | The result, wrapped in 64-bit two's complement | |
+| `<<` `>>` | The same. `>>` keeps the sign | For a count outside 0 to 63 |
+| `/` `%` | `/` rounds toward zero, and `%` has the dividend's sign | By zero, or of the lowest number by -1 |
+| `==` `!=` `<` `<=` `>` `>=` | 1 or 0, comparing as signed | |
+| `(log2 a)` | The exponent | Unless a is a positive power of two |
+| `(wrap n a)` | The low n bits of a, read as signed | Unless n is from 1 to 64 |
+
+All but `log2` take two operands, and none has a value if an operand has none. A match applies only if every condition holds and every calculation has a value. Otherwise it stores nothing, and doesn't count as running out of nodes. A calculation stores only its final number.
+
+`parse_rules` refuses a calculation on a side that gets matched, an unknown operation, a wrong number of operands, any other leaf in E, and any other use of `#calc` or `#if`. In expressions, both are ordinary names.
+
+**Contradictions.** Careless rules, such as `(/ ?a ?a) => 1` and `(/ 0 ?a) => 0`, can make 0 equal 1. If any rule has a calculation or a condition, the run looks for a class with two different numbers, before its first round and after each one. It then stops with `contradiction`, and `optimize` returns your original and its cost. A graph that you keep stays usable, with those numbers equal. Other runs never look.
 
 ## Limits
 Rules only add a node while the graph has stored fewer than `node_budget`. That count includes your own expressions, and nodes that later turn out to be duplicates. The result says why the rules stopped:
@@ -34,6 +67,7 @@ Rules only add a node while the graph has stored fewer than `node_budget`. That 
 | `saturated` | No rule has anything to add, so a higher budget would find nothing cheaper. |
 | `out_of_nodes` | A rule needed a node that didn't fit. That rule stopped, and the others ran on. Earlier rules get the last nodes first. |
 | `out_of_rounds` | You passed `max_rounds`, and they're used up. A round applies every match that exists when it starts. |
+| `contradiction(smaller, larger)` | One class has both of these numbers. This outranks the other reasons. |
 
 The budget bounds memory and makes every run end, but it isn't a time limit:
 - A left side with k operators can have up to n^k matches among n nodes, and partial matches that come to nothing take time too. Some sets of ordinary algebra rules take 2 s at a budget of 200,000, and 20 s at 800,000.
@@ -72,11 +106,12 @@ bench/main.stet has large inputs of other shapes:
 | A formula of 511 terms, under algebra rules, up to the budget | 1,000,000 | 0.2 s | 90 MB |
 | One merge that spreads up 500,000 levels | 1,000,000 | 0.2 s | 150 MB |
 | 500,000 rounds that each add two nodes | 1,000,000 | 0.2 s | 73 MB |
+| 500,000 rounds that each calculate a new number | 1,000,000 | 0.4 s | 190 MB |
 
-bench/long_runs.stet has algebra rules that add a few forms of zero in each round. They reach 1,000,000 nodes in 0.35 to 0.6 s and 90 MB.
+bench/long_runs.stet has algebra rules that add a few forms of zero in each round. They reach 1,000,000 nodes in 0.35 to 0.6 s and 90 MB. Folding a nested sum of 100,000 ones takes 0.1 s.
 
 ## What's proved, and what's tested
-A class *holds* an expression if you can read it off the graph, by choosing a node for each term. The claims are in egraph.stet, and `stet prove --list-claims` lists them.
+A class *holds* an expression if you can read it off the graph, by choosing a node for each term. The main claims are in egraph.stet, and `stet prove --list-claims` lists them.
 
 **Proved,** for any expressions, rules, costs and order of calls, unless the call panics:
 - After `rebuild` or `saturate`, no two table entries have the same operator and operand classes. That includes a run that stopped at its budget.
@@ -84,19 +119,23 @@ A class *holds* an expression if you can read it off the graph, by choosing a no
 - Whatever stops the rules, the graph is left valid, so all of this holds for later calls too.
 - The class that `add` returns holds your expression, and `merge` makes its two classes equal. No later call undoes either.
 - `extract` returns an expression that the class holds, and the class holds no cheaper one. It only fails if all of them cost more than an Int holds.
-- `optimize` returns the original or a strictly cheaper form, with its exact cost. That form is in the original's class once your rules have run, and is a cheapest one there. It fails exactly when the original's cost overflows, as `Costs.total` does.
+- `optimize` returns the original or a strictly cheaper form, with its exact cost. After a contradiction, it's the original. Otherwise it's in the original's class once your rules have run, and is a cheapest form there. It fails exactly when the original's cost overflows, as `Costs.total` does.
+- A run reports a contradiction exactly when some rule calculates or has a condition, and the run ends with two different numbers in one class. The two that it gives share a class, and the smaller is first.
+- Each operation gives what the table above says, and has no value just where it says. Given its variables' values, a rule's compiled calculations and conditions are worked out by those operations, and no values make that panic.
 - Every `Expr` is finite, since its operands only point to earlier terms.
 - Every call ends.
 
 **Where the proofs stop.** They don't say that the right classes are merged. Code that merged too much, or applied no rule, would satisfy them. So these are **only tested,** mostly on random inputs:
 - Expressions share a class exactly when your merges and rules make them equal, so the form that you get back means the same as yours. That's compared with a slow, plain e-graph (core/model.tests). At a budget, it's checked by working out the value of every node under rules of arithmetic.
-- `saturated` means that nothing is left to add, and `max_rounds` is kept to.
+- `saturated` means that nothing is left to add, even where a class gained its number late, and `max_rounds` is kept to.
+- Which names are numbers, that `#calc` and `#if` are compiled as written, that a variable gets its class's number, and that a match is applied just when its formulas allow, with the numbers that they gave.
+- A run stops as soon as a round has made a contradiction, and reports the lowest pair.
 - Every answer, including `counts()`, what fits in a budget and how ties are broken, is the same as a plain version's (tests/plain.tests).
 - Text is parsed and printed correctly, `Expr.of` keeps your expression, and `Costs.of` keeps your costs.
 
-**Checked at run time.** `stet add` reports 2 calls of `panic`, 152 unproved guards and 18 loops that may not terminate.
+**Checked at run time.** `stet add` reports 2 calls of `panic`, 160 unproved guards and 18 loops that may not terminate.
 - One panic is for a class that the graph doesn't have, such as a `ClassId` from a larger graph. The other is for a graph that outgrows its 32-bit numbers.
-- The guards are in the code that finds matches and puts them in batches, and mostly test indexes. Only a bug or a graph of billions of nodes should make one fail. All the others are proved.
+- The guards are in the code that finds matches, puts them in batches and looks up their numbers, and mostly test indexes. Only a bug or a graph of billions of nodes should make one fail. All the others are proved.
 - The 18 loops are proved to end, by claims that `stet add` doesn't count. You can write `claim terminates` on a function that calls the package, but a program with `must terminate` is still refused.
 - Extraction first searches a shortlist of nodes. It checks that answer against a proved lowest cost, and otherwise searches the whole graph. So a bug in the shortlist could cost time or change a tie, but not give a dearer form.
 

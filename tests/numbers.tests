@@ -75,6 +75,16 @@ test shifted {
   "(* y 064)"      => "(* y 064) costs 6, saturated"
 }
 
+test "the README's example folds a product into a shift" {
+  rules = """
+    (+ ?a ?b) => (#calc (+ ?a ?b))
+    (* ?x ?n) => (<< ?x (#calc (log2 ?n)))  ; Only a power of two has a log2.
+    (<< (<< ?x ?a) ?b) => (<< ?x (#calc (+ ?a ?b))) #if (< (+ ?a ?b) 32)
+    """
+
+  expect optimized("(* (* y 2) (+ 60 4))", rules) == "(<< y 7) costs 3, saturated"
+}
+
 fn folded(formula: Str) -> Text {
   optimized(formula, "{fold}  (add8 ?a ?b) => (#calc (wrap 8 (+ ?a ?b)))")
 }
