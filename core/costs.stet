@@ -3,6 +3,7 @@
 must only panic explicitly
 
 import ./expr { Expr, Term }
+import ./repeats { first_copies }
 
 // A cost can't be negative, or a cycle in the graph could make an expression ever cheaper.
 pub data Costs { listed: Map<Text, u32> = Map(), others: u32 = 1 }
@@ -52,6 +53,19 @@ pub fn Costs.total(self, expr: Expr) -> Int fails CostOverflow {
   }
 
   Int.of(totals[totals.size - 1]) else fail CostOverflow {}
+}
+
+// Adds up the operators of an expression's distinct subexpressions. Two are the same if they would
+// print the same. It takes more than 2^31 of them to overflow.
+pub fn Costs.shared_total(self, expr: Expr) -> Int fails CostOverflow {
+  firsts = first_copies(expr)
+  var total = 0
+  for at, term in expr.terms {
+    if firsts[at] != at { continue }
+    total = total.checked_add(@of_operator(term.operator)) else fail CostOverflow {}
+  }
+
+  total
 }
 
 pub spec fn cost_of(costs: Costs, expr: Expr) -> Int {
