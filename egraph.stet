@@ -38,12 +38,16 @@ pub data Optimized { expr: Expr, cost: Int, stop: Stop }
 // Returns the cheapest form that the rules reach within the budget, which is the original unless
 // another is strictly cheaper. After a contradiction, it's always the original. It fails if the
 // original's cost overflows.
+//
+// With `use_shared_cost`, those costs are `Costs.shared_total`'s. The form is still looked for by
+// the ordinary count, so it may not be the very cheapest by shared cost.
 pub fn optimize(
   original: Expr,
   rules: [Rule],
   costs: Costs,
   node_budget: Size,
   max_rounds: Size? = none,
+  use_shared_cost: Bool = false,
 ) -> Optimized fails CostOverflow {
   claim if succeeds {
     result.cost == cost_of(costs, result.expr) and result.cost <= cost_of(costs, original)
@@ -79,18 +83,25 @@ pub fn optimize(
 
   claim never uses EGraph.merge
 
-  original_cost = costs.total(original)
+  original_cost = counted(costs, original, use_shared_cost)
   var egraph = EGraph.new()
   root = egraph.add(original)
   stop = egraph.saturate(rules, node_budget, max_rounds)
-  if stop is :contradiction(_, _) {
-    return Optimized { expr: original, cost: original_cost, stop }
+  if stop is not :contradiction(_, _) {
+    // Under the shared cost, the form that's found may be dearer than the original, or the ordinary
+    // count may overflow for every form. Either way, the original stands.
+    {
+      cheapest = egraph.extract(root, costs)
+      cost = counted(costs, cheapest, use_shared_cost)
+      if cost < original_cost { return Optimized { expr: cheapest, cost, stop } }
+    } catch CostOverflow {} {}
   }
 
-  cheapest = egraph.extract(root, costs)
-  cost = costs.total(cheapest)
+  Optimized { expr: original, cost: original_cost, stop }
+}
 
-  Optimized { expr: if cost < original_cost { cheapest } else { original }, cost, stop }
+fn counted(costs: Costs, form: Expr, use_shared_cost: Bool) -> Int fails CostOverflow {
+  if use_shared_cost { costs.shared_total(form) } else { costs.total(form) }
 }
 
 pub type EGraph { graph: Graph }

@@ -1,6 +1,6 @@
 // Paying for a repeated subexpression once, as users see it.
 
-import egraph { Costs, Expr, Term }
+import egraph { CostOverflow, Costs, Expr, Optimized, Term }
 import random { Rng }
 
 fn costs() -> Costs { Costs.of([("*", 4)]) }
@@ -98,4 +98,80 @@ test "each text that a subexpression prints as is paid for once" (seed: u32) {
   expect prices.shared_total(built) == expected
   expect prices.shared_total(Expr.parse(built.text())) == expected
   expect expected <= prices.total(built)
+}
+
+fn optimize_shared(original: Expr, rules: Str) -> Optimized {
+  egraph.optimize(original, egraph.parse_rules(rules), costs(), 1000, use_shared_cost: true)
+}
+
+fn optimized(formula: Str, rules: Str) -> Text {
+  best = optimize_shared(Expr.parse(formula), rules)
+  "{best.expr} costs {best.cost}, {best.stop}"
+}
+
+test "optimize reports the shared cost, but only if it's asked to" {
+  (formula, rule) = ("(+ (* x 2) (* x 2))", "(* ?a 2) => (<< ?a 1)")
+  expect optimized(formula, rule) == "(+ (<< x 1) (<< x 1)) costs 4, saturated"
+  best = egraph.optimize(Expr.parse(formula), egraph.parse_rules(rule), costs(), 1000)
+  expect "{best.expr} costs {best.cost}, {best.stop}" == "(+ (<< x 1) (<< x 1)) costs 7, saturated"
+}
+
+test "a repeat that a rule makes is paid for once" {
+  expect optimized("(* (f x) 2)", "(* ?a 2) => (+ ?a ?a)") == "(+ (f x) (f x)) costs 3, saturated"
+}
+
+test "after a contradiction, the original comes back at its shared cost" {
+  rules = "(- ?a ?b) => (#calc (- ?a ?b))  (/ ?a ?a) => 1  (/ 0 ?a) => 0"
+  expect optimized("(+ y (/ (- 2 2) 0))", rules)
+    == "(+ y (/ (- 2 2) 0)) costs 6, contradiction(0, 1)"
+}
+
+test "the original is kept unless the form that's found has a lower shared cost" {
+  // By the ordinary count, each rule takes the cost from 13 to 8. By shared cost, the first takes
+  // it from 7 to 8, and the second leaves it at 7.
+  rule = each("(+ ?a ?a) => (<< ?a 1)", "(+ (* ?a ?b) (* ?a ?c)) => (* ?a (+ ?b ?c))")
+  formula = "(+ (* a b) (* a b))"
+  expect egraph.optimize(Expr.parse(formula), egraph.parse_rules(rule), costs(), 1000).cost == 8
+  expect optimized(formula, rule) == "{formula} costs 7, saturated"
+}
+
+test "if the ordinary count overflows for every form, the original comes back" {
+  count = each(62, 63, 100_000)
+  original = Expr.of(doublings(count))
+  best = optimize_shared(original, "")
+  expect best.expr.terms == original.terms and best.cost == count + 1 and best.stop == :saturated
+  if count > 62 {
+    expect egraph.optimize(original, [], costs(), 1000) fails CostOverflow {}
+  }
+}
+
+test "an original whose ordinary count overflows can still be improved" {
+  original = Expr.of(doublings(100) + [Term { operator: "-", operands: [100, 100] }])
+  best = optimize_shared(original, "(- ?a ?a) => 0")
+  expect "{best.expr} costs {best.cost}, {best.stop}" == "0 costs 1, saturated"
+}
+
+const algebra = """
+  (+ ?a ?b) => (+ ?b ?a)
+  (* ?a ?b) => (* ?b ?a)
+  (* ?a (+ ?b ?c)) <=> (+ (* ?a ?b) (* ?a ?c))
+  (* ?a 2) <=> (+ ?a ?a)
+  (+ (* ?a ?b) ?c) <=> (fma ?a ?b ?c)
+  (- ?a ?b) <=> (+ ?a (- ?b))
+  (- ?a ?a) => 0
+  (* ?a ?b) => (#calc (* ?a ?b))
+  """
+
+test "the rules stop as before, and the result is no dearer than either form" (seed: u32) {
+  var rng = random.new(seed)
+  (original, prices) = (Expr.of(random_terms(edit rng)), random_costs(edit rng))
+
+  // The last rule is false, so that some runs end in a contradiction.
+  rules = egraph.parse_rules(algebra + if rng.chance(0.2) { " (- ?a ?a) => 1" } else { "" })
+  (budget, rounds) = (rng.below(200), rng.below(8))
+  ordinary = egraph.optimize(original, rules, prices, budget, rounds)
+  best = egraph.optimize(original, rules, prices, budget, rounds, use_shared_cost: true)
+  expect best.stop == ordinary.stop and best.cost == cost_by_printing(best.expr.terms, prices)
+  expect best.cost <= cost_by_printing(ordinary.expr.terms, prices)
+  expect best.cost < cost_by_printing(original.terms, prices) or best.expr.terms == original.terms
 }
