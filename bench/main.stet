@@ -23,7 +23,7 @@ const fold = """
   (/ ?a ?b) => (#calc (/ ?a ?b))
   """
 
-type Case = sum | budget | congruence | wide | growth | unary | folding | counting
+type Case = sum | budget | congruence | wide | growth | unary | folding | counting | sharing
 
 fn nested(operator: Str, depth: Int, leaf: Str) -> Expr {
   Expr.parse("({operator} ".repeat(depth) + leaf + ")".repeat(depth))
@@ -113,6 +113,19 @@ fn run_counting(edit graph: EGraph) -> Bool {
     and graph.are_equal(root, graph.add(Expr.parse("(f 499999)")))
 }
 
+// Two copies of a long block that keeps reusing its values, under one wide node. The ordinary count
+// overflows, and the shared cost pays for one copy.
+fn run_sharing() -> Bool {
+  depth = 500_000
+  var terms: List<Term> = [Term { operator: "x" }, Term { operator: "x" }]
+  for at in 0..2 * depth { terms.push(Term { operator: "+", operands: [at, at] }) }
+  terms.push(Term { operator: "list", operands: List.filled_by(terms.size, at => at) })
+
+  original = Expr.of(terms)
+  best = egraph.optimize(original, [], Costs {}, 1000, use_shared_cost: true)
+  best.expr.terms == original.terms and best.cost == depth + 2 and best.stop == :saturated
+}
+
 fn main() -> u8 {
   names = Env.args().map(name => name.utf8_lossy())
   if not names.all(name => Case.from_name(name) is not none) {
@@ -133,6 +146,7 @@ fn main() -> u8 {
       :unary => run_unary(edit graph)
       :folding => run_folding(edit graph)
       :counting => run_counting(edit graph)
+      :sharing => run_sharing()
     }
 
     Console.print("{case}: {(Clock.monotonic() - start).ms()} ms, {graph.counts()}")
