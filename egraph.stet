@@ -8,7 +8,7 @@ must terminate
 
 import scan
 import ./core/contradiction { has_contradiction, share_a_class }
-import ./core/costs { cost_of }
+import ./core/costs { cost_of, shared_cost_of }
 import ./core/expr
 import ./core/extract { has_none_below }
 import ./core/graph { Graph, id_of, number_of, rebuilt_has_no_two_alike }
@@ -50,23 +50,42 @@ pub fn optimize(
   use_shared_cost: Bool = false,
 ) -> Optimized fails CostOverflow {
   claim if succeeds {
-    result.cost == cost_of(costs, result.expr) and result.cost <= cost_of(costs, original)
+    result.cost == chosen_cost(costs, result.expr, use_shared_cost)
+      and result.cost <= chosen_cost(costs, original, use_shared_cost)
   }
 
   claim if succeeds {
-    result.cost < cost_of(costs, original) or result.expr.terms == original.terms
+    result.cost < chosen_cost(costs, original, use_shared_cost)
+      or result.expr.terms == original.terms
   }
 
-  claim fails == (cost_of(costs, original) > Int.max_value())
+  claim fails == (chosen_cost(costs, original, use_shared_cost) > Int.max_value())
 
   // The result shares a class with the original once the rules have run, and that class holds
   // nothing cheaper. That the rules only merge what they should is tested, and not proved.
-  claim if succeeds and result.stop is not :contradiction(_, _) {
+  claim if succeeds and result.stop is not :contradiction(_, _) and not use_shared_cost {
     any EGraph.extract(searched, class, _) returned _ {
       searched.graph.holds(original, number_of(class))
         and searched.graph.holds(result.expr, number_of(class))
         and has_none_below(searched.graph, number_of(class), costs, result.cost)
     }
+  }
+
+  // Under the shared cost, it's no dearer than a form that's cheapest by the ordinary count. If
+  // that count overflows for every form, it's the original.
+  claim if succeeds and result.stop is not :contradiction(_, _) and use_shared_cost {
+    (any EGraph.extract(searched, class, _) returned form {
+      searched.graph.holds(original, number_of(class))
+        and searched.graph.holds(result.expr, number_of(class))
+        and searched.graph.holds(form, number_of(class))
+        and has_none_below(searched.graph, number_of(class), costs, cost_of(costs, form))
+        and result.cost <= shared_cost_of(costs, form)
+    })
+      or (result.expr.terms == original.terms
+        and any EGraph.extract(searched, class, _) failed _ {
+          searched.graph.holds(original, number_of(class))
+            and has_none_below(searched.graph, number_of(class), costs, Int.max_value() + 1)
+        })
   }
 
   // Once two numbers are equal, no other form can be trusted.
@@ -102,6 +121,10 @@ pub fn optimize(
 
 fn counted(costs: Costs, form: Expr, use_shared_cost: Bool) -> Int fails CostOverflow {
   if use_shared_cost { costs.shared_total(form) } else { costs.total(form) }
+}
+
+spec fn chosen_cost(costs: Costs, form: Expr, use_shared_cost: Bool) -> Int {
+  if use_shared_cost { shared_cost_of(costs, form) } else { cost_of(costs, form) }
 }
 
 pub type EGraph { graph: Graph }

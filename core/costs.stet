@@ -3,7 +3,7 @@
 must only panic explicitly
 
 import ./expr { Expr, Term }
-import ./repeats { first_copies }
+import ./repeats { first_copies, is_repeat }
 
 // A cost can't be negative, or a cycle in the graph could make an expression ever cheaper.
 pub data Costs { listed: Map<Text, u32> = Map(), others: u32 = 1 }
@@ -58,9 +58,15 @@ pub fn Costs.total(self, expr: Expr) -> Int fails CostOverflow {
 // Adds up the operators of an expression's distinct subexpressions. Two are the same if they would
 // print the same. It takes more than 2^31 of them to overflow.
 pub fn Costs.shared_total(self, expr: Expr) -> Int fails CostOverflow {
+  claim if succeeds { result == shared_cost_of(self, expr) }
+  claim fails == (shared_cost_of(self, expr) > Int.max_value())
+  claim if expr.terms.size <= 1 << 31 { succeeds }
+
   firsts = first_copies(expr)
   var total = 0
   for at, term in expr.terms {
+    invariant total == distinct_cost(self, expr.terms, at) and 0 <= total <= at * u32.max_value()
+
     if firsts[at] != at { continue }
     total = total.checked_add(@of_operator(term.operator)) else fail CostOverflow {}
   }
@@ -70,6 +76,21 @@ pub fn Costs.shared_total(self, expr: Expr) -> Int fails CostOverflow {
 
 pub spec fn cost_of(costs: Costs, expr: Expr) -> Int {
   tree_cost(costs, expr.terms, expr.terms.size - 1)
+}
+
+pub spec fn shared_cost_of(costs: Costs, expr: Expr) -> Int {
+  distinct_cost(costs, expr.terms, expr.terms.size)
+}
+
+// What the operators of the first few terms cost, leaving out each that repeats an earlier one.
+spec fn distinct_cost(costs: Costs, terms: [Term], count: Int) -> Int {
+  range_list(0, count).sum(at => {
+    if terms.get(at) is some(term) and not is_repeat(terms, at) {
+      operator_cost(costs, term.operator)
+    } else {
+      0
+    }
+  })
 }
 
 // The exact cost of the term at a position, written out as a tree.
