@@ -31,7 +31,6 @@ internal fn first_copies(expr: Expr) -> List<Int> {
   var firsts = List<Int>(), seen = Map<Term, Int>()
   spec var keys: List<Term> = []
   for at, term in expr.terms {
-    invariant firsts.size == at
     invariant keys.size == at and are_keys(expr.terms, firsts, keys)
     invariant every done, first in firsts { seen.get(keys[done]) == first }
     invariant every key, first in seen { 0 <= first < at and keys[first] == key }
