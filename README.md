@@ -24,7 +24,25 @@ demo/main.stet has more, such as finding Horner's rule. Build and run it with `s
 ## Expressions, rules and costs
 - **An expression** is a name, or `(operator operand …)` with any number of operands. Names mean nothing to the package, except that rules can calculate with [numbers](#numbers). To convert your compiler's own trees without text, use `Expr.of(terms)` and `expr.terms`. A `Term` is an operator and the positions of earlier terms, and the last one is the root.
 - **A rule** is `left => right`, in which `?a` matches any expression. It declares the two sides equal, and the package trusts it. A `;` after a space starts a comment.
-- **An expression's cost** is the sum of its operators' costs, leaves included. A repeated subexpression is paid for each time. An operator may be free, and then a cheapest form's text can be exponentially longer than its `terms`.
+- **An expression's cost** is the sum of its operators' costs, leaves included. A repeated subexpression is paid for each time, unless you ask for the [shared cost](#shared-cost). An operator may be free, and then a cheapest form's text can be exponentially longer than its `terms`.
+
+## Shared cost
+If your compiler computes a repeated subexpression once, ask for the *shared cost*, which pays once for each distinct subexpression, leaves included. Two are the same when they would print the same, however you built them. Rules and merges play no part, so `(* a b)` and `(* b a)` are distinct.
+
+```stet
+rules = egraph.parse_rules("(* ?a 2) => (<< ?a 1)")
+original = Expr.parse("(+ (* x 2) (* x 2))")
+Console.print("{costs.total(original)}, or {costs.shared_total(original)} shared")  // 13, or 7 shared
+
+best = egraph.optimize(original, rules, costs, node_budget: 1_000, use_shared_cost: true)
+Console.print("{best.expr} costs {best.cost}")  // (+ (<< x 1) (<< x 1)) costs 4
+```
+
+With `use_shared_cost`, the rules run just as they do without it, and `optimize` reports the shared cost.
+- **The form may not be the very cheapest by shared cost,** since it's still found by the ordinary count. You get it if its shared cost is lower than your original's, and otherwise you get your original.
+- It doesn't fail when the ordinary count overflows. If that count overflows for every form, you get your original.
+
+`extract` always goes by the ordinary count.
 
 ## Numbers
 Rules can fold constants with `#calc`, and say when they're safe with `#if`:
@@ -107,6 +125,7 @@ bench/main.stet has large inputs of other shapes:
 | One merge that spreads up 500,000 levels | 1,000,000 | 0.2 s | 150 MB |
 | 500,000 rounds that each add two nodes | 1,000,000 | 0.2 s | 73 MB |
 | 500,000 rounds that each calculate a new number | 1,000,000 | 0.4 s | 190 MB |
+| 1,000,000 terms, half of them repeats, optimized by shared cost with no rules | 500,000 | 0.3 s | 190 MB |
 
 bench/long_runs.stet has algebra rules that add a few forms of zero in each round. They reach 1,000,000 nodes in 0.35 to 0.6 s and 90 MB. Folding a nested sum of 100,000 ones takes 0.1 s.
 
@@ -119,7 +138,9 @@ A class *holds* an expression if you can read it off the graph, by choosing a no
 - Whatever stops the rules, the graph is left valid, so all of this holds for later calls too.
 - The class that `add` returns holds your expression, and `merge` makes its two classes equal. No later call undoes either.
 - `extract` returns an expression that the class holds, and the class holds no cheaper one. It only fails if all of them cost more than an Int holds.
-- `optimize` returns the original or a strictly cheaper form, with its exact cost. After a contradiction, it's the original. Otherwise it's in the original's class once your rules have run, and is a cheapest form there. It fails exactly when the original's cost overflows, as `Costs.total` does.
+- `Costs.shared_total` pays once for each distinct subexpression among an expression's `terms`, where two are the same if they have the same name and the same operands in order. It fails exactly when that sum overflows, which takes more than 2^31 terms.
+- By the count that you chose, `optimize` returns the original or a strictly cheaper form, with its exact cost, and fails exactly when the original's cost overflows. After a contradiction, it returns the original. Otherwise the result is in the original's class once your rules have run.
+- Without `use_shared_cost`, that result is a cheapest form in the class. With it, its shared cost is at most that of a form that's cheapest by the ordinary count, and it's the original if that count overflows for every form. A contradiction is the exception to both.
 - A run reports a contradiction exactly when some rule calculates or has a condition, and the run ends with two different numbers in one class. The two that it gives share a class, and the smaller is first.
 - Each operation gives what the table above says, and has no value just where it says. Given its variables' values, a rule's compiled calculations and conditions are worked out by those operations, and no values make that panic.
 - Every `Expr` is finite, since its operands only point to earlier terms.
@@ -131,6 +152,7 @@ A class *holds* an expression if you can read it off the graph, by choosing a no
 - Which names are numbers, that `#calc` and `#if` are compiled as written, that a variable gets its class's number, and that a match is applied just when its formulas allow, with the numbers that they gave.
 - A run stops as soon as a round has made a contradiction, and reports the lowest pair.
 - Every answer, including `counts()`, what fits in a budget and how ties are broken, is the same as a plain version's (tests/plain.tests).
+- An expression's `terms` has none that its root doesn't use, and the subexpressions that count as the same are those that print the same. Shared costs are compared with a count that prints every subexpression (tests/shared_cost.tests).
 - Text is parsed and printed correctly, `Expr.of` keeps your expression, and `Costs.of` keeps your costs.
 
 **Checked at run time.** `stet add` reports 2 calls of `panic`, 160 unproved guards and 18 loops that may not terminate.
