@@ -139,14 +139,16 @@ A class *holds* an expression if you can read it off the graph, by choosing a no
 - The class that `add` returns holds your expression, and `merge` makes its two classes equal. No later call undoes either.
 - `extract` returns an expression that the class holds, and the class holds no cheaper one. It only fails if all of them cost more than an Int holds.
 - `Costs.shared_total` pays once for each distinct subexpression among an expression's `terms`, where two are the same if they have the same name and the same operands in order. It fails exactly when that sum overflows, which takes more than 2^31 terms.
-- By the count that you chose, `optimize` returns the original or a strictly cheaper form, with its exact cost, and fails exactly when the original's cost overflows. After a contradiction, it returns the original. Otherwise the result is in the original's class once your rules have run.
-- Without `use_shared_cost`, that result is a cheapest form in the class. With it, its shared cost is at most that of a form that's cheapest by the ordinary count, and it's the original if that count overflows for every form. A contradiction is the exception to both.
+- `optimize` returns your original or a strictly cheaper form, with its exact cost, by the count that you chose. It fails exactly when the original's cost overflows by that count.
+- After a contradiction, `optimize` returns your original. Otherwise its result is in the original's class once your rules have run, and:
+  - Without `use_shared_cost`, the class holds no cheaper form.
+  - With it, the result's shared cost is at most that of the one form that `extract` picks. Another form may have a lower shared cost, even one that ties by the ordinary count. If that count overflows for every form, you get your original.
 - A run reports a contradiction exactly when some rule calculates or has a condition, and the run ends with two different numbers in one class. The two that it gives share a class, and the smaller is first.
 - Each operation gives what the table above says, and has no value just where it says. Given its variables' values, a rule's compiled calculations and conditions are worked out by those operations, and no values make that panic.
 - Every `Expr` is finite, since its operands only point to earlier terms.
 - Every call ends.
 
-**Where the proofs stop.** They don't say that the right classes are merged. Code that merged too much, or applied no rule, would satisfy them. So these are **only tested,** mostly on random inputs:
+**Where the proofs stop.** They count the nodes that are stored, and say nothing of how much memory or time a call takes. Nor do they say that the right classes are merged. Code that merged too much, or applied no rule, would satisfy them. So these are **only tested,** mostly on random inputs:
 - Expressions share a class exactly when your merges and rules make them equal, so the form that you get back means the same as yours. That's compared with a slow, plain e-graph (core/model.tests). At a budget, it's checked by working out the value of every node under rules of arithmetic.
 - `saturated` means that nothing is left to add, even where a class gained its number late, and `max_rounds` is kept to.
 - Which names are numbers, that `#calc` and `#if` are compiled as written, that a variable gets its class's number, and that a match is applied just when its formulas allow, with the numbers that they gave.
