@@ -42,3 +42,40 @@ README.md or NOTES.md allows each of these, but it could hurt a user. `*` costs 
 - I timed about 2,600 drawn unrolled loops of up to 30,000 iterations, under folding and simplifying rules, with budgets below, at and above their size. Only those with a rule that regroups constants were slow, as in gap 6.
 - I tried odd text in expressions and rules, the lowest and highest budgets, a million levels of nesting, a calculation 200,000 deep, 50,000 rules, and half a million similar terms under the shared cost.
 - README.md's first example and its folding example print what it says. `stet release` and slow/importer.sh pass, and `stet prove` caught endless loops that I planted in a copy.
+
+## 2027-01-09, second review, at 2bb6bfb
+I looked where the review above didn't. I found one more bug, in time, and no wrong answer or panic. The code hasn't changed, so bug 1 is still open. Times on this machine varied by up to three times.
+
+### Bug 2: carrying on with `saturate` takes quadratic time
+**Input.** There's no time limit, so a caller who wants to watch the clock, or to stop once `are_equal` holds, runs one round at a time. The formula and rules are the first case of bench/long_runs.stet.
+
+```stet
+rules = egraph.parse_rules("(* ?a (- ?b ?c)) => (- (* ?a ?b) (* ?a ?c))  (- ?a ?a) => 0")
+var graph = EGraph.new()
+root = graph.add(Expr.parse("(+ (* x 0) (- y y))"))
+while graph.saturate(rules, 100_000, max_rounds: 1) == :out_of_rounds {}
+```
+
+**Right answer.** It should take a few seconds at most. One call runs the same rounds in 0.07 s, and ends with the same counts and the same cheapest form. README.md says to "call it again to carry on", and that "each round only searches near the nodes that the last one changed". It warns that each `extract` looks at the whole graph, but says no such thing of `saturate`.
+
+**What it did.** It gave the right result, but took **90 s**. Each doubling of the budget takes about four times as long, so the benchmark's budget of 1,000,000 would take hours.
+
+Other uses of a kept graph do it too:
+- Folding a nested sum of 20,000 ones takes 38 s a round at a time, and 0.02 s in one call.
+- Add `(+ (* xN 2) y)` for 20,000 values of N, under `(* ?a 2) => (<< ?a 1)`. Saturating after each takes 17 s, and once at the end 0.03 s.
+
+### More gaps for the owner to decide
+README.md and NOTES.md rule out none of these, but each could hurt a user. `*` costs 4 and all else 1.
+
+9. **`(* 0 3)` can take minutes under two ordinary folding rules.** They're `(* ?a ?b) => (#calc (* ?a ?b))` and `(* (* ?x ?a) ?b) => (* ?x (#calc (* ?a ?b)))`. It gives `0`, `out_of_nodes`, after 38 to 125 s at a budget of 100,000, and 290 s at 200,000. `(* 0 2)` and `(* 1 3)` take no time. An earlier ticket ruled out a limit on time or matches, but README.md's example of slow rules is only 2 s at 200,000. Of about 1,100 drawn runs that reached a budget of 100,000, each on at most eight operators, about 100 took over 2.5 s. Nearly all that I shrank had a rule that combines constants, as this one does.
+10. **`==` says that two copies of one expression differ.** Under `(* ?a 2) => (<< ?a 1)`, `(+ (* x 2) y)` gives `(+ (<< x 1) y)`, yet `best.expr == Expr.parse("(+ (<< x 1) y)")` is false. Add `(+ (neg x) y)` to a new graph and extract it, and that isn't `==` to what was added. `==` compares the layout of `terms`, so a caller's "did it change?" gets the wrong answer. README.md doesn't mention `==`.
+11. **A higher budget can give a dearer form.** `(+ (+ -1 (- 1 (* (* 1 0) (+ z z)))) 3)` gives `3` at a budget of 13, and `(+ (+ -1 1) 3)` at 14. The rules, in order, are `(* ?a ?b) => (* ?b ?a)`, `(+ ?a (+ ?b ?c)) <=> (+ (+ ?a ?b) ?c)`, `(* ?a 0) => 0`, and folding for `+` and then `-`. It's rare: one of 1,500 drawn formulas did it, at budgets from 5 to 149.
+12. **Rules that can't match slow down a long run.** Folding a nested sum of 100,000 ones takes 0.2 s. With 1,000 more rules, on operators that it doesn't have, it takes 4 s, and with 3,000 it takes 18 s.
+13. **Two slips in a file of rules are silent.** With a comma after it, `(* ?a 0) => 0,` rewrites to a leaf named `0,`. And if lines end in a lone CR, the first comment swallows all the rules after it. CR LF works.
+
+### What I tried
+- About 13,500 drawn runs agreed with a separate model on stop reasons and counts, in both an optimized and a development build. They had up to 90 operators and constants, operators that share a name, and some left sides of over 64 operators. About 4,000 ran past round 64.
+- About 3,500 larger graphs, with up to 50 rules, some of which calculate, gave the same stop reason, classes, nodes and cheapest cost in one call as a round at a time. I left out about 800 more that reached the budget or took over 3 s.
+- Under the shared cost, I ran about 3 million calls at budgets that only just fit. None said `saturated` where a higher budget found a cheaper form.
+- From a program that adds the package, I ran README.md's shared-cost example, copied a graph, and shared one list of rules among 64 tasks. I also tried rules with a byte order mark, form feeds, arrows as operators and text cut short.
+- The tests in tests/ pass as JavaScript and as Wasm, which skips one.
