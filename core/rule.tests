@@ -106,3 +106,16 @@ test shape {
   "(+ (- ?a) (- ?b))" => :other
   "(fma ?a ?b ?c)"    => :other
 }
+
+test "a file means the same whichever way each of its lines ends" (seed: u32) {
+  var rng = random.new(seed), with_lf = "", mixed = ""
+  for _ in 0..rng.below(6) {
+    rule = written_rules([random_rewrite(edit rng)])
+    line = [rule, rule, "{rule} ; why", "; {rule}", " ", "a => ?slip"][rng.below(6)]
+    with_lf.add("{line}\n")
+    mixed.add(line + ["\n", "\r\n", "\r"][rng.below(3)])
+  }
+
+  expect refusal(mixed) == refusal(with_lf)
+  if refusal(with_lf) == "accepted" { expect parse_rules(mixed) == parse_rules(with_lf) }
+}
