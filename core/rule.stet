@@ -103,7 +103,9 @@ pub fn any_calculates(rules: [Rule]) -> Bool { rules.any(rule => rule.calculates
 // A name such as `?x` matches any expression, and `;` starts a comment. A right side may have
 // `(#calc E)`, and a rule may end with any number of `#if E`.
 pub fn parse_rules(text: Str) -> List<Rule> fails ParseError {
-  var input = scan.new(text, scan.Comments { line: ";" }), rules = List<Rule>()
+  // A scanner only ends a line at an LF. This keeps each character's offset.
+  lines = text.replace("\r\n", " \n").replace("\r", "\n")
+  var input = scan.new(lines, scan.Comments { line: ";" }), rules = List<Rule>()
   while input.skip_to_token() is not none {
     start = input.offset()
     left = expr.read_expr(edit input)
