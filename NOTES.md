@@ -22,9 +22,10 @@ None.
 - `(- x)` and `(- x y)` have different operators, which share a cost because they share a name. `(x)` is the same as `x`.
 - A name can't be empty, or have ASCII whitespace or a parenthesis, since it would print as another expression.
 - In rules, a name that starts with `?` is a variable, apart from `?` itself, and a `;` begins a comment. A `;` that touches the name before it is refused, so no name in a rule has one. In expressions, both are ordinary characters.
+- An invisible character in a rule is reported at its own line and column, ahead of any other mistake in the text. A byte order mark is one, and so is the selector that follows some emoji.
 - A left side may be just a variable, which matches every class. A rule is refused if its result has a variable that nothing matched, or if a variable has operands.
 - In rules, `#calc` and `#if` are only special as whole names, so `#iffy` is an ordinary one. A `#calc` inside a calculation or a condition is refused.
-- A mistake in a calculation or a condition is reported at the start of its rule, as other mistakes in a rule are, and the message names what's wrong.
+- A mistake in a calculation or a condition, or a name that ends in a comma, is reported at the start of its rule, and the message names what's wrong.
 - If there are several contradictions, the one reported is the lowest number that shares a class with another, and the next lowest in that class.
 - A rule that runs out of nodes partway through its right side leaves the part that it built in the graph.
 - Nodes and their operands share 32-bit numbers, so a graph panics at about 2^31 nodes, where one with more than two operands counts once for each pair of them.

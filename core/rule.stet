@@ -6,6 +6,7 @@
 must only panic explicitly
 
 import scan { ParseError, Scanner }
+import unicode
 import ./expr { Expr, Term }
 import ./formulas { Formulas, Mistake }
 import ./graph { Operator }
@@ -106,6 +107,11 @@ pub fn parse_rules(text: Str) -> List<Rule> fails ParseError {
   // A scanner only ends a line at an LF. This keeps each character's offset.
   lines = text.replace("\r\n", " \n").replace("\r", "\n")
   var input = scan.new(lines, scan.Comments { line: ";" }), rules = List<Rule>()
+  if first_invisible(lines) is some((at, char)) {
+    code = Int(char).hex(4).upper_ascii()
+    fail input.error_at(at, "a name can't have the invisible character U+{code}")
+  }
+
   while input.skip_to_token() is not none {
     start = input.offset()
     left = expr.read_expr(edit input)
@@ -123,6 +129,27 @@ pub fn parse_rules(text: Str) -> List<Rule> fails ParseError {
   }
 
   rules
+}
+
+// Returns the first invisible character that would be read as part of a name, and its offset. This
+// comes before parsing, since one after a `)` would start a name, and only fail as bad syntax.
+fn first_invisible(lines: Str) -> (Size, Char)? {
+  // A `;` that doesn't start a comment is refused later.
+  var is_comment = false
+  for (at, char) in unicode.char_indices(lines) {
+    match char {
+      ';' => is_comment = true
+      '\n' => is_comment = false
+      ' ' | '\t' | '\u{c}' => {}
+      else => if not is_comment and is_invisible(char) { return (at, char) }
+    }
+  }
+
+  none
+}
+
+fn is_invisible(char: Char) -> Bool {
+  char.is_space() or unicode.category(char) == :control or unicode.is_default_ignorable(char)
 }
 
 fn read_conditions(edit input: Scanner) -> List<Expr> fails ParseError {
@@ -148,6 +175,10 @@ fn mistake_in(left: Expr, right: Expr, conditions: [Expr]) -> Text? {
     // This could be meant as a comment or as part of the name, and a wrong guess would be silent.
     if term.operator.has(';') {
       return "the name {term.operator} has a `;`, and a comment needs a space first"
+    }
+
+    if term.operator.ends_with(",") and term.operator != "," {
+      return "the name {term.operator} ends in a comma"
     }
 
     if term.operator == "#if" { return "#if can only come after a rule's right side" }
