@@ -1,6 +1,7 @@
 // Comparing expressions, as users do.
 
 import egraph { Costs, EGraph, Expr, Term }
+import random { Rng }
 
 test "a result equals the same expression read from text" {
   rules = egraph.parse_rules("(* ?a 2) => (<< ?a 1)")
@@ -41,4 +42,57 @@ test "expressions that are far too long to print can be compared" {
   first = doubled(["x"])
   (is_same_equal, is_other_equal) = (first == doubled(["x", "x"]), first == doubled(["x", "y"]))
   expect is_same_equal and not is_other_equal
+}
+
+// There are few operators, so that two expressions often print the same.
+const operators: List<(Text, Int)> = [("x", 0), ("y", 0), ("x", 1), ("+", 1), ("+", 2), ("f", 3)]
+
+fn random_expr(edit rng: Rng) -> Expr {
+  var terms: List<Term> = [Term { operator: "x" }]
+  for _ in 0..rng.below(8) {
+    (operator, arity) = operators[rng.below(operators.size)]
+    terms.push(Term { operator, operands: List.filled_by(arity, _ => rng.below(terms.size)) })
+  }
+
+  Expr.of(terms)
+}
+
+// Writes a term out as a tree, with its operands in any order. It sometimes shares an earlier copy.
+fn scatter(edit rng: Rng, from: [Term], at: Int, edit to: List<Term>) -> Int {
+  var term = copy from[at], order = List.filled_by(term.operands.size, position => position)
+  rng.shuffle(edit order)
+  for position in order {
+    term.operands[position] = scatter(edit rng, from, term.operands[position], edit to)
+  }
+
+  if to.find(term) is some(earlier) and rng.chance(0.5) { return earlier }
+  to.push(term)
+  to.size - 1
+}
+
+test "expressions are equal exactly when they print the same, however they were made" (seed: u32) {
+  var rng = random.new(seed), graph = EGraph.new(), made = List<Expr>()
+  (rules, costs) = (egraph.parse_rules("(wrapped ?a) => ?a"), Costs { others: u32(rng.below(2)) })
+  for _ in 0..5 {
+    expr = random_expr(edit rng)
+    var terms = List<Term>()
+    _ = scatter(edit rng, expr.terms, expr.terms.size - 1, edit terms)
+    copies = [
+      Expr.of(terms),
+      Expr.parse(expr.text()),
+      graph.extract(graph.add(expr), costs),
+      egraph.optimize(Expr.parse("(wrapped {expr})"), rules, Costs {}, 1000).expr,
+    ]
+
+    expect copies.all(other => other.text() == expr.text())
+    made.push(expr)
+    made.extend(copies)
+  }
+
+  texts = made.map(expr => expr.text())
+  for a, one in made {
+    for b, other in made { expect (one == other) == (texts[a] == texts[b]) }
+  }
+
+  expect Set.of(made).size == Set.of(texts).size
 }
