@@ -10,7 +10,8 @@ import scan { Scanner }
 // constant is an operator with no operands.
 pub data Term { operator: Text, operands: List<Int> = [] }
 
-// The last term is the whole expression. Several terms may share an operand.
+// Each distinct subexpression has one term, and they're in the order that they first end in the
+// text. So the last is the whole expression, and two that print the same are `==`.
 pub type Expr { pub readonly terms: List<Term> }
   // Operands only point backward, so no expression contains itself, and every one is finite.
   claim @terms.size > 0 and every at, term in @terms {
@@ -38,7 +39,8 @@ pub TermError is Shown {
 
 const delimiters = ascii_set_where(c => c.is_space() or c is '(' | ')')
 
-// Makes an expression whose root is the last term. Terms that the root doesn't use are dropped.
+// Makes an expression whose root is the last term. Terms that the root doesn't use are dropped, and
+// the rest are laid out afresh, so their positions may change.
 pub fn Expr.of(take terms: List<Term>) -> Expr fails TermError {
   if terms.is_empty() { fail :no_terms }
   for at, term in terms {
@@ -50,54 +52,51 @@ pub fn Expr.of(take terms: List<Term>) -> Expr fails TermError {
     if not term.operands.all(operand => 0 <= operand < at) { fail :bad_operand(at) }
   }
 
-  from_ordered(without_unused(terms))
+  from_ordered(terms)
 }
 
-internal fn without_unused(take terms: List<Term>) -> List<Term> {
-  proved require terms.size > 0 and are_in_order(terms)
-  claim result.size > 0 and are_in_order(result)
-
-  var is_used = List.filled(terms.size, false)
-  is_used[terms.size - 1] = true
-  for at, term in reverse terms {
-    if not is_used[at] { continue }
-    for operand in term.operands {
-      invariant is_used.size == terms.size and is_used[terms.size - 1]
-      invariant are_marked_from(terms, is_used, at + 1)
-
-      is_used[operand] = true
-    }
-  }
-
-  var kept = List<Term>(), new_position = List<Int>()
-  for at, term in take terms {
-    invariant new_position.size == at and are_in_order(kept)
-    invariant every done in 0..at { not is_used[done] or 0 <= new_position[done] < kept.size }
-
-    new_position.push(kept.size)
-    if is_used[at] {
-      operands = term.operands.map(operand => new_position[operand])
-      kept.push(Term { ..term, operands })
-    }
-  }
-
-  kept
-}
-
-// Whether the operands of each used term, from a position on, are marked as used too.
-internal spec fn are_marked_from(terms: [Term], is_used: [Bool], start: Int) -> Bool {
-  every at, term in terms {
-    if at >= start and is_used.get(at) == true {
-      every operand in term.operands { is_used.get(operand) == true }
-    }
-  }
-}
-
-// Makes an expression from terms that this package has put in order itself.
-internal fn from_ordered(take terms: List<Term>) -> Expr {
+// Makes an expression from terms whose operands point backward. Every Expr is made here, which is
+// what gives each text just one layout.
+internal fn from_ordered(terms: [Term]) -> Expr {
   proved require terms.size > 0 and are_in_order(terms)
 
-  Expr { terms }
+  // Each term's operands are new positions, so comparing one level compares the whole of it.
+  var distinct = Set<Term>(), positions = List.filled(terms.size, -1)
+  order = reading_order(terms)
+  distinct.reserve(order.size)
+  for at in order {
+    operands = terms[at].operands.map(operand => positions[operand])
+    term = Term { operator: terms[at].operator, operands }
+    known = distinct.position(term)
+    positions[at] = known else distinct.size
+    if known is none { distinct.put(term) }
+  }
+
+  Expr { terms: distinct.into_list() }
+}
+
+// Lists the terms that the last one uses, each where it would first end in the text.
+fn reading_order(terms: [Term]) -> List<Int> {
+  proved require terms.size > 0 and are_in_order(terms)
+
+  // Each item is a term's position, and how many of its operands have been read.
+  var path: List<(Int, Int)> = [(terms.size - 1, 0)]
+  var order = List<Int>(), is_listed = List.filled(terms.size, false)
+  order.reserve(terms.size)
+  while path.pop() is some((at, done)) {
+    invariant every step in path { 0 <= step.0 < terms.size and step.1 >= 0 }
+    decreases path.sum(step => steps_left(terms, step.0, step.1))
+
+    if terms[at].operands.get(done) is some(operand) {
+      path.push((at, done + 1))
+      if not is_listed[operand] { path.push((operand, 0)) }
+    } else {
+      is_listed[at] = true
+      order.push(at)
+    }
+  }
+
+  order
 }
 
 // Reads a name, or an operator and its operands in parentheses. `(x)` is the same as `x`.

@@ -34,6 +34,11 @@ test "terms can be shared, and unused ones are dropped" {
   expect expr.text() == "(* x x)"
 }
 
+test "each subexpression has one term, where it first ends in the text" {
+  listing = Expr.parse("(f (g b) a (g b) b)").terms.map(term => "{term.operator}{term.operands}")
+  expect listing.join(" ") == "b[] g[0] a[] f[1, 2, 1, 0]"
+}
+
 test "terms that aren't a finite expression are refused" {
   expect Expr.of([]) fails :no_terms
   expect Expr.of([Term { operator: each("", "a b", "f(") }]) fails :bad_name(0)

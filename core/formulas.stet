@@ -6,7 +6,7 @@
 must only panic explicitly
 
 import ./arithmetic { Operation, number_named }
-import ./expr { Expr, Term, are_in_order, are_marked_from }
+import ./expr { Expr, Term, are_in_order }
 
 // Why a rule is refused.
 internal data Mistake { message: Text }
@@ -61,12 +61,12 @@ internal fn Formulas.take_calculations(edit self, side: Expr, variables: Map<Tex
     @results[term.operator] = positions[formula]
   }
 
-  expr.from_ordered(expr.without_unused(terms))
+  expr.from_ordered(terms)
 }
 
 fn terms_in_calculations(terms: [Term]) -> List<Bool> {
   proved require are_in_order(terms)
-  claim result.size == terms.size and are_marked_from(terms, result, 0)
+  claim result.size == terms.size and has_marked_operands(terms, result)
 
   var is_inside = List.filled(terms.size, false)
   for at, term in reverse terms {
@@ -75,6 +75,15 @@ fn terms_in_calculations(terms: [Term]) -> List<Bool> {
   }
 
   is_inside
+}
+
+// Whether the operands of each marked term are marked too.
+spec fn has_marked_operands(terms: [Term], is_marked: [Bool]) -> Bool {
+  every at, term in terms {
+    if is_marked.get(at) == true {
+      every operand in term.operands { is_marked.get(operand) == true }
+    }
+  }
 }
 
 // Adds a step for each chosen term, and returns where each term's is.
@@ -86,7 +95,7 @@ fn Formulas.add_steps(
 ) -> List<Int> fails Mistake {
   proved require are_in_order(terms)
     and is_chosen.size == terms.size
-    and are_marked_from(terms, is_chosen, 0)
+    and has_marked_operands(terms, is_chosen)
   claim if succeeds {
     result.size == terms.size
       and every at, position in result { not is_chosen[at] or 0 <= position < @steps.size }

@@ -1,4 +1,4 @@
-// Compares the package with its plain version, down to the order of an extracted form's terms.
+// Compares the package with its plain version, down to how ties are broken.
 
 import egraph { ClassId, Costs, EGraph, Expr }
 import random { Rng }
