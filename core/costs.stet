@@ -2,8 +2,7 @@
 
 must only panic explicitly
 
-import ./expr { Expr, Term }
-import ./repeats { first_copies, is_repeat }
+import ./expr { Expr, Term, are_same, same_are_one }
 
 // A cost can't be negative, or a cycle in the graph could make an expression ever cheaper.
 pub data Costs { listed: Map<Text, u32> = Map(), others: u32 = 1 }
@@ -62,12 +61,16 @@ pub fn Costs.shared_total(self, expr: Expr) -> Int fails CostOverflow {
   claim fails == (shared_cost_of(self, expr) > Int.max_value())
   claim if expr.terms.size <= 1 << 31 { succeeds }
 
-  firsts = first_copies(expr)
   var total = 0
   for at, term in expr.terms {
     invariant total == distinct_cost(self, expr.terms, at) and 0 <= total <= at * u32.max_value()
 
-    if firsts[at] != at { continue }
+    prove not is_repeat(expr.terms, at) by {
+      prove every earlier in 0..at { not are_same(expr.terms, at, expr.terms, earlier) } by {
+        same_are_one(expr, at, earlier)
+      }
+    }
+
     total = total.checked_add(@of_operator(term.operator)) else fail CostOverflow {}
   }
 
@@ -91,6 +94,10 @@ spec fn distinct_cost(costs: Costs, terms: [Term], count: Int) -> Int {
       0
     }
   })
+}
+
+spec fn is_repeat(terms: [Term], at: Int) -> Bool {
+  any earlier in 0..at { are_same(terms, at, terms, earlier) }
 }
 
 // The exact cost of the term at a position, written out as a tree.

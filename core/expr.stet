@@ -2,6 +2,8 @@
 //
 // Nothing here recurses, so an expression can be as deep as memory allows.
 
+part proofs/expr
+
 must only panic explicitly
 
 import scan { Scanner }
@@ -17,6 +19,29 @@ pub type Expr { pub readonly terms: List<Term> }
   claim @terms.size > 0 and every at, term in @terms {
     every operand in term.operands { 0 <= operand < at }
   }
+  claim are_distinct(@terms)
+
+internal spec fn are_distinct(terms: [Term]) -> Bool {
+  opaque
+
+  every a, one in terms {
+    every b, other in terms { a == b or one != other }
+  }
+}
+
+// Whether two terms would print the same: they have the same name, and the same operands in the
+// same order.
+internal spec fn are_same(terms: [Term], a: Int, others: [Term], b: Int) -> Bool {
+  decreases max(a, 0)
+
+  one = terms.get(a) else return false
+  other = others.get(b) else return false
+  one.operator == other.operator
+    and one.operands.size == other.operands.size
+    and every position, operand in one.operands {
+      0 <= operand < a and are_same(terms, operand, others, other.operands[position])
+    }
+}
 
 internal spec fn are_in_order(terms: [Term]) -> Bool {
   every at, term in terms {
@@ -42,6 +67,10 @@ const delimiters = ascii_set_where(c => c.is_space() or c is '(' | ')')
 // Makes an expression whose root is the last term. Terms that the root doesn't use are dropped, and
 // the rest are laid out afresh, so their positions may change.
 pub fn Expr.of(take terms: List<Term>) -> Expr fails TermError {
+  claim if succeeds {
+    are_same(old terms, old terms.size - 1, result.terms, result.terms.size - 1)
+  }
+
   if terms.is_empty() { fail :no_terms }
   for at, term in terms {
     // Such a name would print as a different expression.
@@ -59,25 +88,44 @@ pub fn Expr.of(take terms: List<Term>) -> Expr fails TermError {
 // what gives each text just one layout.
 internal fn from_ordered(terms: [Term]) -> Expr {
   proved require terms.size > 0 and are_in_order(terms)
+  claim are_same(terms, terms.size - 1, result.terms, result.terms.size - 1)
 
   // Each term's operands are new positions, so comparing one level compares the whole of it.
   var distinct = Set<Term>(), positions = List.filled(terms.size, -1)
   order = reading_order(terms)
   distinct.reserve(order.size)
-  for at in order {
+  for turn, at in order {
+    invariant positions.size == terms.size and are_in_order(distinct.keys())
+    invariant every done in 0..turn { positions[order[done]] >= 0 }
+    invariant every other in 0..terms.size {
+      positions[other] == -1 or is_moved(terms, distinct.keys(), positions, other)
+    }
+
+    invariant turn == 0 or any done in 0..turn { positions[order[done]] == distinct.size - 1 }
+    invariant (turn == 0) == (distinct.size == 0)
+
     operands = terms[at].operands.map(operand => positions[operand])
     term = Term { operator: terms[at].operator, operands }
     known = distinct.position(term)
+    prove if positions[at] != -1 {
+      distinct.keys()[positions[at]] == term and known == positions[at]
+    }
+
     positions[at] = known else distinct.size
     if known is none { distinct.put(term) }
   }
 
+  proof moved_is_same(terms, distinct.keys(), positions, terms.size - 1)
   Expr { terms: distinct.into_list() }
 }
 
 // Lists the terms that the last one uses, each where it would first end in the text.
 fn reading_order(terms: [Term]) -> List<Int> {
   proved require terms.size > 0 and are_in_order(terms)
+  claim result.last() == terms.size - 1 and lists_operands_first(terms, result)
+  claim every at in result {
+    at == terms.size - 1 or any user in result { terms[user].operands.has(at) }
+  }
 
   // Each item is a term's position, and how many of its operands have been read.
   var path: List<(Int, Int)> = [(terms.size - 1, 0)]
@@ -85,6 +133,32 @@ fn reading_order(terms: [Term]) -> List<Int> {
   order.reserve(terms.size)
   while path.pop() is some((at, done)) {
     invariant every step in path { 0 <= step.0 < terms.size and step.1 >= 0 }
+    invariant is_listed.size == terms.size and lists_operands_first(terms, order)
+    invariant every other, listed in is_listed { not listed or order.has(other) }
+    invariant if path.is_empty() {
+      order.last() == terms.size - 1
+    } else {
+      path[0].0 == terms.size - 1
+    }
+
+    invariant every depth in 1..path.size {
+      terms[path[depth - 1].0].operands.get(path[depth - 1].1 - 1) == path[depth].0
+    }
+
+    invariant every depth, step in path {
+      every position, operand in terms[step.0].operands {
+        position >= step.1
+          or is_listed[operand]
+          or depth + 1 < path.size and path[depth + 1].0 == operand
+      }
+    }
+
+    invariant every other in order {
+      other == terms.size - 1
+        or (any user in order { terms[user].operands.has(other) })
+        or any step in path { terms[step.0].operands.has(other) }
+    }
+
     decreases path.sum(step => steps_left(terms, step.0, step.1))
 
     if terms[at].operands.get(done) is some(operand) {

@@ -11,7 +11,7 @@ must only panic explicitly
 
 import ./chains { Chains, front_is_first, no_list }
 import ./costs { CostOverflow, Costs, cost_of, tree_cost }
-import ./expr { Expr, Term }
+import ./expr { Expr, Term, are_same }
 import ./floors { are_floors, are_prices, is_floor, node_cost, partial_cost }
 import ./graph { ClassNumber, Graph, Use, listed_use, live_node, no_class, no_use, user_of }
 import ./node_table { NodeId, no_node }
@@ -312,8 +312,9 @@ fn Search.last_expr(self, graph: Graph, costs: ProofOnly<Costs>) -> Expr {
     spec ids = ids + [id]
   }
 
-  proof spelled_is_held(self, graph, costs, terms, ids, terms.size - 1)
-  expr.from_ordered(terms)
+  form = expr.from_ordered(terms)
+  proof spelled_is_held(self, graph, costs, terms, ids, terms.size - 1, form, form.terms.size - 1)
+  form
 }
 
 // Makes the term of a chosen node, given the position of each earlier one's.

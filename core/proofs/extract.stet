@@ -144,26 +144,39 @@ spec fn Search.spells_term(self, graph: Graph, terms: [Term], ids: [NodeId], at:
     }
 }
 
+// A term that would print the same as a spelled one is held, and has its class's cost.
 proof fn spelled_is_held(
   state: Search,
   graph: Graph,
   costs: Costs,
-  terms: [Term],
+  spelled: [Term],
   ids: [NodeId],
+  from: Int,
+  form: Expr,
   at: Int,
 ) {
-  decreases at
+  decreases from
   require graph.is_valid(), graph.is_rebuilt(), are_prices(graph, costs, state.prices)
-  require state.spells(graph, terms, ids), 0 <= at < terms.size
-  claim graph.holds_term(terms, at, graph.node(ids[at]).class)
-  claim state.lowest.get(graph.node(ids[at]).class) == tree_cost(costs, terms, at)
+  require state.spells(graph, spelled, ids), 0 <= from < spelled.size
+  require are_same(spelled, from, form.terms, at)
+  claim graph.holds_term(form.terms, at, graph.node(ids[from]).class)
+  claim state.lowest.get(graph.node(ids[from]).class) == tree_cost(costs, form.terms, at)
 
-  id = ids[at]
+  (id, terms) = (ids[from], form.terms)
   prove every position, operand in terms[at].operands {
     graph.holds_term(terms, operand, graph.operand_class(id, position))
       and state.lowest.get(graph.operand_class(id, position)) == tree_cost(costs, terms, operand)
   } by {
-    spelled_is_held(state, graph, costs, terms, ids, operand)
+    spelled_is_held(
+      state,
+      graph,
+      costs,
+      spelled,
+      ids,
+      spelled[from].operands[position],
+      form,
+      operand,
+    )
   }
 
   floors.compare_operands(
