@@ -1,14 +1,15 @@
-// Finds two different numbers that share a class.
+// Notices when two different numbers come to share a class, as nodes are stored and classes merged.
 
 must only panic explicitly
 
 import ./arithmetic { number_named }
-import ./graph { ClassNumber, Graph, Node }
+import ./graph { Graph, Node, Operator }
+import ./node_table { NodeId, no_node }
 
-// Returns the number that a node of a rebuilt graph is, if any.
-internal fn number_in(graph: Graph, node: Node) -> Int? {
-  if node.state != :current { return none }
-  operator = try graph.operators.get(node.operator)
+// Returns the number that a node is, if any.
+internal fn number_in(operators: [Operator], node: Node) -> Int? {
+  if node.state is :duplicate | :extension { return none }
+  operator = try operators.get(node.operator)
   if operator.arity == 0 { number_named(operator.name) } else { none }
 }
 
@@ -16,7 +17,9 @@ internal fn number_in(graph: Graph, node: Node) -> Int? {
 pub spec fn share_a_class(graph: Graph, a: Int, b: Int) -> Bool {
   any first in graph.nodes {
     any second in graph.nodes {
-      first.class == second.class and number_in(graph, first) == a and number_in(graph, second) == b
+      first.class == second.class
+        and number_in(graph.operators, first) == a
+        and number_in(graph.operators, second) == b
     }
   }
 }
@@ -25,43 +28,31 @@ pub spec fn has_contradiction(graph: Graph) -> Bool {
   any first in graph.nodes {
     any second in graph.nodes {
       first.class == second.class
-        and number_in(graph, first) is some(a)
-        and number_in(graph, second) is some(b)
+        and number_in(graph.operators, first) is some(a)
+        and number_in(graph.operators, second) is some(b)
         and a != b
     }
   }
 }
 
-// Of all such pairs, returns the lowest, so that the order of nodes and merges doesn't matter.
-internal fn lowest_contradiction(graph: Graph) -> (Int, Int)? {
-  claim (result is not none) == has_contradiction(graph)
-  claim if result is some((smaller, larger)) {
-    smaller < larger and share_a_class(graph, smaller, larger)
-  }
+internal type Numerals {
+  // The node of each class's lowest number, or `no_node`. It only goes as far as it needs to.
+  internal readonly lowest: List<NodeId> = [],
+  // Of all the pairs that share a class, this is the lowest, so the order of merges doesn't matter.
+  internal readonly contradiction: (Int, Int)? = none,
+}
 
-  var lowest_in = Map<ClassNumber, Int>(), found: (Int, Int)? = none
-  for at, node in graph.nodes {
-    invariant every class, number in lowest_in {
-      any other in graph.nodes { other.class == class and number_in(graph, other) == number }
-    }
+internal fn Numerals.new() -> Numerals { Numerals {} }
 
-    invariant if found is some((smaller, larger)) {
-      smaller < larger and share_a_class(graph, smaller, larger)
-    } else {
-      every done in 0..at {
-        if number_in(graph, graph.nodes[done]) is some(number) {
-          lowest_in.get(graph.nodes[done].class) == number
-        }
-      }
-    }
-
-    number = number_in(graph, node) else continue
-    lowest = lowest_in.get_or_insert(node.class, number)
-    if lowest == number { continue }
-    pair = (min(lowest, number), max(lowest, number))
-    lowest_in[node.class] = pair.0
-    if found is not some(other) or pair < other { found = pair }
-  }
-
-  found
+// Takes a leaf that has just been stored, or the lowest number of a class that has just lost a
+// merge.
+internal fn Numerals.notice(edit self, nodes: [Node], operators: [Operator], id: NodeId) {
+  number = number_in(operators, nodes[id]) else return
+  class = nodes[id].class
+  @lowest.grow_to(class + 1, no_node)
+  known = number_in(operators, nodes[@lowest[class]]) else number
+  if number <= known { @lowest[class] = id }
+  if number == known { return }
+  pair = (min(known, number), max(known, number))
+  if @contradiction is not some(other) or pair < other { @contradiction = pair }
 }

@@ -10,6 +10,7 @@ part proofs/graph, proofs/held
 must only panic explicitly
 
 import ./chains { Chains, front_is_first, next_is_later, no_list }
+import ./contradiction { Numerals }
 import ./expr { Expr, Term }
 import ./node_table { NodeId, NodeTable, Place, no_node }
 import ./rows { Row, RowCount, batch_size, each_row, pop_row, rows_where }
@@ -118,6 +119,7 @@ pub type Graph {
   // The nodes that are new, or have a new class or new operands, since `take_changed` was called.
   // Any match that the graph didn't have then includes one of them.
   internal readonly changed: List<NodeId> = [],
+  internal readonly numerals: Numerals = Numerals.new(),
   // How many nodes the graph may be about to store, which lets it grow in fewer steps.
   expected_count: Size = 0,
   // What the three kinds of list hold.
@@ -473,6 +475,7 @@ inline fn Graph.store(edit self, key: Key, more: [ClassNumber], into: ClassNumbe
   @append(key, more, class, next_member)
   @changed.push(id)
   @stored_count += 1
+  if key.first == no_class { @numerals.notice(@nodes, @operators, id) }
   proof stays_laid_out(old self, self, key, more, class)
   class
 }
@@ -663,6 +666,7 @@ fn Graph.absorb(edit self, winner: ClassNumber, loser: ClassNumber) {
   weight = replace(edit @classes[loser].weight, 0)
   add_weight(edit @classes[winner], weight)
   @merge_count += 1
+  if @numerals.lowest.get(loser) is some(id) { @numerals.notice(@nodes, @operators, id) }
   proof same_nodes_stay_stored(old self, self)
   prove @lists_merged()
   proof one_leader_less(old @leaders, @leaders, loser, @leaders.size)

@@ -32,30 +32,24 @@ internal fn Numbers.new(rules: [Rule], operators: [OperatorId]) -> Numbers {
 
 internal inline fn Numbers.of(self, class: ClassNumber) -> Int? { @by_class[class] }
 
-// This has to come before each round takes the graph's changes. It stops and returns false if a
-// class has two numbers.
+// This has to come before each round takes the graph's changes. No class may have two numbers.
 //
 // When a class gains a number, a match that had no value may now apply, though none of its nodes
 // has changed. So the class's users are counted as changed, which happens once for each use.
-internal fn Numbers.update(edit self, edit graph: Graph) -> Bool {
+internal fn Numbers.update(edit self, edit graph: Graph) {
   proved require graph.is_valid()
   claim graph.is_valid() and graph.keeps(old graph)
 
   @by_class.grow_to(graph.class_limit(), none)
   var users = List<NodeId>()
   for id in graph.changed {
-    number = number_in(graph, graph.nodes[id]) else continue
+    number = number_in(graph.operators, graph.nodes[id]) else continue
     class = graph.nodes[id].class
-    if replace(edit @by_class[class], number) is some(known) {
-      if known == number { continue }
-      return false
-    }
-
+    if replace(edit @by_class[class], number) is not none { continue }
     each_mention(graph, class, (user, position) => {
       if position != own_class and @readers.has(graph.nodes[user].operator) { users.push(user) }
     })
   }
 
   graph.mark_changed(users)
-  true
 }

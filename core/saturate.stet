@@ -5,7 +5,7 @@
 
 must only panic explicitly
 
-import ./contradiction { has_contradiction, lowest_contradiction, share_a_class }
+import ./contradiction { has_contradiction, share_a_class }
 import ./graph { Graph, OperatorId }
 import ./matcher { Job, Matcher }
 import ./numbers { Numbers }
@@ -55,7 +55,7 @@ pub fn saturate(edit graph: Graph, rules: [Rule], node_budget: Size, max_rounds:
 
   calculates = any_calculates(rules)
   stop = run_rounds(edit graph, rules, node_budget, max_rounds, calculates)
-  if calculates and lowest_contradiction(graph) is some((smaller, larger)) {
+  if calculates and graph.numerals.contradiction is some((smaller, larger)) {
     return :contradiction(smaller, larger)
   }
 
@@ -117,7 +117,11 @@ fn run_rounds(
 
     spec start = graph
     before = (graph.stored_count, graph.class_count())
-    if calculates and not snapshot.numbers.update(edit graph) { break }
+    if calculates {
+      if graph.numerals.contradiction is not none { break }
+      snapshot.numbers.update(edit graph)
+    }
+
     if round >= first_outward_round {
       listed = list_outward(edit outward, graph, runners, rules, operators)
       wanted = wanted_by(runners, rules, operators, listed)

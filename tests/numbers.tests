@@ -52,6 +52,24 @@ test "a left side that's just a variable sees the number that its class began th
   expect optimized(formula, "4 => n  ?a => (g ?a) #if ?a", max_rounds: 1).contains("costs 5")
 }
 
+test "the lowest pair is reported, whatever order my merges made them equal in" (seed: u32) {
+  var rng = random.new(seed), graph = EGraph.new()
+  numbers = [-1, 0, 1, 2, 10]
+  names = numbers.map(number => "{number}") + ["x", "(f x)", "(f 0)", "(f 1)", "03"]
+  added = names.map(name => graph.add(Expr.parse(name)))
+  for _ in 0..8 {
+    graph.merge(added[rng.below(added.size)], added[rng.below(added.size)])
+    var expected = egraph.Stop.saturated
+    for a in reverse 0..numbers.size {
+      for b in reverse a + 1..numbers.size {
+        if graph.are_equal(added[a], added[b]) { expected = :contradiction(numbers[a], numbers[b]) }
+      }
+    }
+
+    expect graph.saturate(egraph.parse_rules(fold), 1000) == expected
+  }
+}
+
 test "constants are gathered and folded" {
   rules = """
     {fold}
