@@ -101,13 +101,20 @@ The budget bounds memory and makes every run end, but it isn't a time limit:
 | `add(expr)` | Adds an expression, and returns its class. Use that only with this graph, since another may take it for one of its own. |
 | `merge(a, b)` | Declares two classes equal. |
 | `rebuild()` | Rehashes the nodes that merges have affected, in batches, and merges what that shows to be equal. The calls below do this first. |
-| `saturate(rules, node_budget)` | Applies rules. Call it again to carry on with a higher budget or other rules. |
+| `saturate(rules, node_budget)` | Applies rules. Call it again to carry on, after more additions and merges, or with a higher budget or other rules. |
 | `are_equal(a, b)` | Says whether two classes are known to be equal. |
 | `extract(class, costs)` | Returns a cheapest expression of a class. Each call looks at the whole graph. |
 | `counts()` | Returns the numbers of classes and nodes, and how much of the budget is used. |
 
+The graph remembers its last call of `saturate`. Another with the same rules only takes time for what has changed since, including your own additions and merges, and for the size of the rules. So you can watch the clock by passing `max_rounds: 1` in a loop. These calls look at the whole graph:
+- The first.
+- One whose rules differ from the last call's, even just in their order. Rules that you've read again from the same text are the same.
+- One that follows a call in which a rule ran out of nodes. That call may have said `out_of_rounds`, if other rules were still running.
+
+Later calls index the graph as they need it, so the first few may still take time for all of it. And a left side of over 64 operators reads the whole of each class near a change.
+
 ## Speed
-Nodes are stored flat, and found through an open-addressed table. Each round only searches near the nodes that the last one changed, and looks up 32 matches at a time. After 64 rounds, a round that changes little works outward from those nodes, so that it seldom has to read a large class. These times are from one core of a shared x86-64 machine with AVX2.
+Nodes are stored flat, and found through an open-addressed table. Each round only searches near the nodes that the last one changed, and looks up 32 matches at a time. After 64 rounds, or in a call that carries on from another, a round that changes little works outward from those nodes, so that it seldom has to read a large class. These times are from one core of a shared x86-64 machine with AVX2.
 
 bench/compiler_pass.stet optimizes drawn integer formulas under 42 algebra rules, each by its own call:
 

@@ -13,7 +13,7 @@ import ./core/expr
 import ./core/extract { has_none_below }
 import ./core/graph { Graph, id_of, number_of, rebuilt_has_no_two_alike }
 import ./core/rule
-import ./core/saturate
+import ./core/saturate { LastRun }
 
 pub type Expr = expr.Expr
 pub type Term = expr.Term
@@ -92,11 +92,11 @@ pub fn optimize(
   claim if succeeds and result.stop is :contradiction(_, _) { result.expr.terms == original.terms }
 
   claim if succeeds {
-    any EGraph.saturate returned reason { result.stop == reason }
+    any saturate.saturate returned reason { result.stop == reason }
   }
 
-  claim before EGraph.extract { EGraph.saturate returned _ }
-  claim before EGraph.saturate(_, given, budget, rounds) {
+  claim before EGraph.extract { saturate.saturate returned _ }
+  claim before saturate.saturate(_, given, budget, rounds) {
     identical(given, rules) and budget == node_budget and rounds == max_rounds
   }
 
@@ -105,7 +105,7 @@ pub fn optimize(
   original_cost = counted(costs, original, use_shared_cost)
   var egraph = EGraph.new()
   root = egraph.add(original)
-  stop = egraph.saturate(rules, node_budget, max_rounds)
+  stop = saturate.saturate(edit egraph.graph, rules, node_budget, max_rounds)
   if stop is not :contradiction(_, _) {
     // Under the shared cost, the form that's found may be dearer than the original, or the ordinary
     // count may overflow for every form. Either way, the original stands.
@@ -127,12 +127,12 @@ spec fn chosen_cost(costs: Costs, form: Expr, use_shared_cost: Bool) -> Int {
   if use_shared_cost { shared_cost_of(costs, form) } else { cost_of(costs, form) }
 }
 
-pub type EGraph { graph: Graph }
+pub type EGraph { graph: Graph, last_run: LastRun }
   claim @graph.is_valid()
   // No call takes an expression out of a class, or parts two classes that were equal.
   claim every method { @graph.keeps(old @graph) }
 
-pub fn EGraph.new() -> EGraph { EGraph { graph: Graph.new() } }
+pub fn EGraph.new() -> EGraph { EGraph { graph: Graph.new(), last_run: LastRun.new() } }
 
 // Adds an expression, and returns its class. No budget applies, since only rules have one.
 pub fn EGraph.add(edit self, expression: Expr) -> ClassId {
@@ -184,7 +184,8 @@ pub fn EGraph.counts(edit self) -> Counts {
 
 // Applies the rules until they add nothing more. They only add a node while the graph has stored
 // fewer than `node_budget`. Whatever stops them, the graph is left rebuilt, and a later call with
-// higher limits carries on.
+// higher limits carries on. That only looks at what has changed since, unless its rules differ from
+// the last call's, or one of them ran out of nodes in that call.
 //
 // If any rule has a calculation or a condition, they also stop once a class has two numbers.
 pub fn EGraph.saturate(
@@ -202,7 +203,7 @@ pub fn EGraph.saturate(
     smaller < larger and share_a_class(@graph, smaller, larger)
   }
 
-  stop = saturate.saturate(edit @graph, rules, node_budget, max_rounds)
+  stop = @last_run.carry_on(edit @graph, rules, node_budget, max_rounds)
   proof rebuilt_has_no_two_alike(@graph)
   stop
 }

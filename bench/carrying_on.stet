@@ -44,10 +44,11 @@ const pool: List<Text> = [
   "?n => (neg (#calc (- 0 ?n))) #if (> ?n 9)",
 ]
 
-// The class of `z` gets a member and a user for each number, and `2` gets a user.
+// The class of `z` gets a member and a user, and `2` gets a user. A first call tries each `f` in
+// that class under each `g` above it, so most of the users are an `h`.
 fn grow(edit graph: EGraph, n: Int) {
   graph.merge(graph.add(Expr.parse("z")), graph.add(Expr.parse("(f x{n})")))
-  _ = graph.add(Expr.parse("(g z (+ (* x{n} 2) {n}))"))
+  _ = graph.add(Expr.parse("({if n % 20 == 0 { "g" } else { "h" }} z (+ (* x{n} 2) {n}))"))
 }
 
 // Times drawn calls, with small changes between them, on a graph that starts out saturated.

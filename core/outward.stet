@@ -12,7 +12,8 @@ import ./node_table { NodeId, no_node }
 import ./rule { Rule, Step }
 import ./shelves { Shelf, Shelves, own_class }
 
-// Most runs end sooner, and so few rounds can afford to read whole classes.
+// Most runs end sooner, and so few rounds can afford to read whole classes. A call that carries on
+// from another works outward from its first round, since it should only take time for what changed.
 internal const first_outward_round = 64
 
 // The search recurses once for each operator of a left side.

@@ -38,7 +38,8 @@ internal fn Region.refill(edit self, edit graph: Graph, roles: Roles, wanted: Si
   proved require graph.is_valid() and graph.is_rebuilt()
   claim graph.is_valid() and graph.keeps(old graph)
 
-  @round += 1
+  // An idle round isn't counted, so no number of calls can make this overflow.
+  if not graph.changed.is_empty() { @round += 1 }
   if @nodes.size > @marks.size / 32 {
     @marks.fill(:unmarked)
   } else {

@@ -62,7 +62,7 @@ internal fn Roles.new(graph: Graph, rules: [Rule], operators: [OperatorId]) -> R
   roles
 }
 
-// An operator that a calculation has added is in no left side.
+// An operator that a calculation or a caller has added since is in no left side.
 internal fn Roles.grow_to(edit self, operator_count: Size) { @of.grow_to(operator_count, Role {}) }
 
 // Sums up a node's first two operands, so that one test rules out most of the nodes where a left

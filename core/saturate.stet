@@ -2,6 +2,7 @@
 // round began, and then rebuilds it.
 //
 // A match is skipped if none of its nodes has changed since the round before, which applied it.
+// That round may have been in an earlier call, since the graph also lists what callers change.
 
 must only panic explicitly
 
@@ -44,7 +45,43 @@ spec fn are_interned(graph: Graph, steps: [Step], operators: [OperatorId], start
     and every at, step in steps { graph.operators.get(operators[start + at]) == step.operator }
 }
 
+// What one round hands on to the next, for the same rules and the same graph.
+data Progress { snapshot: Snapshot, outward: Outward }
+
+// Lets a graph's next run carry on where its last one stopped.
+pub type LastRun { rules: List<Rule> = [], progress: Progress? = none }
+
+pub fn LastRun.new() -> LastRun { LastRun {} }
+
+// Every run on the graph has to go through this, since each takes the graph's changes.
+pub fn LastRun.carry_on(
+  edit self,
+  edit graph: Graph,
+  rules: [Rule],
+  node_budget: Size,
+  max_rounds: Size?,
+) -> Stop {
+  proved require graph.is_valid()
+
+  if @rules != rules { self = LastRun { rules } }
+  run(edit graph, edit @progress, rules, node_budget, max_rounds)
+}
+
+// Runs the rules just once, which saves keeping a copy of them.
 pub fn saturate(edit graph: Graph, rules: [Rule], node_budget: Size, max_rounds: Size?) -> Stop {
+  proved require graph.is_valid()
+
+  var progress: Progress? = none
+  run(edit graph, edit progress, rules, node_budget, max_rounds)
+}
+
+fn run(
+  edit graph: Graph,
+  edit kept: Progress?,
+  rules: [Rule],
+  node_budget: Size,
+  max_rounds: Size?,
+) -> Stop {
   proved require graph.is_valid()
   claim graph.follows(old graph, node_budget) and graph.is_rebuilt()
   claim if result == :out_of_nodes { graph.stored_count >= node_budget }
@@ -54,7 +91,7 @@ pub fn saturate(edit graph: Graph, rules: [Rule], node_budget: Size, max_rounds:
   }
 
   calculates = any_calculates(rules)
-  stop = run_rounds(edit graph, rules, node_budget, max_rounds, calculates)
+  stop = run_rounds(edit graph, edit kept, rules, node_budget, max_rounds, calculates)
   if calculates and graph.numerals.contradiction is some((smaller, larger)) {
     return :contradiction(smaller, larger)
   }
@@ -66,6 +103,7 @@ pub fn saturate(edit graph: Graph, rules: [Rule], node_budget: Size, max_rounds:
 // report that.
 fn run_rounds(
   edit graph: Graph,
+  edit kept: Progress?,
   rules: [Rule],
   node_budget: Size,
   max_rounds: Size?,
@@ -90,19 +128,19 @@ fn run_rounds(
     runners.push(runner)
   }
 
-  roles = Roles.new(graph, rules, operators)
+  is_carrying_on = kept is not none
+  var progress = kept.take() else start_afresh(edit graph, rules, operators)
   for edit runner in runners {
     invariant runners.size == rules.size
     invariant every other in runners { other.is_for(graph, rules, operators) }
 
-    runner.filter = roles.filter_for(rules[runner.rule], operators[runner.first_step..])
+    runner.filter =
+      progress.snapshot.roles.filter_for(rules[runner.rule], operators[runner.first_step..])
   }
 
-  var outward = Outward.new(), listed = Listed()
+  var listed = Listed()
   var wanted = wanted_by(runners, rules, operators, listed)
-  var snapshot = Snapshot.new(roles, Numbers.new(rules, operators))
-  var matcher = Matcher.new(rules, node_budget), round = 0
-  graph.mark_all_changed()
+  var matcher = Matcher.new(rules, node_budget), round = 0, stop = Stop.out_of_rounds
   graph.expect_nodes(node_budget)
   while max_rounds != round {
     invariant graph.follows(old graph, node_budget) and graph.is_rebuilt()
@@ -119,29 +157,48 @@ fn run_rounds(
     before = (graph.stored_count, graph.class_count())
     if calculates {
       if graph.numerals.contradiction is not none { break }
-      snapshot.numbers.update(edit graph)
+      progress.snapshot.numbers.update(edit graph)
     }
 
-    if round >= first_outward_round {
-      listed = list_outward(edit outward, graph, runners, rules, operators)
+    if is_carrying_on or round >= first_outward_round {
+      listed = list_outward(edit progress.outward, graph, runners, rules, operators)
       wanted = wanted_by(runners, rules, operators, listed)
     }
 
-    snapshot.refill(edit graph, wanted)
+    progress.snapshot.refill(edit graph, wanted)
     running = runners.size
-    run_all(edit graph, edit snapshot, edit matcher, edit runners, rules, operators, listed)
+    run_all(
+      edit graph,
+      edit progress.snapshot,
+      edit matcher,
+      edit runners,
+      rules,
+      operators,
+      listed,
+    )
     if runners.size < running { wanted = wanted_by(runners, rules, operators, listed) }
     graph.rebuild()
     prove graph.keeps(start)
     prove graph.spent() >= start.spent() and graph.stored_count >= start.stored_count
     if (graph.stored_count, graph.class_count()) == before {
-      return if runners.size < rules.size { :out_of_nodes } else { :saturated }
+      stop = if runners.size < rules.size { :out_of_nodes } else { :saturated }
+      break
     }
 
     round += 1
   }
 
-  :out_of_rounds
+  // A rule that ran out of nodes has skipped some matches, which only a fresh start would find.
+  if runners.size == rules.size { kept = progress }
+  stop
+}
+
+fn start_afresh(edit graph: Graph, rules: [Rule], operators: [OperatorId]) -> Progress {
+  proved require graph.is_valid()
+
+  graph.mark_all_changed()
+  snapshot = Snapshot.new(Roles.new(graph, rules, operators), Numbers.new(rules, operators))
+  Progress { snapshot, outward: Outward.new() }
 }
 
 fn list_outward(

@@ -122,14 +122,61 @@ fn compare_rounds(rewrites: [Rewrite], trees: [Tree], calculates: Bool = false) 
       else => if model == before { :saturated } else { :out_of_rounds }
     }
 
-    expect graph.node_count() == model.node_count() and graph.class_count() == model.class_count()
-    for a in added {
-      for b in added {
-        expect (graph.find(a.0) == graph.find(b.0)) == (model.label(a.1) == model.label(b.1))
-      }
+    expect_same_classes(graph, model, added)
+  }
+}
+
+// Each pair is an expression's class in the graph, and its entry in the model.
+fn expect_same_classes(graph: Graph, model: Model, added: [(u32, Int)]) {
+  expect graph.node_count() == model.node_count() and graph.class_count() == model.class_count()
+  for a in added {
+    for b in added {
+      expect (graph.find(a.0) == graph.find(b.0)) == (model.label(a.1) == model.label(b.1))
+    }
+  }
+
+  expect_rebuilt(graph)
+}
+
+test "whatever comes between calls, each round agrees with the model" (seed: u32) {
+  set_time_limit(120s)
+  var rng = random.new(seed), graph = Graph.new(), last_run = LastRun.new(), model = Model {}
+  var added = List<(u32, Int)>(), chosen = rng.below(2)
+  plain = List.filled_by(rng.between(1, 4), _ => random_rewrite(edit rng))
+  sets = [plain, plain + [random_calculating_rewrite(edit rng)]]
+  for _ in 0..16 {
+    if rng.chance(0.1) { chosen = 1 - chosen }
+    (rewrites, leaves) = (sets[chosen], numerals + ["a", "b", "c"])
+    left = rewrites[rng.below(rewrites.size)].left
+    tree = if rng.chance(0.5) {
+      near_match(edit rng, left)
+    } else {
+      random_tree(edit rng, 1, leaves)
     }
 
-    expect_rebuilt(graph)
+    added.push((graph.add(Expr.parse(tree.written())), model.add(tree)))
+    if rng.chance(0.5) {
+      (a, b) = (added[rng.below(added.size)], added[rng.below(added.size)])
+      _ = graph.merge(a.0, b.0)
+      model.merge(a.1, b.1)
+    }
+
+    rounds = rng.below(2)
+    stop = last_run.carry_on(edit graph, parse_rules(written_rules(rewrites)), 150, rounds)
+
+    // The model has no budget, and is too slow for more.
+    if graph.stored_count >= 150 { break }
+    (before, calculates) = (copy model, chosen == 1)
+    if rounds == 1 and (not calculates or model.contradiction() is none) {
+      model.run_round(rewrites)
+    }
+
+    expect stop == match model.contradiction() {
+      some((smaller, larger)) if calculates => :contradiction(smaller, larger)
+      else => if rounds == 1 and model == before { :saturated } else { :out_of_rounds }
+    }
+
+    expect_same_classes(graph, model, added)
   }
 }
 
@@ -159,6 +206,24 @@ test "a graph that stopped at its budget has no two entries alike" (seed: u32) {
       expect saturate(edit graph, rules, 1000, none) == :saturated
       expect (graph.stored_count, graph.class_count()) == before and before.0 <= max(stored, budget)
     }
+  }
+}
+
+test "once the budget is raised, a round finds all that a fresh start would" (seed: u32) {
+  set_time_limit(120s)
+  var rng = random.new(seed), graph = Graph.new(), last_run = LastRun.new()
+  rewrites = List.filled_by(rng.between(1, 4), _ => random_rewrite(edit rng))
+  rules = parse_rules(written_rules(rewrites))
+  for _ in 0..8 {
+    _ = graph.add(Expr.parse(random_tree(edit rng, 3).written()))
+    tight = graph.stored_count + rng.below(4)
+    _ = last_run.carry_on(edit graph, rules, tight, rng.below(4))
+
+    var fresh = copy graph
+    stop = saturate(edit fresh, rules, 1000, 1)
+    if fresh.stored_count > 200 { break }
+    expect last_run.carry_on(edit graph, rules, 1000, 1) == stop
+    expect graph.node_count() == fresh.node_count() and graph.class_count() == fresh.class_count()
   }
 }
 

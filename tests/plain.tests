@@ -20,7 +20,11 @@ pub data Plain {
   classes: List<Class> = [],
   stale: List<Int> = [],
   changed: Set<Int> = Set(),
+  last_run: Run? = none,
 }
+
+// A call carries on from the one before if it has the same rules, and none ran out of nodes.
+data Run { rules: List<Rule>, is_carrying_on: Bool = false, numbered: Set<Int> = Set() }
 
 fn Plain.intern(edit self, term: Term) -> Int {
   @operators.get_or_insert((term.operator, term.operands.size), @operators.size)
@@ -276,7 +280,7 @@ fn Round.each_match(self, rule: Rule, visit: fn([Int]) -> Bool) {
   }
 }
 
-// In a long run, a rule's matches are sorted if they and the fresh nodes are few.
+// In a long run or a later call, a rule's matches are sorted if they and the fresh nodes are few.
 fn Round.sorted_matches(self, rule: Rule) -> List<List<Int>>? {
   most = 32 + @graph.nodes.size / 64
   if not 1 < rule.searches.size <= 64 or @fresh.size > most { return none }
@@ -371,18 +375,38 @@ fn Plain.apply(
 
 pub fn Plain.saturate(edit self, written: [Written], node_budget: Int, max_rounds: Int?) -> Stop {
   @rebuild()
-  var rules = written.map(rule => @compile(rule)), rounds = 0, numbered = Set<Int>()
+  var rules = written.map(rule => @compile(rule))
+  unnamed = rules.map(rule => Rule { ..rule, variables: Map() })
+  var run = Run { rules: unnamed }
+  if @last_run.take() is some(last) and last.rules == unnamed {
+    run = Run { ..last, is_carrying_on: true }
+  } else {
+    for id in 0..@nodes.size { @changed.add(id) }
+  }
+
+  stop = @run_rounds(edit rules, edit run, node_budget, max_rounds)
+  if not rules.any(rule => rule.is_out_of_nodes) { @last_run = run }
+  stop
+}
+
+fn Plain.run_rounds(
+  edit self,
+  edit rules: [Rule],
+  edit run: Run,
+  node_budget: Int,
+  max_rounds: Int?,
+) -> Stop {
   calculates = rules.any(rule => not rule.all_formulas().is_empty())
-  for id in 0..@nodes.size { @changed.add(id) }
+  var rounds = 0
   loop {
     if calculates and @contradiction() is some(stop) { return stop }
     if max_rounds == rounds { return :out_of_rounds }
-    if calculates { @notice_numbers(rules, edit numbered) }
+    if calculates { @notice_numbers(rules, edit run.numbered) }
     before = @counts()
     round = @begin_round(rules)
     for edit rule in rules {
       if rule.is_out_of_nodes { continue }
-      if rounds >= 64 and round.sorted_matches(rule) is some(matches) {
+      if (run.is_carrying_on or rounds >= 64) and round.sorted_matches(rule) is some(matches) {
         for batch in matches.chunks(32) {
           rule.is_out_of_nodes = not @apply(round, rule, batch.list(), node_budget)
           if rule.is_out_of_nodes { break }

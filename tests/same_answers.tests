@@ -159,6 +159,24 @@ test "any calls with any rules give the plain version's answers" (seed: u32) {
   compare_on_any_calls(seed)
 }
 
+test "many calls with the same rules give the plain version's answers" (seed: u32) {
+  set_time_limit(120s)
+  var rng = random.new(seed), pair = Pair {}
+  operators: Operators = [("+", 2), ("*", 2), ("-", 2), ("neg", 1), ("fma", 3)]
+  leaves: List<Text> = ["x", "y", "z", "0", "1", "2"]
+  rules = (algebra + folding).filter(_ => rng.chance(0.3))
+  for _ in 0..20 {
+    pair.add(draw(edit rng, rng.below(3), operators, leaves))
+    if rng.chance(0.2) {
+      pair.merge(rng.below(pair.added.size), rng.below(pair.added.size))
+    }
+
+    pair.saturate(rules, rng.between(150, 200), rng.below(3))
+  }
+
+  pair.extract_all(Costs {})
+}
+
 test "a batch doesn't look up a build after an earlier one has missed" { compare_on_any_calls(482) }
 
 // The graph idles for about 64 rounds, and then gets a new formula or a merge in each.
