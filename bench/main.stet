@@ -23,7 +23,18 @@ const fold = """
   (/ ?a ?b) => (#calc (/ ?a ?b))
   """
 
-type Case = sum | budget | congruence | wide | growth | unary | folding | counting | sharing
+type Case =
+  | sum
+  | budget
+  | congruence
+  | wide
+  | growth
+  | unary
+  | folding
+  | counting
+  | sharing
+  | products
+  | constants
 
 fn nested(operator: Str, depth: Int, leaf: Str) -> Expr {
   Expr.parse("({operator} ".repeat(depth) + leaf + ")".repeat(depth))
@@ -126,6 +137,46 @@ fn run_sharing() -> Bool {
   best.expr.terms == original.terms and best.cost == depth + 2 and best.stop == :saturated
 }
 
+// Lists each step of a chain under one wide node, which changes in every round as the chain folds.
+fn folds_to(root: Str, take terms: List<Term>, steps: List<Int>, rules: Str) -> Bool {
+  terms.push(Term { operator: root, operands: steps })
+  costs = Costs.of([("*", 4)])
+  best = egraph.optimize(Expr.of(terms), egraph.parse_rules(rules), costs, 100_000)
+  best.stop == :saturated and best.cost == steps.size + 1
+}
+
+// Products that each use the one before, and turn out to be 0. The last rule never matches.
+fn run_products() -> Bool {
+  var terms: List<Term> = [Term { operator: "0" }], steps = List<Int>()
+  for n in 0..40_000 {
+    terms.push(Term { operator: "v{n}" })
+    terms.push(Term { operator: "*", operands: [terms.size - 1, terms.size - 2] })
+    steps.push(terms.size - 1)
+  }
+
+  folds_to("block", terms, steps, "(* ?a 0) => 0  (* ?a (neg ?b)) => (neg (* ?a ?b))")
+}
+
+// A table of constants, each calculated from the one before. The last rule never matches.
+fn run_constants() -> Bool {
+  var terms: List<Term> = [Term { operator: "255" }, Term { operator: "0" }]
+  var rng = random.new(1), steps = List<Int>()
+  for _ in 0..16_384 {
+    terms.push(Term { operator: "{rng.below(257)}" })
+    terms.push(Term { operator: "+", operands: [terms.size - 2, terms.size - 1] })
+    terms.push(Term { operator: "&", operands: [terms.size - 1, 0] })
+    steps.push(terms.size - 1)
+  }
+
+  rules = """
+    (+ ?a ?b) => (#calc (+ ?a ?b))
+    (& ?a ?b) => (#calc (& ?a ?b))
+    (+ ?a (neg ?b)) => (- ?a ?b)
+    """
+
+  folds_to("array", terms, steps, rules)
+}
+
 fn main() -> u8 {
   names = Env.args().map(name => name.utf8_lossy())
   if not names.all(name => Case.from_name(name) is not none) {
@@ -147,6 +198,8 @@ fn main() -> u8 {
       :folding => run_folding(edit graph)
       :counting => run_counting(edit graph)
       :sharing => run_sharing()
+      :products => run_products()
+      :constants => run_constants()
     }
 
     Console.print("{case}: {(Clock.monotonic() - start).ms()} ms, {graph.counts()}")
