@@ -16,6 +16,7 @@ None.
 10. When I ask `optimize` for the shared cost, the cost that it reports is exactly the shared cost of the expression that comes with it. It never fails because the ordinary count overflows.
 11. Two expressions are equal exactly when they would print the same.
 12. Whatever I did between calls, each round applies every match that exists when it starts, and the reason for stopping is true.
+13. For given rules, memory stays in proportion to the stored nodes and their operands, however many rounds and calls I run.
 
 ## Other rules
 - `optimize` returns the original unless it finds a form that's strictly cheaper, by the count that I asked for. So under the shared cost, I keep my original if the form that the ordinary count finds would cost as much or more. Other ties are broken arbitrarily, but the same way in every run.

@@ -27,7 +27,22 @@ internal type Match = List<ClassNumber>
 
 internal type Outward { shelves: Shelves, fresh: List<NodeId> = [] }
 
-internal fn Outward.new() -> Outward { Outward { shelves: Shelves.new() } }
+// Takes the operator of each step of each rule, in order.
+internal fn Outward.new(rules: [Rule], operators: [OperatorId]) -> Outward {
+  var searched = Set<OperatorId>(), first_step = 0
+  for rule in rules {
+    if can_list(rule) {
+      searched.extend(operators[first_step..first_step + rule.searches.size])
+    }
+
+    first_step += rule.step_count()
+  }
+
+  Outward { shelves: Shelves.new(searched) }
+}
+
+// With just one step, the matcher only reads the fresh nodes.
+fn can_list(rule: Rule) -> Bool { 1 < rule.searches.size <= most_searches }
 
 // Once this has been called, it has to be in every round, before the snapshot takes the changes.
 internal fn Outward.begin_round(edit self, graph: Graph) {
@@ -47,9 +62,7 @@ internal fn Outward.list(
 ) -> List<Match>? {
   proved require graph.is_valid()
 
-  // With just one step, the matcher only reads the fresh nodes.
-  if not 1 < rule.searches.size <= most_searches { return none }
-  if @fresh.size > most_in_small_round(graph) { return none }
+  if not can_list(rule) or @fresh.size > most_in_small_round(graph) { return none }
 
   var found = List<Match>(), partial = List.filled(rule.left + 1, no_class)
   for seed, step in rule.searches {

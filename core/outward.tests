@@ -19,9 +19,10 @@ fn all_matches(graph: Graph, rule: Rule, operators: [OperatorId]) -> List<(Match
 }
 
 test "a rule is left to the matcher as soon as it has too many matches" {
-  var graph = Graph.new(), outward = Outward.new(), taken = List<NodeId>()
+  var graph = Graph.new(), taken = List<NodeId>()
   rule = parse_rules("(+ (f ?x) (g ?y)) => ?x")[0]
   operators = rule.searches.map(step => graph.intern(step.operator))
+  var outward = Outward.new([rule], operators)
   (count, class) = (each(31..36), graph.add(Expr.parse("(f x0)")))
   for n in 1..count { _ = graph.merge(class, graph.add(Expr.parse("(f x{n})"))) }
   graph.rebuild()
@@ -33,11 +34,12 @@ test "a rule is left to the matcher as soon as it has too many matches" {
 
 test "each match that has a fresh node is listed once, unless there are too many" (seed: u32) {
   set_time_limit(120s)
-  var rng = random.new(seed), graph = Graph.new(), outward = Outward.new()
+  var rng = random.new(seed), graph = Graph.new()
   var rewrite = random_rewrite(edit rng), added = List<ClassNumber>(), taken = List<NodeId>()
   while not 1 < rewrite.left.written().count("(") < 5 { rewrite = random_rewrite(edit rng) }
   rule = parse_rules(written_rules([rewrite]))[0]
   operators = rule.searches.map(step => graph.intern(step.operator))
+  var outward = Outward.new([rule], operators)
   for _ in 0..25 {
     for tree in [near_match(edit rng, rewrite.left), random_tree(edit rng, 2)] {
       added.push(graph.add(Expr.parse(tree.written())))

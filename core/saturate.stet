@@ -46,7 +46,7 @@ spec fn are_interned(graph: Graph, steps: [Step], operators: [OperatorId], start
 }
 
 // What one round hands on to the next, for the same rules and the same graph.
-data Progress { snapshot: Snapshot, outward: Outward }
+data Progress { snapshot: Snapshot, outward: Outward? = none }
 
 // Lets a graph's next run carry on where its last one stopped.
 pub type LastRun { rules: List<Rule> = [], progress: Progress? = none }
@@ -161,7 +161,9 @@ fn run_rounds(
     }
 
     if is_carrying_on or round >= first_outward_round {
-      listed = list_outward(edit progress.outward, graph, runners, rules, operators)
+      var outward = progress.outward.take() else Outward.new(rules, operators)
+      listed = list_outward(edit outward, graph, runners, rules, operators)
+      progress.outward = outward
       wanted = wanted_by(runners, rules, operators, listed)
     }
 
@@ -198,7 +200,7 @@ fn start_afresh(edit graph: Graph, rules: [Rule], operators: [OperatorId]) -> Pr
 
   graph.mark_all_changed()
   snapshot = Snapshot.new(Roles.new(graph, rules, operators), Numbers.new(rules, operators))
-  Progress { snapshot, outward: Outward.new() }
+  Progress { snapshot }
 }
 
 fn list_outward(

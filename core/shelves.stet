@@ -15,23 +15,35 @@ internal data Shelf { operator: OperatorId, position: Int, class: ClassNumber }
 
 const largest_small_class = 16
 
+// Without repeats, each node or extension takes at most four places: one for its operator, one for
+// its class and two for its operands. The shelves may take twice that.
+const most_puts_per_node = 8
+
 internal type Shelves {
+  // Only nodes that have one of these can be asked for.
+  operators: Set<OperatorId>,
   // Until it's next read, a shelf may repeat a node, or have one that has become a duplicate.
   nodes: Map<Shelf, List<NodeId>> = Map(),
   shelved: Set<ClassNumber> = Set(),
   // The first node that isn't yet on its operator's shelf.
   unseen: Size = 0,
+  put_count: Size = 0,
 }
 
-internal fn Shelves.new() -> Shelves { Shelves {} }
+internal fn Shelves.new(take operators: Set<OperatorId>) -> Shelves { Shelves { operators } }
 
 // Takes the nodes that have changed since the last call. The graph has to be rebuilt.
 internal fn Shelves.update(edit self, graph: Graph, fresh: [NodeId]) {
+  // A node is put on its shelves again whenever it changes, and some shelves are never read.
+  // Filling them from nothing takes no longer than the puts that led to it.
+  if @put_count > most_puts_per_node * graph.nodes.size { self = Shelves.new(@operators) }
+
   for id in replace(edit @unseen, graph.nodes.size)..graph.nodes.size {
     if graph.nodes[id].state == :current { @put(graph, NodeId(id), own_class, no_class) }
   }
 
   for id in fresh {
+    if not @operators.has(graph.nodes[id].operator) { continue }
     for position in own_class..graph.arity(id) {
       class = if position == own_class {
         graph.nodes[id].class
@@ -46,7 +58,9 @@ internal fn Shelves.update(edit self, graph: Graph, fresh: [NodeId]) {
 
 fn Shelves.put(edit self, graph: Graph, id: NodeId, position: Int, class: ClassNumber) {
   shelf = Shelf { operator: graph.nodes[id].operator, position, class }
+  if not @operators.has(shelf.operator) { return }
   @nodes.get_or_insert(shelf, []).push(id)
+  @put_count += 1
 }
 
 // Returns at least the number of nodes that `read` would.
