@@ -1,5 +1,7 @@
 // Notices when two different numbers come to share a class, as nodes are stored and classes merged.
 
+part proofs/contradiction
+
 must only panic explicitly
 
 import ./arithmetic { number_named }
@@ -46,7 +48,17 @@ internal fn Numerals.new() -> Numerals { Numerals {} }
 
 // Takes a leaf that has just been stored, or the lowest number of a class that has just lost a
 // merge.
-internal fn Numerals.notice(edit self, nodes: [Node], operators: [Operator], id: NodeId) {
+internal fn Numerals.notice(
+  edit self,
+  nodes: [Node],
+  operators: [Operator],
+  leaders: ProofOnly<List<u32>>,
+  id: NodeId,
+) {
+  proved require id < nodes.size and @are_right(nodes, operators, leaders, id)
+  claim @are_right(nodes, operators, leaders, no_node)
+
+  proof unfold @are_right(nodes, operators, leaders, id)
   number = number_in(operators, nodes[id]) else return
   class = nodes[id].class
   @lowest.grow_to(class + 1, no_node)

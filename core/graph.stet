@@ -5,12 +5,12 @@
 //
 // The order of each list here decides what fits in a budget. tests/plain.tests has the same order.
 
-part proofs/graph, proofs/held
+part proofs/graph, proofs/held, proofs/numerals
 
 must only panic explicitly
 
 import ./chains { Chains, front_is_first, next_is_later, no_list }
-import ./contradiction { Numerals }
+import ./contradiction { Numerals, number_at }
 import ./expr { Expr, Term }
 import ./node_table { NodeId, NodeTable, Place, no_node }
 import ./rows { Row, RowCount, batch_size, each_row, pop_row, rows_where }
@@ -246,6 +246,7 @@ internal fn Graph.intern(edit self, operator: Operator) -> OperatorId {
 
   id = @operator_ids.get_or_insert(operator, OperatorId(@operators.size))
   if id == @operators.size { @operators.push(operator) }
+  proof numerals_stay(old self, self, no_node)
   proof all_are_kept(old self, self, no_node, no_node)
   id
 }
@@ -462,9 +463,9 @@ internal inline fn Graph.lookup_or_store(
 
 // Stores a node everywhere but in the table, and returns its class.
 inline fn Graph.store(edit self, key: Key, more: [ClassNumber], into: ClassNumber) -> ClassNumber {
-  proved require @is_laid_out() and @is_listed() and @is_counted()
+  proved require @is_laid_out() and @is_listed() and @is_counted() and @has_numerals(no_node)
   proved require @fits(key, more) and @are_leaders(key, more) and @is_leader(into)
-  claim @is_laid_out() and @is_listed() and @is_counted()
+  claim @is_laid_out() and @is_listed() and @is_counted() and @has_numerals(no_node)
   claim @classes.size <= old @classes.size + 1
   claim @has_appended(old self, key, more, result) and @stored_count == old @stored_count + 1
   claim (old @leaders).is_prefix_of(@leaders) and @is_leader(result) and result != no_class
@@ -475,7 +476,11 @@ inline fn Graph.store(edit self, key: Key, more: [ClassNumber], into: ClassNumbe
   @append(key, more, class, next_member)
   @changed.push(id)
   @stored_count += 1
-  if key.first == no_class { @numerals.notice(@nodes, @operators, id) }
+  proof numerals_follow_store(old self, self, key, more, class)
+  if key.first == no_class {
+    @numerals.notice(@nodes, @operators, proof_only(@leaders), id)
+  }
+
   proof stays_laid_out(old self, self, key, more, class)
   class
 }
@@ -666,7 +671,11 @@ fn Graph.absorb(edit self, winner: ClassNumber, loser: ClassNumber) {
   weight = replace(edit @classes[loser].weight, 0)
   add_weight(edit @classes[winner], weight)
   @merge_count += 1
-  if @numerals.lowest.get(loser) is some(id) { @numerals.notice(@nodes, @operators, id) }
+  proof numerals_follow_merge(old self, self, winner, loser)
+  if @numerals.lowest.get(loser) is some(id) {
+    @numerals.notice(@nodes, @operators, proof_only(@leaders), id)
+  }
+
   proof same_nodes_stay_stored(old self, self)
   prove @lists_merged()
   proof one_leader_less(old @leaders, @leaders, loser, @leaders.size)
@@ -940,6 +949,7 @@ inline fn Graph.rehash(edit self, id: NodeId, more: [ClassNumber], notice: fn(Gr
   if place.node != no_node {
     @nodes[id].state = :duplicate
     @duplicate_count += 1
+    prove (old self).number(id) is none
     proof duplicate_stays_sound(old self, self, id)
     (twin, class) = (@nodes[place.node].class, @nodes[id].class)
     if twin != class { @merge_with_notice(twin, class, notice) }
@@ -952,6 +962,7 @@ inline fn Graph.rehash(edit self, id: NodeId, more: [ClassNumber], notice: fn(Gr
   @table.put(place, hash, id)
   proof refreshed_stays_stored(old self, self, id, key, more)
   proof refreshed_stays_listed(old self, self, id, key, more)
+  proof numerals_stay(old self, self, no_node)
   if @table.is_crowded(@nodes.size) { @replace_table() }
   proof all_are_kept(old self, self, no_node, no_node)
 }

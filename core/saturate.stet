@@ -7,7 +7,7 @@
 must only panic explicitly
 
 import ./contradiction { has_contradiction, share_a_class }
-import ./graph { Graph, OperatorId }
+import ./graph { Graph, OperatorId, numerals_are_right }
 import ./matcher { Job, Matcher }
 import ./numbers { Numbers }
 import ./outward { Match, Outward, first_outward_round }
@@ -92,6 +92,7 @@ fn run(
 
   calculates = any_calculates(rules)
   stop = run_rounds(edit graph, edit kept, rules, node_budget, max_rounds, calculates)
+  proof numerals_are_right(graph)
   if calculates and graph.numerals.contradiction is some((smaller, larger)) {
     return :contradiction(smaller, larger)
   }

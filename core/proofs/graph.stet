@@ -48,6 +48,7 @@ internal spec fn Graph.is_sound(self) -> Bool {
     and @is_distinct()
     and @is_counted()
     and @is_listed()
+    and @has_numerals(no_node)
 }
 
 internal spec fn Node.is_live(self) -> Bool { @state is :current | :stale }
@@ -411,6 +412,7 @@ spec fn Graph.has_same_lists(self, before: Graph) -> Bool {
   @leaders == before.leaders
     and @classes == before.classes
     and @merge_count == before.merge_count
+    and identical(@numerals, before.numerals)
     and identical(@merged_lists, before.merged_lists)
     and identical(@member_lists, before.member_lists)
     and identical(@use_lists, before.use_lists)
@@ -586,12 +588,13 @@ proof fn same_nodes_stay_sound(before: Graph, after: Graph) {
 
   unfold before.is_sound()
   same_nodes_stay_stored(before, after)
+  numerals_stay(before, after, no_node)
   all_are_kept(before, after, no_node, no_node)
   prove every use: Use { after.lists_use(use) } by { prove before.lists_use(use) }
 }
 
 proof fn duplicate_stays_sound(before: Graph, after: Graph, id: NodeId) {
-  require before.is_sound(), before.node(id).is_live()
+  require before.is_sound(), before.node(id).is_live(), before.number(id) is none
   require after.nodes
     == before.nodes.with_item_at(id, Node { ..before.node(id), state: :duplicate })
   require after.more_operands == before.more_operands
@@ -602,6 +605,7 @@ proof fn duplicate_stays_sound(before: Graph, after: Graph, id: NodeId) {
   claim after.is_sound()
 
   unfold before.is_sound()
+  numerals_stay(before, after, no_node)
   prove every at in 1..before.nodes.size { after.is_in_place(at) } by {
     prove before.is_in_place(at)
   }
