@@ -63,7 +63,8 @@ pub fn cheapest(graph: Graph, root: ClassNumber, costs: Costs) -> Expr fails Cos
   claim if fails { has_none_below(graph, root, costs, Int.max_value() + 1) }
 
   if cheapest_by_shortlist(graph, root, costs) is some(form) { return form }
-  found = search(graph, root, costs, graph.live_nodes()) else fail CostOverflow {}
+  found = search(graph, root, proof_only(costs), prices_of(graph, costs), graph.live_nodes())
+    else fail CostOverflow {}
   found.expr
 }
 
@@ -79,7 +80,7 @@ fn cheapest_by_shortlist(graph: Graph, root: ClassNumber, costs: Costs) -> Expr?
   prices = prices_of(graph, costs)
   list = try shortlist(graph, root, prices)
   proof none_is_below(graph, root, costs, prices, list.floors)
-  found = try search(graph, root, costs, list.nodes)
+  found = try search(graph, root, proof_only(costs), prices, list.nodes)
   if found.cost == list.floor { found.expr } else { none }
 }
 
@@ -90,8 +91,15 @@ fn prices_of(graph: Graph, costs: Costs) -> List<u32> {
 }
 
 // Returns the cheapest form that these nodes make, unless its cost overflows.
-fn search(graph: Graph, root: ClassNumber, costs: Costs, candidates: [NodeId]) -> Found? {
+fn search(
+  graph: Graph,
+  root: ClassNumber,
+  costs: ProofOnly<Costs>,
+  take prices: List<u32>,
+  candidates: [NodeId],
+) -> Found? {
   proved require graph.is_valid() and graph.is_rebuilt() and graph.is_leader(root)
+  proved require are_prices(graph, costs, prices)
   proved require every id in candidates { graph.node(id).is_live() }
   claim if result is some(found) {
     graph.holds(found.expr, root) and found.cost == cost_of(costs, found.expr)
@@ -106,7 +114,7 @@ fn search(graph: Graph, root: ClassNumber, costs: Costs, candidates: [NodeId]) -
     )
   }
 
-  var state = Search.new(graph, costs, candidates.sorted())
+  var state = Search.new(graph, prices, candidates.sorted())
   while state.settle_next(graph) is some(class) {
     // Each candidate whose operands are all settled has been offered, so none is overlooked.
     invariant state.is_sound(graph)
@@ -119,7 +127,7 @@ fn search(graph: Graph, root: ClassNumber, costs: Costs, candidates: [NodeId]) -
         level_is_lowest(state, graph, costs, root, root, state.level)
       }
 
-      return Found { expr: state.last_expr(graph, proof_only(costs)), cost: state.lowest[root] }
+      return Found { expr: state.last_expr(graph, costs), cost: state.lowest[root] }
     }
 
     state.offer_users(graph, class)
@@ -133,18 +141,16 @@ fn search(graph: Graph, root: ClassNumber, costs: Costs, candidates: [NodeId]) -
 }
 
 // Offers the candidates that have no operands, in order.
-fn Search.new(graph: Graph, costs: Costs, candidates: [NodeId]) -> Search {
-  proved require graph.is_valid() and graph.is_rebuilt()
+fn Search.new(graph: Graph, take prices: List<u32>, candidates: [NodeId]) -> Search {
+  proved require graph.is_valid() and graph.is_rebuilt() and prices.size == graph.operators.size
   proved require every id in candidates { graph.node(id).is_live() }
   claim result.is_sound(graph)
     and result.has_visited(graph, no_class)
     and result.has_offered(graph, no_node)
-  claim result.candidates == candidates
-    and result.chosen.is_empty()
-    and are_prices(graph, costs, result.prices)
+  claim result.candidates == candidates and result.chosen.is_empty() and result.prices == old prices
 
   var state = Search {
-    prices: prices_of(graph, costs),
+    prices,
     lowest: List.filled(graph.class_limit(), unoffered),
     turns: List.filled(graph.class_limit(), unsettled),
     unsettled_operands: List.filled(graph.nodes.size, u32(0)),

@@ -59,6 +59,7 @@ test "the extracted form is in its class, and the model has no cheaper one" (see
 
     // A faulty shortlist would only fall back on the full search, so try each by itself.
     expect cheapest_by_shortlist(graph, leader, costs)?.terms == best.terms
-    expect search(graph, leader, costs, graph.live_nodes())?.expr.terms == best.terms
+    found = search(graph, leader, proof_only(costs), prices_of(graph, costs), graph.live_nodes())
+    expect found?.expr.terms == best.terms
   }
 }

@@ -280,7 +280,14 @@ inline fn intern_steps(edit graph: Graph, steps: [Step], edit operators: List<Op
   for at, step in steps {
     invariant (old operators).is_prefix_of(operators) and operators.size == old operators.size + at
 
-    operators.push(graph.intern(step.operator))
+    // A step often has the same operator as the one before, which saves hashing its name.
+    if operators.last() is some(id)
+        and id < graph.operators.size
+        and graph.operators[id] == step.operator {
+      operators.push(id)
+    } else {
+      operators.push(graph.intern(step.operator))
+    }
   }
 }
 
