@@ -70,6 +70,12 @@ pub fn LastRun.carry_on(
 // Runs the rules just once, which saves keeping a copy of them.
 pub fn saturate(edit graph: Graph, rules: [Rule], node_budget: Size, max_rounds: Size?) -> Stop {
   proved require graph.is_valid()
+  claim graph.follows(old graph, node_budget) and graph.is_rebuilt()
+  claim if result == :out_of_nodes { graph.stored_count >= node_budget }
+  claim (result is :contradiction(_, _)) == (any_calculates(rules) and has_contradiction(graph))
+  claim if result is :contradiction(smaller, larger) {
+    smaller < larger and share_a_class(graph, smaller, larger)
+  }
 
   var progress: Progress? = none
   run(edit graph, edit progress, rules, node_budget, max_rounds)
