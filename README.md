@@ -89,7 +89,7 @@ Rules only add a node while the graph has stored fewer than `node_budget`. That 
 | `out_of_rounds` | You passed `max_rounds`, and they're used up. A round applies every match that exists when it starts. |
 | `contradiction(smaller, larger)` | One class has both of these numbers. This outranks the other reasons. |
 
-The budget bounds memory and makes every run end, but it isn't a time limit:
+For given rules, memory stays in proportion to the stored nodes and their operands, however many rounds and calls you run. So the budget bounds memory and makes every run end, but it isn't a time limit:
 - A left side with k operators can have up to n^k matches among n nodes, and partial matches that come to nothing take time too. Some sets of ordinary algebra rules take 2 s at a budget of 200,000, and 20 s at 800,000.
 - A node is rehashed in full whenever a rebuild finds that one of its operands has moved. Merging the 40,000 operands of one node, with a rebuild after each, takes 6 s, so `add` many roots one by one, and not as one huge list.
 
@@ -131,12 +131,15 @@ bench/main.stet has large inputs of other shapes:
 |-|-:|-:|-:|
 | Every ordering of a sum of 11 terms | 351,000 | 0.2 s | 33 MB |
 | A formula of 511 terms, under algebra rules, up to the budget | 1,000,000 | 0.2 s | 90 MB |
-| One merge that spreads up 500,000 levels | 1,000,000 | 0.2 s | 150 MB |
+| One merge that spreads up 500,000 levels | 1,000,000 | 0.4 s | 220 MB |
 | 500,000 rounds that each add two nodes | 1,000,000 | 0.2 s | 73 MB |
-| 500,000 rounds that each calculate a new number | 1,000,000 | 0.4 s | 190 MB |
-| 1,000,000 terms, half of them repeats, optimized by shared cost with no rules | 500,000 | 0.3 s | 190 MB |
+| 500,000 rounds that each calculate a new number | 1,000,000 | 0.4 s | 150 MB |
+| 1,000,000 terms, half of them repeats, optimized by shared cost with no rules | 500,000 | 0.3 s | 180 MB |
+| 40,000 products that fold one by one, under a node that lists them all | 80,000 | 9 s | 25 MB |
 
 bench/long_runs.stet has algebra rules that add a few forms of zero in each round. They reach 1,000,000 nodes in 0.35 to 0.6 s and 90 MB. Folding a nested sum of 100,000 ones takes 0.1 s.
+
+bench/carrying_on.stet calls `saturate` on a kept graph. Going a round at a time to 100,000 nodes takes 0.1 s, and so does saturating after each of 20,000 additions.
 
 ## What's proved, and what's tested
 A class *holds* an expression if you can read it off the graph, by choosing a node for each term. The main claims are in egraph.stet, and `stet prove --list-claims` lists them.
@@ -154,22 +157,24 @@ A class *holds* an expression if you can read it off the graph, by choosing a no
   - With it, the result's shared cost is at most that of the one form that `extract` picks. Another form may have a lower shared cost, even one that ties by the ordinary count. If that count overflows for every form, you get your original.
 - A run reports a contradiction exactly when some rule calculates or has a condition, and the run ends with two different numbers in one class. The two that it gives share a class, and the smaller is first.
 - Each operation gives what the table above says, and has no value just where it says. Given its variables' values, a rule's compiled calculations and conditions are worked out by those operations, and no values make that panic.
-- Every `Expr` is finite, since its operands only point to earlier terms.
+- Every `Expr` is finite, since its operands only point to earlier terms, and no two of its terms are the same subexpression. What `Expr.of` returns has the same names and operands as your last term, all the way down.
 - Every call ends.
 
 **Where the proofs stop.** They count the nodes that are stored, and say nothing of how much memory or time a call takes. Nor do they say that the right classes are merged. Code that merged too much, or applied no rule, would satisfy them. So these are **only tested,** mostly on random inputs:
 - Expressions share a class exactly when your merges and rules make them equal, so the form that you get back means the same as yours. That's compared with a slow, plain e-graph (core/model.tests). At a budget, it's checked by working out the value of every node under rules of arithmetic.
-- `saturated` means that nothing is left to add, even where a class gained its number late, and `max_rounds` is kept to.
+- `saturated` means that nothing is left to add, even where a class gained its number late, and `max_rounds` is kept to. Each round applies every match that exists when it starts, whatever you added, merged or ran before it.
+- Memory stays in proportion to the nodes and operands (tests/memory.tests), and a later call only takes time for what has changed (test/carrying_on.sh).
+- Two expressions are equal exactly when they print the same. That rests on the order of `terms`, which isn't proved.
 - Which names are numbers, that `#calc` and `#if` are compiled as written, that a variable gets its class's number, and that a match is applied just when its formulas allow, with the numbers that they gave.
 - A run stops as soon as a round has made a contradiction, and reports the lowest pair.
 - Every answer, including `counts()`, what fits in a budget and how ties are broken, is the same as a plain version's (tests/plain.tests).
 - An expression's `terms` has none that its root doesn't use, and the subexpressions that count as the same are those that print the same. Shared costs are compared with a count that prints every subexpression (tests/shared_cost.tests).
-- Text is parsed and printed correctly, `Expr.of` keeps your expression, and `Costs.of` keeps your costs.
+- Text is parsed and printed correctly, the right names are refused in rules, `Expr.of` accepts every valid expression, and `Costs.of` keeps your costs.
 
-**Checked at run time.** `stet add` reports 2 calls of `panic`, 160 unproved guards and 18 loops that may not terminate.
+**Checked at run time.** `stet add` reports 2 calls of `panic`, 165 unproved guards and 19 loops that may not terminate.
 - One panic is for a class that the graph doesn't have, such as a `ClassId` from a larger graph. The other is for a graph that outgrows its 32-bit numbers.
 - The guards are in the code that finds matches, puts them in batches and looks up their numbers, and mostly test indexes. Only a bug or a graph of billions of nodes should make one fail. All the others are proved.
-- The 18 loops are proved to end, by claims that `stet add` doesn't count. You can write `claim terminates` on a function that calls the package, but a program with `must terminate` is still refused.
+- The 19 loops are proved to end, by claims that `stet add` doesn't count. You can write `claim terminates` on a function that calls the package, but a program with `must terminate` is still refused.
 - Extraction first searches a shortlist of nodes. It checks that answer against a proved lowest cost, and otherwise searches the whole graph. So a bug in the shortlist could cost time or change a tie, but not give a dearer form.
 
-Since those guards rest on claims, `stet add` proves the package's claims again, which takes about half a minute the first time.
+Since those guards rest on claims, `stet add` proves the package's claims again, which takes about a minute the first time.
