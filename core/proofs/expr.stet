@@ -44,8 +44,5 @@ internal proof fn same_are_one(expr: Expr, a: Int, b: Int) {
     prove every position, operand in one.operands { operand == other.operands[position] } by {
       same_are_one(expr, operand, other.operands[position])
     }
-
-    prove one.operands == other.operands
-    unfold are_distinct(expr.terms)
   }
 }

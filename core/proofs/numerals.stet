@@ -20,8 +20,6 @@ proof fn numerals_stay(before: Graph, after: Graph, new: NodeId) {
   }
 
   claim after.has_numerals(new)
-
-  unfold before.has_numerals(no_node)
 }
 
 proof fn numerals_follow_store(
@@ -39,8 +37,6 @@ proof fn numerals_follow_store(
 
   spec next = if key.first == no_class { NodeId(before.nodes.size) } else { no_node }
   claim after.has_numerals(next)
-
-  numerals_stay(before, after, next)
 }
 
 proof fn numerals_follow_merge(
