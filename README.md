@@ -24,8 +24,8 @@ demo/main.stet has more, such as finding Horner's rule. Build and run it with `s
 ## Expressions, rules and costs
 - **An expression** is a name, or `(operator operand …)` with any number of operands. Names mean nothing to the package, except that rules can calculate with [numbers](#numbers). To convert your compiler's own trees without text, use `Expr.of(terms)` and `expr.terms`. A `Term` is an operator and the positions of earlier terms, and the last one is the root.
 - **Two expressions are `==`,** and the same key in a set or a map, exactly when they would print the same. However you make one, its `terms` has each distinct subexpression once, in the order that they first end in the text. So `Expr.of` may move your terms, and comparing only takes time for the terms, however long the text.
-- **A rule** is `left => right`, in which `?a` matches any expression. It declares the two sides equal, and the package trusts it. A `;` after a space starts a comment, which runs to the end of its line. A line ends in an LF, a CR or both.
-- **A name in a rule** can't end in a comma, unless it's just `,`. Nor can it have a `;`, or a character that Unicode classes as white space, a control or default-ignorable, such as a no-break space. `parse_rules` refuses those, and gives the line and the name, or an invisible character's code point. Comments may hold anything, and a name in an expression may have anything but ASCII whitespace and parentheses.
+- **A rule** is `left => right`, in which a name such as `?a` is a variable, and matches any expression. It declares the two sides equal, and the package trusts it. A `;` after a space starts a comment, which runs to the end of its line. A line ends in an LF, a CR or both.
+- **A name in a rule** can't end in a comma, unless it's just `,`. Nor can it have a `;`, or a character that Unicode classes as white space, a control or default-ignorable, such as a no-break space. `parse_rules` refuses those, and gives the line and the name, or an invisible character's code point. Comments may hold anything, and a name in an expression may be any text that isn't empty and has no ASCII whitespace or parentheses.
 - **An expression's cost** is the sum of its operators' costs, leaves included. A repeated subexpression is paid for each time, unless you ask for the [shared cost](#shared-cost). An operator may be free, and then a cheapest form's text can be exponentially longer than its `terms`.
 
 ## Shared cost
@@ -150,7 +150,7 @@ A class *holds* an expression if you can read it off the graph, by choosing a no
 - Whatever stops the rules, the graph is left valid, so all of this holds for later calls too.
 - The class that `add` returns holds your expression, and `merge` makes its two classes equal. No later call undoes either.
 - `extract` returns an expression that the class holds, and the class holds no cheaper one. It only fails if all of them cost more than an Int holds.
-- `Costs.shared_total` pays once for each distinct subexpression among an expression's `terms`, where two are the same if they have the same name and the same operands in order. It fails exactly when that sum overflows, which takes more than 2^31 terms.
+- `Costs.shared_total` pays once for each distinct subexpression among an expression's `terms`, where two are the same if they have the same name and the same operands in order. It fails, with `CostOverflow`, exactly when that sum overflows, which takes more than 2^31 terms.
 - `optimize` returns your original or a strictly cheaper form, with its exact cost, by the count that you chose. It fails exactly when the original's cost overflows by that count.
 - After a contradiction, `optimize` returns your original. Otherwise its result is in the original's class once your rules have run, and:
   - Without `use_shared_cost`, the class holds no cheaper form.
