@@ -4,6 +4,7 @@ import egraph { CostOverflow, Costs, Counts, EGraph, Expr, Term }
 import random { Rng }
 import sim
 import tasks
+import ./helpers { optimized }
 
 const modulus = 1_000_003
 
@@ -111,21 +112,16 @@ test "no answer is stale after a merge" {
   }
 }
 
-fn optimized(formula: Str, rules: Str, max_rounds: Size? = none) -> Text {
-  best = egraph.optimize(Expr.parse(formula), egraph.parse_rules(rules), Costs {}, 100, max_rounds)
-  "{best.expr} {best.cost} {best.stop}"
-}
-
 test "the original is kept unless another form is strictly cheaper" {
-  expect optimized("(f b a)", "a <=> b") == "(f b a) 3 saturated"
-  expect optimized("(f b a)", "") == "(f b a) 3 saturated"
+  expect optimized("(f b a)", "a <=> b") == "(f b a) costs 3, saturated"
+  expect optimized("(f b a)", "") == "(f b a) costs 3, saturated"
 }
 
 test "rounds can be limited" {
   rules = "(not true) => false  (not false) => true"
-  expect optimized("(not (not true))", rules, 0) == "(not (not true)) 3 out_of_rounds"
-  expect optimized("(not (not true))", rules, 1) == "(not false) 2 out_of_rounds"
-  expect optimized("(not (not true))", rules, 3) == "true 1 saturated"
+  expect optimized("(not (not true))", rules, 100, 0) == "(not (not true)) costs 3, out_of_rounds"
+  expect optimized("(not (not true))", rules, 100, 1) == "(not false) costs 2, out_of_rounds"
+  expect optimized("(not (not true))", rules, 100, 3) == "true costs 1, saturated"
 }
 
 test "an original whose cost overflows is refused" {

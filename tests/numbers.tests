@@ -2,6 +2,7 @@
 
 import egraph { Costs, EGraph, Expr }
 import random { Rng }
+import ./helpers { optimized, usual_costs }
 
 const fold = """
   (+ ?a ?b) => (#calc (+ ?a ?b))
@@ -9,14 +10,6 @@ const fold = """
   (* ?a ?b) => (#calc (* ?a ?b))
   (/ ?a ?b) => (#calc (/ ?a ?b))
   """
-
-fn costs() -> Costs { Costs.of([("*", 4)]) }
-
-fn optimized(formula: Str, rules: Str, node_budget: Size = 1000, max_rounds: Size? = none) -> Text {
-  original = Expr.parse(formula)
-  best = egraph.optimize(original, egraph.parse_rules(rules), costs(), node_budget, max_rounds)
-  "{best.expr} costs {best.cost}, {best.stop}"
-}
 
 test "a rule only applies where every condition has a value other than 0" {
   rule = "(f ?a ?b) => ?b #if (> ?a 0) #if (/ 6 (- ?a 2))"
@@ -145,10 +138,10 @@ test "a merge between runs gives a class its number" {
   var graph = EGraph.new()
   (root, rules) = (graph.add(Expr.parse("(>> (>> x n) 3)")), egraph.parse_rules(shifts))
   expect graph.saturate(rules, 1000) == :saturated
-  expect graph.extract(root, costs()).text() == "(>> (>> x n) 3)"
+  expect graph.extract(root, usual_costs()).text() == "(>> (>> x n) 3)"
   graph.merge(graph.add(Expr.parse("n")), graph.add(Expr.parse("4")))
   expect graph.saturate(rules, 1000) == :saturated
-  expect graph.extract(root, costs()).text() == "(>> x 7)"
+  expect graph.extract(root, usual_costs()).text() == "(>> x 7)"
 }
 
 test "calculated numbers keep to the budget and the rounds" {
@@ -183,7 +176,7 @@ test "a graph that has a contradiction is still usable, and reports it again" {
   rules = egraph.parse_rules("{fold} {careless}")
   expect graph.saturate(rules, 1000) == :contradiction(0, 1)
   expect graph.are_equal(graph.add(Expr.parse("0")), graph.add(Expr.parse("1")))
-  expect costs().total(graph.extract(root, costs())) == 3
+  expect usual_costs().total(graph.extract(root, usual_costs())) == 3
 
   _ = graph.add(Expr.parse("(+ 20 30)"))
   before = graph.counts()
@@ -266,7 +259,7 @@ fn value_of(formula: Expr, x: Int) -> Int {
 test "at any budget, true rules keep a formula's value and never contradict" (seed: u32, x: Int) {
   var rng = random.new(seed)
   original = Expr.parse(random_formula(edit rng, 5))
-  best = egraph.optimize(original, egraph.parse_rules(algebra), costs(), rng.below(500))
+  best = egraph.optimize(original, egraph.parse_rules(algebra), usual_costs(), rng.below(500))
   expect best.stop is :saturated | :out_of_nodes
   expect value_of(best.expr, x) == value_of(original, x)
 }

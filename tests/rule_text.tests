@@ -1,15 +1,12 @@
 // Slips in a file of rules, which an editor may not show.
 
-import egraph { Costs, Expr }
-
-fn optimized(formula: Str, rules: Str) -> Text {
-  egraph.optimize(Expr.parse(formula), egraph.parse_rules(rules), Costs {}, 1000).expr.text()
-}
+import egraph
+import ./helpers { optimized }
 
 test "a lone CR ends a comment" {
   rules = "; Rules\r(* ?a 0) => 0\r(* ?a 1) => ?a\r"
   expect egraph.parse_rules(rules).size == 2
-  expect optimized("(+ (* y 1) (* x 0))", rules) == "(+ y 0)"
+  expect optimized("(+ (* y 1) (* x 0))", rules) == "(+ y 0) costs 3, saturated"
 }
 
 fn refusal(rules: Str) -> Text {
@@ -28,12 +25,12 @@ test "an invisible character after a rule isn't taken for part of its last name"
 
 test "a comma can be a whole name, and a comment can hold anything" {
   rules = "(, ?a ?b) => ?b\n(× ?a 1) => ?a ; no\u{a0}break,"
-  expect optimized("(, y (× λ 1))", rules) == "λ"
+  expect optimized("(, y (× λ 1))", rules) == "λ costs 1, saturated"
 }
 
 test "an expression can have the names that a rule can't" {
   formula = "(f 0, 0\u{a0} \u{200b})"
-  expect optimized("(* {formula} 1)", "(* ?a 1) => ?a") == formula
+  expect optimized("(* {formula} 1)", "(* ?a 1) => ?a") == "{formula} costs 4, saturated"
 }
 
 // White_Space, Cc and Default_Ignorable_Code_Point, from Unicode's own lists.

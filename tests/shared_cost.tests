@@ -2,10 +2,9 @@
 
 import egraph { CostOverflow, Costs, Expr, Optimized, Term }
 import random { Rng }
+import ./helpers { described, optimized, usual_costs }
 
-fn costs() -> Costs { Costs.of([("*", 4)]) }
-
-fn shared_cost(formula: Str) -> Int { costs().shared_total(Expr.parse(formula)) }
+fn shared_cost(formula: Str) -> Int { usual_costs().shared_total(Expr.parse(formula)) }
 
 test shared_cost {
   "x"                           => 1
@@ -19,7 +18,7 @@ test shared_cost {
 }
 
 test "the ordinary count still pays for every use" {
-  expect costs().total(Expr.parse("(+ (* a b) (* a b))")) == 13
+  expect usual_costs().total(Expr.parse("(+ (* a b) (* a b))")) == 13
 }
 
 test "subexpressions are the same however they were built" {
@@ -32,7 +31,7 @@ test "subexpressions are the same however they were built" {
     Term { operator: "+", operands: [3, 4] },
   ])
 
-  expect costs().shared_total(expr) == 7
+  expect usual_costs().shared_total(expr) == 7
 }
 
 // The terms of x, (+ x x), and so on, each the sum of two of the one before.
@@ -101,28 +100,24 @@ test "each text that a subexpression prints as is paid for once" (seed: u32) {
 }
 
 fn optimize_shared(original: Expr, rules: Str) -> Optimized {
-  egraph.optimize(original, egraph.parse_rules(rules), costs(), 1000, use_shared_cost: true)
-}
-
-fn optimized(formula: Str, rules: Str) -> Text {
-  best = optimize_shared(Expr.parse(formula), rules)
-  "{best.expr} costs {best.cost}, {best.stop}"
+  egraph.optimize(original, egraph.parse_rules(rules), usual_costs(), 1000, use_shared_cost: true)
 }
 
 test "optimize reports the shared cost, but only if it's asked to" {
   (formula, rule) = ("(+ (* x 2) (* x 2))", "(* ?a 2) => (<< ?a 1)")
-  expect optimized(formula, rule) == "(+ (<< x 1) (<< x 1)) costs 4, saturated"
-  best = egraph.optimize(Expr.parse(formula), egraph.parse_rules(rule), costs(), 1000)
-  expect "{best.expr} costs {best.cost}, {best.stop}" == "(+ (<< x 1) (<< x 1)) costs 7, saturated"
+  expect optimized(formula, rule, use_shared_cost: true)
+    == "(+ (<< x 1) (<< x 1)) costs 4, saturated"
+  expect optimized(formula, rule) == "(+ (<< x 1) (<< x 1)) costs 7, saturated"
 }
 
 test "a repeat that a rule makes is paid for once" {
-  expect optimized("(* (f x) 2)", "(* ?a 2) => (+ ?a ?a)") == "(+ (f x) (f x)) costs 3, saturated"
+  expect optimized("(* (f x) 2)", "(* ?a 2) => (+ ?a ?a)", use_shared_cost: true)
+    == "(+ (f x) (f x)) costs 3, saturated"
 }
 
 test "after a contradiction, the original comes back at its shared cost" {
   rules = "(- ?a ?b) => (#calc (- ?a ?b))  (/ ?a ?a) => 1  (/ 0 ?a) => 0"
-  expect optimized("(+ y (/ (- 2 2) 0))", rules)
+  expect optimized("(+ y (/ (- 2 2) 0))", rules, use_shared_cost: true)
     == "(+ y (/ (- 2 2) 0)) costs 6, contradiction(0, 1)"
 }
 
@@ -131,8 +126,9 @@ test "the original is kept unless the form that's found has a lower shared cost"
   // it from 7 to 8, and the second leaves it at 7.
   rule = each("(+ ?a ?a) => (<< ?a 1)", "(+ (* ?a ?b) (* ?a ?c)) => (* ?a (+ ?b ?c))")
   formula = "(+ (* a b) (* a b))"
-  expect egraph.optimize(Expr.parse(formula), egraph.parse_rules(rule), costs(), 1000).cost == 8
-  expect optimized(formula, rule) == "{formula} costs 7, saturated"
+  expect egraph.optimize(Expr.parse(formula), egraph.parse_rules(rule), usual_costs(), 1000).cost
+    == 8
+  expect optimized(formula, rule, use_shared_cost: true) == "{formula} costs 7, saturated"
 }
 
 test "if the ordinary count overflows for every form, the original comes back" {
@@ -141,14 +137,13 @@ test "if the ordinary count overflows for every form, the original comes back" {
   best = optimize_shared(original, "")
   expect best.expr.terms == original.terms and best.cost == count + 1 and best.stop == :saturated
   if count > 62 {
-    expect egraph.optimize(original, [], costs(), 1000) fails CostOverflow {}
+    expect egraph.optimize(original, [], usual_costs(), 1000) fails CostOverflow {}
   }
 }
 
 test "an original whose ordinary count overflows can still be improved" {
   original = Expr.of(doublings(100) + [Term { operator: "-", operands: [100, 100] }])
-  best = optimize_shared(original, "(- ?a ?a) => 0")
-  expect "{best.expr} costs {best.cost}, {best.stop}" == "0 costs 1, saturated"
+  expect described(optimize_shared(original, "(- ?a ?a) => 0")) == "0 costs 1, saturated"
 }
 
 const algebra = """
