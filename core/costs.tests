@@ -1,3 +1,5 @@
+import ../tests/helpers { doublings }
+
 test "an expression costs the sum of its operators" {
   expr = Expr.parse("(+ (* x x) (* x x))")
   expect Costs {}.total(expr) == 7
@@ -5,14 +7,8 @@ test "an expression costs the sum of its operators" {
   expect Costs.of([("+", 9), ("+", 3)], others: 0).total(expr) == 3
 }
 
-fn squared(times: Int) -> Expr {
-  var terms: List<Term> = [Term { operator: "x" }]
-  for at in 0..times { terms.push(Term { operator: "*", operands: [at, at] }) }
-  Expr.of(terms)
-}
-
 test "a shared operand is paid for each time, until the total doesn't fit" {
-  expect Costs {}.total(squared(2)) == 7
-  expect Costs {}.total(squared(62)) == Int.max_value()
-  expect Costs {}.total(squared(each(63, 64, 200))) fails CostOverflow {}
+  expect Costs {}.total(Expr.of(doublings(2))) == 7
+  expect Costs {}.total(Expr.of(doublings(62))) == Int.max_value()
+  expect Costs {}.total(Expr.of(doublings(each(63, 64, 200)))) fails CostOverflow {}
 }

@@ -1,5 +1,6 @@
 import random
-import ./model { Model, random_prices, random_tree }
+import ../tests/helpers { doublings, random_costs }
+import ./model { Model, random_tree, tree_operators }
 
 fn cheapest_of(forms: [Expr], costs: Costs) -> Expr {
   var graph = Graph.new()
@@ -24,10 +25,7 @@ test "a cycle of free operators isn't followed" {
 
 // Returns an operator applied to several copies of one operand, which costs 2^62 - 1.
 fn of_huge_operands(operator: Str, count: Int) -> Expr {
-  var terms: List<Term> = [Term { operator: "x" }]
-  for at in 0..61 { terms.push(Term { operator: "*", operands: [at, at] }) }
-  terms.push(Term { operator, operands: List.filled(count, 61) })
-  Expr.of(terms)
+  Expr.of(doublings(61) + [Term { operator, operands: List.filled(count, 61) }])
 }
 
 test "a cost that overflows only matters if there's no other form" {
@@ -50,7 +48,7 @@ test "the extracted form is in its class, and the model has no cheaper one" (see
   }
 
   graph.rebuild()
-  costs = Costs { listed: random_prices(edit rng) }
+  costs = random_costs(edit rng, tree_operators, ["a", "b", "c"])
   for (class, entry) in added {
     leader = graph.find(class)
     best = cheapest(graph, leader, costs)

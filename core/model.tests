@@ -11,11 +11,11 @@ pub fn Tree.written(self) -> Text {
 
 // There are few operators, so that trees overlap. `f` has two arities, and `h` has too many
 // operands to be stored inline.
-const operators: List<(Text, Int)> = [("f", 1), ("g", 1), ("f", 2), ("+", 2), ("h", 3)]
+pub const tree_operators: List<(Text, Int)> = [("f", 1), ("g", 1), ("f", 2), ("+", 2), ("h", 3)]
 
 pub fn random_tree(edit rng: Rng, depth: Int, leaves: [Str] = ["a", "b", "c"]) -> Tree {
   if depth == 0 or rng.chance(0.25) { return Tree { name: leaves[rng.below(leaves.size)] } }
-  (name, arity) = operators[rng.below(operators.size)]
+  (name, arity) = tree_operators[rng.below(tree_operators.size)]
   Tree { name, children: List.filled_by(arity, _ => random_tree(edit rng, depth - 1, leaves)) }
 }
 
@@ -82,13 +82,6 @@ pub fn Model.lowest_cost(self, at: Int, prices: Map<Text, u32>) -> Int {
   }
 
   lowest[@label(at)]
-}
-
-// Gives a price to every name that `random_tree` uses. Many are free, and many are tied.
-pub fn random_prices(edit rng: Rng) -> Map<Text, u32> {
-  var prices = Map<Text, u32>()
-  for name in ["a", "b", "c", "f", "g", "+", "h"] { prices[name] = u32(rng.below(4).pow(2)) }
-  prices
 }
 
 pub data Rewrite { left: Tree, right: Tree, conditions: List<Tree> = [] }

@@ -1,10 +1,10 @@
 // These tests use the package as its users do.
 
-import egraph { CostOverflow, Costs, Counts, EGraph, Expr, Term }
+import egraph { CostOverflow, Costs, Counts, EGraph, Expr }
 import random { Rng }
 import sim
 import tasks
-import ./helpers { optimized }
+import ./helpers { Operators, doublings, optimized, random_costs, random_terms }
 
 const modulus = 1_000_003
 
@@ -26,17 +26,9 @@ const algebra = """
   """
 
 const leaves: List<Text> = ["x", "y", "z", "0", "1", "2"]
-const operators: List<(Text, Int)> = [("+", 2), ("*", 2), ("-", 2), ("-", 1), ("fma", 3)]
+const operators: Operators = [("+", 2), ("*", 2), ("-", 2), ("-", 1), ("fma", 3)]
 
-fn random_formula(edit rng: Rng) -> Expr {
-  var terms = leaves.map(operator => Term { operator })
-  for _ in 0..rng.below(12) {
-    (operator, arity) = operators[rng.below(operators.size)]
-    terms.push(Term { operator, operands: List.filled_by(arity, _ => rng.below(terms.size)) })
-  }
-
-  Expr.of(terms)
-}
+fn random_formula(edit rng: Rng) -> Expr { Expr.of(random_terms(edit rng, leaves, operators, 12)) }
 
 fn value_of(formula: Expr) -> Int {
   var values = List<Int>()
@@ -59,13 +51,9 @@ fn value_of(formula: Expr) -> Int {
   values[values.size - 1]
 }
 
-fn random_costs(edit rng: Rng) -> Costs {
-  Costs.of((leaves + ["+", "*", "-", "fma"]).map(name => (name, u32(rng.below(4).pow(2)))))
-}
-
 test "at any budget, the result has the same value and costs no more" (seed: u32, budget: u8) {
   var rng = random.new(seed)
-  (original, costs) = (random_formula(edit rng), random_costs(edit rng))
+  (original, costs) = (random_formula(edit rng), random_costs(edit rng, operators, leaves))
   best = egraph.optimize(original, egraph.parse_rules(algebra), costs, 2 * Int(budget))
   expect value_of(best.expr) == value_of(original)
   expect best.cost == costs.total(best.expr) and best.cost <= costs.total(original)
@@ -73,7 +61,7 @@ test "at any budget, the result has the same value and costs no more" (seed: u32
 
 test "a graph that has reached its budget is still usable" (seed: u32) {
   var rng = random.new(seed), graph = EGraph.new(), added = List<(Expr, egraph.ClassId)>()
-  (rules, costs) = (egraph.parse_rules(algebra), random_costs(edit rng))
+  (rules, costs) = (egraph.parse_rules(algebra), random_costs(edit rng, operators, leaves))
   for _ in 0..4 {
     formula = random_formula(edit rng)
     added.push((formula, graph.add(formula)))
@@ -125,9 +113,7 @@ test "rounds can be limited" {
 }
 
 test "an original whose cost overflows is refused" {
-  var terms: List<Term> = [Term { operator: "x" }]
-  for at in 0..63 { terms.push(Term { operator: "*", operands: [at, at] }) }
-  expect egraph.optimize(Expr.of(terms), [], Costs {}, 100) fails CostOverflow {}
+  expect egraph.optimize(Expr.of(doublings(63)), [], Costs {}, 100) fails CostOverflow {}
 }
 
 test "a class that the graph doesn't have is never taken for one that it does" {

@@ -2,10 +2,11 @@
 
 import egraph { Costs, EGraph, Expr, Term }
 import random { Rng }
+import ./helpers { Operators, doublings, random_terms, usual_costs }
 
 test "a result equals the same expression read from text" {
   rules = egraph.parse_rules("(* ?a 2) => (<< ?a 1)")
-  best = egraph.optimize(Expr.parse("(+ (* x 2) y)"), rules, Costs.of([("*", 4)]), 1000)
+  best = egraph.optimize(Expr.parse("(+ (* x 2) y)"), rules, usual_costs(), 1000)
   expect best.expr == Expr.parse("(+ (<< x 1) y)")
 }
 
@@ -27,35 +28,17 @@ test "the order and the number of operands matter" {
   expect Expr.parse("(- x)") != Expr.parse("(- x x)")
 }
 
-// Starts from the sum of the first and the last of some leaves, and keeps adding that to itself.
-fn doubled(leaves: [Text]) -> Expr {
-  var terms = leaves.map(operator => Term { operator })
-  terms.push(Term { operator: "+", operands: [0, leaves.size - 1] })
-  for _ in 1..100_000 {
-    terms.push(Term { operator: "+", operands: [terms.size - 1, terms.size - 1] })
-  }
-
-  Expr.of(terms)
-}
-
 test "expressions that are far too long to print can be compared" {
-  first = doubled(["x"])
-  (is_same_equal, is_other_equal) = (first == doubled(["x", "x"]), first == doubled(["x", "y"]))
+  (x, y) = (Term { operator: "x" }, Term { operator: "y" })
+  sum = Term { operator: "+", operands: [0, 1] }
+  first = Expr.of(doublings(100_000))
+  is_same_equal = first == Expr.of(doublings(99_999, [x, x, sum]))
+  is_other_equal = first == Expr.of(doublings(99_999, [x, y, sum]))
   expect is_same_equal and not is_other_equal
 }
 
 // There are few operators, so that two expressions often print the same.
-const operators: List<(Text, Int)> = [("x", 0), ("y", 0), ("x", 1), ("+", 1), ("+", 2), ("f", 3)]
-
-fn random_expr(edit rng: Rng) -> Expr {
-  var terms: List<Term> = [Term { operator: "x" }]
-  for _ in 0..rng.below(8) {
-    (operator, arity) = operators[rng.below(operators.size)]
-    terms.push(Term { operator, operands: List.filled_by(arity, _ => rng.below(terms.size)) })
-  }
-
-  Expr.of(terms)
-}
+const operators: Operators = [("x", 0), ("y", 0), ("x", 1), ("+", 1), ("+", 2), ("f", 3)]
 
 // Writes a term out as a tree, with its operands in any order. It sometimes shares an earlier copy.
 fn scatter(edit rng: Rng, from: [Term], at: Int, edit to: List<Term>) -> Int {
@@ -74,7 +57,7 @@ test "expressions are equal exactly when they print the same, however they were 
   var rng = random.new(seed), graph = EGraph.new(), made = List<Expr>()
   (rules, costs) = (egraph.parse_rules("(wrapped ?a) => ?a"), Costs { others: u32(rng.below(2)) })
   for _ in 0..5 {
-    expr = random_expr(edit rng)
+    expr = Expr.of(random_terms(edit rng, ["x"], operators, 8))
     var terms = List<Term>()
     _ = scatter(edit rng, expr.terms, expr.terms.size - 1, edit terms)
     copies = [

@@ -2,6 +2,7 @@
 
 import egraph { ClassId, Costs, EGraph, Expr }
 import random { Rng }
+import ./helpers { Operators, random_costs, usual_costs }
 import ./plain { Plain, Written }
 
 // The two versions, after the same calls.
@@ -37,18 +38,10 @@ fn Pair.extract_all(edit self, costs: Costs) {
   }
 }
 
-type Operators = List<(Text, Int)>
-
 fn draw(edit rng: Rng, depth: Int, operators: Operators, leaves: [Text]) -> Text {
   if depth == 0 or rng.chance(0.15) { return leaves[rng.below(leaves.size)] }
   (name, arity) = operators[rng.below(operators.size)]
   "({name} {List.filled_by(arity, _ => draw(edit rng, depth - 1, operators, leaves)).join(" ")})"
-}
-
-// Many operators are free, and many are tied.
-fn draw_costs(edit rng: Rng, operators: Operators, leaves: [Text]) -> Costs {
-  names = operators.map(operator => operator.0) + leaves
-  Costs.of(names.map(name => (name, u32(rng.below(3).pow(2)))))
 }
 
 const algebra: List<Text> = [
@@ -92,8 +85,8 @@ fn compare_on_algebra(seed: u32, more_rules: [Text] = []) {
   if rng.chance(0.5) { rng.shuffle(edit rules) }
   pair.add(draw(edit rng, 4, operators, leaves))
   pair.saturate(rules, rng.below(600))
-  pair.extract_all(Costs.of([("*", 4)]))
-  pair.extract_all(draw_costs(edit rng, operators, leaves))
+  pair.extract_all(usual_costs())
+  pair.extract_all(random_costs(edit rng, operators, leaves, price_count: 3))
 }
 
 test "algebra gives the plain version's answers, at any budget" (seed: u32) {
@@ -151,7 +144,7 @@ fn compare_on_any_calls(seed: u32) {
     pair.saturate(rules, budget, if rng.chance(0.3) { some(rng.below(4)) } else { none })
   }
 
-  pair.extract_all(draw_costs(edit rng, operators, leaves))
+  pair.extract_all(random_costs(edit rng, operators, leaves, price_count: 3))
 }
 
 test "any calls with any rules give the plain version's answers" (seed: u32) {
@@ -199,7 +192,7 @@ test "a long run gives the plain version's answers" (seed: u32) {
   rng.shuffle(edit rules)
   pair.add("t0")
   pair.saturate(rules, idle + rng.below(400))
-  pair.extract_all(draw_costs(edit rng, operators, leaves))
+  pair.extract_all(random_costs(edit rng, operators, leaves, price_count: 3))
 }
 
 // Numbers reach classes in many rounds, both before and after small rounds begin to work outward.

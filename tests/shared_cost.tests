@@ -1,8 +1,10 @@
 // Paying for a repeated subexpression once, as users see it.
 
 import egraph { CostOverflow, Costs, Expr, Optimized, Term }
-import random { Rng }
-import ./helpers { described, optimized, usual_costs }
+import random
+import ./helpers {
+  Operators, described, doublings, optimized, random_costs, random_terms, usual_costs,
+}
 
 fn shared_cost(formula: Str) -> Int { usual_costs().shared_total(Expr.parse(formula)) }
 
@@ -34,20 +36,13 @@ test "subexpressions are the same however they were built" {
   expect usual_costs().shared_total(expr) == 7
 }
 
-// The terms of x, (+ x x), and so on, each the sum of two of the one before.
-fn doublings(count: Int) -> List<Term> {
-  var terms: List<Term> = [Term { operator: "x" }]
-  for at in 0..count { terms.push(Term { operator: "+", operands: [at, at] }) }
-  terms
-}
-
 test "a shared cost can be far past what a u32 holds, and needn't write the expression out" {
   dearest = Costs { others: u32.max_value() }
   expect dearest.shared_total(Expr.of(doublings(100))) == 101 * Int(u32.max_value())
 }
 
 // There are few operators, so that many terms are repeats. `-` has two arities.
-const operators: List<(Text, Int)> = [
+const operators: Operators = [
   ("x", 0),
   ("y", 0),
   ("2", 0),
@@ -57,22 +52,6 @@ const operators: List<(Text, Int)> = [
   ("*", 2),
   ("fma", 3),
 ]
-
-// Some repeats share a term and some don't, and the root leaves some terms unused.
-fn random_terms(edit rng: Rng) -> List<Term> {
-  var terms: List<Term> = [Term { operator: "x" }]
-  for _ in 0..rng.below(12) {
-    (operator, arity) = operators[rng.below(operators.size)]
-    term = Term { operator, operands: List.filled_by(arity, _ => rng.below(terms.size)) }
-    terms.grow_by(rng.between(1, 2), term)
-  }
-
-  terms
-}
-
-fn random_costs(edit rng: Rng) -> Costs {
-  Costs.of(operators.map(((name, _)) => (name, u32(rng.below(4).pow(2)))))
-}
 
 // Prints a term, and notes the operator of each text that it printed on the way.
 fn print_term(terms: [Term], at: Int, edit printed: Map<Text, Text>) -> Text {
@@ -92,7 +71,8 @@ fn cost_by_printing(terms: [Term], prices: Costs) -> Int {
 
 test "each text that a subexpression prints as is paid for once" (seed: u32) {
   var rng = random.new(seed)
-  (terms, prices) = (random_terms(edit rng), random_costs(edit rng))
+  terms = random_terms(edit rng, ["x"], operators, 12, has_copies: true)
+  prices = random_costs(edit rng, operators)
   (built, expected) = (Expr.of(terms), cost_by_printing(terms, prices))
   expect prices.shared_total(built) == expected
   expect prices.shared_total(Expr.parse(built.text())) == expected
@@ -159,7 +139,8 @@ const algebra = """
 
 test "the rules stop as before, and the result is no dearer than either form" (seed: u32) {
   var rng = random.new(seed)
-  (original, prices) = (Expr.of(random_terms(edit rng)), random_costs(edit rng))
+  original = Expr.of(random_terms(edit rng, ["x"], operators, 12, has_copies: true))
+  prices = random_costs(edit rng, operators)
 
   // The last rule is false, so that some runs end in a contradiction.
   rules = egraph.parse_rules(algebra + if rng.chance(0.2) { " (- ?a ?a) => 1" } else { "" })
