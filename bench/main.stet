@@ -99,7 +99,7 @@ fn run_unary(edit graph: EGraph) -> Bool {
   root = graph.add(Expr.parse("(+ {nested("s", depth, "0")} y)"))
   rules = egraph.parse_rules("(+ (s ?a) ?b) => (s (+ ?a ?b))  (+ 0 ?b) => ?b")
   graph.saturate(rules, 1_000_000) == :saturated
-    and graph.extract(root, Costs {}).terms == nested("s", depth, "y").terms
+    and graph.extract(root, Costs {}) == nested("s", depth, "y")
 }
 
 // A long sum of ones, in which one class gains its number in each round. A wide node uses them all.
@@ -134,7 +134,7 @@ fn run_sharing() -> Bool {
 
   original = Expr.of(terms)
   best = egraph.optimize(original, [], Costs {}, 1000, use_shared_cost: true)
-  best.expr.terms == original.terms and best.cost == depth + 2 and best.stop == :saturated
+  best.expr == original and best.cost == depth + 2 and best.stop == :saturated
 }
 
 // Lists each step of a chain under one wide node, which changes in every round as the chain folds.

@@ -56,8 +56,8 @@ test "the extracted form is in its class, and the model has no cheaper one" (see
     expect graph.add(best) == leader
 
     // A faulty shortlist would only fall back on the full search, so try each by itself.
-    expect cheapest_by_shortlist(graph, leader, costs)?.terms == best.terms
+    expect cheapest_by_shortlist(graph, leader, costs) == best
     found = search(graph, leader, proof_only(costs), prices_of(graph, costs), graph.live_nodes())
-    expect found?.expr.terms == best.terms
+    expect found?.expr == best
   }
 }

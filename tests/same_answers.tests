@@ -34,7 +34,7 @@ fn Pair.saturate(edit self, rules: [Text], node_budget: Size, max_rounds: Size? 
 
 fn Pair.extract_all(edit self, costs: Costs) {
   for (fast, plain) in @added {
-    expect @fast.extract(fast, costs).terms == @plain.extract(plain, costs).terms
+    expect @fast.extract(fast, costs) == @plain.extract(plain, costs)
   }
 }
 

@@ -115,7 +115,8 @@ test "if the ordinary count overflows for every form, the original comes back" {
   count = each(62, 63, 100_000)
   original = Expr.of(doublings(count))
   best = optimize_shared(original, "")
-  expect best.expr.terms == original.terms and best.cost == count + 1 and best.stop == :saturated
+  is_original = best.expr == original  // If this were in the expect, a failure would print them.
+  expect is_original and best.cost == count + 1 and best.stop == :saturated
   if count > 62 {
     expect egraph.optimize(original, [], usual_costs(), 1000) fails CostOverflow {}
   }
@@ -149,5 +150,5 @@ test "the rules stop as before, and the result is no dearer than either form" (s
   best = egraph.optimize(original, rules, prices, budget, rounds, use_shared_cost: true)
   expect best.stop == ordinary.stop and best.cost == cost_by_printing(best.expr.terms, prices)
   expect best.cost <= cost_by_printing(ordinary.expr.terms, prices)
-  expect best.cost < cost_by_printing(original.terms, prices) or best.expr.terms == original.terms
+  expect best.cost < cost_by_printing(original.terms, prices) or best.expr == original
 }
