@@ -29,6 +29,28 @@ test "rounds can be limited" {
   expect optimized("(not (not true))", rules, 100, 3) == "true costs 1, saturated"
 }
 
+test "earlier rules get the last nodes first" {
+  (to_g, to_h, costs) = ("(f ?a) => (g ?a)", "(f ?a) => (h ?a)", Costs.of([("f", 4), ("g", 2)]))
+  expect optimized("(f x)", "{to_g}  {to_h}", 3, costs: costs) == "(g x) costs 3, out_of_nodes"
+  expect optimized("(f x)", "{to_h}  {to_g}", 3, costs: costs) == "(h x) costs 2, out_of_nodes"
+  expect optimized("(f x)", each("{to_g}  {to_h}", "{to_h}  {to_g}"), 4, costs: costs)
+    == "(h x) costs 2, saturated"
+}
+
+test "a higher budget can give a dearer form" {
+  formula = "(+ (+ -1 (- 1 (* (* 1 0) (+ z z)))) 3)"
+  rules = """
+    (* ?a ?b) => (* ?b ?a)
+    (+ ?a (+ ?b ?c)) <=> (+ (+ ?a ?b) ?c)
+    (* ?a 0) => 0
+    (+ ?a ?b) => (#calc (+ ?a ?b))
+    (- ?a ?b) => (#calc (- ?a ?b))
+    """
+
+  expect optimized(formula, rules, 13) == "3 costs 1, out_of_nodes"
+  expect optimized(formula, rules, 14) == "(+ (+ -1 1) 3) costs 5, out_of_nodes"
+}
+
 test "an original whose cost overflows is refused" {
   expect egraph.optimize(Expr.of(doublings(63)), [], Costs {}, 100) fails CostOverflow {}
 }

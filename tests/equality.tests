@@ -23,6 +23,21 @@ test "it doesn't matter whether a repeat shares its term" {
   expect one == two and Set.of([one, two]).size == 1
 }
 
+test "terms are laid out afresh, without the unused ones and the repeats" {
+  (x, y) = (Term { operator: "x" }, Term { operator: "y" })
+  expr = Expr.of([
+    y,
+    x,
+    Term { operator: "unused" },
+    Term { operator: "+", operands: [1, 0] },
+    y,
+    Term { operator: "*", operands: [3, 4] },
+  ])
+
+  expect expr.terms
+    == [x, y, Term { operator: "+", operands: [0, 1] }, Term { operator: "*", operands: [2, 1] }]
+}
+
 test "the order and the number of operands matter" {
   expect Expr.parse("(+ x y)") != Expr.parse("(+ y x)")
   expect Expr.parse("(- x)") != Expr.parse("(- x x)")

@@ -152,6 +152,17 @@ test "calculated numbers keep to the budget and the rounds" {
   expect optimized(formula, fold, 1000, 1) == "(* 5 7) costs 6, out_of_rounds"
 }
 
+// The 1 inside the calculation comes first in the text, but the leaf is built after `(g x)`.
+test "what a calculation mentions doesn't change the order of building" {
+  var graph = EGraph.new()
+  _ = graph.add(Expr.parse("(f x)"))
+  rules = egraph.parse_rules("(f ?a) => (h (#calc (+ 1 6)) (g ?a) 1)")
+  budget = each(3, 4, 5)
+  expect graph.saturate(rules, budget) == :out_of_nodes
+  for part in ["7", "(g x)", "1"].first_items(budget - 2) { _ = graph.add(Expr.parse(part)) }
+  expect graph.counts().nodes_stored == budget
+}
+
 test "a calculated number that the graph has already takes no room" {
   expect optimized("(- (+ 2 2) 2)", "(+ ?a ?a) => (#calc ?a)", 0) == "(- 2 2) costs 3, saturated"
 }
