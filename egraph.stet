@@ -13,6 +13,7 @@ import ./core/expr
 import ./core/extract { has_none_below }
 import ./core/graph { Graph, id_of, number_of, rebuilt_has_no_two_alike }
 import ./core/rule
+import ./core/rule_text
 import ./core/saturate { LastRun }
 
 pub type Expr = expr.Expr
@@ -31,7 +32,7 @@ pub type ClassId = graph.ClassId
 // A name such as `?x` matches any expression, and `;` starts a comment. In a right side,
 // `(#calc E)` is the number that E works out to. A rule may end with any number of `#if E`, and
 // then only applies where each E has a value other than 0.
-pub fn parse_rules(text: Str) -> List<Rule> fails ParseError { rule.parse_rules(text) }
+pub fn parse_rules(text: Str) -> List<Rule> fails ParseError { rule_text.parse_rules(text) }
 
 pub data Optimized { expr: Expr, cost: Int, stop: Stop }
 

@@ -1,7 +1,7 @@
 import random
 import ./expr { Expr }
 import ./model { near_match, random_rewrite, random_tree, written_rules }
-import ./rule { parse_rules }
+import ./rule_text { parse_rules }
 
 // Tries every node at every step. Each match is paired with whether it has a fresh node.
 fn all_matches(graph: Graph, rule: Rule, operators: [OperatorId]) -> List<(Match, Bool)> {

@@ -1,12 +1,10 @@
-// Rewrite rules, such as `(* ?x 2) => (<< ?x 1)`, and their compiled form.
+// Compiles a rewrite rule, such as `(* ?x 2) => (<< ?x 1)`, into registers and steps.
 //
 // Each distinct subexpression of a rule has a register, which holds a class while the rule runs.
 // One that appears twice, on either side, is therefore only matched or built once.
 
 must only panic explicitly
 
-import scan { ParseError, Scanner }
-import unicode
 import ./expr { Expr, Term }
 import ./formulas { Formulas, Mistake }
 import ./graph { Operator }
@@ -100,98 +98,13 @@ internal inline fn Rule.calculates(self) -> Bool { not @formulas.is_empty() }
 
 pub fn any_calculates(rules: [Rule]) -> Bool { rules.any(rule => rule.calculates()) }
 
-// Reads any number of rules, each `left => right` or `left <=> right`, which makes two.
-// A name such as `?x` matches any expression, and `;` starts a comment. A right side may have
-// `(#calc E)`, and a rule may end with any number of `#if E`.
-pub fn parse_rules(text: Str) -> List<Rule> fails ParseError {
-  // A scanner only ends a line at an LF. This keeps each character's offset.
-  lines = text.replace("\r\n", " \n").replace("\r", "\n")
-  var input = scan.new(lines, scan.Comments { line: ";" }), rules = List<Rule>()
-  if first_invisible(lines) is some((at, char)) {
-    code = Int(char).hex(4).upper_ascii()
-    fail input.error_at(at, "a name can't have the invisible character U+{code}")
-  }
-
-  while input.skip_to_token() is not none {
-    start = input.offset()
-    left = expr.read_expr(edit input)
-    is_two_way = input.eat_token("<=>")
-    if not is_two_way { input.expect_token("=>") }
-    right = expr.read_expr(edit input)
-    conditions = read_conditions(edit input)
-
-    {
-      rules.push(compile(left, right, conditions))
-      if is_two_way { rules.push(compile(right, left, conditions)) }
-    } catch e {
-      fail input.error_at(start, e.message)
-    }
-  }
-
-  rules
-}
-
-// Returns the first invisible character that would be read as part of a name, and its offset. This
-// comes before parsing, since one after a `)` would start a name, and only fail as bad syntax.
-fn first_invisible(lines: Str) -> (Size, Char)? {
-  // A `;` that doesn't start a comment is refused later.
-  var is_comment = false
-  for (at, char) in unicode.char_indices(lines) {
-    match char {
-      ';' => is_comment = true
-      '\n' => is_comment = false
-      ' ' | '\t' | '\u{c}' => {}
-      else => if not is_comment and is_invisible(char) { return (at, char) }
-    }
-  }
-
-  none
-}
-
-fn is_invisible(char: Char) -> Bool {
-  char.is_space() or unicode.category(char) == :control or unicode.is_default_ignorable(char)
-}
-
-fn read_conditions(edit input: Scanner) -> List<Expr> fails ParseError {
-  claim if succeeds { input.remaining() <= old input.remaining() }
-
-  var conditions = List<Expr>()
-  while expr.eat_name(edit input, "#if") {
-    decreases input.remaining()
-
-    conditions.push(expr.read_expr(edit input))
-  }
-
-  conditions
-}
-
 // A `?` by itself is an ordinary name, as in `(? condition a b)`.
-fn is_variable(term: Term) -> Bool { term.operator.size > 1 and term.operator.starts_with("?") }
-
-fn mistake_in(left: Expr, right: Expr, conditions: [Expr]) -> Text? {
-  bound = Set.of(left.terms.map(term => term.operator))
-  if bound.has("#calc") { return "#calc can't be on a side that gets matched" }
-  for term in left.terms + right.terms + conditions.flat_map(condition => condition.terms) {
-    // This could be meant as a comment or as part of the name, and a wrong guess would be silent.
-    if term.operator.has(';') {
-      return "the name {term.operator} has a `;`, and a comment needs a space first"
-    }
-
-    if term.operator.ends_with(",") and term.operator != "," {
-      return "the name {term.operator} ends in a comma"
-    }
-
-    if term.operator == "#if" { return "#if can only come after a rule's right side" }
-    if not is_variable(term) { continue }
-    if not term.operands.is_empty() { return "the variable {term.operator} can't have operands" }
-    if not bound.has(term.operator) { return "nothing gives {term.operator} a value" }
-  }
-
-  none
+internal fn is_variable(term: Term) -> Bool {
+  term.operator.size > 1 and term.operator.starts_with("?")
 }
 
-fn compile(left_side: Expr, right_side: Expr, conditions: [Expr]) -> Rule fails Mistake {
-  if mistake_in(left_side, right_side, conditions) is some(message) { fail Mistake { message } }
+// rule_text.stet has checked the names and variables, so only a formula can have a mistake.
+internal fn compile(left_side: Expr, right_side: Expr, conditions: [Expr]) -> Rule fails Mistake {
   var registers = Map<Term, Int>(), formulas = Formulas.new()
   left = assign_registers(edit registers, left_side)
   (left_count, variables) = (registers.size, variables_in(registers))

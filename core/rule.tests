@@ -1,3 +1,5 @@
+import ./rule_text { parse_rules }
+
 // A `!` marks where a register is set.
 fn listing(steps: [Step]) -> Text {
   lines = steps.map(step => {

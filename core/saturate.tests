@@ -5,7 +5,7 @@ import ./model {
   Model, Rewrite, Tree, near_match, numerals, random_calculating_rewrite, random_rewrite,
   random_tree, written_rules,
 }
-import ./rule { parse_rules }
+import ./rule_text { parse_rules }
 
 const reordering = "(+ ?a ?b) => (+ ?b ?a)  (+ ?a (+ ?b ?c)) <=> (+ (+ ?a ?b) ?c)"
 
