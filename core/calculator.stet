@@ -7,7 +7,7 @@ import ./rows { Row, Rows, batch_size }
 
 internal type Calculator {
   inputs: List<Int> = [],
-  // For each row, the value of each step.
+  // For each row, the value of each instruction.
   values: List<List<Int>> = [],
 }
 
@@ -46,5 +46,7 @@ inline fn Calculator.read_inputs(
   true
 }
 
-// Returns what a step gave for a row that applies.
-internal inline fn Calculator.value(self, row: Row, step: Int) -> Int { @values[row][step] }
+// Returns what an instruction gave for a row that applies.
+internal inline fn Calculator.value(self, row: Row, instruction: Int) -> Int {
+  @values[row][instruction]
+}

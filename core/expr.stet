@@ -120,7 +120,7 @@ internal fn from_ordered(terms: [Term]) -> Expr {
 }
 
 // Lists the terms that the last one uses, each where it would first end in the text.
-fn reading_order(terms: [Term]) -> List<Int> {
+internal fn reading_order(terms: [Term]) -> List<Int> {
   proved require terms.size > 0 and are_in_order(terms)
   claim result.last() == terms.size - 1 and lists_operands_first(terms, result)
   claim every at in result {

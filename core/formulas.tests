@@ -1,4 +1,4 @@
-// Returns the last step's value if all the conditions hold, where ?a is 6 and ?b is -4.
+// Returns the last instruction's value if all the conditions hold, where ?a is 6 and ?b is -4.
 fn outcome(conditions: [Str]) -> Text {
   var formulas = Formulas.new(), values = List<Int>()
   variables = Map<Text, Size>.of_pairs([("?a", 0), ("?b", 1)])

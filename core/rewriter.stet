@@ -139,8 +139,8 @@ internal simd fn Rewriter.flush(
 }
 
 // Does the builds of the rows that apply for as long as their nodes exist, and leaves `no_class` in
-// the others. A calculation's stand-in is never found. Returns those of the rows whose two sides
-// aren't known to be equal.
+// the others. A calculation's `unnamed_leaf` is never found. Returns those of the rows whose two
+// sides aren't known to be equal.
 simd fn Rewriter.look_up_rows(
   edit self,
   graph: Graph,
@@ -234,8 +234,8 @@ simd fn Rewriter.build_any(
 
   proof unfold rule.is_well_formed()
   build = rule.builds[at]
-  operator = if build.calculated is some(step) {
-    graph.intern(Operator { ..build.operator, name: "{@calculator.value(row, step)}" })
+  operator = if build.calculated is some(instruction) {
+    graph.intern(Operator { ..build.operator, name: "{@calculator.value(row, instruction)}" })
   } else {
     written
   }

@@ -21,10 +21,20 @@ internal data Step {
   known: Int?,
   // A new node joins this register's class, or a new one if it's the blank.
   into: Int,
-  // For a calculation, the step of the rule's formulas that gives its number. The operator is then
-  // a stand-in.
+  // For a calculation, the instruction that gives its number. The operator is then `unnamed_leaf`.
   calculated: Int? = none,
 }
+
+// A calculation's leaf only gets its name when a match is applied. No node has this operator, since
+// a name can't be empty.
+const unnamed_leaf = Operator { name: "", arity: 0 }
+
+// What a register stands for while its rule is compiled.
+type Content =
+  // Its operands are registers too.
+  | term(Term)
+  // The number that this instruction of the rule's formulas gives.
+  | calculation(Int)
 
 // A match sets a register where it's first mentioned, and compares with it after that.
 internal data Operand { register: Int, is_first_mention: Bool }
@@ -105,56 +115,61 @@ internal fn is_variable(term: Term) -> Bool {
 
 // rule_text.stet has checked the names and variables, so only a formula can have a mistake.
 internal fn compile(left_side: Expr, right_side: Expr, conditions: [Expr]) -> Rule fails Mistake {
-  var registers = Map<Term, Int>(), formulas = Formulas.new()
-  left = assign_registers(edit registers, left_side)
+  var registers = Map<Content, Int>(), formulas = Formulas.new()
+  left = assign_registers(edit registers, left_side, Map())
   (left_count, variables) = (registers.size, variables_in(registers))
   for condition in conditions { formulas.add_condition(condition, variables) }
-  right = assign_registers(edit registers, formulas.take_calculations(right_side, variables))
-  terms = registers.keys()
-  (searches, builds) = (searches_of(terms, left), builds_of(terms, left, left_count, formulas))
+  calculations = formulas.add_calculations(right_side, variables)
+  right = assign_registers(edit registers, right_side, calculations)
+  contents = registers.keys()
+  (searches, builds) = (searches_of(contents, left), builds_of(contents, left, left_count))
   inputs = inputs_of(builds, left, right, formulas.variables, left_count)
   (reach, shape) = (reach_of(left_side), shape_of(searches))
-  Rule { blank: terms.size, searches, builds, inputs, left, right, reach, shape, formulas }
+  Rule { blank: contents.size, searches, builds, inputs, left, right, reach, shape, formulas }
 }
 
-fn variables_in(registers: Map<Term, Int>) -> Map<Text, Size> {
-  proved require is_numbered(registers)
+fn variables_in(registers: Map<Content, Int>) -> Map<Text, Size> {
+  proved require are_assigned(registers)
 
   var variables = Map<Text, Size>()
-  for term, register in registers {
-    if is_variable(term) { variables[term.operator] = register }
+  for content, register in registers {
+    if content is :term(term) and is_variable(term) { variables[term.operator] = register }
   }
 
   variables
 }
 
-spec fn are_registers(terms: [Term]) -> Bool {
-  every term in terms {
-    every operand in term.operands { 0 <= operand < terms.size }
+spec fn Content.is_within(self, register_count: Int) -> Bool {
+  if self is :term(term) {
+    every operand in term.operands { 0 <= operand < register_count }
   }
 }
 
-fn searches_of(terms: [Term], left: Int) -> List<Step> {
-  proved require are_registers(terms) and 0 <= left < terms.size
+spec fn are_registers(contents: [Content]) -> Bool {
+  every content in contents { content.is_within(contents.size) }
+}
 
-  var is_set = List.filled(terms.size, false), searches = List<Step>()
+fn searches_of(contents: [Content], left: Int) -> List<Step> {
+  proved require are_registers(contents) and 0 <= left < contents.size
+
+  var is_set = List.filled(contents.size, false), searches = List<Step>()
   var to_search = Deque<Int>()
   to_search.push_back(left)
   while to_search.pop_front() is some(register) {
-    invariant every waiting in to_search { 0 <= waiting < terms.size }
+    invariant every waiting in to_search { 0 <= waiting < contents.size }
     decreases is_set.count(set => not set) + to_search.size
 
-    if is_variable(terms[register]) { continue }
-    step = step_for(register, terms[register], edit is_set)
+    if contents[register] is :term(term) and is_variable(term) { continue }
+    step = step_for(register, contents[register], edit is_set)
     spec waiting = to_search.size
     for at, operand in step.operands {
-      invariant every other in to_search { 0 <= other < terms.size }
+      invariant every other in to_search { 0 <= other < contents.size }
       invariant to_search.size == waiting + step.operands[..at].count(done => done.is_first_mention)
 
       if not operand.is_first_mention { continue }
 
       // A constant goes first, since it rules out most candidates and never multiplies them.
-      if terms[operand.register].operands.is_empty() {
+      if contents[operand.register] is :term(below) and below.operands.is_empty() {
         to_search.push_front(operand.register)
       } else {
         to_search.push_back(operand.register)
@@ -167,23 +182,22 @@ fn searches_of(terms: [Term], left: Int) -> List<Step> {
   searches
 }
 
-// The first `left_count` terms are the left side's.
-fn builds_of(terms: [Term], left: Int, left_count: Size, formulas: Formulas) -> List<Step> {
-  proved require are_registers(terms) and left_count <= terms.size
-  claim result.size == terms.size - left_count
+// The first `left_count` registers are the left side's.
+fn builds_of(contents: [Content], left: Int, left_count: Size) -> List<Step> {
+  proved require are_registers(contents) and left_count <= contents.size
+  claim result.size == contents.size - left_count
   claim every at, build in result {
     build.register == left_count + at
-      and (build.into == left or build.into == terms.size)
-      and build.is_whole(terms.size)
-      and every operand in build.operands { 0 <= operand.register < terms.size }
+      and (build.into == left or build.into == contents.size)
+      and build.is_whole(contents.size)
+      and every operand in build.operands { 0 <= operand.register < contents.size }
   }
 
-  var is_set = List.filled(terms.size, true), builds = List<Step>()
-  for register in left_count..terms.size {
+  var is_set = List.filled(contents.size, true), builds = List<Step>()
+  for register in left_count..contents.size {
     invariant builds.size == register - left_count
 
-    step = step_for(register, terms[register], edit is_set)
-    builds.push(Step { ..step, calculated: formulas.results.get(terms[register].operator) })
+    builds.push(step_for(register, contents[register], edit is_set))
   }
 
   // The right side's root goes straight into the left's class, which saves a merge.
@@ -226,40 +240,70 @@ fn inputs_of(
   inputs.keys()
 }
 
-spec fn is_numbered(registers: Map<Term, Int>) -> Bool {
-  every term, register in registers {
-    0 <= register < registers.size
-      and every operand in term.operands { 0 <= operand < registers.size }
+spec fn are_assigned(registers: Map<Content, Int>) -> Bool {
+  every content, register in registers {
+    0 <= register < registers.size and content.is_within(registers.size)
   }
 }
 
-// Gives a register to each term that has none yet, and returns the root's. In the keys of
-// `registers`, operands are registers too.
-fn assign_registers(edit registers: Map<Term, Int>, side: Expr) -> Int {
-  proved require is_numbered(registers)
-  claim is_numbered(registers)
+// Gives a register to each term that has none yet, and returns the root's. `calculations` has the
+// instruction for each term that's a `#calc`, by its position.
+fn assign_registers(
+  edit registers: Map<Content, Int>,
+  side: Expr,
+  calculations: Map<Int, Int>,
+) -> Int {
+  proved require are_assigned(registers)
+  claim are_assigned(registers)
     and 0 <= result < registers.size
     and registers.size >= old registers.size
 
-  var assigned = List<Int>()
-  for done, term in side.terms {
-    invariant is_numbered(registers) and registers.size >= old registers.size
-    invariant assigned.size == done
-      and every register in assigned { 0 <= register < registers.size }
+  // What's inside a calculation isn't built, and mustn't affect the order of what is.
+  var terms = copy side.terms
+  for at, edit term in terms {
+    if calculations.has(at) { term.operands.clear() }
+  }
 
-    key = Term { operator: term.operator, operands: term.operands.map(at => assigned[at]) }
-    assigned.push(registers.get_or_insert(key, registers.size))
+  var assigned = List.filled(terms.size, -1)
+  order = expr.reading_order(terms)
+  for turn, at in order {
+    invariant are_assigned(registers) and registers.size >= old registers.size
+    invariant assigned.size == terms.size
+      and every done in 0..turn { 0 <= assigned[order[done]] < registers.size }
+
+    content: Content = if calculations.get(at) is some(instruction) {
+      :calculation(instruction)
+    } else {
+      :term(Term { ..terms[at], operands: terms[at].operands.map(operand => assigned[operand]) })
+    }
+
+    assigned[at] = registers.get_or_insert(content, registers.size)
   }
 
   assigned[assigned.size - 1]
 }
 
-fn step_for(register: Int, term: Term, edit is_set: [Bool]) -> Step {
-  proved require every operand in term.operands { 0 <= operand < is_set.size }
+fn step_for(register: Int, content: Content, edit is_set: [Bool]) -> Step {
+  proved require content.is_within(is_set.size)
   claim result.register == register and result.into == is_set.size and result.is_whole(is_set.size)
   claim is_set.count(set => not set) + result.operands.count(operand => operand.is_first_mention)
     == (old is_set).count(set => not set)
   claim every operand in result.operands { 0 <= operand.register < is_set.size }
+
+  blank = is_set.size
+  term = match content {
+    :term(term) => term
+    :calculation(instruction) => return Step {
+      register,
+      operator: unnamed_leaf,
+      operands: [],
+      first: blank,
+      second: blank,
+      known: none,
+      into: blank,
+      calculated: instruction,
+    }
+  }
 
   known = if term.operands.size <= 2 {
     term.operands.filter(at => is_set[at]).first()
@@ -276,9 +320,9 @@ fn step_for(register: Int, term: Term, edit is_set: [Bool]) -> Step {
     operands.push(Operand { register: operand, is_first_mention })
   }
 
-  (first, second) = (term.operands.get(0) else is_set.size, term.operands.get(1) else is_set.size)
+  (first, second) = (term.operands.get(0) else blank, term.operands.get(1) else blank)
   operator = Operator { name: term.operator, arity: operands.size }
-  Step { register, operator, operands, first, second, known, into: is_set.size }
+  Step { register, operator, operands, first, second, known, into: blank }
 }
 
 fn shape_of(searches: [Step]) -> Shape {
