@@ -11,7 +11,7 @@ import ./core/contradiction { has_contradiction, share_a_class }
 import ./core/costs { cost_of, shared_cost_of }
 import ./core/expr
 import ./core/extract { has_none_below }
-import ./core/graph { Graph, id_of, number_of, rebuilt_has_no_two_alike }
+import ./core/graph { Graph, id_of, index_of, rebuilt_has_no_two_alike }
 import ./core/rule
 import ./core/rule_text
 import ./core/saturate { LastRun }
@@ -66,9 +66,9 @@ pub fn optimize(
   // nothing cheaper. That the rules only merge what they should is tested, and not proved.
   claim if succeeds and result.stop is not :contradiction(_, _) and not use_shared_cost {
     any EGraph.extract(searched, class, _) returned _ {
-      searched.graph.holds(original, number_of(class))
-        and searched.graph.holds(result.expr, number_of(class))
-        and has_none_below(searched.graph, number_of(class), costs, result.cost)
+      searched.graph.holds(original, index_of(class))
+        and searched.graph.holds(result.expr, index_of(class))
+        and has_none_below(searched.graph, index_of(class), costs, result.cost)
     }
   }
 
@@ -76,16 +76,16 @@ pub fn optimize(
   // that count overflows for every form, it's the original.
   claim if succeeds and result.stop is not :contradiction(_, _) and use_shared_cost {
     (any EGraph.extract(searched, class, _) returned form {
-      searched.graph.holds(original, number_of(class))
-        and searched.graph.holds(result.expr, number_of(class))
-        and searched.graph.holds(form, number_of(class))
-        and has_none_below(searched.graph, number_of(class), costs, cost_of(costs, form))
+      searched.graph.holds(original, index_of(class))
+        and searched.graph.holds(result.expr, index_of(class))
+        and searched.graph.holds(form, index_of(class))
+        and has_none_below(searched.graph, index_of(class), costs, cost_of(costs, form))
         and result.cost <= shared_cost_of(costs, form)
     })
       or (result.expr.terms == original.terms
         and any EGraph.extract(searched, class, _) failed _ {
-          searched.graph.holds(original, number_of(class))
-            and has_none_below(searched.graph, number_of(class), costs, Int.max_value() + 1)
+          searched.graph.holds(original, index_of(class))
+            and has_none_below(searched.graph, index_of(class), costs, Int.max_value() + 1)
         })
   }
 
@@ -137,7 +137,7 @@ pub fn EGraph.new() -> EGraph { EGraph { graph: Graph.new(), last_run: LastRun.n
 
 // Adds an expression, and returns its class. No budget applies, since only rules have one.
 pub fn EGraph.add(edit self, expression: Expr) -> ClassId {
-  claim @graph.holds(expression, number_of(result))
+  claim @graph.holds(expression, index_of(result))
 
   id_of(@graph.add(expression))
 }
@@ -145,9 +145,9 @@ pub fn EGraph.add(edit self, expression: Expr) -> ClassId {
 // Declares two classes equal. What follows from that is left to the next rebuild, so that many
 // merges can share the work.
 pub fn EGraph.merge(edit self, a: ClassId, b: ClassId) {
-  claim @graph.leader(number_of(a)) == @graph.leader(number_of(b))
+  claim @graph.leader(index_of(a)) == @graph.leader(index_of(b))
 
-  _ = @graph.merge(@graph.number_for(a), @graph.number_for(b))
+  _ = @graph.merge(@graph.checked_index(a), @graph.checked_index(b))
 }
 
 // Rehashes the nodes that merges have affected, and merges the classes that this shows to be equal.
@@ -160,11 +160,10 @@ pub fn EGraph.rebuild(edit self) {
 }
 
 pub fn EGraph.are_equal(edit self, a: ClassId, b: ClassId) -> Bool {
-  claim @graph.is_rebuilt()
-    and result == (@graph.leader(number_of(a)) == @graph.leader(number_of(b)))
+  claim @graph.is_rebuilt() and result == (@graph.leader(index_of(a)) == @graph.leader(index_of(b)))
 
   @rebuild()
-  @graph.find(@graph.number_for(a)) == @graph.find(@graph.number_for(b))
+  @graph.find(@graph.checked_index(a)) == @graph.find(@graph.checked_index(b))
 }
 
 pub data Counts {
@@ -213,19 +212,19 @@ pub fn EGraph.saturate(
 pub fn EGraph.extract(edit self, class: ClassId, costs: Costs) -> Expr fails CostOverflow {
   // The form is one that the class holds, and the class holds no cheaper one.
   claim if succeeds {
-    @graph.holds(result, number_of(class))
-      and has_none_below(@graph, number_of(class), costs, cost_of(costs, result))
+    @graph.holds(result, index_of(class))
+      and has_none_below(@graph, index_of(class), costs, cost_of(costs, result))
       and cost_of(costs, result) <= Int.max_value()
   }
 
   claim if fails {
-    has_none_below(@graph, number_of(class), costs, Int.max_value() + 1)
+    has_none_below(@graph, index_of(class), costs, Int.max_value() + 1)
   }
 
   @rebuild()
-  leader = @graph.find(@graph.number_for(class))
+  leader = @graph.find(@graph.checked_index(class))
   prove every form: Expr {
-    @graph.holds(form, leader) == @graph.holds(form, number_of(class))
+    @graph.holds(form, leader) == @graph.holds(form, index_of(class))
   }
 
   extract.cheapest(@graph, leader, costs)

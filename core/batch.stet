@@ -1,9 +1,9 @@
 // Matches of one rule that are waiting to be applied. Each is a row, and each register a column.
 
-import ./graph { ClassNumber, no_class }
+import ./graph { ClassIndex, no_class }
 import ./rows { RowCount, batch_size, run_size }
 
-internal type Column = [ClassNumber; batch_size + run_size]
+internal type Column = [ClassIndex; batch_size + run_size]
 
 internal type Batch {
   internal columns: List<Column>,
@@ -19,14 +19,14 @@ internal inline fn Batch.row_count(self) -> RowCount { min(@size, batch_size) }
 
 // These two write one register of the next `run_size` rows, which don't count until the size is
 // raised.
-internal inline fn Batch.repeat(edit self, register: Int, class: ClassNumber) {
+internal inline fn Batch.repeat(edit self, register: Int, class: ClassIndex) {
   require @size < batch_size
 
   edit column = @columns[register]
   for row in 0..run_size { column[@size + row] = class }
 }
 
-internal inline fn Batch.copy_run(edit self, register: Int, classes: [ClassNumber], start: Size) {
+internal inline fn Batch.copy_run(edit self, register: Int, classes: [ClassIndex], start: Size) {
   require @size < batch_size
 
   @columns[register][@size..@size + run_size].copy_from(classes[start..start + run_size])
@@ -48,8 +48,8 @@ internal inline fn Batch.advance(edit self, registers: [Int]) {
 internal inline fn Batch.rename(
   edit self,
   register_count: Size,
-  loser: ClassNumber,
-  winner: ClassNumber,
+  loser: ClassIndex,
+  winner: ClassIndex,
 ) {
   claim @columns.size == old @columns.size
   claim every register in 0..@columns.size {

@@ -1,6 +1,6 @@
 // The operands of nodes that a snapshot has copied, in columns.
 
-import ./graph { ClassNumber, Graph, Node, no_class }
+import ./graph { ClassIndex, Graph, Node, no_class }
 import ./node_table { NodeId }
 import ./rows { run_size }
 
@@ -10,9 +10,9 @@ internal data Span { start: u32 = 0, fresh_end: u32 = 0, end: u32 = 0 }
 // Each column has `run_size` entries to spare, so that a run can be read from any position.
 internal data Entries {
   // For a wide node, this is where its operands start in `wide`.
-  firsts: List<ClassNumber> = [],
-  seconds: List<ClassNumber> = [],
-  wide: List<ClassNumber> = [],
+  firsts: List<ClassIndex> = [],
+  seconds: List<ClassIndex> = [],
+  wide: List<ClassIndex> = [],
 } where seconds.size == firsts.size
 
 internal inline fn Entries.make_room(edit self, count: Size) {
@@ -35,7 +35,7 @@ internal fn Entries.spell_out(edit self, graph: Graph, start: Size, end: Size) {
   }
 }
 
-internal inline fn Entries.operand(self, at: Size, arity: Size, position: Size) -> ClassNumber {
+internal inline fn Entries.operand(self, at: Size, arity: Size, position: Size) -> ClassIndex {
   if arity > 2 {
     @wide[@firsts[at] + position]
   } else if position == 0 {

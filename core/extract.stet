@@ -13,7 +13,7 @@ import ./chains { Chains, front_is_first, no_list }
 import ./costs { CostOverflow, Costs, cost_of, tree_cost }
 import ./expr { Expr, Term, are_same }
 import ./floors { are_floors, are_prices, is_floor, node_cost, partial_cost }
-import ./graph { ClassNumber, Graph, Use, listed_use, live_node, no_class, no_use, user_of }
+import ./graph { ClassIndex, Graph, Use, listed_use, live_node, no_class, no_use, user_of }
 import ./node_table { NodeId, no_node }
 import ./shortlist { shortlist }
 
@@ -46,13 +46,13 @@ data Found { expr: Expr, cost: Int }
 fn comes_first(a: Offer, b: Offer) -> Bool { (a.cost, a.node) < (b.cost, b.node) }
 
 // Whether a class holds no expression that costs less than this.
-pub spec fn has_none_below(graph: Graph, class: ClassNumber, costs: Costs, cost: Int) -> Bool {
+pub spec fn has_none_below(graph: Graph, class: ClassIndex, costs: Costs, cost: Int) -> Bool {
   every other: Expr {
     if graph.holds(other, class) { cost_of(costs, other) >= cost }
   }
 }
 
-pub fn cheapest(graph: Graph, root: ClassNumber, costs: Costs) -> Expr fails CostOverflow {
+pub fn cheapest(graph: Graph, root: ClassIndex, costs: Costs) -> Expr fails CostOverflow {
   proved require graph.is_valid() and graph.is_rebuilt() and graph.is_leader(root)
   claim if succeeds {
     graph.holds(result, root)
@@ -69,7 +69,7 @@ pub fn cheapest(graph: Graph, root: ClassNumber, costs: Costs) -> Expr fails Cos
 }
 
 // The shortlist comes with a cost that nothing can beat, so a form that has that cost is cheapest.
-fn cheapest_by_shortlist(graph: Graph, root: ClassNumber, costs: Costs) -> Expr? {
+fn cheapest_by_shortlist(graph: Graph, root: ClassIndex, costs: Costs) -> Expr? {
   proved require graph.is_valid() and graph.is_rebuilt() and graph.is_leader(root)
   claim if result is some(form) {
     graph.holds(form, root)
@@ -93,7 +93,7 @@ fn prices_of(graph: Graph, costs: Costs) -> List<u32> {
 // Returns the cheapest form that these nodes make, unless its cost overflows.
 fn search(
   graph: Graph,
-  root: ClassNumber,
+  root: ClassIndex,
   costs: ProofOnly<Costs>,
   take prices: List<u32>,
   candidates: [NodeId],
@@ -180,7 +180,7 @@ fn Search.new(graph: Graph, take prices: List<u32>, candidates: [NodeId]) -> Sea
 }
 
 // Settles the class that has the cheapest offer, and returns it.
-fn Search.settle_next(edit self, graph: Graph) -> ClassNumber? {
+fn Search.settle_next(edit self, graph: Graph) -> ClassIndex? {
   proved require graph.is_valid() and graph.is_rebuilt()
   proved require @is_sound(graph) and @has_visited(graph, no_class) and @has_offered(graph, no_node)
   claim @is_sound(graph)
@@ -222,7 +222,7 @@ fn Search.settle_next(edit self, graph: Graph) -> ClassNumber? {
 }
 
 // Offers each candidate that was only waiting for this class.
-fn Search.offer_users(edit self, graph: Graph, class: ClassNumber) {
+fn Search.offer_users(edit self, graph: Graph, class: ClassIndex) {
   proved require graph.is_valid() and graph.is_rebuilt()
   proved require @is_sound(graph) and @has_visited(graph, class) and @has_offered(graph, no_node)
   proved require class != no_class and @is_settled(class) and @lowest.get(class) == @level

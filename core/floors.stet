@@ -1,11 +1,11 @@
 // Why no expression in a class can be cheaper than some cost, for proofs. None of it is compiled.
 //
-// Give each class a number. They're floors if no node costs less than its own class's number, when
+// Give each class a bound. They're floors if no node costs less than its own class's bound, when
 // each operand is taken to cost its class's.
 
 import ./costs { Costs, operands_cost, operator_cost, tree_cost }
 import ./expr { Term }
-import ./graph { ClassNumber, Graph, live_node }
+import ./graph { ClassIndex, Graph, live_node }
 import ./node_table { NodeId }
 
 internal spec fn are_prices(graph: Graph, costs: Costs, prices: [u32]) -> Bool {
@@ -118,7 +118,7 @@ internal proof fn floor_is_below(
   values: [Int],
   terms: [Term],
   at: Int,
-  class: ClassNumber,
+  class: ClassIndex,
 ) {
   decreases max(at, 0)
   require graph.is_valid(), graph.is_rebuilt(), graph.is_leader(class)

@@ -16,29 +16,27 @@ import ./node_table { NodeId, NodeTable, Place, no_node }
 import ./rows { Row, RowCount, batch_size, each_row, pop_row, rows_where }
 
 // A position in Graph.classes. It stays valid after the class is merged into another.
-pub type ClassNumber = u32
+pub type ClassIndex = u32
 
 // This class stands in for each operand that a node lacks, so most code can ignore arity.
-internal const no_class: ClassNumber = 0
+internal const no_class: ClassIndex = 0
 
-// The number that callers know a class by. It doesn't count `no_class`.
+// What callers know a class by. It's one less than the class's index, so it's never `no_class`.
 pub type ClassId = index of Graph.classes
 
-pub spec fn number_of(class: ClassId) -> ClassNumber {
-  ClassNumber.of(Int(class) + 1) else no_class
-}
+pub spec fn index_of(class: ClassId) -> ClassIndex { ClassIndex.of(Int(class) + 1) else no_class }
 
-pub fn Graph.number_for(self, class: ClassId) -> ClassNumber {
+pub fn Graph.checked_index(self, class: ClassId) -> ClassIndex {
   proved require @is_valid()
-  claim result == number_of(class) and no_class < result < @leaders.size
+  claim result == index_of(class) and no_class < result < @leaders.size
 
   if Int(class) + 1 >= @classes.size { unknown_class() }
-  ClassNumber(Int(class) + 1)
+  ClassIndex(Int(class) + 1)
 }
 
-pub fn id_of(class: ClassNumber) -> ClassId {
+pub fn id_of(class: ClassIndex) -> ClassId {
   proved require class != no_class
-  claim number_of(result) == class
+  claim index_of(result) == class
 
   ClassId(Int(class) - 1)
 }
@@ -56,14 +54,14 @@ const no_operator: OperatorId = 0xffff_ffff
 internal data Operator { name: Text, arity: Size }
 
 // A node's operator and its first two operands. A node that has more is called wide.
-internal data Key { operator: OperatorId, first: ClassNumber, second: ClassNumber }
+internal data Key { operator: OperatorId, first: ClassIndex, second: ClassIndex }
 
-internal const no_more: [ClassNumber] = []
+internal const no_more: [ClassIndex] = []
 
 // A wide node is followed by an extension for each further pair of operands.
 internal type State = current | stale | duplicate | extension
 
-// One operand of one node or extension, as twice its number plus 0 or 1.
+// One operand of one node or extension, as twice its id plus 0 or 1.
 internal type Use = u32
 
 internal const no_use: Use = 0
@@ -71,8 +69,8 @@ internal const no_use: Use = 0
 internal data Node {
   operator: OperatorId,
   // Unless the node is a duplicate, this is always a leader. An extension has its wide node here.
-  class: ClassNumber,
-  operands: [ClassNumber; 2],
+  class: ClassIndex,
+  operands: [ClassIndex; 2],
   next_member: NodeId = no_node,
   next_uses: [Use; 2] = [no_use; 2],
   state: State = :current,
@@ -89,7 +87,7 @@ data Class {
   // How many nodes have been put in the two lists, which is the most that moving them can cost.
   weight: u32 = 0,
   // The classes that share a leader are listed after it.
-  next_merged: ClassNumber = no_class,
+  next_merged: ClassIndex = no_class,
 }
 
 // This is stored as `no_node`. It matches no key, and gives a failed lookup the class `no_class`.
@@ -110,7 +108,7 @@ pub type Graph {
   table: NodeTable = NodeTable.new(first_capacity),
   classes: List<Class> = [Class {}],
   // For each class, the one that stands for all those merged with it.
-  internal readonly leaders: List<ClassNumber> = [no_class],
+  internal readonly leaders: List<ClassIndex> = [no_class],
   // This counts duplicates too, since they still take memory.
   pub readonly stored_count: Size = 0,
   duplicate_count: Size = 0,
@@ -127,7 +125,7 @@ pub type Graph {
   internal readonly member_lists: ProofOnly<Chains> = proof_only(Chains.new()),
   internal readonly use_lists: ProofOnly<Chains> = proof_only(Chains.new()),
   // For each node, the operands that its extensions hold.
-  more_operands: ProofOnly<List<List<ClassNumber>>> = proof_only([[]]),
+  more_operands: ProofOnly<List<List<ClassIndex>>> = proof_only([[]]),
 } where nodes.size > 0 and classes.size > 0 and leaders.size == classes.size
   claim every id in @changed { id < @nodes.size }
 
@@ -173,17 +171,17 @@ pub fn Graph.class_count(self) -> Size {
   @classes.size - 1 - @merge_count
 }
 
-// One more than the highest class number, which is the size of a table that's indexed by class.
+// One more than the highest class index, which is the size of a table that's indexed by class.
 internal fn Graph.class_limit(self) -> Size { @classes.size }
 
 pub fn Graph.is_rebuilt(self) -> Bool { @stale.is_empty() }
 
 // Whether an expression can be read off a class, by choosing one node for each of its terms.
-pub spec fn Graph.holds(self, expr: Expr, class: ClassNumber) -> Bool {
+pub spec fn Graph.holds(self, expr: Expr, class: ClassIndex) -> Bool {
   @holds_term(expr.terms, expr.terms.size - 1, class)
 }
 
-internal spec fn Graph.holds_term(self, terms: [Term], at: Int, class: ClassNumber) -> Bool {
+internal spec fn Graph.holds_term(self, terms: [Term], at: Int, class: ClassIndex) -> Bool {
   opaque
 
   decreases (max(at, 0), 1)
@@ -192,7 +190,7 @@ internal spec fn Graph.holds_term(self, terms: [Term], at: Int, class: ClassNumb
   any id: NodeId { @is_root(id, term, class) and @holds_operands(terms, at, id) }
 }
 
-internal spec fn Graph.is_root(self, id: NodeId, term: Term, class: ClassNumber) -> Bool {
+internal spec fn Graph.is_root(self, id: NodeId, term: Term, class: ClassIndex) -> Bool {
   @node(id).is_live()
     and @leader(@node(id).class) == @leader(class)
     and @operator(id).name == term.operator
@@ -216,10 +214,10 @@ pub spec fn Graph.keeps(self, before: Graph) -> Bool {
   opaque
 
   @spent() >= before.spent()
-    and (every class: ClassNumber { @leader(before.leader(class)) == @leader(class) })
+    and (every class: ClassIndex { @leader(before.leader(class)) == @leader(class) })
     and every expr: Expr {
       every at: Int {
-        every class: ClassNumber {
+        every class: ClassIndex {
           if before.holds_term(expr.terms, at, class) { @holds_term(expr.terms, at, class) }
         }
       }
@@ -234,7 +232,7 @@ pub spec fn Graph.follows(self, before: Graph, node_budget: Int) -> Bool {
     and before.stored_count <= @stored_count <= max(before.stored_count, node_budget)
 }
 
-pub inline fn Graph.find(self, class: ClassNumber) -> ClassNumber {
+pub inline fn Graph.find(self, class: ClassIndex) -> ClassIndex {
   if class >= @leaders.size { unknown_class() }
   @leaders[class]
 }
@@ -257,7 +255,7 @@ internal inline fn Graph.arity(self, id: NodeId) -> Size {
   @operators[@nodes[id].operator].arity
 }
 
-internal inline fn Graph.operand(self, id: NodeId, at: Size) -> ClassNumber {
+internal inline fn Graph.operand(self, id: NodeId, at: Size) -> ClassIndex {
   require id + at / 2 < @nodes.size
 
   @nodes[id + at / 2].operands[at % 2]
@@ -271,14 +269,14 @@ internal fn Graph.live_nodes(self) -> List<NodeId> {
 }
 
 // A leader's two lists have no more nodes than this between them.
-internal inline fn Graph.weight(self, class: ClassNumber) -> u32 {
+internal inline fn Graph.weight(self, class: ClassIndex) -> u32 {
   require class < @classes.size
 
   @classes[class].weight
 }
 
 // Returns where a leader's two lists start.
-internal inline fn Graph.fronts(self, class: ClassNumber) -> (NodeId, Use) {
+internal inline fn Graph.fronts(self, class: ClassIndex) -> (NodeId, Use) {
   require class < @classes.size
 
   claim if @is_valid() {
@@ -300,11 +298,11 @@ internal inline fn Graph.next_use(self, use: Use) -> Use {
   @nodes[use / 2].next_uses[use % 2]
 }
 
-internal inline fn key_of(operator: OperatorId, operands: [ClassNumber]) -> Key {
+internal inline fn key_of(operator: OperatorId, operands: [ClassIndex]) -> Key {
   Key { operator, first: operands.get(0) else no_class, second: operands.get(1) else no_class }
 }
 
-internal inline fn more_of(operands: [ClassNumber]) -> [ClassNumber] {
+internal inline fn more_of(operands: [ClassIndex]) -> [ClassIndex] {
   operands[min(operands.size, 2)..]
 }
 
@@ -312,7 +310,7 @@ inline fn Node.key(self) -> Key {
   Key { operator: @operator, first: @operands[0], second: @operands[1] }
 }
 
-inline fn hash_with(hash: u32, operand: ClassNumber) -> u32 {
+inline fn hash_with(hash: u32, operand: ClassIndex) -> u32 {
   mixed = (hash ^ operand) *% 0x9e37_79b1
   mixed ^ (mixed >> 16)
 }
@@ -323,7 +321,7 @@ inline fn Key.hash(self) -> u32 {
 }
 
 // Here and below, `more` has the operands of a wide node that its key lacks.
-inline fn hash_of(key: Key, more: [ClassNumber]) -> u32 {
+inline fn hash_of(key: Key, more: [ClassIndex]) -> u32 {
   claim result == hash_up_to(key, more, more.size)
 
   var hash = key.hash()
@@ -349,7 +347,7 @@ inline fn Graph.stored_hash(self, id: NodeId) -> u32 {
   hash
 }
 
-inline fn Graph.probe(self, hash: u32, key: Key, more: [ClassNumber]) -> Place {
+inline fn Graph.probe(self, hash: u32, key: Key, more: [ClassIndex]) -> Place {
   claim result.node == no_node or @table.has(result.node)
   claim if @is_laid_out() and @fits(key, more) {
     if result.node == no_node {
@@ -364,8 +362,8 @@ inline fn Graph.probe(self, hash: u32, key: Key, more: [ClassNumber]) -> Place {
   @table.probe(hash, id => @matches(id, key, more))
 }
 
-// The table's claims are about any number that it might ask about, so this has an answer for all.
-inline fn Graph.matches(self, id: NodeId, key: Key, more: [ClassNumber]) -> Bool {
+// The table's claims are about any id that it might ask about, so this has an answer for all.
+inline fn Graph.matches(self, id: NodeId, key: Key, more: [ClassIndex]) -> Bool {
   claim never panics
   claim if @is_laid_out() and @fits(key, more) and (id == no_node or @node(id).is_live()) {
     result == (id != no_node and @has_form(id, key, more))
@@ -381,12 +379,12 @@ inline fn Graph.matches(self, id: NodeId, key: Key, more: [ClassNumber]) -> Bool
 }
 
 // Returns the table's node with this operator and these operands, or `no_node`.
-internal inline fn Graph.node_with(self, key: Key, more: [ClassNumber]) -> NodeId {
+internal inline fn Graph.node_with(self, key: Key, more: [ClassIndex]) -> NodeId {
   @probe(hash_of(key, more), key, more).node
 }
 
 // Returns that node's class, or `no_class`.
-internal inline fn Graph.lookup(self, key: Key, more: [ClassNumber]) -> ClassNumber {
+internal inline fn Graph.lookup(self, key: Key, more: [ClassIndex]) -> ClassIndex {
   proved require @is_valid()
   claim @is_leader(result)
 
@@ -398,7 +396,7 @@ internal inline fn Graph.lookup_rows(
   self,
   count: RowCount,
   key_at: fn(Row) -> Key,
-  edit found: [ClassNumber; batch_size],
+  edit found: [ClassIndex; batch_size],
 ) {
   proved require @is_valid()
   claim every row in 0..batch_size { @is_leader(found[row]) or found[row] == (old found)[row] }
@@ -418,7 +416,7 @@ internal inline fn Graph.lookup_rows(
 }
 
 // Returns a node's class if it has this key, or else `no_class`, without a branch.
-inline fn Graph.class_if_key(self, id: NodeId, key: Key) -> ClassNumber {
+inline fn Graph.class_if_key(self, id: NodeId, key: Key) -> ClassIndex {
   proved require id < @nodes.size
   claim result == if @nodes[id].key() == key { @nodes[id].class } else { no_class }
 
@@ -434,9 +432,9 @@ inline fn Graph.class_if_key(self, id: NodeId, key: Key) -> ClassNumber {
 internal inline fn Graph.lookup_or_store(
   edit self,
   key: Key,
-  more: [ClassNumber],
-  into: ClassNumber,
-) -> ClassNumber {
+  more: [ClassIndex],
+  into: ClassIndex,
+) -> ClassIndex {
   proved require @is_valid() and @fits(key, more)
   proved require @are_leaders(key, more) and @is_leader(into)
   claim @is_valid() and @keeps(old self) and @has_node(key, more, result)
@@ -462,7 +460,7 @@ internal inline fn Graph.lookup_or_store(
 }
 
 // Stores a node everywhere but in the table, and returns its class.
-inline fn Graph.store(edit self, key: Key, more: [ClassNumber], into: ClassNumber) -> ClassNumber {
+inline fn Graph.store(edit self, key: Key, more: [ClassIndex], into: ClassIndex) -> ClassIndex {
   proved require @is_laid_out() and @is_listed() and @is_counted() and @has_numerals(no_node)
   proved require @fits(key, more) and @are_leaders(key, more) and @is_leader(into)
   claim @is_laid_out() and @is_listed() and @is_counted() and @has_numerals(no_node)
@@ -486,14 +484,14 @@ inline fn Graph.store(edit self, key: Key, more: [ClassNumber], into: ClassNumbe
 }
 
 // Returns the class of a node that's about to be stored, and the member that comes after it.
-inline fn Graph.add_member(edit self, id: NodeId, into: ClassNumber) -> (ClassNumber, NodeId) {
+inline fn Graph.add_member(edit self, id: NodeId, into: ClassIndex) -> (ClassIndex, NodeId) {
   proved require @lists_merged() and @links_members() and @links_uses()
   proved require id == @nodes.size and @is_leader(into)
   claim @lists_merged() and @links_uses()
   claim @leaders == if into == no_class { old @leaders + [result.0] } else { old @leaders }
   claim into != no_class or result.0 == old @leaders.size
   claim (old @leaders).is_prefix_of(@leaders) and @is_leader(result.0) and result.0 != no_class
-  claim every class: ClassNumber { @member_lists.front(class) == @class(class).members }
+  claim every class: ClassIndex { @member_lists.front(class) == @class(class).members }
   claim every other: NodeId { other == id or @links_member(other) }
   claim @member_lists.owner(id) == result.0 and @member_lists.next(id) == result.1
 
@@ -503,7 +501,7 @@ inline fn Graph.add_member(edit self, id: NodeId, into: ClassNumber) -> (ClassNu
     return (into, replace(edit @classes[into].members, id))
   }
 
-  class = ClassNumber.of(@classes.size) else too_large()
+  class = ClassIndex.of(@classes.size) else too_large()
   proof front_is_first(@merged_lists, class)
   @member_lists = proof_only(@member_lists.pushed(class, id))
   @classes.push(Class { members: id, weight: 1 })
@@ -515,8 +513,8 @@ inline fn Graph.add_member(edit self, id: NodeId, into: ClassNumber) -> (ClassNu
 inline fn Graph.append(
   edit self,
   key: Key,
-  more: [ClassNumber],
-  class: ClassNumber,
+  more: [ClassIndex],
+  class: ClassIndex,
   next_member: NodeId,
 ) {
   proved require @links_uses() and @more_operands.size == @nodes.size and @nodes.size <= 1 << 31
@@ -572,7 +570,7 @@ inline fn add_weight(edit class: Class, weight: u32) {
 }
 
 // Returns the use that comes after this one in the class's list.
-inline fn Graph.add_use(edit self, class: ClassNumber, use: Use) -> Use {
+inline fn Graph.add_use(edit self, class: ClassIndex, use: Use) -> Use {
   proved require class < @classes.size
 
   edit used = @classes[class]
@@ -603,12 +601,12 @@ simd fn Graph.replace_table(edit self) {
 }
 
 // Adds whichever of an expression's terms are new, and returns its class.
-pub simd fn Graph.add(edit self, expr: Expr) -> ClassNumber {
+pub simd fn Graph.add(edit self, expr: Expr) -> ClassIndex {
   proved require @is_valid()
   claim @is_valid() and @keeps(old self) and @holds(expr, result)
   claim @is_leader(result) and result != no_class
 
-  var added = List<ClassNumber>(), operands = List<ClassNumber>()
+  var added = List<ClassIndex>(), operands = List<ClassIndex>()
   for at, term in expr.terms {
     invariant @is_valid() and @keeps(old self) and added.size == at
     invariant every class in added { @is_leader(class) and class != no_class }
@@ -632,7 +630,7 @@ pub simd fn Graph.add(edit self, expr: Expr) -> ClassNumber {
 }
 
 // Makes two classes one. Returns false if they already were.
-pub fn Graph.merge(edit self, a: ClassNumber, b: ClassNumber) -> Bool {
+pub fn Graph.merge(edit self, a: ClassIndex, b: ClassIndex) -> Bool {
   proved require @is_valid() and a != no_class and b != no_class
   claim @is_valid() and @keeps(old self) and @leader(a) == @leader(b)
 
@@ -644,9 +642,9 @@ pub fn Graph.merge(edit self, a: ClassNumber, b: ClassNumber) -> Bool {
 // Merges two classes that differ. `notice` is first given the class whose members will be relinked.
 internal inline fn Graph.merge_with_notice(
   edit self,
-  a: ClassNumber,
-  b: ClassNumber,
-  notice: fn(Graph, ClassNumber),
+  a: ClassIndex,
+  b: ClassIndex,
+  notice: fn(Graph, ClassIndex),
 ) {
   proved require @is_sound() and a != no_class and b != no_class and @leader(a) != @leader(b)
 
@@ -658,7 +656,7 @@ internal inline fn Graph.merge_with_notice(
   @absorb(winner, loser)
 }
 
-fn Graph.absorb(edit self, winner: ClassNumber, loser: ClassNumber) {
+fn Graph.absorb(edit self, winner: ClassIndex, loser: ClassIndex) {
   proved require @is_sound() and @are_two_leaders(winner, loser)
   claim @is_sound() and @has_leaders_of(old self, winner, loser)
   claim @has_nodes_of(old self, no_node) and @has_same_nodes(old self) and @keeps(old self)
@@ -684,7 +682,7 @@ fn Graph.absorb(edit self, winner: ClassNumber, loser: ClassNumber) {
   prove every use: Use { @lists_use(use) } by { prove (old self).lists_use(use) }
 }
 
-inline fn Graph.move_merged(edit self, winner: ClassNumber, loser: ClassNumber) {
+inline fn Graph.move_merged(edit self, winner: ClassIndex, loser: ClassIndex) {
   proved require @lists_merged() and @are_two_leaders(winner, loser)
   claim @lists_merged() and @has_leaders_of(old self, winner, loser)
   claim @classes.size == old @classes.size
@@ -696,13 +694,13 @@ inline fn Graph.move_merged(edit self, winner: ClassNumber, loser: ClassNumber) 
   @merged_lists = proof_only(@merged_lists.pushed(loser, loser))
   while class != no_class {
     invariant @merged_lists.front(loser) == class and @merged_lists.front(winner) == front
-    invariant every other: ClassNumber {
+    invariant every other: ClassIndex {
       if other != winner and @is_leader(other) and other != loser {
         @merged_lists.front(other) == @classes[other].next_merged
       }
     }
 
-    invariant every other: ClassNumber {
+    invariant every other: ClassIndex {
       if other < @leaders.size and (other == loser or not (old self).is_leader(other)) {
         @merged_lists.owner(other) == @leaders[other]
           and @merged_lists.next(other) == @classes[other].next_merged
@@ -728,12 +726,12 @@ inline fn Graph.move_merged(edit self, winner: ClassNumber, loser: ClassNumber) 
   prove every at in 0..@leaders.size { @leaders[at] != loser }
 
   prove @has_leaders()
-  prove every other: ClassNumber {
+  prove every other: ClassIndex {
     @is_leader(other) == ((old self).is_leader(other) and other != loser)
   }
 }
 
-inline fn Graph.move_members(edit self, winner: ClassNumber, loser: ClassNumber) {
+inline fn Graph.move_members(edit self, winner: ClassIndex, loser: ClassIndex) {
   proved require @links_members()
     and @nodes.size <= 1 << 31
     and winner != loser
@@ -758,7 +756,7 @@ inline fn Graph.move_members(edit self, winner: ClassNumber, loser: ClassNumber)
   var id = @classes[loser].members, front = @classes[winner].members
   while id != no_node {
     invariant @member_lists.front(loser) == id and @member_lists.front(winner) == front
-    invariant every other: ClassNumber {
+    invariant every other: ClassIndex {
       other == winner
         or other == loser
         or @member_lists.front(other) == (old @member_lists).front(other)
@@ -797,7 +795,7 @@ inline fn Graph.move_members(edit self, winner: ClassNumber, loser: ClassNumber)
 }
 
 // Each node that uses the loser becomes stale.
-inline fn Graph.move_uses(edit self, winner: ClassNumber, loser: ClassNumber) {
+inline fn Graph.move_uses(edit self, winner: ClassIndex, loser: ClassIndex) {
   proved require @links_uses()
     and @has_users()
     and winner != loser
@@ -822,7 +820,7 @@ inline fn Graph.move_uses(edit self, winner: ClassNumber, loser: ClassNumber) {
   var use = @classes[loser].uses, front = @classes[winner].uses
   while use != no_use {
     invariant @use_lists.front(loser) == use and @use_lists.front(winner) == front
-    invariant every other: ClassNumber {
+    invariant every other: ClassIndex {
       other == winner or other == loser or @use_lists.front(other) == (old @use_lists).front(other)
     }
 
@@ -868,11 +866,11 @@ pub fn Graph.rebuild(edit self) {
 }
 
 // `notice` is given each class before its members are relinked, or one of them is rehashed.
-internal simd fn Graph.rebuild_with_notice(edit self, notice: fn(Graph, ClassNumber)) {
+internal simd fn Graph.rebuild_with_notice(edit self, notice: fn(Graph, ClassIndex)) {
   proved require @is_valid()
   claim @is_valid() and @keeps(old self) and @is_rebuilt()
 
-  var batch = List<NodeId>(), more = List<ClassNumber>()
+  var batch = List<NodeId>(), more = List<ClassIndex>()
   while not @stale.is_empty() {
     invariant @is_valid()
       and @keeps(old self)
@@ -929,7 +927,7 @@ inline fn Graph.with_leaders(self, key: Key) -> Key {
   Key { ..key, first: @find(key.first), second: @find(key.second) }
 }
 
-inline fn Graph.rehash(edit self, id: NodeId, more: [ClassNumber], notice: fn(Graph, ClassNumber)) {
+inline fn Graph.rehash(edit self, id: NodeId, more: [ClassIndex], notice: fn(Graph, ClassIndex)) {
   proved require @is_sound() and @node(id).state == :stale
   proved require more.size == @more(id).size
     and every at, operand in more { operand == @leader(@more(id)[at]) }
@@ -968,7 +966,7 @@ inline fn Graph.rehash(edit self, id: NodeId, more: [ClassNumber], notice: fn(Gr
 }
 
 // Gives a stale node its new operands.
-inline fn Graph.refresh(edit self, id: NodeId, key: Key, more: [ClassNumber]) {
+inline fn Graph.refresh(edit self, id: NodeId, key: Key, more: [ClassIndex]) {
   proved require @is_laid_out() and @node(id).state == :stale
   proved require key.operator == @nodes[id].operator and more.size == @more(id).size
   claim @has_refreshed(old self, id, key, more)

@@ -1,7 +1,7 @@
 import random
 import ./model { Model, random_tree }
 
-fn Graph.add_text(edit self, text: Str) -> ClassNumber { @add(Expr.parse(text)) }
+fn Graph.add_text(edit self, text: Str) -> ClassIndex { @add(Expr.parse(text)) }
 
 fn Graph.operator_of(self, name: Str, arity: Size) -> OperatorId {
   @operator_ids[Operator { name, arity }]
@@ -9,7 +9,7 @@ fn Graph.operator_of(self, name: Str, arity: Size) -> OperatorId {
 
 // Reads the table itself, and checks what has to hold after a rebuild.
 pub fn expect_rebuilt(graph: Graph) {
-  var keys = Set<(OperatorId, List<ClassNumber>)>(), classes = Set<ClassNumber>()
+  var keys = Set<(OperatorId, List<ClassIndex>)>(), classes = Set<ClassIndex>()
   for id in graph.table.nodes() {
     node = graph.nodes[id]
     operands = List.filled_by(graph.arity(id), at => graph.operand(id, at))
@@ -93,7 +93,7 @@ test "cycles of three and five steps collapse to one class" {
 
 test "adding, merging and rebuilding in any order agree with the model" (seed: u32) {
   var rng = random.new(seed), graph = Graph.new(), model = Model {}
-  var added = List<(ClassNumber, Int)>()
+  var added = List<(ClassIndex, Int)>()
   for _ in 0..40 {
     tree = random_tree(edit rng, rng.below(4))
     added.push((graph.add_text(tree.written()), model.add(tree)))

@@ -6,7 +6,7 @@
 part proofs/matcher
 
 import ./entries { Entries, Span }
-import ./graph { ClassNumber, Graph, OperatorId, no_class }
+import ./graph { ClassIndex, Graph, OperatorId, no_class }
 import ./outward { Match }
 import ./rewriter { Rewriter, are_operators_of }
 import ./roles { Filter }
@@ -16,7 +16,7 @@ import ./snapshot { Snapshot }
 
 internal type Matcher {
   internal readonly rewriter: Rewriter,
-  registers: List<ClassNumber>,
+  registers: List<ClassIndex>,
   // For each search, the entries that it has yet to try.
   untried: List<Span>,
 }
@@ -280,7 +280,7 @@ inline fn Matcher.match_below(
 
 // Skips the entries that lack an operand which an earlier search has set.
 inline fn next_candidate(
-  registers: [ClassNumber],
+  registers: [ClassIndex],
   search: Step,
   entries: Entries,
   span: Span,
@@ -304,7 +304,7 @@ inline fn next_candidate(
 }
 
 // Returns false if a register that's already set has a different class.
-inline fn bind(edit registers: [ClassNumber], search: Step, entries: Entries, at: Int) -> Bool {
+inline fn bind(edit registers: [ClassIndex], search: Step, entries: Entries, at: Int) -> Bool {
   for position, operand in search.operands {
     class = entries.operand(at, search.operands.size, position)
     if operand.is_first_mention {

@@ -4,7 +4,7 @@
 // budget has stopped the rules that make the graph grow, most classes never are.
 
 import ./entries { Entries, Span, first_of }
-import ./graph { ClassNumber, Graph, Key, members_end, no_class, no_more }
+import ./graph { ClassIndex, Graph, Key, members_end, no_class, no_more }
 import ./node_table { NodeId, no_node }
 import ./region { Mark, Region }
 import ./roles { Role, Roles, no_rank }
@@ -12,16 +12,16 @@ import ./roles { Role, Roles, no_rank }
 // A class's members that have one operator. They end where the next group starts.
 data Group { rank: u32, start: u32, fresh_end: u32 }
 
-data Constant { class: ClassNumber, is_fresh: Bool }
+data Constant { class: ClassIndex, is_fresh: Bool }
 
 // A member on its way to being an entry. Its key is twice its rank, plus 1 unless it's fresh.
-data Unsorted { key: u32, first: u32, second: ClassNumber }
+data Unsorted { key: u32, first: u32, second: ClassIndex }
 
 const not_copied: u32 = 0xffff_ffff
 
 internal type Members {
   first_groups: List<u32> = [],
-  copied: List<ClassNumber> = [],
+  copied: List<ClassIndex> = [],
   groups: List<Group> = [],
   // The first entry has no operands, and stands for every constant.
   internal readonly entries: Entries = Entries {},
@@ -58,7 +58,7 @@ internal inline fn Members.preserve(
   graph: Graph,
   roles: Roles,
   region: Region,
-  class: ClassNumber,
+  class: ClassIndex,
 ) {
   proved require graph.is_sound()
 
@@ -72,7 +72,7 @@ internal inline fn Members.having(
   graph: Graph,
   roles: Roles,
   region: Region,
-  class: ClassNumber,
+  class: ClassIndex,
   role: Role,
 ) -> Span {
   proved require graph.is_sound()
@@ -95,7 +95,7 @@ internal inline fn Members.having(
   Span { start: group.start, fresh_end: group.fresh_end, end: @groups[at + 1].start }
 }
 
-fn Members.copy_class(edit self, graph: Graph, roles: Roles, region: Region, class: ClassNumber) {
+fn Members.copy_class(edit self, graph: Graph, roles: Roles, region: Region, class: ClassIndex) {
   proved require graph.is_sound()
 
   var id = region.fronts[class].members, count = 0
@@ -187,7 +187,7 @@ inline fn place(
   unsorted: [Unsorted],
   edit positions: [u32],
   edit firsts: [u32],
-  edit seconds: [ClassNumber],
+  edit seconds: [ClassIndex],
 ) {
   for member in unsorted {
     at = positions[member.key]

@@ -1,7 +1,7 @@
-// An open-addressed hash table of node numbers, which is probed eight slots at a time.
+// An open-addressed hash table of node ids, which is probed eight slots at a time.
 //
 // The nodes themselves are stored elsewhere, so the caller hashes and compares them. The bits of a
-// slot that the number doesn't need are a tag from its hash, so a probe seldom reads another node.
+// slot that the id doesn't need are a tag from its hash, so a probe seldom reads another node.
 
 part proofs/node_table
 
@@ -11,7 +11,7 @@ import ./rows { Row, RowCount, Rows, batch_size, each_row, rows_where }
 
 internal type NodeId = u32
 
-// No node has this number.
+// No node has this id.
 internal const no_node: NodeId = 0
 
 const lanes = 8
@@ -27,7 +27,7 @@ const tombstone: u32 = 0x8000_0000
 // The number of buckets is a power of two.
 internal type NodeTable {
   buckets: List<Bucket>,
-  // The bits of a slot that hold its node's number.
+  // The bits of a slot that hold its node's id.
   internal readonly id_mask: u32,
   // How many more slots may be taken. It starts at half of them, so every probe ends.
   internal readonly room: Int,
@@ -51,7 +51,7 @@ internal spec fn NodeTable.has(self, node: NodeId) -> Bool { @hash_for(node) is 
 // Where a probe ended. If it found no node, this is the slot to put one in.
 internal data Place { node: NodeId, bucket: Int = 0, lane: Int = 0 }
 
-// Makes a table that isn't crowded by this many nodes, or by numbers up to it.
+// Makes a table that isn't crowded by this many nodes, or by ids up to it.
 internal fn NodeTable.new(capacity: Size) -> NodeTable {
   claim every node: NodeId { not result.has(node) }
   claim result.room > capacity and result.id_mask >= min(capacity, 0x7fff_ffff)
@@ -68,7 +68,7 @@ internal fn NodeTable.new(capacity: Size) -> NodeTable {
 
 internal fn NodeTable.capacity(self) -> Size { @buckets.size * lanes / 2 - 1 }
 
-// Whether the table has to be replaced before it's given a node with this number.
+// Whether the table has to be replaced before it's given a node with this id.
 internal inline fn NodeTable.is_crowded(self, next: Int) -> Bool { @room <= 0 or next > @id_mask }
 
 inline fn NodeTable.home(self, hash: u32) -> Int { Int(hash) & (@buckets.size - 1) }

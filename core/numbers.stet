@@ -1,7 +1,7 @@
 // The number that each class held when the round began, kept up to date from the nodes that change.
 
 import ./contradiction { number_in }
-import ./graph { ClassNumber, Graph, OperatorId }
+import ./graph { ClassIndex, Graph, OperatorId }
 import ./node_table { NodeId }
 import ./rule { Rule }
 import ./shelves { each_mention, own_class }
@@ -30,7 +30,7 @@ internal fn Numbers.new(rules: [Rule], operators: [OperatorId]) -> Numbers {
   numbers
 }
 
-internal inline fn Numbers.of(self, class: ClassNumber) -> Int? { @by_class[class] }
+internal inline fn Numbers.of(self, class: ClassIndex) -> Int? { @by_class[class] }
 
 // This has to come before each round takes the graph's changes. No class may have two numbers.
 //

@@ -7,7 +7,7 @@
 // The three limits below decide which matches are listed here, and so their order and what fits in
 // a budget. tests/plain.tests has the same ones.
 
-import ./graph { ClassNumber, Graph, OperatorId, key_of, more_of, no_class }
+import ./graph { ClassIndex, Graph, OperatorId, key_of, more_of, no_class }
 import ./node_table { NodeId, no_node }
 import ./rule { Rule, Step }
 import ./shelves { Shelf, Shelves, own_class }
@@ -23,7 +23,7 @@ const most_searches = 64
 fn most_in_small_round(graph: Graph) -> Size { 32 + graph.stored_count / 64 }
 
 // The class in each register of a left side. One that isn't set yet has `no_class`.
-internal type Match = List<ClassNumber>
+internal type Match = List<ClassIndex>
 
 internal type Outward { shelves: Shelves, fresh: List<NodeId> = [] }
 
@@ -169,7 +169,7 @@ fn bind(edit partial: Match, graph: Graph, step: Step, id: NodeId) -> Bool {
   agrees(edit partial[step.register], graph.nodes[id].class)
 }
 
-fn agrees(edit register: ClassNumber, class: ClassNumber) -> Bool {
+fn agrees(edit register: ClassIndex, class: ClassIndex) -> Bool {
   if register == no_class { register = class }
   register == class
 }

@@ -35,7 +35,7 @@ test "a rule is left to the matcher as soon as it has too many matches" {
 test "each match that has a fresh node is listed once, unless there are too many" (seed: u32) {
   set_time_limit(120s)
   var rng = random.new(seed), graph = Graph.new()
-  var rewrite = random_rewrite(edit rng), added = List<ClassNumber>(), taken = List<NodeId>()
+  var rewrite = random_rewrite(edit rng), added = List<ClassIndex>(), taken = List<NodeId>()
   while not 1 < rewrite.left.written().count("(") < 5 { rewrite = random_rewrite(edit rng) }
   rule = parse_rules(written_rules([rewrite]))[0]
   operators = rule.searches.map(step => graph.intern(step.operator))

@@ -4,7 +4,7 @@
 // most `reach` steps above a fresh node. Looking only there keeps a round that changes little
 // cheap, however large the graph is.
 
-import ./graph { ClassNumber, Graph, Node, Use, no_class, no_use, user_of, uses_end }
+import ./graph { ClassIndex, Graph, Node, Use, no_class, no_use, user_of, uses_end }
 import ./node_table { NodeId, no_node }
 import ./roles { Kinds, Role, Roles, Signature, always, signature_of }
 
@@ -28,7 +28,7 @@ internal type Region {
   internal readonly nodes: List<NodeId> = [],
   internal readonly fresh_count: Size = 0,
   // The classes that have a fresh node with an inner operator.
-  climbed: List<ClassNumber> = [],
+  climbed: List<ClassIndex> = [],
 } where fronts.size == kinds.size
 
 internal fn Region.new() -> Region { Region {} }
@@ -69,7 +69,7 @@ fn note_fresh(
   fresh: [NodeId],
   edit marks: [Mark],
   edit kinds: [ClassKinds],
-  edit climbed: [ClassNumber],
+  edit climbed: [ClassIndex],
 ) -> Size {
   require marks.size == nodes.size
 
@@ -148,7 +148,7 @@ inline fn add_users(graph: Graph, uses: Use, edit marks: [Mark], edit nodes: Lis
 }
 
 // Returns each fresh node's class, in the order that a left side which is just a variable takes.
-internal fn Region.fresh_classes(self, graph: Graph) -> List<ClassNumber> {
+internal fn Region.fresh_classes(self, graph: Graph) -> List<ClassIndex> {
   var fresh = @nodes[..@fresh_count].list()
   fresh.sort_by_int(id => graph.nodes[id].operator)
   fresh.map(id => graph.nodes[id].class)

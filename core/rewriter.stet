@@ -8,7 +8,7 @@ must only panic explicitly
 import ./batch { Batch, Column }
 import ./calculator { Calculator }
 import ./graph {
-  ClassNumber, Graph, Key, Operator, OperatorId, leaders_are_settled, no_class, no_more,
+  ClassIndex, Graph, Key, Operator, OperatorId, leaders_are_settled, no_class, no_more,
   unknown_class,
 }
 import ./rows { Row, RowCount, Rows, batch_size, each_row, first_rows, pop_row, rows_where }
@@ -20,7 +20,7 @@ internal type Rewriter {
   internal readonly node_budget: Size,
   calculator: Calculator = Calculator.new(),
   // Scratch space for the further operands of a wide node.
-  more: List<ClassNumber> = [],
+  more: List<ClassIndex> = [],
 }
 
 internal fn Rewriter.new(register_count: Size, node_budget: Size) -> Rewriter {
@@ -30,7 +30,7 @@ internal fn Rewriter.new(register_count: Size, node_budget: Size) -> Rewriter {
 // This comes before a rule's first match is added to the batch.
 internal inline fn Rewriter.begin(edit self) { @batch.size = 0 }
 
-// Whether these are the graph's numbers for the operators of a rule's builds.
+// Whether these are the graph's ids for the operators of a rule's builds.
 internal spec fn are_operators_of(operators: [OperatorId], rule: Rule, graph: Graph) -> Bool {
   operators.size >= rule.builds.size and every at, build in rule.builds {
     operators.get(at) is some(id) and graph.operators.get(id) == build.operator
@@ -60,7 +60,7 @@ proof fn is_storable(
   at: Int,
   operator: OperatorId,
   row: Row,
-  more: [ClassNumber],
+  more: [ClassIndex],
 ) {
   require graph.is_valid(), is_ready(batch, graph, rule), row < batch.row_count()
   require 0 <= at < rule.builds.size
@@ -77,7 +77,7 @@ proof fn is_storable(
   claim graph.is_leader(batch.columns[build.into][row])
 }
 
-spec fn is_more_of(more: [ClassNumber], columns: [Column], build: Step, row: Row) -> Bool {
+spec fn is_more_of(more: [ClassIndex], columns: [Column], build: Step, row: Row) -> Bool {
   more.size == max(build.operands.size - 2, 0) and every at, class in more {
     columns.get(build.operands[at + 2].register) is some(column) and class == column[row]
   }
@@ -225,7 +225,7 @@ simd fn Rewriter.build_any(
   at: Int,
   written: OperatorId,
   row: Row,
-) -> ClassNumber {
+) -> ClassIndex {
   proved require graph.is_valid() and is_ready(@batch, graph, rule) and row < @batch.row_count()
   proved require 0 <= at < rule.builds.size
     and graph.operators.get(written) == rule.builds[at].operator
@@ -261,7 +261,7 @@ inline fn Rewriter.look_up_one(
   build: Step,
   operator: OperatorId,
   row: Row,
-) -> ClassNumber {
+) -> ClassIndex {
   proved require graph.is_valid()
   proved require 0 <= build.first < @batch.columns.size and 0 <= build.second < @batch.columns.size
   proved require every operand in build.operands { 0 <= operand.register < @batch.columns.size }
@@ -293,8 +293,8 @@ simd fn Rewriter.merge(
   edit graph: Graph,
   edit snapshot: Snapshot,
   rule: Rule,
-  left: ClassNumber,
-  right: ClassNumber,
+  left: ClassIndex,
+  right: ClassIndex,
 ) {
   proved require graph.is_valid() and is_ready(@batch, graph, rule)
   proved require graph.is_leader(left) and graph.is_leader(right) and left != right
@@ -311,7 +311,7 @@ inline fn key_at(columns: [Column], build: Step, operator: OperatorId, row: Row)
   Key { operator, first: columns[build.first][row], second: columns[build.second][row] }
 }
 
-inline fn fill_more(edit more: List<ClassNumber>, columns: [Column], build: Step, row: Row) {
+inline fn fill_more(edit more: List<ClassIndex>, columns: [Column], build: Step, row: Row) {
   proved require every operand in build.operands { 0 <= operand.register < columns.size }
   claim is_more_of(more, columns, build, row)
 

@@ -1,7 +1,7 @@
 // A copy of the nodes at which a round's matches may start, sorted by operator.
 
 import ./entries { Entries, Span, first_of }
-import ./graph { ClassNumber, Graph, Node, OperatorId, no_class }
+import ./graph { ClassIndex, Graph, Node, OperatorId, no_class }
 import ./node_table { NodeId, no_node }
 import ./region { ClassKinds, Region }
 import ./roles { Signature, always, same_operands, signature_of }
@@ -23,7 +23,7 @@ internal type Roots {
   // For each operator that's wanted, its nodes.
   internal readonly spans: List<Span>,
   internal readonly entries: Entries = Entries {},
-  internal readonly classes: List<ClassNumber> = [],
+  internal readonly classes: List<ClassIndex> = [],
   internal readonly signatures: List<Signature> = [],
 } where spans.size == bins.size
 

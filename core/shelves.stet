@@ -4,14 +4,14 @@
 // A small class's own lists are read each time. A large one's are sorted onto shelves when it's
 // first asked about, and those are kept up to date from then on.
 
-import ./graph { ClassNumber, Graph, OperatorId, members_end, no_class, no_use, user_of, uses_end }
+import ./graph { ClassIndex, Graph, OperatorId, members_end, no_class, no_use, user_of, uses_end }
 import ./node_table { NodeId, no_node }
 
 // The position of a node's own class. Those of its operands start at 0.
 internal const own_class = -1
 
 // With `no_class` as the node's own class, a shelf has every node of the operator.
-internal data Shelf { operator: OperatorId, position: Int, class: ClassNumber }
+internal data Shelf { operator: OperatorId, position: Int, class: ClassIndex }
 
 const largest_small_class = 16
 
@@ -24,7 +24,7 @@ internal type Shelves {
   operators: Set<OperatorId>,
   // Until it's next read, a shelf may repeat a node, or have one that has become a duplicate.
   nodes: Map<Shelf, List<NodeId>> = Map(),
-  shelved: Set<ClassNumber> = Set(),
+  shelved: Set<ClassIndex> = Set(),
   // The first node that isn't yet on its operator's shelf.
   unseen: Size = 0,
   put_count: Size = 0,
@@ -56,7 +56,7 @@ internal fn Shelves.update(edit self, graph: Graph, fresh: [NodeId]) {
   }
 }
 
-fn Shelves.put(edit self, graph: Graph, id: NodeId, position: Int, class: ClassNumber) {
+fn Shelves.put(edit self, graph: Graph, id: NodeId, position: Int, class: ClassIndex) {
   shelf = Shelf { operator: graph.nodes[id].operator, position, class }
   if not @operators.has(shelf.operator) { return }
   @nodes.get_or_insert(shelf, []).push(id)
@@ -84,7 +84,7 @@ internal fn Shelves.read(edit self, graph: Graph, shelf: Shelf) -> List<NodeId> 
 }
 
 // Returns whether the class is large.
-fn Shelves.shelve_if_large(edit self, graph: Graph, class: ClassNumber) -> Bool {
+fn Shelves.shelve_if_large(edit self, graph: Graph, class: ClassIndex) -> Bool {
   proved require graph.is_valid()
 
   if class == no_class { return true }
@@ -109,7 +109,7 @@ fn read_small(graph: Graph, shelf: Shelf) -> List<NodeId> {
 }
 
 // Visits a leader's members and users, each with the position where it has that class.
-internal inline fn each_mention(graph: Graph, class: ClassNumber, visit: fn(NodeId, Int)) {
+internal inline fn each_mention(graph: Graph, class: ClassIndex, visit: fn(NodeId, Int)) {
   proved require graph.is_valid()
 
   var (id, use) = graph.fronts(class)

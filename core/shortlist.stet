@@ -8,7 +8,7 @@ must only panic explicitly
 import ./chains { front_is_first, no_list }
 import ./floors { are_floors, is_floor, partial_cost }
 import ./graph {
-  ClassNumber, Graph, has_operator, listed_member, live_node, members_end, no_class, too_large,
+  ClassIndex, Graph, has_operator, listed_member, live_node, members_end, no_class, too_large,
 }
 import ./node_table { NodeId, no_node }
 
@@ -47,7 +47,7 @@ internal data Shortlist {
 }
 
 // Returns none if the costs take too many passes to settle, or are too high to tell apart.
-internal fn shortlist(graph: Graph, root: ClassNumber, prices: [u32]) -> Shortlist? {
+internal fn shortlist(graph: Graph, root: ClassIndex, prices: [u32]) -> Shortlist? {
   proved require graph.is_valid() and graph.is_rebuilt() and graph.is_leader(root)
   proved require prices.size == graph.operators.size
   claim if result is some(list) {
@@ -169,12 +169,12 @@ fn lower(bounds: [Bound], edit lowest: [Cost]) -> Size? {
 // A search settles classes in order of cost, and keeps the first of a class's cheapest nodes to
 // have all its operands settled. So it only chooses a node whose dearest operand is as cheap as can
 // be.
-fn cheapest_below(graph: Graph, root: ClassNumber, prices: [u32], lowest: [Cost]) -> List<NodeId> {
+fn cheapest_below(graph: Graph, root: ClassIndex, prices: [u32], lowest: [Cost]) -> List<NodeId> {
   proved require graph.is_valid() and graph.is_rebuilt() and graph.is_leader(root)
   proved require prices.size == graph.operators.size and lowest.size >= graph.class_limit()
   claim every id in result { graph.node(id).is_live() }
 
-  var is_seen = List.filled(graph.class_limit(), false), waiting: List<ClassNumber> = [root]
+  var is_seen = List.filled(graph.class_limit(), false), waiting: List<ClassIndex> = [root]
   var kept = List<NodeId>()
   is_seen[root] = true
   while waiting.pop() is some(class) {

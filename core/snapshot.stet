@@ -4,7 +4,7 @@
 // needn't all be stored. They can far outnumber the nodes.
 
 import ./entries { Span }
-import ./graph { ClassNumber, Graph, OperatorId }
+import ./graph { ClassIndex, Graph, OperatorId }
 import ./members { Members }
 import ./numbers { Numbers }
 import ./region { Region }
@@ -18,7 +18,7 @@ internal type Snapshot {
   internal readonly members: Members,
   internal numbers: Numbers,
   // The matches of a left side that's just a variable, if any rule has one.
-  internal readonly fresh_classes: List<ClassNumber> = [],
+  internal readonly fresh_classes: List<ClassIndex> = [],
 }
 
 internal fn Snapshot.new(take roles: Roles, take numbers: Numbers) -> Snapshot {
@@ -56,7 +56,7 @@ internal inline fn Snapshot.may_match(self, root: OperatorId, filter: Filter) ->
 }
 
 // The graph must not relink a leader's members, or rehash one, until this has been called.
-internal inline fn Snapshot.preserve(edit self, graph: Graph, class: ClassNumber) {
+internal inline fn Snapshot.preserve(edit self, graph: Graph, class: ClassIndex) {
   proved require graph.is_sound()
 
   @members.preserve(graph, @roles, @region, class)
@@ -65,7 +65,7 @@ internal inline fn Snapshot.preserve(edit self, graph: Graph, class: ClassNumber
 internal inline fn Snapshot.members_with(
   edit self,
   graph: Graph,
-  class: ClassNumber,
+  class: ClassIndex,
   role: Role,
 ) -> Span {
   proved require graph.is_sound()

@@ -89,8 +89,8 @@ spec fn Search.has_counted(self, graph: Graph) -> Bool {
 
 // The uses that have been visited are just those of the settled classes, apart from one class that
 // may be partly done.
-spec fn Search.has_visited(self, graph: Graph, open: ClassNumber) -> Bool {
-  (every class: ClassNumber {
+spec fn Search.has_visited(self, graph: Graph, open: ClassIndex) -> Bool {
+  (every class: ClassIndex {
     @is_settled(class) or @unvisited.front(class) == graph.use_lists.front(class)
   })
     and every use: Use {
@@ -246,7 +246,7 @@ proof fn one_less_is_waiting(state: Search, graph: Graph, after: Chains, use: Us
 }
 
 // A node that waits for nothing has its operands, and costs at least as much as each.
-proof fn none_is_waiting(state: Search, graph: Graph, open: ClassNumber, id: NodeId) {
+proof fn none_is_waiting(state: Search, graph: Graph, open: ClassIndex, id: NodeId) {
   require graph.is_valid(), graph.is_rebuilt(), graph.node(id).is_live()
   require state.has_chosen(graph), state.has_visited(graph, open)
   require waiting(state.unvisited, id, graph.operator(id).arity) == 0
@@ -258,13 +258,7 @@ proof fn none_is_waiting(state: Search, graph: Graph, open: ClassNumber, id: Nod
   live_node(graph, id)
 }
 
-proof fn none_is_below(
-  graph: Graph,
-  root: ClassNumber,
-  costs: Costs,
-  prices: [u32],
-  values: [Int],
-) {
+proof fn none_is_below(graph: Graph, root: ClassIndex, costs: Costs, prices: [u32], values: [Int]) {
   require graph.is_valid(), graph.is_rebuilt(), graph.is_leader(root)
   require are_prices(graph, costs, prices), are_floors(graph, prices, values)
   claim has_none_below(graph, root, costs, values.get(root) else 0)
@@ -289,13 +283,13 @@ spec fn Search.floors(self, level: Int) -> [Int] {
     .map(class => if @is_settled(class) { @lowest.get(class) else 0 } else { level })
 }
 
-spec fn Search.has_reached(self, open: ClassNumber, level: Int) -> Bool {
+spec fn Search.has_reached(self, open: ClassIndex, level: Int) -> Bool {
   @level <= level <= Int.max_value() + 1
     and (every offer in @queue.items() { offer.cost >= level })
     and (open == no_class or @lowest.get(open) == level)
 }
 
-proof fn node_is_above(state: Search, graph: Graph, open: ClassNumber, level: Int, id: NodeId) {
+proof fn node_is_above(state: Search, graph: Graph, open: ClassIndex, level: Int, id: NodeId) {
   require graph.is_valid(), graph.is_rebuilt(), graph.node(id).is_live(), state.candidates.has(id)
   require state.is_sound(graph), state.has_visited(graph, open), state.has_offered(graph, no_node)
   require state.has_reached(open, level)
@@ -314,8 +308,8 @@ proof fn level_is_lowest(
   state: Search,
   graph: Graph,
   costs: Costs,
-  root: ClassNumber,
-  open: ClassNumber,
+  root: ClassIndex,
+  open: ClassIndex,
   level: Int,
 ) {
   require graph.is_valid(),

@@ -30,7 +30,7 @@ internal spec fn Graph.operator(self, id: NodeId) -> Operator {
 }
 
 // The leader of a node's operand.
-internal spec fn Graph.operand_class(self, id: NodeId, at: Int) -> ClassNumber {
+internal spec fn Graph.operand_class(self, id: NodeId, at: Int) -> ClassIndex {
   opaque
 
   require at >= 0
@@ -53,22 +53,22 @@ internal spec fn Graph.is_sound(self) -> Bool {
 
 internal spec fn Node.is_live(self) -> Bool { @state is :current | :stale }
 
-// These three have a value for any number.
+// These three have a value for any index.
 internal spec fn Graph.node(self, id: Int) -> Node { @nodes.get(id) else placeholder }
 
-spec fn Graph.class(self, number: Int) -> Class { @classes.get(number) else Class {} }
+spec fn Graph.class(self, at: Int) -> Class { @classes.get(at) else Class {} }
 
-pub spec fn Graph.leader(self, class: ClassNumber) -> ClassNumber { @leaders.get(class) else class }
+pub spec fn Graph.leader(self, class: ClassIndex) -> ClassIndex { @leaders.get(class) else class }
 
-internal spec fn Graph.is_leader(self, class: ClassNumber) -> Bool { @leaders.get(class) == class }
+internal spec fn Graph.is_leader(self, class: ClassIndex) -> Bool { @leaders.get(class) == class }
 
-spec fn Graph.are_two_leaders(self, a: ClassNumber, b: ClassNumber) -> Bool {
+spec fn Graph.are_two_leaders(self, a: ClassIndex, b: ClassIndex) -> Bool {
   @is_leader(a) and @is_leader(b) and a != b and a != no_class and b != no_class
 }
 
 // Each class has a leader, whose list it's in. Nothing is merged with `no_class`.
 spec fn Graph.lists_merged(self) -> Bool {
-  @has_leaders() and every class: ClassNumber {
+  @has_leaders() and every class: ClassIndex {
     if class >= @leaders.size {
       @merged_lists.owner(class) == no_list
     } else if @is_leader(class) {
@@ -88,7 +88,7 @@ spec fn Graph.has_leaders(self) -> Bool {
 }
 
 // Whether the leaders are an earlier graph's, after one merge.
-spec fn Graph.has_leaders_of(self, before: Graph, winner: ClassNumber, loser: ClassNumber) -> Bool {
+spec fn Graph.has_leaders_of(self, before: Graph, winner: ClassIndex, loser: ClassIndex) -> Bool {
   @leaders.size == before.leaders.size and every class, leader in before.leaders {
     @leaders[class] == if leader == loser { winner } else { leader }
   }
@@ -96,7 +96,7 @@ spec fn Graph.has_leaders_of(self, before: Graph, winner: ClassNumber, loser: Cl
 
 // Each live node is in its class's list.
 spec fn Graph.links_members(self) -> Bool {
-  (every class: ClassNumber { @member_lists.front(class) == @class(class).members })
+  (every class: ClassIndex { @member_lists.front(class) == @class(class).members })
     and every id: NodeId { @links_member(id) }
 }
 
@@ -108,7 +108,7 @@ spec fn Graph.links_member(self, id: NodeId) -> Bool {
 }
 
 spec fn Graph.links_uses(self) -> Bool {
-  (every class: ClassNumber { @use_lists.front(class) == @class(class).uses })
+  (every class: ClassIndex { @use_lists.front(class) == @class(class).uses })
     and every use: Use { @links_use(use) }
 }
 
@@ -149,7 +149,7 @@ spec fn Graph.has_only_gone_stale(self, before: Graph) -> Bool {
     }
 }
 
-// No operator has two numbers.
+// No operator has two ids.
 spec fn Graph.has_operators(self) -> Bool {
   @operator_ids.size == @operators.size
     and (every id, operator in @operators {
@@ -158,14 +158,14 @@ spec fn Graph.has_operators(self) -> Bool {
     and every operator, id in @operator_ids { @operators.get(id) == operator }
 }
 
-spec fn Graph.more(self, id: Int) -> [ClassNumber] { @more_operands.get(id) else [] }
+spec fn Graph.more(self, id: Int) -> [ClassIndex] { @more_operands.get(id) else [] }
 
-spec fn Graph.has_form(self, id: NodeId, key: Key, more: [ClassNumber]) -> Bool {
+spec fn Graph.has_form(self, id: NodeId, key: Key, more: [ClassIndex]) -> Bool {
   @node(id).key() == key and @more(id) == more
 }
 
 // Whether these are as many operands as the operator takes.
-internal spec fn Graph.fits(self, key: Key, more: [ClassNumber]) -> Bool {
+internal spec fn Graph.fits(self, key: Key, more: [ClassIndex]) -> Bool {
   key.operator != no_operator
     and @operators.get(key.operator) is some(operator)
     and more.size == max(operator.arity - 2, 0)
@@ -173,7 +173,7 @@ internal spec fn Graph.fits(self, key: Key, more: [ClassNumber]) -> Bool {
     and (operator.arity > 1 or key.second == no_class)
 }
 
-internal spec fn Graph.are_leaders(self, key: Key, more: [ClassNumber]) -> Bool {
+internal spec fn Graph.are_leaders(self, key: Key, more: [ClassIndex]) -> Bool {
   @is_leader(key.first) and @is_leader(key.second) and every class in more { @is_leader(class) }
 }
 
@@ -203,14 +203,14 @@ spec fn Graph.is_in_place(self, id: Int) -> Bool {
 }
 
 // Whether this is a wide node's extension for one pair of its further operands.
-spec fn extends(node: Node, wide: NodeId, more: [ClassNumber], pair: Int) -> Bool {
+spec fn extends(node: Node, wide: NodeId, more: [ClassIndex], pair: Int) -> Bool {
   node.state == :extension
     and node.class == wide
     and more.get(2 * pair) == node.operands[0]
     and (more.get(2 * pair + 1) else no_class) == node.operands[1]
 }
 
-spec fn hash_up_to(key: Key, more: [ClassNumber], count: Int) -> u32 {
+spec fn hash_up_to(key: Key, more: [ClassIndex], count: Int) -> u32 {
   decreases max(count, 0)
 
   last = more.get(count - 1) else return key.hash()
@@ -271,7 +271,7 @@ spec fn Graph.counts_classes(self) -> Bool {
 }
 
 // How many of the first classes are leaders.
-spec fn count_leaders(leaders: [ClassNumber], count: Int) -> Int {
+spec fn count_leaders(leaders: [ClassIndex], count: Int) -> Int {
   decreases max(count, 0)
   claim result >= Int(count > 0 and leaders.get(0) == 0)
 
@@ -280,7 +280,7 @@ spec fn count_leaders(leaders: [ClassNumber], count: Int) -> Int {
     + Int(leaders.get(count - 1) is some(leader) and leader == count - 1)
 }
 
-proof fn leaders_stay(before: [ClassNumber], after: [ClassNumber], count: Int) {
+proof fn leaders_stay(before: [ClassIndex], after: [ClassIndex], count: Int) {
   decreases max(count, 0)
   require before.is_prefix_of(after), count <= before.size
   claim count_leaders(after, count) == count_leaders(before, count)
@@ -288,12 +288,7 @@ proof fn leaders_stay(before: [ClassNumber], after: [ClassNumber], count: Int) {
   if count > 0 { leaders_stay(before, after, count - 1) }
 }
 
-proof fn one_leader_less(
-  before: [ClassNumber],
-  after: [ClassNumber],
-  loser: ClassNumber,
-  count: Int,
-) {
+proof fn one_leader_less(before: [ClassIndex], after: [ClassIndex], loser: ClassIndex, count: Int) {
   decreases max(count, 0)
   require count <= before.size, after.size == before.size, before.get(loser) == loser
   require every at in 0..before.size { (after[at] == at) == (before[at] == at and at != loser) }
@@ -302,7 +297,7 @@ proof fn one_leader_less(
   if count > 0 { one_leader_less(before, after, loser, count - 1) }
 }
 
-spec fn Graph.used(self, use: Use) -> ClassNumber { @node(use / 2).operands[use % 2] }
+spec fn Graph.used(self, use: Use) -> ClassIndex { @node(use / 2).operands[use % 2] }
 
 // A live node's operand is in its leader's list, and is that leader unless the node is stale.
 spec fn Graph.lists_use(self, use: Use) -> Bool {
@@ -337,8 +332,8 @@ spec fn Graph.has_appended(
   self,
   before: Graph,
   key: Key,
-  more: [ClassNumber],
-  class: ClassNumber,
+  more: [ClassIndex],
+  class: ClassIndex,
 ) -> Bool {
   id = before.nodes.size
   @nodes.size == id + 1 + (more.size + 1) / 2
@@ -385,13 +380,7 @@ spec fn differ_only_in_marks(nodes: [Node], others: [Node]) -> Bool {
 }
 
 // Whether the nodes are an earlier graph's, apart from one that's current again, with new operands.
-spec fn Graph.has_refreshed(
-  self,
-  before: Graph,
-  id: NodeId,
-  key: Key,
-  more: [ClassNumber],
-) -> Bool {
+spec fn Graph.has_refreshed(self, before: Graph, id: NodeId, key: Key, more: [ClassIndex]) -> Bool {
   @nodes.size == before.nodes.size
     and @more_operands.size == @nodes.size
     and @has_form(id, key, more)
@@ -553,8 +542,8 @@ proof fn stays_laid_out(
   before: Graph,
   after: Graph,
   key: Key,
-  more: [ClassNumber],
-  class: ClassNumber,
+  more: [ClassIndex],
+  class: ClassIndex,
 ) {
   require before.is_laid_out(), before.fits(key, more), after.operators == before.operators
   require after.has_appended(before, key, more, class)
@@ -618,7 +607,7 @@ proof fn refreshed_stays_stored(
   after: Graph,
   id: NodeId,
   key: Key,
-  more: [ClassNumber],
+  more: [ClassIndex],
 ) {
   require before.is_laid_out(), before.is_hashed(), before.is_distinct(), before.is_counted()
   require before.node(id).is_live(),
@@ -646,7 +635,7 @@ proof fn refreshed_stays_listed(
   after: Graph,
   id: NodeId,
   key: Key,
-  more: [ClassNumber],
+  more: [ClassIndex],
 ) {
   require before.is_laid_out(), before.is_listed(), before.node(id).is_live()
   require after.has_refreshed(before, id, key, more), after.has_same_lists(before)

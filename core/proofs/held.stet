@@ -16,7 +16,7 @@ internal proof fn keeps_in_steps(first: Graph, second: Graph, third: Graph) {
 spec fn Graph.has_nodes_of(self, before: Graph, gone: NodeId) -> Bool {
   before.operators.is_prefix_of(@operators)
     and @nodes.size >= before.nodes.size
-    and (every class: ClassNumber { @leader(before.leader(class)) == @leader(class) })
+    and (every class: ClassIndex { @leader(before.leader(class)) == @leader(class) })
     and every id in 0..before.nodes.size {
       (was, node) = (before.nodes[id], @nodes[id])
       node.operator == was.operator
@@ -39,8 +39,8 @@ spec fn Graph.stands_for(self, twin: NodeId, before: Graph, id: NodeId) -> Bool 
 }
 
 spec fn Graph.stands_for_all(self, before: Graph, gone: NodeId, twin: NodeId) -> Bool {
-  (every class: ClassNumber { @leader(before.leader(class)) == @leader(class) })
-    and (every class: ClassNumber { @leader(@leader(class)) == @leader(class) })
+  (every class: ClassIndex { @leader(before.leader(class)) == @leader(class) })
+    and (every class: ClassIndex { @leader(@leader(class)) == @leader(class) })
     and every id: NodeId {
       if before.node(id).is_live() {
         @stands_for(if id == gone { twin } else { id }, before, id)
@@ -55,8 +55,8 @@ proof fn term_is_kept(
   twin: NodeId,
   terms: [Term],
   at: Int,
-  class: ClassNumber,
-  later: ClassNumber,
+  class: ClassIndex,
+  later: ClassIndex,
 ) {
   decreases max(at, 0)
   require after.stands_for_all(before, gone, twin), after.leader(class) == after.leader(later)
@@ -104,7 +104,7 @@ proof fn all_are_kept(before: Graph, after: Graph, gone: NodeId, twin: NodeId) {
 
   prove every expr: Expr {
     every at: Int {
-      every class: ClassNumber {
+      every class: ClassIndex {
         if before.holds_term(expr.terms, at, class) { after.holds_term(expr.terms, at, class) }
       }
     }
@@ -124,7 +124,7 @@ proof fn operands_of(graph: Graph, id: NodeId) {
   }
 }
 
-proof fn twin_is_alike(graph: Graph, id: NodeId, twin: NodeId, key: Key, more: [ClassNumber]) {
+proof fn twin_is_alike(graph: Graph, id: NodeId, twin: NodeId, key: Key, more: [ClassIndex]) {
   require graph.is_laid_out(),
     graph.has_leaders(),
     graph.node(id).is_live(),
@@ -138,7 +138,7 @@ proof fn twin_is_alike(graph: Graph, id: NodeId, twin: NodeId, key: Key, more: [
 }
 
 // Whether a live node of the class has this key and these further operands.
-internal spec fn Graph.has_node(self, key: Key, more: [ClassNumber], class: ClassNumber) -> Bool {
+internal spec fn Graph.has_node(self, key: Key, more: [ClassIndex], class: ClassIndex) -> Bool {
   opaque
 
   any id: NodeId {
@@ -151,8 +151,8 @@ proof fn term_is_held(
   terms: [Term],
   at: Int,
   operator: OperatorId,
-  operands: [ClassNumber],
-  class: ClassNumber,
+  operands: [ClassIndex],
+  class: ClassIndex,
 ) {
   require graph.is_valid(), 0 <= at < terms.size, operands.size == terms[at].operands.size
   require graph.operators.get(operator) is some(known)

@@ -26,8 +26,8 @@ proof fn numerals_follow_store(
   before: Graph,
   after: Graph,
   key: Key,
-  more: [ClassNumber],
-  class: ClassNumber,
+  more: [ClassIndex],
+  class: ClassIndex,
 ) {
   require before.has_numerals(no_node), identical(after.numerals, before.numerals)
   require before.leaders.is_prefix_of(after.leaders), after.is_leader(class)
@@ -39,12 +39,7 @@ proof fn numerals_follow_store(
   claim after.has_numerals(next)
 }
 
-proof fn numerals_follow_merge(
-  before: Graph,
-  after: Graph,
-  winner: ClassNumber,
-  loser: ClassNumber,
-) {
+proof fn numerals_follow_merge(before: Graph, after: Graph, winner: ClassIndex, loser: ClassIndex) {
   require before.has_numerals(no_node), identical(after.numerals, before.numerals)
   require before.are_two_leaders(winner, loser), after.has_leaders_of(before, winner, loser)
   require after.nodes.size == before.nodes.size
