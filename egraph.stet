@@ -7,11 +7,11 @@ pub module
 must terminate
 
 import scan
-import ./core/contradiction { has_contradiction, share_a_class }
 import ./core/costs { cost_of, shared_cost_of }
 import ./core/expr
 import ./core/extract { has_none_below }
 import ./core/graph { Graph, id_of, index_of, rebuilt_has_no_two_alike }
+import ./core/live_numbers { has_contradiction, share_a_class }
 import ./core/rule
 import ./core/rule_text
 import ./core/saturate { LastRun }

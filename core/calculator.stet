@@ -2,7 +2,7 @@
 
 import ./batch { Batch }
 import ./formulas { Formulas }
-import ./numbers { Numbers }
+import ./round_numbers { RoundNumbers }
 import ./rows { Row, Rows, batch_size }
 
 internal type Calculator {
@@ -18,7 +18,7 @@ internal fn Calculator.work_out(
   edit self,
   formulas: Formulas,
   batch: Batch,
-  numbers: Numbers,
+  numbers: RoundNumbers,
 ) -> Rows {
   @values.grow_to(batch_size, [])
   var rows: Rows = 0
@@ -36,7 +36,7 @@ inline fn Calculator.read_inputs(
   formulas: Formulas,
   batch: Batch,
   row: Row,
-  numbers: Numbers,
+  numbers: RoundNumbers,
 ) -> Bool {
   @inputs.clear()
   for register in formulas.variables {

@@ -5,13 +5,15 @@
 //
 // The order of each list here decides what fits in a budget. tests/plain.tests has the same order.
 
-part proofs/graph, proofs/held, proofs/numerals
+part proofs/graph, proofs/held
 
 must only panic explicitly
 
 import ./chains { Chains, front_is_first, next_is_later, no_list }
-import ./contradiction { Numerals, number_at }
 import ./expr { Expr, Term }
+import ./live_numbers {
+  LiveNumbers, number_at, numbers_follow_merge, numbers_follow_store, numbers_stay,
+}
 import ./node_table { NodeId, NodeTable, Place, no_node }
 import ./rows { Row, RowCount, batch_size, each_row, pop_row, rows_where }
 
@@ -117,7 +119,7 @@ pub type Graph {
   // The nodes that are new, or have a new class or new operands, since `take_changed` was called.
   // Any match that the graph didn't have then includes one of them.
   internal readonly changed: List<NodeId> = [],
-  internal readonly numerals: Numerals = Numerals.new(),
+  internal readonly numbers: LiveNumbers = LiveNumbers.new(),
   // How many nodes the graph may be about to store, which lets it grow in fewer steps.
   expected_count: Size = 0,
   // What the three kinds of list hold.
@@ -244,7 +246,7 @@ internal fn Graph.intern(edit self, operator: Operator) -> OperatorId {
 
   id = @operator_ids.get_or_insert(operator, OperatorId(@operators.size))
   if id == @operators.size { @operators.push(operator) }
-  proof numerals_stay(old self, self, no_node)
+  proof numbers_stay(old self, self, no_node)
   proof all_are_kept(old self, self, no_node, no_node)
   id
 }
@@ -296,6 +298,32 @@ internal inline fn Graph.next_use(self, use: Use) -> Use {
   require use / 2 < @nodes.size
 
   @nodes[use / 2].next_uses[use % 2]
+}
+
+// The position of a node's own class. Those of its operands start at 0.
+internal const own_class = -1
+
+// Visits a leader's members and users, each with the position where it has that class.
+internal inline fn Graph.each_mention(self, class: ClassIndex, visit: fn(NodeId, Int)) {
+  proved require @is_valid()
+
+  var (id, use) = @fronts(class)
+  while id != no_node {
+    decreases @member_lists.distance(id)
+
+    proof members_end(self, id)
+    if @nodes[id].state != :duplicate { visit(id, own_class) }
+    id = @nodes[id].next_member
+  }
+
+  while use != no_use {
+    decreases @use_lists.distance(use)
+
+    proof uses_end(self, use)
+    user = user_of(@nodes, use)
+    if @nodes[user].state != :duplicate { visit(user, Int(use) - 2 * Int(user)) }
+    use = @next_use(use)
+  }
 }
 
 internal inline fn key_of(operator: OperatorId, operands: [ClassIndex]) -> Key {
@@ -461,9 +489,9 @@ internal inline fn Graph.lookup_or_store(
 
 // Stores a node everywhere but in the table, and returns its class.
 inline fn Graph.store(edit self, key: Key, more: [ClassIndex], into: ClassIndex) -> ClassIndex {
-  proved require @is_laid_out() and @is_listed() and @is_counted() and @has_numerals(no_node)
+  proved require @is_laid_out() and @is_listed() and @is_counted() and @has_right_numbers(no_node)
   proved require @fits(key, more) and @are_leaders(key, more) and @is_leader(into)
-  claim @is_laid_out() and @is_listed() and @is_counted() and @has_numerals(no_node)
+  claim @is_laid_out() and @is_listed() and @is_counted() and @has_right_numbers(no_node)
   claim @classes.size <= old @classes.size + 1
   claim @has_appended(old self, key, more, result) and @stored_count == old @stored_count + 1
   claim (old @leaders).is_prefix_of(@leaders) and @is_leader(result) and result != no_class
@@ -474,9 +502,9 @@ inline fn Graph.store(edit self, key: Key, more: [ClassIndex], into: ClassIndex)
   @append(key, more, class, next_member)
   @changed.push(id)
   @stored_count += 1
-  proof numerals_follow_store(old self, self, key, more, class)
+  proof numbers_follow_store(old self, self, key, more, class)
   if key.first == no_class {
-    @numerals.notice(@nodes, @operators, proof_only(@leaders), id)
+    @numbers.notice(@nodes, @operators, proof_only(@leaders), id)
   }
 
   proof stays_laid_out(old self, self, key, more, class)
@@ -669,9 +697,9 @@ fn Graph.absorb(edit self, winner: ClassIndex, loser: ClassIndex) {
   weight = replace(edit @classes[loser].weight, 0)
   add_weight(edit @classes[winner], weight)
   @merge_count += 1
-  proof numerals_follow_merge(old self, self, winner, loser)
-  if @numerals.lowest.get(loser) is some(id) {
-    @numerals.notice(@nodes, @operators, proof_only(@leaders), id)
+  proof numbers_follow_merge(old self, self, winner, loser)
+  if @numbers.lowest.get(loser) is some(id) {
+    @numbers.notice(@nodes, @operators, proof_only(@leaders), id)
   }
 
   proof same_nodes_stay_stored(old self, self)
@@ -960,7 +988,7 @@ inline fn Graph.rehash(edit self, id: NodeId, more: [ClassIndex], notice: fn(Gra
   @table.put(place, hash, id)
   proof refreshed_stays_stored(old self, self, id, key, more)
   proof refreshed_stays_listed(old self, self, id, key, more)
-  proof numerals_stay(old self, self, no_node)
+  proof numbers_stay(old self, self, no_node)
   if @table.is_crowded(@nodes.size) { @replace_table() }
   proof all_are_kept(old self, self, no_node, no_node)
 }

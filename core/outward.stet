@@ -7,10 +7,10 @@
 // The three limits below decide which matches are listed here, and so their order and what fits in
 // a budget. tests/plain.tests has the same ones.
 
-import ./graph { ClassIndex, Graph, OperatorId, key_of, more_of, no_class }
+import ./graph { ClassIndex, Graph, OperatorId, key_of, more_of, no_class, own_class }
 import ./node_table { NodeId, no_node }
 import ./rule { Rule, Step }
-import ./shelves { Shelf, Shelves, own_class }
+import ./shelves { Shelf, Shelves }
 
 // Most runs end sooner, and so few rounds can afford to read whole classes. A call that carries on
 // from another works outward from its first round, since it should only take time for what changed.

@@ -6,13 +6,13 @@
 
 must only panic explicitly
 
-import ./contradiction { has_contradiction, share_a_class }
-import ./graph { Graph, OperatorId, numerals_are_right }
+import ./graph { Graph, OperatorId }
+import ./live_numbers { has_contradiction, numbers_are_right, share_a_class }
 import ./matcher { Job, Matcher }
-import ./numbers { Numbers }
 import ./outward { Match, Outward, first_outward_round }
 import ./roles { Filter, Roles, Signature }
 import ./roots { Wanted }
+import ./round_numbers { RoundNumbers }
 import ./rule { Rule, Step, any_calculates }
 import ./snapshot { Snapshot }
 
@@ -98,8 +98,8 @@ fn run(
 
   calculates = any_calculates(rules)
   stop = run_rounds(edit graph, edit kept, rules, node_budget, max_rounds, calculates)
-  proof numerals_are_right(graph)
-  if calculates and graph.numerals.contradiction is some((smaller, larger)) {
+  proof numbers_are_right(graph)
+  if calculates and graph.numbers.contradiction is some((smaller, larger)) {
     return :contradiction(smaller, larger)
   }
 
@@ -163,7 +163,7 @@ fn run_rounds(
     spec start = graph
     before = (graph.stored_count, graph.class_count())
     if calculates {
-      if graph.numerals.contradiction is not none { break }
+      if graph.numbers.contradiction is not none { break }
       progress.snapshot.numbers.update(edit graph)
     }
 
@@ -206,7 +206,7 @@ fn start_afresh(edit graph: Graph, rules: [Rule], operators: [OperatorId]) -> Pr
   proved require graph.is_valid()
 
   graph.mark_all_changed()
-  snapshot = Snapshot.new(Roles.new(graph, rules, operators), Numbers.new(rules, operators))
+  snapshot = Snapshot.new(Roles.new(graph, rules, operators), RoundNumbers.new(rules, operators))
   Progress { snapshot }
 }
 

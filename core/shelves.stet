@@ -4,11 +4,8 @@
 // A small class's own lists are read each time. A large one's are sorted onto shelves when it's
 // first asked about, and those are kept up to date from then on.
 
-import ./graph { ClassIndex, Graph, OperatorId, members_end, no_class, no_use, user_of, uses_end }
-import ./node_table { NodeId, no_node }
-
-// The position of a node's own class. Those of its operands start at 0.
-internal const own_class = -1
+import ./graph { ClassIndex, Graph, OperatorId, no_class, own_class }
+import ./node_table { NodeId }
 
 // With `no_class` as the node's own class, a shelf has every node of the operator.
 internal data Shelf { operator: OperatorId, position: Int, class: ClassIndex }
@@ -91,7 +88,7 @@ fn Shelves.shelve_if_large(edit self, graph: Graph, class: ClassIndex) -> Bool {
   if graph.weight(class) <= largest_small_class { return false }
   if not @shelved.has(class) {
     @shelved.add(class)
-    each_mention(graph, class, (id, position) => @put(graph, id, position, class))
+    graph.each_mention(class, (id, position) => @put(graph, id, position, class))
   }
 
   true
@@ -101,32 +98,9 @@ fn read_small(graph: Graph, shelf: Shelf) -> List<NodeId> {
   proved require graph.is_valid()
 
   var ids = List<NodeId>()
-  each_mention(graph, shelf.class, (id, position) => {
+  graph.each_mention(shelf.class, (id, position) => {
     if graph.nodes[id].operator == shelf.operator and position == shelf.position { ids.push(id) }
   })
 
   ids
-}
-
-// Visits a leader's members and users, each with the position where it has that class.
-internal inline fn each_mention(graph: Graph, class: ClassIndex, visit: fn(NodeId, Int)) {
-  proved require graph.is_valid()
-
-  var (id, use) = graph.fronts(class)
-  while id != no_node {
-    decreases graph.member_lists.distance(id)
-
-    proof members_end(graph, id)
-    if graph.nodes[id].state != :duplicate { visit(id, own_class) }
-    id = graph.nodes[id].next_member
-  }
-
-  while use != no_use {
-    decreases graph.use_lists.distance(use)
-
-    proof uses_end(graph, use)
-    user = user_of(graph.nodes, use)
-    if graph.nodes[user].state != :duplicate { visit(user, Int(use) - 2 * Int(user)) }
-    use = graph.next_use(use)
-  }
 }

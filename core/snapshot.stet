@@ -6,22 +6,22 @@
 import ./entries { Span }
 import ./graph { ClassIndex, Graph, OperatorId }
 import ./members { Members }
-import ./numbers { Numbers }
 import ./region { Region }
 import ./roles { Filter, Role, Roles, Signature, same_operands, signature_of }
 import ./roots { Roots, Wanted }
+import ./round_numbers { RoundNumbers }
 
 internal type Snapshot {
   internal readonly roles: Roles,
   internal readonly region: Region,
   internal readonly roots: Roots,
   internal readonly members: Members,
-  internal numbers: Numbers,
+  internal numbers: RoundNumbers,
   // The matches of a left side that's just a variable, if any rule has one.
   internal readonly fresh_classes: List<ClassIndex> = [],
 }
 
-internal fn Snapshot.new(take roles: Roles, take numbers: Numbers) -> Snapshot {
+internal fn Snapshot.new(take roles: Roles, take numbers: RoundNumbers) -> Snapshot {
   Snapshot {
     region: Region.new(),
     roots: Roots.new(roles.of.size),

@@ -48,8 +48,14 @@ internal spec fn Graph.is_sound(self) -> Bool {
     and @is_distinct()
     and @is_counted()
     and @is_listed()
-    and @has_numerals(no_node)
+    and @has_right_numbers(no_node)
 }
+
+internal spec fn Graph.has_right_numbers(self, next: NodeId) -> Bool {
+  @numbers.are_right(@nodes, @operators, @leaders, next)
+}
+
+internal spec fn Graph.number(self, id: Int) -> Int? { number_at(@nodes, @operators, id) }
 
 internal spec fn Node.is_live(self) -> Bool { @state is :current | :stale }
 
@@ -62,7 +68,7 @@ pub spec fn Graph.leader(self, class: ClassIndex) -> ClassIndex { @leaders.get(c
 
 internal spec fn Graph.is_leader(self, class: ClassIndex) -> Bool { @leaders.get(class) == class }
 
-spec fn Graph.are_two_leaders(self, a: ClassIndex, b: ClassIndex) -> Bool {
+internal spec fn Graph.are_two_leaders(self, a: ClassIndex, b: ClassIndex) -> Bool {
   @is_leader(a) and @is_leader(b) and a != b and a != no_class and b != no_class
 }
 
@@ -88,7 +94,12 @@ spec fn Graph.has_leaders(self) -> Bool {
 }
 
 // Whether the leaders are an earlier graph's, after one merge.
-spec fn Graph.has_leaders_of(self, before: Graph, winner: ClassIndex, loser: ClassIndex) -> Bool {
+internal spec fn Graph.has_leaders_of(
+  self,
+  before: Graph,
+  winner: ClassIndex,
+  loser: ClassIndex,
+) -> Bool {
   @leaders.size == before.leaders.size and every class, leader in before.leaders {
     @leaders[class] == if leader == loser { winner } else { leader }
   }
@@ -328,7 +339,7 @@ spec fn Graph.has_same_classes(self, before: Graph) -> Bool {
 }
 
 // Whether the nodes are an earlier graph's, and then one more with its extensions.
-spec fn Graph.has_appended(
+internal spec fn Graph.has_appended(
   self,
   before: Graph,
   key: Key,
@@ -401,7 +412,7 @@ spec fn Graph.has_same_lists(self, before: Graph) -> Bool {
   @leaders == before.leaders
     and @classes == before.classes
     and @merge_count == before.merge_count
-    and identical(@numerals, before.numerals)
+    and identical(@numbers, before.numbers)
     and identical(@merged_lists, before.merged_lists)
     and identical(@member_lists, before.member_lists)
     and identical(@use_lists, before.use_lists)
@@ -577,7 +588,7 @@ proof fn same_nodes_stay_sound(before: Graph, after: Graph) {
 
   unfold before.is_sound()
   same_nodes_stay_stored(before, after)
-  numerals_stay(before, after, no_node)
+  numbers_stay(before, after, no_node)
   all_are_kept(before, after, no_node, no_node)
   prove every use: Use { after.lists_use(use) } by { prove before.lists_use(use) }
 }
@@ -594,7 +605,7 @@ proof fn duplicate_stays_sound(before: Graph, after: Graph, id: NodeId) {
   claim after.is_sound()
 
   unfold before.is_sound()
-  numerals_stay(before, after, no_node)
+  numbers_stay(before, after, no_node)
   prove every at in 1..before.nodes.size { after.is_in_place(at) } by {
     prove before.is_in_place(at)
   }

@@ -1,11 +1,14 @@
-// Notices when two different numbers come to share a class, as nodes are stored and classes merged.
+// The number that each class holds right now. The graph keeps this up to date as nodes are stored
+// and classes merged, and so notices when two different numbers come to share a class.
+//
+// Rules don't read it, since it changes in the middle of a round. They read round_numbers.stet.
 
-part proofs/contradiction
+part proofs/live_numbers
 
 must only panic explicitly
 
 import ./arithmetic { number_named }
-import ./graph { Graph, Node, Operator }
+import ./graph { ClassIndex, Graph, Key, Node, Operator, no_class }
 import ./node_table { NodeId, no_node }
 
 // Returns the number that a node is, if any.
@@ -37,18 +40,18 @@ pub spec fn has_contradiction(graph: Graph) -> Bool {
   }
 }
 
-internal type Numerals {
+internal type LiveNumbers {
   // The node of each class's lowest number, or `no_node`. It only goes as far as it needs to.
   internal readonly lowest: List<NodeId> = [],
   // Of all the pairs that share a class, this is the lowest, so the order of merges doesn't matter.
   internal readonly contradiction: (Int, Int)? = none,
 }
 
-internal fn Numerals.new() -> Numerals { Numerals {} }
+internal fn LiveNumbers.new() -> LiveNumbers { LiveNumbers {} }
 
 // Takes a leaf that has just been stored, or the lowest number of a class that has just lost a
 // merge.
-internal fn Numerals.notice(
+internal fn LiveNumbers.notice(
   edit self,
   nodes: [Node],
   operators: [Operator],

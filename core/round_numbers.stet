@@ -1,20 +1,23 @@
-// The number that each class held when the round began, kept up to date from the nodes that change.
+// The number that each class held when the round began, which is the value that rules calculate
+// with.
+//
+// The graph's own, in live_numbers.stet, wouldn't do. It changes as a round's matches are applied,
+// so one match could affect another's value. Nor does it say which classes have just gained one.
 
-import ./contradiction { number_in }
-import ./graph { ClassIndex, Graph, OperatorId }
+import ./graph { ClassIndex, Graph, OperatorId, own_class }
+import ./live_numbers { number_in }
 import ./node_table { NodeId }
 import ./rule { Rule }
-import ./shelves { each_mention, own_class }
 
-internal type Numbers {
+internal type RoundNumbers {
   by_class: List<Int?> = [],
   // The operators that some left side has just above a variable whose value it needs.
   readers: Set<OperatorId> = Set(),
 }
 
 // Takes the operator of each step of each rule, in order.
-internal fn Numbers.new(rules: [Rule], operators: [OperatorId]) -> Numbers {
-  var numbers = Numbers {}, first_step = 0
+internal fn RoundNumbers.new(rules: [Rule], operators: [OperatorId]) -> RoundNumbers {
+  var numbers = RoundNumbers {}, first_step = 0
   for rule in rules {
     if rule.calculates() {
       needed = Set.of(rule.formulas.variables)
@@ -30,13 +33,13 @@ internal fn Numbers.new(rules: [Rule], operators: [OperatorId]) -> Numbers {
   numbers
 }
 
-internal inline fn Numbers.of(self, class: ClassIndex) -> Int? { @by_class[class] }
+internal inline fn RoundNumbers.of(self, class: ClassIndex) -> Int? { @by_class[class] }
 
 // This has to come before each round takes the graph's changes. No class may have two numbers.
 //
 // When a class gains a number, a match that had no value may now apply, though none of its nodes
 // has changed. So the class's users are counted as changed, which happens once for each use.
-internal fn Numbers.update(edit self, edit graph: Graph) {
+internal fn RoundNumbers.update(edit self, edit graph: Graph) {
   proved require graph.is_valid()
   claim graph.is_valid() and graph.keeps(old graph)
 
@@ -46,7 +49,7 @@ internal fn Numbers.update(edit self, edit graph: Graph) {
     number = number_in(graph.operators, graph.nodes[id]) else continue
     class = graph.nodes[id].class
     if replace(edit @by_class[class], number) is not none { continue }
-    each_mention(graph, class, (user, position) => {
+    graph.each_mention(class, (user, position) => {
       if position != own_class and @readers.has(graph.nodes[user].operator) { users.push(user) }
     })
   }
