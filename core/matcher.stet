@@ -5,10 +5,11 @@
 
 part proofs/matcher
 
+import ./bound_rule { BoundRule }
 import ./entries { Entries, Span }
-import ./graph { ClassIndex, Graph, OperatorId, no_class }
+import ./graph { ClassIndex, Graph, no_class }
 import ./outward { Match }
-import ./rewriter { Rewriter, are_operators_of }
+import ./rewriter { Rewriter }
 import ./roles { Filter }
 import ./rows { batch_size, first_rows, pop_row, rows_where, run_size }
 import ./rule { Rule, Step }
@@ -30,33 +31,31 @@ internal fn Matcher.new(rules: [Rule], node_budget: Size) -> Matcher {
   }
 }
 
-// A rule, with the operator of each of its steps in one graph.
-internal data Job { rule: read Rule, operators: [OperatorId], filter: Filter }
-  where operators.size >= rule.searches.size
-
-internal spec fn Job.is_for(self, graph: Graph) -> Bool {
-  are_operators_of(@operators[@rule.searches.size..], @rule, graph)
-}
-
 // Applies a rule's new matches. Stops and returns false at one that needs a node which doesn't fit.
-internal fn Matcher.run(edit self, edit graph: Graph, edit snapshot: Snapshot, job: Job) -> Bool {
-  proved require graph.is_valid() and job.is_for(graph)
+internal fn Matcher.run(
+  edit self,
+  edit graph: Graph,
+  edit snapshot: Snapshot,
+  bound: BoundRule,
+  filter: Filter,
+) -> Bool {
+  proved require graph.is_valid() and bound.is_for(graph)
   claim graph.follows(old graph, @rewriter.node_budget)
   claim result or graph.stored_count >= @rewriter.node_budget
 
-  if job.rule.shape != :variable and not snapshot.may_match(job.operators[0], job.filter) {
+  if bound.rule.shape != :variable and not snapshot.may_match(bound.searched[0], filter) {
     return true
   }
 
   @rewriter.begin()
-  fits = match job.rule.shape {
-    :variable => @match_variable(edit graph, edit snapshot, job)
-    :single => @match_single(edit graph, edit snapshot, job)
-    :nested => @match_nested(edit graph, edit snapshot, job)
-    :other => @match_other(edit graph, edit snapshot, job)
+  fits = match bound.rule.shape {
+    :variable => @match_variable(edit graph, edit snapshot, bound)
+    :single => @match_single(edit graph, edit snapshot, bound)
+    :nested => @match_nested(edit graph, edit snapshot, bound, filter)
+    :other => @match_other(edit graph, edit snapshot, bound, filter)
   }
 
-  fits and (@rewriter.batch.size == 0 or @flush(edit graph, edit snapshot, job))
+  fits and (@rewriter.batch.size == 0 or @rewriter.flush(edit graph, edit snapshot, bound))
 }
 
 // Does the same with matches that have been found already.
@@ -64,24 +63,20 @@ internal fn Matcher.run_listed(
   edit self,
   edit graph: Graph,
   edit snapshot: Snapshot,
-  job: Job,
+  bound: BoundRule,
   matches: [Match],
 ) -> Bool {
-  proved require graph.is_valid() and job.is_for(graph)
+  proved require graph.is_valid() and bound.is_for(graph)
   claim graph.follows(old graph, @rewriter.node_budget)
   claim result or graph.stored_count >= @rewriter.node_budget
 
   @rewriter.begin()
   for registers in matches {
-    for register in job.rule.inputs { @rewriter.batch.repeat(register, registers[register]) }
-    if not @add_rows(edit graph, edit snapshot, job, 1) { return false }
+    for register in bound.rule.inputs { @rewriter.batch.repeat(register, registers[register]) }
+    if not @add_rows(edit graph, edit snapshot, bound, 1) { return false }
   }
 
-  @rewriter.batch.size == 0 or @flush(edit graph, edit snapshot, job)
-}
-
-inline fn Matcher.flush(edit self, edit graph: Graph, edit snapshot: Snapshot, job: Job) -> Bool {
-  @rewriter.flush(edit graph, edit snapshot, job.rule, job.operators[job.rule.searches.size..])
+  @rewriter.batch.size == 0 or @rewriter.flush(edit graph, edit snapshot, bound)
 }
 
 // Counts the rows that have just been written. Returns false if the rule has run out of nodes.
@@ -89,26 +84,26 @@ inline fn Matcher.add_rows(
   edit self,
   edit graph: Graph,
   edit snapshot: Snapshot,
-  job: Job,
+  bound: BoundRule,
   count: Int,
 ) -> Bool {
   @rewriter.batch.size += count
-  @rewriter.batch.size < batch_size or @flush(edit graph, edit snapshot, job)
+  @rewriter.batch.size < batch_size or @rewriter.flush(edit graph, edit snapshot, bound)
 }
 
 simd fn Matcher.match_variable(
   edit self,
   edit graph: Graph,
   edit snapshot: Snapshot,
-  job: Job,
+  bound: BoundRule,
 ) -> Bool {
-  proved require graph.is_valid() and job.is_for(graph)
+  proved require graph.is_valid() and bound.is_for(graph)
   claim graph.follows(old graph, @rewriter.node_budget)
   claim result or graph.stored_count >= @rewriter.node_budget
 
   for class in copy snapshot.fresh_classes {
-    @rewriter.batch.repeat(job.rule.left, class)
-    if not @add_rows(edit graph, edit snapshot, job, 1) { return false }
+    @rewriter.batch.repeat(bound.rule.left, class)
+    if not @add_rows(edit graph, edit snapshot, bound, 1) { return false }
   }
 
   true
@@ -118,19 +113,19 @@ simd fn Matcher.match_single(
   edit self,
   edit graph: Graph,
   edit snapshot: Snapshot,
-  job: Job,
+  bound: BoundRule,
 ) -> Bool {
-  require job.rule.searches.size > 0
-  proved require graph.is_valid() and job.is_for(graph)
+  require bound.rule.searches.size > 0
+  proved require graph.is_valid() and bound.is_for(graph)
   claim graph.follows(old graph, @rewriter.node_budget)
   claim result or graph.stored_count >= @rewriter.node_budget
 
-  (root, span) = (job.rule.searches[0], snapshot.roots.spans[job.operators[0]])
+  (root, span) = (bound.rule.searches[0], snapshot.roots.spans[bound.searched[0]])
   for at in Int(span.start)..span.fresh_end by run_size {
     @rewriter.batch.copy_run(root.register, snapshot.roots.classes, at)
     @rewriter.batch.copy_run(root.first, snapshot.roots.entries.firsts, at)
     @rewriter.batch.copy_run(root.second, snapshot.roots.entries.seconds, at)
-    if not @add_rows(edit graph, edit snapshot, job, min(span.fresh_end - at, run_size)) {
+    if not @add_rows(edit graph, edit snapshot, bound, min(span.fresh_end - at, run_size)) {
       return false
     }
   }
@@ -151,19 +146,20 @@ simd fn Matcher.match_nested(
   edit self,
   edit graph: Graph,
   edit snapshot: Snapshot,
-  job: Job,
+  bound: BoundRule,
+  filter: Filter,
 ) -> Bool {
-  require job.rule.searches.size > 1
-  proved require graph.is_valid() and job.is_for(graph)
+  require bound.rule.searches.size > 1
+  proved require graph.is_valid() and bound.is_for(graph)
   claim graph.follows(old graph, @rewriter.node_budget)
   claim result or graph.stored_count >= @rewriter.node_budget
 
-  (root, inner) = (job.rule.searches[0], job.rule.searches[1])
-  (roots, role) = (snapshot.roots.spans[job.operators[0]], snapshot.roles.of[job.operators[1]])
+  (root, inner) = (bound.rule.searches[0], bound.rule.searches[1])
+  (roots, role) = (snapshot.roots.spans[bound.searched[0]], snapshot.roles.of[bound.searched[1]])
   is_in_first = inner.register == root.first
   beside = if is_in_first { root.second } else { root.first }
   for base in Int(roots.start)..roots.end by batch_size {
-    var rows = passing(snapshot, roots, base, job.filter)
+    var rows = passing(snapshot, roots, base, filter)
     while rows != 0 {
       at = base + pop_row(edit rows)
       (first, second) = (snapshot.roots.entries.firsts[at], snapshot.roots.entries.seconds[at])
@@ -178,7 +174,7 @@ simd fn Matcher.match_nested(
         batch.repeat(beside, other)
         batch.copy_run(inner.first, snapshot.members.entries.firsts, start)
         batch.copy_run(inner.second, snapshot.members.entries.seconds, start)
-        if not @add_rows(edit graph, edit snapshot, job, min(end - start, run_size)) {
+        if not @add_rows(edit graph, edit snapshot, bound, min(end - start, run_size)) {
           return false
         }
       }
@@ -192,21 +188,22 @@ simd fn Matcher.match_other(
   edit self,
   edit graph: Graph,
   edit snapshot: Snapshot,
-  job: Job,
+  bound: BoundRule,
+  filter: Filter,
 ) -> Bool {
-  require job.rule.searches.size > 0
-  proved require graph.is_valid() and job.is_for(graph)
+  require bound.rule.searches.size > 0
+  proved require graph.is_valid() and bound.is_for(graph)
   claim graph.follows(old graph, @rewriter.node_budget)
   claim result or graph.stored_count >= @rewriter.node_budget
 
-  (root, roots) = (job.rule.searches[0], snapshot.roots.spans[job.operators[0]])
+  (root, roots) = (bound.rule.searches[0], snapshot.roots.spans[bound.searched[0]])
   for base in Int(roots.start)..roots.end by batch_size {
-    var rows = passing(snapshot, roots, base, job.filter)
+    var rows = passing(snapshot, roots, base, filter)
     while rows != 0 {
       at = base + pop_row(edit rows)
       @registers[root.register] = snapshot.roots.classes[at]
       if not bind(edit @registers, root, snapshot.roots.entries, at) { continue }
-      if not @match_below(edit graph, edit snapshot, job, at < roots.fresh_end) { return false }
+      if not @match_below(edit graph, edit snapshot, bound, at < roots.fresh_end) { return false }
     }
   }
 
@@ -218,16 +215,16 @@ inline fn Matcher.match_below(
   edit self,
   edit graph: Graph,
   edit snapshot: Snapshot,
-  job: Job,
+  bound: BoundRule,
   is_root_fresh: Bool,
 ) -> Bool {
-  proved require job.rule.searches.size > 0
-  proved require graph.is_valid() and job.is_for(graph)
+  proved require bound.rule.searches.size > 0
+  proved require graph.is_valid() and bound.is_for(graph)
   claim graph.follows(old graph, @rewriter.node_budget)
   claim result or graph.stored_count >= @rewriter.node_budget
 
   // `first_fresh` is the depth of the match's first fresh entry, or past `last` if it has none.
-  searches = job.rule.searches[..]
+  searches = bound.rule.searches[..]
   last = searches.size - 1
   var depth = 0, first_fresh = if is_root_fresh { 0 } else { last + 1 }
   loop {
@@ -237,12 +234,15 @@ inline fn Matcher.match_below(
     spec from = depth
     if depth == last {
       edit batch = @rewriter.batch
-      for register in job.rule.inputs { batch.columns[register][batch.size] = @registers[register] }
-      if not @add_rows(edit graph, edit snapshot, job, 1) { return false }
+      for register in bound.rule.inputs {
+        batch.columns[register][batch.size] = @registers[register]
+      }
+
+      if not @add_rows(edit graph, edit snapshot, bound, 1) { return false }
     } else {
       depth += 1
       class = @registers[searches[depth].register]
-      span = snapshot.members_with(graph, class, snapshot.roles.of[job.operators[depth]])
+      span = snapshot.members_with(graph, class, snapshot.roles.of[bound.searched[depth]])
       needs_fresh = depth == last and first_fresh >= last
       @untried[depth] = Span { ..span, end: if needs_fresh { span.fresh_end } else { span.end } }
     }

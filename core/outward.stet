@@ -7,6 +7,7 @@
 // The three limits below decide which matches are listed here, and so their order and what fits in
 // a budget. tests/plain.tests has the same ones.
 
+import ./bound_rule { BoundRule }
 import ./graph { ClassIndex, Graph, OperatorId, key_of, more_of, no_class, own_class }
 import ./node_table { NodeId, no_node }
 import ./rule { Rule, Step }
@@ -27,15 +28,10 @@ internal type Match = List<ClassIndex>
 
 internal type Outward { shelves: Shelves, fresh: List<NodeId> = [] }
 
-// Takes the operator of each step of each rule, in order.
-internal fn Outward.new(rules: [Rule], operators: [OperatorId]) -> Outward {
-  var searched = Set<OperatorId>(), first_step = 0
-  for rule in rules {
-    if can_list(rule) {
-      searched.extend(operators[first_step..first_step + rule.searches.size])
-    }
-
-    first_step += rule.step_count()
+internal fn Outward.new(rules: [BoundRule]) -> Outward {
+  var searched = Set<OperatorId>()
+  for bound in rules {
+    if can_list(bound.rule) { searched.extend(bound.searched) }
   }
 
   Outward { shelves: Shelves.new(searched) }
@@ -51,26 +47,22 @@ internal fn Outward.begin_round(edit self, graph: Graph) {
 }
 
 // A search for the matches in which `seed` is the first of the steps to have a fresh node.
-data Goal { steps: [Step], operators: [OperatorId], seed: Int }
+data Goal { bound: BoundRule, seed: Int }
 
 // Returns a rule's matches that have a fresh node, sorted, or none if the matcher should find them.
-internal fn Outward.list(
-  edit self,
-  graph: Graph,
-  rule: Rule,
-  operators: [OperatorId],
-) -> List<Match>? {
+internal fn Outward.list(edit self, graph: Graph, bound: BoundRule) -> List<Match>? {
   proved require graph.is_valid()
 
+  rule = bound.rule
   if not can_list(rule) or @fresh.size > most_in_small_round(graph) { return none }
 
   var found = List<Match>(), partial = List.filled(rule.left + 1, no_class)
   for seed, step in rule.searches {
-    goal = Goal { steps: rule.searches, operators, seed }
+    goal = Goal { bound, seed }
     var others = List.filled_by(rule.searches.size, at => at)
     _ = others.remove(seed)
     for id in @fresh {
-      if graph.nodes[id].operator != operators[seed] { continue }
+      if graph.nodes[id].operator != bound.searched[seed] { continue }
       partial.fill(no_class)
       if not bind(edit partial, graph, step, id) { continue }
       if not finish(edit @shelves, graph, goal, partial, edit others, edit found) { return none }
@@ -101,10 +93,10 @@ fn finish(
   }
 
   // Taking the step with the fewest candidates first usually avoids the large classes.
-  var source = source_for(edit shelves, graph, goal, partial, remaining[0])
+  var source = source_for(edit shelves, graph, goal.bound, partial, remaining[0])
   for later in 1..remaining.size {
     if source.count <= 1 { break }
-    other = source_for(edit shelves, graph, goal, partial, remaining[later])
+    other = source_for(edit shelves, graph, goal.bound, partial, remaining[later])
     if other.count >= source.count { continue }
     source = other
     remaining.swap(0, later)
@@ -121,7 +113,7 @@ fn finish(
   for id in candidates {
     if at < goal.seed and graph.nodes[id].is_changed { continue }
     longer.copy_from(partial)
-    if not bind(edit longer, graph, goal.steps[at], id) { continue }
+    if not bind(edit longer, graph, goal.bound.rule.searches[at], id) { continue }
     if not finish(edit shelves, graph, goal, longer, edit remaining[1..], edit found) {
       return false
     }
@@ -136,10 +128,16 @@ data Source { place: Place, count: Size }
 type Place = table(NodeId) | shelf(Shelf)
 
 // Returns the source with the fewest candidates, of those that the registers set so far allow.
-fn source_for(edit shelves: Shelves, graph: Graph, goal: Goal, partial: Match, at: Int) -> Source {
+fn source_for(
+  edit shelves: Shelves,
+  graph: Graph,
+  bound: BoundRule,
+  partial: Match,
+  at: Int,
+) -> Source {
   proved require graph.is_valid()
 
-  (step, operator) = (goal.steps[at], goal.operators[at])
+  (step, operator) = (bound.rule.searches[at], bound.searched[at])
   if step.operands.all(operand => partial[operand.register] != no_class) {
     operands = step.operands.map(operand => partial[operand.register])
     id = graph.node_with(key_of(operator, operands), more_of(operands))

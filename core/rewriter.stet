@@ -6,6 +6,7 @@
 must only panic explicitly
 
 import ./batch { Batch, Column }
+import ./bound_rule { BoundRule }
 import ./calculator { Calculator }
 import ./graph {
   ClassIndex, Graph, Key, Operator, OperatorId, leaders_are_settled, no_class, no_more,
@@ -29,13 +30,6 @@ internal fn Rewriter.new(register_count: Size, node_budget: Size) -> Rewriter {
 
 // This comes before a rule's first match is added to the batch.
 internal inline fn Rewriter.begin(edit self) { @batch.size = 0 }
-
-// Whether these are the graph's ids for the operators of a rule's builds.
-internal spec fn are_operators_of(operators: [OperatorId], rule: Rule, graph: Graph) -> Bool {
-  operators.size >= rule.builds.size and every at, build in rule.builds {
-    operators.get(at) is some(id) and graph.operators.get(id) == build.operator
-  }
-}
 
 // Whether the first rows of a column are all leaders, as `no_class` is.
 spec fn are_leaders(graph: Graph, column: Column, count: RowCount) -> Bool {
@@ -83,27 +77,27 @@ spec fn is_more_of(more: [ClassIndex], columns: [Column], build: Step, row: Row)
   }
 }
 
-// Applies a batch of matches, given the operator of each of the rule's builds. Stops and returns
-// false at the first match that needs a node which doesn't fit.
+// Applies a batch of matches. Stops and returns false at the first that needs a node which doesn't
+// fit.
 internal simd fn Rewriter.flush(
   edit self,
   edit graph: Graph,
   edit snapshot: Snapshot,
-  rule: Rule,
-  operators: [OperatorId],
+  bound: BoundRule,
 ) -> Bool {
-  require rule.blank < @batch.columns.size
-  proved require graph.is_valid() and are_operators_of(operators, rule, graph)
+  require bound.rule.blank < @batch.columns.size
+  proved require graph.is_valid() and bound.is_for(graph)
   claim graph.follows(old graph, @node_budget)
   claim result or graph.stored_count >= @node_budget
 
+  rule = bound.rule
   proof unfold rule.is_well_formed()
   var rows = first_rows(@batch.row_count())
   if rule.calculates() {
     rows = @calculator.work_out(rule.formulas, @batch, snapshot.numbers)
   }
 
-  rows = @look_up_rows(graph, rule, operators, rows)
+  rows = @look_up_rows(graph, bound, rows)
 
   // From here on, each class in the batch is kept a leader.
   while rows != 0 {
@@ -119,11 +113,11 @@ internal simd fn Rewriter.flush(
       if build.operands.size <= 2
           and build.calculated is none
           and graph.stored_count < @node_budget {
-        proof is_storable(@batch, graph, rule, at, operators[at], row, no_more)
-        key = key_at(@batch.columns, build, operators[at], row)
+        proof is_storable(@batch, graph, rule, at, bound.built[at], row, no_more)
+        key = key_at(@batch.columns, build, bound.built[at], row)
         right = graph.lookup_or_store(key, no_more, @batch.columns[build.into][row])
       } else {
-        right = @build_any(edit graph, edit snapshot, rule, at, operators[at], row)
+        right = @build_any(edit graph, edit snapshot, rule, at, bound.built[at], row)
         if right == no_class { return false }
       }
 
@@ -141,18 +135,11 @@ internal simd fn Rewriter.flush(
 // Does the builds of the rows that apply for as long as their nodes exist, and leaves `no_class` in
 // the others. A calculation's `unnamed_leaf` is never found. Returns those of the rows whose two
 // sides aren't known to be equal.
-simd fn Rewriter.look_up_rows(
-  edit self,
-  graph: Graph,
-  rule: Rule,
-  operators: [OperatorId],
-  applying: Rows,
-) -> Rows {
-  proved require graph.is_valid()
-    and rule.blank < @batch.columns.size
-    and operators.size >= rule.builds.size
-  claim is_ready(@batch, graph, rule) and result < 1 << @batch.row_count()
+simd fn Rewriter.look_up_rows(edit self, graph: Graph, bound: BoundRule, applying: Rows) -> Rows {
+  proved require graph.is_valid() and bound.rule.blank < @batch.columns.size
+  claim is_ready(@batch, graph, bound.rule) and result < 1 << @batch.row_count()
 
+  rule = bound.rule
   proof leaders_are_settled(graph)
   count = @batch.row_count()
   edit columns = @batch.columns[..]
@@ -166,7 +153,7 @@ simd fn Rewriter.look_up_rows(
     }
 
     var found = [no_class; batch_size]
-    operator = operators[at]
+    operator = bound.built[at]
     if build.operands.size > 2 {
       while asking != 0 {
         row = pop_row(edit asking)

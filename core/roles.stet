@@ -1,7 +1,7 @@
 // What part each operator plays in the rules' left sides.
 
+import ./bound_rule { BoundRule }
 import ./graph { Graph, OperatorId }
-import ./rule { Rule }
 
 // A set of inner operators, which are those that some left side has below its root. If there are
 // more of them than bits, some share one.
@@ -33,18 +33,16 @@ internal type Roles {
   internal readonly has_variable_side: Bool = false,
 }
 
-// Takes the operator of each step of each rule, in order.
-internal fn Roles.new(graph: Graph, rules: [Rule], operators: [OperatorId]) -> Roles {
-  var roles = Roles { of: List.filled(graph.operators.size, Role {}) }, first_step = 0
-  for rule in rules {
-    for depth in 1..rule.searches.size {
-      operator = operators[first_step + depth]
+internal fn Roles.new(graph: Graph, rules: [BoundRule]) -> Roles {
+  var roles = Roles { of: List.filled(graph.operators.size, Role {}) }
+  for bound in rules {
+    for depth in 1..bound.searched.size {
+      operator = bound.searched[depth]
       if replace(edit roles.of[operator].rank, 0) == no_rank { roles.inner.push(operator) }
     }
 
-    roles.reach = max(roles.reach, rule.reach)
-    if rule.shape == :variable { roles.has_variable_side = true }
-    first_step += rule.step_count()
+    roles.reach = max(roles.reach, bound.rule.reach)
+    if bound.rule.shape == :variable { roles.has_variable_side = true }
   }
 
   roles.inner.sort_by(operator => graph.operators[operator].arity == 0)
@@ -84,11 +82,12 @@ internal data Filter {
   any_fresh: Signature = 0,
 }
 
-internal fn Roles.filter_for(self, rule: Rule, operators: [OperatorId]) -> Filter {
+internal fn Roles.filter_for(self, bound: BoundRule) -> Filter {
+  rule = bound.rule
   root = rule.searches.first() else return Filter {}
   var kinds: Signature = 0
   for depth, search in rule.searches {
-    kind = @of[operators[depth]].kind
+    kind = @of[bound.searched[depth]].kind
     if search.register == root.first { kinds |= signature_of(kind, 0) }
     if search.register == root.second { kinds |= signature_of(0, kind) }
   }

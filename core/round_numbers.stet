@@ -4,10 +4,10 @@
 // The graph's own, in live_numbers.stet, wouldn't do. It changes as a round's matches are applied,
 // so one match could affect another's value. Nor does it say which classes have just gained one.
 
+import ./bound_rule { BoundRule }
 import ./graph { ClassIndex, Graph, OperatorId, own_class }
 import ./live_numbers { number_in }
 import ./node_table { NodeId }
-import ./rule { Rule }
 
 internal type RoundNumbers {
   by_class: List<Int?> = [],
@@ -15,19 +15,15 @@ internal type RoundNumbers {
   readers: Set<OperatorId> = Set(),
 }
 
-// Takes the operator of each step of each rule, in order.
-internal fn RoundNumbers.new(rules: [Rule], operators: [OperatorId]) -> RoundNumbers {
-  var numbers = RoundNumbers {}, first_step = 0
-  for rule in rules {
-    if rule.calculates() {
-      needed = Set.of(rule.formulas.variables)
-      for depth, search in rule.searches {
-        if not search.operands.any(operand => needed.has(operand.register)) { continue }
-        numbers.readers.add(operators[first_step + depth])
-      }
+internal fn RoundNumbers.new(rules: [BoundRule]) -> RoundNumbers {
+  var numbers = RoundNumbers {}
+  for bound in rules {
+    if not bound.rule.calculates() { continue }
+    needed = Set.of(bound.rule.formulas.variables)
+    for depth, search in bound.rule.searches {
+      if not search.operands.any(operand => needed.has(operand.register)) { continue }
+      numbers.readers.add(bound.searched[depth])
     }
-
-    first_step += rule.step_count()
   }
 
   numbers

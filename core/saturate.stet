@@ -6,14 +6,15 @@
 
 must only panic explicitly
 
+import ./bound_rule { Binding, BoundRule }
 import ./graph { Graph, OperatorId }
 import ./live_numbers { has_contradiction, numbers_are_right, share_a_class }
-import ./matcher { Job, Matcher }
+import ./matcher { Matcher }
 import ./outward { Match, Outward, first_outward_round }
 import ./roles { Filter, Roles, Signature }
 import ./roots { Wanted }
 import ./round_numbers { RoundNumbers }
-import ./rule { Rule, Step, any_calculates }
+import ./rule { Rule, any_calculates }
 import ./snapshot { Snapshot }
 
 // Why the rules stopped.
@@ -27,22 +28,12 @@ pub type Stop =
   // One class has both of these numbers. Only a run that calculates or has conditions looks.
   | contradiction(smaller: Int, larger: Int)
 
-// A rule that's still running, and where its steps start among those of all the rules.
-data Runner { rule: Int, first_step: Size, filter: Filter = Filter {} }
-
-// The matches that were found before the round's snapshot, for each rule that has no need of it.
-type Listed = Map<Int, List<Match>>
-
-spec fn Runner.is_for(self, graph: Graph, rules: [Rule], operators: [OperatorId]) -> Bool {
-  rules.get(@rule) is some(rule)
-    and @first_step + rule.step_count() <= operators.size
-    and are_interned(graph, rule.builds, operators, @first_step + rule.searches.size)
-}
-
-// Whether the steps' operators are listed from this position on.
-spec fn are_interned(graph: Graph, steps: [Step], operators: [OperatorId], start: Int) -> Bool {
-  0 <= start <= operators.size - steps.size
-    and every at, step in steps { graph.operators.get(operators[start + at]) == step.operator }
+// A rule that's still running.
+data Job {
+  bound: BoundRule,
+  filter: Filter,
+  // The round's matches, if they were found before its snapshot.
+  listed: List<Match>? = none,
 }
 
 // What one round hands on to the next, for the same rules and the same graph.
@@ -122,37 +113,19 @@ fn run_rounds(
   claim result is not :contradiction(_, _)
 
   graph.rebuild()
-  var operators = List<OperatorId>(), runners = List<Runner>()
-  operators.reserve(4 * rules.size)  // Few rules have more steps.
-  runners.reserve(rules.size)
-  for at, rule in rules {
-    invariant graph.follows(old graph, node_budget) and graph.is_rebuilt() and runners.size == at
-    invariant every runner in runners { runner.is_for(graph, rules, operators) }
-
-    runner = Runner { rule: at, first_step: operators.size }
-    intern_steps(edit graph, rule.searches, edit operators)
-    intern_steps(edit graph, rule.builds, edit operators)
-    runners.push(runner)
-  }
-
+  binding = Binding.new(edit graph, rules)
+  bound_rules = binding.bound_rules()
   is_carrying_on = kept is not none
-  var progress = kept.take() else start_afresh(edit graph, rules, operators)
-  for edit runner in runners {
-    invariant runners.size == rules.size
-    invariant every other in runners { other.is_for(graph, rules, operators) }
-
-    runner.filter =
-      progress.snapshot.roles.filter_for(rules[runner.rule], operators[runner.first_step..])
-  }
-
-  var listed = Listed()
-  var wanted = wanted_by(runners, rules, operators, listed)
+  var progress = kept.take() else start_afresh(edit graph, bound_rules)
+  var jobs =
+    bound_rules.map(bound => Job { bound, filter: progress.snapshot.roles.filter_for(bound) })
+  var wanted = wanted_by(jobs)
   var matcher = Matcher.new(rules, node_budget), round = 0, stop = Stop.out_of_rounds
   graph.expect_nodes(node_budget)
   while max_rounds != round {
     invariant graph.follows(old graph, node_budget) and graph.is_rebuilt()
-    invariant every runner in runners { runner.is_for(graph, rules, operators) }
-    invariant runners.size >= rules.size or graph.stored_count >= node_budget
+    invariant every job in jobs { job.bound.is_for(graph) }
+    invariant jobs.size >= rules.size or graph.stored_count >= node_budget
 
     // A round that doesn't end the run stores a node or merges two classes.
     decreases (
@@ -168,29 +141,22 @@ fn run_rounds(
     }
 
     if is_carrying_on or round >= first_outward_round {
-      var outward = progress.outward.take() else Outward.new(rules, operators)
-      listed = list_outward(edit outward, graph, runners, rules, operators)
+      var outward = progress.outward.take() else Outward.new(bound_rules)
+      outward.begin_round(graph)
+      for edit job in jobs { job.listed = outward.list(graph, job.bound) }
       progress.outward = outward
-      wanted = wanted_by(runners, rules, operators, listed)
+      wanted = wanted_by(jobs)
     }
 
     progress.snapshot.refill(edit graph, wanted)
-    running = runners.size
-    run_all(
-      edit graph,
-      edit progress.snapshot,
-      edit matcher,
-      edit runners,
-      rules,
-      operators,
-      listed,
-    )
-    if runners.size < running { wanted = wanted_by(runners, rules, operators, listed) }
+    running = jobs.size
+    run_all(edit graph, edit progress.snapshot, edit matcher, edit jobs)
+    if jobs.size < running { wanted = wanted_by(jobs) }
     graph.rebuild()
     prove graph.keeps(start)
     prove graph.spent() >= start.spent() and graph.stored_count >= start.stored_count
     if (graph.stored_count, graph.class_count()) == before {
-      stop = if runners.size < rules.size { :out_of_nodes } else { :saturated }
+      stop = if jobs.size < rules.size { :out_of_nodes } else { :saturated }
       break
     }
 
@@ -198,36 +164,15 @@ fn run_rounds(
   }
 
   // A rule that ran out of nodes has skipped some matches, which only a fresh start would find.
-  if runners.size == rules.size { kept = progress }
+  if jobs.size == rules.size { kept = progress }
   stop
 }
 
-fn start_afresh(edit graph: Graph, rules: [Rule], operators: [OperatorId]) -> Progress {
+fn start_afresh(edit graph: Graph, rules: [BoundRule]) -> Progress {
   proved require graph.is_valid()
 
   graph.mark_all_changed()
-  snapshot = Snapshot.new(Roles.new(graph, rules, operators), RoundNumbers.new(rules, operators))
-  Progress { snapshot }
-}
-
-fn list_outward(
-  edit outward: Outward,
-  graph: Graph,
-  runners: [Runner],
-  rules: [Rule],
-  operators: [OperatorId],
-) -> Listed {
-  proved require graph.is_valid()
-    and every runner in runners { runner.is_for(graph, rules, operators) }
-
-  outward.begin_round(graph)
-  var listed = Listed()
-  for runner in runners {
-    matches = outward.list(graph, rules[runner.rule], operators[runner.first_step..]) else continue
-    listed[runner.rule] = matches
-  }
-
-  listed
+  Progress { snapshot: Snapshot.new(Roles.new(graph, rules), RoundNumbers.new(rules)) }
 }
 
 // Applies each rule's matches. One that runs out of nodes stops for good, but the others go on.
@@ -236,82 +181,29 @@ inline fn run_all(
   edit graph: Graph,
   edit snapshot: Snapshot,
   edit matcher: Matcher,
-  edit runners: List<Runner>,
-  rules: [Rule],
-  operators: [OperatorId],
-  listed: Listed,
+  edit jobs: List<Job>,
 ) {
-  proved require graph.is_valid()
-    and every runner in runners { runner.is_for(graph, rules, operators) }
+  proved require graph.is_valid() and every job in jobs { job.bound.is_for(graph) }
   claim graph.follows(old graph, matcher.rewriter.node_budget)
-  claim every runner in runners { runner.is_for(graph, rules, operators) }
-  claim runners.size == old runners.size or graph.stored_count >= matcher.rewriter.node_budget
+  claim every job in jobs { job.bound.is_for(graph) }
+  claim jobs.size == old jobs.size or graph.stored_count >= matcher.rewriter.node_budget
 
-  var kept = 0
-  for at in 0..runners.size {
-    // A rule is only dropped once the graph is full.
-    invariant kept == at or graph.stored_count >= matcher.rewriter.node_budget
-    invariant every runner in runners { runner.is_for(graph, rules, operators) }
-
-    runner = runners[at]
-    job = Job {
-      rule: rules[runner.rule],
-      operators: operators[runner.first_step..],
-      filter: runner.filter,
-    }
-
-    fits = if listed.get(runner.rule) is some(matches) {
-      matcher.run_listed(edit graph, edit snapshot, job, matches)
+  jobs.retain(job => {
+    if job.listed is some(matches) {
+      matcher.run_listed(edit graph, edit snapshot, job.bound, matches)
     } else {
-      matcher.run(edit graph, edit snapshot, job)
+      matcher.run(edit graph, edit snapshot, job.bound, job.filter)
     }
-
-    if not fits { continue }
-    runners[kept] = runner
-    kept += 1
-  }
-
-  runners.truncate(kept)
-}
-
-inline fn intern_steps(edit graph: Graph, steps: [Step], edit operators: List<OperatorId>) {
-  proved require graph.is_valid()
-  claim graph.is_valid()
-    and graph.keeps(old graph)
-    and (old graph.operators).is_prefix_of(graph.operators)
-  claim (old operators).is_prefix_of(operators)
-    and operators.size == old operators.size + steps.size
-  claim are_interned(graph, steps, operators, old operators.size)
-
-  for at, step in steps {
-    invariant (old operators).is_prefix_of(operators) and operators.size == old operators.size + at
-
-    // A step often has the same operator as the one before, which saves hashing its name.
-    if operators.last() is some(id)
-        and id < graph.operators.size
-        and graph.operators[id] == step.operator {
-      operators.push(id)
-    } else {
-      operators.push(graph.intern(step.operator))
-    }
-  }
+  })
 }
 
 // Returns what these rules want of their roots, with one item for each operator.
-fn wanted_by(
-  runners: [Runner],
-  rules: [Rule],
-  operators: [OperatorId],
-  listed: Listed,
-) -> List<Wanted> {
-  proved require every runner in runners {
-    rules.get(runner.rule) is some(rule) and runner.first_step + rule.step_count() <= operators.size
-  }
-
+fn wanted_by(jobs: [Job]) -> List<Wanted> {
   var wanted = Map<OperatorId, Signature>()
-  for runner in runners {
-    if rules[runner.rule].searches.is_empty() or listed.has(runner.rule) { continue }
-    wanted.get_or_insert(operators[runner.first_step], 0) |= runner.filter.any_fresh
+  for job in jobs {
+    if job.listed is not none { continue }
+    root = job.bound.searched.first() else continue
+    wanted.get_or_insert(root, 0) |= job.filter.any_fresh
   }
 
   wanted.map((operator, any_fresh) => Wanted { operator, any_fresh })
