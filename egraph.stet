@@ -93,20 +93,20 @@ pub fn optimize(
   claim if succeeds and result.stop is :contradiction(_, _) { result.expr.terms == original.terms }
 
   claim if succeeds {
-    any saturate.saturate returned reason { result.stop == reason }
+    any EGraph.saturate returned reason { result.stop == reason }
   }
 
-  claim before EGraph.extract { saturate.saturate returned _ }
-  claim before saturate.saturate(_, given, budget, rounds) {
+  claim before EGraph.extract { EGraph.saturate returned _ }
+  claim before EGraph.saturate(_, given, budget, rounds) {
     identical(given, rules) and budget == node_budget and rounds == max_rounds
   }
 
   claim never uses EGraph.merge
 
   original_cost = counted(costs, original, use_shared_cost)
-  var egraph = EGraph.new()
+  var egraph = EGraph.for_one_run()
   root = egraph.add(original)
-  stop = saturate.saturate(edit egraph.graph, rules, node_budget, max_rounds)
+  stop = egraph.saturate(rules, node_budget, max_rounds)
   if stop is not :contradiction(_, _) {
     // Under the shared cost, the form that's found may be dearer than the original, or the ordinary
     // count may overflow for every form. Either way, the original stands.
@@ -133,7 +133,11 @@ pub type EGraph { graph: Graph, last_run: LastRun }
   // No call takes an expression out of a class, or parts two classes that were equal.
   claim every method { @graph.keeps(old @graph) }
 
-pub fn EGraph.new() -> EGraph { EGraph { graph: Graph.new(), last_run: LastRun.new() } }
+pub fn EGraph.new() -> EGraph {
+  EGraph { graph: Graph.new(), last_run: LastRun.remembered() }
+}
+
+fn EGraph.for_one_run() -> EGraph { EGraph { graph: Graph.new(), last_run: LastRun.forgotten() } }
 
 // Adds an expression, and returns its class. No budget applies, since only rules have one.
 pub fn EGraph.add(edit self, expression: Expr) -> ClassId {
@@ -203,7 +207,7 @@ pub fn EGraph.saturate(
     smaller < larger and share_a_class(@graph, smaller, larger)
   }
 
-  stop = @last_run.carry_on(edit @graph, rules, node_budget, max_rounds)
+  stop = saturate.saturate(edit @graph, edit @last_run, rules, node_budget, max_rounds)
   proof rebuilt_has_no_two_alike(@graph)
   stop
 }

@@ -12,7 +12,7 @@ import ./outward { Match }
 import ./rewriter { Rewriter }
 import ./roles { Filter }
 import ./rows { batch_size, first_rows, pop_row, rows_where, run_size }
-import ./rule { Rule, Step }
+import ./rule { Step }
 import ./snapshot { Snapshot }
 
 internal type Matcher {
@@ -22,8 +22,8 @@ internal type Matcher {
   untried: List<Span>,
 }
 
-internal fn Matcher.new(rules: [Rule], node_budget: Size) -> Matcher {
-  register_count = rules.map(rule => rule.blank + 1).max() else 0
+internal fn Matcher.new(rules: [BoundRule], node_budget: Size) -> Matcher {
+  register_count = rules.map(bound => bound.rule.blank + 1).max() else 0
   Matcher {
     rewriter: Rewriter.new(register_count, node_budget),
     registers: List.filled(register_count, no_class),

@@ -9,6 +9,11 @@ import ./rule_text { parse_rules }
 
 const reordering = "(+ ?a ?b) => (+ ?b ?a)  (+ ?a (+ ?b ?c)) <=> (+ (+ ?a ?b) ?c)"
 
+fn run_afresh(edit graph: Graph, rules: [Rule], node_budget: Size, max_rounds: Size?) -> Stop {
+  var last_run = LastRun.forgotten()
+  saturate(edit graph, edit last_run, rules, node_budget, max_rounds)
+}
+
 fn are_equal(edit graph: Graph, a: Str, b: Str) -> Bool {
   graph.add(Expr.parse(a)) == graph.add(Expr.parse(b))
 }
@@ -16,7 +21,7 @@ fn are_equal(edit graph: Graph, a: Str, b: Str) -> Bool {
 test "reordering a sum of six makes a class for each subset, and a node for each split" {
   var graph = Graph.new()
   _ = graph.add(Expr.parse("(+ a (+ b (+ c (+ d (+ e f)))))"))
-  expect saturate(edit graph, parse_rules(reordering), 10_000, none) == :saturated
+  expect run_afresh(edit graph, parse_rules(reordering), 10_000, none) == :saturated
   expect graph.class_count() == 2.pow(6) - 1 and graph.node_count() == 3.pow(6) - 2.pow(7) + 1 + 6
   expect_rebuilt(graph)
 }
@@ -25,7 +30,7 @@ test "a repeated variable only matches equal operands" {
   var graph = Graph.new()
   _ = graph.add(Expr.parse("(f (- (+ x 0) x) (- x y))"))
   rules = parse_rules("(- ?a ?a) => 0  (+ ?a 0) => ?a")
-  expect saturate(edit graph, rules, 100, none) == :saturated
+  expect run_afresh(edit graph, rules, 100, none) == :saturated
   expect are_equal(edit graph, "(- (+ x 0) x)", "0") and not are_equal(edit graph, "(- x y)", "0")
 }
 
@@ -33,7 +38,7 @@ test "a change at the bottom of a deep pattern is noticed in a later round" {
   var graph = Graph.new()
   _ = graph.add(Expr.parse("(f (g (g (g (h early)))))"))
   rules = parse_rules("(f (g (g (g (h (k ?x)))))) => ?x  early => late  late => (k found)")
-  expect saturate(edit graph, rules, 100, none) == :saturated
+  expect run_afresh(edit graph, rules, 100, none) == :saturated
   expect are_equal(edit graph, "(f (g (g (g (h early)))))", "found")
 }
 
@@ -41,14 +46,14 @@ test "a rule that never ends stops exactly at the budget" {
   var graph = Graph.new()
   _ = graph.add(Expr.parse("(f x)"))
   budget = each(0, 2, 3, 4, 99)
-  expect saturate(edit graph, parse_rules("(f ?x) => (f (g ?x))"), budget, none) == :out_of_nodes
+  expect run_afresh(edit graph, parse_rules("(f ?x) => (f (g ?x))"), budget, none) == :out_of_nodes
   expect graph.stored_count == max(budget, 2)
 }
 
 test "a result that exactly fills the budget is saturated" {
   var graph = Graph.new()
   _ = graph.add(Expr.parse("(+ a b)"))
-  expect saturate(edit graph, parse_rules(reordering), 4, none) == :saturated
+  expect run_afresh(edit graph, parse_rules(reordering), 4, none) == :saturated
 }
 
 test "rules that need no new node go on after the budget is reached" {
@@ -56,7 +61,7 @@ test "rules that need no new node go on after the budget is reached" {
   nested = "(not (not (not (not true))))"
   _ = graph.add(Expr.parse("(f (+ a b) {nested} false)"))
   rules = parse_rules("{reordering}  (not true) => false  (not false) => true")
-  expect saturate(edit graph, rules, 0, none) == :out_of_nodes
+  expect run_afresh(edit graph, rules, 0, none) == :out_of_nodes
   expect are_equal(edit graph, nested, "true")
 }
 
@@ -64,7 +69,7 @@ test "a rule doesn't run out of nodes over one that's only stale" {
   var graph = Graph.new()
   _ = graph.add(Expr.parse("(h (f a) (g b) b)"))
   rules = parse_rules(each("a => b", "b => a") + "  (g b) => (f b)")
-  expect saturate(edit graph, rules, 0, none) == :saturated
+  expect run_afresh(edit graph, rules, 0, none) == :saturated
 }
 
 test "rounds of random rules agree with the model" (seed: u32) {
@@ -111,7 +116,7 @@ fn compare_rounds(rewrites: [Rewrite], trees: [Tree], calculates: Bool = false) 
 
   for rounds in 1..=6 {
     var graph = copy start
-    stop = saturate(edit graph, rules, 200, rounds)
+    stop = run_afresh(edit graph, rules, 200, rounds)
 
     // The model has no budget, and is too slow for more.
     if graph.stored_count == 200 { break }
@@ -140,7 +145,7 @@ fn expect_same_classes(graph: Graph, model: Model, added: [(u32, Int)]) {
 
 test "whatever comes between calls, each round agrees with the model" (seed: u32) {
   set_time_limit(120s)
-  var rng = random.new(seed), graph = Graph.new(), last_run = LastRun.new(), model = Model {}
+  var rng = random.new(seed), graph = Graph.new(), last_run = LastRun.remembered(), model = Model {}
   var added = List<(u32, Int)>(), chosen = rng.below(2)
   plain = List.filled_by(rng.between(1, 4), _ => random_rewrite(edit rng))
   sets = [plain, plain + [random_calculating_rewrite(edit rng)]]
@@ -162,7 +167,7 @@ test "whatever comes between calls, each round agrees with the model" (seed: u32
     }
 
     rounds = rng.below(2)
-    stop = last_run.carry_on(edit graph, parse_rules(written_rules(rewrites)), 150, rounds)
+    stop = saturate(edit graph, edit last_run, parse_rules(written_rules(rewrites)), 150, rounds)
 
     // The model has no budget, and is too slow for more.
     if graph.stored_count >= 150 { break }
@@ -196,14 +201,14 @@ test "a graph that stopped at its budget has no two entries alike" (seed: u32) {
   for _ in 0..4 {
     stored = graph.stored_count
     budget = max(0, stored + rng.between(-3, 20))
-    stop = saturate(edit graph, rules, budget, none)
+    stop = run_afresh(edit graph, rules, budget, none)
     expect_rebuilt(graph)
     if stop == :out_of_nodes {
       expect graph.stored_count == max(stored, budget)
     } else {
       // The budget mustn't have hidden a match.
       before = (graph.stored_count, graph.class_count())
-      expect saturate(edit graph, rules, 1000, none) == :saturated
+      expect run_afresh(edit graph, rules, 1000, none) == :saturated
       expect (graph.stored_count, graph.class_count()) == before and before.0 <= max(stored, budget)
     }
   }
@@ -211,18 +216,18 @@ test "a graph that stopped at its budget has no two entries alike" (seed: u32) {
 
 test "once the budget is raised, a round finds all that a fresh start would" (seed: u32) {
   set_time_limit(120s)
-  var rng = random.new(seed), graph = Graph.new(), last_run = LastRun.new()
+  var rng = random.new(seed), graph = Graph.new(), last_run = LastRun.remembered()
   rewrites = List.filled_by(rng.between(1, 4), _ => random_rewrite(edit rng))
   rules = parse_rules(written_rules(rewrites))
   for _ in 0..8 {
     _ = graph.add(Expr.parse(random_tree(edit rng, 3).written()))
     tight = graph.stored_count + rng.below(4)
-    _ = last_run.carry_on(edit graph, rules, tight, rng.below(4))
+    _ = saturate(edit graph, edit last_run, rules, tight, rng.below(4))
 
     var fresh = copy graph
-    stop = saturate(edit fresh, rules, 1000, 1)
+    stop = run_afresh(edit fresh, rules, 1000, 1)
     if fresh.stored_count > 200 { break }
-    expect last_run.carry_on(edit graph, rules, 1000, 1) == stop
+    expect saturate(edit graph, edit last_run, rules, 1000, 1) == stop
     expect graph.node_count() == fresh.node_count() and graph.class_count() == fresh.class_count()
   }
 }
@@ -231,7 +236,7 @@ test "a sum that stops at any budget has no two entries alike" {
   var graph = Graph.new()
   _ = graph.add(Expr.parse("(+ a (+ b (+ c (+ d e))))"))
   budget = each(9..185)
-  expect saturate(edit graph, parse_rules(reordering), budget, none) == :out_of_nodes
+  expect run_afresh(edit graph, parse_rules(reordering), budget, none) == :out_of_nodes
   expect graph.stored_count == budget
   expect_rebuilt(graph)
 }
@@ -242,7 +247,7 @@ test "a batch follows the merges of a rebuild in the middle of a round" {
   _ = graph.add(Expr.parse("(list (p (g a)) (p (g b)) (q (g a)) (h a a (g b)))"))
   right = each("(q ?x)", "(h a b ?x)")
   rules = parse_rules(each("a => b", "b => a") + "  (p ?x) => {right}")
-  expect saturate(edit graph, rules, 0, none) == :saturated
+  expect run_afresh(edit graph, rules, 0, none) == :saturated
   expect_rebuilt(graph)
   expect are_equal(edit graph, "(p (g a))", right.replace("?x", "(g a)"))
 }
@@ -285,7 +290,7 @@ fn value_of(graph: Graph, id: u32, values: Map<u32, Int>) -> Int? {
 test "at any budget, all the nodes of a class have the same value" (seed: u32, budget: u8) {
   var rng = random.new(seed), graph = Graph.new(), values = Map<u32, Int>()
   for _ in 0..3 { _ = graph.add(Expr.parse(random_formula(edit rng, 3))) }
-  _ = saturate(edit graph, parse_rules(arithmetic), 2 * Int(budget), none)
+  _ = run_afresh(edit graph, parse_rules(arithmetic), 2 * Int(budget), none)
   expect_rebuilt(graph)
 
   var waiting = graph.live_nodes().sorted()
