@@ -23,18 +23,20 @@ const fold = """
   (/ ?a ?b) => (#calc (/ ?a ?b))
   """
 
-type Case =
-  | sum
-  | budget
-  | congruence
-  | wide
-  | growth
-  | unary
-  | folding
-  | counting
-  | sharing
-  | products
-  | constants
+// A case without a graph only calls `optimize`, so it has no counts to print.
+table Case   | has_graph: Bool {
+  sum        | true
+  budget     | true
+  congruence | true
+  wide       | true
+  growth     | true
+  unary      | true
+  folding    | true
+  counting   | true
+  sharing    | false
+  products   | false
+  constants  | false
+}
 
 fn nested(operator: Str, depth: Int, leaf: Str) -> Expr {
   Expr.parse("({operator} ".repeat(depth) + leaf + ")".repeat(depth))
@@ -124,8 +126,8 @@ fn run_counting(edit graph: EGraph) -> Bool {
     and graph.are_equal(root, graph.add(Expr.parse("(f 499999)")))
 }
 
-// Two copies of a long block that keeps reusing its values, under one wide node. The ordinary count
-// overflows, and the shared cost pays for one copy.
+// A long block that keeps reusing its values, under one wide node. Each term is listed twice, but
+// `Expr.of` removes the repeats, so `optimize` sees just one copy. Its ordinary count overflows.
 fn run_sharing() -> Bool {
   depth = 500_000
   var terms: List<Term> = [Term { operator: "x" }, Term { operator: "x" }]
@@ -138,6 +140,7 @@ fn run_sharing() -> Bool {
 }
 
 // Lists each step of a chain under one wide node, which changes in every round as the chain folds.
+// That node is rehashed in full each time, so the two cases below take quadratic time.
 fn folds_to(root: Str, take terms: List<Term>, steps: List<Int>, rules: Str) -> Bool {
   terms.push(Term { operator: root, operands: steps })
   costs = Costs.of([("*", 4)])
@@ -202,7 +205,9 @@ fn main() -> u8 {
       :constants => run_constants()
     }
 
-    Console.print("{case}: {(Clock.monotonic() - start).ms()} ms, {graph.counts()}")
+    time = Clock.monotonic() - start
+    counts = if case.has_graph { ", {graph.counts()}" } else { "" }
+    Console.print("{case}: {time.ms()} ms{counts}")
     if not is_right {
       Log.line("{case} gave a wrong answer")
       return 1
