@@ -305,20 +305,27 @@ internal const own_class = -1
 
 // Visits a leader's members and users, each with the position where it has that class.
 internal inline fn Graph.each_mention(self, class: ClassIndex, visit: fn(NodeId, Int)) {
+  require class < @classes.size
   proved require @is_valid()
 
   var (id, use) = @fronts(class)
+  proof front_is_first(@member_lists, class)
+  proof front_is_first(@use_lists, class)
   while id != no_node {
+    invariant id == no_node or @member_lists.owner(id) != no_list
     decreases @member_lists.distance(id)
 
+    proof next_is_later(@member_lists, id)
     proof members_end(self, id)
     if @nodes[id].state != :duplicate { visit(id, own_class) }
     id = @nodes[id].next_member
   }
 
   while use != no_use {
+    invariant use == no_use or @use_lists.owner(use) != no_list
     decreases @use_lists.distance(use)
 
+    proof next_is_later(@use_lists, use)
     proof uses_end(self, use)
     user = user_of(@nodes, use)
     if @nodes[user].state != :duplicate { visit(user, Int(use) - 2 * Int(user)) }
