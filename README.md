@@ -171,7 +171,7 @@ A class *holds* an expression if you can read it off the graph, by choosing a no
 - An expression's `terms` has none that its root doesn't use, and the subexpressions that count as the same are those that print the same. Shared costs are compared with a count that prints every subexpression (tests/shared_cost.tests).
 - Text is parsed and printed correctly, the right names are refused in rules, `Expr.of` accepts every valid expression, and `Costs.of` keeps your costs.
 
-**Checked at run time.** `stet add` reports 2 calls of `panic`, 165 unproved guards and 19 loops that may not terminate.
+**Checked at run time.** `stet add` reports 2 calls of `panic`, 153 unproved guards and 19 loops that may not terminate.
 - One panic is for a class that the graph doesn't have, such as a `ClassId` from a larger graph. The other is for a graph that outgrows its 32-bit numbers.
 - The guards are in the code that finds matches, puts them in batches and looks up their numbers, and mostly test indexes. Only a bug or a graph of billions of nodes should make one fail. All the others are proved.
 - The 19 loops are proved to end, by claims that `stet add` doesn't count. You can write `claim terminates` on a function that calls the package, but a program with `must terminate` is still refused.

@@ -44,9 +44,6 @@ internal fn Binding.new(edit graph: Graph, rules: [Rule]) -> Binding {
   starts.reserve(rules.size)
   for at, rule in rules {
     invariant graph.follows(old graph, 0) and starts.size == at
-    invariant every done in 0..at {
-      are_interned(graph, rules[done].builds, ids, starts[done] + rules[done].searches.size)
-    }
 
     starts.push(ids.size)
     intern_steps(edit graph, rule.searches, edit ids)

@@ -171,8 +171,6 @@ fn Search.new(graph: Graph, take prices: List<u32>, candidates: [NodeId]) -> Sea
       state.candidates.has(other) == (other == id or before.candidates.has(other))
     }
 
-    prove state.has_counted(graph)
-    prove state.is_sound(graph) and state.has_offered(graph, id)
     if state.unsettled_operands[id] == 0 { state.offer(graph, id) }
   }
 

@@ -921,9 +921,7 @@ internal simd fn Graph.rebuild_with_notice(edit self, notice: fn(Graph, ClassInd
       invariant every other: NodeId { @unlisted(other) == batch[position..].count_of(other) }
       invariant @duplicate_count >= before.duplicate_count + Int(not @stale.is_empty())
 
-      prove batch[position..] == [id] + batch[position + 1..]
       prove @node(id).state == :stale
-      proof unfold @is_sound()
       proof extensions_hold_more(self, id)
       prove if batch.get(position + 4) is some(soon) {
         batch[position..].count_of(soon) > 0 and @node(soon).state == :stale

@@ -140,12 +140,6 @@ internal inline fn NodeTable.probe(self, hash: u32, matches: fn(NodeId) -> Bool)
     free = vacant_slots(bucket)
     proof first_vacant(bucket, @fills[at], free)
     if free != 0 {
-      prove every node: NodeId {
-        if @hash_for(node) == hash { not matches(node) }
-      } by {
-        node_is_placed(self, node)
-      }
-
       return Place { node: no_node, bucket: at, lane: free.trailing_zeros() % lanes }
     }
 

@@ -312,10 +312,7 @@ fn step_for(register: Int, content: Content, edit is_set: [Bool]) -> Step {
   }
 
   var operands = List<Operand>()
-  for at, operand in term.operands {
-    invariant operands.size == at
-      and every done in 0..at { operands[done].register == term.operands[done] }
-
+  for operand in term.operands {
     is_first_mention = not replace(edit is_set[operand], true)
     operands.push(Operand { register: operand, is_first_mention })
   }

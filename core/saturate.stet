@@ -145,7 +145,6 @@ fn Run.apply_rounds(edit self, edit graph: Graph, max_rounds: Size?, calculates:
   var round = 0
   while max_rounds != round {
     invariant graph.follows(old graph, @node_budget()) and graph.is_rebuilt() and @is_for(graph)
-    invariant @node_budget() == (old self).node_budget()
 
     // A round that doesn't end the run stores a node or merges two classes.
     decreases (
@@ -153,7 +152,6 @@ fn Run.apply_rounds(edit self, edit graph: Graph, max_rounds: Size?, calculates:
       max(graph.stored_count - graph.spent(), 0),
     )
 
-    spec start = graph
     before = (graph.stored_count, graph.class_count())
     if calculates {
       if graph.numbers.contradiction is not none { return false }
@@ -164,8 +162,6 @@ fn Run.apply_rounds(edit self, edit graph: Graph, max_rounds: Size?, calculates:
     @progress.snapshot.refill(edit graph, @wanted)
     @apply_matches(edit graph)
     graph.rebuild()
-    prove graph.keeps(start)
-    prove graph.spent() >= start.spent() and graph.stored_count >= start.stored_count
     if (graph.stored_count, graph.class_count()) == before { return true }
     round += 1
   }

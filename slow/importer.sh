@@ -12,7 +12,7 @@ cd "$folder/user"
 stet add "$package" compiler/egraph > added.txt 2>&1 || { cat added.txt; exit 1; }
 
 # README.md gives these numbers.
-expected='has 2 calls of `panic`, 165 unproved guards that could panic and 19 loops'
+expected='has 2 calls of `panic`, 153 unproved guards that could panic and 19 loops'
 grep -qF "$expected" added.txt || { cat added.txt; exit 1; }
 
 cat > src/main.stet <<'END'

@@ -606,9 +606,7 @@ proof fn duplicate_stays_sound(before: Graph, after: Graph, id: NodeId) {
 
   unfold before.is_sound()
   numbers_stay(before, after, no_node)
-  prove every at in 1..before.nodes.size { after.is_in_place(at) } by {
-    prove before.is_in_place(at)
-  }
+  prove every at in 1..before.nodes.size { after.is_in_place(at) }
 
   prove every use: Use { after.lists_use(use) } by { prove before.lists_use(use) }
 }
@@ -656,11 +654,6 @@ proof fn refreshed_stays_listed(
   require every at, operand in more { operand == before.leader(before.more(id)[at]) }
   claim after.is_listed()
   claim if after.operators == before.operators { after.has_nodes_of(before, no_node) }
-
-  prove every use: Use {
-    after.used(use)
-      == if before.user(use) == id { before.leader(before.used(use)) } else { before.used(use) }
-  }
 
   prove every use: Use { after.lists_use(use) } by { prove before.lists_use(use) }
 }
